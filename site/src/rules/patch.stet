@@ -1,0 +1,90 @@
+// One small square of the bridge, and what each tool does to it. Everything is a whole number, so
+// nothing is lost to rounding.
+import ./coat { Coat }
+
+// Metal is weighed in grams. Rust is counted by the metal that's in it.
+pub const full_steel = 6_000_000
+pub type Steel = Int where 0 <= it <= full_steel
+
+// A Level is a fraction, in ten thousandths.
+pub const full = 10_000
+pub type Level = Int where 0 <= it <= full
+
+// Zinc is counted by the grams of steel that it can corrode in place of.
+pub const zinc_block = 60_000_000
+pub type Zinc = Int where 0 <= it <= zinc_block
+
+// With less moisture than this, no charge can flow.
+pub const wet_level = 1500
+
+// A patch has two layers. `stain`, `salt` and `water` are on the outside. `rust`, `buried_salt` and
+// `damp` are against the steel, beneath any paint. A stain is rust that has run down from above.
+// `paint` is how well the coat still grips.
+pub data Patch {
+  steel: Steel = full_steel,
+  rust: Size = 0,
+  buried_salt: Size = 0,
+  damp: Level = 0,
+  paint: Level = full,
+  coat: Coat = Coat {},
+  stain: Size = 0,
+  salt: Size = 0,
+  water: Level = 0,
+  zinc: Zinc = 0,
+  is_plated: Bool = false,
+}
+
+pub fn share(amount: Size, level: Level) -> Size {
+  claim result <= amount
+
+  amount * level / full
+}
+
+pub fn level(amount: Int) -> Level { amount.clamp(0, full) }
+
+pub fn Patch.all_rust(self) -> Int { @rust + @stain }
+
+pub fn Patch.all_salt(self) -> Int { @salt + @buried_salt }
+
+pub fn Patch.is_wet(self) -> Bool { @water >= wet_level or @damp >= wet_level }
+
+// Turns some steel to rust, or all of it if there's less than that.
+pub fn Patch.corrode(edit self, grams: Size) {
+  eaten = min(grams, @steel)
+  @steel -= eaten
+  @rust += eaten
+}
+
+// Strips the paint and the rust, and returns the scrapings. The salt is uncovered, but not removed.
+pub fn Patch.scrape(edit self) -> Size {
+  scrapings = @all_rust()
+  (@rust, @stain, @paint, @damp) = (0, 0, 0, 0)
+  (@salt, @buried_salt) = (@all_salt(), 0)
+  scrapings
+}
+
+pub data Washings { salt: Size, rust: Size }
+
+// A hose only reaches the outside, and leaves it wet.
+pub fn Patch.wash(edit self) -> Washings {
+  washings = Washings { salt: @salt, rust: @stain }
+  (@salt, @stain, @water) = (0, 0, 3 * wet_level)
+  washings
+}
+
+// Whatever was on the outside is now sealed in.
+pub fn Patch.repaint(edit self, coat: Coat) {
+  (@rust, @stain) = (@all_rust(), 0)
+  (@buried_salt, @salt) = (@all_salt(), 0)
+  (@damp, @water) = (max(@damp, @water), 0)
+  (@paint, @coat) = (full, coat)
+}
+
+// Makes good the lost steel from a heap of scrapings, and returns how much of the heap that took.
+// The new plate is bare.
+pub fn Patch.plate(edit self, scrapings: Size) -> Size {
+  used = min(full_steel - @steel, scrapings)
+  if used == 0 { return 0 }
+  (@steel, @paint, @is_plated) = (@steel + used, 0, true)
+  used
+}
