@@ -42,6 +42,10 @@ pub fn share(amount: Size, level: Level) -> Size {
 
 pub fn level(amount: Int) -> Level { amount.clamp(0, full) }
 
+// What the bridge's books add up.
+pub spec fn metal_in(patch: Patch) -> Int { patch.steel + patch.rust + patch.stain }
+pub spec fn salt_in(patch: Patch) -> Int { patch.salt + patch.buried_salt }
+
 pub fn Patch.all_rust(self) -> Int { @rust + @stain }
 
 pub fn Patch.all_salt(self) -> Int { @salt + @buried_salt }

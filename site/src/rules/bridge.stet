@@ -1,0 +1,83 @@
+// The whole bridge and its books. Other modules can only change it through these methods, so the
+// rules here hold whatever the weather, the crew or the player does.
+import ./coat { Coat }
+import ./layout { Layout }
+import ./patch { Patch, full_steel, metal_in, salt_in, zinc_block }
+
+pub type Bridge {
+  pub readonly layout: Layout,
+  pub readonly patches: List<Patch>,
+  pub readonly scrapings: Size = 0,
+  pub readonly salt_landed: Size = 0,
+  pub readonly salt_rinsed: Size = 0,
+}
+  claim @patches.size == @layout.sites.size
+  // Sound steel, rust and scrapings always add up to the original metal.
+  claim @patches.sum(metal_in) + @scrapings == @layout.sites.size * full_steel
+  // All the salt that ever landed is still on the bridge, unless water has carried it off.
+  claim @patches.sum(salt_in) + @salt_rinsed == @salt_landed
+
+pub fn Bridge.new(layout: Layout) -> Bridge {
+  Bridge { layout, patches: List.filled(layout.sites.size, Patch {}) }
+}
+
+// Whether no patch but this one is any different.
+spec fn only_changed(at: Int, was: [Patch], now: [Patch]) -> Bool {
+  now.size == was.size and every other in 0..was.size { other == at or now[other] == was[other] }
+}
+
+pub fn Bridge.scrape(edit self, at: Size) {
+  spec was = (old @patches)[at]
+  claim only_changed(at, old @patches, @patches)
+  claim @scrapings == old @scrapings + was.rust + was.stain
+  claim @patches[at].steel == was.steel and @patches[at].paint == 0
+  claim @patches[at].salt == was.salt + was.buried_salt
+
+  @scrapings += @patches[at].scrape()
+}
+
+// The crew's sheets catch the stains, which join the scrapings.
+pub fn Bridge.wash(edit self, at: Size) {
+  claim only_changed(at, old @patches, @patches)
+  claim @patches[at].salt == 0 and @patches[at].buried_salt == (old @patches)[at].buried_salt
+
+  washings = @patches[at].wash()
+  @scrapings += washings.rust
+  @salt_rinsed += washings.salt
+}
+
+// Painting over salt never makes the salt disappear.
+pub fn Bridge.paint(edit self, at: Size, coat: Coat) {
+  spec was = (old @patches)[at]
+  claim only_changed(at, old @patches, @patches)
+  claim @patches[at].paint == patch.full and @patches[at].coat == coat
+  claim @patches[at].buried_salt == was.buried_salt + was.salt
+  claim @salt_rinsed == old @salt_rinsed
+
+  @patches[at].repaint(coat)
+}
+
+// A new block replaces what's left of an old one.
+pub fn Bridge.bolt_zinc(edit self, at: Size) {
+  claim only_changed(at, old @patches, @patches)
+  claim @patches[at] == Patch { ..(old @patches)[at], zinc: zinc_block }
+
+  @patches[at].zinc = zinc_block
+}
+
+// Plates are cast from the scrapings, which is how the same metal can last forever.
+pub fn Bridge.plate(edit self, at: Size) {
+  claim only_changed(at, old @patches, @patches)
+  claim @patches[at].steel == min(full_steel, (old @patches)[at].steel + old @scrapings)
+
+  @scrapings -= @patches[at].plate(@scrapings)
+}
+
+// Gives a patch a past, for a bridge that has stood for years before the game begins.
+pub fn Bridge.age(edit self, at: Size, wear: patch.Level, salt: Size, rust: Size) {
+  edit aged = @patches[at]
+  aged.paint = patch.level(aged.paint - wear)
+  aged.buried_salt += salt
+  aged.corrode(rust)
+  @salt_landed += salt
+}
