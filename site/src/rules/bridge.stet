@@ -1,8 +1,10 @@
 // The whole bridge and its books. Other modules can only change it through these methods, so the
 // rules here hold whatever the weather, the crew or the player does.
 import ./coat { Coat }
+import ./creep
 import ./layout { Layout }
 import ./patch { Patch, full_steel, metal_in, salt_in, zinc_block }
+import ./wetting { Air }
 
 pub type Bridge {
   pub readonly layout: Layout,
@@ -16,10 +18,25 @@ pub type Bridge {
   claim @patches.sum(metal_in) + @scrapings == @layout.sites.size * full_steel
   // All the salt that ever landed is still on the bridge, unless water has carried it off.
   claim @patches.sum(salt_in) + @salt_rinsed == @salt_landed
+  // Neither time nor rain nor a hose gets salt out from under the paint. Only scraping does.
+  claim every method except [scrape] {
+    @patches.sum(p => p.buried_salt) >= (old @patches).sum(p => p.buried_salt)
+  }
 
 pub fn Bridge.new(layout: Layout) -> Bridge {
   Bridge { layout, patches: List.filled(layout.sites.size, Patch {}) }
 }
+
+// ## The weather
+
+pub fn Bridge.expose(edit self, air: Air) {
+  @salt_landed += wetting.expose_all(edit @patches, @layout.sites, air)
+  @salt_rinsed += wetting.run_off(edit @patches, @layout)
+}
+
+pub fn Bridge.creep(edit self) { creep.creep(edit @patches, @layout) }
+
+// ## The tools
 
 // Whether no patch but this one is any different.
 spec fn only_changed(at: Int, was: [Patch], now: [Patch]) -> Bool {
