@@ -1,0 +1,71 @@
+// Which steel the zinc protects. Charge needs both metal and moisture to travel.
+import ./layout { Layout, are_joined }
+import ./patch { Patch }
+
+// A film of water resists the current, so a block's protection ends after this many patches.
+pub const reach = 16
+
+// A patch is protected by the zinc on patch `block`, which is `steps` patches away.
+pub data Cover { block: Size, steps: Size }
+
+// A patch that has rusted right through has no metal to carry a current.
+pub fn conducts(patch: Patch) -> Bool {
+  claim result == (patch.steel > 0 and max(patch.water, patch.damp) >= 1500)
+
+  patch.steel > 0 and patch.is_wet()
+}
+
+// Whether an unbroken chain of wet steel, of just this many steps, leads from one patch to another.
+pub spec fn is_wired(layout: Layout, patches: [Patch], from: Int, to: Int, steps: Int) -> Bool {
+  if not (0 <= to < patches.size and to < layout.sites.size and conducts(patches[to])) {
+    return false
+  }
+
+  if steps <= 0 { return from == to }
+  any via in 0..layout.sites.size {
+    are_joined(layout.sites[via], layout.sites[to])
+      and is_wired(layout, patches, from, via, steps - 1)
+  }
+}
+
+pub spec fn is_sound(cover: Cover, layout: Layout, patches: [Patch], at: Int) -> Bool {
+  cover.block < patches.size
+    and patches[cover.block].zinc > 0
+    and cover.steps <= reach
+    and is_wired(layout, patches, cover.block, at, cover.steps)
+}
+
+// Finds the nearest block, if any, for each patch. Protection spreads out from all the blocks at
+// once, a step at a time.
+pub fn find_covers(layout: Layout, patches: [Patch]) -> List<Cover?> {
+  require layout.sites.size == patches.size
+  claim result.size == patches.size
+  claim every at in 0..patches.size {
+    if result[at] is some(cover) { is_sound(cover, layout, patches, at) }
+  }
+
+  var covers: List<Cover?> = List.filled(patches.size, none)
+  var queue = List<Size>()
+  for at, patch in patches {
+    if patch.zinc > 0 and conducts(patch) {
+      covers[at] = Cover { block: at, steps: 0 }
+      queue.push(at)
+    }
+  }
+
+  var done = 0
+  while done < queue.size {
+    at = queue[done]
+    done += 1
+    cover = covers[at] else panic("only covered patches are queued")
+    if cover.steps == reach { continue }
+    for next in layout.neighbors[at] {
+      if covers[next] is none and conducts(patches[next]) {
+        covers[next] = Cover { block: cover.block, steps: cover.steps + 1 }
+        queue.push(next)
+      }
+    }
+  }
+
+  covers
+}
