@@ -1,14 +1,19 @@
 // The whole bridge and its books. Other modules can only change it through these methods, so the
 // rules here hold whatever the weather, the crew or the player does.
+import ./circuit { Cover }
 import ./coat { Coat }
+import ./corrosion
 import ./creep
-import ./layout { Layout }
+import ./layout { Layout, are_joined }
 import ./patch { Patch, full_steel, metal_in, salt_in, zinc_block }
 import ./wetting { Air }
 
+// `covers` and `anodes` say where each patch drew its charge from in the latest tick.
 pub type Bridge {
   pub readonly layout: Layout,
   pub readonly patches: List<Patch>,
+  pub readonly covers: List<Cover?>,
+  pub readonly anodes: List<Size?>,
   pub readonly scrapings: Size = 0,
   pub readonly salt_landed: Size = 0,
   pub readonly salt_rinsed: Size = 0,
@@ -24,7 +29,13 @@ pub type Bridge {
   }
 
 pub fn Bridge.new(layout: Layout) -> Bridge {
-  Bridge { layout, patches: List.filled(layout.sites.size, Patch {}) }
+  count = layout.sites.size
+  Bridge {
+    layout,
+    patches: List.filled(count, Patch {}),
+    covers: List.filled(count, none),
+    anodes: List.filled(count, none),
+  }
 }
 
 // ## The weather
@@ -35,6 +46,36 @@ pub fn Bridge.expose(edit self, air: Air) {
 }
 
 pub fn Bridge.creep(edit self) { creep.creep(edit @patches, @layout) }
+
+pub fn Bridge.corrode(edit self) {
+  spec was = old @patches
+  spec sites = (old @layout).sites
+
+  // Zinc protects only steel that's connected to it by both metal and moisture.
+  claim every at in 0..was.size {
+    if @covers[at] is some(cover) { circuit.is_sound(cover, @layout, was, at) }
+  }
+
+  // No other damp steel gets off. Either it rusts, or the steel beside it does.
+  claim every at in 0..was.size {
+    if corrosion.draws_charge(was[at]) and @covers[at] is none {
+      any eaten in 0..was.size {
+        (eaten == at or are_joined(sites[at], sites[eaten]))
+          and @patches[eaten].steel < was[eaten].steel
+      }
+    }
+  }
+
+  // Steel that's dry or protected loses nothing.
+  claim every at in 0..was.size {
+    if not was[at].is_wet() or @covers[at] is not none { @patches[at].steel == was[at].steel }
+  }
+
+  @covers = circuit.find_covers(@layout, @patches)
+  @anodes = corrosion.find_anodes(@layout, @patches, @covers)
+  corrosion.eat_zinc(edit @patches, @covers)
+  corrosion.eat_steel(edit @patches, @anodes)
+}
 
 // ## The tools
 
