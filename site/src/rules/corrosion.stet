@@ -11,7 +11,7 @@ pub fn draws_charge(patch: Patch) -> Bool { patch.steel > 0 and patch.damp >= we
 // it up, and paint slows it by keeping the oxygen out.
 pub fn charge_drawn(patch: Patch) -> Size {
   oxygen = full - patch.paint * 3 / 4
-  1 + share(share(700 + level(patch.buried_salt) / 3, patch.damp), oxygen)
+  1 + share(share(400 + level(patch.buried_salt) / 10, patch.damp), oxygen)
 }
 
 // Steel gives way first where it's salty, flawed, or starved of air under paint. A crust of rust

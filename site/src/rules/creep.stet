@@ -17,9 +17,9 @@ pub fn creep(edit patches: [Patch], layout: Layout) {
 
     // Damp rust swells, and lifts its own paint and the paint next door.
     swelling = min(patches[at].rust, thickest_crust)
-    lift(edit patches[at], swelling / 1000)
+    lift(edit patches[at], swelling / 2500)
     for next in layout.neighbors[at] {
-      lift(edit patches[next], swelling / 8000)
+      lift(edit patches[next], swelling / 20_000)
       wick(edit patches, at, next)
     }
   }
@@ -34,7 +34,7 @@ fn lift(edit patch: Patch, amount: Int) { patch.paint = level(patch.paint - amou
 
 // Salty damp is drawn in under a neighbor's paint, more easily once that has begun to lift.
 fn wick(edit patches: [Patch], from: Size, to: Size) {
-  gap: Level = 30 + (full - patches[to].paint) / 25
+  gap: Level = 10 + (full - patches[to].paint) / 100
   salt = share(max(patches[from].buried_salt - patches[to].buried_salt, 0), gap)
   patches[from].buried_salt -= salt
   patches[to].buried_salt += salt

@@ -11,12 +11,9 @@ fn after_creeping(row: Str, first: Patch) -> List<Patch> {
 
 test "damp rust lifts the paint next door, and salty damp creeps in under it" {
   patches = after_creeping("000", sore)
-  expect patches[1].paint == full - 20 * (50 + 1)
-  expect patches[1].buried_salt > 500 and patches[1].damp > 500
-
-  // The second patch has just become damp enough to pass a trace on, but it has no rust to push
-  // with.
-  expect patches[2] == Patch { paint: full - 20, buried_salt: 10, damp: 91 }
+  expect patches[1].paint == full - 20 * (20 + 1)
+  expect patches[1].buried_salt > 150 and patches[1].damp > 500
+  expect patches[2] == Patch { paint: full - 20 }
 }
 
 test "dry rust doesn't spread" {

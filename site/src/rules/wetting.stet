@@ -28,7 +28,7 @@ fn expose(edit patch: Patch, site: Site, air: Air) -> Size {
   spray = share(air.spray, site.exposure)
   evaporated = air.drying / (if site.is_joint { 400 } else { 130 })
   patch.water = level(patch.water + air.rain / 40 + spray / 40 + air.fog / 200 - evaporated)
-  landed = spray / 500
+  landed = spray / 1000
   patch.salt += landed
   landed
 }

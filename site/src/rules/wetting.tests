@@ -12,7 +12,7 @@ test "spray leaves its salt behind when it dries, and none where it can't reach"
   var patches = [Patch {}, Patch {}]
   expose_for(10, edit patches, layout, Air { spray: full })
   expose_for(100, edit patches, layout, Air { drying: full })
-  expect patches == [Patch { salt: 200 }, Patch {}]
+  expect patches == [Patch { salt: 100 }, Patch {}]
 }
 
 test "a joint stays wet long after a flat plate has dried" {
