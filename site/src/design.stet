@@ -16,7 +16,7 @@ pub const stance = 13.0
 // The deck rests on rubber here, so that the three spans share no metal.
 pub const gaps: [F32; 2] = [144.5, 175.5]
 
-// They're drawn in this order. A gusset is the round plate over a joint.
+// They're drawn in this order. A gusset is the eight-sided plate over a joint.
 pub type Shape = tie | tube | deck | gusset
 
 pub data Girder { shape: Shape, from: Vec2, to: Vec2, radius: F32 }
@@ -90,9 +90,16 @@ fn middle_span() -> List<Girder> {
 
 // The distance from a point to the girder's surface, which is negative inside it.
 pub fn Girder.distance_to(self, at: Vec2) -> F32 {
+  if @shape == :gusset { return octagon(at - @from) - @radius }
+
   run = @to - @from
   along = saturate((at - @from).dot(run) / max(run.length_squared(), 0.001))
   (at - @from - run * along).length() - @radius
+}
+
+// The size of the octagon about the origin that passes through this point.
+pub fn octagon(at: Vec2) -> F32 {
+  max(at.max_abs_component(), (at.x.abs() + at.y.abs()) * 0.72)
 }
 
 // Divides the girders into patches, row by row from the top.

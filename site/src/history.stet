@@ -31,7 +31,7 @@ pub fn old_bridge() -> Bridge {
   }
 
   // One last shower draws the first streaks.
-  for _ in 0..40 { bridge.expose(Air { rain: full }) }
+  for _ in 0..90 { bridge.expose(Air { rain: full }) }
 
   bridge
 }

@@ -95,8 +95,8 @@ pub fn spare_water(patch: Patch, site: Site) -> Level {
 // A streak is fed by open rust, and grows fainter on its way down.
 fn bleed(edit patches: [Patch], from: Size, to: Size) {
   room = max(deepest_stain - patches[to].stain, 0)
-  from_rust = min(share(patches[from].rust, leakiness(patches[from])) / 1500, room)
-  from_stain = min(max(patches[from].stain * 7 / 8 - patches[to].stain, 0) / 8, room - from_rust)
+  from_rust = min(share(patches[from].rust, leakiness(patches[from])) / 400, room)
+  from_stain = min(max(patches[from].stain * 24 / 25 - patches[to].stain, 0) / 2, room - from_rust)
   patches[from].rust -= from_rust
   patches[from].stain -= from_stain
   patches[to].stain += from_rust + from_stain

@@ -1,0 +1,37 @@
+import test_tabs { css, open_tab, wait }
+import ./looking { look, open_world, pass }
+
+with test_tabs
+
+test "the bridge shows coats that don't match, and rust" {
+  set_time_limit(180s)
+  tab = open_world()
+  expect look(tab, 95.0, 35.0).is_green()
+  expect look(tab, 72.0, 36.0).is_blue()
+  expect look(tab, 97.0, 95.0).is_rust()
+}
+
+test "granite piers stand in a sea that reflects the bridge, under a sky that darkens at night" {
+  set_time_limit(180s)
+  tab = open_world()
+  (pier, sky) = (look(tab, 97.0, 106.0), look(tab, 250.0, -30.0))
+  expect pier.r > pier.b > 100
+  expect sky.is_blue() and look(tab, 160.0, 150.0).is_blue()
+  expect look(tab, 302.0, 135.0).r > look(tab, 160.0, 135.0).r + 20
+
+  pass(tab, 160s)
+  expect look(tab, 250.0, -30.0).brightness() < sky.brightness() / 2
+  expect look(tab, 95.0, 25.0).is_green()  // It's floodlit.
+}
+
+test "the bridge is drawn again after the GPU is lost" {
+  set_time_limit(180s)
+  tab = open_world()
+  tab.lose_gpu(missing_for: 1s)
+  pass(tab, 3s)
+  expect look(tab, 95.0, 35.0).is_green()
+}
+
+test "a browser with no GPU is told what it needs" {
+  expect open_tab("/").is_visible("This page needs a browser that has WebGPU.")
+}

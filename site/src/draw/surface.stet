@@ -1,0 +1,136 @@
+// Carries the state of every patch to the GPU, as textures that the girders' shader reads.
+import gpu
+import graphics { Texture }
+import shading {
+  Rgb, Rgba, Vec2, floor, fract, random, rgb, rgba, saturate, smoothstep, sqrt, srgb, vec2,
+}
+import /site/src/design { height, width }
+import /site/src/rules/bridge { Bridge }
+import /site/src/rules/coat { Coat, Tin }
+import /site/src/rules/layout { Layout }
+import /site/src/rules/patch { Patch, full, full_steel }
+import /site/src/rules/wetting
+
+// What shows at one point of the steel. Each number runs from 0.0 to 1.0.
+pub data Finish {
+  color: Rgb,
+  paint: F32,
+  rust: F32,
+  stain: F32,
+  steel: F32,
+  plate: F32,
+  water: F32,
+  damp: F32,
+  salt: F32,
+  buried_salt: F32,
+}
+
+pub Finish is vector
+
+// The steel changes ten times a second, so `shown` eases toward `latest`. `nearest` has a patch for
+// every texel, even those in the air, so that a girder's edge doesn't blend with nothing.
+pub type Surface {
+  nearest: gpu.Buffer<u32>,
+  latest: gpu.Buffer<Finish>,
+  shown: gpu.Buffer<Finish>,
+  pub readonly maps: Maps,
+}
+
+pub type Maps { coat: Texture, metal: Texture, brine: Texture }
+
+pub fn Surface.new(bridge: Bridge) -> Surface {
+  Surface {
+    nearest: gpu.Buffer.of(nearest_patches(bridge.layout)),
+    latest: finishes(bridge),
+    shown: finishes(bridge),
+    maps: Maps { coat: blank_map(), metal: blank_map(), brine: blank_map() },
+  }
+}
+
+fn blank_map() -> Texture { graphics.create_writable_texture(width, height) }
+
+fn nearest_patches(layout: Layout) -> List<u32> {
+  var nearest = List.filled(width * height, u32(0))
+
+  // Each patch claims the texels round it, and nearer claims are made later.
+  for offset in offsets_from_far_to_near() {
+    for at, site in layout.sites {
+      (x, y) = (site.x + offset.0, site.y + offset.1)
+      if 0 <= x < width and 0 <= y < height { nearest[y * width + x] = u32(at) }
+    }
+  }
+
+  nearest
+}
+
+fn offsets_from_far_to_near() -> List<(Int, Int)> {
+  List.filled_by(25, k => (k % 5 - 2, k / 5 - 2)).sorted_by(((x, y)) => -(x * x + y * y))
+}
+
+fn finishes(bridge: Bridge) -> gpu.Buffer<Finish> {
+  colors = Tin.all.map(tin => srgb(tin.color))
+  gpu.Buffer.of(bridge.patches.map(patch => finish_of(patch, colors[Int(patch.coat.tin)])))
+}
+
+fn finish_of(patch: Patch, tin_color: Rgb) -> Finish {
+  Finish {
+    color: batch_color(tin_color, patch.coat),
+    paint: F32(patch.paint) / full,
+    rust: sqrt(saturate(F32(patch.rust) / 1_600_000)),
+    stain: saturate(F32(patch.stain) / wetting.deepest_stain),
+    steel: F32(patch.steel) / full_steel,
+    plate: if patch.is_plated { 1 } else { 0 },
+    water: F32(patch.water) / full,
+    damp: F32(patch.damp) / full,
+    salt: saturate(F32(patch.salt) / 5000),
+    buried_salt: saturate(F32(patch.buried_salt) / 5000),
+  }
+}
+
+// Each batch is a little lighter or darker than the tin's label, and a little warmer or cooler.
+fn batch_color(tin_color: Rgb, coat: Coat) -> Rgb {
+  (lightness, warmth) = (fract(F32(coat.batch) * 0.618), fract(F32(coat.batch) * 0.271) - 0.5)
+  tin_color * rgb(1 + warmth * 0.2, 1, 1 - warmth * 0.35) * (0.68 + lightness * 0.5)
+}
+
+pub fn Surface.read(edit self, bridge: Bridge) { @latest = finishes(bridge) }
+
+// Call this before each frame.
+pub fn Surface.refresh(edit self, seconds: F32) {
+  ease = saturate(seconds * 14)
+  @shown.each((at, edit finish) => finish += (@latest.items()[at] - finish) * ease)
+  @maps.coat.fill((x, y) => @texel(x, y).color.with_alpha(@texel(x, y).paint))
+  @maps.metal.fill((x, y) => {
+    finish = @texel(x, y)
+    rgba(finish.rust, finish.stain, finish.steel, finish.plate)
+  })
+
+  @maps.brine.fill((x, y) => {
+    finish = @texel(x, y)
+    rgba(finish.water, finish.damp, finish.salt, finish.buried_salt)
+  })
+}
+
+fn Surface.texel(self, x: Size, y: Size) -> Finish {
+  @shown.items()[@nearest.items()[y * width + x]]
+}
+
+// Most things blend from patch to patch, but one coat meets the next at a sharp edge.
+pub fn Maps.at(self, at: Vec2) -> Finish {
+  sharpened = at.map(part => floor(part) + smoothstep(0.4, 0.6, fract(part)))
+  (metal, brine) = (@metal.sample(to_uv(at)), @brine.sample(to_uv(at)))
+  Finish {
+    color: @coat.sample(to_uv(sharpened)).rgb(),
+    paint: @coat.sample(to_uv(at)).a,
+    rust: metal.r,
+    stain: metal.g,
+    steel: metal.b,
+    plate: metal.a,
+    water: brine.r,
+    damp: brine.g,
+    salt: brine.b,
+    buried_salt: brine.a,
+  }
+}
+
+fn to_uv(at: Vec2) -> Vec2 { (at + 0.5) / vec2(width, height) }

@@ -1,0 +1,37 @@
+// Helpers for tests that look at the picture.
+import test_tabs { BrowserTab, css, open_blank_tab, wait }
+
+// This window shows the whole bridge at two pixels to a patch.
+pub fn open_world() -> BrowserTab {
+  tab = open_blank_tab()
+  tab.add_gpu()
+  tab.resize(672, 420)
+  tab.set_frame_rate(10)
+  tab.visit("/")
+  wait(300ms)
+  tab
+}
+
+// Drawing is slow in a test, so only the last few frames are drawn.
+pub fn pass(tab: BrowserTab, time: Duration) {
+  tab.set_gpu_drawing(false)
+  wait(time - 200ms)
+  tab.set_gpu_drawing(true)
+  wait(200ms)
+}
+
+// The pixel at which the first view shows a place in the world.
+pub fn pixel_of(x: F64, y: F64) -> (F64, F64) { ((x + 8.0) * 2.0, (y + 37.0) * 2.0) }
+
+pub data Color { r: Int, g: Int, b: Int }
+
+pub fn look(tab: BrowserTab, x: F64, y: F64) -> Color {
+  (across, down) = pixel_of(x, y)
+  color = tab.color_at(css("canvas"), across, down)
+  Color { r: color.r, g: color.g, b: color.b }
+}
+
+pub fn Color.brightness(self) -> Int { (@r + @g + @b) / 3 }
+pub fn Color.is_rust(self) -> Bool { @r > @g + 40 and @g > @b }
+pub fn Color.is_green(self) -> Bool { @g > @r + 30 and @g >= @b }
+pub fn Color.is_blue(self) -> Bool { @b > @r + 40 and @b > @g + 15 }
