@@ -1,0 +1,77 @@
+// The crew, the player's orders, and the store of zinc.
+import shading { vec2 }
+import ./job { Job }
+import ./rules/bridge { Bridge }
+import ./worker { Worker }
+
+pub const most_orders = 150
+pub const most_zinc = 6
+const seconds_per_delivery = 25.0
+
+pub type Refusal = too_many_orders | no_zinc
+
+// `orders` has those that nobody has taken yet, oldest first.
+pub type Crew {
+  pub readonly workers: List<Worker>,
+  pub readonly orders: List<Job> = [],
+  pub readonly zinc: Size = 4,
+  since_delivery: F32 = 0,
+}
+
+pub fn Crew.new() -> Crew {
+  Crew { workers: [vec2(60, 62), vec2(112, 52), vec2(204, 60), vec2(262, 50)].map(Worker.new) }
+}
+
+// All the player's jobs that aren't finished.
+pub fn Crew.outstanding(self) -> List<Job> {
+  @workers.flat_map(worker => worker.plan.filter(job => job.is_ordered)) + @orders
+}
+
+// An order for zinc takes its block from the store at once, so that no block is promised twice.
+pub fn Crew.order(edit self, job: Job) {
+  if @orders.size >= most_orders { fail Refusal.too_many_orders }
+  if job.tool == :zinc {
+    if @zinc == 0 { fail Refusal.no_zinc }
+    @zinc -= 1
+  }
+
+  @orders.push(Job { ..job, is_ordered: true })
+}
+
+pub fn Crew.cancel_orders(edit self) {
+  @zinc += @outstanding().count(job => job.tool == :zinc)
+  @orders.clear()
+  for edit worker in @workers { worker.drop_jobs(job => job.is_ordered) }
+}
+
+pub fn Crew.step(edit self, edit bridge: Bridge, seconds: F32) {
+  @since_delivery += seconds
+  if @since_delivery >= seconds_per_delivery {
+    @since_delivery = 0
+    if @zinc < most_zinc { @zinc += 1 }
+  }
+
+  @hand_out_order()
+  for edit worker in @workers { worker.step(edit bridge, seconds) }
+}
+
+// Gives the oldest order that can be started to the nearest worker who is free for it.
+fn Crew.hand_out_order(edit self) {
+  free = List.filled_by(@workers.size, k => k).filter(k => not @workers[k].has_order())
+  if free.is_empty() { return }
+  next = List.filled_by(@orders.size, k => k).first_where(k => @can_start(k)) else return
+  job = @orders.remove(next)
+  nearest = free.min_by(k => (@workers[k].at - job.at).length().to_int_clamped()) else return
+  @workers[nearest].take_on([job])
+}
+
+// Work on one spot is done in the order that it was asked for, so paint never overtakes a wash.
+fn Crew.can_start(self, position: Size) -> Bool {
+  job = @orders[position]
+  not @orders[..position].any(earlier => must_wait(job, earlier))
+    and not @workers.any(worker => worker.has_order() and must_wait(job, worker.plan[0]))
+}
+
+fn must_wait(job: Job, earlier: Job) -> Bool {
+  job.overlaps(earlier) and (job.tool, job.coat) != (earlier.tool, earlier.coat)
+}

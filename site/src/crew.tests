@@ -1,0 +1,66 @@
+import ./job { Tool }
+import ./rules/coat { Coat }
+import ./rules/layout { Layout, Site }
+import ./rules/patch { full, zinc_block }
+
+// One long beam, with salt and rust all along it.
+fn rusty_beam() -> Bridge {
+  var bridge = Bridge(Layout(List.filled_by(200, x => Site { x, y: 60 })))
+  for at in 0..200 { bridge.age(at, 5000, 70, 1000) }
+  bridge
+}
+
+fn work(edit crew: Crew, edit bridge: Bridge, seconds: Int) {
+  for _ in 0..seconds * 20 { crew.step(edit bridge, 0.05) }
+}
+
+test "the nearest worker goes to an order, and does it only on arriving" {
+  var bridge = rusty_beam(), crew = Crew()
+  crew.order(Job(:scrape, bridge.layout, 170))
+  crew.step(edit bridge, 0.05)
+  expect crew.workers.map(worker => worker.has_order()) == [false, false, true, false]
+  expect bridge.scrapings == 0
+
+  work(edit crew, edit bridge, 3)
+  expect bridge.scrapings == 9 * 1000
+  expect [165, 166, 174, 175].map(at => bridge.patches[at].rust) == [1000, 0, 0, 1000]
+  expect crew.outstanding().is_empty()
+}
+
+test "four workers at once leave what one would, doing the orders in turn" (
+  orders: [(Tool, u8, Bool); 12],
+) {
+  var bridge = rusty_beam(), expected = rusty_beam(), crew = Crew()
+  for (tool, place, is_red) in orders {
+    // Plates share one heap of scrapings, so who gets them does depend on timing.
+    if tool == :plate { continue }
+    coat = Coat { tin: if is_red { :red } else { :blue } }
+    job = Job(tool, bridge.layout, 100 + Int(place) / 8, coat)
+    crew.order(job) catch _ { continue }
+    for spot in job.patches { job.apply(edit expected, spot) }
+  }
+
+  work(edit crew, edit bridge, 60)
+  expect bridge.patches == expected.patches
+}
+
+test "zinc runs out, comes back if its order is canceled, and is delivered up to a limit" {
+  var bridge = rusty_beam(), crew = Crew()
+  for spot in [10, 20, 30, 40] { crew.order(Job(:zinc, bridge.layout, spot)) }
+  expect crew.order(Job(:zinc, bridge.layout, 50)) fails Refusal.no_zinc
+
+  crew.step(edit bridge, 0.05)
+  crew.cancel_orders()
+  expect crew.zinc == 4
+  work(edit crew, edit bridge, 26)
+  expect crew.zinc == 5 and bridge.patches.all(patch => patch.zinc == 0)
+  work(edit crew, edit bridge, 100)
+  expect crew.zinc == most_zinc
+}
+
+test "only so many orders can wait" {
+  var crew = Crew()
+  job = Job(:wash, rusty_beam().layout, 0)
+  for _ in 0..most_orders { crew.order(job) }
+  expect crew.order(job) fails Refusal.too_many_orders
+}

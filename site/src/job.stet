@@ -1,0 +1,54 @@
+// A piece of work for one of the crew.
+import shading { Vec2, vec2 }
+import ./rules/bridge { Bridge }
+import ./rules/coat { Coat }
+import ./rules/layout { Layout }
+
+// `radius` is how far round the spot a job reaches, and `seconds` is how long it takes at full pace.
+pub table Tool | label: Str | radius: Size | seconds: F32 {
+  scrape | "Scrape" | 4 | 0.8
+  wash   | "Wash"   | 5 | 0.5
+  paint  | "Paint"  | 4 | 0.6
+  zinc   | "Zinc"   | 0 | 1.0
+  plate  | "Plate"  | 4 | 1.2
+}
+
+// `patches` has all that the job covers, in the order that they're worked. The worker waits for
+// `delay` seconds before starting.
+pub data Job {
+  tool: Tool,
+  at: Vec2,
+  patches: List<Size>,
+  coat: Coat = Coat {},
+  delay: F32 = 0,
+  is_ordered: Bool = false,
+}
+
+pub fn Job.new(tool: Tool, layout: Layout, spot: Size, coat: Coat = Coat {}) -> Job {
+  site = layout.sites[spot]
+  Job { tool, at: place_of(layout, spot), patches: layout.around(site.x, site.y, tool.radius), coat }
+}
+
+pub fn place_of(layout: Layout, spot: Size) -> Vec2 {
+  vec2(F32(layout.sites[spot].x), F32(layout.sites[spot].y))
+}
+
+// The patch that a pointer at this place is on, or has only just missed.
+pub fn spot_near(layout: Layout, at: Vec2) -> Size? {
+  layout.around(at.x.round().to_int_clamped(-999, 999), at.y.round().to_int_clamped(-999, 999), 3)
+    .min_by(spot => ((place_of(layout, spot) - at).length() * 100).to_int_clamped())
+}
+
+pub fn Job.overlaps(self, other: Job) -> Bool {
+  (@at - other.at).length() <= F32(@tool.radius + other.tool.radius + 1)
+}
+
+pub fn Job.apply(self, edit bridge: Bridge, spot: Size) {
+  match @tool {
+    :scrape => bridge.scrape(spot)
+    :wash => bridge.wash(spot)
+    :paint => bridge.paint(spot, @coat)
+    :zinc => bridge.bolt_zinc(spot)
+    :plate => bridge.plate(spot)
+  }
+}

@@ -1,0 +1,65 @@
+// One of the crew, who hangs on a rope and is winched from job to job.
+import shading { Vec2, saturate }
+import ./job { Job }
+import ./rules/bridge { Bridge }
+
+const top_speed = 42.0
+
+// Left to the foreman, the crew takes its time.
+const easy_pace = 0.25
+
+// The first job in `plan` is the one in hand. `spent` is the time since arriving at it, and `done`
+// is how many of its patches are finished.
+pub type Worker {
+  pub readonly at: Vec2,
+  pub readonly velocity: Vec2 = Vec2.zero(),
+  pub readonly plan: List<Job> = [],
+  spent: F32 = 0,
+  pub readonly done: Size = 0,
+}
+
+pub fn Worker.new(at: Vec2) -> Worker { Worker { at } }
+
+pub fn Worker.job(self) -> read Job? { @plan.first() }
+
+pub fn Worker.is_working(self) -> Bool { @job() is some(job) and @spent > job.delay }
+
+pub fn Worker.has_order(self) -> Bool { @job()?.is_ordered == true }
+
+// These go ahead of anything that's planned. A job that's interrupted is later begun again.
+pub fn Worker.take_on(edit self, jobs: List<Job>) {
+  @plan = jobs + @plan
+  (@spent, @done) = (0, 0)
+}
+
+pub fn Worker.drop_jobs(edit self, should_drop: fn(Job) -> Bool) {
+  if @job() is some(job) and should_drop(job) { (@spent, @done) = (0, 0) }
+  @plan.retain(job => not should_drop(job))
+}
+
+pub fn Worker.step(edit self, edit bridge: Bridge, seconds: F32) {
+  job = copy (@job() else {
+    @move_toward(@at, 0, seconds)
+    return
+  })
+  pace: F32 = if job.is_ordered { 1 } else { easy_pace }
+  @move_toward(job.at, top_speed * (0.2 + pace * 0.8), seconds)
+  if @spent == 0 and (job.at - @at).length() > 1.5 { return }
+
+  @spent += seconds
+  progress = saturate((@spent - job.delay) * pace / job.tool.seconds)
+  due = (progress * F32(job.patches.size)).to_int_clamped(0, job.patches.size)
+  for spot in job.patches[@done..due] { job.apply(edit bridge, spot) }
+  @done = due
+  if progress == 1 {
+    _ = @plan.remove(0)
+    (@spent, @done) = (0, 0)
+  }
+}
+
+// The winch slows as it gets near, and takes a moment to change speed.
+fn Worker.move_toward(edit self, goal: Vec2, speed: F32, seconds: F32) {
+  wanted = (goal - @at).normalize_or_zero() * min(speed, (goal - @at).length() * 5)
+  @velocity = @velocity.mix(wanted, saturate(seconds * 12))
+  @at += @velocity * seconds
+}
