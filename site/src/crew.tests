@@ -1,7 +1,6 @@
 import ./job { Tool }
 import ./rules/coat { Coat }
 import ./rules/layout { Layout, Site }
-import ./rules/patch { full, zinc_block }
 
 // One long beam, with salt and rust all along it.
 fn rusty_beam() -> Bridge {

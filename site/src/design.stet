@@ -16,6 +16,18 @@ pub const stance = 13.0
 // The deck rests on rubber here, so that the three spans share no metal.
 pub const gaps: [F32; 2] = [144.5, 175.5]
 
+// The crew's ropes run on a cable, which is strung between posts at these points.
+pub const cable: [Vec2; _] = [
+  vec2(18, 38), vec2(48, 27), vec2(73, 4), vec2(95, 4), vec2(120, 27), vec2(141, 46.5),
+  vec2(179, 46.5), vec2(200, 27), vec2(225, 4), vec2(247, 4), vec2(272, 27), vec2(302, 38),
+]
+
+pub fn cable_above(x: F32) -> Vec2 {
+  next = cable.count(post => post.x < x).clamp(1, cable.size - 1)
+  (west, east) = (cable[next - 1], cable[next])
+  west.mix(east, saturate((x - west.x) / (east.x - west.x)))
+}
+
 // They're drawn in this order. A gusset is the eight-sided plate over a joint.
 pub type Shape = tie | tube | deck | gusset
 

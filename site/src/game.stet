@@ -2,8 +2,14 @@
 import browser
 import gpu
 import graphics
-import ./camera { Camera }
+import widgets/toasts
+import ./controls
+import ./crew { Refusal }
 import ./draw/scene { Scene }
+import ./job { Job, spot_near }
+import ./report { Report }
+import ./rules/coat { Coat }
+import ./stroke { Stroke }
 import ./world { World }
 
 // A hidden tab gets no frames, so the world waits for it in place of catching up.
@@ -11,7 +17,7 @@ const longest_frame = 0.1
 
 var screen: HTMLCanvasElement? = none
 pub var has_gpu: Bool? = none
-var camera = Camera()
+pub var report = Report {}
 
 pub fn attach(canvas: HTMLCanvasElement) { @screen = canvas }
 
@@ -31,7 +37,7 @@ task find_gpu {
 task play {
   run while @screen is some(canvas)
 
-  var world = World(), scene: Scene? = none
+  var world = World(), scene: Scene? = none, stroke: Stroke? = none
   var last_frame = await Window.next_frame()
   loop {
     now = await Window.next_frame()
@@ -43,13 +49,46 @@ task play {
     }
 
     graphics.resize_to_display(canvas, most_pixels: 3_000_000)
-    @camera.resize(F32(canvas.width) / F32(max(canvas.height, 1)))
+    controls.resize(F32(canvas.width) / F32(max(canvas.height, 1)))
+    for command in controls.take_commands() { obey(command, edit world, edit stroke) }
     world.step(seconds)
+    @report = Report(world)
 
     if scene is none { scene = Scene(world) }
     if edit scene is some(shown) {
       shown.follow(world, F32(seconds))
-      shown.draw(canvas, world, @camera.view())
+      shown.draw(canvas, world, controls.camera.view(), job_under_pointer(world))
     }
   }
+}
+
+fn obey(command: controls.Command, edit world: World, edit stroke: Stroke?) {
+  match command {
+    // Every stroke of paint comes from whichever batch is open that minute.
+    :begin(tool, tin, at) =>
+      stroke = Stroke(tool, Coat { tin, batch: u8.wrap(world.ticks / 600) }, at)
+    :drag(at) => if edit stroke is some(current) {
+      for job in current.move_to(world.bridge.layout, at) {
+        world.crew.order(job) catch refusal { explain(refusal) }
+      }
+    }
+    :cancel_orders => world.crew.cancel_orders()
+  }
+}
+
+// One drag may be refused many times, and one notice is enough.
+action explain(refusal: Refusal) {
+  skip if running
+
+  toasts.show(match refusal {
+    :no_zinc => "The zinc has run out. Another block is on its way."
+    :too_many_orders => "The crew has all the orders that it can remember."
+  })
+
+  await sleep(5s)
+}
+
+fn job_under_pointer(world: World) -> Job? {
+  spot = try spot_near(world.bridge.layout, controls.camera.place_of(try controls.hover))
+  Job(try controls.tool, world.bridge.layout, spot, Coat { tin: controls.tin })
 }

@@ -4,13 +4,14 @@ import ./rules/bridge { Bridge }
 import ./rules/coat { Coat }
 import ./rules/layout { Layout }
 
-// `radius` is how far round the spot a job reaches, and `seconds` is how long it takes at full pace.
+// `radius` is how far round the spot a job reaches, and `seconds` is how long it takes at full
+// pace.
 pub table Tool | label: Str | radius: Size | seconds: F32 {
-  scrape | "Scrape" | 4 | 0.8
-  wash   | "Wash"   | 5 | 0.5
-  paint  | "Paint"  | 4 | 0.6
-  zinc   | "Zinc"   | 0 | 1.0
-  plate  | "Plate"  | 4 | 1.2
+  scrape       | "Scrape"   | 4            | 0.8
+  wash         | "Wash"     | 5            | 0.5
+  paint        | "Paint"    | 4            | 0.6
+  zinc         | "Zinc"     | 0            | 1.0
+  plate        | "Plate"    | 4            | 1.2
 }
 
 // `patches` has all that the job covers, in the order that they're worked. The worker waits for
@@ -26,7 +27,12 @@ pub data Job {
 
 pub fn Job.new(tool: Tool, layout: Layout, spot: Size, coat: Coat = Coat {}) -> Job {
   site = layout.sites[spot]
-  Job { tool, at: place_of(layout, spot), patches: layout.around(site.x, site.y, tool.radius), coat }
+  Job {
+    tool,
+    at: place_of(layout, spot),
+    patches: layout.around(site.x, site.y, tool.radius),
+    coat,
+  }
 }
 
 pub fn place_of(layout: Layout, spot: Size) -> Vec2 {

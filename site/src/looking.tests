@@ -35,3 +35,24 @@ pub fn Color.brightness(self) -> Int { (@r + @g + @b) / 3 }
 pub fn Color.is_rust(self) -> Bool { @r > @g + 40 and @g > @b }
 pub fn Color.is_green(self) -> Bool { @g > @r + 30 and @g >= @b }
 pub fn Color.is_blue(self) -> Bool { @b > @r + 40 and @b > @g + 15 }
+pub fn Color.is_red(self) -> Bool { @r > 2 * @g and @b >= @g }
+pub fn Color.is_yellow(self) -> Bool { @r > @b + 90 and @g > @b + 80 }
+pub fn Color.is_gray(self) -> Bool { (@r - @g).abs() < 14 and (@g - @b).abs() < 22 and @g > 110 }
+
+// Whether this place, or one beside it, passes the test.
+pub fn shows_near(tab: BrowserTab, x: F64, y: F64, is_wanted: fn(Color) -> Bool) -> Bool {
+  [0.0, -1.0, 1.0].any(
+    down => [0.0, -1.0, 1.0].any(across => is_wanted(look(tab, x + across, y + down)))
+  )
+}
+
+pub fn point(tab: BrowserTab, x: F64, y: F64) {
+  (across, down) = pixel_of(x, y)
+  tab.point_at(css("canvas"), across, down)
+}
+
+pub fn touch(tab: BrowserTab, x: F64, y: F64) {
+  point(tab, x, y)
+  tab.pointer_down()
+  tab.pointer_up()
+}

@@ -42,6 +42,7 @@ pub fn Worker.step(edit self, edit bridge: Bridge, seconds: F32) {
     @move_toward(@at, 0, seconds)
     return
   })
+
   pace: F32 = if job.is_ordered { 1 } else { easy_pace }
   @move_toward(job.at, top_speed * (0.2 + pace * 0.8), seconds)
   if @spent == 0 and (job.at - @at).length() > 1.5 { return }

@@ -1,5 +1,6 @@
 // Everything that happens, with nothing about how it's drawn. It's all kept on the CPU, so it
 // outlasts the loss of a GPU.
+import ./crew { Crew }
 import ./history
 import ./rules/bridge { Bridge }
 import ./weather { Weather }
@@ -10,6 +11,7 @@ const ticks_per_creep = 5
 // `drift` is how far the wind has carried the clouds.
 pub type World {
   pub readonly bridge: Bridge,
+  pub crew: Crew = Crew(),
   pub readonly time: F64 = 0.0,
   pub readonly ticks: Int = 0,
   pub readonly drift: F64 = 0.0,
@@ -23,6 +25,7 @@ pub fn World.weather(self) -> Weather { weather.at(@time) }
 pub fn World.step(edit self, seconds: F64) {
   @time += seconds
   @drift += seconds * (0.3 + F64(@weather().wind) * 2.0)
+  @crew.step(edit @bridge, F32(seconds))
   while F64(@ticks + 1) * tick_seconds <= @time { @tick() }
 }
 

@@ -4,10 +4,14 @@ import gpu
 import graphics { Frame, RenderPass }
 import shading { Camera2d, transparent }
 import /site/src/design { Girder }
+import /site/src/job { Job }
 import /site/src/world { World }
 import ./air
+import ./figures
 import ./light { Light }
+import ./marks { Mark }
 import ./sea
+import ./shape { Shape }
 import ./steel
 import ./stone { Stone }
 import ./surface { Surface }
@@ -36,9 +40,14 @@ pub fn Scene.follow(edit self, world: World, seconds: F32) {
   @surface.refresh(seconds)
 }
 
-pub fn Scene.draw(self, canvas: HTMLCanvasElement, world: World, view: Camera2d) {
+// `aim` is the job that a press would order.
+pub fn Scene.draw(self, canvas: HTMLCanvasElement, world: World, view: Camera2d, aim: Job?) {
   var frame = Frame.new(canvas)
   light = Light(world.time, world.drift, world.weather(), view.size.y / F32(frame.height))
+
+  in_front = gpu.Buffer.of(figures_of(world, light))
+  var marks = world.crew.outstanding().map(job => Mark(job, false))
+  if aim is some(job) { marks.push(Mark(job, true)) }
 
   // The waves blur the reflection, so a small picture will do.
   reflected = frame.render_to_texture(
@@ -55,6 +64,13 @@ pub fn Scene.draw(self, canvas: HTMLCanvasElement, world: World, view: Camera2d)
     pass.camera = view
     pass.fill(pixel => sea.backdrop(pixel.position_2d(), light, reflected, view))
     @draw_solids(edit pass, light)
+    pass.draw_quads(
+      gpu.Buffer.of(marks),
+      :alpha,
+      mark => mark.quad(light),
+      (pixel, mark) => mark.color_at(pixel.position_2d(), light),
+    )
+    draw_shapes(edit pass, in_front, light)
     pass.fill_with_alpha(
       :alpha,
       pixel => air.color_at(pixel.position_2d(), pixel.uv * view.size / view.size.y, light),
@@ -76,5 +92,25 @@ fn Scene.draw_solids(self, edit pass: RenderPass, light: Light) {
     :alpha,
     block => block.quad(),
     (pixel, block) => block.color_at(pixel.position_2d(), light),
+  )
+}
+
+fn figures_of(world: World, light: Light) -> List<Shape> {
+  var shapes = List<Shape>()
+  figures.add_cable(edit shapes, light)
+  figures.add_zinc(edit shapes, world.bridge)
+  for number, worker in world.crew.workers {
+    figures.add_worker(edit shapes, worker, number, light)
+  }
+
+  shapes
+}
+
+fn draw_shapes(edit pass: RenderPass, shapes: gpu.Buffer<Shape>, light: Light) {
+  pass.draw_quads(
+    shapes,
+    :premultiplied,
+    shape => shape.quad(light),
+    (pixel, shape) => shape.color_at(pixel.position_2d(), light),
   )
 }

@@ -65,7 +65,7 @@ fn foam(at: Vec2, waves: Vec2, light: Light) -> F32 {
   from_tower = min((at.x - design.towers[0]).abs(), (at.x - design.towers[1]).abs())
   from_pier = vec2(from_tower - design.stance, (at.y - sea_level) * 4.5).length()
   wash = smoothstep(0, 0.15, lace - 0.15 - (from_pier - 8) / (7 + light.weather.wind * 14))
-  max(whitecap, wash) * 0.75
+  max(whitecap, wash) * (0.12 + smoothstep(0.35, 0.7, noise(at * vec2(1.4, 3.5) + waves * 2)) * 0.5)
 }
 
 // A path of sparkles leads across the water to a low sun.

@@ -123,7 +123,7 @@ fn weathered(finish: Finish, at: Vec2, grain: F32) -> Rgb {
   streak = streakiness(finish, at)
   beneath = bare_steel(finish, at)
     .mix(streak_orange, streak)
-    .mix(rust(finish, at), smoothstep(0, 0.05, finish.rust - grain * 0.16))
+    .mix(rust(finish, at), smoothstep(0, 0.05, finish.rust - 0.03 - grain * 0.2))
 
   // Paint comes away in flakes, and shows a line of primer where it has broken.
   grip = finish.paint - (0.08 + grain * 0.62)

@@ -1,0 +1,29 @@
+// Turns one press and drag of the pointer into a row of jobs.
+import shading { Vec2 }
+import ./job { Job, Tool, spot_near }
+import ./rules/coat { Coat }
+import ./rules/layout { Layout }
+
+// `last_job` is where the latest job was placed.
+pub type Stroke { tool: Tool, coat: Coat, at: Vec2, last_job: Vec2? = none }
+
+pub fn Stroke.new(tool: Tool, coat: Coat, at: Vec2) -> Stroke { Stroke { tool, coat, at } }
+
+// A quick drag jumps a long way between events, so this looks at every patch along the way.
+pub fn Stroke.move_to(edit self, layout: Layout, end: Vec2) -> List<Job> {
+  var jobs = List<Job>()
+  steps = (end - @at).length().to_int_clamped(1, 1000)
+  for step in 0..=steps {
+    spot = spot_near(layout, @at.mix(end, F32(step) / F32(steps))) else continue
+    place = job.place_of(layout, spot)
+    if @last_job is some(last) and (@tool == :zinc or (place - last).length() < F32(@tool.radius)) {
+      continue
+    }
+
+    jobs.push(Job(@tool, layout, spot, @coat))
+    @last_job = place
+  }
+
+  @at = end
+  jobs
+}

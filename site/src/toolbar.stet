@@ -1,0 +1,72 @@
+// The tools, along the bottom of the window.
+import icons { Icon }
+import ./controls
+import ./game
+import ./job { Tool }
+import ./rules/coat { Tin }
+
+table advice(tool: Tool) -> Str {
+  :scrape => "Drag along a girder to strip its paint and rust. That uncovers the salt, but leaves it there."
+  :wash   => "Hose the salt off. A hose can't reach under paint or rust, so scrape first."
+  :paint  => "Paint seals out the weather, and seals in any salt. Scrape and wash first, or it will blister."
+  :zinc   => "Zinc corrodes first, but only for steel that's wet all the way to it. Try a joint."
+  :plate  => "Rivet a new plate over thin steel. Plates are cast from your scrapings."
+}
+
+pub view Toolbar() {
+  <footer>
+    <p class="advice">
+      if controls.tool is some(tool) { {advice(tool)} }
+    </p>
+    <div class="panel tools">
+      <div role="group" aria-label="Tools">
+        for tool in Tool.all {
+          <button
+            class="tool"
+            aria-label={tool.label}
+            aria-pressed={controls.tool == tool}
+            on.click={controls.choose_tool(tool)}
+          >
+            <ToolIcon tool={tool}/>
+            {tool.label}
+            if tool == :zinc { <span class="stock">{game.report.zinc}</span> }
+          </button>
+        }
+      </div>
+      <div class="tins" role="group" aria-label="Colors">
+        for tin in Tin.all {
+          <button
+            class="tin"
+            aria-label={tin.label}
+            aria-pressed={controls.tin == tin}
+            style.background-color={tin.swatch}
+            on.click={controls.choose_tin(tin)}
+          ></button>
+        }
+      </div>
+      <div class="crew">
+        <button
+          class="small"
+          disabled={game.report.orders == 0}
+          on.click={controls.cancel_orders()}
+        >
+          if game.report.orders == 0 {
+            "No orders"
+          } else {
+            "Cancel {game.report.orders.with_noun("order", "orders")}"
+          }
+        </button>
+      </div>
+    </div>
+  </footer>
+}
+
+view ToolIcon(tool: Tool) {
+  match tool {
+    :scrape => <Icon name={icons.shovel}/>
+    :wash => <Icon name={icons.droplets}/>
+    :paint => <Icon name={icons.paint_roller}/>
+    :zinc => <Icon name={icons.shield}/>
+    :plate => <Icon name={icons.hammer}/>
+  }
+}
