@@ -9,6 +9,7 @@ pub type Command = begin(Tool, Tin, Vec2) | drag(Vec2) | cancel_orders
 
 pub var tool: Tool? = Tool.scrape
 pub var tin = Tin.red
+pub var has_foreman = true
 pub var camera = Camera()
 
 // These run from (0, 0) to (1, 1) across the window.
@@ -23,6 +24,8 @@ pub fn choose_tool(chosen: Tool?) { @tool = chosen }
 pub fn choose_tin(chosen: Tin) { (@tin, @tool) = (chosen, Tool.paint) }
 
 pub fn cancel_orders() { @commands.push(:cancel_orders) }
+
+pub fn set_foreman(has_foreman: Bool) { @has_foreman = has_foreman }
 
 pub fn take_commands() -> List<Command> { replace(edit @commands, []) }
 

@@ -1,5 +1,7 @@
 // The crew, the player's orders, and the store of zinc.
+import random { Rng }
 import shading { vec2 }
+import ./foreman
 import ./job { Job }
 import ./rules/bridge { Bridge }
 import ./worker { Worker }
@@ -16,16 +18,18 @@ pub type Crew {
   pub readonly orders: List<Job> = [],
   pub readonly zinc: Size = 4,
   since_delivery: F32 = 0,
+  pub readonly has_foreman: Bool = true,
+  rng: Rng = random.new(7),
 }
 
 pub fn Crew.new() -> Crew {
   Crew { workers: [vec2(60, 62), vec2(112, 52), vec2(204, 60), vec2(262, 50)].map(Worker.new) }
 }
 
+fn Crew.jobs(self) -> List<Job> { @workers.flat_map(worker => worker.plan) + @orders }
+
 // All the player's jobs that aren't finished.
-pub fn Crew.outstanding(self) -> List<Job> {
-  @workers.flat_map(worker => worker.plan.filter(job => job.is_ordered)) + @orders
-}
+pub fn Crew.outstanding(self) -> List<Job> { @jobs().filter(job => job.is_ordered) }
 
 // An order for zinc takes its block from the store at once, so that no block is promised twice.
 pub fn Crew.order(edit self, job: Job) {
@@ -38,10 +42,18 @@ pub fn Crew.order(edit self, job: Job) {
   @orders.push(Job { ..job, is_ordered: true })
 }
 
-pub fn Crew.cancel_orders(edit self) {
-  @zinc += @outstanding().count(job => job.tool == :zinc)
-  @orders.clear()
-  for edit worker in @workers { worker.drop_jobs(job => job.is_ordered) }
+pub fn Crew.cancel_orders(edit self) { @drop_jobs(are_ordered: true) }
+
+pub fn Crew.set_foreman(edit self, has_foreman: Bool) {
+  @has_foreman = has_foreman
+  if not has_foreman { @drop_jobs(are_ordered: false) }
+}
+
+// Drops all the player's jobs or all the foreman's, and puts their zinc back in the store.
+fn Crew.drop_jobs(edit self, are_ordered: Bool) {
+  @zinc += @jobs().count(job => job.is_ordered == are_ordered and job.tool == :zinc)
+  if are_ordered { @orders.clear() }
+  for edit worker in @workers { worker.drop_jobs(job => job.is_ordered == are_ordered) }
 }
 
 pub fn Crew.step(edit self, edit bridge: Bridge, seconds: F32) {
@@ -52,7 +64,16 @@ pub fn Crew.step(edit self, edit bridge: Bridge, seconds: F32) {
   }
 
   @hand_out_order()
+  if @has_foreman and @orders.is_empty() { @find_work(bridge) }
   for edit worker in @workers { worker.step(edit bridge, seconds) }
+}
+
+// The foreman leaves the zinc to the player, unless the store is full.
+fn Crew.find_work(edit self, bridge: Bridge) {
+  idle = @workers.find_where(worker => worker.plan.is_empty()) else return
+  plan = foreman.plan_repair(bridge, @workers[idle].at, @jobs(), @zinc >= most_zinc, edit @rng)
+  @zinc -= plan.count(job => job.tool == :zinc)
+  @workers[idle].take_on(plan)
 }
 
 // Gives the oldest order that can be started to the nearest worker who is free for it.

@@ -9,12 +9,14 @@ fn rusty_beam() -> Bridge {
   bridge
 }
 
+fn crew_alone() -> Crew { Crew { ..Crew(), has_foreman: false } }
+
 fn work(edit crew: Crew, edit bridge: Bridge, seconds: Int) {
   for _ in 0..seconds * 20 { crew.step(edit bridge, 0.05) }
 }
 
 test "the nearest worker goes to an order, and does it only on arriving" {
-  var bridge = rusty_beam(), crew = Crew()
+  var bridge = rusty_beam(), crew = crew_alone()
   crew.order(Job(:scrape, bridge.layout, 170))
   crew.step(edit bridge, 0.05)
   expect crew.workers.map(worker => worker.has_order()) == [false, false, true, false]
@@ -29,7 +31,7 @@ test "the nearest worker goes to an order, and does it only on arriving" {
 test "four workers at once leave what one would, doing the orders in turn" (
   orders: [(Tool, u8, Bool); 12],
 ) {
-  var bridge = rusty_beam(), expected = rusty_beam(), crew = Crew()
+  var bridge = rusty_beam(), expected = rusty_beam(), crew = crew_alone()
   for (tool, place, is_red) in orders {
     // Plates share one heap of scrapings, so who gets them does depend on timing.
     if tool == :plate { continue }
@@ -44,7 +46,7 @@ test "four workers at once leave what one would, doing the orders in turn" (
 }
 
 test "zinc runs out, comes back if its order is canceled, and is delivered up to a limit" {
-  var bridge = rusty_beam(), crew = Crew()
+  var bridge = rusty_beam(), crew = crew_alone()
   for spot in [10, 20, 30, 40] { crew.order(Job(:zinc, bridge.layout, spot)) }
   expect crew.order(Job(:zinc, bridge.layout, 50)) fails Refusal.no_zinc
 
@@ -58,8 +60,30 @@ test "zinc runs out, comes back if its order is canceled, and is delivered up to
 }
 
 test "only so many orders can wait" {
-  var crew = Crew()
+  var crew = crew_alone()
   job = Job(:wash, rusty_beam().layout, 0)
   for _ in 0..most_orders { crew.order(job) }
   expect crew.order(job) fails Refusal.too_many_orders
+}
+
+test "the foreman has a shabby spot done properly, and then leaves it alone" {
+  var bridge = Bridge(rusty_beam().layout), crew = Crew()
+  for at in 98..=102 { bridge.age(at, 9000, 70, 2_000_000) }
+  work(edit crew, edit bridge, 120)
+  expect bridge.patches.all(patch => patch.paint == 10_000 and patch.all_salt() == 0)
+  expect bridge.patches.all(patch => patch.steel == 6_000_000)
+  expect crew.jobs().is_empty()
+}
+
+test "an order comes before the foreman's work, and sending him off stops the rest" {
+  var bridge = rusty_beam(), crew = Crew()
+  work(edit crew, edit bridge, 1)
+  expect crew.workers.all(worker => worker.job() is not none)
+  crew.order(Job(:zinc, bridge.layout, 199))
+  work(edit crew, edit bridge, 3)
+  expect bridge.patches[199].zinc > 0
+
+  crew.set_foreman(false)
+  work(edit crew, edit bridge, 1)
+  expect crew.jobs().is_empty()
 }

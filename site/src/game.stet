@@ -51,6 +51,7 @@ task play {
     graphics.resize_to_display(canvas, most_pixels: 3_000_000)
     controls.resize(F32(canvas.width) / F32(max(canvas.height, 1)))
     for command in controls.take_commands() { obey(command, edit world, edit stroke) }
+    world.crew.set_foreman(controls.has_foreman)
     world.step(seconds)
     @report = Report(world)
 

@@ -45,6 +45,15 @@ pub view Toolbar() {
         }
       </div>
       <div class="crew">
+        <label>
+          <input
+            type="checkbox"
+            role="switch"
+            checked={controls.has_foreman}
+            on.change={controls.set_foreman(checked)}
+          />
+          "Foreman"
+        </label>
         <button
           class="small"
           disabled={game.report.orders == 0}

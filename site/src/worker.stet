@@ -6,7 +6,7 @@ import ./rules/bridge { Bridge }
 const top_speed = 42.0
 
 // Left to the foreman, the crew takes its time.
-const easy_pace = 0.25
+const easy_pace = 0.42
 
 // The first job in `plan` is the one in hand. `spent` is the time since arriving at it, and `done`
 // is how many of its patches are finished.

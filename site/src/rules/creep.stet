@@ -27,7 +27,7 @@ pub fn creep(edit patches: [Patch], layout: Layout) {
 
 // Every coat wears out in the end, and soonest at the joints and on poor steel.
 fn weathering(site: Site) -> Int {
-  1 + site.flaw / 3000 + (if site.is_joint { 1 } else { 0 })
+  1 + site.flaw / 5000 + (if site.is_joint { 1 } else { 0 })
 }
 
 fn lift(edit patch: Patch, amount: Int) { patch.paint = level(patch.paint - amount) }
