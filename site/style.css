@@ -32,3 +32,7 @@ main > footer {
 .tin { width: 24px; height: 24px; min-height: 0; padding: 0; border: 0; border-radius: 50%; }
 .tin[aria-pressed="true"] { box-shadow: 0 0 0 2px #0c1824, 0 0 0 4px #f3efe4; }
 .tools > .crew { flex-direction: column; width: 140px; }
+
+/* The view */
+canvas.looking { cursor: grab; }
+.zoom { position: fixed; right: 4px; bottom: 4px; }

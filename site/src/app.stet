@@ -1,26 +1,37 @@
 // The page: the picture, with the controls over it.
 import browser
+import extra/zoomable/buttons
 import widgets/toasts
 import ./controls
 import ./game
 import ./toolbar { Toolbar }
 
 view Page() {
-  <main class="dark">
+  <main class="dark" on.keydown={controls.steer(event)}>
     <canvas
       role="img"
       aria-label="A steel cantilever bridge over the sea, in patchy paint and streaks of rust."
+      class.looking={controls.tool is none}
       on.mount={game.attach(element)}
       on.pointerdown={controls.press(event)}
       on.pointermove={controls.move(event)}
       on.pointerup={controls.lift(event)}
       on.pointercancel={controls.cancel(event)}
       on.pointerleave={controls.leave()}
+      on.wheel.prevent={controls.turn_wheel(event)}
+      on.contextmenu.prevent={}
     ></canvas>
     if game.has_gpu == false {
       <p class="panel no-gpu">"This page needs a browser that has WebGPU."</p>
     } else {
       <Toolbar/>
+      <div class="zoom">
+        <buttons.Buttons
+          can_zoom_in={controls.camera.can_zoom_in()}
+          can_zoom_out={controls.camera.zoom > 1}
+          on.zoom={controls.zoom_by(value)}
+        />
+      </div>
     }
     <toasts.ToastList/>
   </main>

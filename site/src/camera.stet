@@ -1,21 +1,48 @@
 // Which part of the world the window shows.
-import shading { Camera2d, Vec2, vec2 }
+import shading { Camera2d, Vec2, clamp, vec2 }
+import ./design
 
 // With room for both shores, and for the sky and the sea.
 const whole_view = vec2(336, 170)
-const middle = vec2(160, 68)
+const whole_middle = vec2(160, 68)
+const closest_zoom = 7.0
 
-// `aspect` is the window's width over its height.
-pub type Camera { aspect: F32 = 1.6 }
+// `aspect` is the window's width over its height, once that's known.
+pub type Camera { aspect: F32? = none, middle: Vec2 = whole_middle, pub readonly zoom: F32 = 1 }
 
 pub fn Camera.new() -> Camera { Camera {} }
 
-pub fn Camera.resize(edit self, aspect: F32) { @aspect = aspect }
+pub fn Camera.resize(edit self, aspect: F32) {
+  // On an upright phone the whole bridge would be a thread, so that begins at one tower.
+  if @aspect is none and aspect < 0.8 { (@zoom, @middle.x) = (2.5, design.towers[0]) }
+  @aspect = aspect
+  @stay_in_bounds()
+}
+
+fn Camera.whole_size(self) -> Vec2 {
+  aspect = @aspect else 1.6
+  vec2(aspect, 1) * max(whole_view.x / aspect, whole_view.y)
+}
 
 pub fn Camera.view(self) -> Camera2d {
-  size = vec2(@aspect, 1) * max(whole_view.x / @aspect, whole_view.y)
-  Camera2d { top_left: middle - size / 2, size }
+  size = @whole_size() / @zoom
+  Camera2d { top_left: @middle - size / 2, size }
 }
 
 // `uv` runs from (0, 0) to (1, 1) across the window.
 pub fn Camera.place_of(self, uv: Vec2) -> Vec2 { @view().top_left + uv * @view().size }
+
+pub fn Camera.can_zoom_in(self) -> Bool { @zoom < closest_zoom }
+
+// Zooms by `scale`, and brings whatever was at one point of the window to another.
+pub fn Camera.drag(edit self, from: Vec2, to: Vec2, scale: F32 = 1) {
+  held = @place_of(from)
+  @zoom = clamp(@zoom * scale, 1, closest_zoom)
+  @middle += held - @place_of(to)
+  @stay_in_bounds()
+}
+
+fn Camera.stay_in_bounds(edit self) {
+  slack = whole_view * (1 - 1 / @zoom) / 2
+  @middle = @middle.max(whole_middle - slack).min(whole_middle + slack)
+}

@@ -7,6 +7,7 @@ import ./rules/coat { Tin }
 
 pub type Command = begin(Tool, Tin, Vec2) | drag(Vec2) | cancel_orders
 
+// With no tool, a drag moves the view.
 pub var tool: Tool? = Tool.scrape
 pub var tin = Tin.red
 pub var has_foreman = true
@@ -17,6 +18,7 @@ pub var hover: Vec2? = none
 var unused_press: Vec2? = none
 
 var pointers = gestures.Pointers.new()
+var is_panning = false
 var commands = List<Command>()
 
 pub fn choose_tool(chosen: Tool?) { @tool = chosen }
@@ -31,23 +33,43 @@ pub fn take_commands() -> List<Command> { replace(edit @commands, []) }
 
 pub fn resize(aspect: F32) { @camera.resize(aspect) }
 
-fn uv_of(event: PointerEvent) -> Vec2 {
-  vec2(F32(event.x / max(event.width, 1.0)), F32(event.y / max(event.height, 1.0)))
+// Keys and buttons work in fractions of the window, so they take its size to be 1 by 1.
+pub fn zoom_by(scale: F64) { follow(gestures.Motion { x: 0.5, y: 0.5, scale }, 1.0, 1.0) }
+
+pub fn steer(event: KeyEvent) {
+  if gestures.key(event, 1.0, 1.0) is some(motion) { follow(motion, 1.0, 1.0) }
 }
+
+pub fn turn_wheel(event: PointerEvent) {
+  follow(gestures.wheel(event, always_zooms: true), event.width, event.height)
+}
+
+fn follow(motion: gestures.Motion, width: F64, height: F64) {
+  from = to_uv(motion.x - motion.dx, motion.y - motion.dy, width, height)
+  @camera.drag(from, to_uv(motion.x, motion.y, width, height), scale: F32(motion.scale))
+}
+
+fn to_uv(x: F64, y: F64, width: F64, height: F64) -> Vec2 {
+  vec2(F32(x / max(width, 1.0)), F32(y / max(height, 1.0)))
+}
+
+fn uv_of(event: PointerEvent) -> Vec2 { to_uv(event.x, event.y, event.width, event.height) }
 
 // A press orders nothing until it moves or lifts, since it may be the first finger of a pinch.
 pub fn press(event: PointerEvent) {
   @pointers.press(event)
   (@hover, @unused_press) = (uv_of(event), uv_of(event))
+  @is_panning = @tool is none or event.button != 0 or @pointers.count() > 1
 }
 
 pub fn move(event: PointerEvent) {
   @hover = uv_of(event)
-  if @pointers.move(event) is not none { use_tool(event) }
+  motion = @pointers.move(event) else return
+  if @is_panning { follow(motion, event.width, event.height) } else { use_tool(event) }
 }
 
 pub fn lift(event: PointerEvent) {
-  if @pointers.lift(event) { use_tool(event) }
+  if @pointers.lift(event) and not @is_panning { use_tool(event) }
 }
 
 pub fn cancel(event: PointerEvent) { @pointers.cancel(event) }

@@ -5,21 +5,28 @@ import ./game
 import ./job { Tool }
 import ./rules/coat { Tin }
 
-table advice(tool: Tool) -> Str {
-  :scrape => "Drag along a girder to strip its paint and rust. That uncovers the salt, but leaves it there."
-  :wash   => "Hose the salt off. A hose can't reach under paint or rust, so scrape first."
-  :paint  => "Paint seals out the weather, and seals in any salt. Scrape and wash first, or it will blister."
-  :zinc   => "Zinc corrodes first, but only for steel that's wet all the way to it. Try a joint."
-  :plate  => "Rivet a new plate over thin steel. Plates are cast from your scrapings."
+table advice(tool: Tool?) -> Str {
+  none          => "Drag to look around, and scroll or pinch to zoom. Point at the steel to inspect it."
+  some(:scrape) => "Drag along a girder to strip its paint and rust. That uncovers the salt, but leaves it there."
+  some(:wash)   => "Hose the salt off. A hose can't reach under paint or rust, so scrape first."
+  some(:paint)  => "Paint seals out the weather, and seals in any salt. Scrape and wash first, or it will blister."
+  some(:zinc)   => "Zinc corrodes first, but only for steel that's wet all the way to it. Try a joint."
+  some(:plate)  => "Rivet a new plate over thin steel. Plates are cast from your scrapings."
 }
 
 pub view Toolbar() {
   <footer>
-    <p class="advice">
-      if controls.tool is some(tool) { {advice(tool)} }
-    </p>
+    <p class="advice">{advice(controls.tool)}</p>
     <div class="panel tools">
       <div role="group" aria-label="Tools">
+        <button
+          class="tool"
+          aria-pressed={controls.tool is none}
+          on.click={controls.choose_tool(none)}
+        >
+          <Icon name={icons.hand}/>
+          "Look"
+        </button>
         for tool in Tool.all {
           <button
             class="tool"
