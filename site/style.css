@@ -36,3 +36,44 @@ main > footer {
 /* The view */
 canvas.looking { cursor: grab; }
 .zoom { position: fixed; right: 4px; bottom: 4px; }
+
+/* The panels */
+main > header {
+  position: fixed; inset: 10px 10px auto;
+  display: grid; grid-template: "almanac inspector books" / 1fr auto 1fr; align-items: start; gap: 8px;
+  pointer-events: none;
+}
+.almanac { grid-area: almanac; justify-self: start; display: grid; gap: 6px; }
+.books { grid-area: books; justify-self: end; width: 190px; }
+.inspector { grid-area: inspector; width: 290px; pointer-events: none; }
+h1 { margin: 0; font-size: 21px; font-style: italic; font-weight: 400; }
+header p { margin: 0; }
+.forecast { display: flex; align-items: center; gap: 6px; }
+.switches { display: flex; flex-wrap: wrap; gap: 6px; }
+.inspector p { margin-bottom: 2px; color: #f7c782; }
+
+header dl { display: grid; grid-template-columns: auto 1fr; gap: 0 10px; margin: 0; font-size: 13px; }
+header dt { color: #b4c2cc; font-weight: 400; }
+header dd { margin: 0; text-align: right; font-variant-numeric: tabular-nums; white-space: nowrap; }
+.metal dt:not(.total)::before { content: ""; display: inline-block; width: 8px; height: 8px; margin-right: 6px; border-radius: 2px; background: var(--key); }
+.steel { --key: #aab6c4; }
+.rust { --key: #e8791e; }
+.scrapings { --key: #8a4a2b; }
+.total { color: inherit; font-weight: 600; }
+.condition { margin-top: 5px; padding-top: 5px; border-top: 1px solid rgb(255 255 255 / 0.18); }
+
+/* A small window keeps its sky clear, and has fingers to zoom with. */
+@media (max-width: 900px), (max-height: 560px) {
+  .panel { padding: 6px 10px; }
+  main > header { inset: 6px 6px auto; grid-template: "almanac books" "inspector inspector" / 1fr auto; gap: 6px; }
+  h1 { font-size: 15px; }
+  header dl, .forecast, .advice, .inspector p { font-size: 11px; }
+  .books { width: 150px; }
+  .inspector { justify-self: end; width: 230px; }
+  .tool { width: 50px; height: 46px; }
+  .zoom { bottom: 170px; }
+}
+@media (max-height: 560px) {
+  .condition, .advice, h1 { display: none; }
+  .zoom { bottom: 70px; }
+}

@@ -4,6 +4,7 @@ import extra/zoomable/buttons
 import widgets/toasts
 import ./controls
 import ./game
+import ./panels { Panels }
 import ./toolbar { Toolbar }
 
 view Page() {
@@ -17,13 +18,14 @@ view Page() {
       on.pointermove={controls.move(event)}
       on.pointerup={controls.lift(event)}
       on.pointercancel={controls.cancel(event)}
-      on.pointerleave={controls.leave()}
+      on.pointerleave={controls.leave(event)}
       on.wheel.prevent={controls.turn_wheel(event)}
       on.contextmenu.prevent={}
     ></canvas>
     if game.has_gpu == false {
       <p class="panel no-gpu">"This page needs a browser that has WebGPU."</p>
     } else {
+      <Panels/>
       <Toolbar/>
       <div class="zoom">
         <buttons.Buttons

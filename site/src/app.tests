@@ -1,5 +1,5 @@
 import test_tabs { css, open_tab, wait }
-import ./looking { look, open_world, pass }
+import ./looking { fast_forward, look, open_world, pass }
 
 with test_tabs
 
@@ -19,7 +19,7 @@ test "granite piers stand in a sea that reflects the bridge, under a sky that da
   expect sky.is_blue() and look(tab, 160.0, 150.0).is_blue()
   expect look(tab, 302.0, 135.0).r > look(tab, 160.0, 135.0).r + 20
 
-  pass(tab, 160s)
+  fast_forward(tab, 160s)
   expect look(tab, 250.0, -30.0).brightness() < sky.brightness() / 2
   expect look(tab, 95.0, 25.0).is_green()  // It's floodlit.
 }

@@ -7,10 +7,18 @@ import ./rules/coat { Tin }
 
 pub type Command = begin(Tool, Tin, Vec2) | drag(Vec2) | cancel_orders
 
+// `steps` is how many times the world is stepped for each frame.
+pub table Speed | label: Str     | steps: Size {
+  paused        | "Pause"        | 0
+  normal        | "Play"         | 1
+  fast          | "Fast forward" | 5
+}
+
 // With no tool, a drag moves the view.
 pub var tool: Tool? = Tool.scrape
 pub var tin = Tin.red
 pub var has_foreman = true
+pub var speed = Speed.normal
 pub var camera = Camera()
 
 // These run from (0, 0) to (1, 1) across the window.
@@ -28,6 +36,8 @@ pub fn choose_tin(chosen: Tin) { (@tin, @tool) = (chosen, Tool.paint) }
 pub fn cancel_orders() { @commands.push(:cancel_orders) }
 
 pub fn set_foreman(has_foreman: Bool) { @has_foreman = has_foreman }
+
+pub fn set_speed(chosen: Speed) { @speed = chosen }
 
 pub fn take_commands() -> List<Command> { replace(edit @commands, []) }
 
@@ -74,7 +84,10 @@ pub fn lift(event: PointerEvent) {
 
 pub fn cancel(event: PointerEvent) { @pointers.cancel(event) }
 
-pub fn leave() { @hover = none }
+// A finger has no way to hover, so the place where it lifted stays under inspection.
+pub fn leave(event: PointerEvent) {
+  if not event.touch { @hover = none }
+}
 
 fn use_tool(event: PointerEvent) {
   chosen = @tool else return

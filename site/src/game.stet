@@ -52,8 +52,8 @@ task play {
     controls.resize(F32(canvas.width) / F32(max(canvas.height, 1)))
     for command in controls.take_commands() { obey(command, edit world, edit stroke) }
     world.crew.set_foreman(controls.has_foreman)
-    world.step(seconds)
-    @report = Report(world)
+    for _ in 0..controls.speed.steps { world.step(seconds) }
+    @report = Report(world, spot_under_pointer(world))
 
     if scene is none { scene = Scene(world) }
     if edit scene is some(shown) {
@@ -89,7 +89,11 @@ action explain(refusal: Refusal) {
   await sleep(5s)
 }
 
+fn spot_under_pointer(world: World) -> Size? {
+  spot_near(world.bridge.layout, controls.camera.place_of(try controls.hover))
+}
+
 fn job_under_pointer(world: World) -> Job? {
-  spot = try spot_near(world.bridge.layout, controls.camera.place_of(try controls.hover))
-  Job(try controls.tool, world.bridge.layout, spot, Coat { tin: controls.tin })
+  coat = Coat { tin: controls.tin }
+  Job(try controls.tool, world.bridge.layout, try spot_under_pointer(world), coat)
 }

@@ -14,12 +14,18 @@ pub fn open_world() -> BrowserTab {
   tab
 }
 
-// Drawing is slow in a test, so only the last few frames are drawn.
+// Drawing is slow in a test, so only the last frame is drawn.
 pub fn pass(tab: BrowserTab, time: Duration) {
   tab.set_gpu_drawing(false)
-  wait(time - 200ms)
+  wait(time - 100ms)
   tab.set_gpu_drawing(true)
-  wait(200ms)
+  wait(100ms)
+}
+
+pub fn fast_forward(tab: BrowserTab, time: Duration) {
+  tab.click("Fast forward")
+  pass(tab, time / 5)
+  tab.click("Play")
 }
 
 // The pixel at which the first view shows a place in the world.

@@ -3,7 +3,8 @@ import shading { smoothstep }
 import ./design { to_level }
 import ./rules/wetting { Air }
 
-pub const spell_seconds = 30.0
+pub const day_seconds = 240.0
+const spell_seconds = 30.0
 const blend_seconds = 7.0
 
 // Each of these runs from 0.0 to 1.0.
@@ -24,6 +25,13 @@ const cycle: [Spell; _] = [
 
 pub fn spell_at(time: F64) -> Spell {
   cycle[(time / spell_seconds).floor().to_int_clamped().floor_mod(cycle.size)]
+}
+
+// The next spell that's any different.
+pub fn spell_after(time: F64) -> Spell {
+  var later = time
+  while spell_at(later) == spell_at(time) { later += spell_seconds }
+  spell_at(later)
 }
 
 pub fn at(time: F64) -> Weather {

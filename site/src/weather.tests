@@ -7,3 +7,5 @@ test "the weather never changes at a stroke" {
     expect [change.cloud, change.wind, change.rain, change.fog].all(part => part.abs() < 0.03)
   }
 }
+
+expect [0.0, 95.0].map(spell_after) == [:breeze, :rain]

@@ -21,6 +21,11 @@ pub fn World.new() -> World { World { bridge: history.old_bridge() } }
 
 pub fn World.weather(self) -> Weather { weather.at(@time) }
 
+// How much of the surface has enough rust on it to see.
+pub fn World.rusty_percent(self) -> Int {
+  @bridge.patches.count(patch => patch.rust > 60_000) * 100 / @bridge.patches.size
+}
+
 // Things that move do so at every step, and the steel changes at every tick.
 pub fn World.step(edit self, seconds: F64) {
   @time += seconds

@@ -2,26 +2,22 @@ fn run_for(edit world: World, seconds: Int) {
   for _ in 0..seconds * 10 { world.step(0.1) }
 }
 
-fn rusty_percent(world: World) -> Int {
-  world.bridge.patches.count(patch => patch.rust > 60_000) * 100 / world.bridge.patches.size
-}
-
 test "the bridge begins as a patchwork with some rust, which spreads if it's left" {
   set_time_limit(120s)
   var world = World()
   world.crew.set_foreman(false)
   expect Set.of(world.bridge.patches.map(patch => patch.coat.tin)).size == 4
-  at_first = rusty_percent(world)
+  at_first = world.rusty_percent()
   expect 5 <= at_first <= 15
 
   run_for(edit world, 120)
-  expect at_first + 2 <= rusty_percent(world) <= 30
+  expect at_first + 2 <= world.rusty_percent() <= 30
 }
 
 test "the foreman holds the rust back for a while" {
   set_time_limit(120s)
   var world = World()
-  at_first = rusty_percent(world)
+  at_first = world.rusty_percent()
   run_for(edit world, 120)
-  expect 0 < rusty_percent(world) < at_first
+  expect 0 < world.rusty_percent() < at_first
 }

@@ -2,9 +2,8 @@
 import math { tau }
 import shading { Rgb, Vec2, Vec3, cos, gray, noise, rgb, saturate, sin, smoothstep, vec2, vec3 }
 import /site/src/design
-import /site/src/weather { Weather }
+import /site/src/weather { Weather, day_seconds }
 
-const day_seconds = 240.0
 pub const horizon = 103.0
 
 // `pixel` is the size of one of the screen's pixels, in patches. `night` and `dusk` run from 0.0 to

@@ -32,7 +32,8 @@ fn lit_color(color: Rgb, form: Form, finish: Finish, at: Vec2, light: Light) -> 
   facing = saturate(form.normal.dot((light.direction() + vec3(0, -0.3, 1)).normalize_or_zero()))
   gloss = facing.powi(40) * (finish.paint.powi(4) * 0.07 + wet * 0.2)
   trickle = smoothstep(0.72, 0.9, noise(vec2(at.x * 3.2, at.y * 0.5 - light.time * 1.6)))
-  pooled = smoothstep(0.35, 0.7, finish.water) * smoothstep(0.55, 0.62, noise(at * vec2(0.7, 1.8) + light.time * 0.2)) * 0.07
+  pooled = smoothstep(0.35, 0.7, finish.water)
+      * smoothstep(0.55, 0.62, noise(at * vec2(0.7, 1.8) + light.time * 0.2)) * 0.07
     + trickle * smoothstep(0.26, 0.34, finish.water) * 0.14
   color * light.on(form.normal, at) * (form.shade * (1 - wet * 0.22))
     + (light.sunlight + light.haze * 0.5) * gloss

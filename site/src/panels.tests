@@ -1,0 +1,56 @@
+import test_tabs { BrowserTab, css, wait }
+import ./looking { fast_forward, open_world, pass, point, touch }
+
+with test_tabs
+
+// Sound steel, rust, scrapings and their total.
+fn tonnes(tab: BrowserTab) -> List<Int> {
+  tab.texts(css(".metal dd"))
+    .map(text => text.replace(",", "").replace(" t", "").to_int() else panic("not a weight"))
+}
+
+test "the books add up as steel rusts and rust is scraped" {
+  set_time_limit(180s)
+  tab = open_world()
+  expect tab.texts(css(".metal dt")) == ["Sound steel", "Rust", "Scrapings", "Metal in all"]
+  before = tonnes(tab)
+  expect before[0] > 50 * before[1] > 0 and before[2] == 0
+
+  touch(tab, 225.0, 15.0)
+  fast_forward(tab, 10s)
+  after = tonnes(tab)
+  expect after[0] < before[0] and after[2] > 5
+
+  // There are 9,123 patches, of six tonnes each.
+  expect before[..3].sum() == 54_738 and after[..3].sum() == 54_738 and after[3] == 54_738
+}
+
+test "the forecast moves on, and nothing does while the world is paused" {
+  set_time_limit(180s)
+  tab = open_world()
+  expect tab.texts(css(".forecast")) == ["Day 1. Fair, then breezy."]
+  fast_forward(tab, 32s)
+  expect tab.texts(css(".forecast")) == ["Day 1. Breezy, then gale."]
+
+  tab.click("Pause")
+  before = tonnes(tab)
+  pass(tab, 3s)
+  expect tonnes(tab) == before
+}
+
+test "pointing at the steel inspects it, and shows that paint only hides salt" {
+  set_time_limit(180s)
+  tab = open_world()
+  tab.click("Buoy yellow")
+  point(tab, 160.0, 30.0)
+  wait(100ms)
+  expect tab.count(css(".inspector")) == 0
+
+  touch(tab, 225.0, 15.0)
+  wait(100ms)
+  salt = tab.texts(css(".inspector dd"))[2]
+  expect not salt.ends_with(" 0.0 g buried")
+  pass(tab, 3s)
+  expect tab.texts(css(".inspector dd"))[0].starts_with("Buoy yellow")
+  expect tab.texts(css(".inspector dd"))[2] == salt
+}
