@@ -55,10 +55,15 @@ header p { margin: 0; }
 header dl { display: grid; grid-template-columns: auto 1fr; gap: 0 10px; margin: 0; font-size: 13px; }
 header dt { color: #b4c2cc; font-weight: 400; }
 header dd { margin: 0; text-align: right; font-variant-numeric: tabular-nums; white-space: nowrap; }
-.metal dt:not(.total)::before { content: ""; display: inline-block; width: 8px; height: 8px; margin-right: 6px; border-radius: 2px; background: var(--key); }
+.key::before { content: ""; display: inline-block; width: 8px; height: 8px; margin-right: 6px; border-radius: 2px; background: var(--key); }
 .steel { --key: #aab6c4; }
 .rust { --key: #e8791e; }
 .scrapings { --key: #8a4a2b; }
+.outside { --key: #fff; }
+.buried { --key: #ff45aa; }
+.wet { --key: #2f7be6; }
+.protected { --key: #59ffc4; }
+.legend { display: flex; flex-wrap: wrap; gap: 0 10px; font-size: 12px; }
 .total { color: inherit; font-weight: 600; }
 .condition { margin-top: 5px; padding-top: 5px; border-top: 1px solid rgb(255 255 255 / 0.18); }
 

@@ -2,6 +2,7 @@
 import shading { Vec2, vec2 }
 import extra/gestures
 import ./camera { Camera }
+import ./draw/lens { Lens }
 import ./job { Tool }
 import ./rules/coat { Tin }
 
@@ -19,6 +20,7 @@ pub var tool: Tool? = Tool.scrape
 pub var tin = Tin.red
 pub var has_foreman = true
 pub var speed = Speed.normal
+pub var lens = Lens.plain
 pub var camera = Camera()
 
 // These run from (0, 0) to (1, 1) across the window.
@@ -36,6 +38,8 @@ pub fn choose_tin(chosen: Tin) { (@tin, @tool) = (chosen, Tool.paint) }
 pub fn cancel_orders() { @commands.push(:cancel_orders) }
 
 pub fn set_foreman(has_foreman: Bool) { @has_foreman = has_foreman }
+
+pub fn choose_lens(chosen: Lens) { @lens = chosen }
 
 pub fn set_speed(chosen: Speed) { @speed = chosen }
 

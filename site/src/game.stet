@@ -5,7 +5,7 @@ import graphics
 import widgets/toasts
 import ./controls
 import ./crew { Refusal }
-import ./draw/scene { Scene }
+import ./draw/scene { Scene, Viewpoint }
 import ./job { Job, spot_near }
 import ./report { Report }
 import ./rules/coat { Coat }
@@ -58,7 +58,11 @@ task play {
     if scene is none { scene = Scene(world) }
     if edit scene is some(shown) {
       shown.follow(world, F32(seconds))
-      shown.draw(canvas, world, controls.camera.view(), job_under_pointer(world))
+      shown.draw(canvas, world, Viewpoint {
+        view: controls.camera.view(),
+        lens: controls.lens,
+        aim: job_under_pointer(world),
+      })
     }
   }
 }

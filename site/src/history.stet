@@ -30,8 +30,12 @@ pub fn old_bridge() -> Bridge {
     )
   }
 
-  // One last shower draws the first streaks.
-  for _ in 0..90 { bridge.expose(Air { rain: full }) }
+  for (x, y) in [(120, 85), (200, 37), (249, 97)] {
+    bridge.bolt_zinc(layout.find(x, y) else panic("these are on joints"))
+  }
+
+  // One last storm draws the first streaks, and leaves some salt.
+  for _ in 0..90 { bridge.expose(Air { rain: full, spray: full }) }
 
   bridge
 }

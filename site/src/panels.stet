@@ -1,6 +1,7 @@
 // The panels along the top of the window.
 import icons { Icon }
 import ./controls { Speed }
+import ./draw/lens { Lens }
 import ./game
 import ./inspection { Inspection }
 import ./rules/ledger { Ledger }
@@ -14,7 +15,8 @@ pub view Panels() {
         <SpellIcon spell={game.report.spell}/>
         "Day {game.report.day}. {game.report.spell.label}, then {game.report.next_spell.label.lower_ascii()}."
       </p>
-      <div class="switches"><Speeds/></div>
+      <div class="switches"><Lenses/><Speeds/></div>
+      <Legend lens={controls.lens}/>
     </section>
     <section class="panel books" aria-label="The books">
       <Metal ledger={game.report.ledger}/>
@@ -34,6 +36,35 @@ view SpellIcon(spell: Spell) {
     :rain => <Icon name={icons.cloud_rain}/>
     :fog => <Icon name={icons.cloud_fog}/>
     :gale => <Icon name={icons.cloud_rain_wind}/>
+  }
+}
+
+view Lenses() {
+  <div class="segmented" role="group" aria-label="View">
+    for lens in Lens.all {
+      <button
+        class="small"
+        aria-pressed={controls.lens == lens}
+        on.click={controls.choose_lens(lens)}
+      >
+        {lens.label}
+      </button>
+    }
+  </div>
+}
+
+view Legend(lens: Lens) {
+  if lens == :salt {
+    <p class="legend">
+      <span class="key outside">"Outside"</span>
+      <span class="key buried">"Under paint or rust"</span>
+    </p>
+  } else if lens == :charge {
+    <p class="legend">
+      <span class="key wet">"Wet"</span>
+      <span class="key rust">"Corroding"</span>
+      <span class="key protected">"Saved by zinc"</span>
+    </p>
   }
 }
 
@@ -58,9 +89,9 @@ view Speeds() {
 
 view Metal(ledger: Ledger) {
   <dl class="metal">
-    <dt class="steel">"Sound steel"</dt><dd>"{ledger.steel.with_commas()} t"</dd>
-    <dt class="rust">"Rust"</dt><dd>"{ledger.rust.with_commas()} t"</dd>
-    <dt class="scrapings">"Scrapings"</dt><dd>"{ledger.scrapings.with_commas()} t"</dd>
+    <dt class="key steel">"Sound steel"</dt><dd>"{ledger.steel.with_commas()} t"</dd>
+    <dt class="key rust">"Rust"</dt><dd>"{ledger.rust.with_commas()} t"</dd>
+    <dt class="key scrapings">"Scrapings"</dt><dd>"{ledger.scrapings.with_commas()} t"</dd>
     <dt class="total">"Metal in all"</dt><dd class="total">"{ledger.total().with_commas()} t"</dd>
   </dl>
 }

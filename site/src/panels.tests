@@ -48,9 +48,8 @@ test "pointing at the steel inspects it, and shows that paint only hides salt" {
 
   touch(tab, 225.0, 15.0)
   wait(100ms)
-  salt = tab.texts(css(".inspector dd"))[2]
-  expect not salt.ends_with(" 0.0 g buried")
+  expect tab.texts(css(".inspector dd"))[2] == "0.1 g outside, 6.0 g buried"
   pass(tab, 3s)
   expect tab.texts(css(".inspector dd"))[0].starts_with("Buoy yellow")
-  expect tab.texts(css(".inspector dd"))[2] == salt
+  expect tab.texts(css(".inspector dd"))[2] == "0.0 g outside, 6.1 g buried"
 }

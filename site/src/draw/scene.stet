@@ -8,6 +8,7 @@ import /site/src/job { Job }
 import /site/src/world { World }
 import ./air
 import ./figures
+import ./lens { Lens }
 import ./light { Light }
 import ./marks { Mark }
 import ./sea
@@ -40,14 +41,13 @@ pub fn Scene.follow(edit self, world: World, seconds: F32) {
   @surface.refresh(seconds)
 }
 
-// `aim` is the job that a press would order.
-pub fn Scene.draw(self, canvas: HTMLCanvasElement, world: World, view: Camera2d, aim: Job?) {
-  var frame = Frame.new(canvas)
-  light = Light(world.time, world.drift, world.weather(), view.size.y / F32(frame.height))
+// How the player is looking at the world. `aim` is the job that a press would order.
+pub data Viewpoint { view: Camera2d, lens: Lens, aim: Job? }
 
-  in_front = gpu.Buffer.of(figures_of(world, light))
-  var marks = world.crew.outstanding().map(job => Mark(job, false))
-  if aim is some(job) { marks.push(Mark(job, true)) }
+pub fn Scene.draw(self, canvas: HTMLCanvasElement, world: World, viewpoint: Viewpoint) {
+  var frame = Frame.new(canvas)
+  (view, seen_by) = (viewpoint.view, viewpoint.lens)
+  light = Light(world.time, world.drift, world.weather(), view.size.y / F32(frame.height))
 
   // The waves blur the reflection, so a small picture will do.
   reflected = frame.render_to_texture(
@@ -55,49 +55,37 @@ pub fn Scene.draw(self, canvas: HTMLCanvasElement, world: World, view: Camera2d,
     frame.height / 3 + 1,
     transparent,
     (edit pass) => {
+      coarse = Light { ..light, pixel: light.pixel * 3 }
       pass.camera = sea.mirrored(view)
-      @draw_solids(edit pass, Light { ..light, pixel: light.pixel * 3 })
+      @draw_girders(edit pass, coarse, seen_by)
+      @draw_stones(edit pass, coarse)
     },
   )
 
   frame.render_to_screen(light.haze, (edit pass) => {
     pass.camera = view
     pass.fill(pixel => sea.backdrop(pixel.position_2d(), light, reflected, view))
-    @draw_solids(edit pass, light)
-    pass.draw_quads(
-      gpu.Buffer.of(marks),
-      :alpha,
-      mark => mark.quad(light),
-      (pixel, mark) => mark.color_at(pixel.position_2d(), light),
-    )
-    draw_shapes(edit pass, in_front, light)
-    pass.fill_with_alpha(
-      :alpha,
-      pixel => air.color_at(pixel.position_2d(), pixel.uv * view.size / view.size.y, light),
-    )
+    draw_shapes(edit pass, background(light), light)
+    @draw_stones(edit pass, light)
+    if seen_by != :plain {
+      pass.fill_with_alpha(:alpha, _ => lens.backdrop.with_alpha(0.96))
+    }
+
+    @draw_girders(edit pass, light, seen_by)
+    draw_marks(edit pass, world, viewpoint.aim, light)
+    draw_shapes(edit pass, foreground(world, light, seen_by), light)
+    if seen_by == :plain {
+      pass.fill_with_alpha(
+        :alpha,
+        pixel => air.color_at(pixel.position_2d(), pixel.uv * view.size / view.size.y, light),
+      )
+    }
   })
 }
 
-// Everything that the sea reflects.
-fn Scene.draw_solids(self, edit pass: RenderPass, light: Light) {
-  maps = @surface.maps
-  pass.draw_quads(
-    @girders,
-    :alpha,
-    girder => steel.quad(girder),
-    (pixel, girder) => steel.color_at(pixel.position_2d(), girder, maps, light),
-  )
-  pass.draw_quads(
-    @stones,
-    :alpha,
-    block => block.quad(),
-    (pixel, block) => block.color_at(pixel.position_2d(), light),
-  )
-}
-
-fn figures_of(world: World, light: Light) -> List<Shape> {
+fn foreground(world: World, light: Light, seen_by: Lens) -> List<Shape> {
   var shapes = List<Shape>()
-  figures.add_cable(edit shapes, light)
+  if seen_by == :charge { lens.add_sparks(edit shapes, world.bridge, light) }
   figures.add_zinc(edit shapes, world.bridge)
   for number, worker in world.crew.workers {
     figures.add_worker(edit shapes, worker, number, light)
@@ -106,11 +94,47 @@ fn figures_of(world: World, light: Light) -> List<Shape> {
   shapes
 }
 
-fn draw_shapes(edit pass: RenderPass, shapes: gpu.Buffer<Shape>, light: Light) {
+fn Scene.draw_girders(self, edit pass: RenderPass, light: Light, seen_by: Lens) {
+  maps = @surface.maps
   pass.draw_quads(
-    shapes,
+    @girders,
+    :alpha,
+    girder => steel.quad(girder),
+    (pixel, girder) => steel.color_at(pixel.position_2d(), girder, maps, light, seen_by),
+  )
+}
+
+fn Scene.draw_stones(self, edit pass: RenderPass, light: Light) {
+  pass.draw_quads(
+    @stones,
+    :alpha,
+    block => block.quad(),
+    (pixel, block) => block.color_at(pixel.position_2d(), light),
+  )
+}
+
+fn draw_marks(edit pass: RenderPass, world: World, aim: Job?, light: Light) {
+  var marks = world.crew.outstanding().map(job => Mark(job, false))
+  if aim is some(job) { marks.push(Mark(job, true)) }
+  pass.draw_quads(
+    gpu.Buffer.of(marks),
+    :alpha,
+    mark => mark.quad(light),
+    (pixel, mark) => mark.color_at(pixel.position_2d(), light),
+  )
+}
+
+fn draw_shapes(edit pass: RenderPass, shapes: [Shape], light: Light) {
+  pass.draw_quads(
+    gpu.Buffer.of(shapes),
     :premultiplied,
     shape => shape.quad(light),
     (pixel, shape) => shape.color_at(pixel.position_2d(), light),
   )
+}
+
+fn background(light: Light) -> List<Shape> {
+  var shapes = List<Shape>()
+  figures.add_cable(edit shapes, light)
+  shapes
 }

@@ -5,6 +5,7 @@ import shading {
   sign, smoothstep, sqrt, vec2, vec3,
 }
 import /site/src/design { Girder }
+import ./lens { Lens }
 import ./light { Light, rough }
 import ./surface { Finish, Maps }
 
@@ -13,15 +14,22 @@ pub fn quad(girder: Girder) -> Quad {
   Quad.stroke(girder.from, girder.to, girder.radius + 0.5)
 }
 
-pub fn color_at(at: Vec2, girder: Girder, maps: Maps, light: Light) -> Rgba? {
+pub fn color_at(at: Vec2, girder: Girder, maps: Maps, light: Light, seen_by: Lens) -> Rgba? {
   outside = girder.distance_to(at)
   if outside > light.pixel { return none }
 
   // The patches are squares, and looking them up a little askew hides that.
   grain = rough(at * 0.9)
   finish = maps.at(at + vec2(noise(at * 1.3), noise(at * 1.3 + 17)) * 0.9 - 0.45)
-  form = form_of(girder, at)
-  lit = lit_color(weathered(finish, at, grain), form, finish, at, light)
+  form = with_plate(form_of(girder, at), finish.plate, at)
+  relief = form.shade * (0.45 + form.normal.z * 0.55)
+  lit = match seen_by {
+    :plain => lit_color(weathered(finish, at, grain), form, finish, at, light)
+      + lens.zinc_shimmer(finish, light)
+    :salt => lens.salt_color(finish, at) * relief
+    :charge => lens.charge_color(finish, light) * relief
+  }
+
   outlined = lit * (1 - 0.55 * smoothstep(-0.25 - light.pixel, 0, outside))
   remaining = smoothstep(0, 0.02, finish.steel - grain * 0.6)
   with_bearings(outlined, at, light).with_alpha(light.coverage(outside) * remaining)
@@ -103,6 +111,15 @@ fn gusset_form(offset: Vec2, radius: F32) -> Form {
   pin = smoothstep(radius * 0.3, radius * 0.3 - 0.12, offset.length())
   slope = offset / radius * (0.15 + rim * 0.6 + pin * 2.2) + rivet((offset - nearest) * 0.7)
   tilted(slope, 1 - pin * (1 - pin) * 2)
+}
+
+// A repair plate stands proud of the girder, and is studded all over.
+fn with_plate(form: Form, plate: F32, at: Vec2) -> Form {
+  studs = rivet(((at / 1.4).map(fract) - 0.5) * 1.2) * smoothstep(0.7, 0.9, plate)
+  Form {
+    normal: (form.normal + Vec3.of(studs, 0)).normalize_or_zero(),
+    shade: form.shade * (1 - smoothstep(0.2, 0.05, (plate - 0.5).abs()) * 0.5),
+  }
 }
 
 // The slope of a rivet's head, at this offset from its middle.

@@ -67,7 +67,7 @@ fn Stone.distance_to(self, at: Vec2) -> F32 {
   across = (at.x - @middle.x).abs()
   match @kind {
     :pier => min(
-      box(across, at.y, 8.6, 101.4, 103.4),
+      box(across, at.y, 8.6, 102.4, 104.2),
       box(across, at.y, 7.2 + (at.y - 104) * 0.1, 103, 120),
     )
     :portal => portal(across, at.y)

@@ -6,12 +6,15 @@ import shading {
 }
 import /site/src/design { height, width }
 import /site/src/rules/bridge { Bridge }
+import /site/src/rules/circuit
 import /site/src/rules/coat { Coat, Tin }
+import /site/src/rules/corrosion
 import /site/src/rules/layout { Layout }
 import /site/src/rules/patch { Patch, full, full_steel }
 import /site/src/rules/wetting
 
-// What shows at one point of the steel. Each number runs from 0.0 to 1.0.
+// What shows at one point of the steel. Each number runs from 0.0 to 1.0. `eaten` is how quickly
+// it's corroding, and `cover` is how near it is to zinc that protects it.
 pub data Finish {
   color: Rgb,
   paint: F32,
@@ -23,6 +26,8 @@ pub data Finish {
   damp: F32,
   salt: F32,
   buried_salt: F32,
+  eaten: F32 = 0,
+  cover: F32 = 0,
 }
 
 pub Finish is vector
@@ -36,14 +41,14 @@ pub type Surface {
   pub readonly maps: Maps,
 }
 
-pub type Maps { coat: Texture, metal: Texture, brine: Texture }
+pub type Maps { coat: Texture, metal: Texture, brine: Texture, charge: Texture }
 
 pub fn Surface.new(bridge: Bridge) -> Surface {
   Surface {
     nearest: gpu.Buffer.of(nearest_patches(bridge.layout)),
     latest: finishes(bridge),
     shown: finishes(bridge),
-    maps: Maps { coat: blank_map(), metal: blank_map(), brine: blank_map() },
+    maps: Maps { coat: blank_map(), metal: blank_map(), brine: blank_map(), charge: blank_map() },
   }
 }
 
@@ -69,7 +74,18 @@ fn offsets_from_far_to_near() -> List<(Int, Int)> {
 
 fn finishes(bridge: Bridge) -> gpu.Buffer<Finish> {
   colors = Tin.all.map(tin => srgb(tin.color))
-  gpu.Buffer.of(bridge.patches.map(patch => finish_of(patch, colors[Int(patch.coat.tin)])))
+  var all = bridge.patches.map(patch => finish_of(patch, colors[Int(patch.coat.tin)]))
+  for spot, patch in bridge.patches {
+    if bridge.anodes[spot] is some(anode) {
+      all[anode].eaten += F32(corrosion.charge_drawn(patch)) / 1500
+    }
+
+    if bridge.covers[spot] is some(cover) {
+      all[spot].cover = 1 - F32(cover.steps) / (circuit.reach + 3)
+    }
+  }
+
+  gpu.Buffer.of(all)
 }
 
 fn finish_of(patch: Patch, tin_color: Rgb) -> Finish {
@@ -109,6 +125,8 @@ pub fn Surface.refresh(edit self, seconds: F32) {
     finish = @texel(x, y)
     rgba(finish.water, finish.damp, finish.salt, finish.buried_salt)
   })
+
+  @maps.charge.fill((x, y) => rgba(@texel(x, y).eaten, @texel(x, y).cover, 0, 0))
 }
 
 fn Surface.texel(self, x: Size, y: Size) -> Finish {
@@ -118,10 +136,11 @@ fn Surface.texel(self, x: Size, y: Size) -> Finish {
 // Most things blend from patch to patch, but one coat meets the next at a sharp edge.
 pub fn Maps.at(self, at: Vec2) -> Finish {
   sharpened = at.map(part => floor(part) + smoothstep(0.4, 0.6, fract(part)))
-  (metal, brine) = (@metal.sample(to_uv(at)), @brine.sample(to_uv(at)))
+  uv = to_uv(at)
+  (metal, brine, charge) = (@metal.sample(uv), @brine.sample(uv), @charge.sample(uv))
   Finish {
     color: @coat.sample(to_uv(sharpened)).rgb(),
-    paint: @coat.sample(to_uv(at)).a,
+    paint: @coat.sample(uv).a,
     rust: metal.r,
     stain: metal.g,
     steel: metal.b,
@@ -130,6 +149,8 @@ pub fn Maps.at(self, at: Vec2) -> Finish {
     damp: brine.g,
     salt: brine.b,
     buried_salt: brine.a,
+    eaten: charge.r,
+    cover: charge.g,
   }
 }
 

@@ -11,13 +11,13 @@ pub fn draws_charge(patch: Patch) -> Bool { patch.steel > 0 and patch.damp >= we
 // it up, and paint slows it by keeping the oxygen out.
 pub fn charge_drawn(patch: Patch) -> Size {
   oxygen = full - patch.paint * 3 / 4
-  1 + share(share(400 + level(patch.buried_salt) / 10, patch.damp), oxygen)
+  1 + share(share(400 + patch.saltiness() / 10, patch.damp), oxygen)
 }
 
 // Steel gives way first where it's salty, flawed, or starved of air under paint. A crust of rust
 // slows it, so the attack keeps moving on.
 fn weakness(patch: Patch, site: Site) -> Int {
-  patch.damp + level(patch.buried_salt) + patch.paint / 2 + site.flaw / 2 - patch.rust / 100
+  patch.damp + patch.saltiness() + patch.paint / 2 + site.flaw / 2 - patch.rust / 100
 }
 
 // The steel that's eaten on behalf of each patch. It's none where no charge is drawn, or where zinc

@@ -13,6 +13,7 @@ fn corrode(spans: Str, take patches: List<Patch>) -> List<Patch> {
 }
 
 expect (charge_drawn(bare), charge_drawn(salty)) == (201, 651)
+expect charge_drawn(Patch { ..bare, salt: 9000 }) == 651
 expect charge_drawn(Patch { ..salty, paint: full }) == 163
 
 test "a salty spot corrodes on behalf of both its neighbors" {

@@ -52,6 +52,14 @@ pub fn Patch.all_salt(self) -> Int { @salt + @buried_salt }
 
 pub fn Patch.is_wet(self) -> Bool { @water >= wet_level or @damp >= wet_level }
 
+// Bright steel has neither paint nor a crust of rust for salt to get beneath.
+pub fn Patch.is_bright(self) -> Bool { @paint == 0 and @rust < 20_000 }
+
+// How salty the steel itself is.
+pub fn Patch.saltiness(self) -> Level {
+  level(if @paint == 0 { @all_salt() } else { @buried_salt })
+}
+
 // Turns some steel to rust, or all of it if there's less than that.
 pub fn Patch.corrode(edit self, grams: Size) {
   eaten = min(grams, @steel)

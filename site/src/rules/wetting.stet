@@ -43,7 +43,7 @@ fn leakiness(patch: Patch) -> Level {
 // paint at all, and never quite lets it dry.
 fn seep(edit patch: Patch, air: Air) {
   leak = leakiness(patch)
-  if patch.water >= wet_level {
+  if patch.water >= wet_level and not patch.is_bright() {
     soaked = share(patch.salt, leak) / 80
     patch.salt -= soaked
     patch.buried_salt += soaked

@@ -43,3 +43,9 @@ test "rain draws a fading streak below open rust, and none above or beside it" {
   expect patches[4].stain > patches[6].stain > patches[8].stain > 0
   expect [0, 1, 3, 5, 7, 9].all(at => patches[at].stain == 0)
 }
+
+test "salt stays within a hose's reach on bright steel, until that has rusted" {
+  var patches = [Patch { salt: 5000, paint: 0 }, Patch { salt: 5000, paint: 0, rust: 20_000 }]
+  expose_for(50, edit patches, sketch(["0.0"]), Air { rain: full })
+  expect patches[0].buried_salt == 0 and patches[1].buried_salt > 1000
+}
