@@ -3,12 +3,13 @@
 import random { Rng }
 import shading { Vec2 }
 import ./history
-import ./job { Job, place_of }
+import ./job { Job, Tool, place_of }
 import ./rules/bridge { Bridge }
 import ./rules/patch { Patch, full, full_steel }
 
 // He glances at this many patches each time, and not at the whole bridge.
 const glances = 50
+const elbow_room = 11
 const drying_seconds = 2.0
 
 // He lets things be that look less shabby than this.
@@ -23,24 +24,37 @@ pub fn plan_repair(
   has_spare_zinc: Bool,
   edit rng: Rng,
 ) -> List<Job> {
-  layout = bridge.layout
-  seen = List.filled_by(glances, _ => rng.below(layout.sites.size))
-  candidates = seen.filter(
-    spot => shabbiness(bridge.patches[spot]) > tolerance
-      and taken.all(other => (other.at - place_of(layout, spot)).length() > 11)
-  )
-  spot = candidates.max_by(
-    spot => shabbiness(bridge.patches[spot])
-      - (place_of(layout, spot) - worker_at).length().to_int_clamped(0, 999)
-  ) else return []
+  seen = List.filled_by(glances, _ => rng.below(bridge.patches.size))
+  shabby = seen.filter(spot => shabbiness(bridge.patches[spot]) > tolerance)
+  spot = shabby
+      .filter(spot => taken.all(job => distance(bridge, spot, job.at) > elbow_room))
+      .max_by(spot => shabbiness(bridge.patches[spot]) - distance(bridge, spot, worker_at))
+    else return []
 
-  var plan: List<Job> = [Job(:scrape, layout, spot)]
-  if bridge.patches[spot].steel < full_steel * 3 / 4 { plan.push(Job(:plate, layout, spot)) }
-  plan.push(Job(:wash, layout, spot))
+  pace = pace_for(F32(shabby.size) / glances)
   coat = history.usual_coat(rng.below(10_000))
-  plan.push(Job { ..Job(:paint, layout, spot, coat), delay: drying_seconds })
-  if has_spare_zinc and layout.sites[spot].is_joint { plan.push(Job(:zinc, layout, spot)) }
-  plan
+  tools_for(bridge, spot, has_spare_zinc).map(tool => Job {
+    ..Job(tool, bridge.layout, spot, coat),
+    pace,
+    delay: if tool == :paint { drying_seconds } else { 0 },
+  })
+}
+
+fn tools_for(bridge: Bridge, spot: Size, has_spare_zinc: Bool) -> List<Tool> {
+  var tools: List<Tool> = [:scrape, :wash, :paint]
+  if bridge.patches[spot].steel < full_steel * 3 / 4 { tools.insert(1, :plate) }
+  if has_spare_zinc and bridge.layout.sites[spot].is_joint and bridge.covers[spot] is none {
+    tools.push(:zinc)
+  }
+
+  tools
+}
+
+// He takes it easy until the bridge looks bad, so he neither finishes it nor loses it.
+fn pace_for(shabby_share: F32) -> F32 { min(0.12 + shabby_share, 0.7) }
+
+fn distance(bridge: Bridge, spot: Size, from: Vec2) -> Int {
+  (place_of(bridge.layout, spot) - from).length().to_int_clamped(0, 999)
 }
 
 // This is 0 for new paint, and 200 for heavy rust.

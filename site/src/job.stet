@@ -15,13 +15,14 @@ pub table Tool | label: Str | radius: Size | seconds: F32 {
 }
 
 // `patches` has all that the job covers, in the order that they're worked. The worker waits for
-// `delay` seconds before starting.
+// `delay` seconds before starting, and then goes at `pace`, where 1.0 is flat out.
 pub data Job {
   tool: Tool,
   at: Vec2,
   patches: List<Size>,
   coat: Coat = Coat {},
   delay: F32 = 0,
+  pace: F32 = 1,
   is_ordered: Bool = false,
 }
 

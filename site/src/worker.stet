@@ -5,9 +5,6 @@ import ./rules/bridge { Bridge }
 
 const top_speed = 42.0
 
-// Left to the foreman, the crew takes its time.
-const easy_pace = 0.42
-
 // The first job in `plan` is the one in hand. `spent` is the time since arriving at it, and `done`
 // is how many of its patches are finished.
 pub type Worker {
@@ -43,12 +40,11 @@ pub fn Worker.step(edit self, edit bridge: Bridge, seconds: F32) {
     return
   })
 
-  pace: F32 = if job.is_ordered { 1 } else { easy_pace }
-  @move_toward(job.at, top_speed * (0.2 + pace * 0.8), seconds)
+  @move_toward(job.at, top_speed * (0.2 + job.pace * 0.8), seconds)
   if @spent == 0 and (job.at - @at).length() > 1.5 { return }
 
   @spent += seconds
-  progress = saturate((@spent - job.delay) * pace / job.tool.seconds)
+  progress = saturate((@spent - job.delay) * job.pace / job.tool.seconds)
   due = (progress * F32(job.patches.size)).to_int_clamped(0, job.patches.size)
   for spot in job.patches[@done..due] { job.apply(edit bridge, spot) }
   @done = due

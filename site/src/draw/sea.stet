@@ -27,7 +27,8 @@ pub fn backdrop(at: Vec2, light: Light, reflected: Texture, view: Camera2d) -> R
   above = sky.color_at(bent, light)
   if out == 0 { return with_fog(above, at, light) }
 
-  depths = rgb(0.004, 0.085, 0.15) * (light.sunlight * 0.6 + light.haze * 0.7)
+  depths = rgb(0.004, 0.085, 0.15) * (light.sunlight * 0.4 + light.haze * 0.4 + light.zenith * 0.7)
+    + light.zenith * (light.dusk * 0.12)
   water = depths.mix(above, saturate(0.1 + exp(-out / 16) * 0.55 + waves.y * 0.16))
 
   below_line = at.y - sea_level
@@ -72,7 +73,9 @@ fn foam(at: Vec2, waves: Vec2, light: Light) -> F32 {
 fn glitter(at: Vec2, waves: Vec2, light: Light) -> Rgb {
   path = exp(-((at.x - light.sun_at.x) / (8 + (at.y - horizon) * 0.45)).powi(2))
   strength = (0.12 + light.dusk) * (1 - light.night) * saturate(1 - light.weather.cloud * 1.2)
-  light.sunlight * (path * strength * smoothstep(0.1, 0.35, waves.y))
+  light.sunlight * (
+    path * strength * smoothstep(0.2, 0.4, waves.y * noise(at * vec2(0.5, 2.4) + light.time) * 1.6)
+  )
 }
 
 fn with_fog(color: Rgb, at: Vec2, light: Light) -> Rgb {

@@ -17,7 +17,7 @@ fn sun(at: Vec2, light: Light) -> Rgb {
 }
 
 fn moon_and_stars(at: Vec2, light: Light) -> Rgb {
-  from_moon = at - vec2(320 - light.sun_at.x * 0.6 - 64, 8)
+  from_moon = at - vec2(208 - light.sun_at.x * 0.3, 12)
   crescent =
     light.coverage(max(from_moon.length() - 5, 4.6 - (from_moon - vec2(2.4, -1.2)).length()))
 
