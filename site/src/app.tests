@@ -35,3 +35,17 @@ test "the bridge is drawn again after the GPU is lost" {
 test "a browser with no GPU is told what it needs" {
   expect open_tab("/").is_visible("This page needs a browser that has WebGPU.")
 }
+
+test "a train crosses, and is counted" {
+  set_time_limit(180s)
+  tab = open_world()
+  expect not look(tab, 195.0, 68.0).is_red()
+  pass(tab, 6s)
+  expect look(tab, 195.0, 68.0).is_red()
+
+  fast_forward(tab, 15s)
+  tab.resize(1000, 600)
+  expect tab.texts(css(".condition dt"))
+    == ["Surface rusty", "Salt buried", "Trains across", "The line"]
+  expect tab.texts(css(".condition dd"))[2..] == ["1", "Open"]
+}

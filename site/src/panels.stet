@@ -23,6 +23,9 @@ pub view Panels() {
       <dl class="condition">
         <dt>"Surface rusty"</dt><dd>"{game.report.rusty_percent}%"</dd>
         <dt>"Salt buried"</dt><dd>"{game.report.buried_salt_grams.with_commas()} g"</dd>
+        <dt>"Trains across"</dt><dd>{game.report.crossings}</dd>
+        <dt>"The line"</dt>
+        <dd class.warning={game.report.line != :open}>{game.report.line.label}</dd>
       </dl>
     </section>
     if game.report.inspection is some(found) { <Inspector found={found}/> }

@@ -1,5 +1,6 @@
 // The figures that the page shows.
 import ./inspection { Inspection }
+import ./railway { Line }
 import ./rules/ledger { Ledger }
 import ./weather { Spell }
 import ./world { World }
@@ -8,6 +9,8 @@ pub data Report {
   ledger: Ledger = Ledger {},
   rusty_percent: Int = 0,
   buried_salt_grams: Int = 0,
+  line: Line = :open,
+  crossings: Int = 0,
   day: Int = 1,
   spell: Spell = :fair,
   next_spell: Spell = :fair,
@@ -22,6 +25,8 @@ pub fn Report.new(world: World, spot: Size?) -> Report {
     ledger: Ledger(world.bridge),
     rusty_percent: world.rusty_percent(),
     buried_salt_grams: world.bridge.patches.sum(patch => patch.buried_salt) / 1000,
+    line: world.railway.line,
+    crossings: world.railway.crossings,
     day: 1 + (world.time / weather.day_seconds).to_int_clamped(),
     spell: weather.spell_at(world.time),
     next_spell: weather.spell_after(world.time),

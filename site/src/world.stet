@@ -2,6 +2,7 @@
 // outlasts the loss of a GPU.
 import ./crew { Crew }
 import ./history
+import ./railway { Railway }
 import ./rules/bridge { Bridge }
 import ./weather { Weather }
 
@@ -12,6 +13,7 @@ const ticks_per_creep = 5
 pub type World {
   pub readonly bridge: Bridge,
   pub crew: Crew = Crew(),
+  pub readonly railway: Railway = Railway(),
   pub readonly time: F64 = 0.0,
   pub readonly ticks: Int = 0,
   pub readonly drift: F64 = 0.0,
@@ -31,6 +33,7 @@ pub fn World.step(edit self, seconds: F64) {
   @time += seconds
   @drift += seconds * (0.3 + F64(@weather().wind) * 2.0)
   @crew.step(edit @bridge, F32(seconds))
+  @railway.step(F32(seconds))
   while F64(@ticks + 1) * tick_seconds <= @time { @tick() }
 }
 
@@ -38,5 +41,8 @@ fn World.tick(edit self) {
   @ticks += 1
   @bridge.expose(@weather().air())
   @bridge.corrode()
-  if @ticks % ticks_per_creep == 0 { @bridge.creep() }
+  if @ticks % ticks_per_creep == 0 {
+    @bridge.creep()
+    @railway.inspect(@bridge)
+  }
 }

@@ -16,6 +16,7 @@ import ./shape { Shape }
 import ./steel
 import ./stone { Stone }
 import ./surface { Surface }
+import ./train
 
 // `ticks` says which of the world's ticks the surface shows.
 pub type Scene {
@@ -65,7 +66,7 @@ pub fn Scene.draw(self, canvas: HTMLCanvasElement, world: World, viewpoint: View
   frame.render_to_screen(light.haze, (edit pass) => {
     pass.camera = view
     pass.fill(pixel => sea.backdrop(pixel.position_2d(), light, reflected, view))
-    draw_shapes(edit pass, background(light), light)
+    draw_shapes(edit pass, background(world, light), light)
     @draw_stones(edit pass, light)
     if seen_by != :plain {
       pass.fill_with_alpha(:alpha, _ => lens.backdrop.with_alpha(0.96))
@@ -133,8 +134,9 @@ fn draw_shapes(edit pass: RenderPass, shapes: [Shape], light: Light) {
   )
 }
 
-fn background(light: Light) -> List<Shape> {
+fn background(world: World, light: Light) -> List<Shape> {
   var shapes = List<Shape>()
+  if world.railway.train is some(running) { train.add(edit shapes, running, light) }
   figures.add_cable(edit shapes, light)
   shapes
 }
