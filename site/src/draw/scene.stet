@@ -13,17 +13,18 @@ import ./light { Light }
 import ./marks { Mark }
 import ./sea
 import ./shape { Shape }
+import ./specks { Specks }
 import ./steel
 import ./stone { Stone }
 import ./surface { Surface }
 import ./train
 
-// `ticks` says which of the world's ticks the surface shows.
+// `ticks` says which of the world's ticks the surface shows, and `time` is the world's time at the last frame.
 pub type Scene {
   girders: gpu.Buffer<Girder>,
   stones: gpu.Buffer<Stone>,
   surface: Surface,
-  ticks: Int,
+  ticks: Int, specks: Specks = Specks(), time: F64,
 }
 
 pub fn Scene.new(world: World) -> Scene {
@@ -32,6 +33,7 @@ pub fn Scene.new(world: World) -> Scene {
     stones: gpu.Buffer.of(stone.all()),
     surface: Surface(world.bridge),
     ticks: world.ticks,
+    time: world.time,
   }
 }
 
@@ -40,6 +42,8 @@ pub fn Scene.follow(edit self, world: World, seconds: F32) {
   if @ticks != world.ticks { @surface.read(world.bridge) }
   @ticks = world.ticks
   @surface.refresh(seconds)
+  @specks.step(world, F32(min(world.time - @time, 0.1)))
+  @time = world.time
 }
 
 // How the player is looking at the world. `aim` is the job that a press would order.
@@ -74,7 +78,7 @@ pub fn Scene.draw(self, canvas: HTMLCanvasElement, world: World, viewpoint: View
 
     @draw_girders(edit pass, light, seen_by)
     draw_marks(edit pass, world, viewpoint.aim, light)
-    draw_shapes(edit pass, foreground(world, light, seen_by), light)
+    draw_shapes(edit pass, foreground(world, light, seen_by) + @specks.shapes(), light)
     if seen_by == :plain {
       pass.fill_with_alpha(
         :alpha,

@@ -1,0 +1,27 @@
+import /site/src/job { Job }
+
+fn watch(edit world: World, edit specks: Specks, seconds: Int) {
+  for _ in 0..seconds * 10 {
+    world.step(0.1)
+    specks.step(world, 0.1)
+  }
+}
+
+test "spray reaches the steel in a gale, and not in fair weather, and never piles up" {
+  set_time_limit(120s)
+  var world = World(), specks = Specks()
+  watch(edit world, edit specks, 20)
+  expect not specks.all.any(speck => speck.kind == :mist and speck.at.y < 100)
+  watch(edit world, edit specks, 50)
+  expect specks.all.any(speck => speck.kind == :mist and speck.at.y < 100)
+  expect specks.all.size < 1500
+}
+
+test "flakes fall from where a worker scrapes" {
+  var world = World(), specks = Specks()
+  world.crew.set_foreman(false)
+  world.crew.order(Job(:scrape, world.bridge.layout, try world.bridge.layout.find(225, 15)))
+  watch(edit world, edit specks, 2)
+  flakes = specks.all.filter(speck => speck.kind == :flake)
+  expect flakes.size > 10 and flakes.all(flake => (flake.at - vec2(225, 20)).length() < 18)
+}
