@@ -1,5 +1,5 @@
 import test_tabs { css, open_tab, wait }
-import ./looking { fast_forward, look, open_world, pass }
+import ./looking { fast_forward, look, open_world, pass, shows_near, touch }
 
 with test_tabs
 
@@ -48,4 +48,34 @@ test "a train crosses, and is counted" {
   expect tab.texts(css(".condition dt"))
     == ["Surface rusty", "Salt buried", "Trains across", "The line"]
   expect tab.texts(css(".condition dd"))[2..] == ["1", "Open"]
+}
+
+test "scrapings heap up on the barge" {
+  set_time_limit(240s)
+  tab = open_world()
+  expect look(tab, 151.0, 107.2).is_gray()  // This is the wheelhouse.
+  expect not look(tab, 163.0, 109.5).is_rust()
+  for x in [71.0, 97.0, 110.0] {
+    touch(tab, x, if x < 100.0 { 97.0 } else { 90.0 })
+  }
+
+  pass(tab, 6s)
+  expect shows_near(tab, 163.0, 109.5, color => color.is_rust())
+}
+
+test "a gale darkens the sky, and throws spray over the piers" {
+  set_time_limit(240s)
+  tab = open_world()
+  sky = look(tab, 250.0, -30.0)
+  fast_forward(tab, 62s)
+  expect look(tab, 250.0, -30.0).brightness() < sky.brightness() - 25
+
+  // The water beside a pier is at its whitest when a wave bursts.
+  var seen = List<Int>()
+  for _ in 0..4 {
+    pass(tab, 900ms)
+    seen.push(look(tab, 64.5, 100.0).brightness())
+  }
+
+  expect seen.sorted()[3] > seen.sorted()[0] + 25
 }

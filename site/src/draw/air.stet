@@ -8,7 +8,7 @@ pub fn color_at(at: Vec2, on_screen: Vec2, light: Light) -> Rgba {
   rain = (rain_at(on_screen, 70, light) + rain_at(on_screen + 5, 125, light) * 0.6) * 0.3
   banks = noise(vec2(at.x * 0.02 - light.time * 0.1 - light.drift * 0.02, at.y * 0.07))
   low = exp(-(at.y - sea_level + 6).abs() / 34)
-  mist = (light.weather.fog * 0.75 + light.weather.spray() * 0.3) * low * (0.3 + banks * 0.8)
+  mist = (light.weather.fog * 0.55 + light.weather.spray() * 0.3) * low * (0.3 + banks * 0.8)
   (light.haze * (1 + rain * 2)).with_alpha(saturate(rain + mist))
 }
 

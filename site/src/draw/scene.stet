@@ -8,6 +8,7 @@ import /site/src/job { Job }
 import /site/src/world { World }
 import ./air
 import ./figures
+import ./harbor
 import ./lens { Lens }
 import ./light { Light }
 import ./marks { Mark }
@@ -19,12 +20,15 @@ import ./stone { Stone }
 import ./surface { Surface }
 import ./train
 
-// `ticks` says which of the world's ticks the surface shows, and `time` is the world's time at the last frame.
+// `ticks` says which of the world's ticks the surface shows, and `time` is the world's time at the
+// last frame.
 pub type Scene {
   girders: gpu.Buffer<Girder>,
   stones: gpu.Buffer<Stone>,
   surface: Surface,
-  ticks: Int, specks: Specks = Specks(), time: F64,
+  ticks: Int,
+  specks: Specks = Specks(),
+  time: F64,
 }
 
 pub fn Scene.new(world: World) -> Scene {
@@ -54,6 +58,8 @@ pub fn Scene.draw(self, canvas: HTMLCanvasElement, world: World, viewpoint: View
   (view, seen_by) = (viewpoint.view, viewpoint.lens)
   light = Light(world.time, world.drift, world.weather(), view.size.y / F32(frame.height))
 
+  behind = background(world, light)
+
   // The waves blur the reflection, so a small picture will do.
   reflected = frame.render_to_texture(
     frame.width / 3 + 1,
@@ -62,15 +68,16 @@ pub fn Scene.draw(self, canvas: HTMLCanvasElement, world: World, viewpoint: View
     (edit pass) => {
       coarse = Light { ..light, pixel: light.pixel * 3 }
       pass.camera = sea.mirrored(view)
-      @draw_girders(edit pass, coarse, seen_by)
+      draw_shapes(edit pass, behind, coarse)
       @draw_stones(edit pass, coarse)
+      @draw_girders(edit pass, coarse, seen_by)
     },
   )
 
   frame.render_to_screen(light.haze, (edit pass) => {
     pass.camera = view
     pass.fill(pixel => sea.backdrop(pixel.position_2d(), light, reflected, view))
-    draw_shapes(edit pass, background(world, light), light)
+    draw_shapes(edit pass, harbor.lighthouse(light) + behind, light)
     @draw_stones(edit pass, light)
     if seen_by != :plain {
       pass.fill_with_alpha(:alpha, _ => lens.backdrop.with_alpha(0.96))
@@ -140,7 +147,9 @@ fn draw_shapes(edit pass: RenderPass, shapes: [Shape], light: Light) {
 
 fn background(world: World, light: Light) -> List<Shape> {
   var shapes = List<Shape>()
+  harbor.add_gulls(edit shapes, light)
   if world.railway.train is some(running) { train.add(edit shapes, running, light) }
   figures.add_cable(edit shapes, light)
+  harbor.add_barge(edit shapes, world.bridge.scrapings, light)
   shapes
 }
