@@ -21,3 +21,17 @@ test "the foreman holds the rust back for a while" {
   run_for(edit world, 120)
   expect 0 < world.rusty_percent() < at_first
 }
+
+test "a block of zinc saves a very rusty joint for a minute, and is visibly eaten" {
+  set_time_limit(120s)
+  var guarded = World(), unguarded = World()
+  spot = try guarded.bridge.layout.find(97, 97)
+  guarded.bridge.bolt_zinc(spot)
+  guarded.crew.set_foreman(false)
+  unguarded.crew.set_foreman(false)
+  steel = guarded.bridge.patches[spot].steel
+  run_for(edit guarded, 60)
+  run_for(edit unguarded, 60)
+  expect guarded.bridge.patches[spot].steel == steel > unguarded.bridge.patches[spot].steel
+  expect 0 < guarded.bridge.patches[spot].zinc < 30_000_000
+}

@@ -109,7 +109,7 @@ fn add_tool(edit shapes: List<Shape>, job: Job, seat: Vec2, hand: Vec2, tip: Vec
 pub fn add_zinc(edit shapes: List<Shape>, bridge: Bridge) {
   for spot, patch in bridge.patches {
     if patch.zinc == 0 { continue }
-    (at, left) = (place_of(bridge.layout, spot), sqrt(F32(patch.zinc) / zinc_block))
+    (at, left) = (place_of(bridge.layout, spot), F32(patch.zinc) / zinc_block)
     size = vec2(3.4, 2.2) * (0.25 + left * 0.75)
     shapes.extend([
       box(at, vec2(5.2, 0.8), iron, corner: 0.3),

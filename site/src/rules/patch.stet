@@ -11,7 +11,7 @@ pub const full = 10_000
 pub type Level = Int where 0 <= it <= full
 
 // Zinc is counted by the grams of steel that it can corrode in place of.
-pub const zinc_block = 60_000_000
+pub const zinc_block = 45_000_000
 pub type Zinc = Int where 0 <= it <= zinc_block
 
 // With less moisture than this, no charge can flow.
