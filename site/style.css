@@ -53,7 +53,7 @@ header p { margin: 0; }
 .inspector p { margin-bottom: 2px; color: #f7c782; }
 
 header dl { display: grid; grid-template-columns: auto 1fr; gap: 0 10px; margin: 0; font-size: 13px; }
-header dt { color: #b4c2cc; font-weight: 400; }
+header dt { color: #b4c2cc; font: inherit; white-space: nowrap; }
 header dd { margin: 0; text-align: right; font-variant-numeric: tabular-nums; white-space: nowrap; }
 .key::before { content: ""; display: inline-block; width: 8px; height: 8px; margin-right: 6px; border-radius: 2px; background: var(--key); }
 .steel { --key: #aab6c4; }
@@ -67,18 +67,25 @@ header dd { margin: 0; text-align: right; font-variant-numeric: tabular-nums; wh
 .total { color: inherit; font-weight: 600; }
 .condition { margin-top: 5px; padding-top: 5px; border-top: 1px solid rgb(255 255 255 / 0.18); }
 
+/* The help */
+.help { width: 36rem; }
+.help h2 { outline: none; }
+.help .shortcuts { display: grid; grid-template-columns: repeat(auto-fill, minmax(9rem, 1fr)); gap: 2px 24px; margin: 12px 0; }
+
 /* A small window keeps its sky clear, and has fingers to zoom with. */
 @media (max-width: 900px), (max-height: 560px) {
   .panel { padding: 6px 10px; }
-  main > header { inset: 6px 6px auto; grid-template: "almanac books" "inspector inspector" / 1fr auto; gap: 6px; }
+  main > header { inset: 6px 6px auto; grid-template: "almanac books" auto "inspector books" 1fr / 1fr auto; gap: 6px; }
   h1 { font-size: 15px; }
   header dl, .forecast, .advice, .inspector p { font-size: 11px; }
   .books { width: 150px; }
-  .inspector { justify-self: end; width: 230px; }
+  .inspector { width: min(100%, 230px); }
   .tool { width: 50px; height: 46px; }
   .zoom { bottom: 170px; }
 }
 @media (max-height: 560px) {
+  main > header { grid-template: "almanac inspector books" / auto 1fr auto; }
+  .inspector { justify-self: center; }
   .condition, .advice, h1 { display: none; }
   .zoom { bottom: 70px; }
 }

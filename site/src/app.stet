@@ -4,11 +4,12 @@ import extra/zoomable/buttons
 import widgets/toasts
 import ./controls
 import ./game
+import ./help { Help }
 import ./panels { Panels }
 import ./toolbar { Toolbar }
 
 view Page() {
-  <main class="dark" on.keydown={controls.steer(event)}>
+  <main class="dark" on.keydown={help.press_key(event)}>
     <canvas
       role="img"
       aria-label="A steel cantilever bridge over the sea, in patchy paint and streaks of rust."
@@ -35,6 +36,7 @@ view Page() {
         />
       </div>
     }
+    <Help/>
     <toasts.ToastList/>
   </main>
 }

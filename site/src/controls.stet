@@ -50,8 +50,8 @@ pub fn resize(aspect: F32) { @camera.resize(aspect) }
 // Keys and buttons work in fractions of the window, so they take its size to be 1 by 1.
 pub fn zoom_by(scale: F64) { follow(gestures.Motion { x: 0.5, y: 0.5, scale }, 1.0, 1.0) }
 
-pub fn steer(event: KeyEvent) {
-  if gestures.key(event, 1.0, 1.0) is some(motion) { follow(motion, 1.0, 1.0) }
+pub fn pan_by(right: F64, down: F64) {
+  follow(gestures.Motion { x: 0.5, y: 0.5, dx: -right, dy: -down }, 1.0, 1.0)
 }
 
 pub fn turn_wheel(event: PointerEvent) {

@@ -3,6 +3,7 @@ import icons { Icon }
 import ./controls { Speed }
 import ./draw/lens { Lens }
 import ./game
+import ./help { HelpButton }
 import ./inspection { Inspection }
 import ./rules/ledger { Ledger }
 import ./weather { Spell }
@@ -15,7 +16,7 @@ pub view Panels() {
         <SpellIcon spell={game.report.spell}/>
         "Day {game.report.day}. {game.report.spell.label}, then {game.report.next_spell.label.lower_ascii()}."
       </p>
-      <div class="switches"><Lenses/><Speeds/></div>
+      <div class="switches"><Lenses/><Speeds/><HelpButton/></div>
       <Legend lens={controls.lens}/>
     </section>
     <section class="panel books" aria-label="The books">

@@ -1,0 +1,92 @@
+// The keys, and the page that explains the game.
+import icons { Icon }
+import widgets/dialog
+import widgets/shortcuts { Command }
+import ./controls
+import ./draw/lens { Lens }
+import ./job { Tool }
+
+type Action =
+  | choose_tool(Tool?)
+  | choose_lens(Lens)
+  | zoom(F64)
+  | pan(F64, F64)
+  | pause
+  | hurry
+  | explain
+
+var is_open = false
+var listener = shortcuts.Listener()
+
+live commands: List<Command<Action>> = [
+  Command { id: :choose_tool(none), label: "Look", keys: "1" },
+  Command { id: :choose_tool(Tool.scrape), label: "Scrape", keys: "2" },
+  Command { id: :choose_tool(Tool.wash), label: "Wash", keys: "3" },
+  Command { id: :choose_tool(Tool.paint), label: "Paint", keys: "4" },
+  Command { id: :choose_tool(Tool.zinc), label: "Zinc", keys: "5" },
+  Command { id: :choose_tool(Tool.plate), label: "Plate", keys: "6" },
+  Command { id: :choose_lens(:plain), label: "See by eye", keys: "e" },
+  Command { id: :choose_lens(:salt), label: "See the salt", keys: "s" },
+  Command { id: :choose_lens(:charge), label: "See the charge", keys: "c" },
+  Command { id: :zoom(1.5), label: "Zoom in", keys: "plus" },
+  Command { id: :zoom(1.0 / 1.5), label: "Zoom out", keys: "-" },
+  Command { id: :pan(-0.1, 0.0), label: "Look west", keys: "left" },
+  Command { id: :pan(0.1, 0.0), label: "Look east", keys: "right" },
+  Command { id: :pan(0.0, -0.1), label: "Look up", keys: "up" },
+  Command { id: :pan(0.0, 0.1), label: "Look down", keys: "down" },
+  Command { id: :pause, label: "Pause", keys: "p" },
+  Command { id: :hurry, label: "Fast forward", keys: "f" },
+  Command { id: :explain, label: "Help", keys: "?" },
+]
+
+pub fn press_key(event: KeyEvent) {
+  match (@listener.press(event, @commands) else return) {
+    :choose_tool(tool) => controls.choose_tool(tool)
+    :choose_lens(chosen) => controls.choose_lens(chosen)
+    :zoom(scale) => controls.zoom_by(scale)
+    :pan(right, down) => controls.pan_by(right, down)
+    :pause => toggle(:paused)
+    :hurry => toggle(:fast)
+    :explain => @is_open = true
+  }
+}
+
+fn toggle(speed: controls.Speed) {
+  controls.set_speed(if controls.speed == speed { :normal } else { speed })
+}
+
+pub view HelpButton() {
+  <button class="small icon" aria-label="Help" on.click={@is_open = true}>
+    <Icon name={icons.info}/>
+  </button>
+}
+
+pub view Help() {
+  if @is_open {
+    <dialog.Dialog class="help" aria-label="How to look after a bridge" on.close={@is_open = false}>
+      <h2 tabindex="-1" autofocus>"How to look after a bridge"</h2>
+      <p>
+        "Spray leaves salt on the girders, and water gathers in the joints. Salty damp creeps "
+        "beneath the paint, wet steel trades charge so that one spot corrodes for another, and the "
+        "swelling rust lifts the paint next door."
+      </p>
+      <p>
+        "Drag along the steel to give your crew orders. "
+        <strong>"Scrape, wash, then paint."</strong>
+        " Skip the wash, and the salt is still there under your new coat."
+      </p>
+      <p>
+        <strong>"Zinc"</strong>
+        " corrodes in place of nearby steel, but only while metal and moisture both join the two. "
+        "It can't reach across a dry stretch, or the rubber at each end of the middle span."
+      </p>
+      <p>
+        "If too much steel wears thin, the trains slow and then stop. " <strong>"Plate"</strong>
+        " it from the scrapings on the barge. Between your orders the foreman does what he can, "
+        "which isn't quite enough."
+      </p>
+      <shortcuts.Sheet commands={@commands}/>
+      <button class="primary" on.click={@is_open = false}>"Back to work"</button>
+    </dialog.Dialog>
+  }
+}

@@ -1,0 +1,35 @@
+import test_tabs { css, wait }
+import ./looking { open_world }
+
+with test_tabs
+
+test "keys choose tools, views and speeds, and open the help" {
+  set_time_limit(180s)
+  tab = open_world()
+  tab.set_gpu_drawing(false)
+  tab.resize(1000, 600)  // A short window has no room for advice.
+  for key in ["3", "c", "p"] { tab.press(key) }
+  tab.key_down("+")  // `press` would read a plus as the join in a chord.
+  tab.key_up("+")
+  expect ["Wash", "Charge", "Pause"].all(name => tab.attribute(name, "aria-pressed") == "true")
+  expect tab.texts(css(".advice"))[0].starts_with("Hose the salt off.")
+  expect not tab.is_disabled("Zoom out")
+  tab.press("p")
+  expect tab.attribute("Play", "aria-pressed") == "true"
+
+  tab.press("?")
+  expect tab.is_visible("Scrape, wash, then paint.")
+  tab.click("Back to work")
+  expect not tab.is_visible("Scrape, wash, then paint.")
+}
+
+test "the controls fit on a phone" {
+  set_time_limit(180s)
+  tab = open_world()
+  tab.set_gpu_drawing(false)
+  tab.resize(360, 740)
+  for panel in [".almanac", ".books", ".tools"] {
+    edges = tab.bounding_box(css(panel))
+    expect edges.x >= 0.0 and edges.x + edges.width <= 360.0 and edges.y + edges.height <= 740.0
+  }
+}
