@@ -61,7 +61,7 @@ pub fn add_worker(edit shapes: List<Shape>, worker: Worker, number: Size, light:
   if worker.job() is some(job) { add_tool(edit shapes, job, seat, hand, tip) }
   shapes.push(line(shoulder, hand, 0.85, oilskin * 0.8))
   shapes.push(dot(hand, 0.45, skins[number % skins.size]))
-  shapes.push(halo(seat + vec2(2.6, -3), 10, rgb(0.7, 0.6, 0.4) * light.night))
+  shapes.push(halo(seat + vec2(2.6, -3), 10, rgb(0.3, 0.24, 0.14) * light.night))
 }
 
 fn add_body(edit shapes: List<Shape>, seat: Vec2, number: Size, light: Light) {

@@ -31,7 +31,11 @@ pub fn color_at(at: Vec2, girder: Girder, maps: Maps, light: Light, seen_by: Len
   }
 
   outlined = lit * (1 - 0.55 * smoothstep(-0.25 - light.pixel, 0, outside))
-  remaining = smoothstep(0, 0.02, finish.steel - grain * 0.6)
+
+  // Thin steel turns to lace. Its edges are left as a shell of rust, so that nothing hangs in
+  // midair.
+  remaining =
+    smoothstep(0, 0.02, finish.steel * 0.8 + 0.3 - grain + smoothstep(-1, -0.2, outside) * 0.45)
   with_bearings(outlined, at, light).with_alpha(light.coverage(outside) * remaining)
 }
 
