@@ -58,7 +58,7 @@ pub fn Bridge.corrode(edit self) {
 
   // No other damp steel gets off. Either it rusts, or the steel beside it does.
   claim every at in 0..was.size {
-    if corrosion.draws_charge(was[at]) and @covers[at] is none {
+    if was[at].steel > 0 and was[at].damp >= patch.wet_level and @covers[at] is none {
       any eaten in 0..was.size {
         (eaten == at or are_joined(sites[at], sites[eaten]))
           and @patches[eaten].steel < was[eaten].steel

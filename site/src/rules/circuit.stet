@@ -35,6 +35,12 @@ pub spec fn is_sound(cover: Cover, layout: Layout, patches: [Patch], at: Int) ->
     and is_wired(layout, patches, cover.block, at, cover.steps)
 }
 
+spec fn has_spread(at: Int, covers: [Cover?], layout: Layout, patches: [Patch]) -> Bool {
+  if covers[at] is some(cover) and cover.steps < reach {
+    every next in layout.neighbors[at] { not conducts(patches[next]) or covers[next] is not none }
+  }
+}
+
 // Finds the nearest block, if any, for each patch. Protection spreads out from all the blocks at
 // once, a step at a time.
 pub fn find_covers(layout: Layout, patches: [Patch]) -> List<Cover?> {
@@ -44,9 +50,21 @@ pub fn find_covers(layout: Layout, patches: [Patch]) -> List<Cover?> {
     if result[at] is some(cover) { is_sound(cover, layout, patches, at) }
   }
 
+  // Wet zinc always protects the patch that it's on.
+  claim every at in 0..patches.size {
+    if patches[at].zinc > 0 and conducts(patches[at]) {
+      result[at] == Cover { block: at, steps: 0 }
+    }
+  }
+
+  // Protection passes on to every wet neighbor, until it has gone as far as it can reach.
+  claim every at in 0..patches.size { has_spread(at, result, layout, patches) }
+
   var covers: List<Cover?> = List.filled(patches.size, none)
   var queue = List<Size>()
   for at, patch in patches {
+    invariant every k in 0..patches.size { covers[k] is none or queue.has(k) }
+
     if patch.zinc > 0 and conducts(patch) {
       covers[at] = Cover { block: at, steps: 0 }
       queue.push(at)
@@ -55,11 +73,23 @@ pub fn find_covers(layout: Layout, patches: [Patch]) -> List<Cover?> {
 
   var done = 0
   while done < queue.size {
+    invariant every k in 0..patches.size { covers[k] is none or queue.has(k) }
+    invariant every k in queue { covers[k] is not none }
+    invariant every k in queue[..done] { has_spread(k, covers, layout, patches) }
+
     at = queue[done]
     done += 1
     cover = covers[at] else panic("only covered patches are queued")
     if cover.steps == reach { continue }
-    for next in layout.neighbors[at] {
+    for tried, next in layout.neighbors[at] {
+      invariant every k in 0..patches.size { covers[k] is none or queue.has(k) }
+      invariant every k in queue { covers[k] is not none }
+      invariant done <= queue.size and queue[done - 1] == at
+      invariant every k in queue[..done - 1] { has_spread(k, covers, layout, patches) }
+      invariant every k in layout.neighbors[at][..tried] {
+        not conducts(patches[k]) or covers[k] is not none
+      }
+
       if covers[next] is none and conducts(patches[next]) {
         covers[next] = Cover { block: cover.block, steps: cover.steps + 1 }
         queue.push(next)
