@@ -63,8 +63,6 @@ pub fn find_covers(layout: Layout, patches: [Patch]) -> List<Cover?> {
   var covers: List<Cover?> = List.filled(patches.size, none)
   var queue = List<Size>()
   for at, patch in patches {
-    invariant every k in 0..patches.size { covers[k] is none or queue.has(k) }
-
     if patch.zinc > 0 and conducts(patch) {
       covers[at] = Cover { block: at, steps: 0 }
       queue.push(at)
@@ -75,6 +73,8 @@ pub fn find_covers(layout: Layout, patches: [Patch]) -> List<Cover?> {
   while done < queue.size {
     invariant every k in 0..patches.size { covers[k] is none or queue.has(k) }
     invariant every k in queue { covers[k] is not none }
+
+    // Every covered patch is queued, and has passed its cover on by the time it's done.
     invariant every k in queue[..done] { has_spread(k, covers, layout, patches) }
 
     at = queue[done]
@@ -82,9 +82,6 @@ pub fn find_covers(layout: Layout, patches: [Patch]) -> List<Cover?> {
     cover = covers[at] else panic("only covered patches are queued")
     if cover.steps == reach { continue }
     for tried, next in layout.neighbors[at] {
-      invariant every k in 0..patches.size { covers[k] is none or queue.has(k) }
-      invariant every k in queue { covers[k] is not none }
-      invariant done <= queue.size and queue[done - 1] == at
       invariant every k in queue[..done - 1] { has_spread(k, covers, layout, patches) }
       invariant every k in layout.neighbors[at][..tried] {
         not conducts(patches[k]) or covers[k] is not none
