@@ -85,7 +85,8 @@ header dd { margin: 0; text-align: right; font-variant-numeric: tabular-nums; wh
 }
 @media (max-height: 560px) {
   main > header { grid-template: "almanac inspector books" / auto 1fr auto; }
-  .inspector { justify-self: center; }
+  .inspector { justify-self: center; overflow: hidden; }
+  .switches { flex-wrap: nowrap; }
   .condition, .advice, h1 { display: none; }
   .zoom { bottom: 70px; }
 }

@@ -1,4 +1,4 @@
-import test_tabs { css, open_tab, wait }
+import test_tabs { BrowserTab, css, open_tab, wait }
 import ./looking { fast_forward, look, open_world, pass, shows_near, touch }
 
 with test_tabs
@@ -78,4 +78,50 @@ test "a gale darkens the sky, and throws spray over the piers" {
   }
 
   expect seen.sorted()[3] > seen.sorted()[0] + 25
+}
+
+test "streaks run down from rust, gulls fly, and a lighthouse stands out to sea" {
+  set_time_limit(240s)
+  tab = open_world()
+  expect [94.5, 95.5, 96.5, 97.5, 98.5].any(x => look(tab, x, 44.0).is_rust())
+  expect look(tab, 96.0, 58.0).is_green()
+  expect shows_near(
+    tab,
+    143.0,
+    35.3,
+    color => color.brightness() > look(tab, 150.0, 35.3).brightness() + 20,
+  )
+  expect look(tab, 186.0, 99.2).r > look(tab, 186.0, 99.2).b + 40
+}
+
+// How many pixels of the sky beneath the west cantilever's tip are warmer than they are blue.
+fn rusty_pixels(tab: BrowserTab) -> Int {
+  List
+    .filled_by(120, k => look(tab, 141.0 + F64(k % 12) / 2.0, 83.0 + F64(k / 12) / 2.0))
+    .count(color => color.r > color.b + 20)
+}
+
+test "flakes of rust fall from a scraper" {
+  set_time_limit(240s)
+  tab = open_world()
+  pass(tab, 8s)
+  expect rusty_pixels(tab) == 0
+  touch(tab, 141.0, 77.0)
+  pass(tab, 2500ms)
+  expect rusty_pixels(tab) >= 3
+}
+
+// How much brighter the brightest pixel in a row of sky is than the one before it.
+fn sharpest_rise(tab: BrowserTab) -> Int {
+  row = List.filled_by(60, k => look(tab, 140.0 + F64(k) / 2.0, -20.0).brightness())
+  List.filled_by(59, k => row[k + 1] - row[k]).sorted()[58]
+}
+
+test "rain streaks the sky" {
+  set_time_limit(240s)
+  tab = open_world()
+  fast_forward(tab, 140s)
+  expect sharpest_rise(tab) < 8
+  fast_forward(tab, 170s)
+  expect sharpest_rise(tab) > 15
 }

@@ -53,3 +53,18 @@ test "pointing at the steel inspects it, and shows that paint only hides salt" {
   expect tab.texts(css(".inspector dd"))[0].starts_with("Buoy yellow")
   expect tab.texts(css(".inspector dd"))[2] == "0.0 g outside, 6.1 g buried"
 }
+
+test "a plate makes thin steel whole, out of the scrapings" {
+  set_time_limit(180s)
+  tab = open_world()
+  touch(tab, 225.0, 15.0)
+  pass(tab, 3s)
+  expect tab.texts(css(".inspector dd"))[1].starts_with("88% left")
+  scrapings = tonnes(tab)[2]
+
+  tab.click("Plate")
+  touch(tab, 225.0, 15.0)
+  pass(tab, 2s)
+  expect tab.texts(css(".inspector dd"))[1].starts_with("99% left")
+  expect tonnes(tab)[2] < scrapings / 10
+}
