@@ -125,3 +125,14 @@ test "rain streaks the sky" {
   fast_forward(tab, 170s)
   expect sharpest_rise(tab) > 15
 }
+
+test "the bridge is drawn again if the GPU goes and comes back while the tab is hidden" {
+  set_time_limit(180s)
+  tab = open_world()
+  tab.hide()
+  tab.lose_gpu(missing_for: 1s)
+  wait(5s)
+  tab.show()
+  wait(200ms)
+  expect look(tab, 95.0, 35.0).is_green()
+}

@@ -17,6 +17,10 @@ const longest_frame = 0.1
 
 var screen: HTMLCanvasElement? = none
 pub var has_gpu: Bool? = none
+
+// A loss may be over before the next frame comes, so it has to be remembered.
+var was_gpu_lost = false
+
 pub var report = Report {}
 
 pub fn attach(canvas: HTMLCanvasElement) { @screen = canvas }
@@ -27,7 +31,7 @@ task find_gpu {
     @has_gpu = await gpu.start()
     if @has_gpu == true {
       await gpu.lost()
-      @has_gpu = none
+      (@has_gpu, @was_gpu_lost) = (none, true)
     }
 
     await sleep(2s)
@@ -43,10 +47,8 @@ task play {
     now = await Window.next_frame()
     seconds = min((now - last_frame) / 1000.0, longest_frame)
     last_frame = now
-    if @has_gpu != true {
-      scene = none
-      continue
-    }
+    if replace(edit @was_gpu_lost, false) { scene = none }
+    if @has_gpu != true { continue }
 
     graphics.resize_to_display(canvas, most_pixels: 3_000_000)
     controls.resize(F32(canvas.width) / F32(max(canvas.height, 1)))

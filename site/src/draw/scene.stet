@@ -57,7 +57,6 @@ pub fn Scene.draw(self, canvas: HTMLCanvasElement, world: World, viewpoint: View
   var frame = Frame.new(canvas)
   (view, seen_by) = (viewpoint.view, viewpoint.lens)
   light = Light(world.time, world.drift, world.weather(), view.size.y / F32(frame.height))
-
   behind = background(world, light)
 
   // The waves blur the reflection, so a small picture will do.
