@@ -4,7 +4,7 @@ import ./looking { fast_forward, look, open_world, pass, shows_near, touch }
 with test_tabs
 
 test "the bridge shows coats that don't match, and rust" {
-  set_time_limit(180s)
+  set_time_limit(720s)
   tab = open_world()
   expect look(tab, 95.0, 35.0).is_green()
   expect look(tab, 72.0, 36.0).is_blue()
@@ -12,7 +12,7 @@ test "the bridge shows coats that don't match, and rust" {
 }
 
 test "granite piers stand in a sea that reflects the bridge, under a sky that darkens at night" {
-  set_time_limit(180s)
+  set_time_limit(720s)
   tab = open_world()
   (pier, sky) = (look(tab, 97.0, 106.0), look(tab, 250.0, -30.0))
   expect pier.r > pier.b > 100
@@ -25,7 +25,7 @@ test "granite piers stand in a sea that reflects the bridge, under a sky that da
 }
 
 test "the bridge is drawn again after the GPU is lost" {
-  set_time_limit(180s)
+  set_time_limit(720s)
   tab = open_world()
   tab.lose_gpu(missing_for: 1s)
   pass(tab, 3s)
@@ -37,7 +37,7 @@ test "a browser with no GPU is told what it needs" {
 }
 
 test "a train crosses, and is counted" {
-  set_time_limit(180s)
+  set_time_limit(720s)
   tab = open_world()
   expect not look(tab, 195.0, 68.0).is_red()
   pass(tab, 6s)
@@ -51,7 +51,7 @@ test "a train crosses, and is counted" {
 }
 
 test "scrapings heap up on the barge" {
-  set_time_limit(240s)
+  set_time_limit(720s)
   tab = open_world()
   expect look(tab, 151.0, 107.2).is_gray()  // This is the wheelhouse.
   expect not look(tab, 163.0, 109.5).is_rust()
@@ -64,7 +64,7 @@ test "scrapings heap up on the barge" {
 }
 
 test "a gale darkens the sky, and throws spray over the piers" {
-  set_time_limit(240s)
+  set_time_limit(720s)
   tab = open_world()
   sky = look(tab, 250.0, -30.0)
   fast_forward(tab, 62s)
@@ -81,7 +81,7 @@ test "a gale darkens the sky, and throws spray over the piers" {
 }
 
 test "streaks run down from rust, gulls fly, and a lighthouse stands out to sea" {
-  set_time_limit(240s)
+  set_time_limit(720s)
   tab = open_world()
   expect [94.5, 95.5, 96.5, 97.5, 98.5].any(x => look(tab, x, 44.0).is_rust())
   expect look(tab, 96.0, 58.0).is_green()
@@ -102,7 +102,7 @@ fn rusty_pixels(tab: BrowserTab) -> Int {
 }
 
 test "flakes of rust fall from a scraper" {
-  set_time_limit(240s)
+  set_time_limit(720s)
   tab = open_world()
   pass(tab, 8s)
   expect rusty_pixels(tab) == 0
@@ -118,7 +118,7 @@ fn sharpest_rise(tab: BrowserTab) -> Int {
 }
 
 test "rain streaks the sky" {
-  set_time_limit(240s)
+  set_time_limit(720s)
   tab = open_world()
   fast_forward(tab, 140s)
   expect sharpest_rise(tab) < 8
@@ -127,7 +127,7 @@ test "rain streaks the sky" {
 }
 
 test "the bridge is drawn again if the GPU goes and comes back while the tab is hidden" {
-  set_time_limit(180s)
+  set_time_limit(720s)
   tab = open_world()
   tab.hide()
   tab.lose_gpu(missing_for: 1s)

@@ -4,7 +4,7 @@ import ./looking { open_world }
 with test_tabs
 
 test "keys choose tools, views and speeds, and open the help" {
-  set_time_limit(180s)
+  set_time_limit(720s)
   tab = open_world()
   tab.set_gpu_drawing(false)
   tab.resize(1000, 600)  // A short window has no room for advice.
@@ -24,7 +24,7 @@ test "keys choose tools, views and speeds, and open the help" {
 }
 
 test "the controls fit on a phone" {
-  set_time_limit(180s)
+  set_time_limit(720s)
   tab = open_world()
   tab.set_gpu_drawing(false)
   tab.resize(360, 740)

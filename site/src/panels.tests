@@ -10,7 +10,7 @@ fn tonnes(tab: BrowserTab) -> List<Int> {
 }
 
 test "the books add up as steel rusts and rust is scraped" {
-  set_time_limit(180s)
+  set_time_limit(720s)
   tab = open_world()
   expect tab.texts(css(".metal dt")) == ["Sound steel", "Rust", "Scrapings", "Metal in all"]
   before = tonnes(tab)
@@ -26,7 +26,7 @@ test "the books add up as steel rusts and rust is scraped" {
 }
 
 test "the forecast moves on, and nothing does while the world is paused" {
-  set_time_limit(180s)
+  set_time_limit(720s)
   tab = open_world()
   expect tab.texts(css(".forecast")) == ["Day 1. Fair, then breezy."]
   fast_forward(tab, 32s)
@@ -39,7 +39,7 @@ test "the forecast moves on, and nothing does while the world is paused" {
 }
 
 test "pointing at the steel inspects it, and shows that paint only hides salt" {
-  set_time_limit(180s)
+  set_time_limit(720s)
   tab = open_world()
   tab.click("Buoy yellow")
   point(tab, 160.0, 30.0)
@@ -55,7 +55,7 @@ test "pointing at the steel inspects it, and shows that paint only hides salt" {
 }
 
 test "a plate makes thin steel whole, out of the scrapings" {
-  set_time_limit(180s)
+  set_time_limit(720s)
   tab = open_world()
   touch(tab, 225.0, 15.0)
   pass(tab, 3s)

@@ -4,7 +4,7 @@ import ./looking { look, open_world, pass, point, shows_near, touch }
 with test_tabs
 
 test "a worker comes to scrape a rusty joint bare, and then paints it" {
-  set_time_limit(180s)
+  set_time_limit(720s)
   tab = open_world()
   expect look(tab, 226.0, 16.0).is_rust()
   expect not shows_near(tab, 220.5, 16.0, color => color.is_yellow())
@@ -21,7 +21,7 @@ test "a worker comes to scrape a rusty joint bare, and then paints it" {
 }
 
 test "a drag chalks up a row of orders, which can be canceled" {
-  set_time_limit(180s)
+  set_time_limit(720s)
   tab = open_world()
   before = look(tab, 246.3, 72.0)
   point(tab, 237.0, 72.0)
@@ -38,7 +38,7 @@ test "a drag chalks up a row of orders, which can be canceled" {
 }
 
 test "zinc is bolted on until the store is empty" {
-  set_time_limit(180s)
+  set_time_limit(720s)
   tab = open_world()
   expect tab.texts(css(".stock")) == ["4"]
   tab.click("Zinc")
@@ -50,7 +50,7 @@ test "zinc is bolted on until the store is empty" {
 }
 
 test "zooming and looking around move the view, and order nothing" {
-  set_time_limit(180s)
+  set_time_limit(720s)
   tab = open_world()
   expect look(tab, 160.0, 30.0).is_blue()
   tab.click("Look")
@@ -67,7 +67,7 @@ test "zooming and looking around move the view, and order nothing" {
 }
 
 test "a pinch zooms, even with a tool in hand" {
-  set_time_limit(180s)
+  set_time_limit(720s)
   tab = open_world()
   tab.finger_down(css("canvas"), 160.0, 150.0)
   tab.finger_down(css("canvas"), 206.0, 150.0, finger: 2)

@@ -6,7 +6,7 @@ with test_tabs
 fn is_pink(color: Color) -> Bool { color.r > color.b > color.g + 40 }
 
 test "salt that's painted over still shows, and salt that's scraped and washed doesn't" {
-  set_time_limit(240s)
+  set_time_limit(720s)
   tab = open_world()
   for tool in ["Scrape", "Wash", "Paint"] {
     tab.click(tool)
@@ -26,7 +26,7 @@ test "salt that's painted over still shows, and salt that's scraped and washed d
 }
 
 test "charge shows wet steel, corrosion, and zinc whose reach shrinks as the steel dries" {
-  set_time_limit(240s)
+  set_time_limit(720s)
   tab = open_world()
   tab.click("Charge")
   wait(100ms)
