@@ -31,7 +31,7 @@ They're **proved:**
   has a chain of wet steel patches, side by side in one span and at most 16 steps long, that leads
   to some zinc. In each tick of corrosion, dry steel and protected steel lose nothing, and any other
   steel that's damp beneath its paint either rusts or has a neighbor that does.
-- **Wet zinc does protect.** It covers the patch that it's on, and a covered patch passes that on to
+- **Zinc on wet steel does protect.** It covers the patch that it's on, and a covered patch passes that on to
   each wet neighbor until the 16 steps are used up.
 - **Painting over salt never makes the salt disappear.** Painting a patch buries exactly the salt
   that was on it. Only scraping ever lessens the bridge's buried salt, and that just uncovers it. All

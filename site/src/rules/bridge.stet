@@ -56,6 +56,9 @@ pub fn Bridge.corrode(edit self) {
     if @covers[at] is some(cover) { circuit.is_sound(cover, @layout, was, at) }
   }
 
+  // What's proved of `find_covers` holds of the bridge's own covers.
+  claim @covers == circuit.find_covers(@layout, was)
+
   // No other damp steel gets off. Either it rusts, or the steel beside it does.
   claim every at in 0..was.size {
     if was[at].steel > 0 and was[at].damp >= patch.wet_level and @covers[at] is none {
