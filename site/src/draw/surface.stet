@@ -26,18 +26,20 @@ pub data Finish {
   damp: F32,
   salt: F32,
   buried_salt: F32,
-  eaten: F32 = 0,
-  cover: F32 = 0,
+  eaten: F32,
+  cover: F32,
 }
 
-pub Finish is vector
+// A patch travels as four numbers for each of the four maps. A plain list of numbers is many times
+// quicker to send than a list of records.
+const numbers_per_patch = 16
 
 // The steel changes ten times a second, so `shown` eases toward `latest`. `nearest` has a patch for
 // every texel, even those in the air, so that a girder's edge doesn't blend with nothing.
 pub type Surface {
   nearest: gpu.Buffer<u32>,
-  latest: gpu.Buffer<Finish>,
-  shown: gpu.Buffer<Finish>,
+  latest: gpu.Buffer<F32>,
+  shown: gpu.Buffer<F32>,
   pub readonly maps: Maps,
 }
 
@@ -46,8 +48,8 @@ pub type Maps { coat: Texture, metal: Texture, brine: Texture, charge: Texture }
 pub fn Surface.new(bridge: Bridge) -> Surface {
   Surface {
     nearest: gpu.Buffer.of(nearest_patches(bridge.layout)),
-    latest: finishes(bridge),
-    shown: finishes(bridge),
+    latest: measure(bridge),
+    shown: measure(bridge),
     maps: Maps { coat: blank_map(), metal: blank_map(), brine: blank_map(), charge: blank_map() },
   }
 }
@@ -72,35 +74,55 @@ fn offsets_from_far_to_near() -> List<(Int, Int)> {
   List.filled_by(25, k => (k % 5 - 2, k / 5 - 2)).sorted_by(((x, y)) => -(x * x + y * y))
 }
 
-fn finishes(bridge: Bridge) -> gpu.Buffer<Finish> {
+// The order here is the one in which `Maps.at` reads them back.
+fn measure(bridge: Bridge) -> gpu.Buffer<F32> {
   colors = Tin.all.map(tin => srgb(tin.color))
-  var all = bridge.patches.map(patch => finish_of(patch, colors[Int(patch.coat.tin)]))
+  eaten = grams_eaten(bridge)
+  var numbers = List.filled(bridge.patches.size * numbers_per_patch, F32(0))
   for spot, patch in bridge.patches {
-    if bridge.anodes[spot] is some(anode) {
-      all[anode].eaten += F32(corrosion.charge_drawn(patch)) / 1500
-    }
-
-    if bridge.covers[spot] is some(cover) {
-      all[spot].cover = 1 - F32(cover.steps) / (circuit.reach + 3)
-    }
+    color = batch_color(colors[Int(patch.coat.tin)], patch.coat)
+    cover = bridge.covers[spot].map(found => 1 - F32(found.steps) / (circuit.reach + 3)) else 0
+    put(edit numbers, spot, 0, color.with_alpha(F32(patch.paint) / full))
+    put(edit numbers, spot, 1, metal_of(patch))
+    put(edit numbers, spot, 2, brine_of(patch))
+    put(edit numbers, spot, 3, rgba(eaten[spot] / 1500, cover, 0, 0))
   }
 
-  gpu.Buffer.of(all)
+  gpu.Buffer.of(numbers)
 }
 
-fn finish_of(patch: Patch, tin_color: Rgb) -> Finish {
-  Finish {
-    color: batch_color(tin_color, patch.coat),
-    paint: F32(patch.paint) / full,
-    rust: sqrt(saturate(F32(patch.rust) / 1_600_000)),
-    stain: saturate(F32(patch.stain) / wetting.deepest_stain),
-    steel: F32(patch.steel) / full_steel,
-    plate: if patch.is_plated { 1 } else { 0 },
-    water: F32(patch.water) / full,
-    damp: F32(patch.damp) / full,
-    salt: saturate(F32(patch.salt) / 5000),
-    buried_salt: saturate(F32(patch.buried_salt) / 5000),
+fn put(edit numbers: [F32], spot: Size, map: Size, texel: Rgba) {
+  start = spot * numbers_per_patch + map * 4
+  (numbers[start], numbers[start + 1]) = (texel.r, texel.g)
+  (numbers[start + 2], numbers[start + 3]) = (texel.b, texel.a)
+}
+
+fn metal_of(patch: Patch) -> Rgba {
+  rgba(
+    sqrt(saturate(F32(patch.rust) / 1_600_000)),
+    saturate(F32(patch.stain) / wetting.deepest_stain),
+    F32(patch.steel) / full_steel,
+    if patch.is_plated { 1 } else { 0 },
+  )
+}
+
+fn brine_of(patch: Patch) -> Rgba {
+  rgba(
+    F32(patch.water) / full,
+    F32(patch.damp) / full,
+    saturate(F32(patch.salt) / 5000),
+    saturate(F32(patch.buried_salt) / 5000),
+  )
+}
+
+// What each patch lost in the latest tick, on its own behalf and on its neighbors'.
+fn grams_eaten(bridge: Bridge) -> List<F32> {
+  var eaten = List.filled(bridge.patches.size, F32(0))
+  for spot, patch in bridge.patches {
+    if bridge.anodes[spot] is some(anode) { eaten[anode] += F32(corrosion.charge_drawn(patch)) }
   }
+
+  eaten
 }
 
 // Each batch is a little lighter or darker than the tin's label, and a little warmer or cooler.
@@ -109,28 +131,22 @@ fn batch_color(tin_color: Rgb, coat: Coat) -> Rgb {
   tin_color * rgb(1 + warmth * 0.2, 1, 1 - warmth * 0.35) * (0.68 + lightness * 0.5)
 }
 
-pub fn Surface.read(edit self, bridge: Bridge) { @latest = finishes(bridge) }
+pub fn Surface.read(edit self, bridge: Bridge) { @latest = measure(bridge) }
 
 // Call this before each frame.
 pub fn Surface.refresh(edit self, seconds: F32) {
   ease = saturate(seconds * 14)
-  @shown.each((at, edit finish) => finish += (@latest.items()[at] - finish) * ease)
-  @maps.coat.fill((x, y) => @texel(x, y).color.with_alpha(@texel(x, y).paint))
-  @maps.metal.fill((x, y) => {
-    finish = @texel(x, y)
-    rgba(finish.rust, finish.stain, finish.steel, finish.plate)
-  })
-
-  @maps.brine.fill((x, y) => {
-    finish = @texel(x, y)
-    rgba(finish.water, finish.damp, finish.salt, finish.buried_salt)
-  })
-
-  @maps.charge.fill((x, y) => rgba(@texel(x, y).eaten, @texel(x, y).cover, 0, 0))
+  @shown.each((at, edit number) => number += (@latest.items()[at] - number) * ease)
+  @maps.coat.fill((x, y) => @texel(x, y, 0))
+  @maps.metal.fill((x, y) => @texel(x, y, 1))
+  @maps.brine.fill((x, y) => @texel(x, y, 2))
+  @maps.charge.fill((x, y) => @texel(x, y, 3))
 }
 
-fn Surface.texel(self, x: Size, y: Size) -> Finish {
-  @shown.items()[@nearest.items()[y * width + x]]
+fn Surface.texel(self, x: Size, y: Size, map: Size) -> Rgba {
+  start = Int(@nearest.items()[y * width + x]) * numbers_per_patch + map * 4
+  numbers = @shown.items()
+  rgba(numbers[start], numbers[start + 1], numbers[start + 2], numbers[start + 3])
 }
 
 // Most things blend from patch to patch, but one coat meets the next at a sharp edge.
