@@ -1,3 +1,7 @@
+import ./job { Job, Tool, spot_near }
+import ./rules/coat { Coat }
+import ./worker { Worker }
+
 fn run_for(edit world: World, seconds: Int) {
   for _ in 0..seconds * 10 { world.step(0.1) }
 }
@@ -34,4 +38,54 @@ test "a block of zinc saves a very rusty joint for a minute, and is visibly eate
   run_for(edit unguarded, 60)
   expect guarded.bridge.patches[spot].steel == steel > unguarded.bridge.patches[spot].steel
   expect 0 < guarded.bridge.patches[spot].zinc < 30_000_000
+}
+
+fn click(edit world: World, tool: Tool, spot: Size) {
+  world.crew.order(Job(tool, world.bridge.layout, spot, Coat { tin: :red }))
+}
+
+// Whether the patch reads Signal red, and at least 90% sound.
+fn is_sound_red(world: World, spot: Size) -> Bool {
+  world.bridge.patches[spot].coat.tin == :red and world.bridge.patches[spot].paint >= 9000
+}
+
+test "a repair lasts, on a spot that the foreman had also picked" {
+  set_time_limit(120s)
+  (x, y) = each((106, 92), (48, 84))
+  var world = World()
+  spot = try world.bridge.layout.find(x, y)
+  for tool in [Tool.scrape, :wash, :paint] {
+    run_for(edit world, 1)
+    click(edit world, tool, spot)
+  }
+
+  while not is_sound_red(world, spot) and world.time < 10.0 { world.step(0.1) }
+  for _ in 0..=200 {
+    expect is_sound_red(world, spot)
+    world.step(0.1)
+  }
+}
+
+fn is_waiting_to_paint(worker: Worker) -> Bool {
+  worker.job()?.tool == Tool.paint and not worker.is_working()
+}
+
+test "paint lasts where a worker was about to paint, and the other three carry on" {
+  set_time_limit(120s)
+  var world = World()
+  while not world.crew.workers.any(is_waiting_to_paint) { world.step(0.1) }
+  painter = try world.crew.workers.find_where(is_waiting_to_paint)
+  spot = try spot_near(world.bridge.layout, world.crew.workers[painter].plan[0].at)
+  var left_alone = copy world
+  click(edit world, :paint, spot)
+  run_for(edit world, 1)
+  run_for(edit left_alone, 1)
+  for number, worker in world.crew.workers {
+    expect number == painter or worker == left_alone.crew.workers[number]
+  }
+
+  for _ in 0..=100 {
+    expect is_sound_red(world, spot)
+    world.step(0.1)
+  }
 }
