@@ -33,6 +33,18 @@ pub fn Crew.outstanding(self) -> List<Job> { @jobs().filter(job => job.is_ordere
 
 // An order for zinc takes its block from the store at once, so that no block is promised twice.
 pub fn Crew.order(edit self, job: Job) {
+  // Nothing that the foreman has planned is left on a patch that the player wants worked.
+  claim if succeeds and job.tool != :zinc {
+    every worker in @workers {
+      every planned in worker.plan {
+        planned.is_ordered or every spot in planned.patches { not job.patches.has(spot) }
+      }
+    }
+  }
+
+  // An order that's refused, or is for zinc, changes nobody's plans.
+  claim if fails or job.tool == :zinc { identical(@workers, old @workers) }
+
   if @orders.size >= most_orders { fail Refusal.too_many_orders }
   if job.tool == :zinc {
     if @zinc == 0 { fail Refusal.no_zinc }

@@ -87,3 +87,54 @@ test "an order comes before the foreman's work, and sending him off stops the re
   work(edit crew, edit bridge, 1)
   expect crew.jobs().is_empty()
 }
+
+// A short beam of thin joints, for which the foreman wants every tool. Its rust has been scraped
+// off already, so there are scrapings enough for any plates.
+fn shabby_joints() -> Bridge {
+  var bridge = Bridge(Layout(List.filled_by(64, k => Site { x: 100 + k, y: 60, is_joint: true })))
+  for at in 0..64 {
+    bridge.age(at, 0, 0, 2_000_000)
+    bridge.scrape(at)
+    bridge.paint(at, Coat {})
+    bridge.age(at, 9000, 70, 0)
+  }
+
+  bridge
+}
+
+// In the store, set aside, or bolted on.
+fn all_zinc(crew: Crew, bridge: Bridge) -> Int {
+  crew.zinc
+    + crew.jobs().count(job => job.tool == :zinc)
+    + bridge.patches.count(patch => patch.zinc > 0)
+}
+
+test "orders take their patches out of the foreman's plans at any stage, and nothing else" (
+  orders: [(Tool, u8); 3],
+  steps_first: u8,
+) {
+  // He makes a plan for each worker, and then no more.
+  var bridge = shabby_joints(), crew = Crew { ..Crew(), zinc: most_zinc }
+  for _ in 0..4 { crew.step(edit bridge, 0.05) }
+  crew.has_foreman = false
+  for _ in 0..steps_first { crew.step(edit bridge, 0.05) }
+
+  var by_foreman = copy bridge, by_player = copy bridge, undisturbed = copy crew
+  work(edit undisturbed, edit by_foreman, 30)
+
+  var ordered = Set<Size>()
+  zinc = all_zinc(crew, bridge)
+  for (tool, place) in orders {
+    job = Job(tool, bridge.layout, Int(place) % 64, Coat { tin: :red })
+    crew.order(job)
+    for spot in job.patches { job.apply(edit by_player, spot) }
+    if tool == :zinc { by_foreman.bolt_zinc(job.patches[0]) } else { ordered.extend(job.patches) }
+  }
+
+  expect all_zinc(crew, bridge) == zinc
+  work(edit crew, edit bridge, 30)
+  expect crew.jobs().is_empty()
+  for spot, patch in bridge.patches {
+    expect patch == (if ordered.has(spot) { by_player } else { by_foreman }).patches[spot]
+  }
+}
