@@ -15,6 +15,9 @@ on behalf of another. The rust swells, lifts the paint next door, and runs down 
   scroll or pinch to zoom.
 - **Or just watch.** Between your orders a foreman keeps the crew busy, in whatever color he can
   find. Send him off and fast forward to see the bridge turn to lace. Press `?` for the keys.
+- **Your orders come first.** Any but zinc takes its patches out of what the foreman has planned,
+  even work that's under way, and canceling it doesn't give them back. He finishes the rest, and
+  returns any zinc that was meant for them. He may plan new work there later, if it looks shabby.
 
 Nothing is saved, so a reload begins again. Giving orders takes a mouse or a finger.
 
@@ -37,14 +40,21 @@ They're **proved:**
   that was on it. Only scraping ever lessens the bridge's buried salt, and that just uncovers it. All
   the salt that has landed is either on the bridge or counted as rinsed off.
 
+This is proved of the crew, in site/src/crew.stet:
+
+- **Once an order to scrape, wash, paint or plate is taken, none of the foreman's planned jobs has
+  any of its patches.** An order that's refused, or is for zinc, leaves his plans as they were.
+
 These are **only tested:**
 
 - That the list of a patch's neighbors misses none, and that the block that protects a patch is the
   nearest. Both are compared with a slow search, on generated cases.
 - That zinc wears away by as much as the steel would have, and every rate: how fast salt lands,
   water runs, damp creeps and paint lifts.
-- The crew, including that four workers at once do overlapping orders in the order that they were
-  given. Also the foreman, the weather, the trains and the camera.
+- That a worker touches only the patches of his job, and that after an order the foreman does all
+  the rest of his repair, washes whatever he paints, and loses no zinc.
+- The rest of the crew, including that four workers at once do overlapping orders in the order that
+  they were given. Also the foreman, the weather, the trains and the camera.
 - What the page shows. Tests open it with a GPU, read its panels, and look in the picture for the
   coats, rust, streaks, crew, zinc, chalk marks, flakes, both views, the train, the barge's heap, the
   sea and sky, gulls, rain and spray.

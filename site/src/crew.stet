@@ -49,6 +49,8 @@ pub fn Crew.order(edit self, job: Job) {
   if job.tool == :zinc {
     if @zinc == 0 { fail Refusal.no_zinc }
     @zinc -= 1
+  } else {
+    for edit worker in @workers { @zinc += worker.give_up(job.patches) }
   }
 
   @orders.push(Job { ..job, is_ordered: true })

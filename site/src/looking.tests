@@ -1,14 +1,19 @@
 // Helpers for tests that look at the picture.
 import test_tabs { BrowserTab, css, open_blank_tab, wait }
 
-// This window shows the whole bridge at two pixels to a patch. The foreman is sent off, so that the
-// crew stays where it is.
-pub fn open_world() -> BrowserTab {
+// This window shows the whole bridge at two pixels to a patch.
+pub fn open_page() -> BrowserTab {
   tab = open_blank_tab()
   tab.add_gpu()
   tab.resize(672, 420)
   tab.set_frame_rate(10)
   tab.visit("/")
+  tab
+}
+
+// The foreman is sent off, so that the crew stays where it is.
+pub fn open_world() -> BrowserTab {
+  tab = open_page()
   tab.click("Foreman")
   wait(300ms)
   tab

@@ -34,6 +34,22 @@ pub fn Worker.drop_jobs(edit self, should_drop: fn(Job) -> Bool) {
   @plan.retain(job => not should_drop(job))
 }
 
+// Takes these patches out of all the foreman's jobs alike, so that what's left of a repair is still
+// washed before it's painted. Returns how many blocks of zinc that frees.
+pub fn Worker.give_up(edit self, patches: [Size]) -> Size {
+  if not @has_order() and @job() is some(job) and job.patches.any(spot => patches.has(spot)) {
+    (@spent, @done) = (0, 0)
+  }
+
+  for edit job in @plan {
+    if not job.is_ordered { job.patches.retain(spot => not patches.has(spot)) }
+  }
+
+  freed = @plan.count(job => job.tool == :zinc and job.patches.is_empty())
+  @drop_jobs(job => job.patches.is_empty())
+  freed
+}
+
 pub fn Worker.step(edit self, edit bridge: Bridge, seconds: F32) {
   job = copy (@job() else {
     @move_toward(@at, 0, seconds)
