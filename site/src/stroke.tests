@@ -1,4 +1,5 @@
 import shading { vec2 }
+import ./design
 import ./rules/sketch { sketch }
 
 fn places(tool: Tool, from: Vec2, to: Vec2) -> List<F32> {
@@ -12,3 +13,24 @@ expect places(:wash, vec2(2, 9), vec2(15, 9)).is_empty()
 
 // Zinc is scarce, so a press only ever places one block.
 expect places(:zinc, vec2(2, 0), vec2(25, 0)) == [2]
+
+// The patches that a drag through these points covers.
+fn covered(layout: Layout, tool: Tool, path: [Vec2]) -> Set<Size> {
+  var stroke = Stroke(tool, Coat {}, path[0]), patches = Set<Size>()
+  for point in path {
+    for job in stroke.move_to(layout, point) { patches.extend(job.patches) }
+  }
+
+  patches
+}
+
+test "a drag of any length along the deck scrapes and washes all that it paints" {
+  layout = design.survey()
+  for length in -29..=29 {
+    path = [vec2(100, 72), vec2(100 + F32(length), 72)]
+    painted = covered(layout, :paint, path)
+    expect painted.has(try layout.find(100 + length, 72))
+    expect covered(layout, :scrape, path).has_all(painted)
+    expect covered(layout, :wash, path).has_all(painted)
+  }
+}

@@ -1,5 +1,7 @@
+import shading { Vec2, vec2 }
 import ./job { Job, Tool, spot_near }
 import ./rules/coat { Coat }
+import ./stroke { Stroke }
 import ./worker { Worker }
 
 fn run_for(edit world: World, seconds: Int) {
@@ -88,4 +90,25 @@ test "paint lasts where a worker was about to paint, and the other three carry o
     expect is_sound_red(world, spot)
     world.step(0.1)
   }
+}
+
+fn drag(edit world: World, tool: Tool, from: Vec2, to: Vec2) {
+  var stroke = Stroke(tool, Coat { tin: :red }, from)
+  for job in stroke.move_to(world.bridge.layout, to) { world.crew.order(job) }
+}
+
+test "the end of a drag is washed before it's painted" {
+  set_time_limit(120s)
+  (from, to) = each((vec2(97, 89), vec2(97, 93)), (vec2(97, 70), vec2(97, 94)))
+  var world = World()
+  world.crew.set_foreman(false)
+  for tool in [Tool.scrape, :wash, :paint] {
+    drag(edit world, tool, from, to)
+    for _ in 0..15 { world.step(0.1) }
+  }
+
+  while not world.crew.outstanding().is_empty() { world.step(0.1) }
+  patch = world.bridge.patches[try world.bridge.layout.find(97, 96)]
+  expect patch.coat.tin == :red and patch.paint > 0
+  expect patch.buried_salt < 1000
 }
