@@ -34,3 +34,15 @@ test "a drag of any length along the deck scrapes and washes all that it paints"
     expect covered(layout, :wash, path).has_all(painted)
   }
 }
+
+// Each point is in quarters of a patch, over the west tower's girders and the gaps between them.
+test "a drag of any shape washes all that it works, and scrapes all that it paints" (
+  start: (u8, u8),
+  turns: List<(u8, u8)>,
+) {
+  layout = design.survey()
+  path = ([start] + turns).map(((x, y)) => vec2(70, 45) + vec2(F32(x), F32(y)) / 4)
+  washed = covered(layout, :wash, path)
+  for tool in [Tool.scrape, :paint, :plate] { expect washed.has_all(covered(layout, tool, path)) }
+  expect covered(layout, :scrape, path).has_all(covered(layout, :paint, path))
+}
