@@ -53,6 +53,8 @@ These are **only tested:**
   water runs, damp creeps and paint lifts.
 - That a worker touches only the patches of his job, and that after an order the foreman does all
   the rest of his repair, washes whatever he paints, and loses no zinc.
+- That the same drag covers with Wash all that it covers with Scrape, Paint or Plate, and with Scrape
+  all that it covers with Paint. That's tried on generated drags.
 - The rest of the crew, including that four workers at once do overlapping orders in the order that
   they were given. Also the foreman, the weather, the trains and the camera.
 - What the page shows. Tests open it with a GPU, read its panels, and look in the picture for the

@@ -4,6 +4,10 @@ import ./job { Job, Tool, spot_near }
 import ./rules/coat { Coat }
 import ./rules/layout { Layout }
 
+// Every tool shares this, so the same drag puts its jobs on the same spots, and a tool that reaches
+// as far as another covers all that the other does.
+const spacing = 4.0
+
 // `last_job` is where the latest job was placed.
 pub type Stroke { tool: Tool, coat: Coat, at: Vec2, last_job: Vec2? = none }
 
@@ -16,7 +20,7 @@ pub fn Stroke.move_to(edit self, layout: Layout, end: Vec2) -> List<Job> {
   for step in 0..=steps {
     spot = spot_near(layout, @at.mix(end, F32(step) / F32(steps))) else continue
     place = job.place_of(layout, spot)
-    if @last_job is some(last) and (@tool == :zinc or (place - last).length() < F32(@tool.radius)) {
+    if @last_job is some(last) and (@tool == :zinc or (place - last).length() < spacing) {
       continue
     }
 
