@@ -92,9 +92,14 @@ test "paint lasts where a worker was about to paint, and the other three carry o
   }
 }
 
-fn drag(edit world: World, tool: Tool, from: Vec2, to: Vec2) {
-  var stroke = Stroke(tool, Coat { tin: :red }, from)
-  for job in stroke.move_to(world.bridge.layout, to) { world.crew.order(job) }
+// As on the page, a drag goes on past any orders that are refused.
+fn drag(edit world: World, tool: Tool, path: [Vec2]) {
+  var stroke = Stroke(tool, Coat { tin: :red }, path[0])
+  for point in path {
+    for job in stroke.move_to(world.bridge.layout, point) {
+      world.crew.order(job) catch _ { continue }
+    }
+  }
 }
 
 test "the end of a drag is washed before it's painted" {
@@ -103,7 +108,7 @@ test "the end of a drag is washed before it's painted" {
   var world = World()
   world.crew.set_foreman(false)
   for tool in [Tool.scrape, :wash, :paint] {
-    drag(edit world, tool, from, to)
+    drag(edit world, tool, [from, to])
     for _ in 0..15 { world.step(0.1) }
   }
 
@@ -111,4 +116,18 @@ test "the end of a drag is washed before it's painted" {
   patch = world.bridge.patches[try world.bridge.layout.find(97, 96)]
   expect patch.coat.tin == :red and patch.paint > 0
   expect patch.buried_salt < 1000
+}
+
+test "a drag that's too long for the crew to remember is painted only as far as it was washed" {
+  set_time_limit(120s)
+  var world = World()
+  world.crew.set_foreman(false)
+  path = [vec2(25, 72), vec2(295, 72), vec2(249, 98), vec2(247, 15)]
+  drag(edit world, :scrape, path)
+  drag(edit world, :wash, path)
+  run_for(edit world, 60)
+  drag(edit world, :paint, path)
+  run_for(edit world, 40)
+  expect is_sound_red(world, try world.bridge.layout.find(100, 72))
+  expect world.bridge.patches[try world.bridge.layout.find(247, 15)].paint == 0
 }
