@@ -138,3 +138,32 @@ test "orders take their patches out of the foreman's plans at any stage, and not
     expect patch == (if ordered.has(spot) { by_player } else { by_foreman }).patches[spot]
   }
 }
+
+// Orders a row of jobs along the east of the beam, and lets the crew work a little after each.
+fn order_row(edit crew: Crew, edit bridge: Bridge, tool: Tool, steps_between: Int = 0) {
+  for spot in 100..200 by 4 {
+    for _ in 0..steps_between { crew.step(edit bridge, 0.05) }
+    crew.order(Job(tool, bridge.layout, spot, Coat { tin: :red })) catch _ { continue }
+  }
+}
+
+// Fills the crew's list with work at the west end, until it has room for just so many more orders.
+fn crowd(edit crew: Crew, bridge: Bridge, room: Int) {
+  while crew.orders.size < most_orders - room { crew.order(Job(:wash, bridge.layout, 0)) }
+}
+
+test "however busy the crew is, a row that's scraped, washed and painted buries nothing" (
+  rooms: [u8; 3],
+  steps_between: [u8; 3],
+  pauses: [u8; 3],
+) {
+  var bridge = rusty_beam(), crew = crew_alone()
+  for k, tool in [Tool.scrape, :wash, :paint] {
+    crowd(edit crew, bridge, Int(rooms[k]) % 32)
+    order_row(edit crew, edit bridge, tool, steps_between: Int(steps_between[k]) % 8)
+    work(edit crew, edit bridge, Int(pauses[k]) % 16)
+  }
+
+  while not crew.outstanding().is_empty() { work(edit crew, edit bridge, 1) }
+  expect bridge.patches.all(patch => patch.coat.tin != :red or patch.all_salt() + patch.rust == 0)
+}
