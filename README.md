@@ -19,6 +19,10 @@ on behalf of another. The rust swells, lifts the paint next door, and runs down 
   even work that's under way, and canceling it doesn't give them back. He finishes the rest, and
   returns any zinc that was meant for them. He may plan new work there later, if it looks shabby.
 
+Only 150 orders can wait, so the page may refuse part of a very long drag, and says so. If you asked
+for a patch to be both scraped and washed, and either was refused, then so is Paint there, until
+you've ordered the missing step again.
+
 Nothing is saved, so a reload begins again. Giving orders takes a mouse or a finger.
 
 ## The rules that it keeps
@@ -54,7 +58,8 @@ These are **only tested:**
 - That a worker touches only the patches of his job, and that after an order the foreman does all
   the rest of his repair, washes whatever he paints, and loses no zinc.
 - That the same drag covers with Wash all that it covers with Scrape, Paint or Plate, and with Scrape
-  all that it covers with Paint. That's tried on generated drags.
+  all that it covers with Paint, and that Paint stops where either was refused. Both are tried on
+  generated drags.
 - The rest of the crew, including that four workers at once do overlapping orders in the order that
   they were given. Also the foreman, the weather, the trains and the camera.
 - What the page shows. Tests open it with a GPU, read its panels, and look in the picture for the

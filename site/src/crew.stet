@@ -3,6 +3,7 @@ import random { Rng }
 import shading { vec2 }
 import ./foreman
 import ./job { Job }
+import ./preparation { Preparation }
 import ./rules/bridge { Bridge }
 import ./worker { Worker }
 
@@ -10,12 +11,13 @@ pub const most_orders = 150
 pub const most_zinc = 6
 const seconds_per_delivery = 25.0
 
-pub type Refusal = too_many_orders | no_zinc
+pub type Refusal = too_many_orders | no_zinc | unprepared
 
 // `orders` has those that nobody has taken yet, oldest first.
 pub type Crew {
   pub readonly workers: List<Worker>,
   pub readonly orders: List<Job> = [],
+  preparation: Preparation = Preparation(),
   pub readonly zinc: Size = 4,
   since_delivery: F32 = 0,
   pub readonly has_foreman: Bool = true,
@@ -45,7 +47,15 @@ pub fn Crew.order(edit self, job: Job) {
   // An order that's refused, or is for zinc, changes nobody's plans.
   claim if fails or job.tool == :zinc { identical(@workers, old @workers) }
 
-  if @orders.size >= most_orders { fail Refusal.too_many_orders }
+  if @orders.size >= most_orders {
+    @preparation.note(job, @orders)
+    fail Refusal.too_many_orders
+  }
+
+  if job.tool == :paint and job.patches.any(spot => @preparation.fell_short(spot)) {
+    fail Refusal.unprepared
+  }
+
   if job.tool == :zinc {
     if @zinc == 0 { fail Refusal.no_zinc }
     @zinc -= 1
@@ -54,6 +64,7 @@ pub fn Crew.order(edit self, job: Job) {
   }
 
   @orders.push(Job { ..job, is_ordered: true })
+  @preparation.note(job, @orders)
 }
 
 pub fn Crew.cancel_orders(edit self) { @drop_jobs(are_ordered: true) }

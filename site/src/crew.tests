@@ -167,3 +167,21 @@ test "however busy the crew is, a row that's scraped, washed and painted buries 
   while not crew.outstanding().is_empty() { work(edit crew, edit bridge, 1) }
   expect bridge.patches.all(patch => patch.coat.tin != :red or patch.all_salt() + patch.rust == 0)
 }
+
+test "paint is refused only where both steps were asked for and one was lost, until that's redone" {
+  (lost, other) = each((Tool.scrape, Tool.wash), (Tool.wash, Tool.scrape))
+  var bridge = rusty_beam(), crew = crew_alone()
+  crew.order(Job(other, bridge.layout, 100))
+  crew.order(Job(other, bridge.layout, 120))
+
+  // The row's first order is taken, and it isn't lost by being asked for again.
+  crowd(edit crew, bridge, 1)
+  for _ in 0..2 { order_row(edit crew, edit bridge, lost) }
+  work(edit crew, edit bridge, 60)
+  expect crew.order(Job(:paint, bridge.layout, 100)) succeeds
+  expect crew.order(Job(:paint, bridge.layout, 120)) fails Refusal.unprepared
+  expect crew.order(Job(:paint, bridge.layout, 140)) succeeds
+
+  crew.order(Job(lost, bridge.layout, 120))
+  expect crew.order(Job(:paint, bridge.layout, 120)) succeeds
+}

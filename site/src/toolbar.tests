@@ -95,3 +95,26 @@ test "the foreman leaves a repair alone, though he had picked the same spot" {
     expect tab.texts(css(".inspector dd"))[0] == "Signal red, 99% sound"
   }
 }
+
+test "the player is told why paint is refused, where there was no room for the wash" {
+  set_time_limit(720s)
+  tab = open_world()
+  tab.set_gpu_drawing(false)
+  for tool in ["Scrape", "Wash"] {
+    tab.click(tool)
+    point(tab, 25.0, 72.0)
+    tab.pointer_down()
+    for (x, y) in [(295.0, 72.0), (249.0, 98.0), (247.0, 30.0)] { point(tab, x, y) }
+    tab.pointer_up()
+  }
+
+  wait(100ms)
+  expect tab.is_visible("The crew has all the orders that it can remember.")
+  wait(6s)
+  tab.click("Paint")
+  touch(tab, 247.0, 30.0)
+  wait(100ms)
+  expect tab.is_visible(
+    "The crew had too many orders to scrape and wash there. Do both again, then paint."
+  )
+}
