@@ -33,3 +33,17 @@ test "the controls fit on a phone" {
     expect edges.x >= 0.0 and edges.x + edges.width <= 360.0 and edges.y + edges.height <= 740.0
   }
 }
+
+test "the advice for Wash and Paint, and the help, say to let the steel dry" {
+  set_time_limit(720s)
+  tab = open_world()
+  tab.set_gpu_drawing(false)
+  tab.resize(390, 760)
+  for tool in ["Wash", "Paint"] {
+    tab.click(tool)
+    expect tab.has_text(css(".advice"), "let the steel dry before painting")
+  }
+
+  tab.click("Help")
+  expect tab.has_text(css(".help"), "let the steel dry before painting")
+}
