@@ -1,5 +1,5 @@
-import test_tabs { css, wait }
-import ./looking { open_world }
+import test_tabs { becomes_true, css, wait }
+import ./looking { open_world, point, touch }
 
 with test_tabs
 
@@ -46,4 +46,29 @@ test "the advice for Wash and Paint, and the help, say to let the steel dry" {
 
   tab.click("Help")
   expect tab.has_text(css(".help"), "let the steel dry before painting")
+}
+
+test "a repair lasts if it's painted when the steel reads as the help says that it should" {
+  set_time_limit(720s)
+  tab = open_world()
+  tab.set_gpu_drawing(false)
+  tab.click("Help")
+  expect tab.count(css(".help q")) == 1
+  dry = tab.texts(css(".help q"))[0]
+  tab.click("Back to work")
+
+  for tool in ["Scrape", "Wash"] {
+    tab.click(tool)
+    touch(tab, 225.0, 15.0)
+    wait(1500ms)
+  }
+
+  expect not tab.has_text(css(".inspector p"), dry)
+  expect becomes_true(30s, () => tab.has_text(css(".inspector p"), dry))
+  tab.click("Paint")
+  touch(tab, 225.0, 15.0)
+  tab.click("Fast forward")
+  point(tab, 225.0, 15.0)
+  wait(3m / 5)
+  expect tab.texts(css(".inspector dd"))[0] == "Signal red, 92% sound"
 }
