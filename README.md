@@ -6,8 +6,9 @@ on behalf of another. The rust swells, lifts the paint next door, and runs down 
 
     stet run    # serves it at http://127.0.0.1:8080, for a browser that has WebGPU
 
-- **Drag along the steel** to have the crew scrape, wash or paint it. Do all three in that order, or
-  the new coat will blister.
+- **Drag along the steel** to have the crew scrape, wash or paint it. Do all three in that order, and
+  let the steel dry before painting, or the new coat will blister. To see that it's dry, point at it,
+  or tap it with Look, and wait until it reads "Dry". In the Charge view, dry steel is dark gray.
 - **Bolt on zinc,** which corrodes first. A block is delivered every 25 seconds.
 - **Plate** thin steel, with metal that's cast from the scrapings on the barge. If too much of the
   bridge is thin, the trains slow down and then stop.

@@ -72,8 +72,10 @@ pub view Help() {
       </p>
       <p>
         "Drag along the steel to give your crew orders. "
-        <strong>"Scrape, wash, then paint."</strong>
-        " Skip the wash, and the salt is still there under your new coat."
+        <strong>"Scrape, wash, let it dry, then paint."</strong>
+        " Skip the wash, and the salt is still there under your new coat. Water is sealed in too, "
+        "so let the steel dry before painting. Point at it, or tap it with Look, and wait until it "
+        "reads " <q>"Dry"</q> ". In the Charge view, dry steel is dark gray."
       </p>
       <p>
         <strong>"Zinc"</strong>

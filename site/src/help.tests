@@ -18,9 +18,9 @@ test "keys choose tools, views and speeds, and open the help" {
   expect tab.attribute("Play", "aria-pressed") == "true"
 
   tab.press("?")
-  expect tab.is_visible("Scrape, wash, then paint.")
+  expect tab.is_visible("Scrape, wash, let it dry, then paint.")
   tab.click("Back to work")
-  expect not tab.is_visible("Scrape, wash, then paint.")
+  expect not tab.is_visible("Scrape, wash, let it dry, then paint.")
 }
 
 test "the controls fit on a phone" {
@@ -71,4 +71,20 @@ test "a repair lasts if it's painted when the steel reads as the help says that 
   point(tab, 225.0, 15.0)
   wait(3m / 5)
   expect tab.texts(css(".inspector dd"))[0] == "Signal red, 92% sound"
+}
+
+test "on a phone, each tool's advice is whole and covers no button" {
+  set_time_limit(720s)
+  tab = open_world()
+  tab.set_gpu_drawing(false)
+  tab.resize(390, 760)
+  for tool in ["Look", "Scrape", "Wash", "Paint", "Zinc", "Plate"] {
+    tab.click(tool)
+    edges = tab.bounding_box(css(".advice"))
+    expect edges.x >= 0.0 and edges.x + edges.width <= 390.0 and edges.height > 0.0
+    expect not tab.overflows_horizontally(css(".advice"))
+    for buttons in [css("header"), css(".tools"), "Zoom in", "Zoom out", "Show all"] {
+      expect not edges.overlaps(tab.bounding_box(buttons))
+    }
+  }
 }
