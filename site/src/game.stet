@@ -90,7 +90,8 @@ action explain(refusal: Refusal) {
   toasts.show(match refusal {
     :no_zinc => "The zinc has run out. Another block is on its way."
     :too_many_orders => "The crew has all the orders that it can remember."
-    :unprepared => "The crew had too many orders to scrape and wash there. Do both again, then paint."
+    :unprepared =>
+      "The crew had too many orders to scrape and wash there. Do both again, then paint."
   })
 
   await sleep(5s)
