@@ -38,6 +38,20 @@ pub fn World.step(edit self, seconds: F64) {
 }
 
 fn World.tick(edit self) {
+  spec was = old @bridge.patches
+
+  // Steel that's shown as protected has lost nothing in the whole tick, and none has grown back.
+  claim every at in 0..was.size {
+    if @bridge.covers[at] is none {
+      @bridge.patches[at].steel <= was[at].steel
+    } else {
+      @bridge.patches[at].steel == was[at].steel
+    }
+  }
+
+  // With corrosion just once, nor has steel that was dry at that moment.
+  claim Bridge.corrode.calls.size == 1
+
   @ticks += 1
   @bridge.expose(@weather().air())
   @bridge.corrode()

@@ -5,7 +5,7 @@ import ./coat { Coat }
 import ./corrosion
 import ./creep
 import ./layout { Layout, are_joined }
-import ./patch { Patch, full_steel, metal_in, salt_in, zinc_block }
+import ./patch { Patch, full_steel, metal_in, salt_in, same_steel, zinc_block }
 import ./wetting { Air }
 
 // `covers` and `anodes` say where each patch drew its charge from in the latest tick.
@@ -19,6 +19,7 @@ pub type Bridge {
   pub readonly salt_rinsed: Size = 0,
 }
   claim @patches.size == @layout.sites.size
+  claim @covers.size == @patches.size and @anodes.size == @patches.size
   // Sound steel, rust and scrapings always add up to the original metal.
   claim @patches.sum(metal_in) + @scrapings == @layout.sites.size * full_steel
   // All the salt that ever landed is still on the bridge, unless water has carried it off.
@@ -27,6 +28,17 @@ pub type Bridge {
   claim every method except [scrape] {
     @patches.sum(p => p.buried_salt) >= (old @patches).sum(p => p.buried_salt)
   }
+  // The metal that the books add up to is the metal that the bridge was built with.
+  claim every method { identical(@layout, old @layout) }
+  // Steel is lost only to corrosion, and made good only by a plate.
+  claim every method except [corrode, age, plate] { same_steel(old @patches, @patches) }
+  claim every method except [plate] {
+    every at in 0..@patches.size { @patches[at].steel <= (old @patches)[at].steel }
+  }
+  // Only corrosion says what's protected, so the page shows the covers that it really went by.
+  claim every method except [corrode] { @covers == old @covers and @anodes == old @anodes }
+  // The barge's heap changes only by the crew's tools.
+  claim every method except [scrape, wash, plate] { @scrapings == old @scrapings }
 
 pub fn Bridge.new(layout: Layout) -> Bridge {
   count = layout.sites.size
@@ -130,6 +142,7 @@ pub fn Bridge.bolt_zinc(edit self, at: Size) {
 pub fn Bridge.plate(edit self, at: Size) {
   claim only_changed(at, old @patches, @patches)
   claim @patches[at].steel == min(full_steel, (old @patches)[at].steel + old @scrapings)
+  claim @patches[at].steel + @scrapings == (old @patches)[at].steel + old @scrapings
 
   @scrapings -= @patches[at].plate(@scrapings)
 }

@@ -1,6 +1,6 @@
 // The slow work that goes on beneath the paint. One round of it is half a second.
 import ./layout { Layout, Site }
-import ./patch { Level, Patch, full, level, metal_in, salt_in, share, wet_level }
+import ./patch { Level, Patch, full, level, metal_in, salt_in, same_steel, share, wet_level }
 
 // A thicker crust than this, in grams, pushes no harder.
 const thickest_crust = 400_000
@@ -10,6 +10,7 @@ pub fn creep(edit patches: [Patch], layout: Layout) {
   claim patches.sum(metal_in) == old patches.sum(metal_in)
   claim patches.sum(salt_in) == old patches.sum(salt_in)
   claim patches.sum(p => p.buried_salt) == old patches.sum(p => p.buried_salt)
+  claim same_steel(old patches, patches)
 
   for at in 0..patches.size {
     lift(edit patches[at], weathering(layout.sites[at]))

@@ -46,6 +46,11 @@ pub fn level(amount: Int) -> Level { amount.clamp(0, full) }
 pub spec fn metal_in(patch: Patch) -> Int { patch.steel + patch.rust + patch.stain }
 pub spec fn salt_in(patch: Patch) -> Int { patch.salt + patch.buried_salt }
 
+// Whether no patch has gained or lost any steel.
+pub spec fn same_steel(was: [Patch], now: [Patch]) -> Bool {
+  now.size == was.size and every at in 0..was.size { now[at].steel == was[at].steel }
+}
+
 pub fn Patch.all_rust(self) -> Int { @rust + @stain }
 
 pub fn Patch.all_salt(self) -> Int { @salt + @buried_salt }
