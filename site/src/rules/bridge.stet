@@ -28,6 +28,17 @@ pub type Bridge {
   claim every method except [scrape] {
     @patches.sum(p => p.buried_salt) >= (old @patches).sum(p => p.buried_salt)
   }
+  // Neither figure can be changed to explain away salt that has gone missing. Only the weather
+  // brings any, and only the weather or a hose carries any off.
+  claim every method {
+    @salt_landed >= old @salt_landed and @salt_rinsed >= old @salt_rinsed
+  }
+  claim every method except [expose, age] { @salt_landed == old @salt_landed }
+  claim every method except [expose, wash] { @salt_rinsed == old @salt_rinsed }
+  // Buried salt stays beneath its own patch, unless it creeps to another.
+  claim every method except [scrape, creep] {
+    every at in 0..@patches.size { @patches[at].buried_salt >= (old @patches)[at].buried_salt }
+  }
   // The metal that the books add up to is the metal that the bridge was built with.
   claim every method { identical(@layout, old @layout) }
   // Steel is lost only to corrosion, and made good only by a plate.

@@ -77,7 +77,9 @@ pub fn eat_steel(edit patches: [Patch], anodes: [Size?]) {
   }
 
   claim every at in 0..patches.size {
-    patches[at].steel <= (old patches)[at].steel and patches[at].zinc == (old patches)[at].zinc
+    patches[at].steel <= (old patches)[at].steel
+      and patches[at]
+        == Patch { ..(old patches)[at], steel: patches[at].steel, rust: patches[at].rust }
   }
 
   for at, found in anodes {

@@ -14,6 +14,7 @@ pub fn expose_all(edit patches: [Patch], sites: [Site], air: Air) -> Size {
   claim patches.sum(metal_in) == old patches.sum(metal_in)
   claim patches.sum(salt_in) == old patches.sum(salt_in) + result
   claim patches.sum(p => p.buried_salt) >= old patches.sum(p => p.buried_salt)
+  claim every at in 0..patches.size { patches[at].buried_salt >= (old patches)[at].buried_salt }
   claim same_steel(old patches, patches)
 
   var landed = 0
@@ -68,6 +69,7 @@ pub fn run_off(edit patches: [Patch], layout: Layout) -> Size {
   claim patches.sum(metal_in) == old patches.sum(metal_in)
   claim patches.sum(salt_in) + result == old patches.sum(salt_in)
   claim patches.sum(p => p.buried_salt) == old patches.sum(p => p.buried_salt)
+  claim every at in 0..patches.size { patches[at].buried_salt == (old patches)[at].buried_salt }
   claim same_steel(old patches, patches)
 
   var rinsed = 0
