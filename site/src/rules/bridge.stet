@@ -5,7 +5,7 @@ import ./coat { Coat }
 import ./corrosion
 import ./creep
 import ./layout { Layout, are_joined }
-import ./patch { Patch, full_steel, metal_in, salt_in, same_steel, zinc_block }
+import ./patch { Patch, full_steel, metal_in, salt_in, same_steel, same_zinc, zinc_block }
 import ./wetting { Air }
 
 // `covers` and `anodes` say where each patch drew its charge from in the latest tick.
@@ -17,17 +17,22 @@ pub type Bridge {
   pub readonly scrapings: Size = 0,
   pub readonly salt_landed: Size = 0,
   pub readonly salt_rinsed: Size = 0,
+  pub readonly blocks_bolted: Size = 0,
 }
   claim @patches.size == @layout.sites.size
   claim @covers.size == @patches.size and @anodes.size == @patches.size
+  claim every method { identical(@layout, old @layout) }
   // Sound steel, rust and scrapings always add up to the original metal.
   claim @patches.sum(metal_in) + @scrapings == @layout.sites.size * full_steel
+  // Steel is lost only to corrosion, and made good only by a plate.
+  claim every method except [corrode, age, plate] { same_steel(old @patches, @patches) }
+  claim every method except [plate] {
+    every at in 0..@patches.size { @patches[at].steel <= (old @patches)[at].steel }
+  }
+  // The barge's heap changes only by the crew's tools.
+  claim every method except [scrape, wash, plate] { @scrapings == old @scrapings }
   // All the salt that ever landed is still on the bridge, unless water has carried it off.
   claim @patches.sum(salt_in) + @salt_rinsed == @salt_landed
-  // Neither time nor rain nor a hose gets salt out from under the paint. Only scraping does.
-  claim every method except [scrape] {
-    @patches.sum(p => p.buried_salt) >= (old @patches).sum(p => p.buried_salt)
-  }
   // Neither figure can be changed to explain away salt that has gone missing. Only the weather
   // brings any, and only the weather or a hose carries any off.
   claim every method {
@@ -35,21 +40,23 @@ pub type Bridge {
   }
   claim every method except [expose, age] { @salt_landed == old @salt_landed }
   claim every method except [expose, wash] { @salt_rinsed == old @salt_rinsed }
+  // Neither time nor rain nor a hose gets salt out from under the paint. Only scraping does.
+  claim every method except [scrape] {
+    @patches.sum(p => p.buried_salt) >= (old @patches).sum(p => p.buried_salt)
+  }
   // Buried salt stays beneath its own patch, unless it creeps to another.
   claim every method except [scrape, creep] {
     every at in 0..@patches.size { @patches[at].buried_salt >= (old @patches)[at].buried_salt }
   }
-  // The metal that the books add up to is the metal that the bridge was built with.
-  claim every method { identical(@layout, old @layout) }
-  // Steel is lost only to corrosion, and made good only by a plate.
-  claim every method except [corrode, age, plate] { same_steel(old @patches, @patches) }
-  claim every method except [plate] {
-    every at in 0..@patches.size { @patches[at].steel <= (old @patches)[at].steel }
+  // Zinc grows only by bolting, which counts each block, and wears only in corrosion.
+  claim @patches.sum(p => p.zinc) <= @blocks_bolted * zinc_block
+  claim every method except [bolt_zinc, corrode] { same_zinc(old @patches, @patches) }
+  claim every method except [bolt_zinc] {
+    @blocks_bolted == old @blocks_bolted
+      and every at in 0..@patches.size { @patches[at].zinc <= (old @patches)[at].zinc }
   }
   // Only corrosion says what's protected, so the page shows the covers that it really went by.
   claim every method except [corrode] { @covers == old @covers and @anodes == old @anodes }
-  // The barge's heap changes only by the crew's tools.
-  claim every method except [scrape, wash, plate] { @scrapings == old @scrapings }
 
 pub fn Bridge.new(layout: Layout) -> Bridge {
   count = layout.sites.size
@@ -95,6 +102,30 @@ pub fn Bridge.corrode(edit self) {
   // Steel that's dry or protected loses nothing.
   claim every at in 0..was.size {
     if not was[at].is_wet() or @covers[at] is not none { @patches[at].steel == was[at].steel }
+  }
+
+  // Protection isn't free. Damp steel that's protected wears its block, and nothing else does.
+  claim every block in 0..was.size {
+    (@patches[block].zinc < was[block].zinc) == any at in 0..was.size {
+      @covers[at]?.block == block and was[at].damp >= patch.wet_level
+    }
+  }
+
+  // Damp steel draws its charge from zinc or from steel, and never from both.
+  claim every at in 0..was.size {
+    (@anodes[at] is not none)
+      == (was[at].steel > 0 and was[at].damp >= patch.wet_level and @covers[at] is none)
+  }
+
+  // It's the same charge either way, so a block wears by as much as the steel would have.
+  claim every at in 0..was.size {
+    @patches[at].zinc
+      == max(was[at].zinc - corrosion.drawn_from_zinc(at, was, @covers, was.size), 0)
+  }
+
+  claim every at in 0..was.size {
+    @patches[at].steel
+      == max(was[at].steel - corrosion.drawn_from_steel(at, was, @anodes, was.size), 0)
   }
 
   @covers = circuit.find_covers(@layout, @patches)
@@ -145,8 +176,10 @@ pub fn Bridge.paint(edit self, at: Size, coat: Coat) {
 pub fn Bridge.bolt_zinc(edit self, at: Size) {
   claim only_changed(at, old @patches, @patches)
   claim @patches[at] == Patch { ..(old @patches)[at], zinc: zinc_block }
+  claim @blocks_bolted == old @blocks_bolted + 1
 
   @patches[at].zinc = zinc_block
+  @blocks_bolted += 1
 }
 
 // Plates are cast from the scrapings, which is how the same metal can last forever.

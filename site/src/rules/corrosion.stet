@@ -27,7 +27,9 @@ pub fn find_anodes(layout: Layout, patches: [Patch], covers: [Cover?]) -> List<S
   claim result.size == patches.size
   claim every at in 0..patches.size {
     match result[at] {
-      some(anode) => is_fair_anode(anode, at, layout, patches, covers)
+      some(anode) => draws_charge(patches[at])
+        and covers[at] is none
+        and is_fair_anode(anode, at, layout, patches, covers)
       none => not draws_charge(patches[at]) or covers[at] is not none
     }
   }
@@ -66,6 +68,18 @@ fn weakest_near(at: Size, layout: Layout, patches: [Patch], covers: [Cover?]) ->
   weakest
 }
 
+// The charge that the first `count` patches draw from one patch's steel, or from its zinc.
+pub spec fn drawn_from_steel(anode: Int, patches: [Patch], anodes: [Size?], count: Int) -> Int {
+  range_list(0, count).sum(at => if anodes[at] == anode { charge_drawn(patches[at]) } else { 0 })
+}
+
+pub spec fn drawn_from_zinc(block: Int, patches: [Patch], covers: [Cover?], count: Int) -> Int {
+  range_list(0, count).sum(at => {
+    is_served = covers[at]?.block == block and draws_charge(patches[at])
+    if is_served { charge_drawn(patches[at]) } else { 0 }
+  })
+}
+
 pub fn eat_steel(edit patches: [Patch], anodes: [Size?]) {
   require anodes.size == patches.size
   claim patches.sum(metal_in) == old patches.sum(metal_in)
@@ -82,7 +96,17 @@ pub fn eat_steel(edit patches: [Patch], anodes: [Size?]) {
         == Patch { ..(old patches)[at], steel: patches[at].steel, rust: patches[at].rust }
   }
 
+  claim every at in 0..patches.size {
+    patches[at].steel
+      == max((old patches)[at].steel - drawn_from_steel(at, old patches, anodes, patches.size), 0)
+  }
+
   for at, found in anodes {
+    invariant every k in 0..patches.size {
+      patches[k].steel
+        == max((old patches)[k].steel - drawn_from_steel(k, old patches, anodes, at), 0)
+    }
+
     anode = found else continue
     grams = charge_drawn(patches[at])
     patches[anode].corrode(grams)
@@ -99,7 +123,16 @@ pub fn eat_zinc(edit patches: [Patch], covers: [Cover?]) {
     patches[at] == Patch { ..(old patches)[at], zinc: patches[at].zinc }
   }
 
+  claim every at in 0..patches.size {
+    patches[at].zinc
+      == max((old patches)[at].zinc - drawn_from_zinc(at, old patches, covers, patches.size), 0)
+  }
+
   for at, found in covers {
+    invariant every k in 0..patches.size {
+      patches[k].zinc == max((old patches)[k].zinc - drawn_from_zinc(k, old patches, covers, at), 0)
+    }
+
     cover = found else continue
     if not draws_charge(patches[at]) { continue }
     patches[cover.block].zinc = max(patches[cover.block].zinc - charge_drawn(patches[at]), 0)

@@ -1,6 +1,8 @@
 // The slow work that goes on beneath the paint. One round of it is half a second.
 import ./layout { Layout, Site }
-import ./patch { Level, Patch, full, level, metal_in, salt_in, same_steel, share, wet_level }
+import ./patch {
+  Level, Patch, full, level, metal_in, salt_in, same_steel, same_zinc, share, wet_level,
+}
 
 // A thicker crust than this, in grams, pushes no harder.
 const thickest_crust = 400_000
@@ -10,7 +12,7 @@ pub fn creep(edit patches: [Patch], layout: Layout) {
   claim patches.sum(metal_in) == old patches.sum(metal_in)
   claim patches.sum(salt_in) == old patches.sum(salt_in)
   claim patches.sum(p => p.buried_salt) == old patches.sum(p => p.buried_salt)
-  claim same_steel(old patches, patches)
+  claim same_steel(old patches, patches) and same_zinc(old patches, patches)
 
   for at in 0..patches.size {
     lift(edit patches[at], weathering(layout.sites[at]))

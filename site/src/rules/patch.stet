@@ -51,6 +51,10 @@ pub spec fn same_steel(was: [Patch], now: [Patch]) -> Bool {
   now.size == was.size and every at in 0..was.size { now[at].steel == was[at].steel }
 }
 
+pub spec fn same_zinc(was: [Patch], now: [Patch]) -> Bool {
+  now.size == was.size and every at in 0..was.size { now[at].zinc == was[at].zinc }
+}
+
 pub fn Patch.all_rust(self) -> Int { @rust + @stain }
 
 pub fn Patch.all_salt(self) -> Int { @salt + @buried_salt }

@@ -1,7 +1,9 @@
 // What the air does to each patch in one tick, which is a tenth of a second, and where the water
 // goes afterward.
 import ./layout { Layout, Site }
-import ./patch { Level, Patch, full, level, metal_in, salt_in, same_steel, share, wet_level }
+import ./patch {
+  Level, Patch, full, level, metal_in, salt_in, same_steel, same_zinc, share, wet_level,
+}
 
 pub data Air { rain: Level = 0, spray: Level = 0, fog: Level = 0, drying: Level = 0 }
 
@@ -15,7 +17,7 @@ pub fn expose_all(edit patches: [Patch], sites: [Site], air: Air) -> Size {
   claim patches.sum(salt_in) == old patches.sum(salt_in) + result
   claim patches.sum(p => p.buried_salt) >= old patches.sum(p => p.buried_salt)
   claim every at in 0..patches.size { patches[at].buried_salt >= (old patches)[at].buried_salt }
-  claim same_steel(old patches, patches)
+  claim same_steel(old patches, patches) and same_zinc(old patches, patches)
 
   var landed = 0
   for at in 0..patches.size {
@@ -70,7 +72,7 @@ pub fn run_off(edit patches: [Patch], layout: Layout) -> Size {
   claim patches.sum(salt_in) + result == old patches.sum(salt_in)
   claim patches.sum(p => p.buried_salt) == old patches.sum(p => p.buried_salt)
   claim every at in 0..patches.size { patches[at].buried_salt == (old patches)[at].buried_salt }
-  claim same_steel(old patches, patches)
+  claim same_steel(old patches, patches) and same_zinc(old patches, patches)
 
   var rinsed = 0
   for at in reverse 0..patches.size {
