@@ -4,7 +4,8 @@ import shading { vec2 }
 import ./foreman
 import ./job { Job }
 import ./preparation { Preparation }
-import ./rules/bridge { Bridge }
+import ./rules/bridge { Bridge, is_only_worked_on }
+import ./rules/patch { salt_in }
 import ./worker { Worker }
 
 pub const most_orders = 150
@@ -82,6 +83,18 @@ fn Crew.drop_jobs(edit self, are_ordered: Bool) {
 }
 
 pub fn Crew.step(edit self, edit bridge: Bridge, seconds: F32) {
+  spec was = old bridge.patches
+  claim is_only_worked_on(old bridge, bridge)
+
+  // Salt comes out from under a patch's paint only by scraping it, and off it only by washing it.
+  claim every spot in 0..was.size {
+    bridge.patches[spot].buried_salt >= was[spot].buried_salt or Bridge.scrape(at: spot) called
+  }
+
+  claim every spot in 0..was.size {
+    salt_in(bridge.patches[spot]) == salt_in(was[spot]) or Bridge.wash(at: spot) called
+  }
+
   @since_delivery += seconds
   if @since_delivery >= seconds_per_delivery {
     @since_delivery = 0

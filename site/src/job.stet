@@ -3,6 +3,7 @@ import shading { Vec2, vec2 }
 import ./rules/bridge { Bridge }
 import ./rules/coat { Coat }
 import ./rules/layout { Layout }
+import ./rules/patch { Patch, salt_in }
 
 // `radius` is how far round the spot a job reaches, and `seconds` is how long it takes at full
 // pace.
@@ -48,6 +49,14 @@ pub fn spot_near(layout: Layout, at: Vec2) -> Size? {
 
 pub fn Job.overlaps(self, other: Job) -> Bool {
   (@at - other.at).length() <= F32(@tool.radius + other.tool.radius + 1)
+}
+
+// Whether this tool could have made that change to a patch.
+pub spec fn could_do(tool: Tool, was: Patch, now: Patch) -> Bool {
+  (tool == :scrape or now.buried_salt >= was.buried_salt)
+    and (tool == :wash or salt_in(now) == salt_in(was))
+    and (tool == :zinc or now.zinc == was.zinc)
+    and (tool == :plate or now.steel == was.steel)
 }
 
 pub fn Job.apply(self, edit bridge: Bridge, spot: Size) {

@@ -1,7 +1,7 @@
 // One of the crew, who hangs on a rope and is winched from job to job.
 import shading { Vec2, saturate }
-import ./job { Job }
-import ./rules/bridge { Bridge }
+import ./job { Job, could_do }
+import ./rules/bridge { Bridge, is_only_worked_on }
 
 const top_speed = 42.0
 
@@ -51,6 +51,17 @@ pub fn Worker.give_up(edit self, patches: [Size]) -> Size {
 }
 
 pub fn Worker.step(edit self, edit bridge: Bridge, seconds: F32) {
+  spec was = old bridge.patches
+  claim is_only_worked_on(old bridge, bridge)
+
+  // He touches only the patches of the job in hand, and only with that job's tool.
+  claim every at in 0..was.size {
+    bridge.patches[at] == was[at]
+      or (old @plan.first() is some(job)
+        and job.patches.has(at)
+        and could_do(job.tool, was[at], bridge.patches[at]))
+  }
+
   job = copy (@job() else {
     @move_toward(@at, 0, seconds)
     return

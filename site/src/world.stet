@@ -18,6 +18,16 @@ pub type World {
   pub readonly ticks: Int = 0,
   pub readonly drift: F64 = 0.0,
 }
+  // It keeps the bridge that it began with, and all the salt that's buried there until it's
+  // scraped.
+  claim every method {
+    @bridge.salt_landed >= old @bridge.salt_landed
+      and @bridge.salt_rinsed >= old @bridge.salt_rinsed
+  }
+  claim every method {
+    @bridge.patches.sum(p => p.buried_salt) >= (old @bridge.patches).sum(p => p.buried_salt)
+      or Bridge.scrape called
+  }
 
 pub fn World.new() -> World { World { bridge: history.old_bridge() } }
 

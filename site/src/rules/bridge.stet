@@ -136,6 +136,18 @@ pub fn Bridge.corrode(edit self) {
 
 // ## The tools
 
+// Whether this is still the same bridge, on which no time has passed and no steel has been lost.
+// Code that's lent the bridge to work on claims this, since it could otherwise put a fresh one or
+// an earlier copy in its place, and the claims on the type would all hold of that.
+pub spec fn is_only_worked_on(was: Bridge, now: Bridge) -> Bool {
+  identical(now.layout, was.layout)
+    and now.covers == was.covers
+    and now.anodes == was.anodes
+    and now.salt_landed == was.salt_landed
+    and now.salt_rinsed >= was.salt_rinsed
+    and every at in 0..was.patches.size { now.patches[at].steel >= was.patches[at].steel }
+}
+
 // Whether no patch but this one is any different.
 spec fn only_changed(at: Int, was: [Patch], now: [Patch]) -> Bool {
   now.size == was.size and every other in 0..was.size { other == at or now[other] == was[other] }
