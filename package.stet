@@ -13,4 +13,7 @@ limits site
   only site/src/world may use site/src/rules/bridge.Bridge.corrode, site/src/rules/bridge.Bridge.creep
   only site/src/worker may use site/src/job.Job.apply
 
+  // A new crew comes with a new store of zinc.
+  only site/src/world may use site/src/crew.Crew.new
+
 ui site/

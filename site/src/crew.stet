@@ -2,7 +2,7 @@
 import random { Rng }
 import shading { vec2 }
 import ./foreman
-import ./job { Job }
+import ./job { Job, blocks_for, is_well_formed }
 import ./preparation { Preparation }
 import ./rules/bridge { Bridge, is_only_worked_on }
 import ./rules/patch { salt_in }
@@ -24,6 +24,16 @@ pub type Crew {
   pub readonly has_foreman: Bool = true,
   rng: Rng = random.new(7),
 }
+  claim every job in @orders { job.is_ordered and is_well_formed(job) }
+  // Ordering, canceling and the foreman only move blocks between the store and the jobs.
+  claim every method except [step] { @blocks() == (old self).blocks() }
+  // Nor can they hurry a delivery.
+  claim every method except [step] { identical(@since_delivery, old @since_delivery) }
+
+// All the zinc that the crew has: in the store, or set aside for a job.
+pub spec fn Crew.blocks(self) -> Int {
+  @zinc + blocks_for(@orders) + @workers.sum(worker => blocks_for(worker.plan))
+}
 
 pub fn Crew.new() -> Crew {
   Crew { workers: [vec2(60, 62), vec2(112, 52), vec2(204, 60), vec2(262, 50)].map(Worker.new) }
@@ -36,6 +46,8 @@ pub fn Crew.outstanding(self) -> List<Job> { @jobs().filter(job => job.is_ordere
 
 // An order for zinc takes its block from the store at once, so that no block is promised twice.
 pub fn Crew.order(edit self, job: Job) {
+  proved require is_well_formed(job)
+
   // Nothing that the foreman has planned is left on a patch that the player wants worked.
   claim if succeeds and job.tool != :zinc {
     every worker in @workers {
@@ -47,6 +59,13 @@ pub fn Crew.order(edit self, job: Job) {
 
   // An order that's refused, or is for zinc, changes nobody's plans.
   claim if fails or job.tool == :zinc { identical(@workers, old @workers) }
+
+  // Zinc is refused only if the store is empty or the list is full, and then costs nothing.
+  claim if job.tool == :zinc { succeeds == (old @zinc > 0 and (old @orders).size < 150) }
+  claim if fails { @zinc == old @zinc and identical(@orders, old @orders) }
+  claim if succeeds {
+    identical(@orders, old @orders + [Job { ..job, is_ordered: true }])
+  }
 
   if @orders.size >= most_orders {
     @preparation.note(job, @orders)
@@ -68,7 +87,17 @@ pub fn Crew.order(edit self, job: Job) {
   @preparation.note(job, @orders)
 }
 
-pub fn Crew.cancel_orders(edit self) { @drop_jobs(are_ordered: true) }
+pub fn Crew.cancel_orders(edit self) {
+  // No order is left, and all the zinc that was set aside for them is back in the store.
+  claim @orders.is_empty()
+  claim every worker in @workers { worker.plan.all(job => not job.is_ordered) }
+  claim @zinc
+    == old @zinc
+      + blocks_for(old @orders)
+      + (old @workers).sum(worker => worker.plan.count(job => job.is_ordered and job.tool == :zinc))
+
+  @drop_jobs(are_ordered: true)
+}
 
 pub fn Crew.set_foreman(edit self, has_foreman: Bool) {
   @has_foreman = has_foreman
@@ -77,9 +106,12 @@ pub fn Crew.set_foreman(edit self, has_foreman: Bool) {
 
 // Drops all the player's jobs or all the foreman's, and puts their zinc back in the store.
 fn Crew.drop_jobs(edit self, are_ordered: Bool) {
-  @zinc += @jobs().count(job => job.is_ordered == are_ordered and job.tool == :zinc)
-  if are_ordered { @orders.clear() }
-  for edit worker in @workers { worker.drop_jobs(job => job.is_ordered == are_ordered) }
+  if are_ordered {
+    @zinc += @orders.count(job => job.tool == :zinc)
+    @orders.clear()
+  }
+
+  for edit worker in @workers { @zinc += worker.drop_jobs(are_ordered) }
 }
 
 pub fn Crew.step(edit self, edit bridge: Bridge, seconds: F32) {
@@ -94,6 +126,15 @@ pub fn Crew.step(edit self, edit bridge: Bridge, seconds: F32) {
   claim every spot in 0..was.size {
     salt_in(bridge.patches[spot]) == salt_in(was[spot]) or Bridge.wash(at: spot) called
   }
+
+  // A block comes only in a delivery, and goes only by being bolted to the bridge.
+  spec waited = old @since_delivery + seconds
+  spec is_due = waited >= 25.0
+  claim identical(@since_delivery, if is_due { 0 } else { waited })
+  claim @blocks() + bridge.blocks_bolted
+    == (old self).blocks()
+      + old bridge.blocks_bolted
+      + (if is_due and old @zinc < 6 { 1 } else { 0 })
 
   @since_delivery += seconds
   if @since_delivery >= seconds_per_delivery {

@@ -139,6 +139,33 @@ test "orders take their patches out of the foreman's plans at any stage, and not
   }
 }
 
+type Move = order(Tool, u8) | bolt(u8) | cancel | foreman(Bool) | wait(u8)
+
+test "whatever is ordered and canceled, every block ends up in the store or on the bridge" (
+  moves: [Move; 24],
+) {
+  var bridge = shabby_joints(), crew = Crew { ..Crew(), zinc: most_zinc }
+  var blocks = most_zinc, steps = 0
+  for move in moves {
+    match move {
+      :order(tool, at) => crew.order(Job(tool, bridge.layout, Int(at) % 64)) catch _ { continue }
+      :bolt(at) => crew.order(Job(:zinc, bridge.layout, Int(at) % 64)) catch _ { continue }
+      :cancel => crew.cancel_orders()
+      :foreman(is_here) => crew.set_foreman(is_here)
+      :wait(count) => for _ in 0..count {
+        // An eighth of a second adds up exactly, so a block is due at every 200th step.
+        steps += 1
+        if steps % 200 == 0 and crew.zinc < 6 { blocks += 1 }
+        crew.step(edit bridge, 0.125)
+      }
+    }
+  }
+
+  crew.set_foreman(false)
+  crew.cancel_orders()
+  expect crew.zinc + bridge.blocks_bolted == blocks
+}
+
 // Orders a row of jobs along the east of the beam, and lets the crew work a little after each.
 fn order_row(edit crew: Crew, edit bridge: Bridge, tool: Tool, steps_between: Int = 0) {
   for spot in 100..200 by 4 {

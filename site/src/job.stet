@@ -27,7 +27,15 @@ pub data Job {
   is_ordered: Bool = false,
 }
 
+// A job of zinc is for just one block.
+pub spec fn is_well_formed(job: Job) -> Bool { job.tool != :zinc or job.patches.size == 1 }
+
+// The blocks of zinc that are set aside for these jobs.
+pub spec fn blocks_for(jobs: [Job]) -> Int { jobs.count(job => job.tool == :zinc) }
+
 pub fn Job.new(tool: Tool, layout: Layout, spot: Size, coat: Coat = Coat {}) -> Job {
+  claim result.tool == tool and is_well_formed(result)
+
   site = layout.sites[spot]
   Job {
     tool,

@@ -1,6 +1,6 @@
 // One of the crew, who hangs on a rope and is winched from job to job.
 import shading { Vec2, saturate }
-import ./job { Job, could_do }
+import ./job { Job, blocks_for, could_do, is_well_formed }
 import ./rules/bridge { Bridge, is_only_worked_on }
 
 const top_speed = 42.0
@@ -14,6 +14,10 @@ pub type Worker {
   spent: F32 = 0,
   pub readonly done: Size = 0,
 }
+  claim every job in @plan { is_well_formed(job) }
+  claim @done == 0 or (@plan.size > 0 and @done <= @plan[0].patches.size)
+  // A job of zinc is over as soon as its block is on, so that block can't be returned to the store.
+  claim @done == 0 or @plan[0].tool != :zinc
 
 pub fn Worker.new(at: Vec2) -> Worker { Worker { at } }
 
@@ -25,13 +29,21 @@ pub fn Worker.has_order(self) -> Bool { @job()?.is_ordered == true }
 
 // These go ahead of anything that's planned. A job that's interrupted is later begun again.
 pub fn Worker.take_on(edit self, jobs: List<Job>) {
+  proved require every job in jobs { is_well_formed(job) }
+
   @plan = jobs + @plan
   (@spent, @done) = (0, 0)
 }
 
-pub fn Worker.drop_jobs(edit self, should_drop: fn(Job) -> Bool) {
-  if @job() is some(job) and should_drop(job) { (@spent, @done) = (0, 0) }
-  @plan.retain(job => not should_drop(job))
+// Drops the player's jobs or the foreman's. Returns how many blocks of zinc that frees.
+pub fn Worker.drop_jobs(edit self, are_ordered: Bool) -> Size {
+  claim identical(@plan, (old @plan).filter(job => job.is_ordered != are_ordered))
+  claim blocks_for(@plan) + result == blocks_for(old @plan)
+
+  if @job()?.is_ordered == are_ordered { (@spent, @done) = (0, 0) }
+  freed = @plan.count(job => job.tool == :zinc and job.is_ordered == are_ordered)
+  @plan.retain(job => job.is_ordered != are_ordered)
+  freed
 }
 
 // Takes these patches out of all the foreman's jobs alike, so that what's left of a repair is still
@@ -46,7 +58,7 @@ pub fn Worker.give_up(edit self, patches: [Size]) -> Size {
   }
 
   freed = @plan.count(job => job.tool == :zinc and job.patches.is_empty())
-  @drop_jobs(job => job.patches.is_empty())
+  @plan.retain(job => not job.patches.is_empty())
   freed
 }
 
@@ -61,6 +73,9 @@ pub fn Worker.step(edit self, edit bridge: Bridge, seconds: F32) {
         and job.patches.has(at)
         and could_do(job.tool, was[at], bridge.patches[at]))
   }
+
+  // Each block that he bolts on is one that he was given.
+  claim blocks_for(@plan) + bridge.blocks_bolted == blocks_for(old @plan) + old bridge.blocks_bolted
 
   job = copy (@job() else {
     @move_toward(@at, 0, seconds)

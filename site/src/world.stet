@@ -40,6 +40,10 @@ pub fn World.rusty_percent(self) -> Int {
 
 // Things that move do so at every step, and the steel changes at every tick.
 pub fn World.step(edit self, seconds: F64) {
+  // No zinc is lost, and no more comes than the crew's one delivery.
+  spec blocks = (old @crew).blocks() + old @bridge.blocks_bolted
+  claim blocks <= @crew.blocks() + @bridge.blocks_bolted <= blocks + 1
+
   @time += seconds
   @drift += seconds * (0.3 + F64(@weather().wind) * 2.0)
   @crew.step(edit @bridge, F32(seconds))

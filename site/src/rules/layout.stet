@@ -29,6 +29,7 @@ pub type Layout {
   by_place: Map<(Int, Int), Size>,
 }
   claim @neighbors.size == @sites.size and @drains.size == @sites.size
+  claim every site in @sites { @by_place.has((site.x, site.y)) }
   claim every at in 0..@sites.size {
     every other in @neighbors[at] {
       other < @sites.size and are_joined(@sites[at], @sites[other])
