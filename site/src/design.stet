@@ -119,10 +119,15 @@ pub fn survey() -> Layout {
   all = girders()
   var sites = List<Site>()
   for y in 0..height {
+    invariant layout.are_apart(sites) and every site in sites { site.y < y }
+
     near = all.filter(
       girder => min(girder.from.y, girder.to.y) - 6 < F32(y) < max(girder.from.y, girder.to.y) + 6
     )
     for x in 0..width {
+      invariant layout.are_apart(sites)
+      invariant every site in sites { site.y < y or (site.y == y and site.x < x) }
+
       // The last girder is the one in front.
       girder = near.last_where(girder => girder.distance_to(vec2(F32(x), F32(y))) < 0) else continue
       sites.push(site_at(x, y, girder))

@@ -86,6 +86,9 @@ pub fn Bridge.corrode(edit self) {
     if @covers[at] is some(cover) { circuit.is_sound(cover, @layout, was, at) }
   }
 
+  // And it protects all such steel that's within its reach.
+  claim every at in 0..was.size { circuit.is_nearest(@covers[at], @layout, was, at) }
+
   // What's proved of `find_covers` holds of the bridge's own covers.
   claim @covers == circuit.find_covers(@layout, was)
 

@@ -37,7 +37,56 @@ pub spec fn is_sound(cover: Cover, layout: Layout, patches: [Patch], at: Int) ->
 
 spec fn has_spread(at: Int, covers: [Cover?], layout: Layout, patches: [Patch]) -> Bool {
   if covers[at] is some(cover) and cover.steps < reach {
-    every next in layout.neighbors[at] { not conducts(patches[next]) or covers[next] is not none }
+    every next in layout.neighbors[at] {
+      not conducts(patches[next]) or is_within(covers[next], cover.steps + 1)
+    }
+  }
+}
+
+spec fn steps_to(at: Int, covers: [Cover?]) -> Int { covers[at]?.steps else 0 }
+
+pub spec fn is_within(cover: Cover?, steps: Int) -> Bool {
+  cover is some(found) and found.steps <= steps
+}
+
+// Following a chain from its zinc, each patch is covered by the time that the one before has
+// spread.
+proof fn follow_chain(
+  layout: Layout,
+  patches: [Patch],
+  covers: [Cover?],
+  block: Int,
+  to: Int,
+  steps: Int,
+) {
+  require layout.sites.size == patches.size and covers.size == patches.size
+  require every at in 0..patches.size {
+    has_spread(at, covers, layout, patches)
+      and if patches[at].zinc > 0 and conducts(patches[at]) { is_within(covers[at], 0) }
+  }
+
+  require 0 <= block < patches.size and patches[block].zinc > 0
+  require 0 <= steps <= reach and is_wired(layout, patches, block, to, steps)
+  claim is_within(covers[to], steps)
+  decreases steps
+
+  if steps > 0 {
+    prove every via in 0..patches.size {
+      if is_wired(layout, patches, block, via, steps - 1) { is_within(covers[via], steps - 1) }
+    } by {
+      follow_chain(layout, patches, covers, block, via, steps - 1)
+    }
+  }
+}
+
+// Whether any chain of at most 16 steps from some zinc has given this patch a cover as near.
+pub spec fn is_nearest(cover: Cover?, layout: Layout, patches: [Patch], at: Int) -> Bool {
+  every block in 0..patches.size {
+    every steps in 0..=16 {
+      if patches[block].zinc > 0 and is_wired(layout, patches, block, at, steps) {
+        is_within(cover, steps)
+      }
+    }
   }
 }
 
@@ -60,6 +109,9 @@ pub fn find_covers(layout: Layout, patches: [Patch]) -> List<Cover?> {
   // Protection passes on to every wet neighbor, until it has gone as far as it can reach.
   claim every at in 0..patches.size { has_spread(at, result, layout, patches) }
 
+  // So all the steel that's wired to zinc is protected, and by the nearest block.
+  claim every at in 0..patches.size { is_nearest(result[at], layout, patches, at) }
+
   var covers: List<Cover?> = List.filled(patches.size, none)
   var queue = List<Size>()
   for at, patch in patches {
@@ -74,17 +126,34 @@ pub fn find_covers(layout: Layout, patches: [Patch]) -> List<Cover?> {
     invariant every k in 0..patches.size { covers[k] is none or queue.has(k) }
     invariant every k in queue { covers[k] is not none }
 
+    // The queue is in order of steps, and none is more than a step beyond the first that's waiting.
+    invariant every j in 0..queue.size {
+      every i in 0..j { steps_to(queue[i], covers) <= steps_to(queue[j], covers) }
+    }
+
+    invariant done >= queue.size
+      or every k in queue { steps_to(k, covers) <= steps_to(queue[done], covers) + 1 }
+
     // Every covered patch is queued, and has passed its cover on by the time it's done.
     invariant every k in queue[..done] { has_spread(k, covers, layout, patches) }
 
     at = queue[done]
     done += 1
     cover = covers[at] else panic("only covered patches are queued")
+    prove every k in queue { is_within(covers[k], cover.steps + 1) }
+    prove every i in done..queue.size { steps_to(queue[i], covers) >= cover.steps }
     if cover.steps == reach { continue }
     for tried, next in layout.neighbors[at] {
       invariant every k in queue[..done - 1] { has_spread(k, covers, layout, patches) }
       invariant every k in layout.neighbors[at][..tried] {
-        not conducts(patches[k]) or covers[k] is not none
+        not conducts(patches[k]) or is_within(covers[k], cover.steps + 1)
+      }
+
+      invariant done <= queue.size and queue[done - 1] == at and covers[at] == cover
+      invariant every k in queue { is_within(covers[k], cover.steps + 1) }
+      invariant every i in done..queue.size { steps_to(queue[i], covers) >= cover.steps }
+      invariant every j in 0..queue.size {
+        every i in 0..j { steps_to(queue[i], covers) <= steps_to(queue[j], covers) }
       }
 
       if covers[next] is none and conducts(patches[next]) {
@@ -92,6 +161,25 @@ pub fn find_covers(layout: Layout, patches: [Patch]) -> List<Cover?> {
         queue.push(next)
       }
     }
+
+    prove has_spread(at, covers, layout, patches)
+  }
+
+  prove every at in 0..patches.size { has_spread(at, covers, layout, patches) }
+  prove every at in 0..patches.size {
+    if patches[at].zinc > 0 and conducts(patches[at]) { is_within(covers[at], 0) }
+  }
+
+  prove every at in 0..patches.size {
+    every block in 0..patches.size {
+      every steps in 0..=16 {
+        if patches[block].zinc > 0 and is_wired(layout, patches, block, at, steps) {
+          is_within(covers[at], steps)
+        }
+      }
+    }
+  } by {
+    follow_chain(layout, patches, covers, block, at, steps)
   }
 
   covers

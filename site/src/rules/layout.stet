@@ -35,12 +35,31 @@ pub type Layout {
       other < @sites.size and are_joined(@sites[at], @sites[other])
     }
   }
+  // No neighbor is missed.
+  claim every at in 0..@sites.size {
+    every other in 0..@sites.size {
+      if are_joined(@sites[at], @sites[other]) { @neighbors[at].has(other) }
+    }
+  }
+
+pub spec fn are_apart(sites: [Site]) -> Bool {
+  every later in 0..sites.size {
+    every earlier in 0..later {
+      sites[earlier].x != sites[later].x or sites[earlier].y != sites[later].y
+    }
+  }
+}
 
 pub fn Layout.new(sites: List<Site>) -> Layout {
+  proved require are_apart(sites)
   claim result.sites == sites
 
   var by_place = Map<(Int, Int), Size>()
-  for at, site in sites { by_place[(site.x, site.y)] = at }
+  for at, site in sites {
+    invariant every k in 0..at { by_place.get((sites[k].x, sites[k].y)) == k }
+
+    by_place[(site.x, site.y)] = at
+  }
 
   neighbors = sites.map(site => neighbors_of(site, sites, by_place))
   drains = sites.map(site => drain_of(site, by_place))
@@ -49,6 +68,11 @@ pub fn Layout.new(sites: List<Site>) -> Layout {
 
 fn neighbors_of(site: Site, sites: [Site], by_place: Map<(Int, Int), Size>) -> List<Size> {
   claim every other in result { other < sites.size and are_joined(site, sites[other]) }
+  claim every other in 0..sites.size {
+    if are_joined(site, sites[other]) and by_place.get((sites[other].x, sites[other].y)) == other {
+      result.has(other)
+    }
+  }
 
   var found = List<Size>()
   for step in [(0, -1), (-1, 0), (1, 0), (0, 1)] {
