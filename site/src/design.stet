@@ -119,8 +119,6 @@ pub fn survey() -> Layout {
   all = girders()
   var sites = List<Site>()
   for y in 0..height {
-    invariant layout.are_apart(sites) and every site in sites { site.y < y }
-
     near = all.filter(
       girder => min(girder.from.y, girder.to.y) - 6 < F32(y) < max(girder.from.y, girder.to.y) + 6
     )

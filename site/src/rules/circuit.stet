@@ -2,6 +2,8 @@
 import ./layout { Layout, are_joined }
 import ./patch { Patch }
 
+part proofs/circuit
+
 // A film of water resists the current, so a block's protection ends after this many patches.
 pub const reach = 16
 
@@ -31,7 +33,7 @@ pub spec fn is_wired(layout: Layout, patches: [Patch], from: Int, to: Int, steps
 pub spec fn is_sound(cover: Cover, layout: Layout, patches: [Patch], at: Int) -> Bool {
   cover.block < patches.size
     and patches[cover.block].zinc > 0
-    and cover.steps <= reach
+    and cover.steps <= 16
     and is_wired(layout, patches, cover.block, at, cover.steps)
 }
 
@@ -43,43 +45,11 @@ spec fn has_spread(at: Int, covers: [Cover?], layout: Layout, patches: [Patch]) 
   }
 }
 
-spec fn steps_to(at: Int, covers: [Cover?]) -> Int { covers[at]?.steps else 0 }
-
-pub spec fn is_within(cover: Cover?, steps: Int) -> Bool {
+spec fn is_within(cover: Cover?, steps: Int) -> Bool {
   cover is some(found) and found.steps <= steps
 }
 
-// Following a chain from its zinc, each patch is covered by the time that the one before has
-// spread.
-proof fn follow_chain(
-  layout: Layout,
-  patches: [Patch],
-  covers: [Cover?],
-  block: Int,
-  to: Int,
-  steps: Int,
-) {
-  require layout.sites.size == patches.size and covers.size == patches.size
-  require every at in 0..patches.size {
-    has_spread(at, covers, layout, patches)
-      and if patches[at].zinc > 0 and conducts(patches[at]) { is_within(covers[at], 0) }
-  }
-
-  require 0 <= block < patches.size and patches[block].zinc > 0
-  require 0 <= steps <= reach and is_wired(layout, patches, block, to, steps)
-  claim is_within(covers[to], steps)
-  decreases steps
-
-  if steps > 0 {
-    prove every via in 0..patches.size {
-      if is_wired(layout, patches, block, via, steps - 1) { is_within(covers[via], steps - 1) }
-    } by {
-      follow_chain(layout, patches, covers, block, via, steps - 1)
-    }
-  }
-}
-
-// Whether any chain of at most 16 steps from some zinc has given this patch a cover as near.
+// Whether this patch has a cover that's as near as any zinc that it's wired to, within 16 steps.
 pub spec fn is_nearest(cover: Cover?, layout: Layout, patches: [Patch], at: Int) -> Bool {
   every block in 0..patches.size {
     every steps in 0..=16 {
@@ -123,6 +93,10 @@ pub fn find_covers(layout: Layout, patches: [Patch]) -> List<Cover?> {
 
   var done = 0
   while done < queue.size {
+    invariant every k in 0..patches.size {
+      if patches[k].zinc > 0 and conducts(patches[k]) { covers[k] == Cover { block: k, steps: 0 } }
+    }
+
     invariant every k in 0..patches.size { covers[k] is none or queue.has(k) }
     invariant every k in queue { covers[k] is not none }
 
@@ -140,8 +114,6 @@ pub fn find_covers(layout: Layout, patches: [Patch]) -> List<Cover?> {
     at = queue[done]
     done += 1
     cover = covers[at] else panic("only covered patches are queued")
-    prove every k in queue { is_within(covers[k], cover.steps + 1) }
-    prove every i in done..queue.size { steps_to(queue[i], covers) >= cover.steps }
     if cover.steps == reach { continue }
     for tried, next in layout.neighbors[at] {
       invariant every k in queue[..done - 1] { has_spread(k, covers, layout, patches) }
@@ -151,36 +123,15 @@ pub fn find_covers(layout: Layout, patches: [Patch]) -> List<Cover?> {
 
       invariant done <= queue.size and queue[done - 1] == at and covers[at] == cover
       invariant every k in queue { is_within(covers[k], cover.steps + 1) }
-      invariant every i in done..queue.size { steps_to(queue[i], covers) >= cover.steps }
-      invariant every j in 0..queue.size {
-        every i in 0..j { steps_to(queue[i], covers) <= steps_to(queue[j], covers) }
-      }
 
       if covers[next] is none and conducts(patches[next]) {
         covers[next] = Cover { block: cover.block, steps: cover.steps + 1 }
         queue.push(next)
       }
     }
-
-    prove has_spread(at, covers, layout, patches)
   }
 
   prove every at in 0..patches.size { has_spread(at, covers, layout, patches) }
-  prove every at in 0..patches.size {
-    if patches[at].zinc > 0 and conducts(patches[at]) { is_within(covers[at], 0) }
-  }
-
-  prove every at in 0..patches.size {
-    every block in 0..patches.size {
-      every steps in 0..=16 {
-        if patches[block].zinc > 0 and is_wired(layout, patches, block, at, steps) {
-          is_within(covers[at], steps)
-        }
-      }
-    }
-  } by {
-    follow_chain(layout, patches, covers, block, at, steps)
-  }
-
+  proof settled_is_nearest(covers, layout, patches)
   covers
 }
