@@ -69,3 +69,25 @@ pub fn touch(tab: BrowserTab, x: F64, y: F64) {
   tab.pointer_down()
   tab.pointer_up()
 }
+
+// Pinches in as far as it goes, to 14 pixels to a patch. The place stays where it was on the screen.
+pub fn zoom_in_on(tab: BrowserTab, x: F64, y: F64) {
+  (across, down) = pixel_of(x, y)
+  tab.finger_down(css("canvas"), across, down)
+  tab.finger_down(css("canvas"), across + 10.0, down, finger: 2)
+  tab.finger_move(css("canvas"), across + 70.0, down, finger: 2)
+  tab.finger_up(finger: 2)
+  tab.finger_up()
+}
+
+// The pixels of a rectangle, row by row, by their offsets from a place that's been zoomed in on.
+pub fn look_closely(tab: BrowserTab, x: F64, y: F64, across: (Int, Int), down: (Int, Int)) -> List<Color> {
+  var colors = List<Color>()
+  for row in down.0..down.1 {
+    for column in across.0..across.1 {
+      colors.push(look(tab, x + F64(column) / 2.0, y + F64(row) / 2.0))
+    }
+  }
+
+  colors
+}
