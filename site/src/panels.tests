@@ -25,6 +25,36 @@ test "the books add up as steel rusts and rust is scraped" {
   expect before[..3].sum() == 54_738 and after[..3].sum() == 54_738 and after[3] == 54_738
 }
 
+// The rusty share of the surface, and the grams of salt that are buried.
+fn condition(tab: BrowserTab) -> (Text, Int) {
+  tab.resize(1000, 600)  // A short window has no room for these.
+  figures = tab.texts(css(".condition dd"))
+  tab.resize(672, 420)
+  (figures[0], figures[1].replace(",", "").replace(" g", "").to_int() else panic("not a weight"))
+}
+
+test "the salt that's shown as buried stays when it's painted over, and falls when it's scraped" {
+  set_time_limit(720s)
+  tab = open_world()
+  tab.set_gpu_drawing(false)
+
+  // The bridge begins with 1,012 rusty patches and 4,818 g, and a little more has soaked in since.
+  (rusty, at_first) = condition(tab)
+  expect rusty == "11%" and 4818 <= at_first <= 4840
+
+  tab.click("Paint")
+  touch(tab, 225.0, 15.0)
+  wait(3s)
+  painted = condition(tab).1
+  expect painted > at_first
+
+  // Some 300 g of it are in this joint.
+  tab.click("Scrape")
+  touch(tab, 225.0, 15.0)
+  wait(3s)
+  expect 250 <= painted - condition(tab).1 <= 310
+}
+
 test "the forecast moves on, and nothing does while the world is paused" {
   set_time_limit(720s)
   tab = open_world()
