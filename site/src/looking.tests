@@ -70,7 +70,8 @@ pub fn touch(tab: BrowserTab, x: F64, y: F64) {
   tab.pointer_up()
 }
 
-// Pinches in as far as it goes, to 14 pixels to a patch. The place stays where it was on the screen.
+// Pinches in as far as it goes, to 14 pixels to a patch. The place stays where it was on the
+// screen.
 pub fn zoom_in_on(tab: BrowserTab, x: F64, y: F64) {
   (across, down) = pixel_of(x, y)
   tab.finger_down(css("canvas"), across, down)
@@ -81,7 +82,13 @@ pub fn zoom_in_on(tab: BrowserTab, x: F64, y: F64) {
 }
 
 // The pixels of a rectangle, row by row, by their offsets from a place that's been zoomed in on.
-pub fn look_closely(tab: BrowserTab, x: F64, y: F64, across: (Int, Int), down: (Int, Int)) -> List<Color> {
+pub fn look_closely(
+  tab: BrowserTab,
+  x: F64,
+  y: F64,
+  across: (Int, Int),
+  down: (Int, Int),
+) -> List<Color> {
   var colors = List<Color>()
   for row in down.0..down.1 {
     for column in across.0..across.1 {

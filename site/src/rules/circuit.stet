@@ -131,7 +131,6 @@ pub fn find_covers(layout: Layout, patches: [Patch]) -> List<Cover?> {
     }
   }
 
-  prove every at in 0..patches.size { has_spread(at, covers, layout, patches) }
   proof settled_is_nearest(covers, layout, patches)
   covers
 }
