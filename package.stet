@@ -8,10 +8,17 @@ limits site
   only site/src/history may use site/src/rules/bridge.Bridge.new, site/src/rules/bridge.Bridge.age
   only site/src/world may use site/src/history.old_bridge
 
-  // After that, the weather and the chemistry go by the world's clock, and jobs need a worker.
-  only site/src/history, site/src/world may use site/src/rules/bridge.Bridge.expose
-  only site/src/world may use site/src/rules/bridge.Bridge.corrode, site/src/rules/bridge.Bridge.creep
+  // After that, the weather and the chemistry go by the world's clock.
+  only site/src/world, site/src/history may use site/src/rules/bridge.Bridge.expose
+  only site/src/world may use site/src/rules/bridge.Bridge.corrode
+  only site/src/world may use site/src/rules/bridge.Bridge.creep
+
+  // And a tool is used only by a worker, for his job.
   only site/src/worker may use site/src/job.Job.apply
+  only site/src/job may use site/src/rules/bridge.Bridge.scrape, site/src/rules/bridge.Bridge.wash
+  only site/src/job may use site/src/rules/bridge.Bridge.plate
+  only site/src/job, site/src/history may use site/src/rules/bridge.Bridge.paint
+  only site/src/job, site/src/history may use site/src/rules/bridge.Bridge.bolt_zinc
 
   // A new crew comes with a new store of zinc.
   only site/src/world may use site/src/crew.Crew.new
