@@ -9,7 +9,8 @@ on behalf of another. The rust swells, lifts the paint next door, and runs down 
 - **Drag along the steel** to have the crew scrape, wash or paint it. Do all three in that order, and
   let the steel dry before painting, or the new coat will blister. To see that it's dry, point at it,
   or tap it with Look, and wait until it reads "Dry". In the Charge view, dry steel is dark gray.
-- **Bolt on zinc,** which corrodes first. A block is delivered every 25 seconds.
+- **Bolt on zinc,** which corrodes first. A block is delivered every 25 seconds, unless the store
+  has six already.
 - **Plate** thin steel, with metal that's cast from the scrapings on the barge. If too much of the
   bridge is thin, the trains slow down and then stop.
 - **Look beneath the paint** with the Salt and Charge views, point at a patch to inspect it, and
@@ -28,47 +29,77 @@ Nothing is saved, so a reload begins again. Giving orders takes a mouse or a fin
 
 ## The rules that it keeps
 
-The bridge is 9,123 patches of whole numbers, kept by `Bridge` in site/src/rules/bridge.stet. No
-other module can write to one, so these hold whatever the weather, the crew or the player does.
-They're **proved:**
+The bridge is 9,123 patches of whole numbers, kept by `Bridge` in site/src/rules/bridge.stet. Other
+modules can change it only through its methods, and these rules are **proved** of every one of them,
+including any that's added later:
 
 - **Sound steel, rust and scrapings always add up to the original metal.** Streaks count as rust.
   The three figures that are worked out for the page add up too, and each is within a tonne of the
   truth.
+- **Once the game has begun, only corrosion takes steel, and only a plate gives it back,** gram for
+  gram out of the scrapings.
 - **Zinc protects only steel that's connected to it by both metal and moisture.** A protected patch
   has a chain of wet steel patches, side by side in one span and at most 16 steps long, that leads
-  to some zinc. In each tick of corrosion, dry steel and protected steel lose nothing, and any other
-  steel that's damp beneath its paint either rusts or has a neighbor that does.
-- **Zinc on wet steel does protect.** It covers the patch that it's on, and a covered patch passes that on to
-  each wet neighbor until the 16 steps are used up.
+  to some zinc. Corrosion runs once in each tick. Steel that's dry or protected at that moment loses
+  nothing in the tick, and any other steel that's damp beneath its paint either rusts or has a
+  neighbor that does.
+- **Zinc does protect all the steel that has such a chain,** and it's the nearest block that does so.
+- **Zinc grows only by bolting, and protecting uses it up.** A block wears just when it protects
+  damp steel, and by as much as the steel would have. One that runs out still sees its patches
+  through that tick.
 - **Painting over salt never makes the salt disappear.** Painting a patch buries exactly the salt
   that was on it. Only scraping ever lessens the bridge's buried salt, and that just uncovers it. All
-  the salt that has landed is either on the bridge or counted as rinsed off.
+  the salt that has landed is either on the bridge or counted as rinsed off. Neither count ever
+  falls, and only the weather or a hose rinses any off.
 
-This is proved of the crew, in site/src/crew.stet:
+These are **proved** of the crew, in site/src/crew.stet and worker.stet:
 
+- **The crew can't age the bridge, or put another in its place.** While it works, no steel is lost
+  and no salt lands. A patch loses buried salt only if it's scraped, and loses salt altogether only
+  if it's washed.
+- **A worker touches only the patches of the job in hand.** He uncovers salt only if that job is to
+  scrape, takes it off only if it's to wash, and adds zinc or steel only if it's to bolt or plate.
+- **Every block of zinc is accounted for.** Blocks come only by delivery and go only by being bolted
+  on. Orders, canceling and the foreman just move them between the store and the jobs. Canceling
+  returns all the orders' blocks, even if that makes more than six. An order for zinc is refused
+  only if the store is empty or 150 orders are waiting, and a refused order costs nothing.
 - **Once an order to scrape, wash, paint or plate is taken, none of the foreman's planned jobs has
   any of its patches.** An order that's refused, or is for zinc, leaves his plans as they were.
 
-These are **only tested:**
+The compiler also refuses any code that breaks the limits in package.stet. Only history.stet can make
+a bridge or age one, only the world can make a crew or run the chemistry, and after the bridge's
+history is made, only a worker's job can use a tool.
 
-- That the list of a patch's neighbors misses none, and that the block that protects a patch is the
-  nearest. Both are compared with a slow search, on generated cases.
-- That zinc wears away by as much as the steel would have, and every rate: how fast salt lands,
-  water runs, damp creeps and paint lifts.
-- That a worker touches only the patches of his job, and that after an order the foreman does all
-  the rest of his repair, washes whatever he paints, and loses no zinc.
+### Where the proofs stop
+
+- They're about calls that return. Indexes and sums that aren't proved safe are checked at run time,
+  and a failed check would stop the game.
+- They take as given what "side by side" and "wet" mean, and how much charge a patch draws. Those
+  three formulas are tested on examples.
+- They say what the weather and the crew can't do, and not that either gets anything done.
+- They end at `World`. game.stet owns that, and no claim stops it from starting a new world or going
+  back to a copy of one, or of its crew. It does neither. Nor does any claim say what's drawn.
+
+### What's only tested
+
+- Every rate: how fast salt lands, water runs, damp creeps, paint lifts and steel corrodes.
+- That after an order the foreman does all the rest of his repair, and washes whatever he paints.
 - That the same drag covers with Wash all that it covers with Scrape, Paint or Plate, and with Scrape
   all that it covers with Paint, and that Paint stops where either was refused. Both are tried on
   generated drags.
+- That the foreman neither finishes the bridge nor loses it, over one game of an hour with no orders.
+  The surface is about 10% rusty after 4 minutes and about 40% after 28, and then stays near that.
+  The line is open until then, and later slows at times but never closes. Without him it's closed
+  within a quarter of an hour.
 - The rest of the crew, including that four workers at once do overlapping orders in the order that
-  they were given. Also the foreman, the weather, the trains and the camera.
+  they were given. Also the weather, the trains and the camera.
 - What the page shows. Tests open it with a GPU, read its panels, and look in the picture for the
-  coats, rust, streaks, crew, zinc, chalk marks, flakes, both views, the train, the barge's heap, the
-  sea and sky, gulls, rain and spray.
+  coats, rust, streaks, blisters, crusts of salt, plates, holes, crew, zinc, chalk marks, flakes,
+  both views, the train, the barge's heap, the sea and sky, gulls, rain, spray, fog and lamps. The
+  crew's lamps and the engine's are tested only as shapes, and not in the picture.
 
-Blisters, crusts of salt, plates, holes, fog and the lamps have only been checked by eye, and only on
-a software GPU. The flakes and drips that fall into the sea are decoration, and weigh nothing.
+The picture has only been checked on a software GPU. The flakes and drips that fall into the sea are
+decoration, and weigh nothing.
 
 ## The code
 
