@@ -40,6 +40,9 @@ pub fn World.rusty_percent(self) -> Int {
 
 // Things that move do so at every step, and the steel changes at every tick.
 pub fn World.step(edit self, seconds: F64) {
+  // The bridge's past is over, so not even a helper in its history may be called to age it.
+  claim never uses Bridge.age
+
   // No zinc is lost, and no more comes than the crew's one delivery.
   spec blocks = (old @crew).blocks() + old @bridge.blocks_bolted
   claim blocks <= @crew.blocks() + @bridge.blocks_bolted <= blocks + 1
