@@ -131,3 +131,12 @@ test "a drag that's too long for the crew to remember is painted only as far as 
   expect is_sound_red(world, try world.bridge.layout.find(100, 72))
   expect world.bridge.patches[try world.bridge.layout.find(247, 15)].paint == 0
 }
+
+test "a double click with Zinc loses neither block" {
+  var world = World()
+  world.crew.set_foreman(false)
+  spot = try world.bridge.layout.find(248, 25)
+  for _ in 0..2 { click(edit world, :zinc, spot) }
+  run_for(edit world, 5)
+  expect (world.crew.zinc, world.bridge.patches[spot].zinc) == (2, 90_000_000)
+}
