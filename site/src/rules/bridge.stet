@@ -48,8 +48,12 @@ pub type Bridge {
   claim every method except [scrape, creep] {
     every at in 0..@patches.size { @patches[at].buried_salt >= (old @patches)[at].buried_salt }
   }
-  // Zinc grows only by bolting, which counts each block, and wears only in corrosion.
+  // Zinc grows only by bolting, and by a whole block each time. Only corrosion takes any away.
   claim @patches.sum(p => p.zinc) <= @blocks_bolted * zinc_block
+  claim every method except [corrode] {
+    @patches.sum(p => p.zinc) - (old @patches).sum(p => p.zinc)
+      == (@blocks_bolted - old @blocks_bolted) * zinc_block
+  }
   claim every method except [bolt_zinc, corrode] { same_zinc(old @patches, @patches) }
   claim every method except [bolt_zinc] {
     @blocks_bolted == old @blocks_bolted
