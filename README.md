@@ -10,7 +10,7 @@ on behalf of another. The rust swells, lifts the paint next door, and runs down 
   let the steel dry before painting, or the new coat will blister. To see that it's dry, point at it,
   or tap it with Look, and wait until it reads "Dry". In the Charge view, dry steel is dark gray.
 - **Bolt on zinc,** which corrodes first. A block is delivered every 25 seconds, unless the store
-  has six already.
+  has six already. Blocks on the same patch add up.
 - **Plate** thin steel, with metal that's cast from the scrapings on the barge. If too much of the
   bridge is thin, the trains slow down and then stop.
 - **Look beneath the paint** with the Salt and Charge views, point at a patch to inspect it, and
@@ -44,9 +44,9 @@ including any that's added later:
   nothing in the tick, and any other steel that's damp beneath its paint either rusts or has a
   neighbor that does.
 - **Zinc does protect all the steel that has such a chain,** and it's the nearest block that does so.
-- **Zinc grows only by bolting, and protecting uses it up.** A block wears just when it protects
-  damp steel, and by as much as the steel would have. One that runs out still sees its patches
-  through that tick.
+- **Zinc grows only by bolting, and only protecting uses it up.** Bolting adds a whole block. A block
+  wears just when it protects damp steel, and by as much as the steel would have. One that runs out
+  still sees its patches through that tick.
 - **Painting over salt never makes the salt disappear.** Painting a patch buries exactly the salt
   that was on it. Only scraping ever lessens the bridge's buried salt, and that just uncovers it. All
   the salt that has landed is either on the bridge or counted as rinsed off. Neither count ever

@@ -20,12 +20,16 @@ pub fn Inspection.new(bridge: Bridge, spot: Size) -> Inspection {
 
 fn grams(milligrams: Size) -> Text { "{(F64(milligrams) / 1000.0).to_fixed(1)} g" }
 
+fn zinc_left(zinc: Size) -> Text {
+  if zinc <= zinc_block { return "{(zinc * 100).ceil_div(zinc_block)}% is" }
+  "{(F64(zinc) / F64(zinc_block)).to_fixed(1)} blocks are"
+}
+
 fn state_of(bridge: Bridge, spot: Size) -> Text {
   patch = bridge.patches[spot]
   if patch.steel == 0 { return "Rusted right through." }
   if bridge.covers[spot] is some(cover) {
-    left = (bridge.patches[cover.block].zinc * 100).ceil_div(zinc_block)
-    return "Protected by zinc, of which {left}% is left."
+    return "Protected by zinc, of which {zinc_left(bridge.patches[cover.block].zinc)} left."
   }
 
   served = bridge.layout.neighbors[spot].count(next => bridge.anodes[next] == spot)

@@ -32,3 +32,9 @@ test "it gives the paint, the metal and the salt" {
   expect found.salt == "0.0 g outside, 4.2 g buried"
   expect Inspection(rained_on(), 2).paint == "Harbor green, 100% sound"
 }
+
+test "it counts the blocks in a pile of zinc" {
+  var bridge = rained_on()
+  bridge.bolt_zinc(5)
+  expect Inspection(bridge, 3).state == "Protected by zinc, of which 2.0 blocks are left."
+}

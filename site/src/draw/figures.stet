@@ -105,19 +105,25 @@ fn add_tool(edit shapes: List<Shape>, job: Job, seat: Vec2, hand: Vec2, tip: Vec
   }
 }
 
-// A block shrinks and dulls on its strap as it's eaten.
+// Blocks on one patch make a pile, of which no more than three show.
 pub fn add_zinc(edit shapes: List<Shape>, bridge: Bridge) {
   for spot, patch in bridge.patches {
-    if patch.zinc == 0 { continue }
-    (at, left) = (place_of(bridge.layout, spot), F32(patch.zinc) / zinc_block)
-    size = vec2(3.4, 2.2) * (0.25 + left * 0.75)
-    shapes.extend([
-      box(at, vec2(5.2, 0.8), iron, corner: 0.3),
-      dot(at - vec2(2.15, 0), 0.25, gray(0.7)),
-      dot(at + vec2(2.15, 0), 0.25, gray(0.7)),
-      box(at, size + 0.45, iron, corner: 0.6),
-      box(at, size, rgb(0.82, 0.9, 1) * (0.55 + left * 0.5), corner: 0.4),
-      box(at - vec2(0, size.y * 0.22), size * vec2(0.75, 0.22), gray(1.3)),
-    ])
+    for height in 0..min(patch.zinc.ceil_div(zinc_block), 3) {
+      left = min(F32(patch.zinc - height * zinc_block) / zinc_block, 1)
+      add_block(edit shapes, place_of(bridge.layout, spot) - vec2(0, F32(height) * 1.5), left)
+    }
   }
+}
+
+// A block shrinks and dulls on its strap as it's eaten.
+fn add_block(edit shapes: List<Shape>, at: Vec2, left: F32) {
+  size = vec2(3.4, 2.2) * (0.25 + left * 0.75)
+  shapes.extend([
+    box(at, vec2(5.2, 0.8), iron, corner: 0.3),
+    dot(at - vec2(2.15, 0), 0.25, gray(0.7)),
+    dot(at + vec2(2.15, 0), 0.25, gray(0.7)),
+    box(at, size + 0.45, iron, corner: 0.6),
+    box(at, size, rgb(0.82, 0.9, 1) * (0.55 + left * 0.5), corner: 0.4),
+    box(at - vec2(0, size.y * 0.22), size * vec2(0.75, 0.22), gray(1.3)),
+  ])
 }

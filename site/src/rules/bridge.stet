@@ -191,13 +191,13 @@ pub fn Bridge.paint(edit self, at: Size, coat: Coat) {
   @patches[at].repaint(coat)
 }
 
-// A new block replaces what's left of an old one.
+// A new block joins any zinc that's there already.
 pub fn Bridge.bolt_zinc(edit self, at: Size) {
   claim only_changed(at, old @patches, @patches)
-  claim @patches[at] == Patch { ..(old @patches)[at], zinc: zinc_block }
+  claim @patches[at] == Patch { ..(old @patches)[at], zinc: (old @patches)[at].zinc + zinc_block }
   claim @blocks_bolted == old @blocks_bolted + 1
 
-  @patches[at].zinc = zinc_block
+  @patches[at].zinc += zinc_block
   @blocks_bolted += 1
 }
 

@@ -12,7 +12,6 @@ pub type Level = Int where 0 <= it <= full
 
 // Zinc is counted by the grams of steel that it can corrode in place of.
 pub const zinc_block = 45_000_000
-pub type Zinc = Int where 0 <= it <= zinc_block
 
 // With less moisture than this, no charge can flow.
 pub const wet_level = 1500
@@ -30,7 +29,7 @@ pub data Patch {
   stain: Size = 0,
   salt: Size = 0,
   water: Level = 0,
-  zinc: Zinc = 0,
+  zinc: Size = 0,
   is_plated: Bool = false,
 }
 
