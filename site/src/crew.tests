@@ -212,3 +212,26 @@ test "paint is refused only where both steps were asked for and one was lost, un
   crew.order(Job(lost, bridge.layout, 120))
   expect crew.order(Job(:paint, bridge.layout, 120)) succeeds
 }
+
+// Whether any of the player's paint has salt or rust beneath it, once all the orders are done.
+fn buries_any(edit crew: Crew, edit bridge: Bridge) -> Bool {
+  while not crew.outstanding().is_empty() { work(edit crew, edit bridge, 1) }
+  bridge.patches.any(patch => patch.coat.tin == :red and patch.all_salt() + patch.rust > 0)
+}
+
+test "a wash doesn't count if it goes before the scrape that was refused and is ordered again" {
+  is_wash_repeated = each(true, false)
+  var bridge = rusty_beam(), crew = crew_alone()
+  crowd(edit crew, bridge, 0)
+  order_row(edit crew, edit bridge, :scrape)
+  work(edit crew, edit bridge, 8)
+
+  // There's room for the wash and the second scrape, but not for a second wash.
+  crowd(edit crew, bridge, 50)
+  order_row(edit crew, edit bridge, :wash)
+  order_row(edit crew, edit bridge, :scrape)
+  if is_wash_repeated { order_row(edit crew, edit bridge, :wash) }
+  work(edit crew, edit bridge, 8)
+  order_row(edit crew, edit bridge, :paint)
+  expect not buries_any(edit crew, edit bridge)
+}
