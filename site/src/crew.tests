@@ -235,3 +235,29 @@ test "a wash doesn't count if it goes before the scrape that was refused and is 
   order_row(edit crew, edit bridge, :paint)
   expect not buries_any(edit crew, edit bridge)
 }
+
+// `room` is in the crew's list, and `pause` comes afterward.
+data Drag { room: u8, steps_between: u8, pause: u8 }
+
+fn make_drag(edit crew: Crew, edit bridge: Bridge, tool: Tool, drag: Drag) {
+  crowd(edit crew, bridge, Int(drag.room) % 64)
+  order_row(edit crew, edit bridge, tool, steps_between: Int(drag.steps_between) % 4)
+  work(edit crew, edit bridge, Int(drag.pause) % 8)
+}
+
+test "whichever steps are repeated after a scrape and a wash, paint buries nothing" (
+  scrape: Drag,
+  wash: Drag,
+  repeats: [(Bool, Drag); 3],
+) {
+  var bridge = rusty_beam(), crew = crew_alone()
+  make_drag(edit crew, edit bridge, :scrape, scrape)
+  make_drag(edit crew, edit bridge, :wash, wash)
+  for (is_wash, drag) in repeats {
+    make_drag(edit crew, edit bridge, if is_wash { :wash } else { :scrape }, drag)
+  }
+
+  work(edit crew, edit bridge, 16)
+  order_row(edit crew, edit bridge, :paint)
+  expect not buries_any(edit crew, edit bridge)
+}
