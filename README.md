@@ -23,7 +23,7 @@ on behalf of another. The rust swells, lifts the paint next door, and runs down 
 
 Only 150 orders can wait, so the page may refuse part of a very long drag, and says so. If you asked
 for a patch to be both scraped and washed, and either was refused, then so is Paint there, until
-you've ordered the missing step again.
+you've ordered that step again. A scrape that's ordered again needs another wash after it.
 
 Nothing is saved, so a reload begins again. Giving orders takes a mouse or a finger.
 

@@ -210,6 +210,11 @@ test "paint is refused only where both steps were asked for and one was lost, un
   expect crew.order(Job(:paint, bridge.layout, 140)) succeeds
 
   crew.order(Job(lost, bridge.layout, 120))
+  if lost == :scrape {
+    expect crew.order(Job(:paint, bridge.layout, 120)) fails Refusal.unprepared
+    crew.order(Job(:wash, bridge.layout, 120))
+  }
+
   expect crew.order(Job(:paint, bridge.layout, 120)) succeeds
 }
 

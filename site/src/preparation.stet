@@ -3,7 +3,7 @@
 import ./job { Job, Tool }
 
 // For each patch that the player has asked to have scraped or washed, whether the crew took that on
-// the last time.
+// the last time. A wash doesn't count if it went before the scrape that it was meant to follow.
 pub type Preparation { was_taken: Map<(Tool, Size), Bool> = Map() }
 
 pub fn Preparation.new() -> Preparation { Preparation {} }
@@ -12,10 +12,22 @@ pub fn Preparation.new() -> Preparation { Preparation {} }
 // cover some of its patches.
 pub fn Preparation.note(edit self, job: Job, waiting: [Job]) {
   if job.tool is not (:scrape | :wash) { return }
-  alike = waiting.filter(other => other.tool == job.tool and other.overlaps(job))
+  nearby = waiting.filter(other => other.tool is (:scrape | :wash) and other.overlaps(job))
   for spot in job.patches {
-    @was_taken[(job.tool, spot)] = alike.any(other => other.patches.has(spot))
+    steps = nearby.filter_map(other => if other.patches.has(spot) { other.tool } else { none })
+    if job.tool == :wash {
+      @was_taken[(:wash, spot)] = steps.last() == Tool.wash
+    } else {
+      @note_scrape(spot, steps.has(:scrape))
+    }
   }
+}
+
+// A scrape that comes late uncovers salt that any earlier wash has missed.
+fn Preparation.note_scrape(edit self, spot: Size, is_taken: Bool) {
+  is_late = is_taken and @was_taken.get((:scrape, spot)) == false
+  if is_late and @was_taken.has((:wash, spot)) { @was_taken[(:wash, spot)] = false }
+  @was_taken[(:scrape, spot)] = is_taken
 }
 
 // Whether the player asked for both steps here, and didn't get both. One who skips a step may
