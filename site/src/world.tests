@@ -140,3 +140,17 @@ test "a double click with Zinc loses neither block" {
   run_for(edit world, 5)
   expect (world.crew.zinc, world.bridge.patches[spot].zinc) == (2, 90_000_000)
 }
+
+test "a hose gets all the salt off steel that was scraped a while ago and is still bright" {
+  set_time_limit(120s)
+  var world = World()
+  world.crew.set_foreman(false)
+  spot = try world.bridge.layout.find(97, 90)
+  click(edit world, :scrape, spot)
+  run_for(edit world, 12)
+  click(edit world, :wash, spot)
+  run_for(edit world, 1)
+  scraped = Job(:scrape, world.bridge.layout, spot).patches.map(at => world.bridge.patches[at])
+  expect scraped.count(patch => patch.is_bright()) > 30
+  expect scraped.filter(patch => patch.is_bright()).map(patch => patch.all_salt()).max() == 0
+}
