@@ -48,6 +48,8 @@ pub type Bridge {
   claim every method except [scrape, creep] {
     every at in 0..@patches.size { @patches[at].buried_salt >= (old @patches)[at].buried_salt }
   }
+  // Salt can't get beneath anything on bright steel, until that's painted.
+  claim every method except [paint, age] { patch.none_buried_in_bright(old @patches, @patches) }
   // Zinc grows only by bolting, and by a whole block each time. Only corrosion takes any away.
   claim @patches.sum(p => p.zinc) <= @blocks_bolted * zinc_block
   claim every method except [corrode] {

@@ -13,6 +13,7 @@ pub fn creep(edit patches: [Patch], layout: Layout) {
   claim patches.sum(salt_in) == old patches.sum(salt_in)
   claim patches.sum(p => p.buried_salt) == old patches.sum(p => p.buried_salt)
   claim same_steel(old patches, patches) and same_zinc(old patches, patches)
+  claim patch.none_buried_in_bright(old patches, patches)
 
   for at in 0..patches.size {
     lift(edit patches[at], weathering(layout.sites[at]))

@@ -54,6 +54,13 @@ pub spec fn same_zinc(was: [Patch], now: [Patch]) -> Bool {
   now.size == was.size and every at in 0..was.size { now[at].zinc == was[at].zinc }
 }
 
+// Whether all the salt that has come to bright steel is where a hose can reach it.
+pub spec fn none_buried_in_bright(was: [Patch], now: [Patch]) -> Bool {
+  now.size == was.size and every at in 0..was.size {
+    if was[at].is_bright() { now[at].buried_salt <= was[at].buried_salt }
+  }
+}
+
 pub fn Patch.all_rust(self) -> Int { @rust + @stain }
 
 pub fn Patch.all_salt(self) -> Int { @salt + @buried_salt }

@@ -18,6 +18,7 @@ pub fn expose_all(edit patches: [Patch], sites: [Site], air: Air) -> Size {
   claim patches.sum(p => p.buried_salt) >= old patches.sum(p => p.buried_salt)
   claim every at in 0..patches.size { patches[at].buried_salt >= (old patches)[at].buried_salt }
   claim same_steel(old patches, patches) and same_zinc(old patches, patches)
+  claim patch.none_buried_in_bright(old patches, patches)
 
   var landed = 0
   for at in 0..patches.size {
