@@ -51,6 +51,8 @@ including any that's added later:
   that was on it. Only scraping ever lessens the bridge's buried salt, and that just uncovers it. All
   the salt that has landed is either on the bridge or counted as rinsed off. Neither count ever
   falls, and only the weather or a hose rinses any off.
+- **Only painting buries salt on bright steel,** which has no paint and less than 20 kg of rust. Any
+  other salt that comes to it stays where a hose can reach.
 
 These are **proved** of the crew, in site/src/crew.stet and worker.stet:
 
@@ -74,8 +76,8 @@ history is made, only a worker's job can use a tool.
 
 - They're about calls that return. Indexes and sums that aren't proved safe are checked at run time,
   and a failed check would stop the game.
-- They take as given what "side by side" and "wet" mean, and how much charge a patch draws. Those
-  three formulas are tested on examples.
+- They take as given what "side by side", "wet" and "bright" mean, and how much charge a patch
+  draws. Those four formulas are tested on examples.
 - They say what the weather and the crew can't do, and not that either gets anything done.
 - They end at `World`. game.stet owns that, and no claim stops it from starting a new world or going
   back to a copy of one, or of its crew. It does neither. Nor does any claim say what's drawn.

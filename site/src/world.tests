@@ -148,9 +148,11 @@ test "a hose gets all the salt off steel that was scraped a while ago and is sti
   spot = try world.bridge.layout.find(97, 90)
   click(edit world, :scrape, spot)
   run_for(edit world, 12)
+  scraped = Job(:scrape, world.bridge.layout, spot).patches
+  bright = scraped.filter(at => world.bridge.patches[at].is_bright())
+  expect bright.size > 30
+
   click(edit world, :wash, spot)
   run_for(edit world, 1)
-  scraped = Job(:scrape, world.bridge.layout, spot).patches.map(at => world.bridge.patches[at])
-  expect scraped.count(patch => patch.is_bright()) > 30
-  expect scraped.filter(patch => patch.is_bright()).map(patch => patch.all_salt()).max() == 0
+  expect bright.map(at => world.bridge.patches[at].all_salt()).max() == 0
 }

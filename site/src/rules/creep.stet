@@ -16,6 +16,10 @@ pub fn creep(edit patches: [Patch], layout: Layout) {
   claim patch.none_buried_in_bright(old patches, patches)
 
   for at in 0..patches.size {
+    invariant stays_bright(old patches, patches)
+    invariant patches.sum(salt_in) == old patches.sum(salt_in)
+    invariant patches.sum(p => p.buried_salt) == old patches.sum(p => p.buried_salt)
+
     lift(edit patches[at], weathering(layout.sites[at]))
     if patches[at].damp < wet_level { continue }
 
@@ -23,10 +27,19 @@ pub fn creep(edit patches: [Patch], layout: Layout) {
     swelling = min(patches[at].rust, thickest_crust)
     lift(edit patches[at], swelling / 2500)
     for next in layout.neighbors[at] {
+      invariant stays_bright(old patches, patches)
+      invariant patches.sum(salt_in) == old patches.sum(salt_in)
+      invariant patches.sum(p => p.buried_salt) == old patches.sum(p => p.buried_salt)
+
       lift(edit patches[next], swelling / 20_000)
       wick(edit patches, at, next)
     }
   }
+}
+
+spec fn stays_bright(was: [Patch], now: [Patch]) -> Bool {
+  patch.none_buried_in_bright(was, now)
+    and every at in 0..was.size { not was[at].is_bright() or now[at].is_bright() }
 }
 
 // Every coat wears out in the end, and soonest at the joints and on poor steel.
@@ -39,9 +52,11 @@ fn lift(edit patch: Patch, amount: Int) { patch.paint = level(patch.paint - amou
 // Salty damp is drawn in under a neighbor's paint, more easily once that has begun to lift.
 fn wick(edit patches: [Patch], from: Size, to: Size) {
   gap: Level = 10 + (full - patches[to].paint) / 100
-  salt = share(max(patches[from].buried_salt - patches[to].buried_salt, 0), gap)
-  patches[from].buried_salt -= salt
-  patches[to].buried_salt += salt
+  if not patches[to].is_bright() {
+    salt = share(max(patches[from].buried_salt - patches[to].buried_salt, 0), gap)
+    patches[from].buried_salt -= salt
+    patches[to].buried_salt += salt
+  }
 
   damp = share(max(patches[from].damp - patches[to].damp, 0), 3 * gap)
   patches[from].damp -= damp
