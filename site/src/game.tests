@@ -36,3 +36,43 @@ test "a drag that's cut short says so, though the zinc has just run out" {
   wait(100ms)
   expect tab.is_visible("The crew has all the orders that it can remember.")
 }
+
+table notice_for(refusal: Refusal) -> Str {
+  :no_zinc         => "The zinc has run out."
+  :too_many_orders => "The crew has all the orders"
+  :unprepared      => "The crew had too many orders"
+}
+
+// Paint is refused only where the list has been too full before.
+fn provoke(tab: BrowserTab, refusal: Refusal) {
+  match refusal {
+    :no_zinc => run_out_of_zinc(tab)
+    :too_many_orders => fill_the_list(tab)
+    :unprepared => {
+      tab.click("Paint")
+      touch(tab, 247.0, 30.0)
+    }
+  }
+
+  wait(100ms)
+  if tab.count(css(".crew button"), showing: "Cancel") > 0 { tab.click(css(".crew button")) }
+  wait(100ms)
+}
+
+test "each kind of refusal is explained once, whatever was refused just before" {
+  set_time_limit(720s)
+  tab = open_paused()
+  provoke(tab, :too_many_orders)
+  for first in Refusal.all {
+    for second in Refusal.all {
+      wait(6s)
+      expect tab.count(css(".toast")) == 0
+      provoke(tab, first)
+      provoke(tab, second)
+      for refusal in Refusal.all {
+        expect tab.count(css(".toast"), showing: notice_for(refusal))
+          == (if refusal == first or refusal == second { 1 } else { 0 })
+      }
+    }
+  }
+}
