@@ -23,6 +23,9 @@ var was_gpu_lost = false
 
 pub var report = Report {}
 
+// The refusals whose notices are showing.
+var explained = Set<Refusal>()
+
 pub fn attach(canvas: HTMLCanvasElement) { @screen = canvas }
 
 // A browser may take its GPU away, as after a long sleep, and then have none for a while.
@@ -83,10 +86,12 @@ fn obey(command: controls.Command, edit world: World, edit stroke: Stroke?) {
   }
 }
 
-// One drag may be refused many times, and one notice is enough.
+// One drag may be refused many times, and one notice of each kind is enough.
 action explain(refusal: Refusal) {
-  skip if running
+  overlap if running
 
+  if @explained.has(refusal) { return }
+  @explained.add(refusal)
   toasts.show(match refusal {
     :no_zinc => "The zinc has run out. Another block is on its way."
     :too_many_orders => "The crew has all the orders that it can remember."
@@ -95,6 +100,7 @@ action explain(refusal: Refusal) {
   })
 
   await sleep(5s)
+  _ = @explained.swap_remove(refusal)
 }
 
 fn spot_under_pointer(world: World) -> Size? {

@@ -59,13 +59,20 @@ fn provoke(tab: BrowserTab, refusal: Refusal) {
   wait(100ms)
 }
 
+fn wait_for_notices_to_go(tab: BrowserTab) {
+  tab.set_frame_rate(1)
+  wait(5s)
+  tab.set_frame_rate(10)
+  wait(1s)
+}
+
 test "each kind of refusal is explained once, whatever was refused just before" {
   set_time_limit(720s)
   tab = open_paused()
   provoke(tab, :too_many_orders)
   for first in Refusal.all {
     for second in Refusal.all {
-      wait(6s)
+      wait_for_notices_to_go(tab)
       expect tab.count(css(".toast")) == 0
       provoke(tab, first)
       provoke(tab, second)
