@@ -88,3 +88,11 @@ test "on a phone, each tool's advice is whole and covers no button" {
     }
   }
 }
+
+test "on a small phone that's turned sideways, the zoom buttons cover no paint" {
+  set_time_limit(720s)
+  tab = open_world()
+  tab.set_gpu_drawing(false)
+  tab.resize(568, 320)
+  expect not tab.bounding_box("Zoom in").overlaps(tab.bounding_box("Buoy yellow"))
+}
