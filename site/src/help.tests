@@ -1,4 +1,4 @@
-import test_tabs { becomes_true, css, wait }
+import test_tabs { BrowserTab, becomes_true, css, wait }
 import ./looking { open_world, point, touch }
 
 with test_tabs
@@ -95,4 +95,44 @@ test "on a small phone that's turned sideways, the zoom buttons cover no paint" 
   tab.set_gpu_drawing(false)
   tab.resize(568, 320)
   expect not tab.bounding_box("Zoom in").overlaps(tab.bounding_box("Buoy yellow"))
+}
+
+// What's wrong with the page's layout in a window of this size.
+fn faults_at(tab: BrowserTab, width: Int, height: Int) -> List<Text> {
+  tab.resize(width, height)
+  tab.point_at(css("canvas"), F64(width) / 2.0, F64(height) / 2.0)
+  wait(100ms)
+
+  var faults = List<Text>()
+  names = [".almanac", ".books", ".inspector", ".advice", ".tools", ".zoom button"].filter(
+    name => name != ".advice" or height > 560
+  )
+  for k, name in names {
+    if tab.overflows_horizontally(css(name)) { faults.push("{name} is cut off") }
+    for box in tab.bounding_boxes(css(name)) {
+      if not (0.0 <= box.x <= F64(width) - box.width and 0.0 <= box.y <= F64(height) - box.height) {
+        faults.push("{name} is outside the window")
+      }
+
+      for other in names[..k] {
+        if box.overlaps(tab.bounding_box(css(other))) { faults.push("{name} covers {other}") }
+      }
+    }
+  }
+
+  faults.map(fault => "{width} by {height}: {fault}")
+}
+
+// These are common phones, and the sizes on each side of the style sheet's breaks.
+const windows = [
+  (320, 568), (360, 640), (375, 667), (412, 915), (560, 900), (561, 901), (600, 700), (768, 1024),
+]
+
+test "in any window, upright or sideways, every panel is whole and none covers another" {
+  set_time_limit(720s)
+  tab = open_world()
+  tab.set_gpu_drawing(false)
+  tab.click("Charge")  // This has the longest legend.
+  faults = windows.flat_map(((a, b)) => faults_at(tab, a, b) + faults_at(tab, b, a))
+  expect faults.join("\n") == ""
 }
