@@ -55,6 +55,7 @@ header p { margin: 0; }
 header dl { display: grid; grid-template-columns: auto 1fr; gap: 0 10px; margin: 0; font-size: 13px; }
 header dt { color: #b4c2cc; font: inherit; white-space: nowrap; }
 header dd { margin: 0; text-align: right; font-variant-numeric: tabular-nums; white-space: nowrap; }
+.inspector dd { white-space: normal; }
 .key::before { content: ""; display: inline-block; width: 8px; height: 8px; margin-right: 6px; border-radius: 2px; background: var(--key); }
 .steel { --key: #aab6c4; }
 .rust { --key: #e8791e; }
@@ -84,9 +85,22 @@ header dd { margin: 0; text-align: right; font-variant-numeric: tabular-nums; wh
   .zoom { bottom: 170px; }
 }
 @media (max-height: 560px) {
-  main > header { grid-template: "almanac inspector books" / auto 1fr auto; }
-  .inspector { justify-self: center; overflow: hidden; }
   .switches { flex-wrap: nowrap; }
   .condition, .advice, h1 { display: none; }
   .zoom { bottom: 70px; }
+}
+@media (max-height: 560px) and (min-width: 670px) {
+  main > header { grid-template: "almanac inspector books" / auto 1fr auto; }
+  .inspector { justify-self: center; }
+}
+@media (max-width: 399px) {
+  main > header { grid-template-areas: "almanac books" "inspector inspector"; }
+}
+
+/* The smallest phones need narrower controls, whichever way up they are. */
+@media (max-width: 359px), (max-height: 560px) and (max-width: 639px) {
+  .panel .small { padding-inline: 5px; }
+  .tools { column-gap: 10px; }
+  .tool { width: 42px; }
+  .tools > .crew { width: 128px; }
 }

@@ -125,7 +125,8 @@ fn faults_at(tab: BrowserTab, width: Int, height: Int) -> List<Text> {
 
 // These are common phones, and the sizes on each side of the style sheet's breaks.
 const windows = [
-  (320, 568), (360, 640), (375, 667), (412, 915), (560, 900), (561, 901), (600, 700), (768, 1024),
+  (320, 568), (360, 640), (375, 667), (412, 915), (600, 700), (560, 900), (561, 901), (420, 670),
+  (768, 1024),
 ]
 
 test "in any window, upright or sideways, every panel is whole and none covers another" {
