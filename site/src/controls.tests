@@ -1,5 +1,5 @@
 import test_tabs { BrowserTab, css, wait }
-import ./looking { open_world }
+import ./looking { open_world, point, touch }
 
 with test_tabs
 
@@ -21,4 +21,30 @@ test "a rusty joint can be inspected and scraped with only the keyboard" {
   tab.press("o")
   wait(3s)
   expect tab.has_text(css(".inspector"), "0.0 g buried")
+}
+
+// What the page says of the orders, the zinc and the steel, and then cancels the orders.
+fn outcome(tab: BrowserTab) -> List<Text> {
+  wait(100ms)
+  said = tab.texts(css(".crew button, .stock, .inspector"))
+  if not tab.is_disabled(css(".crew button")) { tab.click(css(".crew button")) }
+  point(tab, 160.0, 68.0)
+  wait(100ms)
+  said
+}
+
+test "with any tool or none, the keys do just what a click does" {
+  set_time_limit(720s)
+  tab = open_world()
+  tab.set_gpu_drawing(false)
+  tab.click("Pause")
+  for label in ["Look"] + Tool.all.map(tool => tool.label) {
+    tab.click(label)
+    touch(tab, 224.0, 16.0)
+    by_mouse = outcome(tab)
+    point_by_keys(tab)
+    tab.press("o")
+    expect outcome(tab) == by_mouse
+    expect by_mouse.has(if label == "Look" { "No orders" } else { "Cancel 1 order" })
+  }
 }
