@@ -15,6 +15,7 @@ on behalf of another. The rust swells, lifts the paint next door, and runs down 
   bridge is thin, the trains slow down and then stop.
 - **Look beneath the paint** with the Salt and Charge views, point at a patch to inspect it, and
   scroll or pinch to zoom.
+- **Without a mouse,** point with Shift and the arrow keys, and press `O` to give an order there.
 - **Or just watch.** Between your orders a foreman keeps the crew busy, in whatever color he can
   find. Send him off and fast forward to see the bridge turn to lace. Press `?` for the keys.
 - **Your orders come first.** Any but zinc takes its patches out of what the foreman has planned,
@@ -25,7 +26,7 @@ Only 150 orders can wait, so the page may refuse part of a very long drag, and s
 for a patch to be both scraped and washed, and either was refused, then so is Paint there, until
 you've ordered that step again. A scrape that's ordered again needs another wash after it.
 
-Nothing is saved, so a reload begins again. Giving orders takes a mouse or a finger.
+Nothing is saved, so a reload begins again.
 
 ## The rules that it keeps
 

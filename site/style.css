@@ -35,6 +35,10 @@ main > footer {
 
 /* The view */
 canvas.looking { cursor: grab; }
+.cursor {
+  position: fixed; width: 10px; height: 10px; margin: -5px; border-radius: 50%;
+  box-shadow: 0 0 0 2px #fff, 0 0 0 4px #0c1824; pointer-events: none;
+}
 .zoom { position: fixed; right: 4px; bottom: 4px; }
 
 /* The panels */

@@ -26,6 +26,9 @@ view Page() {
     if game.has_gpu == false {
       <p class="panel no-gpu">"This page needs a browser that has WebGPU."</p>
     } else {
+      if controls.is_pointing_by_keys and controls.hover is some(uv) {
+        <div class="cursor" style.left="{uv.x * 100}%" style.top="{uv.y * 100}%"></div>
+      }
       <Panels/>
       <Toolbar/>
       <div class="zoom">

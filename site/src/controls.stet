@@ -1,5 +1,5 @@
 // What the player has chosen, and what they've asked for since the last frame.
-import shading { Vec2, vec2 }
+import shading { Vec2, saturate, vec2 }
 import extra/gestures
 import ./camera { Camera }
 import ./draw/lens { Lens }
@@ -15,6 +15,9 @@ pub table Speed | label: Str     | steps: Size {
   fast          | "Fast forward" | 5
 }
 
+// How many patches a key moves the pointer by, before zooming in.
+const key_step = 4.0
+
 // With no tool, a drag moves the view.
 pub var tool: Tool? = Tool.scrape
 pub var tin = Tin.red
@@ -26,6 +29,9 @@ pub var camera = Camera()
 // These run from (0, 0) to (1, 1) across the window.
 pub var hover: Vec2? = none
 var unused_press: Vec2? = none
+
+// The keys have no cursor of their own, so the page draws one where they point.
+pub var is_pointing_by_keys = false
 
 var pointers = gestures.Pointers.new()
 var is_panning = false
@@ -54,6 +60,20 @@ pub fn pan_by(right: F64, down: F64) {
   follow(gestures.Motion { x: 0.5, y: 0.5, dx: -right, dy: -down }, 1.0, 1.0)
 }
 
+// It starts from the middle of the window, unless something is pointed at already.
+pub fn point_by(direction: Vec2) {
+  step = direction * (key_step / @camera.zoom) / @camera.view().size
+  @hover = ((@hover else vec2(0.5, 0.5)) + step).map(saturate)
+  @is_pointing_by_keys = true
+}
+
+// Gives the order that a click would.
+pub fn order_here() {
+  chosen = @tool else return
+  at = @camera.place_of(@hover else return)
+  @commands.extend([:begin(chosen, @tin, at), :drag(at)])
+}
+
 pub fn turn_wheel(event: PointerEvent) {
   follow(gestures.wheel(event, always_zooms: true), event.width, event.height)
 }
@@ -69,15 +89,18 @@ fn to_uv(x: F64, y: F64, width: F64, height: F64) -> Vec2 {
 
 fn uv_of(event: PointerEvent) -> Vec2 { to_uv(event.x, event.y, event.width, event.height) }
 
+fn point_at(event: PointerEvent) { (@hover, @is_pointing_by_keys) = (uv_of(event), false) }
+
 // A press orders nothing until it moves or lifts, since it may be the first finger of a pinch.
 pub fn press(event: PointerEvent) {
   @pointers.press(event)
-  (@hover, @unused_press) = (uv_of(event), uv_of(event))
+  point_at(event)
+  @unused_press = uv_of(event)
   @is_panning = @tool is none or event.button != 0 or @pointers.count() > 1
 }
 
 pub fn move(event: PointerEvent) {
-  @hover = uv_of(event)
+  point_at(event)
   motion = @pointers.move(event) else return
   if @is_panning { follow(motion, event.width, event.height) } else { use_tool(event) }
 }

@@ -1,5 +1,5 @@
 import test_tabs { BrowserTab, css, wait }
-import ./looking { open_world, point, touch }
+import ./looking { open_world, pixel_of, point, touch }
 
 with test_tabs
 
@@ -33,6 +33,25 @@ fn outcome(tab: BrowserTab) -> List<Text> {
   said
 }
 
+fn cursor_at(tab: BrowserTab) -> (F64, F64) {
+  box = tab.bounding_box(css(".cursor"))
+  ((box.x + box.width / 2.0).round(), (box.y + box.height / 2.0).round())
+}
+
+test "the keys' cursor shows where they point, stays in the window, and yields to the mouse" {
+  set_time_limit(720s)
+  tab = open_world()
+  tab.set_gpu_drawing(false)
+  expect tab.count(css(".cursor")) == 0
+  point_by_keys(tab)
+  expect cursor_at(tab) == pixel_of(224.0, 16.0)
+  for _ in 0..20 { tab.press("shift+up") }
+  expect cursor_at(tab).1 == 0.0
+
+  point(tab, 160.0, 30.0)
+  expect tab.count(css(".cursor")) == 0
+}
+
 test "with any tool or none, the keys do just what a click does" {
   set_time_limit(720s)
   tab = open_world()
@@ -47,4 +66,17 @@ test "with any tool or none, the keys do just what a click does" {
     expect outcome(tab) == by_mouse
     expect by_mouse.has(if label == "Look" { "No orders" } else { "Cancel 1 order" })
   }
+}
+
+test "a key that's held down gives one order" {
+  set_time_limit(720s)
+  tab = open_world()
+  tab.set_gpu_drawing(false)
+  tab.click("Zinc")
+  point_by_keys(tab)
+  tab.key_down("o")
+  for _ in 0..2 { tab.key_repeat("o") }
+  tab.key_up("o")
+  wait(100ms)
+  expect tab.texts(css(".stock")) == ["3"]
 }

@@ -1,5 +1,6 @@
 // The keys, and the page that explains the game.
 import icons { Icon }
+import shading { vec2 }
 import widgets/dialog
 import widgets/shortcuts { Command }
 import ./controls
@@ -11,6 +12,8 @@ type Action =
   | choose_lens(Lens)
   | zoom(F64)
   | pan(F64, F64)
+  | point(F32, F32)
+  | order
   | pause
   | hurry
   | explain
@@ -34,6 +37,11 @@ live commands: List<Command<Action>> = [
   Command { id: :pan(0.1, 0.0), label: "Look east", keys: "right" },
   Command { id: :pan(0.0, -0.1), label: "Look up", keys: "up" },
   Command { id: :pan(0.0, 0.1), label: "Look down", keys: "down" },
+  Command { id: :point(-1, 0), label: "Point west", keys: "shift+left" },
+  Command { id: :point(1, 0), label: "Point east", keys: "shift+right" },
+  Command { id: :point(0, -1), label: "Point up", keys: "shift+up" },
+  Command { id: :point(0, 1), label: "Point down", keys: "shift+down" },
+  Command { id: :order, label: "Order work there", keys: "o" },
   Command { id: :pause, label: "Pause", keys: "p" },
   Command { id: :hurry, label: "Fast forward", keys: "f" },
   Command { id: :explain, label: "Help", keys: "?" },
@@ -45,6 +53,9 @@ pub fn press_key(event: KeyEvent) {
     :choose_lens(chosen) => controls.choose_lens(chosen)
     :zoom(scale) => controls.zoom_by(scale)
     :pan(right, down) => controls.pan_by(right, down)
+    :point(right, down) => controls.point_by(vec2(right, down))
+    // A key that's held down would otherwise spend all the zinc, or fill the crew's list.
+    :order => if not event.repeat { controls.order_here() }
     :pause => toggle(:paused)
     :hurry => toggle(:fast)
     :explain => @is_open = true
