@@ -62,6 +62,7 @@ These are **proved** of the crew, in site/src/crew.stet and worker.stet:
   if it's washed.
 - **A worker touches only the patches of the job in hand.** He uncovers salt only if that job is to
   scrape, takes it off only if it's to wash, and adds zinc or steel only if it's to bolt or plate.
+  He puts paint on only if it's to paint, and strips it only if it's to scrape or plate.
 - **Every block of zinc is accounted for.** Blocks come only by delivery and go only by being bolted
   on. Orders, canceling and the foreman just move them between the store and the jobs. Canceling
   returns all the orders' blocks, even if that makes more than six. An order for zinc is refused

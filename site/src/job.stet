@@ -63,6 +63,9 @@ pub fn Job.overlaps(self, other: Job) -> Bool {
 pub spec fn could_do(tool: Tool, was: Patch, now: Patch) -> Bool {
   (tool == :scrape or now.buried_salt >= was.buried_salt)
     and (tool == :wash or salt_in(now) == salt_in(was))
+    and (tool == :paint or (now.paint <= was.paint and now.coat == was.coat))
+    and (tool == :scrape or tool == :plate or now.paint >= was.paint)
+    and (tool == :scrape or now.rust >= was.rust)
     and (tool == :zinc or now.zinc == was.zinc)
     and (tool == :plate or now.steel == was.steel)
 }
