@@ -72,7 +72,8 @@ These are **proved** of the crew, in site/src/crew.stet and worker.stet:
 
 The compiler also refuses any code that breaks the limits in package.stet. Only history.stet can make
 a bridge or age one, only the world can make a crew or run the chemistry, and after the bridge's
-history is made, only a worker's job can use a tool.
+history is made, only a worker's job can use a tool. Only game.stet can make a world, and it can't
+copy that, or change its crew but by ordering, canceling, calling the foreman and letting time pass.
 
 ### Where the proofs stop
 
@@ -81,8 +82,8 @@ history is made, only a worker's job can use a tool.
 - They take as given what "side by side", "wet" and "bright" mean, and how much charge a patch
   draws. Those four formulas are tested on examples.
 - They say what the weather and the crew can't do, and not that either gets anything done.
-- They end at `World`. game.stet owns that, and no claim stops it from starting a new world or going
-  back to a copy of one, or of its crew. It does neither. Nor does any claim say what's drawn.
+- The frame loop is proved to make just one world. That the page starts the loop just once is only
+  tested, by taking the GPU away. No claim says what's drawn.
 
 ### What's only tested
 

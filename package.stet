@@ -4,6 +4,9 @@ stet 56 sha384:658c0ceddce032c2ec93ad0d6c2df790ca35b82e3f3ce2910de0543e517042ed5
 limits site
   may connect to self
 
+  // Only the frame loop makes a world, and it does so once.
+  only site/src/game may use site/src/world.World.new
+
   // There's one bridge, and only its history, before the game begins, can give it a past.
   only site/src/history may use site/src/rules/bridge.Bridge.new, site/src/rules/bridge.Bridge.age
   only site/src/world may use site/src/history.old_bridge

@@ -32,7 +32,7 @@ test "over an hour he neither finishes the bridge nor loses it" {
 test "without him the line is closed in a quarter of an hour, and the steel has holes" {
   set_time_limit(600s)
   var world = World()
-  world.crew.set_foreman(false)
+  world.set_foreman(false)
   for _ in 0..15 { run_minute(edit world) }
   expect world.rusty_percent() > 90 and world.railway.line == :closed
   expect world.bridge.patches.count(patch => patch.steel == 0) > 100

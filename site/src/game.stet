@@ -44,6 +44,9 @@ task find_gpu {
 task play {
   run while @screen is some(canvas)
 
+  // Not even a lost GPU starts the game again.
+  claim before World.new() { World.new never called }
+
   var world = World(), scene: Scene? = none, stroke: Stroke? = none
   var last_frame = await Window.next_frame()
   loop {
@@ -56,7 +59,7 @@ task play {
     graphics.resize_to_display(canvas, most_pixels: 3_000_000)
     controls.resize(F32(canvas.width) / F32(max(canvas.height, 1)))
     for command in controls.take_commands() { obey(command, edit world, edit stroke) }
-    world.crew.set_foreman(controls.has_foreman)
+    world.set_foreman(controls.has_foreman)
     for _ in 0..controls.speed.steps { world.step(seconds) }
     @report = Report(world, spot_under_pointer(world))
 
@@ -79,10 +82,10 @@ fn obey(command: controls.Command, edit world: World, edit stroke: Stroke?) {
       stroke = Stroke(tool, Coat { tin, batch: u8.wrap(world.ticks / 600) }, at)
     :drag(at) => if edit stroke is some(current) {
       for job in current.move_to(world.bridge.layout, at) {
-        world.crew.order(job) catch refusal { explain(refusal) }
+        world.order(job) catch refusal { explain(refusal) }
       }
     }
-    :cancel_orders => world.crew.cancel_orders()
+    :cancel_orders => world.cancel_orders()
   }
 }
 

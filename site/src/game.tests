@@ -83,3 +83,19 @@ test "each kind of refusal is explained once, whatever was refused just before" 
     }
   }
 }
+
+test "the player's work outlasts a long loss of the GPU" {
+  set_time_limit(720s)
+  tab = open_world()
+  tab.set_gpu_drawing(false)
+  tab.click("Paint")
+  touch(tab, 225.0, 15.0)
+  wait(3s)
+  tab.lose_gpu(missing_for: 5s)
+  wait(4s)
+  expect tab.count(css(".no-gpu")) == 1
+  wait(3s)
+  point(tab, 225.0, 15.0)
+  wait(100ms)
+  expect tab.has_text(css(".inspector"), "Signal red")
+}

@@ -2,6 +2,7 @@
 // outlasts the loss of a GPU.
 import ./crew { Crew }
 import ./history
+import ./job { Job, is_well_formed }
 import ./railway { Railway }
 import ./rules/bridge { Bridge }
 import ./weather { Weather }
@@ -9,10 +10,11 @@ import ./weather { Weather }
 const tick_seconds = 0.1
 const ticks_per_creep = 5
 
-// `drift` is how far the wind has carried the clouds.
-pub type World {
+// `drift` is how far the wind has carried the clouds. It's unique, so that nothing can go back to
+// an earlier copy.
+pub unique type World {
   pub readonly bridge: Bridge,
-  pub crew: Crew = Crew(),
+  pub readonly crew: Crew = Crew(),
   pub readonly railway: Railway = Railway(),
   pub readonly time: F64 = 0.0,
   pub readonly ticks: Int = 0,
@@ -28,6 +30,10 @@ pub type World {
     @bridge.patches.sum(p => p.buried_salt) >= (old @bridge.patches).sum(p => p.buried_salt)
       or Bridge.scrape called
   }
+  // What the player asks for changes only the crew's plans. The rest takes time.
+  claim every method except [step, tick] {
+    identical(@bridge, old @bridge) and @crew.blocks() == (old @crew).blocks()
+  }
 
 pub fn World.new() -> World { World { bridge: history.old_bridge() } }
 
@@ -37,6 +43,16 @@ pub fn World.weather(self) -> Weather { weather.at(@time) }
 pub fn World.rusty_percent(self) -> Int {
   @bridge.patches.count(patch => patch.rust > 60_000) * 100 / @bridge.patches.size
 }
+
+pub fn World.order(edit self, job: Job) {
+  proved require is_well_formed(job)
+
+  @crew.order(job)
+}
+
+pub fn World.cancel_orders(edit self) { @crew.cancel_orders() }
+
+pub fn World.set_foreman(edit self, has_foreman: Bool) { @crew.set_foreman(has_foreman) }
 
 // Things that move do so at every step, and the steel changes at every tick.
 pub fn World.step(edit self, seconds: F64) {

@@ -11,7 +11,7 @@ fn run_for(edit world: World, seconds: Int) {
 test "the bridge begins as a patchwork with some rust, which spreads if it's left" {
   set_time_limit(120s)
   var world = World()
-  world.crew.set_foreman(false)
+  world.set_foreman(false)
   expect Set.of(world.bridge.patches.map(patch => patch.coat.tin)).size == 4
   at_first = world.rusty_percent()
   expect 5 <= at_first <= 15
@@ -33,8 +33,8 @@ test "a block of zinc saves a very rusty joint for a minute, and is visibly eate
   var guarded = World(), unguarded = World()
   spot = try guarded.bridge.layout.find(97, 97)
   guarded.bridge.bolt_zinc(spot)
-  guarded.crew.set_foreman(false)
-  unguarded.crew.set_foreman(false)
+  guarded.set_foreman(false)
+  unguarded.set_foreman(false)
   steel = guarded.bridge.patches[spot].steel
   run_for(edit guarded, 60)
   run_for(edit unguarded, 60)
@@ -43,7 +43,7 @@ test "a block of zinc saves a very rusty joint for a minute, and is visibly eate
 }
 
 fn click(edit world: World, tool: Tool, spot: Size) {
-  world.crew.order(Job(tool, world.bridge.layout, spot, Coat { tin: :red }))
+  world.order(Job(tool, world.bridge.layout, spot, Coat { tin: :red }))
 }
 
 // Whether the patch reads Signal red, and at least 90% sound.
@@ -74,11 +74,14 @@ fn is_waiting_to_paint(worker: Worker) -> Bool {
 
 test "paint lasts where a worker was about to paint, and the other three carry on" {
   set_time_limit(120s)
-  var world = World()
-  while not world.crew.workers.any(is_waiting_to_paint) { world.step(0.1) }
+  var world = World(), left_alone = World()
+  while not world.crew.workers.any(is_waiting_to_paint) {
+    world.step(0.1)
+    left_alone.step(0.1)
+  }
+
   painter = try world.crew.workers.find_where(is_waiting_to_paint)
   spot = try spot_near(world.bridge.layout, world.crew.workers[painter].plan[0].at)
-  var left_alone = copy world
   click(edit world, :paint, spot)
   run_for(edit world, 1)
   run_for(edit left_alone, 1)
@@ -97,7 +100,7 @@ fn drag(edit world: World, tool: Tool, path: [Vec2]) {
   var stroke = Stroke(tool, Coat { tin: :red }, path[0])
   for point in path {
     for job in stroke.move_to(world.bridge.layout, point) {
-      world.crew.order(job) catch _ { continue }
+      world.order(job) catch _ { continue }
     }
   }
 }
@@ -106,7 +109,7 @@ test "the end of a drag is washed before it's painted" {
   set_time_limit(120s)
   (from, to) = each((vec2(97, 89), vec2(97, 93)), (vec2(97, 70), vec2(97, 94)))
   var world = World()
-  world.crew.set_foreman(false)
+  world.set_foreman(false)
   for tool in [Tool.scrape, :wash, :paint] {
     drag(edit world, tool, [from, to])
     for _ in 0..15 { world.step(0.1) }
@@ -121,7 +124,7 @@ test "the end of a drag is washed before it's painted" {
 test "a drag that's too long for the crew to remember is painted only as far as it was washed" {
   set_time_limit(120s)
   var world = World()
-  world.crew.set_foreman(false)
+  world.set_foreman(false)
   path = [vec2(25, 72), vec2(295, 72), vec2(249, 98), vec2(247, 15)]
   drag(edit world, :scrape, path)
   drag(edit world, :wash, path)
@@ -134,7 +137,7 @@ test "a drag that's too long for the crew to remember is painted only as far as 
 
 test "a double click with Zinc loses neither block" {
   var world = World()
-  world.crew.set_foreman(false)
+  world.set_foreman(false)
   spot = try world.bridge.layout.find(248, 25)
   for _ in 0..2 { click(edit world, :zinc, spot) }
   run_for(edit world, 5)
@@ -144,7 +147,7 @@ test "a double click with Zinc loses neither block" {
 test "a hose gets all the salt off steel that was scraped a while ago and is still bright" {
   set_time_limit(120s)
   var world = World()
-  world.crew.set_foreman(false)
+  world.set_foreman(false)
   spot = try world.bridge.layout.find(97, 90)
   click(edit world, :scrape, spot)
   run_for(edit world, 12)
