@@ -67,8 +67,8 @@ These are **proved** of the crew, in site/src/crew.stet and worker.stet:
   on. Orders, canceling and the foreman just move them between the store and the jobs. Canceling
   returns all the orders' blocks, even if that makes more than six. An order for zinc is refused
   only if the store is empty or 150 orders are waiting, and a refused order costs nothing.
-- **Once an order to scrape, wash, paint or plate is taken, none of the foreman's planned jobs has
-  any of its patches.** An order that's refused, or is for zinc, leaves his plans as they were.
+- **An order to scrape, wash, paint or plate takes its patches out of all that the foreman has
+  planned so far.** An order that's refused, or is for zinc, leaves his plans as they were.
 
 The compiler also refuses any code that breaks the limits in package.stet. Only history.stet can make
 a bridge or age one, only the world can make a crew or run the chemistry, and after the bridge's
@@ -88,7 +88,8 @@ copy that, or change its crew but by ordering, canceling, calling the foreman an
 ### What's only tested
 
 - Every rate: how fast salt lands, water runs, damp creeps, paint lifts and steel corrodes.
-- That after an order the foreman does all the rest of his repair, and washes whatever he paints.
+- That after an order the foreman does all the rest of his repair, washes whatever he paints, and
+  plans nothing new on the order's patches until it's finished.
 - That the same drag covers with Wash all that it covers with Scrape, Paint or Plate, and with Scrape
   all that it covers with Paint, and that Paint stops where either was refused. Both are tried on
   generated drags.

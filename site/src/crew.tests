@@ -266,3 +266,21 @@ test "whichever steps are repeated after a scrape and a wash, paint buries nothi
   order_row(edit crew, edit bridge, :paint)
   expect not buries_any(edit crew, edit bridge)
 }
+
+fn is_on_an_order(crew: Crew, job: Job) -> Bool {
+  crew.outstanding().any(order => order.patches.any(spot => job.patches.has(spot)))
+}
+
+test "the foreman plans nothing on an order's patches until that's finished" (
+  orders: [(Tool, u8, u8); 6],
+) {
+  var bridge = shabby_joints(), crew = Crew()
+  for (tool, place, steps) in orders {
+    if tool == :zinc { continue }
+    crew.order(Job(tool, bridge.layout, Int(place) % 64))
+    for _ in 0..steps % 32 {
+      crew.step(edit bridge, 0.05)
+      expect crew.jobs().all(job => job.is_ordered or not is_on_an_order(crew, job))
+    }
+  }
+}
