@@ -99,3 +99,20 @@ test "the player's work outlasts a long loss of the GPU" {
   wait(100ms)
   expect tab.has_text(css(".inspector"), "Signal red")
 }
+
+// Does something while the page has no picture and no tools, and counts the orders that it gave.
+fn orders_given_blind(tab: BrowserTab, act: fn()) -> Int {
+  tab.lose_gpu(missing_for: 3s)
+  wait(2500ms)
+  expect tab.count(css(".no-gpu")) == 1
+  act()
+  wait(2500ms)
+  expect tab.count(css(".crew button")) == 1
+  tab.count(css(".crew button"), showing: "Cancel")
+}
+
+test "a click while the GPU is missing doesn't scrape the unseen bridge" {
+  set_time_limit(720s)
+  tab = open_paused()
+  expect orders_given_blind(tab, () => touch(tab, 95.0, 25.0)) == 0
+}
