@@ -16,14 +16,18 @@ fn run_out_of_zinc(tab: BrowserTab) {
   for y in [25.0, 30.0, 35.0, 40.0, 45.0] { touch(tab, 248.0, y) }
 }
 
-// Each of these drags is some 110 orders.
+// This is over half of the orders that the crew can remember.
+fn drag_a_long_way(tab: BrowserTab) {
+  point(tab, 25.0, 72.0)
+  tab.pointer_down()
+  for (x, y) in [(295.0, 72.0), (249.0, 98.0), (247.0, 30.0)] { point(tab, x, y) }
+  tab.pointer_up()
+}
+
 fn fill_the_list(tab: BrowserTab) {
   for tool in ["Scrape", "Wash"] {
     tab.click(tool)
-    point(tab, 25.0, 72.0)
-    tab.pointer_down()
-    for (x, y) in [(295.0, 72.0), (249.0, 98.0), (247.0, 30.0)] { point(tab, x, y) }
-    tab.pointer_up()
+    drag_a_long_way(tab)
   }
 }
 
@@ -100,19 +104,35 @@ test "the player's work outlasts a long loss of the GPU" {
   expect tab.has_text(css(".inspector"), "Signal red")
 }
 
-// Does something while the page has no picture and no tools, and counts the orders that it gave.
-fn orders_given_blind(tab: BrowserTab, act: fn()) -> Int {
+// Does something while the page has no picture and no tools, and says whether it gave any orders.
+fn orders_unseen(tab: BrowserTab, act: fn()) -> Bool {
   tab.lose_gpu(missing_for: 3s)
   wait(2500ms)
   expect tab.count(css(".no-gpu")) == 1
   act()
   wait(2500ms)
-  expect tab.count(css(".crew button")) == 1
-  tab.count(css(".crew button"), showing: "Cancel")
+  not tab.is_disabled(css(".crew button"))
 }
 
 test "a click while the GPU is missing doesn't scrape the unseen bridge" {
   set_time_limit(720s)
   tab = open_paused()
-  expect orders_given_blind(tab, () => touch(tab, 95.0, 25.0)) == 0
+  expect not orders_unseen(tab, () => touch(tab, 95.0, 25.0))
+}
+
+fn point_and_order_by_keys(tab: BrowserTab) {
+  tab.press("shift+down")
+  tab.press("o")
+}
+
+test "neither a drag nor a key gives an order while the GPU is missing" {
+  set_time_limit(720s)
+  tab = open_paused()
+  expect not orders_unseen(tab, () => point_and_order_by_keys(tab))
+  expect not orders_unseen(tab, () => drag_a_long_way(tab))
+
+  point(tab, 160.0, 68.0)
+  point_and_order_by_keys(tab)
+  wait(100ms)
+  expect tab.is_visible("Cancel 1 order")
 }
