@@ -8,14 +8,17 @@ import ./help { Help }
 import ./panels { Panels }
 import ./toolbar { Toolbar }
 
+// With no GPU there's no picture, so an order would land on steel that the player can't see.
+live is_playable = game.has_gpu != false
+
 view Page() {
-  <main class="dark" on.keydown={help.press_key(event)}>
+  <main class="dark" on.keydown={if @is_playable { help.press_key(event) }}>
     <canvas
       role="img"
       aria-label="A steel cantilever bridge over the sea, in patchy paint and streaks of rust."
       class.looking={controls.tool is none}
       on.mount={game.attach(element)}
-      on.pointerdown={controls.press(event)}
+      on.pointerdown={if @is_playable { controls.press(event) }}
       on.pointermove={controls.move(event)}
       on.pointerup={controls.lift(event)}
       on.pointercancel={controls.cancel(event)}
@@ -23,7 +26,7 @@ view Page() {
       on.wheel.prevent={controls.turn_wheel(event)}
       on.contextmenu.prevent={}
     ></canvas>
-    if game.has_gpu == false {
+    if not @is_playable {
       <p class="panel no-gpu">"This page needs a browser that has WebGPU."</p>
     } else {
       if controls.is_pointing_by_keys and controls.hover is some(uv) {
