@@ -101,8 +101,7 @@ copy that, or change its crew but by ordering, canceling, calling the foreman an
   they were given. Also the weather, the trains and the camera.
 - What the page shows. Tests open it with a GPU, read its panels, and look in the picture for the
   coats, rust, streaks, blisters, crusts of salt, plates, holes, crew, zinc, chalk marks, flakes,
-  both views, the train, the barge's heap, the sea and sky, gulls, rain, spray, fog and lamps. The
-  crew's lamps and the engine's are tested only as shapes, and not in the picture.
+  both views, the train, the barge's heap, the sea and sky, gulls, rain, spray, fog and lamps.
 
 The picture has only been checked on a software GPU. The flakes and drips that fall into the sea are
 decoration, and weigh nothing.

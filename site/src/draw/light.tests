@@ -1,5 +1,5 @@
 import test_tabs { BrowserTab }
-import /site/src/looking { Color, fast_forward, look, open_world }
+import /site/src/looking { Color, fast_forward, look, open_world, pass }
 import /site/src/railway { Train }
 import /site/src/worker { Worker }
 import ./figures
@@ -48,6 +48,11 @@ test "the lamps come on after dark, and light the air round them" with test_tabs
   expect lamps_seen(tab) == [true, true, true]
   expect redder(tab, (50.0, 26.0), (58.0, 20.0)) > 60
   expect redder(tab, (74.5, 3.0), (84.0, -2.0)) > 25  // This one warns aircraft.
+
+  // A train comes in from the west, and a worker hangs idle by the east tower.
+  pass(tab, 10s)
+  expect redder(tab, (121.0, 66.0), (129.0, 66.0)) > 100
+  expect redder(tab, (260.0, 49.0), (270.0, 49.0)) > 70
 }
 
 // How much brighter the sky is than the sea, on either side of the horizon.
