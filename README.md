@@ -26,7 +26,21 @@ Only 150 orders can wait, so the page may refuse part of a very long drag, and s
 for a patch to be both scraped and washed, and either was refused, then so is Paint there, until
 you've ordered that step again. A scrape that's ordered again needs another wash after it.
 
-Nothing is saved, so a reload begins again.
+## Questions for the owner
+
+The spec doesn't settle these, so each says what happens today.
+
+- **Should a game be saved?** Nothing is, so a reload begins again, with no warning. While a browser
+  has taken its GPU away, the game waits and takes no orders, but the page only says that it needs
+  WebGPU, which invites a reload. It could save the world, or warn before it's lost.
+- **Should the store hold more than six blocks of zinc?** Blocks that are set aside for orders don't
+  count, so ordering and canceling can hoard them, though never faster than they're delivered.
+  Deliveries could count those too.
+- **Should Plate say when it can do nothing, and spare good paint?** With an empty barge the order is
+  taken and changes nothing. Otherwise it strips the paint from each patch that it mends, however
+  little steel that had lost. It could refuse the first, and skip steel that's nearly whole.
+- **Should a short window show the line's state and the tool's advice?** One that's 560 pixels high
+  or less, such as a phone on its side, hides them and the figures for rust, salt and trains.
 
 ## The rules that it keeps
 
@@ -52,8 +66,8 @@ including any that's added later:
   that was on it. Only scraping ever lessens the bridge's buried salt, and that just uncovers it. All
   the salt that has landed is either on the bridge or counted as rinsed off. Neither count ever
   falls, and only the weather or a hose rinses any off.
-- **Only painting buries salt on bright steel,** which has no paint and less than 20 kg of rust. Any
-  other salt that comes to it stays where a hose can reach.
+- **Once the game has begun, only painting buries salt on bright steel,** which has no paint and less
+  than 20 kg of rust. Any other salt that comes to it lies where a hose can reach.
 
 These are **proved** of the crew, in site/src/crew.stet and worker.stet:
 
@@ -88,17 +102,20 @@ copy that, or change its crew but by ordering, canceling, calling the foreman an
 ### What's only tested
 
 - Every rate: how fast salt lands, water runs, damp creeps, paint lifts and steel corrodes.
+- That buried salt creeps only to the next patch of the same span. The proofs keep its total.
 - That after an order the foreman does all the rest of his repair, washes whatever he paints, and
   plans nothing new on the order's patches until it's finished.
 - That the same drag covers with Wash all that it covers with Scrape, Paint or Plate, and with Scrape
   all that it covers with Paint, and that Paint stops where either was refused. Both are tried on
-  generated drags.
+  generated drags, and so is repeating either step.
 - That the foreman neither finishes the bridge nor loses it, over one game of an hour with no orders.
   The surface is about 10% rusty after 4 minutes and about 40% after 28, and then stays near that.
   The line is open until then, and later slows at times but never closes. Without him it's closed
   within a quarter of an hour.
 - The rest of the crew, including that four workers at once do overlapping orders in the order that
   they were given. Also the weather, the trains and the camera.
+- That the keys give the same orders as a click, that each kind of refusal is explained, and that
+  the panels fit in 18 sizes of window.
 - What the page shows. Tests open it with a GPU, read its panels, and look in the picture for the
   coats, rust, streaks, blisters, crusts of salt, plates, holes, crew, zinc, chalk marks, flakes,
   both views, the train, the barge's heap, the sea and sky, gulls, rain, spray, fog and lamps.
