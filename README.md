@@ -10,9 +10,11 @@ on behalf of another. The rust swells, lifts the paint next door, and runs down 
   let the steel dry before painting, or the new coat will blister. To see that it's dry, point at it,
   or tap it with Look, and wait until it reads "Dry". In the Charge view, dry steel is dark gray.
 - **Bolt on zinc,** which corrodes first. A block is delivered every 25 seconds, unless the store
-  has six already. Blocks on the same patch add up.
-- **Plate** thin steel, with metal that's cast from the scrapings on the barge. If too much of the
-  bridge is thin, the trains slow down and then stop.
+  has six already. Canceling may leave more than six there, so that none is lost. Blocks on the same
+  patch add up.
+- **Plate** worn steel, with metal that's cast from the scrapings on the barge. A patch is worn if it
+  has less than 90% of its steel when the worker reaches it, and any other is left as it was, by the
+  foreman too. If too much of the bridge has lost half its steel, the trains slow down and then stop.
 - **Look beneath the paint** with the Salt and Charge views, point at a patch to inspect it, and
   scroll or pinch to zoom.
 - **Without a mouse,** point with Shift and the arrow keys, and press `O` to give an order there.
@@ -26,21 +28,19 @@ Only 150 orders can wait, so the page may refuse part of a very long drag, and s
 for a patch to be both scraped and washed, and either was refused, then so is Paint there, until
 you've ordered that step again. A scrape that's ordered again needs another wash after it.
 
-## Questions for the owner
+Any part of a Plate drag that covers no worn patch orders nothing. If that's so of a whole click,
+drag or press of `O` on the steel, a notice says so. An empty barge refuses no order, since a scrape
+may yet fill it. But if a worker on your order has to leave a worn patch short of whole, a notice
+says that the barge is empty. The foreman's plates give none, and one notice of each kind shows at
+a time.
 
-The spec doesn't settle these, so each says what happens today.
+A game isn't saved. So the browser asks before a reload or leaving, once an order has been taken or
+the world has run for a minute of its own time. If the browser takes its GPU away, the game waits
+for it, takes no orders, and says that a reload would start again.
 
-- **Should a game be saved?** Nothing is, so a reload begins again, with no warning. While a browser
-  has taken its GPU away, the game waits and takes no orders, but the page only says that it needs
-  WebGPU, which invites a reload. It could save the world, or warn before it's lost.
-- **Should the store hold more than six blocks of zinc?** Blocks that are set aside for orders don't
-  count, so ordering and canceling can hoard them, though never faster than they're delivered.
-  Deliveries could count those too.
-- **Should Plate say when it can do nothing, and spare good paint?** With an empty barge the order is
-  taken and changes nothing. Otherwise it strips the paint from each patch that it mends, however
-  little steel that had lost. It could refuse the first, and skip steel that's nearly whole.
-- **Should a short window show the line's state and the tool's advice?** One that's 560 pixels high
-  or less, such as a phone on its side, hides them and the figures for rust, salt and trains.
+Every window shows whether the line is open. One that's 560 pixels high or less has no room to keep
+the tool's advice, so it shows that for eight seconds, at the start and whenever a tool is chosen.
+A press goes through the advice to the steel.
 
 ## The rules that it keeps
 
