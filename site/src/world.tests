@@ -159,3 +159,27 @@ test "a hose gets all the salt off steel that was scraped a while ago and is sti
   run_for(edit world, 1)
   expect bright.map(at => world.bridge.patches[at].all_salt()).max() == 0
 }
+
+test "plating along the deck mends the worn patches, and strips no others" {
+  set_time_limit(120s)
+  var world = World()
+  run_for(edit world, 300)
+  world.set_foreman(false)
+  var stroke = Stroke(:plate, Coat {}, vec2(100, 72))
+  covered = stroke.move_to(world.bridge.layout, vec2(130, 72)).flat_map(job => job.patches)
+  worn = covered.filter(at => world.bridge.patches[at].steel < 5_400_000)
+  expect 0 < worn.size < covered.size / 2
+
+  drag(edit world, :plate, [vec2(100, 72), vec2(130, 72)])
+  while not world.crew.outstanding().is_empty() {
+    before = copy world.bridge.patches
+    world.step(0.1)
+    for at in covered.filter(at => before[at].steel >= 5_400_000) {
+      // The weather goes on, but it lifts less than a hundredth of a coat in one tick.
+      expect world.bridge.patches[at].paint > before[at].paint - 100
+      expect world.bridge.patches[at].steel <= before[at].steel
+    }
+  }
+
+  expect worn.all(at => world.bridge.patches[at].steel > 5_900_000)
+}

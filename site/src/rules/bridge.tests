@@ -30,3 +30,25 @@ test "scrapings from one patch can plate another" {
   bridge.plate(1)
   expect (bridge.patches[1].steel, bridge.scrapings) == (full_steel, 3000)
 }
+
+// A painted patch that has this much steel, and a barge that has 1,000 kg.
+fn with_steel(grams: Size) -> Bridge {
+  var bridge = Bridge(sketch(["00"]))
+  bridge.age(0, 0, 0, full_steel - grams)
+  bridge.age(1, 0, 0, 1_000_000)
+  bridge.scrape(1)
+  bridge
+}
+
+test "a plate changes neither a patch that has just 90% of its steel, nor the barge" {
+  var bridge = with_steel(5_400_000)
+  bridge.plate(0)
+  expect bridge.patches == with_steel(5_400_000).patches and bridge.scrapings == 1_000_000
+}
+
+test "a plate makes a patch that has any less whole and bare" {
+  var bridge = with_steel(5_399_000)
+  bridge.plate(0)
+  expect (bridge.patches[0].steel, bridge.patches[0].paint) == (6_000_000, 0)
+  expect bridge.scrapings == 399_000
+}
