@@ -68,6 +68,7 @@ pub spec fn could_do(tool: Tool, was: Patch, now: Patch) -> Bool {
     and (tool == :scrape or now.rust >= was.rust)
     and (tool == :zinc or now.zinc == was.zinc)
     and (tool == :plate or now.steel == was.steel)
+    and (tool != :plate or was.steel < 5_400_000)
 }
 
 pub fn Job.apply(self, edit bridge: Bridge, spot: Size) {

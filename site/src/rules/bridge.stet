@@ -205,9 +205,19 @@ pub fn Bridge.bolt_zinc(edit self, at: Size) {
 
 // Plates are cast from the scrapings, which is how the same metal can last forever.
 pub fn Bridge.plate(edit self, at: Size) {
+  spec was = (old @patches)[at]
   claim only_changed(at, old @patches, @patches)
-  claim @patches[at].steel == min(full_steel, (old @patches)[at].steel + old @scrapings)
-  claim @patches[at].steel + @scrapings == (old @patches)[at].steel + old @scrapings
+  claim @patches[at].steel + @scrapings == was.steel + old @scrapings
+
+  // It mends a patch that has less than 90% of its steel, and never changes any other.
+  claim if was.steel < 5_400_000 {
+    @patches[at].steel == min(full_steel, was.steel + old @scrapings)
+  } else {
+    @patches[at] == was
+  }
+
+  // No paint is lost for nothing.
+  claim @patches[at] == was or @patches[at].steel > was.steel
 
   @scrapings -= @patches[at].plate(@scrapings)
 }
