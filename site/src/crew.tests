@@ -75,6 +75,21 @@ test "the foreman has a shabby spot done properly, and then leaves it alone" {
   expect crew.jobs().is_empty()
 }
 
+test "the foreman's plate spares the steel beside a thin spot, unless that's worn too" {
+  var bridge = Bridge(rusty_beam().layout), crew = Crew()
+  for (at, lost) in [(99, 600_000), (101, 600_001)] {
+    // These look sound, so that he picks the spot between them.
+    bridge.age(at, 0, 0, lost)
+    bridge.scrape(at)
+    bridge.paint(at, Coat {})
+  }
+
+  bridge.age(100, 9000, 0, 2_000_000)
+  work(edit crew, edit bridge, 120)
+  expect bridge.patches[99..102].map(patch => patch.steel) == [5_400_000, 6_000_000, 6_000_000]
+  expect not bridge.patches[99].is_plated and bridge.scrapings == 600_000
+}
+
 test "an order comes before the foreman's work, and sending him off stops the rest" {
   var bridge = rusty_beam(), crew = Crew()
   work(edit crew, edit bridge, 1)

@@ -6,6 +6,7 @@ import widgets/shortcuts { Command }
 import ./controls
 import ./draw/lens { Lens }
 import ./job { Tool }
+import ./rules/patch { worn_percent }
 
 type Action =
   | choose_tool(Tool?)
@@ -95,8 +96,9 @@ pub view Help() {
       </p>
       <p>
         "If too much steel wears thin, the trains slow and then stop. " <strong>"Plate"</strong>
-        " it from the scrapings on the barge. Between your orders the foreman does what he can, "
-        "which isn't quite enough."
+        " it from the scrapings on the barge. A plate mends only a patch that has less than "
+        "{worn_percent}% of its steel, and leaves that bare. Between your orders the foreman does "
+        "what he can, which isn't quite enough."
       </p>
       <shortcuts.Sheet commands={@commands}/>
       <button class="primary" on.click={@is_open = false}>"Back to work"</button>

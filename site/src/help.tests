@@ -48,6 +48,17 @@ test "the advice for Wash and Paint, and the help, say to let the steel dry" {
   expect tab.has_text(css(".help"), "let the steel dry before painting")
 }
 
+test "the advice for Plate, and the help, say how worn a patch has to be" {
+  set_time_limit(720s)
+  tab = open_world()
+  tab.set_gpu_drawing(false)
+  tab.resize(390, 760)
+  tab.click("Plate")
+  expect tab.has_text(css(".advice"), "less than 90% of its steel")
+  tab.click("Help")
+  expect tab.has_text(css(".help"), "less than 90% of its steel")
+}
+
 test "a repair lasts if it's painted when the steel reads as the help says that it should" {
   set_time_limit(720s)
   tab = open_world()

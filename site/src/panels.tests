@@ -96,5 +96,7 @@ test "a plate makes thin steel whole, out of the scrapings" {
   touch(tab, 225.0, 15.0)
   pass(tab, 2s)
   expect tab.texts(css(".inspector dd"))[1].starts_with("99% left")
-  expect tonnes(tab)[2] < scrapings / 10
+
+  // What's left came off the patches that have 90% of their steel or more.
+  expect scrapings >= 30 and tonnes(tab)[2] == 8
 }

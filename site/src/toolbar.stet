@@ -4,14 +4,15 @@ import ./controls
 import ./game
 import ./job { Tool }
 import ./rules/coat { Tin }
+import ./rules/patch { worn_percent }
 
-table advice(tool: Tool?) -> Str {
+table advice(tool: Tool?) -> Text {
   none          => "Drag to look around, and scroll or pinch to zoom. Point at the steel to inspect it."
   some(:scrape) => "Drag along a girder to strip its paint and rust. That uncovers the salt, but leaves it there."
   some(:wash)   => "Hose the salt off. A hose can't reach under paint or rust, so scrape first. Then let the steel dry before painting."
   some(:paint)  => "Paint seals out the weather, and seals in salt. Scrape, wash, and let the steel dry before painting, or it will blister."
   some(:zinc)   => "Zinc corrodes first, but only for steel that's wet all the way to it. Try a joint."
-  some(:plate)  => "Rivet a new plate over thin steel. Plates are cast from your scrapings."
+  some(:plate)  => "Rivet a new plate over any patch that has less than {worn_percent}% of its steel. Plates are cast from your scrapings."
 }
 
 pub view Toolbar() {

@@ -25,7 +25,8 @@ test "washing before scraping leaves it all" {
 
 test "scrapings from one patch can plate another" {
   var bridge = rusty_bridge()
-  bridge.age(1, 0, 0, 1000)
+  bridge.age(0, 0, 0, 700_000)
+  bridge.age(1, 0, 0, 701_000)
   bridge.scrape(0)
   bridge.plate(1)
   expect (bridge.patches[1].steel, bridge.scrapings) == (full_steel, 3000)

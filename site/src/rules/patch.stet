@@ -6,6 +6,9 @@ import ./coat { Coat }
 pub const full_steel = 6_000_000
 pub type Steel = Int where 0 <= it <= full_steel
 
+// A patch that has less of its steel than this is worn, and only then is it plated.
+pub const worn_percent = 90
+
 // A Level is a fraction, in ten thousandths.
 pub const full = 10_000
 pub type Level = Int where 0 <= it <= full
@@ -67,6 +70,8 @@ pub fn Patch.all_salt(self) -> Int { @salt + @buried_salt }
 
 pub fn Patch.is_wet(self) -> Bool { @water >= wet_level or @damp >= wet_level }
 
+pub fn Patch.is_worn(self) -> Bool { @steel * 100 < full_steel * worn_percent }
+
 // Bright steel has neither paint nor a crust of rust for salt to get beneath.
 pub fn Patch.is_bright(self) -> Bool { @paint == 0 and @rust < 20_000 }
 
@@ -107,11 +112,11 @@ pub fn Patch.repaint(edit self, coat: Coat) {
   (@paint, @coat) = (full, coat)
 }
 
-// Makes good the lost steel from a heap of scrapings, and returns how much of the heap that took.
-// The new plate is bare.
+// Makes good a worn patch's steel from a heap of scrapings, and returns how much of the heap that
+// took. The new plate is bare.
 pub fn Patch.plate(edit self, scrapings: Size) -> Size {
+  if not @is_worn() or scrapings == 0 { return 0 }
   used = min(full_steel - @steel, scrapings)
-  if used == 0 { return 0 }
   (@steel, @paint, @is_plated) = (@steel + used, 0, true)
   used
 }
