@@ -88,6 +88,49 @@ test "each kind of refusal is explained once, whatever was refused just before" 
   }
 }
 
+const empty_barge = "The barge is empty, so some steel was left thin. Scraping fills it."
+const nothing_worn = "No steel there is worn enough to plate."
+
+test "a plate is ordered though the barge is empty, and the worker says so when he gets there" {
+  set_time_limit(720s)
+  tab = open_paused()
+  tab.click("Plate")
+  touch(tab, 97.0, 97.0)
+  wait(200ms)
+  expect tab.is_visible("Cancel 1 order") and tab.count(css(".toast")) == 0
+
+  tab.click("Play")
+  wait(4s)
+  expect tab.is_visible("No orders") and tab.is_visible(empty_barge)
+  expect tab.count(css(".toast")) == 1
+}
+
+test "a plate that's ordered straight after a scrape is cast from its scrapings" {
+  set_time_limit(720s)
+  tab = open_paused()
+  for tool in ["Scrape", "Plate"] {
+    tab.click(tool)
+    touch(tab, 97.0, 97.0)
+  }
+
+  point(tab, 97.0, 94.0)
+  wait(100ms)
+  expect tab.is_visible("Cancel 2 orders") and tab.has_text(css(".inspector"), "88% left")
+  tab.click("Play")
+  point(tab, 97.0, 94.0)
+  wait(5s)
+  expect tab.has_text(css(".inspector"), "99% left") and tab.count(css(".toast")) == 0
+}
+
+test "a click with Plate on sound steel orders nothing, and says why" {
+  set_time_limit(720s)
+  tab = open_paused()
+  tab.click("Plate")
+  touch(tab, 248.0, 35.0)
+  wait(100ms)
+  expect tab.is_visible("No orders") and tab.is_visible(nothing_worn)
+}
+
 test "the player's work outlasts a long loss of the GPU" {
   set_time_limit(720s)
   tab = open_world()
