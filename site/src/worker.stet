@@ -6,13 +6,15 @@ import ./rules/bridge { Bridge, is_only_worked_on }
 const top_speed = 42.0
 
 // The first job in `plan` is the one in hand. `spent` is the time since arriving at it, and `done`
-// is how many of its patches are finished.
+// is how many of its patches are finished. `short_plates` counts the worn patches that he has left
+// short of whole on the player's orders, for want of scrapings.
 pub type Worker {
   pub readonly at: Vec2,
   pub readonly velocity: Vec2 = Vec2.zero(),
   pub readonly plan: List<Job> = [],
   spent: F32 = 0,
   pub readonly done: Size = 0,
+  pub readonly short_plates: Size = 0,
 }
   claim every job in @plan { is_well_formed(job) }
   claim @done == 0 or (@plan.size > 0 and @done <= @plan[0].patches.size)
@@ -76,6 +78,13 @@ pub fn Worker.step(edit self, edit bridge: Bridge, seconds: F32) {
 
   // Each block that he bolts on is one that he was given.
   claim blocks_for(@plan) + bridge.blocks_bolted == blocks_for(old @plan) + old bridge.blocks_bolted
+
+  // He counts a short plate just when he leaves one on an order, and the barge is then empty.
+  claim @short_plates >= old @short_plates
+  claim if @short_plates > old @short_plates { bridge.scrapings == 0 }
+  claim (@short_plates > old @short_plates) == ((old self).has_order() and any at in 0..was.size {
+    was[at].steel < 5_400_000 and bridge.patches[at].steel < 6_000_000 and Bridge.plate(at: at) called
+  })
 
   job = copy (@job() else {
     @move_toward(@at, 0, seconds)

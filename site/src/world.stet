@@ -47,6 +47,16 @@ pub fn World.rusty_percent(self) -> Int {
 pub fn World.order(edit self, job: Job) {
   proved require is_well_formed(job)
 
+  // A plate is ordered if it covers a worn patch and there's room, whatever the barge holds.
+  spec was = old @bridge.patches
+  claim if job.tool == :plate {
+    succeeds
+      == ((old @crew.orders).size < 150 and job.patches.any(spot => was[spot].steel < 5_400_000))
+  }
+
+  // An order that isn't taken leaves the foreman's plans alone.
+  claim if fails { identical(@crew.workers, old @crew.workers) }
+
   @crew.order(job)
 }
 
