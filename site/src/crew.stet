@@ -44,6 +44,9 @@ fn Crew.jobs(self) -> List<Job> { @workers.flat_map(worker => worker.plan) + @or
 // All the player's jobs that aren't finished.
 pub fn Crew.outstanding(self) -> List<Job> { @jobs().filter(job => job.is_ordered) }
 
+// How often the player's plates have left a worn patch short of whole, for want of scrapings.
+pub fn Crew.short_plates(self) -> Int { @workers.sum(worker => worker.short_plates) }
+
 // An order for zinc takes its block from the store at once, so that no block is promised twice.
 pub fn Crew.order(edit self, job: Job) {
   proved require is_well_formed(job)

@@ -90,6 +90,50 @@ test "the foreman's plate spares the steel beside a thin spot, unless that's wor
   expect not bridge.patches[99].is_plated and bridge.scrapings == 600_000
 }
 
+// Patch 100 is painted and has `steel`, and the barge has `scrapings`. No other patch is worn.
+fn one_thin_patch(steel: Size, scrapings: Size) -> Bridge {
+  var bridge = Bridge(rusty_beam().layout)
+  bridge.age(100, 0, 0, 6_000_000 - steel)
+  for at in 0..10 {
+    bridge.age(at, 0, 0, scrapings / 10)
+    bridge.scrape(at)
+  }
+
+  bridge
+}
+
+// The patch's steel, the barge's scrapings and the short plates, after the player has it plated.
+fn after_plating(steel: Size, scrapings: Size) -> (Int, Int, Int) {
+  var bridge = one_thin_patch(steel, scrapings), crew = crew_alone()
+  crew.order(Job(:plate, bridge.layout, 100))
+  work(edit crew, edit bridge, 5)
+  (bridge.patches[100].steel, bridge.scrapings, crew.short_plates())
+}
+
+test after_plating {
+  5_000_000, 100_000   => (5_100_000, 0, 1)
+  5_000_000, 0         => (5_000_000, 0, 1)
+  5_000_000, 999_990   => (5_999_990, 0, 1)
+  5_000_000, 1_000_000 => (6_000_000, 0, 0)
+  5_400_000, 0         => (5_400_000, 0, 0)
+}
+
+test "a patch that's worn only by the time that the worker gets there is mended" {
+  var bridge = one_thin_patch(5_400_000, 1_000_000), crew = crew_alone()
+  crew.order(Job(:plate, bridge.layout, 100))
+  crew.step(edit bridge, 0.05)
+  bridge.age(100, 0, 0, 1)
+  work(edit crew, edit bridge, 5)
+  expect bridge.patches[100].steel == 6_000_000
+}
+
+test "the foreman's plates aren't counted when they fall short" {
+  var bridge = one_thin_patch(5_000_000, 100_000), crew = crew_alone()
+  crew.workers[1].take_on([Job(:plate, bridge.layout, 100)])
+  work(edit crew, edit bridge, 5)
+  expect (bridge.patches[100].steel, crew.short_plates()) == (5_100_000, 0)
+}
+
 test "an order comes before the foreman's work, and sending him off stops the rest" {
   var bridge = rusty_beam(), crew = Crew()
   work(edit crew, edit bridge, 1)

@@ -23,8 +23,10 @@ var was_gpu_lost = false
 
 pub var report = Report {}
 
-// The refusals whose notices are showing.
-var explained = Set<Refusal>()
+type Notice = refused(Refusal) | empty_barge
+
+// The notices that are showing.
+var explained = Set<Notice>()
 
 pub fn attach(canvas: HTMLCanvasElement) { @screen = canvas }
 
@@ -60,7 +62,9 @@ task play {
     controls.resize(F32(canvas.width) / F32(max(canvas.height, 1)))
     for command in controls.take_commands() { obey(command, edit world, edit stroke) }
     world.set_foreman(controls.has_foreman)
+    short_plates = world.crew.short_plates()
     for _ in 0..controls.speed.steps { world.step(seconds) }
+    if world.crew.short_plates() > short_plates { explain(:empty_barge) }
     @report = Report(world, spot_under_pointer(world))
 
     if scene is none { scene = Scene(world) }
@@ -82,28 +86,29 @@ fn obey(command: controls.Command, edit world: World, edit stroke: Stroke?) {
       stroke = Stroke(tool, Coat { tin, batch: u8.wrap(world.ticks / 600) }, at)
     :drag(at) => if edit stroke is some(current) {
       for job in current.move_to(world.bridge.layout, at) {
-        world.order(job) catch refusal { explain(refusal) }
+        world.order(job) catch refusal { explain(:refused(refusal)) }
       }
     }
     :cancel_orders => world.cancel_orders()
   }
 }
 
-// One drag may be refused many times, and one notice of each kind is enough.
-action explain(refusal: Refusal) {
+// One drag may go wrong many times, and one notice of each kind is enough.
+action explain(notice: Notice) {
   overlap if running
 
-  if @explained.has(refusal) { return }
-  @explained.add(refusal)
-  toasts.show(match refusal {
-    :no_zinc => "The zinc has run out. Another block is on its way."
-    :too_many_orders => "The crew has all the orders that it can remember."
-    :unprepared =>
+  if @explained.has(notice) { return }
+  @explained.add(notice)
+  toasts.show(match notice {
+    :refused(:no_zinc) => "The zinc has run out. Another block is on its way."
+    :refused(:too_many_orders) => "The crew has all the orders that it can remember."
+    :refused(:unprepared) =>
       "The crew had too many orders to scrape and wash there. Do both again, then paint."
+    :empty_barge => "The barge is empty, so some steel was left thin. Scraping fills it."
   })
 
   await sleep(5s)
-  _ = @explained.swap_remove(refusal)
+  _ = @explained.swap_remove(notice)
 }
 
 fn spot_under_pointer(world: World) -> Size? {

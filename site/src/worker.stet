@@ -97,7 +97,11 @@ pub fn Worker.step(edit self, edit bridge: Bridge, seconds: F32) {
   @spent += seconds
   progress = saturate((@spent - job.delay) * job.pace / job.tool.seconds)
   due = (progress * F32(job.patches.size)).to_int_clamped(0, job.patches.size)
-  for spot in job.patches[@done..due] { job.apply(edit bridge, spot) }
+  for spot in job.patches[@done..due] {
+    if job.is_ordered and job.tool == :plate and bridge.is_short_for(spot) { @short_plates += 1 }
+    job.apply(edit bridge, spot)
+  }
+
   @done = due
   if progress == 1 {
     _ = @plan.remove(0)

@@ -222,6 +222,11 @@ pub fn Bridge.plate(edit self, at: Size) {
   @scrapings -= @patches[at].plate(@scrapings)
 }
 
+// Whether this patch is worn, and the barge has too little to make it whole.
+pub fn Bridge.is_short_for(self, at: Size) -> Bool {
+  @patches[at].is_worn() and @patches[at].steel + @scrapings < full_steel
+}
+
 // Gives a patch a past, for a bridge that has stood for years before the game begins.
 pub fn Bridge.age(edit self, at: Size, wear: patch.Level, salt: Size, rust: Size) {
   edit aged = @patches[at]
