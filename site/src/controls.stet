@@ -6,7 +6,7 @@ import ./draw/lens { Lens }
 import ./job { Tool }
 import ./rules/coat { Tin }
 
-pub type Command = begin(Tool, Tin, Vec2) | drag(Vec2) | cancel_orders
+pub type Command = begin(Tool, Tin, Vec2) | drag(Vec2) | finish | cancel_orders
 
 // `steps` is how many times the world is stepped for each frame.
 pub table Speed | label: Str     | steps: Size {
@@ -71,7 +71,7 @@ pub fn point_by(direction: Vec2) {
 pub fn order_here() {
   chosen = @tool else return
   at = @camera.place_of(@hover else return)
-  @commands.extend([:begin(chosen, @tin, at), :drag(at)])
+  @commands.extend([:begin(chosen, @tin, at), :drag(at), :finish])
 }
 
 pub fn turn_wheel(event: PointerEvent) {
@@ -107,9 +107,13 @@ pub fn move(event: PointerEvent) {
 
 pub fn lift(event: PointerEvent) {
   if @pointers.lift(event) and not @is_panning { use_tool(event) }
+  @commands.push(:finish)
 }
 
-pub fn cancel(event: PointerEvent) { @pointers.cancel(event) }
+pub fn cancel(event: PointerEvent) {
+  @pointers.cancel(event)
+  @commands.push(:finish)
+}
 
 // A finger has no way to hover, so the place where it lifted stays under inspection.
 pub fn leave(event: PointerEvent) {

@@ -12,7 +12,7 @@ pub const most_orders = 150
 pub const most_zinc = 6
 const seconds_per_delivery = 25.0
 
-pub type Refusal = too_many_orders | no_zinc | unprepared
+pub type Refusal = too_many_orders | no_zinc | unprepared | nothing_worn
 
 // `orders` has those that nobody has taken yet, oldest first.
 pub type Crew {

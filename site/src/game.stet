@@ -86,8 +86,18 @@ fn obey(command: controls.Command, edit world: World, edit stroke: Stroke?) {
       stroke = Stroke(tool, Coat { tin, batch: u8.wrap(world.ticks / 600) }, at)
     :drag(at) => if edit stroke is some(current) {
       for job in current.move_to(world.bridge.layout, at) {
-        world.order(job) catch refusal { explain(:refused(refusal)) }
+        world.order(job) catch refusal {
+          // A drag with Plate is expected to cross sound steel on its way.
+          if refusal == :nothing_worn {
+            current.note_needless()
+          } else {
+            explain(:refused(refusal))
+          }
+        }
       }
+    }
+    :finish => if edit stroke is some(current) and current.finish() {
+      explain(:refused(:nothing_worn))
     }
     :cancel_orders => world.cancel_orders()
   }
@@ -104,6 +114,7 @@ action explain(notice: Notice) {
     :refused(:too_many_orders) => "The crew has all the orders that it can remember."
     :refused(:unprepared) =>
       "The crew had too many orders to scrape and wash there. Do both again, then paint."
+    :refused(:nothing_worn) => "No steel there is worn enough to plate."
     :empty_barge => "The barge is empty, so some steel was left thin. Scraping fills it."
   })
 

@@ -45,6 +45,7 @@ table notice_for(refusal: Refusal) -> Str {
   :no_zinc         => "The zinc has run out."
   :too_many_orders => "The crew has all the orders"
   :unprepared      => "The crew had too many orders"
+  :nothing_worn    => "No steel there is worn enough"
 }
 
 // Paint is refused only where the list has been too full before.
@@ -55,6 +56,10 @@ fn provoke(tab: BrowserTab, refusal: Refusal) {
     :unprepared => {
       tab.click("Paint")
       touch(tab, 247.0, 30.0)
+    }
+    :nothing_worn => {
+      tab.click("Plate")
+      touch(tab, 248.0, 35.0)
     }
   }
 
@@ -129,6 +134,42 @@ test "a click with Plate on sound steel orders nothing, and says why" {
   touch(tab, 248.0, 35.0)
   wait(100ms)
   expect tab.is_visible("No orders") and tab.is_visible(nothing_worn)
+}
+
+// The east tower's leg is sound from y = 25 to 57, and worn at 61 and 65.
+fn start_down_the_leg(tab: BrowserTab) {
+  point(tab, 248.0, 25.0)
+  tab.pointer_down()
+  point(tab, 248.0, 45.0)
+  wait(200ms)
+}
+
+test "a drag with Plate orders only the worn parts, and speaks up only if it ends with none" {
+  set_time_limit(720s)
+  tab = open_paused()
+  tab.click("Plate")
+  touch(tab, 160.0, 30.0)  // This is sky.
+  start_down_the_leg(tab)
+  point(tab, 248.0, 78.0)
+  tab.pointer_up()
+  wait(200ms)
+  expect tab.is_visible("Cancel 2 orders") and tab.count(css(".toast")) == 0
+
+  start_down_the_leg(tab)
+  expect tab.count(css(".toast")) == 0
+  tab.pointer_up()
+  wait(200ms)
+  expect tab.is_visible("Cancel 2 orders") and tab.is_visible(nothing_worn)
+
+  // Looking around doesn't bring the notice back, but a press of O does.
+  wait_for_notices_to_go(tab)
+  tab.click("Look")
+  touch(tab, 248.0, 35.0)
+  wait(200ms)
+  expect tab.count(css(".toast")) == 0
+  for key in ["6", "o"] { tab.press(key) }
+  wait(200ms)
+  expect tab.is_visible("Cancel 2 orders") and tab.is_visible(nothing_worn)
 }
 
 test "the player's work outlasts a long loss of the GPU" {

@@ -8,8 +8,16 @@ import ./rules/layout { Layout }
 // as far as another covers all that the other does.
 const spacing = 4.0
 
-// `last_job` is where the latest job was placed.
-pub type Stroke { tool: Tool, coat: Coat, at: Vec2, last_job: Vec2? = none }
+// `last_job` is where the latest job was placed. `placed` counts the jobs, and `needless` those
+// that had no worn steel to plate.
+pub type Stroke {
+  tool: Tool,
+  coat: Coat,
+  at: Vec2,
+  last_job: Vec2? = none,
+  placed: Size = 0,
+  needless: Size = 0,
+}
 
 pub fn Stroke.new(tool: Tool, coat: Coat, at: Vec2) -> Stroke { Stroke { tool, coat, at } }
 
@@ -29,5 +37,15 @@ pub fn Stroke.move_to(edit self, layout: Layout, end: Vec2) -> List<Job> {
   }
 
   @at = end
+  @placed += jobs.size
   jobs
+}
+
+pub fn Stroke.note_needless(edit self) { @needless += 1 }
+
+// Returns whether it touched steel and all its jobs were needless, and begins counting afresh.
+pub fn Stroke.finish(edit self) -> Bool {
+  was_needless = 0 < @needless and @needless == @placed
+  (@placed, @needless) = (0, 0)
+  was_needless
 }

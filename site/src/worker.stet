@@ -82,9 +82,12 @@ pub fn Worker.step(edit self, edit bridge: Bridge, seconds: F32) {
   // He counts a short plate just when he leaves one on an order, and the barge is then empty.
   claim @short_plates >= old @short_plates
   claim if @short_plates > old @short_plates { bridge.scrapings == 0 }
-  claim (@short_plates > old @short_plates) == ((old self).has_order() and any at in 0..was.size {
-    was[at].steel < 5_400_000 and bridge.patches[at].steel < 6_000_000 and Bridge.plate(at: at) called
-  })
+  claim (@short_plates > old @short_plates)
+    == ((old self).has_order() and any at in 0..was.size {
+      was[at].steel < 5_400_000
+        and bridge.patches[at].steel < 6_000_000
+        and Bridge.plate(at: at) called
+    })
 
   job = copy (@job() else {
     @move_toward(@at, 0, seconds)

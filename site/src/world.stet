@@ -1,6 +1,6 @@
 // Everything that happens, with nothing about how it's drawn. It's all kept on the CPU, so it
 // outlasts the loss of a GPU.
-import ./crew { Crew }
+import ./crew { Crew, Refusal }
 import ./history
 import ./job { Job, is_well_formed }
 import ./railway { Railway }
@@ -56,6 +56,10 @@ pub fn World.order(edit self, job: Job) {
 
   // An order that isn't taken leaves the foreman's plans alone.
   claim if fails { identical(@crew.workers, old @crew.workers) }
+
+  if job.tool == :plate and not job.patches.any(spot => @bridge.patches[spot].is_worn()) {
+    fail Refusal.nothing_worn
+  }
 
   @crew.order(job)
 }

@@ -183,3 +183,17 @@ test "plating along the deck mends the worn patches, and strips no others" {
 
   expect worn.all(at => world.bridge.patches[at].steel > 5_900_000)
 }
+
+test "a plate on sound steel leaves the foreman's plans there as they were" {
+  var world = World()
+  run_for(edit world, 1)
+  before = copy world.crew.workers
+  planned = Set.of(before.flat_map(worker => worker.plan).flat_map(job => job.patches))
+  needless = List
+    .filled_by(world.bridge.patches.size, at => Job(:plate, world.bridge.layout, at))
+    .filter(job => job.patches.any(at => planned.has(at)))
+    .filter(job => job.patches.all(at => world.bridge.patches[at].steel >= 5_400_000))
+  expect needless.size > 0
+  for job in needless { expect world.order(job) fails Refusal.nothing_worn }
+  expect world.crew.workers == before and world.crew.outstanding().is_empty()
+}
