@@ -188,6 +188,27 @@ test "the player's work outlasts a long loss of the GPU" {
   expect tab.has_text(css(".inspector"), "Signal red")
 }
 
+const waiting =
+  "The picture is lost for now, and the game is waiting for it. A reload would start again."
+
+// This reloads the page.
+fn asks_before_reload(tab: BrowserTab) -> Bool {
+  asked = tab.browser_messages().count(message => message == "Leave site?")
+  tab.reload()
+  tab.browser_messages().count(message => message == "Leave site?") > asked
+}
+
+test "while the GPU is missing, the page says that the game is waiting, and guards a reload" {
+  set_time_limit(720s)
+  tab = open_paused()
+  touch(tab, 225.0, 15.0)
+  wait(100ms)
+  tab.lose_gpu(missing_for: 5s)
+  wait(3s)
+  expect tab.texts(css(".no-gpu")) == [waiting]
+  expect asks_before_reload(tab)
+}
+
 // Does something while the page has no picture and no tools, and says whether it gave any orders.
 fn orders_unseen(tab: BrowserTab, act: fn()) -> Bool {
   tab.lose_gpu(missing_for: 3s)
