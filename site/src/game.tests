@@ -1,5 +1,5 @@
-import test_tabs { BrowserTab, css, wait }
-import ./looking { open_world, point, touch }
+import test_tabs { BrowserTab, css, open_tab, wait }
+import ./looking { open_page, open_world, point, touch }
 
 with test_tabs
 
@@ -209,6 +209,85 @@ test "while the GPU is missing, the page says that the game is waiting, and guar
   expect asks_before_reload(tab)
 }
 
+test "the page says that it's waiting for all of any loss, and then the same game goes on" {
+  set_time_limit(720s)
+  tab = open_paused()
+  touch(tab, 225.0, 15.0)
+  wait(100ms)
+  for seconds in [1, 3, 5] {
+    tab.lose_gpu(missing_for: 1s * seconds)
+    for _ in 0..seconds * 4 {
+      wait(250ms)
+      expect tab.texts(css(".no-gpu")) == [waiting]
+    }
+
+    wait(2s)
+    expect tab.count(css(".no-gpu")) == 0 and tab.is_visible("Cancel 1 order")
+  }
+}
+
+test "a browser that never had a GPU is only told what it needs, however long it waits" {
+  tab = open_tab("/")
+  tab.set_frame_rate(1)
+  wait(70s)
+  expect tab.texts(css(".no-gpu")) == ["This page needs a browser that has WebGPU."]
+  expect not asks_before_reload(tab)
+}
+
+table Past        | is_guarded: Bool {
+  ten_seconds     | false
+  nearly_a_minute | false
+  over_a_minute   | true
+  long_pause      | false
+  refused_order   | false
+  canceled_order  | true
+  finished_order  | true
+}
+
+fn live_through(tab: BrowserTab, past: Past) {
+  match past {
+    :ten_seconds => wait(10s)
+    :nearly_a_minute | :over_a_minute => {
+      tab.click("Fast forward")
+      wait(if past == :over_a_minute { 61s / 5 } else { 58s / 5 })
+    }
+    :long_pause => {
+      tab.click("Pause")
+      tab.set_frame_rate(1)
+      wait(70s)
+    }
+    :refused_order => provoke(tab, :nothing_worn)
+    :canceled_order | :finished_order => {
+      touch(tab, 225.0, 15.0)
+      wait(100ms)
+      if past == :canceled_order { tab.click("Cancel 1 order") }
+      wait(4s)
+      expect tab.is_visible("No orders")
+    }
+  }
+}
+
+test "a reload is asked about just after an order or a minute of the world, GPU or no GPU" {
+  set_time_limit(720s)
+  tab = open_page()
+  tab.set_gpu_drawing(false)
+  for past in Past.all {
+    for is_gpu_missing in [false, true] {
+      wait(200ms)
+      live_through(tab, past)
+      if is_gpu_missing {
+        tab.lose_gpu(missing_for: 3s)
+        wait(2500ms)
+      }
+
+      expect (past, is_gpu_missing, asks_before_reload(tab))
+        == (past, is_gpu_missing, past.is_guarded)
+      tab.set_frame_rate(10)
+      if is_gpu_missing { wait(2s) }
+    }
+  }
+}
+
 // Does something while the page has no picture and no tools, and says whether it gave any orders.
 fn orders_unseen(tab: BrowserTab, act: fn()) -> Bool {
   tab.lose_gpu(missing_for: 3s)
@@ -240,4 +319,19 @@ test "neither a drag nor a key gives an order while the GPU is missing" {
   point_and_order_by_keys(tab)
   wait(100ms)
   expect tab.is_visible("Cancel 1 order")
+}
+
+test "no order is given from the moment that the GPU goes, even by a drag that's under way" {
+  set_time_limit(720s)
+  tab = open_paused()
+  tab.lose_gpu(missing_for: 1s)
+  wait(100ms)
+  touch(tab, 95.0, 25.0)
+  wait(2500ms)
+  expect tab.is_visible("No orders")
+
+  point(tab, 160.0, 30.0)
+  tab.pointer_down()
+  point(tab, 160.0, 40.0)
+  expect not orders_unseen(tab, () => point(tab, 95.0, 25.0))
 }
