@@ -9,7 +9,7 @@ import ./panels { Panels }
 import ./toolbar { Toolbar }
 
 // With no GPU there's no picture, so an order would land on steel that the player can't see.
-live is_playable = game.has_gpu != false
+live is_playable = game.picture is (:coming | :shown)
 
 view Page() {
   <main class="dark" on.keydown={if @is_playable { help.press_key(event) }}>
@@ -26,7 +26,11 @@ view Page() {
       on.wheel.prevent={controls.turn_wheel(event)}
       on.contextmenu.prevent={}
     ></canvas>
-    if not @is_playable {
+    if game.picture == :lost {
+      <p class="panel no-gpu" role="alert">
+        "The picture is lost for now, and the game is waiting for it. A reload would start again."
+      </p>
+    } else if game.picture == :unsupported {
       <p class="panel no-gpu">"This page needs a browser that has WebGPU."</p>
     } else {
       if controls.is_pointing_by_keys and controls.hover is some(uv) {

@@ -115,6 +115,12 @@ pub fn cancel(event: PointerEvent) {
   @commands.push(:finish)
 }
 
+// Ends any drag that's under way.
+pub fn let_go() {
+  @pointers = gestures.Pointers.new()
+  @commands.push(:finish)
+}
+
 // A finger has no way to hover, so the place where it lifted stays under inspection.
 pub fn leave(event: PointerEvent) {
   if not event.touch { @hover = none }

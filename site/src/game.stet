@@ -16,7 +16,10 @@ import ./world { World }
 const longest_frame = 0.1
 
 var screen: HTMLCanvasElement? = none
-pub var has_gpu: Bool? = none
+
+// It's `lost` only if it has been shown, and so a game has begun.
+pub type Picture = coming | shown | lost | unsupported
+pub var picture = Picture.coming
 
 // A loss may be over before the next frame comes, so it has to be remembered.
 var was_gpu_lost = false
@@ -33,10 +36,13 @@ pub fn attach(canvas: HTMLCanvasElement) { @screen = canvas }
 // A browser may take its GPU away, as after a long sleep, and then have none for a while.
 task find_gpu {
   loop {
-    @has_gpu = await gpu.start()
-    if @has_gpu == true {
+    if await gpu.start() {
+      @picture = :shown
       await gpu.lost()
-      (@has_gpu, @was_gpu_lost) = (none, true)
+      (@picture, @was_gpu_lost) = (:lost, true)
+      controls.let_go()
+    } else if @picture == :coming {
+      @picture = :unsupported
     }
 
     await sleep(2s)
@@ -56,7 +62,7 @@ task play {
     seconds = min((now - last_frame) / 1000.0, longest_frame)
     last_frame = now
     if replace(edit @was_gpu_lost, false) { scene = none }
-    if @has_gpu != true { continue }
+    if @picture != :shown { continue }
 
     graphics.resize_to_display(canvas, most_pixels: 3_000_000)
     controls.resize(F32(canvas.width) / F32(max(canvas.height, 1)))
