@@ -2,6 +2,7 @@
 import browser
 import gpu
 import graphics
+import router
 import widgets/toasts
 import ./controls
 import ./crew { Refusal }
@@ -47,6 +48,12 @@ task find_gpu {
 
     await sleep(2s)
   }
+}
+
+task guard_game {
+  run while @report.is_worth_keeping
+
+  await router.ask_before_leaving("Leave the bridge? The game isn't saved.")
 }
 
 task play {

@@ -17,6 +17,7 @@ pub data Report {
   zinc: Size = 0,
   orders: Size = 0,
   inspection: Inspection? = none,
+  is_worth_keeping: Bool = false,
 }
 
 // `spot` is the patch under the pointer.
@@ -33,5 +34,6 @@ pub fn Report.new(world: World, spot: Size?) -> Report {
     zinc: world.crew.zinc,
     orders: world.crew.outstanding().size,
     inspection: spot.map(at => Inspection(world.bridge, at)),
+    is_worth_keeping: world.is_worth_keeping(),
   }
 }

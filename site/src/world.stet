@@ -9,6 +9,7 @@ import ./weather { Weather }
 
 const tick_seconds = 0.1
 const ticks_per_creep = 5
+const seconds_worth_keeping = 60.0
 
 // `drift` is how far the wind has carried the clouds. It's unique, so that nothing can go back to
 // an earlier copy.
@@ -19,7 +20,10 @@ pub unique type World {
   pub readonly time: F64 = 0.0,
   pub readonly ticks: Int = 0,
   pub readonly drift: F64 = 0.0,
+  has_taken_order: Bool = false,
 }
+  // An order isn't forgotten when it's finished or canceled, and the foreman's jobs don't count.
+  claim every method except [order] { @has_taken_order == old @has_taken_order }
   // It keeps the bridge that it began with, and all the salt that's buried there until it's
   // scraped.
   claim every method {
@@ -44,6 +48,9 @@ pub fn World.rusty_percent(self) -> Int {
   @bridge.patches.count(patch => patch.rust > 60_000) * 100 / @bridge.patches.size
 }
 
+// Whether a reload would lose anything that the player might miss.
+pub fn World.is_worth_keeping(self) -> Bool { @has_taken_order or @time >= seconds_worth_keeping }
+
 pub fn World.order(edit self, job: Job) {
   proved require is_well_formed(job)
 
@@ -56,12 +63,14 @@ pub fn World.order(edit self, job: Job) {
 
   // An order that isn't taken leaves the foreman's plans alone.
   claim if fails { identical(@crew.workers, old @crew.workers) }
+  claim @has_taken_order == (succeeds or old @has_taken_order)
 
   if job.tool == :plate and not job.patches.any(spot => @bridge.patches[spot].is_worn()) {
     fail Refusal.nothing_worn
   }
 
   @crew.order(job)
+  @has_taken_order = true
 }
 
 pub fn World.cancel_orders(edit self) { @crew.cancel_orders() }
