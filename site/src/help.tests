@@ -108,6 +108,26 @@ test "on a small phone that's turned sideways, the zoom buttons cover no paint" 
   expect not tab.bounding_box("Zoom in").overlaps(tab.bounding_box("Buoy yellow"))
 }
 
+test "a phone on its side shows the line's state, and advice that a tap goes through" {
+  set_time_limit(720s)
+  tab = open_world()
+  tab.set_gpu_drawing(false)
+  tab.click("Pause")
+  for (width, height) in [(760, 360), (568, 320)] {
+    tab.resize(width, height)
+    tab.click("Wash")
+    wait(100ms)
+    expect tab.is_visible("Open") and tab.has_text(css(".advice"), "scrape first")
+
+    // This is the foot of the west tower, which the advice lies over.
+    (x, y) = (F64(width) / 2.0 - F64(height) * 63.0 / 170.0, F64(height) * (0.5 + 29.0 / 170.0))
+    tab.finger_down(css("canvas"), x, y)
+    tab.finger_up()
+    wait(100ms)
+    tab.click("Cancel 1 order")
+  }
+}
+
 // What's wrong with the page's layout in a window of this size.
 fn faults_at(tab: BrowserTab, width: Int, height: Int) -> List<Text> {
   tab.resize(width, height)
