@@ -128,16 +128,68 @@ test "a phone on its side shows the line's state, and advice that a tap goes thr
   }
 }
 
+// Whether the advice shows for the next five seconds, and has gone five seconds after that.
+fn advises_for_a_while(tab: BrowserTab) -> Bool {
+  for _ in 0..=5 {
+    if not tab.is_visible(css(".advice")) { return false }
+    wait(1s)
+  }
+
+  wait(4s)
+  not tab.is_visible(css(".advice"))
+}
+
+test "a short window shows the advice at the start, and however a tool is chosen" {
+  set_time_limit(720s)
+  tab = open_world()
+  tab.set_gpu_drawing(false)
+  tab.click("Fast forward")
+  expect advises_for_a_while(tab)
+
+  tab.click("Pause")
+  for label in ["Scrape", "Look", "Buoy yellow"] {
+    tab.click(label)
+    expect advises_for_a_while(tab)
+  }
+
+  // A second choice gets its own time, and time that the tab is hidden doesn't count.
+  tab.press("5")
+  wait(4s)
+  tab.press("3")
+  tab.hide()
+  wait(20s)
+  tab.show()
+  expect advises_for_a_while(tab)
+
+  tab.resize(672, 561)
+  expect tab.is_visible(css(".advice"))
+}
+
+test "a phone on its side shows the line slow, and then close" {
+  set_time_limit(720s)
+  tab = open_world()
+  tab.set_gpu_drawing(false)
+  tab.click("Fast forward")
+  for state in ["Slow", "Closed"] {
+    expect becomes_true(15m / 5, () => tab.is_visible(state))
+    for (width, height) in [(760, 360), (568, 320)] {
+      tab.resize(width, height)
+      expect tab.is_visible(state)
+    }
+  }
+}
+
 // What's wrong with the page's layout in a window of this size.
 fn faults_at(tab: BrowserTab, width: Int, height: Int) -> List<Text> {
   tab.resize(width, height)
+  tab.click("Paint")  // This has the longest advice.
   tab.point_at(css("canvas"), F64(width) / 2.0, F64(height) / 2.0)
   wait(100ms)
 
   var faults = List<Text>()
-  names = [".almanac", ".books", ".inspector", ".advice", ".tools", ".zoom button"].filter(
-    name => name != ".advice" or height > 560
-  )
+  if not (tab.is_visible("The line") and tab.is_visible("Open")) { faults.push("no line's state") }
+  if not tab.is_visible(css(".advice")) { return ["{width} by {height}: no advice"] + faults }
+  names = [".almanac", ".books", ".inspector", ".advice", ".tools", ".zoom button"]
   for k, name in names {
     if tab.overflows_horizontally(css(name)) { faults.push("{name} is cut off") }
     for box in tab.bounding_boxes(css(name)) {
@@ -157,7 +209,7 @@ fn faults_at(tab: BrowserTab, width: Int, height: Int) -> List<Text> {
 // These are common phones, and the sizes on each side of the style sheet's breaks.
 const windows = [
   (320, 568), (360, 640), (375, 667), (412, 915), (600, 700), (560, 900), (561, 901), (420, 670),
-  (768, 1024),
+  (768, 1024), (360, 760),
 ]
 
 test "in any window, upright or sideways, every panel is whole and none covers another" {
