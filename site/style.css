@@ -90,15 +90,20 @@ header dd { margin: 0; text-align: right; font-variant-numeric: tabular-nums; wh
 }
 @media (max-height: 560px) {
   .switches { flex-wrap: nowrap; }
-  .condition, .advice, h1 { display: none; }
+  .condition > :not(.line), .advice.stale, h1 { display: none; }
+  .advice { margin-right: 116px; }  /* The zoom buttons are beside it. */
   .zoom { bottom: 70px; }
 }
 @media (max-height: 560px) and (min-width: 670px) {
   main > header { grid-template: "almanac inspector books" / auto 1fr auto; }
   .inspector { justify-self: center; }
+  .advice { margin-left: 116px; }
 }
 @media (max-width: 399px) {
   main > header { grid-template-areas: "almanac books" "inspector inspector"; }
+}
+@media (max-width: 399px) and (min-height: 561px) {
+  .zoom { bottom: 186px; }  /* The longest advice may take three lines. */
 }
 
 /* The smallest phones need narrower controls, whichever way up they are. */

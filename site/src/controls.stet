@@ -18,6 +18,9 @@ pub table Speed | label: Str     | steps: Size {
 // How many patches a key moves the pointer by, before zooming in.
 const key_step = 4.0
 
+// How long a window that has no room to keep the tool's advice shows it for.
+const advice_seconds = 8.0
+
 // With no tool, a drag moves the view.
 pub var tool: Tool? = Tool.scrape
 pub var tin = Tin.red
@@ -33,13 +36,22 @@ var unused_press: Vec2? = none
 // The keys have no cursor of their own, so the page draws one where they point.
 pub var is_pointing_by_keys = false
 
+// Only frames count, so the advice can't go unseen in a hidden tab, or while the page is loading.
+var seconds_advised = 0.0
+pub live is_advice_stale = @seconds_advised >= advice_seconds
+
 var pointers = gestures.Pointers.new()
 var is_panning = false
 var commands = List<Command>()
 
-pub fn choose_tool(chosen: Tool?) { @tool = chosen }
+pub fn choose_tool(chosen: Tool?) { (@tool, @seconds_advised) = (chosen, 0.0) }
 
-pub fn choose_tin(chosen: Tin) { (@tin, @tool) = (chosen, Tool.paint) }
+pub fn choose_tin(chosen: Tin) {
+  @tin = chosen
+  choose_tool(Tool.paint)
+}
+
+pub fn count_frame(seconds: F64) { @seconds_advised += seconds }
 
 pub fn cancel_orders() { @commands.push(:cancel_orders) }
 

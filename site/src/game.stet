@@ -73,6 +73,7 @@ task play {
 
     graphics.resize_to_display(canvas, most_pixels: 3_000_000)
     controls.resize(F32(canvas.width) / F32(max(canvas.height, 1)))
+    controls.count_frame(seconds)
     for command in controls.take_commands() { obey(command, edit world, edit stroke) }
     world.set_foreman(controls.has_foreman)
     short_plates = world.crew.short_plates()

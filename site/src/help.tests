@@ -1,4 +1,4 @@
-import test_tabs { BrowserTab, becomes_true, css, wait }
+import test_tabs { BoundingBox, BrowserTab, becomes_true, css, wait }
 import ./looking { open_world, point, touch }
 
 with test_tabs
@@ -7,7 +7,6 @@ test "keys choose tools, views and speeds, and open the help" {
   set_time_limit(720s)
   tab = open_world()
   tab.set_gpu_drawing(false)
-  tab.resize(1000, 600)  // A short window has no room for advice.
   for key in ["3", "c", "p"] { tab.press(key) }
   tab.key_down("+")  // `press` would read a plus as the join in a chord.
   tab.key_up("+")
@@ -120,7 +119,8 @@ test "a phone on its side shows the line's state, and advice that a tap goes thr
     expect tab.is_visible("Open") and tab.has_text(css(".advice"), "scrape first")
 
     // This is the foot of the west tower, which the advice lies over.
-    (x, y) = (F64(width) / 2.0 - F64(height) * 63.0 / 170.0, F64(height) * (0.5 + 29.0 / 170.0))
+    (x, y) = (F64(width) / 2.0 - F64(height) * 63.0 / 170.0, F64(height) * (0.5 + 31.0 / 170.0))
+    expect tab.bounding_box(css(".advice")).overlaps(BoundingBox { x, y, width: 1.0, height: 1.0 })
     tab.finger_down(css("canvas"), x, y)
     tab.finger_up()
     wait(100ms)

@@ -25,8 +25,8 @@ pub view Panels() {
         <dt>"Surface rusty"</dt><dd>"{game.report.rusty_percent}%"</dd>
         <dt>"Salt buried"</dt><dd>"{game.report.buried_salt_grams.with_commas()} g"</dd>
         <dt>"Trains across"</dt><dd>{game.report.crossings}</dd>
-        <dt>"The line"</dt>
-        <dd class.warning={game.report.line != :open}>{game.report.line.label}</dd>
+        <dt class="line">"The line"</dt>
+        <dd class="line" class.warning={game.report.line != :open}>{game.report.line.label}</dd>
       </dl>
     </section>
     if game.report.inspection is some(found) { <Inspector found={found}/> }

@@ -17,7 +17,7 @@ table advice(tool: Tool?) -> Text {
 
 pub view Toolbar() {
   <footer>
-    <p class="advice">{advice(controls.tool)}</p>
+    <p class="advice" class.stale={controls.is_advice_stale}>{advice(controls.tool)}</p>
     <div class="panel tools">
       <div role="group" aria-label="Tools">
         <button
