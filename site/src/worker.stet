@@ -100,11 +100,29 @@ pub fn Worker.step(edit self, edit bridge: Bridge, seconds: F32) {
   @spent += seconds
   progress = saturate((@spent - job.delay) * job.pace / job.tool.seconds)
   due = (progress * F32(job.patches.size)).to_int_clamped(0, job.patches.size)
+  var short = 0
   for spot in job.patches[@done..due] {
-    if job.is_ordered and job.tool == :plate and bridge.is_short_for(spot) { @short_plates += 1 }
+    invariant short >= 0
+    invariant every at in 0..was.size {
+      bridge.patches[at].steel == was[at].steel or Bridge.plate(at: at) called
+    }
+
+    invariant if short > 0 {
+      job.is_ordered and job.tool == :plate and bridge.scrapings == 0
+    }
+
+    invariant (short > 0)
+      == (job.is_ordered and any at in 0..was.size {
+        was[at].steel < 5_400_000
+          and bridge.patches[at].steel < 6_000_000
+          and Bridge.plate(at: at) called
+      })
+
+    if job.is_ordered and job.tool == :plate and bridge.is_short_for(spot) { short += 1 }
     job.apply(edit bridge, spot)
   }
 
+  @short_plates += short
   @done = due
   if progress == 1 {
     _ = @plan.remove(0)

@@ -58,7 +58,8 @@ pub fn World.order(edit self, job: Job) {
   spec was = old @bridge.patches
   claim if job.tool == :plate {
     succeeds
-      == ((old @crew.orders).size < 150 and job.patches.any(spot => was[spot].steel < 5_400_000))
+      == ((old @crew.orders).size < 150
+        and job.patches.any(spot => spot < was.size and was[spot].steel < 5_400_000))
   }
 
   // An order that isn't taken leaves the foreman's plans alone.
