@@ -36,7 +36,7 @@ a time.
 
 A game isn't saved. So the browser asks before a reload or leaving, once an order has been taken or
 the world has run for a minute of its own time. If the browser takes its GPU away, the game waits
-for it, takes no orders, and says that a reload would start again.
+for it, takes no orders, and says that a reload would start again. Some phones' browsers never ask.
 
 Every window shows whether the line is open. One that's 560 pixels high or less has no room to keep
 the tool's advice, so it shows that for eight seconds, at the start and whenever a tool is chosen.
@@ -53,6 +53,8 @@ including any that's added later:
   truth.
 - **Once the game has begun, only corrosion takes steel, and only a plate gives it back,** gram for
   gram out of the scrapings.
+- **A plate never changes a patch that has 90% of its steel or more,** and spends no scrapings there.
+  It makes any other whole, or uses all the scrapings that there are.
 - **Zinc protects only steel that's connected to it by both metal and moisture.** A protected patch
   has a chain of wet steel patches, side by side in one span and at most 16 steps long, that leads
   to some zinc. Corrosion runs once in each tick. Steel that's dry or protected at that moment loses
@@ -69,14 +71,19 @@ including any that's added later:
 - **Once the game has begun, only painting buries salt on bright steel,** which has no paint and less
   than 20 kg of rust. Any other salt that comes to it lies where a hose can reach.
 
-These are **proved** of the crew, in site/src/crew.stet and worker.stet:
+These are **proved** of the crew, in site/src/crew.stet, worker.stet and world.stet:
 
 - **The crew can't age the bridge, or put another in its place.** While it works, no steel is lost
   and no salt lands. A patch loses buried salt only if it's scraped, and loses salt altogether only
   if it's washed.
 - **A worker touches only the patches of the job in hand.** He uncovers salt only if that job is to
   scrape, takes it off only if it's to wash, and adds zinc or steel only if it's to bolt or plate.
-  He puts paint on only if it's to paint, and strips it only if it's to scrape or plate.
+  He puts paint on only if it's to paint, and strips it only if it's to scrape or plate. A job to
+  plate, whether yours or the foreman's, changes only worn patches.
+- **A Plate order is taken just when it covers a worn patch and fewer than 150 orders are waiting,**
+  whatever the barge holds.
+- **A worker counts a plate as short just when it's on your order and leaves a worn patch short of
+  whole,** and the barge is then empty. Turning that count into a notice is only tested.
 - **Every block of zinc is accounted for.** Blocks come only by delivery and go only by being bolted
   on. Orders, canceling and the foreman just move them between the store and the jobs. Canceling
   returns all the orders' blocks, even if that makes more than six. An order for zinc is refused
@@ -114,8 +121,11 @@ copy that, or change its crew but by ordering, canceling, calling the foreman an
   within a quarter of an hour.
 - The rest of the crew, including that four workers at once do overlapping orders in the order that
   they were given. Also the weather, the trains and the camera.
-- That the keys give the same orders as a click, that each kind of refusal is explained, and that
-  the panels fit in 18 sizes of window.
+- That the keys give the same orders as a click, that each kind of refusal is explained, and that a
+  drag with Plate gets its notice only if none of it was worn.
+- That the panels fit in 20 sizes of window, each with the line's state, and how long a short one
+  shows the advice.
+- When the browser asks before a reload, and what the page says and refuses while its GPU is missing.
 - What the page shows. Tests open it with a GPU, read its panels, and look in the picture for the
   coats, rust, streaks, blisters, crusts of salt, plates, holes, crew, zinc, chalk marks, flakes,
   both views, the train, the barge's heap, the sea and sky, gulls, rain, spray, fog and lamps.
@@ -136,7 +146,7 @@ The page uses Stet's look, icons, dialog, toasts, shortcuts, gestures and zoom b
 three parts that might have fitted. `Zoomable` scales markup and takes every drag, where this canvas
 has to be drawn afresh at each zoom and needs drags for its tools. The books are a few labeled
 figures with nothing to sort, so they don't use extra/data_table. Tooltips need a pointer that can
-hover, so the chosen tool's advice is always shown in their place.
+hover, so the chosen tool's advice is shown in their place.
 
     stet prove --thorough
     stet test --thorough --scripts    # takes several minutes, since the GPU is drawn in software
