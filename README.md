@@ -9,6 +9,8 @@ on behalf of another. The rust swells, lifts the paint next door, and runs down 
 - **Drag along the steel** to have the crew scrape, wash or paint it. Do all three in that order, and
   let the steel dry before painting, or the new coat will blister. To see that it's dry, point at it,
   or tap it with Look, and wait until it reads "Dry". In the Charge view, dry steel is dark gray.
+- **Or order a Repair,** and one worker does it all under a sheet, in the color that you've chosen.
+  Rust creeps back from any that's left beside it.
 - **Bolt on zinc,** which corrodes first. A block is delivered every 25 seconds, unless the store
   has six already. Canceling may leave more than six there, so that none is lost. Blocks on the same
   patch add up.
@@ -34,13 +36,34 @@ may yet fill it. But if a worker on your order has to leave a worn patch short o
 says that the barge is empty. The foreman's plates give none, and one notice of each kind shows at
 a time.
 
+### Repair
+
+- **The order** covers what Paint would. Within one drag a patch belongs to the first order taken
+  that reaches it, and a spot with none left orders nothing. It's refused only if 150 orders are
+  waiting. It counts as ordering both a scrape and a wash, so if it's refused, then so is Paint there.
+  Choosing a color leaves Repair as the tool. The foreman never uses it.
+- **The work** takes nine seconds from the worker's arrival, in any weather. He rigs a sheet, scrapes
+  all the order's patches, plates the worn ones, washes, dries and paints them, and takes the sheet
+  down. A patch that's spoiled before he paints it is scraped, washed and dried again. Plating has
+  its usual rules and notice, an empty barge doesn't stop the rest, and zinc stays on. Other work on
+  the same patches keeps its turn. Canceling takes the sheets down, and leaves the steel as it is.
+- **The sheet** keeps off rain, spray and fog from the moment that he arrives, and salt beneath it
+  draws no damp from the air. Water that runs down to a sheeted patch drips into the sea, even if it
+  comes from another. Drying removes no salt. Corrosion, creep and zinc go on as usual.
+- **In a gale** nobody sets out on a Repair, though one who has set out finishes. The page says that
+  it's waiting. Work that has to follow it on the same patches waits too, but other orders and the
+  foreman go on.
+
+### The page
+
 A game isn't saved. So the browser asks before a reload or leaving, once an order has been taken or
 the world has run for a minute of its own time. If the browser takes its GPU away, the game waits
 for it, takes no orders, and says that a reload would start again. Some phones' browsers never ask.
 
 Every window shows whether the line is open. One that's 560 pixels high or less has no room to keep
 the tool's advice, so it shows that for eight seconds, at the start and whenever a tool is chosen.
-A press goes through the advice to the steel.
+A press goes through the advice to the steel. Such a window also sets the bridge low enough that the
+weather's panel hides no tower's head.
 
 ## The rules that it keeps
 
