@@ -197,3 +197,31 @@ test "a plate on sound steel leaves the foreman's plans there as they were" {
   for job in needless { expect world.order(job) fails Refusal.nothing_worn }
   expect world.crew.workers == before and world.crew.outstanding().is_empty()
 }
+
+// Any change to the steel, however small, is all but sure to change this.
+fn fingerprint(world: World) -> Int {
+  var sum = world.bridge.scrapings + world.bridge.salt_rinsed
+  for patch in world.bridge.patches {
+    metal = [patch.steel, patch.rust, patch.stain, patch.zinc, patch.paint, Int(patch.coat.tin)]
+    for part in metal[..] + [patch.salt, patch.buried_salt, patch.water, patch.damp] {
+      sum = (sum * 31 + part) % 1_000_000_007
+    }
+  }
+
+  sum
+}
+
+// The figure is from the game as it was before it had Repair. A change to any rate will move it.
+test "a game with no Repair plays as it always has, through a gale, rain and fog" {
+  set_time_limit(240s)
+  var world = World()
+  for y in [72, 98, 37, 15] {
+    run_for(edit world, 61)
+    for tool in [Tool.scrape, :plate, :wash, :paint, :zinc] {
+      drag(edit world, tool, [vec2(71, F32(y)), vec2(130, F32(y))])
+    }
+  }
+
+  run_for(edit world, 30)
+  expect fingerprint(world) == 533_738_480
+}
