@@ -19,7 +19,7 @@ limits site
   // And a tool is used only by a worker, for his job.
   only site/src/worker may use site/src/job.Job.apply
   only site/src/job may use site/src/rules/bridge.Bridge.scrape, site/src/rules/bridge.Bridge.wash
-  only site/src/job may use site/src/rules/bridge.Bridge.plate
+  only site/src/job may use site/src/rules/bridge.Bridge.plate, site/src/rules/bridge.Bridge.dry
   only site/src/job, site/src/history may use site/src/rules/bridge.Bridge.paint
   only site/src/job, site/src/history may use site/src/rules/bridge.Bridge.bolt_zinc
 

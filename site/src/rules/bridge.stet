@@ -76,9 +76,17 @@ pub fn Bridge.new(layout: Layout) -> Bridge {
 
 // ## The weather
 
-pub fn Bridge.expose(edit self, air: Air) {
-  @salt_landed += wetting.expose_all(edit @patches, @layout.sites, air)
-  @salt_rinsed += wetting.run_off(edit @patches, @layout)
+// `sheeted` has the patches that are under a sheet.
+pub fn Bridge.expose(edit self, air: Air, sheeted: [Size] = []) {
+  // The weather brings them no water or salt.
+  claim every at in 0..@patches.size {
+    not sheeted.has(at) or wetting.is_spared((old @patches)[at], @patches[at])
+  }
+
+  var is_sheeted = List.filled(@patches.size, false)
+  for at in sheeted { is_sheeted[at] = true }
+  @salt_landed += wetting.expose_all(edit @patches, @layout.sites, air, is_sheeted)
+  @salt_rinsed += wetting.run_off(edit @patches, @layout, is_sheeted)
 }
 
 pub fn Bridge.creep(edit self) { creep.creep(edit @patches, @layout) }
@@ -180,6 +188,14 @@ pub fn Bridge.wash(edit self, at: Size) {
   washings = @patches[at].wash()
   @scrapings += washings.rust
   @salt_rinsed += washings.salt
+}
+
+// Drying takes the water, and nothing else.
+pub fn Bridge.dry(edit self, at: Size) {
+  claim only_changed(at, old @patches, @patches)
+  claim @patches[at] == Patch { ..(old @patches)[at], water: 0, damp: 0 }
+
+  @patches[at].dry()
 }
 
 // Painting over salt never makes the salt disappear.

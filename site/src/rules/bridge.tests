@@ -53,3 +53,12 @@ test "a plate makes a patch that has any less whole and bare" {
   expect (bridge.patches[0].steel, bridge.patches[0].paint) == (6_000_000, 0)
   expect bridge.scrapings == 399_000
 }
+
+test "drying takes the water, and leaves the salt" {
+  var bridge = rusty_bridge()
+  for _ in 0..50 { bridge.expose(Air { spray: patch.full }, sheeted: [1]) }
+  salt = bridge.patches[0].all_salt()
+  expect bridge.patches.map(patch => patch.is_wet()) == [true, false] and salt > 50
+  bridge.dry(0)
+  expect not bridge.patches[0].is_wet() and bridge.patches[0].all_salt() == salt
+}

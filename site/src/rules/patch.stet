@@ -104,6 +104,9 @@ pub fn Patch.wash(edit self) -> Washings {
   washings
 }
 
+// The salt stays behind.
+pub fn Patch.dry(edit self) { (@water, @damp) = (0, 0) }
+
 // Whatever was on the outside is now sealed in.
 pub fn Patch.repaint(edit self, coat: Coat) {
   (@rust, @stain) = (@all_rust(), 0)

@@ -1,9 +1,10 @@
 import ./sketch { sketch }
 
-fn expose_for(ticks: Int, edit patches: [Patch], layout: Layout, air: Air) {
+fn expose_for(ticks: Int, edit patches: [Patch], layout: Layout, air: Air, sheeted: [Size] = []) {
+  is_sheeted = List.filled_by(patches.size, at => sheeted.has(at))
   for _ in 0..ticks {
-    _ = expose_all(edit patches, layout.sites, air)
-    _ = run_off(edit patches, layout)
+    _ = expose_all(edit patches, layout.sites, air, is_sheeted)
+    _ = run_off(edit patches, layout, is_sheeted)
   }
 }
 
@@ -48,4 +49,26 @@ test "salt stays within a hose's reach on bright steel, until that has rusted" {
   var patches = [Patch { salt: 5000, paint: 0 }, Patch { salt: 5000, paint: 0, rust: 20_000 }]
   expose_for(50, edit patches, sketch(["0.0"]), Air { rain: full })
   expect patches[0].buried_salt == 0 and patches[1].buried_salt > 1000
+}
+
+test "no rain, spray or fog reaches a patch under a sheet, nor does its salt draw any damp" {
+  air = each(Air { rain: full }, Air { spray: full }, Air { fog: full })
+  salty = Patch { buried_salt: 4000, paint: 2000 }
+  var patches = [salty, salty]
+  expose_for(100, edit patches, sketch(["0.0"]), air, sheeted: [0])
+  expect patches[0] == salty and patches[1].is_wet()
+}
+
+test "steel still dries under a sheet, and keeps its salt" {
+  var patches = [Patch { water: 3000, salt: 70 }]
+  expose_for(50, edit patches, sketch(["0"]), Air { drying: full }, sheeted: [0])
+  expect patches == [Patch { salt: 70 }]
+}
+
+test "water that runs down to a sheet drips off, just as it would from a lower edge" {
+  above = Patch { steel: 5_000_000, rust: 1_000_000, paint: 0, salt: 8000, water: 9000 }
+  var over_sheet = [above, Patch {}, Patch {}], at_edge = [above]
+  rinsed = run_off(edit over_sheet, sketch(["0", "0", "0"]), [false, true, false])
+  expect rinsed == 150 and rinsed == run_off(edit at_edge, sketch(["0"]), [false])
+  expect over_sheet == [at_edge[0], Patch {}, Patch {}]
 }
