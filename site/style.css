@@ -77,6 +77,12 @@ header dd { margin: 0; text-align: right; font-variant-numeric: tabular-nums; wh
 .help h2 { outline: none; }
 .help .shortcuts { display: grid; grid-template-columns: repeat(auto-fill, minmax(9rem, 1fr)); gap: 2px 24px; margin: 12px 0; }
 
+/* The tools close up, to stay clear of the zoom buttons. */
+@media (max-width: 959px), (max-height: 560px) {
+  .tools > div:first-child { gap: 0; }
+  .tool { width: 52px; }
+}
+
 /* A small window keeps its sky clear, and has fingers to zoom with. */
 @media (max-width: 900px), (max-height: 560px) {
   .panel { padding: 6px 10px; }
@@ -85,7 +91,8 @@ header dd { margin: 0; text-align: right; font-variant-numeric: tabular-nums; wh
   header dl, .forecast, .advice, .inspector p { font-size: 11px; }
   .books { width: 150px; }
   .inspector { width: min(100%, 230px); }
-  .tool { width: 50px; height: 46px; }
+  .tool { width: 45px; height: 46px; }
+  .stock { right: 2px; }
   .zoom { bottom: 170px; }
 }
 @media (max-height: 560px) {
@@ -110,6 +117,7 @@ header dd { margin: 0; text-align: right; font-variant-numeric: tabular-nums; wh
 @media (max-width: 359px), (max-height: 560px) and (max-width: 639px) {
   .panel .small { padding-inline: 5px; }
   .tools { column-gap: 10px; }
-  .tool { width: 42px; }
+  .tool { width: 39px; font-size: 11px; }
+  .stock { right: 0; }
   .tools > .crew { width: 128px; }
 }

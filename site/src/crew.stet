@@ -44,6 +44,16 @@ fn Crew.jobs(self) -> List<Job> { @workers.flat_map(worker => worker.plan) + @or
 // All the player's jobs that aren't finished.
 pub fn Crew.outstanding(self) -> List<Job> { @jobs().filter(job => job.is_ordered) }
 
+// The patches that are under a sheet.
+pub fn Crew.sheeted(self) -> List<Size> {
+  var patches = List<Size>()
+  for worker in @workers {
+    if worker.has_sheet() { patches.extend(worker.plan[0].patches) }
+  }
+
+  patches
+}
+
 // How often the player's plates have left a worn patch short of whole, for want of scrapings.
 pub fn Crew.short_plates(self) -> Int { @workers.sum(worker => worker.short_plates) }
 
@@ -175,6 +185,9 @@ fn Crew.can_start(self, position: Size) -> Bool {
     and not @workers.any(worker => worker.has_order() and must_wait(job, worker.plan[0]))
 }
 
+// A Repair is slow, so it holds up only work on its very patches. Unlike a hand tool, it would undo
+// another like it.
 fn must_wait(job: Job, earlier: Job) -> Bool {
+  if job.tool == :repair or earlier.tool == :repair { return job.shares_patch_with(earlier) }
   job.overlaps(earlier) and (job.tool, job.coat) != (earlier.tool, earlier.coat)
 }

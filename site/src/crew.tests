@@ -15,6 +15,20 @@ fn work(edit crew: Crew, edit bridge: Bridge, seconds: Int) {
   for _ in 0..seconds * 20 { crew.step(edit bridge, 0.05) }
 }
 
+// What an order comes to, if nothing else happens meanwhile.
+fn do_at_once(job: Job, edit bridge: Bridge) {
+  for tool in if job.tool == :repair {
+    [Tool.scrape, :plate, :wash, :paint][..]
+  } else {
+    [job.tool][..]
+  } {
+    for spot in job.patches {
+      if job.tool == :repair and tool == :paint { bridge.dry(spot) }
+      Job { ..job, tool }.apply(edit bridge, spot, :rig)
+    }
+  }
+}
+
 test "the nearest worker goes to an order, and does it only on arriving" {
   var bridge = rusty_beam(), crew = crew_alone()
   crew.order(Job(:scrape, bridge.layout, 170))
@@ -38,10 +52,10 @@ test "four workers at once leave what one would, doing the orders in turn" (
     coat = Coat { tin: if is_red { :red } else { :blue } }
     job = Job(tool, bridge.layout, 100 + Int(place) / 8, coat)
     crew.order(job) catch _ { continue }
-    for spot in job.patches { job.apply(edit expected, spot) }
+    do_at_once(job, edit expected)
   }
 
-  work(edit crew, edit bridge, 60)
+  work(edit crew, edit bridge, 150)
   expect bridge.patches == expected.patches
 }
 
@@ -186,12 +200,12 @@ test "orders take their patches out of the foreman's plans at any stage, and not
   for (tool, place) in orders {
     job = Job(tool, bridge.layout, Int(place) % 64, Coat { tin: :red })
     crew.order(job)
-    for spot in job.patches { job.apply(edit by_player, spot) }
+    do_at_once(job, edit by_player)
     if tool == :zinc { by_foreman.bolt_zinc(job.patches[0]) } else { ordered.extend(job.patches) }
   }
 
   expect all_zinc(crew, bridge) == zinc
-  work(edit crew, edit bridge, 30)
+  work(edit crew, edit bridge, 60)
   expect crew.jobs().is_empty()
   for spot, patch in bridge.patches {
     expect patch == (if ordered.has(spot) { by_player } else { by_foreman }).patches[spot]

@@ -88,7 +88,7 @@ test "on a phone, each tool's advice is whole and covers no button" {
   tab = open_world()
   tab.set_gpu_drawing(false)
   tab.resize(390, 760)
-  for tool in ["Look", "Scrape", "Wash", "Paint", "Zinc", "Plate"] {
+  for tool in ["Look", "Scrape", "Wash", "Paint", "Zinc", "Plate", "Repair"] {
     tab.click(tool)
     edges = tab.bounding_box(css(".advice"))
     expect edges.x >= 0.0 and edges.x + edges.width <= 390.0 and edges.height > 0.0
@@ -189,6 +189,7 @@ fn faults_at(tab: BrowserTab, width: Int, height: Int) -> List<Text> {
   var faults = List<Text>()
   if not (tab.is_visible("The line") and tab.is_visible("Open")) { faults.push("no line's state") }
   if not tab.is_visible(css(".advice")) { return ["{width} by {height}: no advice"] + faults }
+  if tab.overflows_horizontally(css(".tool", text: "Scrape")) { faults.push("a label is cut off") }
   names = [".almanac", ".books", ".inspector", ".advice", ".tools", ".zoom button"]
   for k, name in names {
     if tab.overflows_horizontally(css(name)) { faults.push("{name} is cut off") }
@@ -209,7 +210,7 @@ fn faults_at(tab: BrowserTab, width: Int, height: Int) -> List<Text> {
 // These are common phones, and the sizes on each side of the style sheet's breaks.
 const windows = [
   (320, 568), (360, 640), (375, 667), (412, 915), (600, 700), (560, 900), (561, 901), (420, 670),
-  (768, 1024), (360, 760),
+  (768, 1024), (360, 760), (600, 959), (600, 960),
 ]
 
 test "in any window, upright or sideways, every panel is whole and none covers another" {

@@ -6,13 +6,26 @@ import ./rules/layout { Layout }
 import ./rules/patch { Patch, salt_in }
 
 // `radius` is how far round the spot a job reaches, and `seconds` is how long it takes at full
-// pace.
+// pace. A Repair takes that long over each of its stages.
 pub table Tool | label: Str | radius: Size | seconds: F32 {
   scrape       | "Scrape"   | 4            | 0.8
   wash         | "Wash"     | 5            | 0.5
   paint        | "Paint"    | 4            | 0.6
   zinc         | "Zinc"     | 0            | 1.0
   plate        | "Plate"    | 4            | 1.2
+  repair       | "Repair"   | 4            | 1.3
+}
+
+// A Repair goes over all its patches in each of these, in turn. `tool` is the hand tool that a
+// stage stands for, if there is one.
+pub table Stage | tool: Tool? {
+  rig           | none
+  scrape        | Tool.scrape
+  plate         | Tool.plate
+  wash          | Tool.wash
+  dry           | none
+  paint         | Tool.paint
+  take_down     | none
 }
 
 // `patches` has all that the job covers, in the order that they're worked. The worker waits for
@@ -59,8 +72,21 @@ pub fn Job.overlaps(self, other: Job) -> Bool {
   (@at - other.at).length() <= F32(@tool.radius + other.tool.radius + 1)
 }
 
+pub fn Job.shares_patch_with(self, other: Job) -> Bool {
+  @overlaps(other) and @patches.any(spot => other.patches.has(spot))
+}
+
+// Only a Repair has stages, so any other job uses its own tool throughout.
+pub fn Job.tool_at(self, stage: Stage) -> Tool {
+  if @tool == :repair { stage.tool else :repair } else { @tool }
+}
+
 // Whether this tool could have made that change to a patch.
 pub spec fn could_do(tool: Tool, was: Patch, now: Patch) -> Bool {
+  if tool == :repair {
+    return now.zinc == was.zinc and (now.steel == was.steel or was.steel < 5_400_000)
+  }
+
   (tool == :scrape or now.buried_salt >= was.buried_salt)
     and (tool == :wash or salt_in(now) == salt_in(was))
     and (tool == :paint or (now.paint <= was.paint and now.coat == was.coat))
@@ -71,12 +97,34 @@ pub spec fn could_do(tool: Tool, was: Patch, now: Patch) -> Bool {
     and (tool != :plate or was.steel < 5_400_000)
 }
 
-pub fn Job.apply(self, edit bridge: Bridge, spot: Size) {
+pub fn Job.apply(self, edit bridge: Bridge, spot: Size, stage: Stage) {
   match @tool {
     :scrape => bridge.scrape(spot)
     :wash => bridge.wash(spot)
     :paint => bridge.paint(spot, @coat)
     :zinc => bridge.bolt_zinc(spot)
     :plate => bridge.plate(spot)
+    :repair => repair(edit bridge, spot, stage, @coat)
+  }
+}
+
+fn repair(edit bridge: Bridge, spot: Size, stage: Stage, coat: Coat) {
+  match stage {
+    :rig | :take_down => {}
+    :scrape => bridge.scrape(spot)
+    :plate => bridge.plate(spot)
+    :wash => bridge.wash(spot)
+    :dry => bridge.dry(spot)
+    :paint => {
+      // Damp creeps in from the steel beside the sheet. A patch that it has spoiled is prepared
+      // again and painted at once, or it might be spoiled again without end.
+      if not bridge.patches[spot].is_fit_to_paint() {
+        bridge.scrape(spot)
+        bridge.wash(spot)
+        bridge.dry(spot)
+      }
+
+      bridge.paint(spot, coat)
+    }
   }
 }

@@ -13,6 +13,7 @@ table advice(tool: Tool?) -> Text {
   some(:paint)  => "Paint seals out the weather, and seals in salt. Scrape, wash, and let the steel dry before painting, or it will blister."
   some(:zinc)   => "Zinc corrodes first, but only for steel that's wet all the way to it. Try a joint."
   some(:plate)  => "Rivet a new plate over any patch that has less than {worn_percent}% of its steel. Plates are cast from your scrapings."
+  some(:repair) => "Scrapes, plates, washes, dries and paints, all under a sheet. Rust creeps back from any that's left beside it."
 }
 
 pub view Toolbar() {
@@ -85,5 +86,6 @@ view ToolIcon(tool: Tool) {
     :paint => <Icon name={icons.paint_roller}/>
     :zinc => <Icon name={icons.shield}/>
     :plate => <Icon name={icons.hammer}/>
+    :repair => <Icon name={icons.wrench}/>
   }
 }

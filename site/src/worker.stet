@@ -1,18 +1,20 @@
 // One of the crew, who hangs on a rope and is winched from job to job.
 import shading { Vec2, saturate }
-import ./job { Job, blocks_for, could_do, is_well_formed }
+import ./job { Job, Stage, Tool, blocks_for, could_do, is_well_formed }
 import ./rules/bridge { Bridge, is_only_worked_on }
 
 const top_speed = 42.0
 
 // The first job in `plan` is the one in hand. `spent` is the time since arriving at it, and `done`
-// is how many of its patches are finished. `short_plates` counts the worn patches that he has left
-// short of whole on the player's orders, for want of scrapings.
+// is how many of its patches are finished, or for a Repair, how many have been through this `stage`.
+// `short_plates` counts the worn patches that he has left short of whole on the player's orders, for
+// want of scrapings.
 pub type Worker {
   pub readonly at: Vec2,
   pub readonly velocity: Vec2 = Vec2.zero(),
   pub readonly plan: List<Job> = [],
   spent: F32 = 0,
+  pub readonly stage: Stage = :rig,
   pub readonly done: Size = 0,
   pub readonly short_plates: Size = 0,
 }
@@ -29,12 +31,16 @@ pub fn Worker.is_working(self) -> Bool { @job() is some(job) and @spent > job.de
 
 pub fn Worker.has_order(self) -> Bool { @job()?.is_ordered == true }
 
+// His sheet covers the patches of the Repair in hand, from when he arrives. It's kept nowhere else,
+// so it can't be left behind.
+pub fn Worker.has_sheet(self) -> Bool { @job()?.tool == Tool.repair and @spent > 0 }
+
 // These go ahead of anything that's planned. A job that's interrupted is later begun again.
 pub fn Worker.take_on(edit self, jobs: List<Job>) {
   proved require every job in jobs { is_well_formed(job) }
 
   @plan = jobs + @plan
-  (@spent, @done) = (0, 0)
+  (@spent, @stage, @done) = (0, :rig, 0)
 }
 
 // Drops the player's jobs or the foreman's. Returns how many blocks of zinc that frees.
@@ -42,7 +48,7 @@ pub fn Worker.drop_jobs(edit self, are_ordered: Bool) -> Size {
   claim identical(@plan, (old @plan).filter(job => job.is_ordered != are_ordered))
   claim blocks_for(@plan) + result == blocks_for(old @plan)
 
-  if @job()?.is_ordered == are_ordered { (@spent, @done) = (0, 0) }
+  if @job()?.is_ordered == are_ordered { (@spent, @stage, @done) = (0, :rig, 0) }
   freed = @plan.count(job => job.tool == :zinc and job.is_ordered == are_ordered)
   @plan.retain(job => job.is_ordered != are_ordered)
   freed
@@ -52,7 +58,7 @@ pub fn Worker.drop_jobs(edit self, are_ordered: Bool) -> Size {
 // washed before it's painted. Returns how many blocks of zinc that frees.
 pub fn Worker.give_up(edit self, patches: [Size]) -> Size {
   if not @has_order() and @job() is some(job) and job.patches.any(spot => patches.has(spot)) {
-    (@spent, @done) = (0, 0)
+    (@spent, @stage, @done) = (0, :rig, 0)
   }
 
   for edit job in @plan {
@@ -98,7 +104,8 @@ pub fn Worker.step(edit self, edit bridge: Bridge, seconds: F32) {
   if @spent == 0 and (job.at - @at).length() > 1.5 { return }
 
   @spent += seconds
-  progress = saturate((@spent - job.delay) * job.pace / job.tool.seconds)
+  progress = saturate((@spent - job.delay) * job.pace / job.tool.seconds - F32(Int(@stage)))
+  tool = job.tool_at(@stage)
   due = (progress * F32(job.patches.size)).to_int_clamped(0, job.patches.size)
   var short = 0
   for spot in job.patches[@done..due] {
@@ -108,7 +115,7 @@ pub fn Worker.step(edit self, edit bridge: Bridge, seconds: F32) {
     }
 
     invariant if short > 0 {
-      job.is_ordered and job.tool == :plate and bridge.scrapings == 0
+      job.is_ordered and tool == :plate and bridge.scrapings == 0
     }
 
     invariant (short > 0)
@@ -118,15 +125,18 @@ pub fn Worker.step(edit self, edit bridge: Bridge, seconds: F32) {
           and Bridge.plate(at: at) called
       })
 
-    if job.is_ordered and job.tool == :plate and bridge.is_short_for(spot) { short += 1 }
-    job.apply(edit bridge, spot)
+    if job.is_ordered and tool == :plate and bridge.is_short_for(spot) { short += 1 }
+    job.apply(edit bridge, spot, @stage)
   }
 
   @short_plates += short
   @done = due
-  if progress == 1 {
+  if progress != 1 { return }
+  if job.tool == :repair and @stage != :take_down {
+    (@stage, @done) = (Stage.all[Int(@stage) + 1], 0)
+  } else {
     _ = @plan.remove(0)
-    (@spent, @done) = (0, 0)
+    (@spent, @stage, @done) = (0, :rig, 0)
   }
 }
 

@@ -110,7 +110,7 @@ fn World.tick(edit self) {
   claim Bridge.corrode.calls.size == 1
 
   @ticks += 1
-  @bridge.expose(@weather().air())
+  @bridge.expose(@weather().air(), sheeted: @crew.sheeted())
   @bridge.corrode()
   if @ticks % ticks_per_creep == 0 {
     @bridge.creep()

@@ -1,7 +1,7 @@
 // The crew in their bosun's chairs, the cable that they hang from, and the zinc that they bolt on.
 import shading { Rgb, Vec2, cos, gray, rgb, sin, sqrt, srgb, vec2 }
 import /site/src/design
-import /site/src/job { Job, place_of }
+import /site/src/job { Job, Stage, place_of }
 import /site/src/rules/bridge { Bridge }
 import /site/src/rules/patch { zinc_block }
 import /site/src/worker { Worker }
@@ -58,7 +58,7 @@ pub fn add_worker(edit shapes: List<Shape>, worker: Worker, number: Size, light:
   tip = if worker.is_working() { worker.at + stroke } else { seat + vec2(3.6, -1.8) }
   shoulder = seat + vec2(0.1, -2.3)
   hand = shoulder.mix(tip, 0.55)
-  if worker.job() is some(job) { add_tool(edit shapes, job, seat, hand, tip) }
+  if worker.job() is some(job) { add_tool(edit shapes, job, worker.stage, seat, hand, tip) }
   shapes.push(line(shoulder, hand, 0.85, oilskin * 0.8))
   shapes.push(dot(hand, 0.45, skins[number % skins.size]))
   shapes.push(halo(seat + vec2(2.6, -3), 10, rgb(0.3, 0.24, 0.14) * light.night))
@@ -86,9 +86,9 @@ fn add_body(edit shapes: List<Shape>, seat: Vec2, number: Size, light: Light) {
   ])
 }
 
-fn add_tool(edit shapes: List<Shape>, job: Job, seat: Vec2, hand: Vec2, tip: Vec2) {
+fn add_tool(edit shapes: List<Shape>, job: Job, stage: Stage, seat: Vec2, hand: Vec2, tip: Vec2) {
   shapes.push(line(hand, tip, 0.35, wood))
-  match job.tool {
+  match job.tool_at(stage) {
     :scrape => shapes.push(box(tip, vec2(0.7, 1.5), gray(0.8)))
     :wash => {
       shapes.push(line(hand, tip, 0.5, rgb(0.8, 0.55, 0.1)))
@@ -102,6 +102,12 @@ fn add_tool(edit shapes: List<Shape>, job: Job, seat: Vec2, hand: Vec2, tip: Vec
     }
     :zinc => shapes.push(box(tip, vec2(2.2, 1.2), gray(0.85), corner: 0.3))
     :plate => shapes.push(box(tip, vec2(1.5, 0.9), iron))
+    // Between the hand tools he has a blower of hot air, or else the sheet's rope.
+    :repair if stage == :dry => {
+      shapes.push(line(hand, tip, 1, iron))
+      shapes.push(halo(tip, 3.5, rgb(0.9, 0.35, 0.05)))
+    }
+    :repair => shapes.push(line(hand, tip, 0.5, rope))
   }
 }
 

@@ -13,6 +13,7 @@ pub fn Mark.new(job: Job, is_pointer: Bool) -> Mark {
     :paint => srgb(job.coat.tin.color) * 1.6
     :zinc => rgb(0.3, 1, 0.8)
     :plate => rgb(1, 0.6, 0.9)
+    :repair => rgb(0.55, 0.45, 1)
   }
 
   Mark { at: job.at, radius: F32(max(job.tool.radius, 2)) + 0.5, color, is_pointer }

@@ -58,7 +58,10 @@ fn Specks.add_work(edit self, worker: Worker, bridge: Bridge, seconds: F32) {
   // What flies off comes from the patch that's next to be worked.
   spot = job.patches[min(worker.done, job.patches.size - 1)]
   patch = bridge.patches[spot]
-  (kind, color, rate) = match job.tool {
+  tool = job.tool_at(worker.stage)
+  (kind, color, rate) = match tool {
+    // Nothing flies from a sheet that's being rigged, or from steel that's being dried.
+    :repair => return
     :scrape if patch.rust > 20_000 => (Kind.flake, rgb(0.75, 0.2, 0.03), F32(70))
     :scrape if patch.paint > 0 => (Kind.flake, srgb(patch.coat.tin.color), F32(50))
     :wash => (Kind.drop, water, F32(220))
@@ -68,7 +71,7 @@ fn Specks.add_work(edit self, worker: Worker, bridge: Bridge, seconds: F32) {
 
   for _ in 0..@how_many(rate * seconds * (0.4 + job.pace * 0.6)) {
     at = place_of(bridge.layout, spot).mix(job.at, 0.5) + @scatter()
-    velocity = @scatter() * (if job.tool == :paint { 2 } else { 12 }) - vec2(0, 4)
+    velocity = @scatter() * (if tool == :paint { 2 } else { 12 }) - vec2(0, 4)
     @all.push(Speck { kind, at, velocity, color })
   }
 }

@@ -75,6 +75,8 @@ pub fn Patch.is_worn(self) -> Bool { @steel * 100 < full_steel * worn_percent }
 // Bright steel has neither paint nor a crust of rust for salt to get beneath.
 pub fn Patch.is_bright(self) -> Bool { @paint == 0 and @rust < 20_000 }
 
+pub fn Patch.is_fit_to_paint(self) -> Bool { @is_bright() and not @is_wet() and @all_salt() == 0 }
+
 // How salty the steel itself is.
 pub fn Patch.saltiness(self) -> Level {
   level(if @paint == 0 { @all_salt() } else { @buried_salt })

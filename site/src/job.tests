@@ -1,0 +1,187 @@
+// A Repair from start to finish, in the whole world.
+import ./crew { Crew }
+import ./rules/coat { Tin }
+import ./rules/sketch { sketch }
+import ./rules/wetting { Air }
+import ./world { World }
+
+// A new game with no foreman, this many seconds in.
+fn game_at(seconds: Int) -> World {
+  var world = World()
+  world.set_foreman(false)
+  for _ in 0..seconds * 10 { world.step(0.1) }
+  world
+}
+
+// Clicks at (97, 97), and returns the patches that the order covers.
+fn click_foot(edit world: World, tool: Tool, tin: Tin = :red) -> List<Size> {
+  spot = world.bridge.layout.find(97, 97) else panic("that's a tower's foot")
+  job = Job(tool, world.bridge.layout, spot, Coat { tin })
+  world.order(job)
+  job.patches
+}
+
+fn is_red(patch: Patch) -> Bool { patch.coat.tin == :red and patch.paint > 0 }
+
+// Paint seals in whatever it finds, so a new coat shows what the steel was like.
+fn was_fit(patch: Patch) -> Bool {
+  patch.all_salt() == 0 and not patch.is_wet() and patch.rust < 20_000
+}
+
+fn metal_adds_up(bridge: Bridge) -> Bool {
+  bridge.patches.sum(patch => patch.steel + patch.rust + patch.stain) + bridge.scrapings
+    == 9123 * 6_000_000
+}
+
+// Sees one Repair through, and returns how many seconds its sheet was up for.
+fn watch_repair(edit world: World, patches: [Size], step: F64) -> F64 {
+  var seconds = 0.0
+  while not world.crew.outstanding().is_empty() {
+    unpainted = patches.filter(at => not is_red(world.bridge.patches[at]))
+    ticks = world.ticks
+    world.step(step)
+    if not world.crew.sheeted().is_empty() {
+      expect world.crew.sheeted() == patches
+      seconds += step
+    }
+
+    // Salt may creep under the new paint in the very next tick.
+    for patch in unpainted.map(at => world.bridge.patches[at]).filter(is_red) {
+      expect world.ticks > ticks or was_fit(patch)
+    }
+  }
+
+  expect world.crew.sheeted().is_empty() and metal_adds_up(world.bridge)
+  expect patches.all(at => is_red(world.bridge.patches[at]))
+  seconds
+}
+
+test "a Repair of a tower's foot plates its 30 worn patches, and paints all 69 under a sheet" {
+  var world = game_at(0)
+  patches = click_foot(edit world, :repair)
+  worn = patches.filter(at => world.bridge.patches[at].steel < 5_400_000)
+  expect (patches.size, worn.size, world.crew.outstanding().size) == (69, 30, 1)
+  expect world.crew.sheeted().is_empty()
+
+  expect 5.0 <= watch_repair(edit world, patches, 0.01) <= 20.0
+  expect worn.all(
+    at => world.bridge.patches[at].is_plated and not world.bridge.patches[at].is_worn()
+  )
+  expect world.crew.short_plates() == 0
+}
+
+test "in rain or fog it takes 5 to 20 seconds too, at any frame rate" {
+  set_time_limit(240s)
+  var world = game_at(each(155, 215))
+  patches = click_foot(edit world, :repair)
+  expect 5.0 <= watch_repair(edit world, patches, each(0.004, 0.1)) <= 20.0
+}
+
+fn salt_on(world: World, patches: [Size]) -> List<Int> {
+  patches.map(at => world.bridge.patches[at].salt)
+}
+
+test "a Repair that has begun is finished in a gale, whose salt lands only once the sheet is down" {
+  set_time_limit(120s)
+  var world = game_at(58)
+  patches = click_foot(edit world, :repair)
+  while world.crew.sheeted().is_empty() { world.step(0.1) }
+  while world.crew.workers.all(worker => worker.stage != :dry) { world.step(0.1) }
+  while not world.crew.sheeted().is_empty() {
+    expect salt_on(world, patches).max() == 0
+    world.step(0.1)
+  }
+
+  expect 60.0 < world.time < 90.0 and patches.all(at => is_red(world.bridge.patches[at]))
+  world.step(0.1)
+  expect salt_on(world, patches).all(salt => salt > 0)
+}
+
+test "canceling takes the sheet down at once, and leaves bare steel in the rain" {
+  set_time_limit(120s)
+  var world = game_at(155)
+  patches = click_foot(edit world, :repair)
+  while world.crew.workers.all(worker => worker.stage != :paint) { world.step(0.1) }
+  expect patches.count(at => world.bridge.patches[at].water == 0) == 69
+
+  world.cancel_orders()
+  expect world.crew.outstanding().is_empty() and world.crew.sheeted().is_empty()
+  for _ in 0..30 { world.step(0.1) }
+  expect patches.all(
+    at => world.bridge.patches[at].paint == 0 and world.bridge.patches[at].water >= 1500
+  )
+  expect metal_adds_up(world.bridge)
+
+  // The next one starts from the beginning.
+  _ = click_foot(edit world, :repair)
+  expect 5.0 <= watch_repair(edit world, patches, 0.05) <= 20.0
+}
+
+// The crew works in heavy rain, for one tick.
+fn work_in_rain(edit crew: Crew, edit bridge: Bridge) {
+  crew.step(edit bridge, 0.1)
+  bridge.expose(Air { rain: 10_000 }, sheeted: crew.sheeted())
+  bridge.corrode()
+}
+
+fn repair_crew(bridge: Bridge, spot: Size) -> Crew {
+  var crew = Crew()
+  crew.set_foreman(false)
+  crew.order(Job(:repair, bridge.layout, spot, Coat { tin: :red }))
+  crew
+}
+
+test "drying the middle of a row cuts the steel beyond it off from its zinc" {
+  var bridge = Bridge(sketch(["0".repeat(15)]))
+  bridge.bolt_zinc(0)
+  var crew = repair_crew(bridge, 7)
+  while crew.workers.all(worker => worker.stage != :dry) { work_in_rain(edit crew, edit bridge) }
+  expect bridge.covers.all(cover => cover is not none)
+
+  while crew.workers.all(worker => worker.stage != :paint) { work_in_rain(edit crew, edit bridge) }
+  expect bridge.covers[..3].all(cover => cover is not none)
+  expect bridge.patches[12..].all(patch => patch.is_wet())
+    and bridge.covers[3..].all(cover => cover is none)
+}
+
+test "a Repair leaves zinc on, and touches no other patch" {
+  var bridge = Bridge(sketch(["0".repeat(15)]))
+  for at in 0..15 { bridge.age(at, 5000, 70, 700_000) }
+  bridge.bolt_zinc(7)
+  before = copy bridge.patches
+  var crew = repair_crew(bridge, 7)
+  for _ in 0..200 { crew.step(edit bridge, 0.1) }
+  expect bridge.patches[7] == Patch { coat: Coat { tin: :red }, zinc: 45_000_000, is_plated: true }
+  expect bridge.patches[..3] == before[..3] and bridge.patches[12..] == before[12..]
+}
+
+test "an empty barge is counted, and doesn't stop the rest" {
+  var bridge = Bridge(sketch(["0.........0"]))
+  for at in 0..2 { bridge.age(at, 0, 70, 1_000_000) }
+  bridge.scrape(0)
+  bridge.plate(1)
+  var crew = repair_crew(bridge, 0)
+  for _ in 0..200 { crew.step(edit bridge, 0.1) }
+  expect crew.short_plates() == 1
+  expect bridge.patches[0] == Patch { steel: 5_000_000, coat: Coat { tin: :red } }
+}
+
+type Spoiler = salt | rust | water | paint
+
+test "a patch that's spoiled just before it's painted is prepared again" {
+  var bridge = Bridge(sketch(["0"]))
+  var crew = repair_crew(bridge, 0)
+  while crew.workers.all(worker => worker.stage != :paint) { crew.step(edit bridge, 0.1) }
+  match each(Spoiler.salt, :rust, :water, :paint) {
+    :salt => bridge.age(0, 0, 1, 0)
+    :rust => bridge.age(0, 0, 0, 20_000)
+    :water => bridge.wash(0)
+    :paint => {
+      bridge.paint(0, Coat {})
+      bridge.age(0, 0, 0, 500)
+    }
+  }
+
+  for _ in 0..30 { crew.step(edit bridge, 0.1) }
+  expect bridge.patches[0] == Patch { steel: bridge.patches[0].steel, coat: Coat { tin: :red } }
+}
