@@ -357,3 +357,50 @@ test "the foreman plans nothing on an order's patches until that's finished" (
     }
   }
 }
+
+test "a Repair is refused only if the list is full, and then leaves the foreman's plans alone" {
+  var bridge = shabby_joints(), crew = Crew()
+  crew.step(edit bridge, 0.05)
+  job = Job { ..crew.jobs()[0], tool: :repair, pace: 1 }
+  far_off = Job {
+    ..job,
+    tool: :wash,
+    at: vec2(0, 0),
+    patches: [if job.patches.has(0) { 63 } else { 0 }],
+  }
+
+  for _ in 0..150 { crew.order(far_off) }
+  before = copy crew.workers
+  expect crew.order(job) fails Refusal.too_many_orders
+  expect crew.workers == before
+
+  crew.cancel_orders()
+  expect crew.order(job) succeeds
+  expect crew.workers != before
+}
+
+test "a Repair counts as both a scrape and a wash, whether it's refused or taken" {
+  var bridge = rusty_beam(), crew = crew_alone()
+  crowd(edit crew, bridge, 0)
+  expect crew.order(Job(:repair, bridge.layout, 100)) fails Refusal.too_many_orders
+  work(edit crew, edit bridge, 60)
+  expect crew.order(Job(:paint, bridge.layout, 100)) fails Refusal.unprepared
+
+  crew.order(Job(:repair, bridge.layout, 100))
+  expect crew.order(Job(:paint, bridge.layout, 100)) succeeds
+
+  // A scrape and a wash that find no room lose nothing, since the Repair is still to come.
+  crowd(edit crew, bridge, 0)
+  for tool in [Tool.scrape, :wash] { expect crew.order(Job(tool, bridge.layout, 100)) fails _ }
+  work(edit crew, edit bridge, 60)
+  expect crew.order(Job(:paint, bridge.layout, 100)) succeeds
+}
+
+test "a second Repair of the same patches waits for the first, and one beside them doesn't" {
+  var bridge = rusty_beam(), crew = crew_alone()
+  for spot in [100, 108, 91] { crew.order(Job(:repair, bridge.layout, spot)) }
+  work(edit crew, edit bridge, 5)
+  expect crew.sheeted().sorted() == List.filled_by(18, k => 87 + k)
+  work(edit crew, edit bridge, 10)
+  expect crew.sheeted() == List.filled_by(9, k => 104 + k)
+}

@@ -100,7 +100,7 @@ fn obey(command: controls.Command, edit world: World, edit stroke: Stroke?) {
       stroke = Stroke(tool, Coat { tin, batch: u8.wrap(world.ticks / 600) }, at)
     :drag(at) => if edit stroke is some(current) {
       for job in current.move_to(world.bridge.layout, at) {
-        world.order(job) catch refusal {
+        current.order(edit world, job) catch refusal {
           // A drag with Plate is expected to cross sound steel on its way.
           if refusal == :nothing_worn {
             current.note_needless()

@@ -11,17 +11,19 @@ pub fn Preparation.new() -> Preparation { Preparation {} }
 // `waiting` has the orders that the crew has taken. Even if this job was refused, others there may
 // cover some of its patches.
 pub fn Preparation.note(edit self, job: Job, waiting: [Job]) {
-  if job.tool is not (:scrape | :wash) { return }
-  nearby = waiting.filter(other => other.tool is (:scrape | :wash) and other.overlaps(job))
+  if not prepares(job.tool) { return }
+  nearby = waiting.filter(other => prepares(other.tool) and other.overlaps(job))
   for spot in job.patches {
     steps = nearby.filter_map(other => if other.patches.has(spot) { other.tool } else { none })
-    if job.tool == :wash {
-      @was_taken[(:wash, spot)] = steps.last() == Tool.wash
-    } else {
-      @note_scrape(spot, steps.has(:scrape))
-    }
+    if scrapes(job.tool) { @note_scrape(spot, steps.any(scrapes)) }
+    if washes(job.tool) { @was_taken[(:wash, spot)] = steps.last() is some(last) and washes(last) }
   }
 }
+
+// A Repair counts as a scrape and then a wash.
+fn scrapes(tool: Tool) -> Bool { tool is (:scrape | :repair) }
+fn washes(tool: Tool) -> Bool { tool is (:wash | :repair) }
+fn prepares(tool: Tool) -> Bool { scrapes(tool) or washes(tool) }
 
 // A scrape that comes late uncovers salt that any earlier wash has missed.
 fn Preparation.note_scrape(edit self, spot: Size, is_taken: Bool) {

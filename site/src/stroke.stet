@@ -1,15 +1,16 @@
 // Turns one press and drag of the pointer into a row of jobs.
 import shading { Vec2 }
-import ./job { Job, Tool, spot_near }
+import ./job { Job, Tool, is_well_formed, spot_near }
 import ./rules/coat { Coat }
 import ./rules/layout { Layout }
+import ./world { World }
 
 // Every tool shares this, so the same drag puts its jobs on the same spots, and a tool that reaches
 // as far as another covers all that the other does.
 const spacing = 4.0
 
 // `last_job` is where the latest job was placed. `placed` counts the jobs, and `needless` those
-// that had no worn steel to plate.
+// that had no worn steel to plate. `repaired` has the patches of its Repairs that were taken.
 pub type Stroke {
   tool: Tool,
   coat: Coat,
@@ -17,6 +18,7 @@ pub type Stroke {
   last_job: Vec2? = none,
   placed: Size = 0,
   needless: Size = 0,
+  repaired: Set<Size> = Set(),
 }
 
 pub fn Stroke.new(tool: Tool, coat: Coat, at: Vec2) -> Stroke { Stroke { tool, coat, at } }
@@ -39,6 +41,18 @@ pub fn Stroke.move_to(edit self, layout: Layout, end: Vec2) -> List<Job> {
   @at = end
   @placed += jobs.size
   jobs
+}
+
+// Orders one of its jobs. A Repair would scrape off the coat of the one before, so it leaves out
+// the patches that any such has, and orders nothing if that's all of them.
+pub fn Stroke.order(edit self, edit world: World, job: Job) {
+  proved require is_well_formed(job)
+
+  if job.tool != :repair { return world.order(job) }
+  patches = job.patches.filter(spot => not @repaired.has(spot))
+  if patches.is_empty() { return }
+  world.order(Job { ..job, patches })
+  @repaired.extend(patches)
 }
 
 pub fn Stroke.note_needless(edit self) { @needless += 1 }

@@ -47,3 +47,71 @@ test "a drag of any shape washes all that it works, and scrapes all that it pain
   for tool in [Tool.scrape, :paint, :plate] { expect washed.has_all(covered(layout, tool, path)) }
   expect covered(layout, :scrape, path).has_all(covered(layout, :paint, path))
 }
+
+// Drags Repair through these points, and goes on past any orders that are refused.
+fn drag_repair(edit stroke: Stroke, edit world: World, path: [Vec2]) {
+  for point in path {
+    for job in stroke.move_to(world.bridge.layout, point) {
+      stroke.order(edit world, job) catch _ { continue }
+    }
+  }
+}
+
+test "a drag with Repair gives each patch that Paint would cover to the first order to reach it" (
+  start: (u8, u8),
+  turns: [(u8, u8); 4],
+) {
+  set_time_limit(120s)
+  path = ([start] + turns[..]).map(((x, y)) => vec2(70, 45) + vec2(F32(x), F32(y)) / 4)
+  var world = World(), stroke = Stroke(:repair, Coat {}, path[0])
+  drag_repair(edit stroke, edit world, path)
+
+  var painting = Stroke(:paint, Coat {}, path[0]), reached = List<Size>(), expected = List<Job>()
+  for point in path {
+    for job in painting.move_to(world.bridge.layout, point) {
+      patches = job.patches.filter(spot => not reached.has(spot))
+      reached.extend(patches)
+      if patches.size > 0 {
+        expected.push(Job { ..job, tool: :repair, patches, is_ordered: true })
+      }
+    }
+  }
+
+  expect world.crew.orders == expected
+}
+
+test "a Repair that's refused leaves its patches to a later one in the same drag" {
+  var world = World(), stroke = Stroke(:repair, Coat {}, vec2(100, 72))
+  for _ in 0..149 { world.order(Job(:wash, world.bridge.layout, 0)) }
+  drag_repair(edit stroke, edit world, [vec2(130, 72)])
+  expect world.crew.orders.size == 150
+
+  for _ in 0..50 { world.step(0.1) }
+  drag_repair(edit stroke, edit world, [vec2(100, 72)])
+  patches = world.crew.outstanding().filter(job => job.tool == :repair).flat_map(job => job.patches)
+  expect patches.size == Set.of(patches).size
+  expect Set.of(patches)
+    .has_all(covered(world.bridge.layout, :paint, [vec2(100, 72), vec2(120, 72)]))
+}
+
+test "the crew shares a drag along the deck in the rain, and its repair lasts" {
+  set_time_limit(240s)
+  var world = World(), stroke = Stroke(:repair, Coat { tin: :red }, vec2(100, 72))
+  world.set_foreman(false)
+  for _ in 0..1550 { world.step(0.1) }
+  drag_repair(edit stroke, edit world, [vec2(130, 72)])
+  patches = world.crew.orders.flat_map(job => job.patches)
+  expect (world.crew.orders.size, patches.size) == (8, 234)
+
+  var most_sheets = 0, red = List<Size>()
+  while not world.crew.outstanding().is_empty() {
+    world.step(0.1)
+    most_sheets = max(most_sheets, world.crew.workers.count(worker => worker.has_sheet()))
+    expect red.all(at => world.bridge.patches[at].paint > 9000)
+    red = patches.filter(at => world.bridge.patches[at].coat.tin == :red)
+  }
+
+  expect (most_sheets, red.size) == (4, 234)
+  for _ in 0..1800 { world.step(0.1) }
+  expect patches.count(at => world.bridge.patches[at].all_rust() > 60_000) < 60
+}

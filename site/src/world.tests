@@ -100,7 +100,7 @@ fn drag(edit world: World, tool: Tool, path: [Vec2]) {
   var stroke = Stroke(tool, Coat { tin: :red }, path[0])
   for point in path {
     for job in stroke.move_to(world.bridge.layout, point) {
-      world.order(job) catch _ { continue }
+      stroke.order(edit world, job) catch _ { continue }
     }
   }
 }
