@@ -127,7 +127,7 @@ fn Crew.drop_jobs(edit self, are_ordered: Bool) {
   for edit worker in @workers { @zinc += worker.drop_jobs(are_ordered) }
 }
 
-pub fn Crew.step(edit self, edit bridge: Bridge, seconds: F32) {
+pub fn Crew.step(edit self, edit bridge: Bridge, seconds: F32, is_gale: Bool = false) {
   spec was = old bridge.patches
   claim is_only_worked_on(old bridge, bridge)
 
@@ -155,8 +155,9 @@ pub fn Crew.step(edit self, edit bridge: Bridge, seconds: F32) {
     if @zinc < most_zinc { @zinc += 1 }
   }
 
-  @hand_out_order()
-  if @has_foreman and @orders.is_empty() { @find_work(bridge) }
+  held = if is_gale { @held_by_gale() } else { [] }
+  @hand_out_order(held)
+  if @has_foreman and @orders.size == held.size { @find_work(bridge) }
   for edit worker in @workers { worker.step(edit bridge, seconds) }
 }
 
@@ -168,20 +169,32 @@ fn Crew.find_work(edit self, bridge: Bridge) {
   @workers[idle].take_on(plan)
 }
 
+// The positions of the orders that a gale holds up: each Repair, and any work that has to follow
+// such an order on the same patches.
+fn Crew.held_by_gale(self) -> List<Size> {
+  var held = List<Size>()
+  for position, job in @orders {
+    if job.tool == :repair or held.any(k => must_follow(job, @orders[k])) { held.push(position) }
+  }
+
+  held
+}
+
 // Gives the oldest order that can be started to the nearest worker who is free for it.
-fn Crew.hand_out_order(edit self) {
+fn Crew.hand_out_order(edit self, held: [Size]) {
   free = List.filled_by(@workers.size, k => k).filter(k => not @workers[k].has_order())
   if free.is_empty() { return }
-  next = List.filled_by(@orders.size, k => k).first_where(k => @can_start(k)) else return
+  ready = List.filled_by(@orders.size, k => k).filter(k => not held.has(k))
+  next = ready.first_where(k => @can_start(k, ready)) else return
   job = @orders.remove(next)
   nearest = free.min_by(k => (@workers[k].at - job.at).length().to_int_clamped()) else return
   @workers[nearest].take_on([job])
 }
 
 // Work on one spot is done in the order that it was asked for, so paint never overtakes a wash.
-fn Crew.can_start(self, position: Size) -> Bool {
+fn Crew.can_start(self, position: Size, ready: [Int]) -> Bool {
   job = @orders[position]
-  not @orders[..position].any(earlier => must_wait(job, earlier))
+  not ready.any(k => k < position and must_wait(job, @orders[k]))
     and not @workers.any(worker => worker.has_order() and must_wait(job, worker.plan[0]))
 }
 
@@ -190,4 +203,8 @@ fn Crew.can_start(self, position: Size) -> Bool {
 fn must_wait(job: Job, earlier: Job) -> Bool {
   if job.tool == :repair or earlier.tool == :repair { return job.shares_patch_with(earlier) }
   job.overlaps(earlier) and (job.tool, job.coat) != (earlier.tool, earlier.coat)
+}
+
+fn must_follow(job: Job, earlier: Job) -> Bool {
+  must_wait(job, earlier) and job.shares_patch_with(earlier)
 }

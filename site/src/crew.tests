@@ -11,8 +11,8 @@ fn rusty_beam() -> Bridge {
 
 fn crew_alone() -> Crew { Crew { ..Crew(), has_foreman: false } }
 
-fn work(edit crew: Crew, edit bridge: Bridge, seconds: Int) {
-  for _ in 0..seconds * 20 { crew.step(edit bridge, 0.05) }
+fn work(edit crew: Crew, edit bridge: Bridge, seconds: Int, is_gale: Bool = false) {
+  for _ in 0..seconds * 20 { crew.step(edit bridge, 0.05, is_gale: is_gale) }
 }
 
 // What an order comes to, if nothing else happens meanwhile.
@@ -44,6 +44,7 @@ test "the nearest worker goes to an order, and does it only on arriving" {
 
 test "four workers at once leave what one would, doing the orders in turn" (
   orders: [(Tool, u8, Bool); 12],
+  gale_seconds: u8,
 ) {
   var bridge = rusty_beam(), expected = rusty_beam(), crew = crew_alone()
   for (tool, place, is_red) in orders {
@@ -55,6 +56,7 @@ test "four workers at once leave what one would, doing the orders in turn" (
     do_at_once(job, edit expected)
   }
 
+  work(edit crew, edit bridge, Int(gale_seconds) % 8, is_gale: true)
   work(edit crew, edit bridge, 150)
   expect bridge.patches == expected.patches
 }
@@ -403,4 +405,17 @@ test "a second Repair of the same patches waits for the first, and one beside th
   expect crew.sheeted().sorted() == List.filled_by(18, k => 87 + k)
   work(edit crew, edit bridge, 10)
   expect crew.sheeted() == List.filled_by(9, k => 104 + k)
+}
+
+test "a gale holds up just the part of a row of paint that has to follow a Repair" {
+  var bridge = rusty_beam(), crew = crew_alone()
+  crew.order(Job(:repair, bridge.layout, 100))
+  order_row(edit crew, edit bridge, :paint)
+
+  // The last paint that's held up reaches 112. The first wash does too, and the second is just
+  // clear.
+  for spot in [117, 118] { crew.order(Job(:wash, bridge.layout, spot)) }
+  crew.order(Job(:wash, bridge.layout, 94))
+  work(edit crew, edit bridge, 25, is_gale: true)
+  expect crew.outstanding().map(job => job.at.x) == [100, 100, 104, 108, 117, 94]
 }

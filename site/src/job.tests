@@ -185,3 +185,41 @@ test "a patch that's spoiled just before it's painted is prepared again" {
   for _ in 0..30 { crew.step(edit bridge, 0.1) }
   expect bridge.patches[0] == Patch { steel: bridge.patches[0].steel, coat: Coat { tin: :red } }
 }
+
+test "a Repair waits for a gale to pass, and so does the paint after it, but no other work" {
+  set_time_limit(120s)
+  var world = game_at(62)
+  world.set_foreman(true)
+  patches = click_foot(edit world, :repair)
+  _ = click_foot(edit world, :paint, tin: :yellow)
+  head = try world.bridge.layout.find(225, 15)
+  world.order(Job(:zinc, world.bridge.layout, head))
+  while world.time < 89.9 {
+    expect world.is_repair_held_up()
+      and world.crew.orders[..2].map(job => job.tool) == [:repair, :paint]
+    expect world.crew.sheeted().is_empty()
+    world.step(0.05)
+  }
+
+  // He had no plans at 62 s, and only he scrapes.
+  expect world.bridge.patches[head].zinc > 0 and world.bridge.scrapings > 0
+
+  while world.time < 90.0 { world.step(0.05) }
+  while not patches.all(at => is_red(world.bridge.patches[at])) {
+    expect not world.is_repair_held_up() and world.time < 115.0
+    world.step(0.05)
+  }
+
+  while not world.crew.outstanding().is_empty() { world.step(0.05) }
+  expect patches.all(at => world.bridge.patches[at].coat.tin == :yellow)
+}
+
+test "a worker who is on his way when a gale begins goes on" {
+  set_time_limit(120s)
+  var world = game_at(59)
+  for _ in 0..8 { world.step(0.1) }
+  patches = click_foot(edit world, :repair)
+  for _ in 0..3 { world.step(0.1) }
+  expect world.time > 60.0 and world.crew.sheeted().is_empty() and not world.is_repair_held_up()
+  expect 5.0 <= watch_repair(edit world, patches, 0.05) <= 20.0
+}

@@ -43,6 +43,12 @@ pub fn World.new() -> World { World { bridge: history.old_bridge() } }
 
 pub fn World.weather(self) -> Weather { weather.at(@time) }
 
+fn World.is_gale(self) -> Bool { weather.spell_at(@time) == :gale }
+
+pub fn World.is_repair_held_up(self) -> Bool {
+  @is_gale() and @crew.orders.any(job => job.tool == :repair)
+}
+
 // How much of the surface has enough rust on it to see.
 pub fn World.rusty_percent(self) -> Int {
   @bridge.patches.count(patch => patch.rust > 60_000) * 100 / @bridge.patches.size
@@ -89,7 +95,7 @@ pub fn World.step(edit self, seconds: F64) {
 
   @time += seconds
   @drift += seconds * (0.3 + F64(@weather().wind) * 2.0)
-  @crew.step(edit @bridge, F32(seconds))
+  @crew.step(edit @bridge, F32(seconds), is_gale: @is_gale())
   @railway.step(F32(seconds))
   while F64(@ticks + 1) * tick_seconds <= @time { @tick() }
 }
