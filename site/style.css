@@ -16,7 +16,8 @@ main > footer {
   display: grid; justify-items: center; gap: 6px;
   pointer-events: none;
 }
-.advice { margin: 0; padding: 2px 12px; border-radius: 12px; background: rgb(12 24 36 / 0.6); text-align: center; }
+.advice, .held-up { margin: 0; padding: 2px 12px; border-radius: 12px; background: rgb(12 24 36 / 0.6); text-align: center; }
+.held-up { background: #f0a23b; color: #1c1408; }
 .tools { display: flex; flex-wrap: wrap; justify-content: center; align-items: center; gap: 6px 18px; padding: 6px 12px; }
 .tools > div { display: flex; gap: 4px; }
 .tool {
@@ -88,7 +89,7 @@ header dd { margin: 0; text-align: right; font-variant-numeric: tabular-nums; wh
   .panel { padding: 6px 10px; }
   main > header { inset: 6px 6px auto; grid-template: "almanac books" auto "inspector books" 1fr / 1fr auto; gap: 6px; }
   h1 { font-size: 15px; }
-  header dl, .forecast, .advice, .inspector p { font-size: 11px; }
+  header dl, .forecast, .advice, .held-up, .inspector p { font-size: 11px; }
   .books { width: 150px; }
   .inspector { width: min(100%, 230px); }
   .tool { width: 45px; height: 46px; }
@@ -105,6 +106,12 @@ header dd { margin: 0; text-align: right; font-variant-numeric: tabular-nums; wh
   main > header { grid-template: "almanac inspector books" / auto 1fr auto; }
   .inspector { justify-self: center; }
   .advice { margin-left: 116px; }
+}
+@media (max-width: 499px) {
+  .held-up { margin-right: 116px; }  /* The zoom buttons are beside it. */
+}
+@media (max-height: 560px) and (max-width: 669px) {
+  .held-up { justify-self: end; margin-right: 116px; max-width: calc(100% - 350px); }  /* So is the inspector. */
 }
 @media (max-width: 399px) {
   main > header { grid-template-areas: "almanac books" "inspector inspector"; }

@@ -48,7 +48,7 @@ pub fn choose_tool(chosen: Tool?) { (@tool, @seconds_advised) = (chosen, 0.0) }
 
 pub fn choose_tin(chosen: Tin) {
   @tin = chosen
-  choose_tool(Tool.paint)
+  choose_tool(if @tool == Tool.repair { Tool.repair } else { Tool.paint })
 }
 
 pub fn count_frame(seconds: F64) { @seconds_advised += seconds }

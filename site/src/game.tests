@@ -335,3 +335,82 @@ test "no order is given from the moment that the GPU goes, even by a drag that's
   point(tab, 160.0, 40.0)
   expect not orders_unseen(tab, () => point(tab, 95.0, 25.0))
 }
+
+test "7 chooses Repair, which keeps to a new color, and works under a sheet with no notice" {
+  set_time_limit(720s)
+  tab = open_paused()
+  tab.click("Buoy yellow")
+  expect tab.attribute("Paint", "aria-pressed") == "true"
+  tab.press("7")
+  tab.click("Ferry blue")
+  expect tab.attribute("Repair", "aria-pressed") == "true"
+
+  touch(tab, 97.0, 97.0)
+  wait(100ms)
+  expect tab.is_visible("Cancel 1 order") and not tab.has_text(css(".inspector"), "sheet")
+  tab.click("Play")
+  point(tab, 97.0, 97.0)
+  for _ in 0..3 {
+    wait(3s)
+    expect tab.has_text(css(".inspector p"), "Under a sheet.") and tab.count(css(".toast")) == 0
+  }
+
+  wait(3s)
+  expect tab.is_visible("No orders")
+  expect tab.texts(css(".inspector p")) == ["Dry, so nothing is happening."]
+  expect tab.texts(css(".inspector dd"))[0] == "Ferry blue, 99% sound"
+}
+
+test "a drag with Repair orders each patch once, and has the usual notice when the list is full" {
+  set_time_limit(720s)
+  tab = open_paused()
+  tab.click("Repair")
+  point(tab, 100.0, 72.0)
+  tab.pointer_down()
+  for x in [128.0, 100.0] { point(tab, x, 72.0) }
+  tab.pointer_up()
+  wait(100ms)
+  expect tab.is_visible("Cancel 8 orders") and tab.count(css(".toast")) == 0
+
+  fill_the_list(tab)
+  wait_for_notices_to_go(tab)
+  expect tab.count(css(".toast")) == 0
+  tab.click("Repair")
+  touch(tab, 97.0, 97.0)
+  wait(100ms)
+  expect tab.is_visible("Cancel 150 orders")
+  expect tab.is_visible("The crew has all the orders that it can remember.")
+}
+
+const held_up = "A repair is waiting for the gale to pass."
+
+test "the page says that a repair is waiting, until it's canceled or the gale has passed" {
+  set_time_limit(720s)
+  tab = open_paused()
+  tab.click("Fast forward")
+  wait(62s / 5)
+  tab.click("Repair")
+  expect not tab.is_visible(held_up)
+  touch(tab, 97.0, 97.0)
+  wait(100ms)
+  expect tab.is_visible(held_up)
+  tab.click("Cancel 1 order")
+  wait(100ms)
+  expect not tab.is_visible(held_up)
+
+  touch(tab, 97.0, 97.0)
+  wait(100ms)
+  while tab.has_text(css(".forecast"), "Gale") {
+    expect tab.is_visible(held_up) and not tab.has_text(css(".inspector"), "sheet")
+    wait(200ms)
+  }
+
+  expect not tab.is_visible(held_up)
+  wait(1s)
+  expect tab.has_text(css(".inspector"), "Under a sheet.")
+  tab.click("Pause")
+  tab.click("Cancel 1 order")
+  point(tab, 97.0, 97.0)
+  wait(100ms)
+  expect tab.is_visible("No orders") and not tab.has_text(css(".inspector"), "sheet")
+}

@@ -29,6 +29,7 @@ live commands: List<Command<Action>> = [
   Command { id: :choose_tool(Tool.paint), label: "Paint", keys: "4" },
   Command { id: :choose_tool(Tool.zinc), label: "Zinc", keys: "5" },
   Command { id: :choose_tool(Tool.plate), label: "Plate", keys: "6" },
+  Command { id: :choose_tool(Tool.repair), label: "Repair", keys: "7" },
   Command { id: :choose_lens(:plain), label: "See by eye", keys: "e" },
   Command { id: :choose_lens(:salt), label: "See the salt", keys: "s" },
   Command { id: :choose_lens(:charge), label: "See the charge", keys: "c" },
@@ -88,6 +89,13 @@ pub view Help() {
         " Skip the wash, and the salt is still there under your new coat. Water is sealed in too, "
         "so let the steel dry before painting. Point at it, or tap it with Look, and wait until it "
         "reads " <q>"Dry"</q> ". In the Charge view, dry steel is dark gray."
+      </p>
+      <p>
+        <strong>"Repair"</strong>
+        " does it all in one order. A worker rigs a sheet against the weather, and then scrapes, "
+        "plates, washes, dries and paints in your color. It's slower than the hand tools, and nobody "
+        "sets out on one in a gale. Cover the whole sore, since rust creeps back from any that's "
+        "left beside it."
       </p>
       <p>
         <strong>"Zinc"</strong>

@@ -1,5 +1,5 @@
 import test_tabs { BoundingBox, BrowserTab, becomes_true, css, wait }
-import ./looking { open_world, point, touch }
+import ./looking { fast_forward, open_world, point, touch }
 
 with test_tabs
 
@@ -56,6 +56,19 @@ test "the advice for Plate, and the help, say how worn a patch has to be" {
   expect tab.has_text(css(".advice"), "less than 90% of its steel")
   tab.click("Help")
   expect tab.has_text(css(".help"), "less than 90% of its steel")
+}
+
+test "the advice for Repair, and the help, explain it and warn of the rust beside it" {
+  set_time_limit(720s)
+  tab = open_world()
+  tab.set_gpu_drawing(false)
+  tab.click("Repair")
+  tab.click("Help")
+  for place in [".advice", ".help"] {
+    for words in ["a sheet", "dries and paints", "creeps back from any that's left beside it"] {
+      expect tab.has_text(css(place), words)
+    }
+  }
 }
 
 test "a repair lasts if it's painted when the steel reads as the help says that it should" {
@@ -180,7 +193,7 @@ test "a phone on its side shows the line slow, and then close" {
 }
 
 // What's wrong with the page's layout in a window of this size.
-fn faults_at(tab: BrowserTab, width: Int, height: Int) -> List<Text> {
+fn faults_at(tab: BrowserTab, width: Int, height: Int, also: [Text] = []) -> List<Text> {
   tab.resize(width, height)
   tab.click("Paint")  // This has the longest advice.
   tab.point_at(css("canvas"), F64(width) / 2.0, F64(height) / 2.0)
@@ -190,7 +203,7 @@ fn faults_at(tab: BrowserTab, width: Int, height: Int) -> List<Text> {
   if not (tab.is_visible("The line") and tab.is_visible("Open")) { faults.push("no line's state") }
   if not tab.is_visible(css(".advice")) { return ["{width} by {height}: no advice"] + faults }
   if tab.overflows_horizontally(css(".tool", text: "Scrape")) { faults.push("a label is cut off") }
-  names = [".almanac", ".books", ".inspector", ".advice", ".tools", ".zoom button"]
+  names = [".almanac", ".books", ".inspector", ".advice", ".tools"][..] + also + [".zoom button"]
   for k, name in names {
     if tab.overflows_horizontally(css(name)) { faults.push("{name} is cut off") }
     for box in tab.bounding_boxes(css(name)) {
@@ -219,5 +232,18 @@ test "in any window, upright or sideways, every panel is whole and none covers a
   tab.set_gpu_drawing(false)
   tab.click("Charge")  // This has the longest legend.
   faults = windows.flat_map(((a, b)) => faults_at(tab, a, b) + faults_at(tab, b, a))
+  expect faults.join("\n") == ""
+}
+
+test "in any window, the word that a repair is waiting is whole and covers nothing" {
+  set_time_limit(720s)
+  tab = open_world()
+  tab.set_gpu_drawing(false)
+  fast_forward(tab, 62s)
+  for label in ["Pause", "Charge", "Repair"] { tab.click(label) }
+  touch(tab, 97.0, 97.0)
+  faults = windows.flat_map(
+    ((a, b)) => faults_at(tab, a, b, also: [".held-up"]) + faults_at(tab, b, a, also: [".held-up"])
+  )
   expect faults.join("\n") == ""
 }

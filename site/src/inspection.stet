@@ -4,7 +4,7 @@ import ./rules/patch { Patch, full, full_steel, wet_level, zinc_block }
 
 pub data Inspection { paint: Text, steel: Text, salt: Text, state: Text }
 
-pub fn Inspection.new(bridge: Bridge, spot: Size) -> Inspection {
+pub fn Inspection.new(bridge: Bridge, spot: Size, sheeted: [Size] = []) -> Inspection {
   patch = bridge.patches[spot]
   Inspection {
     paint: if patch.paint == 0 {
@@ -14,7 +14,7 @@ pub fn Inspection.new(bridge: Bridge, spot: Size) -> Inspection {
     },
     steel: "{patch.steel * 100 / full_steel}% left, {patch.all_rust() / 1000} kg of rust",
     salt: "{grams(patch.salt)} outside, {grams(patch.buried_salt)} buried",
-    state: state_of(bridge, spot),
+    state: (if sheeted.has(spot) { "Under a sheet. " } else { "" }) + state_of(bridge, spot),
   }
 }
 

@@ -38,3 +38,8 @@ test "it counts the blocks in a pile of zinc" {
   bridge.bolt_zinc(5)
   expect Inspection(bridge, 3).state == "Protected by zinc, of which 2.0 blocks are left."
 }
+
+test "it says when a patch is under a sheet" {
+  expect [2, 3].map(sheeted => Inspection(rained_on(), 2, sheeted: [sheeted]).state)
+    == ["Under a sheet. Wet, but only on the outside.", "Wet, but only on the outside."]
+}

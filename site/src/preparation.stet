@@ -16,7 +16,9 @@ pub fn Preparation.note(edit self, job: Job, waiting: [Job]) {
   for spot in job.patches {
     steps = nearby.filter_map(other => if other.patches.has(spot) { other.tool } else { none })
     if scrapes(job.tool) { @note_scrape(spot, steps.any(scrapes)) }
-    if washes(job.tool) { @was_taken[(:wash, spot)] = steps.last() is some(last) and washes(last) }
+    if washes(job.tool) {
+      @was_taken[(:wash, spot)] = steps.last() is some(last) and washes(last)
+    }
   }
 }
 

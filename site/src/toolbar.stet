@@ -18,6 +18,9 @@ table advice(tool: Tool?) -> Text {
 
 pub view Toolbar() {
   <footer>
+    if game.report.is_repair_held_up {
+      <p class="held-up" role="status">"A repair is waiting for the gale to pass."</p>
+    }
     <p class="advice" class.stale={controls.is_advice_stale}>{advice(controls.tool)}</p>
     <div class="panel tools">
       <div role="group" aria-label="Tools">

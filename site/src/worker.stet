@@ -6,9 +6,9 @@ import ./rules/bridge { Bridge, is_only_worked_on }
 const top_speed = 42.0
 
 // The first job in `plan` is the one in hand. `spent` is the time since arriving at it, and `done`
-// is how many of its patches are finished, or for a Repair, how many have been through this `stage`.
-// `short_plates` counts the worn patches that he has left short of whole on the player's orders, for
-// want of scrapings.
+// is how many of its patches are finished, or for a Repair, how many have been through this
+// `stage`. `short_plates` counts the worn patches that he has left short of whole on the player's
+// orders, for want of scrapings.
 pub type Worker {
   pub readonly at: Vec2,
   pub readonly velocity: Vec2 = Vec2.zero(),
@@ -114,9 +114,7 @@ pub fn Worker.step(edit self, edit bridge: Bridge, seconds: F32) {
       bridge.patches[at].steel == was[at].steel or Bridge.plate(at: at) called
     }
 
-    invariant if short > 0 {
-      job.is_ordered and tool == :plate and bridge.scrapings == 0
-    }
+    invariant if short > 0 { job.is_ordered and tool == :plate and bridge.scrapings == 0 }
 
     invariant (short > 0)
       == (job.is_ordered and any at in 0..was.size {
