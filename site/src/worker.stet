@@ -13,7 +13,7 @@ pub type Worker {
   pub readonly at: Vec2,
   pub readonly velocity: Vec2 = Vec2.zero(),
   pub readonly plan: List<Job> = [],
-  spent: F32 = 0,
+  pub readonly spent: F32 = 0,
   pub readonly stage: Stage = :rig,
   pub readonly done: Size = 0,
   pub readonly short_plates: Size = 0,

@@ -14,6 +14,7 @@ import ./light { Light }
 import ./marks { Mark }
 import ./sea
 import ./shape { Shape }
+import ./sheets
 import ./specks { Specks }
 import ./steel
 import ./stone { Stone }
@@ -80,9 +81,13 @@ pub fn Scene.draw(self, canvas: HTMLCanvasElement, world: World, viewpoint: View
     @draw_stones(edit pass, light)
     if seen_by != :plain {
       pass.fill_with_alpha(:alpha, _ => lens.backdrop.with_alpha(0.96))
+
+      // These views are for reading the steel, so the sheets go faintly behind it.
+      draw_sheets(edit pass, world, light, 0.25)
     }
 
     @draw_girders(edit pass, light, seen_by)
+    if seen_by == :plain { draw_sheets(edit pass, world, light, 1) }
     draw_marks(edit pass, world, viewpoint.aim, light)
     draw_shapes(edit pass, foreground(world, light, seen_by) + @specks.shapes(), light)
     if seen_by == :plain {
@@ -121,6 +126,18 @@ fn Scene.draw_stones(self, edit pass: RenderPass, light: Light) {
     :alpha,
     block => block.quad(),
     (pixel, block) => block.color_at(pixel.position_2d(), light),
+  )
+}
+
+fn draw_sheets(edit pass: RenderPass, world: World, light: Light, opacity: F32) {
+  pass.draw_quads(
+    gpu.Buffer.of(sheets.all(world.crew.workers, world.bridge.layout)),
+    :alpha,
+    sheet => sheet.quad(light),
+    (pixel, sheet) => {
+      color = sheet.color_at(pixel.position_2d(), light)
+      color.rgb().with_alpha(color.a * opacity)
+    },
   )
 }
 

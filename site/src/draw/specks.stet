@@ -30,7 +30,7 @@ pub fn Specks.new() -> Specks { Specks {} }
 pub fn Specks.step(edit self, world: World, seconds: F32) {
   weather = world.weather()
   for worker in world.crew.workers { @add_work(worker, world.bridge, seconds) }
-  @add_drips(world.bridge, seconds)
+  @add_drips(world.bridge, world.crew.sheeted(), seconds)
   @add_spray(weather, world.time, seconds)
 
   wind = vec2(weather.wind * 16, 0)
@@ -76,12 +76,13 @@ fn Specks.add_work(edit self, worker: Worker, bridge: Bridge, seconds: F32) {
   }
 }
 
-// Water drips from the lowest edges, in the color of any stain there.
-fn Specks.add_drips(edit self, bridge: Bridge, seconds: F32) {
+// Water drips from the lowest edges and from above a sheet, in the color of any stain there.
+fn Specks.add_drips(edit self, bridge: Bridge, sheeted: [Size], seconds: F32) {
   for _ in 0..@how_many(1200 * seconds) {
     spot = @rng.below(bridge.patches.size)
     patch = bridge.patches[spot]
-    if bridge.layout.drains[spot] is not none or patch.water < 2900 { continue }
+    if patch.water < 2900 { continue }
+    if bridge.layout.drains[spot] is some(below) and not sheeted.has(below) { continue }
     color = water.mix(rgb(1, 0.35, 0.05), saturate(F32(patch.stain) / wetting.deepest_stain))
     @all.push(Speck {
       kind: :drop,

@@ -1,4 +1,5 @@
 import /site/src/job { Job }
+import /site/src/rules/sketch { sketch }
 
 fn watch(edit world: World, edit specks: Specks, seconds: Int) {
   for _ in 0..seconds * 10 {
@@ -24,4 +25,12 @@ test "flakes fall from where a worker scrapes" {
   watch(edit world, edit specks, 2)
   flakes = specks.all.filter(speck => speck.kind == :flake)
   expect flakes.size > 10 and flakes.all(flake => (flake.at - vec2(225, 20)).length() < 18)
+}
+
+test "rain drips from the steel above a sheet, where it would otherwise run on down" {
+  var bridge = Bridge(sketch(["0", "0"])), open = Specks(), sheeted = Specks()
+  bridge.wash(0)
+  open.add_drips(bridge, [], 0.1)
+  sheeted.add_drips(bridge, [1], 0.1)
+  expect open.all.is_empty() and sheeted.all.size > 10
 }
