@@ -7,21 +7,42 @@ const whole_view = vec2(336, 170)
 const whole_middle = vec2(160, 68)
 const closest_zoom = 7.0
 
-// `aspect` is the window's width over its height, once that's known.
-pub type Camera { aspect: F32? = none, middle: Vec2 = whole_middle, pub readonly zoom: F32 = 1 }
+// The towers' heads and feet, which a short window has to fit between its panels.
+const highest_steel = 10.5
+const lowest_steel = 104.0
+
+// The pixels that the style sheet gives there to the weather's panel with a legend, and to the
+// tools.
+const panel_height = 94.0
+const toolbar_height = 78.0
+
+// `aspect` is the window's width over its height, once that's known. `above` and `below` are the
+// shares of its height that the bridge keeps out of, until it's zoomed in on.
+pub type Camera {
+  aspect: F32? = none,
+  above: F32 = 0,
+  below: F32 = 0,
+  middle: Vec2 = whole_middle,
+  pub readonly zoom: F32 = 1,
+}
 
 pub fn Camera.new() -> Camera { Camera {} }
 
-pub fn Camera.resize(edit self, aspect: F32) {
+// `height` is in the style sheet's pixels.
+pub fn Camera.resize(edit self, aspect: F32, height: F32) {
   // On an upright phone the whole bridge would be a thread, so that begins at one tower.
   if @aspect is none and aspect < 0.8 { (@zoom, @middle.x) = (2.5, design.towers[0]) }
   @aspect = aspect
+
+  // However short the window is, the bridge gets some of it.
+  (@above, @below) = (panel_height / max(height, 300), toolbar_height / max(height, 300))
   @stay_in_bounds()
 }
 
 fn Camera.whole_size(self) -> Vec2 {
   aspect = @aspect else 1.6
-  vec2(aspect, 1) * max(whole_view.x / aspect, whole_view.y)
+  between_panels = (lowest_steel - highest_steel) / (1 - @above - @below)
+  vec2(aspect, 1) * max(max(whole_view.x / aspect, whole_view.y), between_panels)
 }
 
 pub fn Camera.view(self) -> Camera2d {
@@ -44,5 +65,7 @@ pub fn Camera.drag(edit self, from: Vec2, to: Vec2, scale: F32 = 1) {
 
 fn Camera.stay_in_bounds(edit self) {
   slack = whole_view * (1 - 1 / @zoom) / 2
-  @middle = @middle.max(whole_middle - slack).min(whole_middle + slack)
+  clear_of_panel = highest_steel + (0.5 - @above) * @whole_size().y
+  home = vec2(whole_middle.x, min(whole_middle.y, clear_of_panel))
+  @middle = @middle.max(home - slack).min(home + slack)
 }

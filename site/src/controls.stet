@@ -63,7 +63,7 @@ pub fn set_speed(chosen: Speed) { @speed = chosen }
 
 pub fn take_commands() -> List<Command> { replace(edit @commands, []) }
 
-pub fn resize(aspect: F32) { @camera.resize(aspect) }
+pub fn resize(aspect: F32, height: F32) { @camera.resize(aspect, height) }
 
 // Keys and buttons work in fractions of the window, so they take its size to be 1 by 1.
 pub fn zoom_by(scale: F64) { follow(gestures.Motion { x: 0.5, y: 0.5, scale }, 1.0, 1.0) }

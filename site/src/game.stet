@@ -72,7 +72,7 @@ task play {
     if @picture != :shown { continue }
 
     graphics.resize_to_display(canvas, most_pixels: 3_000_000)
-    controls.resize(F32(canvas.width) / F32(max(canvas.height, 1)))
+    controls.resize(F32(canvas.width) / F32(max(canvas.height, 1)), F32(canvas.client_height))
     controls.count_frame(seconds)
     for command in controls.take_commands() { obey(command, edit world, edit stroke) }
     world.set_foreman(controls.has_foreman)

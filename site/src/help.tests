@@ -1,4 +1,5 @@
 import test_tabs { BoundingBox, BrowserTab, becomes_true, css, wait }
+import ./camera { Camera }
 import ./looking { fast_forward, open_world, point, touch }
 
 with test_tabs
@@ -120,6 +121,37 @@ test "on a small phone that's turned sideways, the zoom buttons cover no paint" 
   expect not tab.bounding_box("Zoom in").overlaps(tab.bounding_box("Buoy yellow"))
 }
 
+// The pixel at which a window of this size first shows a place in the world.
+fn pixel_in(width: Int, height: Int, x: F32, y: F32) -> (F64, F64) {
+  var camera = Camera()
+  camera.resize(F32(width) / F32(height), F32(height))
+  uv = (vec2(x, y) - camera.view().top_left) / camera.view().size
+  (F64(uv.x) * F64(width), F64(uv.y) * F64(height))
+}
+
+// Whether the page finds steel at this pixel, with no panel in the way.
+fn is_open_steel(tab: BrowserTab, at: (F64, F64)) -> Bool {
+  box = BoundingBox { x: at.0, y: at.1, width: 1.0, height: 1.0 }
+  if [".almanac", ".tools"].any(name => tab.bounding_box(css(name)).overlaps(box)) { return false }
+  tab.point_at(css("canvas"), at.0, at.1)
+  wait(100ms)
+  tab.count(css(".inspector")) == 1
+}
+
+test "a phone on its side shows the towers' heads below the weather, and their feet above the tools" {
+  set_time_limit(720s)
+  tab = open_world()
+  tab.set_gpu_drawing(false)
+  for label in ["Pause", "Charge"] { tab.click(label) }  // A legend makes the panel taller.
+  for (width, height) in [(760, 360), (568, 320), (667, 375), (915, 412)] {
+    tab.resize(width, height)
+    wait(100ms)
+    expect is_open_steel(tab, pixel_in(width, height, 73, 10.6))
+    expect is_open_steel(tab, pixel_in(width, height, 97, 103.2))
+    expect not is_open_steel(tab, pixel_in(width, height, 84, 108))
+  }
+}
+
 test "a phone on its side shows the line's state, and advice that a tap goes through" {
   set_time_limit(720s)
   tab = open_world()
@@ -132,7 +164,7 @@ test "a phone on its side shows the line's state, and advice that a tap goes thr
     expect tab.is_visible("Open") and tab.has_text(css(".advice"), "scrape first")
 
     // This is the foot of the west tower, which the advice lies over.
-    (x, y) = (F64(width) / 2.0 - F64(height) * 63.0 / 170.0, F64(height) * (0.5 + 31.0 / 170.0))
+    (x, y) = pixel_in(width, height, 97, 99)
     expect tab.bounding_box(css(".advice")).overlaps(BoundingBox { x, y, width: 1.0, height: 1.0 })
     tab.finger_down(css("canvas"), x, y)
     tab.finger_up()
