@@ -2,7 +2,7 @@
 import random { Rng }
 import shading { vec2 }
 import ./foreman
-import ./job { Job, blocks_for, is_well_formed }
+import ./job { Job, blocks_for, is_well_formed, repairs_in }
 import ./preparation { Preparation }
 import ./rules/bridge { Bridge, is_only_worked_on }
 import ./rules/patch { salt_in }
@@ -46,6 +46,19 @@ pub fn Crew.outstanding(self) -> List<Job> { @jobs().filter(job => job.is_ordere
 
 // The patches that are under a sheet.
 pub fn Crew.sheeted(self) -> List<Size> {
+  claim every worker in @workers {
+    if worker.has_sheet() {
+      every spot in worker.plan[0].patches { result.has(spot) }
+    }
+  }
+
+  // No sheet outlasts its order.
+  claim every spot in result {
+    any worker in @workers {
+      worker.has_order() and worker.plan[0].tool == :repair and worker.plan[0].patches.has(spot)
+    }
+  }
+
   var patches = List<Size>()
   for worker in @workers {
     if worker.has_sheet() { patches.extend(worker.plan[0].patches) }
@@ -104,6 +117,7 @@ pub fn Crew.cancel_orders(edit self) {
   // No order is left, and all the zinc that was set aside for them is back in the store.
   claim @orders.is_empty()
   claim every worker in @workers { worker.plan.all(job => not job.is_ordered) }
+  claim every worker in @workers { not worker.has_sheet() }
   claim @zinc
     == old @zinc
       + blocks_for(old @orders)
@@ -140,6 +154,9 @@ pub fn Crew.step(edit self, edit bridge: Bridge, seconds: F32, is_gale: Bool = f
     salt_in(bridge.patches[spot]) == salt_in(was[spot]) or Bridge.wash(at: spot) called
   }
 
+  // Nobody sets out on a Repair in a gale.
+  claim if is_gale { repairs_in(@orders) == repairs_in(old @orders) }
+
   // A block comes only in a delivery, and goes only by being bolted to the bridge.
   spec waited = old @since_delivery + seconds
   spec is_due = waited >= 25.0
@@ -172,6 +189,8 @@ fn Crew.find_work(edit self, bridge: Bridge) {
 // The positions of the orders that a gale holds up: each Repair, and any work that has to follow
 // such an order on the same patches.
 fn Crew.held_by_gale(self) -> List<Size> {
+  claim every k in 0..@orders.size { @orders[k].tool != :repair or result.has(k) }
+
   var held = List<Size>()
   for position, job in @orders {
     if job.tool == :repair or held.any(k => must_follow(job, @orders[k])) { held.push(position) }
@@ -182,6 +201,9 @@ fn Crew.held_by_gale(self) -> List<Size> {
 
 // Gives the oldest order that can be started to the nearest worker who is free for it.
 fn Crew.hand_out_order(edit self, held: [Size]) {
+  claim repairs_in(@orders) == repairs_in(old @orders)
+    or any k in 0..(old @orders).size { (old @orders)[k].tool == :repair and not held.has(k) }
+
   free = List.filled_by(@workers.size, k => k).filter(k => not @workers[k].has_order())
   if free.is_empty() { return }
   ready = List.filled_by(@orders.size, k => k).filter(k => not held.has(k))

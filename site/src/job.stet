@@ -46,6 +46,8 @@ pub spec fn is_well_formed(job: Job) -> Bool { job.tool != :zinc or job.patches.
 // The blocks of zinc that are set aside for these jobs.
 pub spec fn blocks_for(jobs: [Job]) -> Int { jobs.count(job => job.tool == :zinc) }
 
+pub spec fn repairs_in(jobs: [Job]) -> Int { jobs.count(job => job.tool == :repair) }
+
 pub fn Job.new(tool: Tool, layout: Layout, spot: Size, coat: Coat = Coat {}) -> Job {
   claim result.tool == tool and is_well_formed(result)
 
@@ -97,7 +99,34 @@ pub spec fn could_do(tool: Tool, was: Patch, now: Patch) -> Bool {
     and (tool != :plate or was.steel < 5_400_000)
 }
 
+// Dry and bright, with no salt at all.
+pub spec fn is_prepared(patch: Patch) -> Bool {
+  patch.water < 1500
+    and patch.damp < 1500
+    and patch.paint == 0
+    and patch.rust < 20_000
+    and patch.salt == 0
+    and patch.buried_salt == 0
+}
+
 pub fn Job.apply(self, edit bridge: Bridge, spot: Size, stage: Stage) {
+  spec was = old bridge.patches
+  claim every at in 0..was.size {
+    bridge.patches[at].buried_salt >= was[at].buried_salt or Bridge.scrape(at: at) called
+  }
+
+  claim every at in 0..was.size {
+    salt_in(bridge.patches[at]) == salt_in(was[at]) or Bridge.wash(at: at) called
+  }
+
+  claim (Bridge.plate called) == (@tool_at(stage) == :plate)
+
+  // A Repair paints only a patch that's prepared, and passes over none for being spoiled.
+  claim before Bridge.paint(painted, at, _) { @tool != :repair or is_prepared(painted.patches[at]) }
+  claim if @tool == :repair and stage == :paint {
+    bridge.patches[spot].paint == 10_000 and bridge.patches[spot].coat == @coat
+  }
+
   match @tool {
     :scrape => bridge.scrape(spot)
     :wash => bridge.wash(spot)

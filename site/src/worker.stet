@@ -2,6 +2,7 @@
 import shading { Vec2, saturate }
 import ./job { Job, Stage, Tool, blocks_for, could_do, is_well_formed }
 import ./rules/bridge { Bridge, is_only_worked_on }
+import ./rules/patch { salt_in }
 
 const top_speed = 42.0
 
@@ -19,6 +20,8 @@ pub type Worker {
   pub readonly short_plates: Size = 0,
 }
   claim every job in @plan { is_well_formed(job) }
+  // The foreman never uses Repair.
+  claim every job in @plan { job.is_ordered or job.tool != :repair }
   claim @done == 0 or (@plan.size > 0 and @done <= @plan[0].patches.size)
   // A job of zinc is over as soon as its block is on, so that block can't be returned to the store.
   claim @done == 0 or @plan[0].tool != :zinc
@@ -37,7 +40,9 @@ pub fn Worker.has_sheet(self) -> Bool { @job()?.tool == Tool.repair and @spent >
 
 // These go ahead of anything that's planned. A job that's interrupted is later begun again.
 pub fn Worker.take_on(edit self, jobs: List<Job>) {
-  proved require every job in jobs { is_well_formed(job) }
+  proved require every job in jobs {
+    is_well_formed(job) and (job.is_ordered or job.tool != :repair)
+  }
 
   @plan = jobs + @plan
   (@spent, @stage, @done) = (0, :rig, 0)
@@ -82,6 +87,15 @@ pub fn Worker.step(edit self, edit bridge: Bridge, seconds: F32) {
         and could_do(job.tool, was[at], bridge.patches[at]))
   }
 
+  // He uncovers salt only by scraping, and takes it off only by washing.
+  claim every spot in 0..was.size {
+    bridge.patches[spot].buried_salt >= was[spot].buried_salt or Bridge.scrape(at: spot) called
+  }
+
+  claim every spot in 0..was.size {
+    salt_in(bridge.patches[spot]) == salt_in(was[spot]) or Bridge.wash(at: spot) called
+  }
+
   // Each block that he bolts on is one that he was given.
   claim blocks_for(@plan) + bridge.blocks_bolted == blocks_for(old @plan) + old bridge.blocks_bolted
 
@@ -114,6 +128,15 @@ pub fn Worker.step(edit self, edit bridge: Bridge, seconds: F32) {
       bridge.patches[at].steel == was[at].steel or Bridge.plate(at: at) called
     }
 
+    invariant every at in 0..was.size {
+      bridge.patches[at].buried_salt >= was[at].buried_salt or Bridge.scrape(at: at) called
+    }
+
+    invariant every at in 0..was.size {
+      salt_in(bridge.patches[at]) == salt_in(was[at]) or Bridge.wash(at: at) called
+    }
+
+    invariant tool == :plate or Bridge.plate never called
     invariant if short > 0 { job.is_ordered and tool == :plate and bridge.scrapings == 0 }
 
     invariant (short > 0)

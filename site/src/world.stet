@@ -2,7 +2,7 @@
 // outlasts the loss of a GPU.
 import ./crew { Crew, Refusal }
 import ./history
-import ./job { Job, is_well_formed }
+import ./job { Job, is_well_formed, repairs_in }
 import ./railway { Railway }
 import ./rules/bridge { Bridge }
 import ./weather { Weather }
@@ -68,6 +68,9 @@ pub fn World.order(edit self, job: Job) {
         and job.patches.any(spot => spot < was.size and was[spot].steel < 5_400_000))
   }
 
+  // A Repair is refused only for want of room.
+  claim if job.tool == :repair { succeeds == ((old @crew.orders).size < 150) }
+
   // An order that isn't taken leaves the foreman's plans alone.
   claim if fails { identical(@crew.workers, old @crew.workers) }
   claim @has_taken_order == (succeeds or old @has_taken_order)
@@ -93,6 +96,11 @@ pub fn World.step(edit self, seconds: F64) {
   spec blocks = (old @crew).blocks() + old @bridge.blocks_bolted
   claim blocks <= @crew.blocks() + @bridge.blocks_bolted <= blocks + 1
 
+  // While the weather reads "Gale", every Repair that's waiting goes on waiting.
+  claim if weather.spell_at(@time) == :gale {
+    repairs_in(@crew.orders) == repairs_in(old @crew.orders)
+  }
+
   @time += seconds
   @drift += seconds * (0.3 + F64(@weather().wind) * 2.0)
   @crew.step(edit @bridge, F32(seconds), is_gale: @is_gale())
@@ -114,6 +122,24 @@ fn World.tick(edit self) {
 
   // With corrosion just once, nor has steel that was dry at that moment.
   claim Bridge.corrode.calls.size == 1
+
+  // No water or salt comes to the outside of a patch under a sheet. What creeps in beneath is
+  // another matter, so the weather is also told of every sheet.
+  claim every worker in old @crew.workers {
+    every at in 0..was.size {
+      if worker.has_sheet() and worker.plan[0].patches.has(at) {
+        @bridge.patches[at].water <= was[at].water and @bridge.patches[at].salt <= was[at].salt
+      }
+    }
+  }
+
+  claim before Bridge.expose(_, _, sheeted) {
+    every worker in old @crew.workers {
+      if worker.has_sheet() {
+        every spot in worker.plan[0].patches { sheeted.has(spot) }
+      }
+    }
+  }
 
   @ticks += 1
   @bridge.expose(@weather().air(), sheeted: @crew.sheeted())

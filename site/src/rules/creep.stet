@@ -14,6 +14,9 @@ pub fn creep(edit patches: [Patch], layout: Layout) {
   claim patches.sum(p => p.buried_salt) == old patches.sum(p => p.buried_salt)
   claim same_steel(old patches, patches) and same_zinc(old patches, patches)
   claim patch.none_buried_in_bright(old patches, patches)
+  claim every at in 0..patches.size {
+    patches[at].water == (old patches)[at].water and patches[at].salt == (old patches)[at].salt
+  }
 
   for at in 0..patches.size {
     invariant stays_bright(old patches, patches)
