@@ -28,8 +28,8 @@ pub table Stage | tool: Tool? {
   take_down     | none
 }
 
-// `patches` has all that the job covers, in the order that they're worked. The worker waits for
-// `delay` seconds before starting, and then goes at `pace`, where 1.0 is flat out.
+// `patches` has all that the job covers, in ascending order, which is how they're worked. The
+// worker waits for `delay` seconds before starting, and then goes at `pace`, where 1.0 is flat out.
 pub data Job {
   tool: Tool,
   at: Vec2,
@@ -55,7 +55,7 @@ pub fn Job.new(tool: Tool, layout: Layout, spot: Size, coat: Coat = Coat {}) -> 
   Job {
     tool,
     at: place_of(layout, spot),
-    patches: layout.around(site.x, site.y, tool.radius),
+    patches: layout.around(site.x, site.y, tool.radius).sorted(),
     coat,
   }
 }
@@ -74,8 +74,17 @@ pub fn Job.overlaps(self, other: Job) -> Bool {
   (@at - other.at).length() <= F32(@tool.radius + other.tool.radius + 1)
 }
 
+// In a gale this may be asked of every pair of orders at every step, so it goes along both lists
+// just once.
 pub fn Job.shares_patch_with(self, other: Job) -> Bool {
-  @overlaps(other) and @patches.any(spot => other.patches.has(spot))
+  if not @overlaps(other) { return false }
+  var next = 0
+  for spot in @patches {
+    while next < other.patches.size and other.patches[next] < spot { next += 1 }
+    if other.patches.get(next) == spot { return true }
+  }
+
+  false
 }
 
 // Only a Repair has stages, so any other job uses its own tool throughout.

@@ -1,5 +1,6 @@
 // A Repair from start to finish, in the whole world.
 import ./crew { Crew }
+import ./design
 import ./rules/coat { Tin }
 import ./rules/sketch { sketch }
 import ./rules/wetting { Air }
@@ -222,4 +223,20 @@ test "a worker who is on his way when a gale begins goes on" {
   for _ in 0..3 { world.step(0.1) }
   expect world.time > 60.0 and world.crew.sheeted().is_empty() and not world.is_repair_held_up()
   expect 5.0 <= watch_repair(edit world, patches, 0.05) <= 20.0
+}
+
+test "jobs anywhere about a tower's foot know whether they share a patch" {
+  layout = design.survey()
+  repair = Job(:repair, layout, try layout.find(97, 97))
+  part = Job { ..repair, patches: repair.patches.filter(spot => layout.sites[spot].x > 98) }
+  for spot in layout.around(97, 97, 14) {
+    for tool in Tool.all {
+      other = Job(tool, layout, spot)
+      for job in [repair, part] {
+        is_shared = job.patches.any(at => other.patches.has(at))
+        expect job.shares_patch_with(other) == is_shared
+          and other.shares_patch_with(job) == is_shared
+      }
+    }
+  }
 }
