@@ -49,7 +49,8 @@ a time.
   the same patches keeps its turn. Canceling takes the sheets down, and leaves the steel as it is.
 - **The sheet** keeps off rain, spray and fog from the moment that he arrives, and salt beneath it
   draws no damp from the air. Water that runs down to a sheeted patch drips into the sea, even if it
-  comes from another. Drying removes no salt. Corrosion, creep and zinc go on as usual.
+  comes from another. Drying removes no salt. Corrosion, creep and zinc go on as usual. The Salt and
+  Charge views draw it faintly, behind the steel.
 - **In a gale** nobody sets out on a Repair, though one who has set out finishes. The page says that
   it's waiting. Work that has to follow it on the same patches waits too, but other orders and the
   foreman go on.
@@ -62,8 +63,8 @@ for it, takes no orders, and says that a reload would start again. Some phones' 
 
 Every window shows whether the line is open. One that's 560 pixels high or less has no room to keep
 the tool's advice, so it shows that for eight seconds, at the start and whenever a tool is chosen.
-A press goes through the advice to the steel. Such a window also sets the bridge low enough that the
-weather's panel hides no tower's head.
+A press goes through the advice to the steel. Such a window also fits the bridge between the weather's
+panel and the tools, so that neither hides a tower's head or foot.
 
 ## The rules that it keeps
 
@@ -93,16 +94,28 @@ including any that's added later:
   falls, and only the weather or a hose rinses any off.
 - **Once the game has begun, only painting buries salt on bright steel,** which has no paint and less
   than 20 kg of rust. Any other salt that comes to it lies where a hose can reach.
+- **Drying takes a patch's water, and changes nothing else.**
 
-These are **proved** of the crew, in site/src/crew.stet, worker.stet and world.stet:
+These are **proved** of the crew, in site/src/crew.stet, worker.stet, job.stet and world.stet:
 
 - **The crew can't age the bridge, or put another in its place.** While it works, no steel is lost
   and no salt lands. A patch loses buried salt only if it's scraped, and loses salt altogether only
   if it's washed.
-- **A worker touches only the patches of the job in hand.** He uncovers salt only if that job is to
-  scrape, takes it off only if it's to wash, and adds zinc or steel only if it's to bolt or plate.
-  He puts paint on only if it's to paint, and strips it only if it's to scrape or plate. A job to
-  plate, whether yours or the foreman's, changes only worn patches.
+- **A worker touches only the patches of the job in hand.** With a hand tool, he uncovers salt only
+  if that job is to scrape, takes it off only if it's to wash, and adds zinc or steel only if it's to
+  bolt or plate. He puts paint on only if it's to paint, and strips it only if it's to scrape or
+  plate. A job to plate, whether yours or the foreman's, changes only worn patches. A Repair leaves
+  zinc as it is, and adds steel only to worn patches.
+- **Repair paints a patch only when it's dry, bright and has no salt at all.** Each patch that he
+  comes to with the brush gets the order's coat, even if it had been spoiled. That he comes to them
+  all is only tested.
+- **The weather brings no water or salt to a patch under a sheet,** whether from the air or from the
+  steel above. Damp and salt may still creep in from the steel beside it.
+- **No sheet outlasts its order.** Every sheeted patch belongs to a Repair that you ordered and that a
+  worker has in hand, and canceling leaves no sheet. The foreman never plans a Repair. That the sheet
+  goes up when the worker arrives is only tested.
+- **A Repair is taken just when fewer than 150 orders are waiting,** and none leaves that list for a
+  worker while the weather reads "Gale".
 - **A Plate order is taken just when it covers a worn patch and fewer than 150 orders are waiting,**
   whatever the barge holds.
 - **A worker counts a plate as short just when it's on your order and leaves a worn patch short of
@@ -111,8 +124,8 @@ These are **proved** of the crew, in site/src/crew.stet, worker.stet and world.s
   on. Orders, canceling and the foreman just move them between the store and the jobs. Canceling
   returns all the orders' blocks, even if that makes more than six. An order for zinc is refused
   only if the store is empty or 150 orders are waiting, and a refused order costs nothing.
-- **An order to scrape, wash, paint or plate takes its patches out of all that the foreman has
-  planned so far.** An order that's refused, or is for zinc, leaves his plans as they were.
+- **An order to scrape, wash, paint, plate or repair takes its patches out of all that the foreman
+  has planned so far.** An order that's refused, or is for zinc, leaves his plans as they were.
 
 The compiler also refuses any code that breaks the limits in package.stet. Only history.stet can make
 a bridge or age one, only the world can make a crew or run the chemistry, and after the bridge's
@@ -142,16 +155,23 @@ copy that, or change its crew but by ordering, canceling, calling the foreman an
   The surface is about 10% rusty after 4 minutes and about 40% after 28, and then stays near that.
   The line is open until then, and later slows at times but never closes. Without him it's closed
   within a quarter of an hour.
+- That a Repair goes through all its stages in 5 to 20 seconds, in fair weather, rain, fog and a
+  gale, and that most of a repaired stretch of deck is free of rust three minutes later.
+- How a drag shares its patches among its Repairs, that each counts as a scrape and a wash, and that
+  a gale holds up nothing but Repairs and the work that has to follow them.
+- That a game with no Repair plays as it did before there was one, over one game of four and a half
+  minutes with every other tool.
 - The rest of the crew, including that four workers at once do overlapping orders in the order that
   they were given. Also the weather, the trains and the camera.
 - That the keys give the same orders as a click, that each kind of refusal is explained, and that a
   drag with Plate gets its notice only if none of it was worn.
-- That the panels fit in 20 sizes of window, each with the line's state, and how long a short one
-  shows the advice.
+- That the panels fit in 24 sizes of window, each with the line's state, with and without the word
+  that a repair is waiting. How long a short one shows the advice, and that four short ones show a
+  tower's head and foot clear of the weather and the tools.
 - When the browser asks before a reload, and what the page says and refuses while its GPU is missing.
 - What the page shows. Tests open it with a GPU, read its panels, and look in the picture for the
   coats, rust, streaks, blisters, crusts of salt, plates, holes, crew, zinc, chalk marks, flakes,
-  both views, the train, the barge's heap, the sea and sky, gulls, rain, spray, fog and lamps.
+  sheets, both views, the train, the barge's heap, the sea and sky, gulls, rain, spray, fog and lamps.
 
 The picture has only been checked on a software GPU. The flakes and drips that fall into the sea are
 decoration, and weigh nothing.
@@ -169,7 +189,8 @@ The page uses Stet's look, icons, dialog, toasts, shortcuts, gestures and zoom b
 three parts that might have fitted. `Zoomable` scales markup and takes every drag, where this canvas
 has to be drawn afresh at each zoom and needs drags for its tools. The books are a few labeled
 figures with nothing to sort, so they don't use extra/data_table. Tooltips need a pointer that can
-hover, so the chosen tool's advice is shown in their place.
+hover, so the chosen tool's advice is shown in their place. The word that a repair is waiting isn't a
+toast, since it has to go just when the gale does.
 
     stet prove --thorough
     stet test --thorough --scripts    # takes several minutes, since the GPU is drawn in software
