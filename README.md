@@ -11,6 +11,7 @@ on behalf of another. The rust swells, lifts the paint next door, and runs down 
   or tap it with Look, and wait until it reads "Dry". In the Charge view, dry steel is dark gray.
 - **Or order a Repair,** and one worker does it all under a sheet, in the color that you've chosen.
   Rust creeps back from any that's left beside it.
+- **Undo a slip with Scrape,** by its button or `U`, within 20 seconds.
 - **Bolt on zinc,** which corrodes first. A block is delivered every 25 seconds, unless the store
   has six already. Canceling may leave more than six there, so that none is lost. Blocks on the same
   patch add up.
@@ -54,6 +55,24 @@ a time.
 - **In a gale** nobody sets out on a Repair, though one who has set out finishes. The page says that
   it's waiting. Work that has to follow it on the same patches waits too, but other orders and the
   foreman go on.
+
+### Undo
+
+- **The offer** is for the latest click, drag or press of `O` with Scrape that had an order taken. It
+  lasts for 20 seconds of the world's time from when that stroke's last order was taken, through a
+  pause, Cancel or other tools, and can be used once. Using it during that drag ends the drag.
+- **The stroke's unfinished orders go,** as if they were canceled. All other orders stay, and the
+  foreman doesn't get his old plans back.
+- **Each patch that it stripped is put back at once** as it was before the stroke first scraped it,
+  with its coat, rust, streaks and damp. The rust comes back off the barge, and any that has formed
+  since goes onto it. Steel and zinc that have corroded since stay lost.
+- **Salt is neither made nor lost.** What was buried goes back beneath the coat or the crust, as far
+  as the patch still has that much, and the rest stays outside. Steel that was bright even before the
+  stroke has nothing to bury it under, so there it all stays where a hose can reach.
+- **A patch is left as it is** if it has since been washed, dried, painted, plated or given zinc, or
+  scraped by a Repair, the foreman or another stroke. So is one whose rust the barge no longer has,
+  since plates were cast from it. Those that need the least go back first. One notice then says that
+  some steel couldn't be put back.
 
 ### The page
 
