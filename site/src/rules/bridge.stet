@@ -6,14 +6,17 @@ import ./corrosion
 import ./creep
 import ./layout { Layout, are_joined }
 import ./patch { Patch, full_steel, metal_in, salt_in, same_steel, same_zinc, zinc_block }
+import ./stripping { Stripping }
 import ./wetting { Air }
 
-// `covers` and `anodes` say where each patch drew its charge from in the latest tick.
+// `covers` and `anodes` say where each patch drew its charge from in the latest tick, and
+// `strippings` has the latest of the player's strokes that scraped it.
 pub type Bridge {
   pub readonly layout: Layout,
   pub readonly patches: List<Patch>,
   pub readonly covers: List<Cover?>,
   pub readonly anodes: List<Size?>,
+  pub readonly strippings: List<Stripping?>,
   pub readonly scrapings: Size = 0,
   pub readonly salt_landed: Size = 0,
   pub readonly salt_rinsed: Size = 0,
@@ -21,6 +24,7 @@ pub type Bridge {
 }
   claim @patches.size == @layout.sites.size
   claim @covers.size == @patches.size and @anodes.size == @patches.size
+  claim @strippings.size == @patches.size
   claim every method { identical(@layout, old @layout) }
   // Sound steel, rust and scrapings always add up to the original metal.
   claim @patches.sum(metal_in) + @scrapings == @layout.sites.size * full_steel
@@ -29,8 +33,8 @@ pub type Bridge {
   claim every method except [plate] {
     every at in 0..@patches.size { @patches[at].steel <= (old @patches)[at].steel }
   }
-  // The barge's heap changes only by the crew's tools.
-  claim every method except [scrape, wash, plate] { @scrapings == old @scrapings }
+  // The barge's heap changes only by the crew's tools, or by taking back a scrape.
+  claim every method except [scrape, wash, plate, put_back] { @scrapings == old @scrapings }
   // All the salt that ever landed is still on the bridge, unless water has carried it off.
   claim @patches.sum(salt_in) + @salt_rinsed == @salt_landed
   // Neither figure can be changed to explain away salt that has gone missing. Only the weather
@@ -48,8 +52,19 @@ pub type Bridge {
   claim every method except [scrape, creep] {
     every at in 0..@patches.size { @patches[at].buried_salt >= (old @patches)[at].buried_salt }
   }
-  // Salt can't get beneath anything on bright steel, until that's painted.
-  claim every method except [paint, age] { patch.none_buried_in_bright(old @patches, @patches) }
+  // Salt can't get beneath anything on bright steel, until that's painted or has its old coat or
+  // crust put back.
+  claim every method except [paint, age, put_back] {
+    patch.none_buried_in_bright(old @patches, @patches)
+  }
+  // So no salt is ever buried on steel that's left bright.
+  claim every method except [age] {
+    every at in 0..@patches.size {
+      if (old @patches)[at].is_bright() and @patches[at].is_bright() {
+        @patches[at].buried_salt <= (old @patches)[at].buried_salt
+      }
+    }
+  }
   // Zinc grows only by bolting, and by a whole block each time. Only corrosion takes any away.
   claim @patches.sum(p => p.zinc) <= @blocks_bolted * zinc_block
   claim every method except [corrode] {
@@ -71,6 +86,7 @@ pub fn Bridge.new(layout: Layout) -> Bridge {
     patches: List.filled(count, Patch {}),
     covers: List.filled(count, none),
     anodes: List.filled(count, none),
+    strippings: List.filled(count, none),
   }
 }
 
@@ -170,13 +186,15 @@ spec fn only_changed(at: Int, was: [Patch], now: [Patch]) -> Bool {
   now.size == was.size and every other in 0..was.size { other == at or now[other] == was[other] }
 }
 
-pub fn Bridge.scrape(edit self, at: Size) {
+// `stroke` is the player's stroke with Scrape that ordered this, if any did.
+pub fn Bridge.scrape(edit self, at: Size, stroke: Size? = none) {
   spec was = (old @patches)[at]
   claim only_changed(at, old @patches, @patches)
   claim @scrapings == old @scrapings + was.rust + was.stain
   claim @patches[at].steel == was.steel and @patches[at].paint == 0
   claim @patches[at].salt == was.salt + was.buried_salt
 
+  stripping.note_scrape(edit @strippings[at], stroke, @patches[at])
   @scrapings += @patches[at].scrape()
 }
 
@@ -185,6 +203,7 @@ pub fn Bridge.wash(edit self, at: Size) {
   claim only_changed(at, old @patches, @patches)
   claim @patches[at].salt == 0 and @patches[at].buried_salt == (old @patches)[at].buried_salt
 
+  stripping.forget(edit @strippings[at])
   washings = @patches[at].wash()
   @scrapings += washings.rust
   @salt_rinsed += washings.salt
@@ -195,6 +214,7 @@ pub fn Bridge.dry(edit self, at: Size) {
   claim only_changed(at, old @patches, @patches)
   claim @patches[at] == Patch { ..(old @patches)[at], water: 0, damp: 0 }
 
+  stripping.forget(edit @strippings[at])
   @patches[at].dry()
 }
 
@@ -206,6 +226,7 @@ pub fn Bridge.paint(edit self, at: Size, coat: Coat) {
   claim @patches[at].buried_salt == was.buried_salt + was.salt
   claim @salt_rinsed == old @salt_rinsed
 
+  stripping.forget(edit @strippings[at])
   @patches[at].repaint(coat)
 }
 
@@ -215,6 +236,7 @@ pub fn Bridge.bolt_zinc(edit self, at: Size) {
   claim @patches[at] == Patch { ..(old @patches)[at], zinc: (old @patches)[at].zinc + zinc_block }
   claim @blocks_bolted == old @blocks_bolted + 1
 
+  stripping.forget(edit @strippings[at])
   @patches[at].zinc += zinc_block
   @blocks_bolted += 1
 }
@@ -235,13 +257,44 @@ pub fn Bridge.plate(edit self, at: Size) {
   // No paint is lost for nothing.
   claim @patches[at] == was or @patches[at].steel > was.steel
 
-  @scrapings -= @patches[at].plate(@scrapings)
+  used = @patches[at].plate(@scrapings)
+  if used > 0 { stripping.forget(edit @strippings[at]) }
+  @scrapings -= used
 }
 
 // Whether this patch is worn, and the barge has too little to make it whole.
 pub fn Bridge.is_short_for(self, at: Size) -> Bool {
   @patches[at].is_worn() and @patches[at].steel + @scrapings < full_steel
 }
+
+// ## Taking back a scrape
+
+// The patches that this stroke has scraped. Those that need the least from the barge come first, so
+// that as many can be put back as it has scrapings for.
+pub fn Bridge.stripped_by(self, stroke: Size) -> List<Size> {
+  var found = List<Size>()
+  for at, known in @strippings {
+    if known?.stroke == stroke { found.push(at) }
+  }
+
+  found.sorted_by(at => match @strippings[at]?.before {
+    some(before) => @patches[at].rust_short_of(before)
+    none => 0
+  })
+}
+
+// Returns false if other work has been there since, or the barge no longer has the patch's rust.
+pub fn Bridge.put_back(edit self, at: Size) -> Bool {
+  before = copy (@strippings[at]?.before else return false)
+  owed = @patches[at].rust_short_of(before)
+  if owed > @scrapings { return false }
+  @patches[at].put_back(before)
+  @scrapings -= owed
+  stripping.forget(edit @strippings[at])
+  true
+}
+
+// ## The past
 
 // Gives a patch a past, for a bridge that has stood for years before the game begins.
 pub fn Bridge.age(edit self, at: Size, wear: patch.Level, salt: Size, rust: Size) {

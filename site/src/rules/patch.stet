@@ -66,6 +66,8 @@ pub spec fn none_buried_in_bright(was: [Patch], now: [Patch]) -> Bool {
 
 pub fn Patch.all_rust(self) -> Int { @rust + @stain }
 
+pub fn Patch.rust_short_of(self, other: Patch) -> Int { other.all_rust() - @all_rust() }
+
 pub fn Patch.all_salt(self) -> Int { @salt + @buried_salt }
 
 pub fn Patch.is_wet(self) -> Bool { @water >= wet_level or @damp >= wet_level }
@@ -95,6 +97,16 @@ pub fn Patch.scrape(edit self) -> Size {
   (@rust, @stain, @paint, @damp) = (0, 0, 0, 0)
   (@salt, @buried_salt) = (@all_salt(), 0)
   scrapings
+}
+
+// Takes back a scrape. What has corroded since stays lost, and the patch keeps just the salt that
+// it has now. That goes back beneath the old coat or crust, if there was one, up to what was there.
+pub fn Patch.put_back(edit self, before: Patch) {
+  missing = if before.is_bright() { 0 } else { max(before.buried_salt - @buried_salt, 0) }
+  reburied = min(missing, @salt)
+  (@paint, @coat, @rust, @stain) = (before.paint, before.coat, before.rust, before.stain)
+  (@water, @damp) = (before.water, before.damp)
+  (@salt, @buried_salt) = (@salt - reburied, @buried_salt + reburied)
 }
 
 pub data Washings { salt: Size, rust: Size }

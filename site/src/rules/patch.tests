@@ -45,3 +45,48 @@ test "no more steel can rust than there is" {
   patch.corrode(25)
   expect (patch.steel, patch.rust) == (0, 10)
 }
+
+// What `neglected` comes back as, if it's like this by the time that its scrape is taken back.
+fn restored(now: Patch) -> Patch {
+  var patch = copy now
+  patch.put_back(neglected)
+  patch
+}
+
+test "a patch that's put back gets no steel or zinc, and is rid of the rust and water since" {
+  now = Patch {
+    steel: 4_999_000,
+    rust: 1000,
+    stain: 5,
+    salt: 27,
+    paint: 0,
+    water: 4000,
+    damp: 3000,
+  }
+
+  expect restored(now) == Patch { ..neglected, steel: 4_999_000 }
+  expect restored(Patch { ..now, zinc: 8 }).zinc == 8
+}
+
+// The salt outside and the salt that's buried.
+fn salt_restored(salt: Size, buried_salt: Size) -> (Int, Int) {
+  patch = restored(Patch { paint: 0, salt, buried_salt })
+  (patch.salt, patch.buried_salt)
+}
+
+test salt_restored {
+  27, 0  => (7, 20)
+  50, 0  => (30, 20)
+  12, 0  => (0, 12)
+  27, 5  => (12, 20)
+  27, 30 => (27, 30)
+}
+
+test "salt goes back beneath a crust, but isn't buried on steel that was bright" {
+  (rust, buried_salt) = each((20_000, 20), (19_999, 0))
+  before = Patch { paint: 0, rust, buried_salt: 20 }
+  var patch = copy before
+  _ = patch.scrape()
+  patch.put_back(before)
+  expect patch == Patch { ..before, buried_salt, salt: 20 - buried_salt }
+}
