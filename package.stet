@@ -23,6 +23,9 @@ limits site
   only site/src/job, site/src/history may use site/src/rules/bridge.Bridge.paint
   only site/src/job, site/src/history may use site/src/rules/bridge.Bridge.bolt_zinc
 
+  // Only Undo takes a scrape back.
+  only site/src/world may use site/src/rules/bridge.Bridge.put_back
+
   // A new crew comes with a new store of zinc.
   only site/src/world may use site/src/crew.Crew.new
 

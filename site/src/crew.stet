@@ -126,6 +126,12 @@ pub fn Crew.cancel_orders(edit self) {
   @drop_jobs(are_ordered: true)
 }
 
+// Cancels just the orders of one stroke with Scrape.
+pub fn Crew.drop_stroke(edit self, stroke: Size) {
+  @orders.retain(job => not job.is_part_of(stroke))
+  for edit worker in @workers { worker.drop_stroke(stroke) }
+}
+
 pub fn Crew.set_foreman(edit self, has_foreman: Bool) {
   @has_foreman = has_foreman
   if not has_foreman { @drop_jobs(are_ordered: false) }

@@ -30,6 +30,7 @@ pub table Stage | tool: Tool? {
 
 // `patches` has all that the job covers, in ascending order, which is how they're worked. The
 // worker waits for `delay` seconds before starting, and then goes at `pace`, where 1.0 is flat out.
+// `stroke` is the number of the player's stroke with Scrape that it's part of.
 pub data Job {
   tool: Tool,
   at: Vec2,
@@ -38,6 +39,7 @@ pub data Job {
   delay: F32 = 0,
   pace: F32 = 1,
   is_ordered: Bool = false,
+  stroke: Size? = none,
 }
 
 // A job of zinc is for just one block.
@@ -68,6 +70,10 @@ pub fn place_of(layout: Layout, spot: Size) -> Vec2 {
 pub fn spot_near(layout: Layout, at: Vec2) -> Size? {
   layout.around(at.x.round().to_int_clamped(-999, 999), at.y.round().to_int_clamped(-999, 999), 3)
     .min_by(spot => ((place_of(layout, spot) - at).length() * 100).to_int_clamped())
+}
+
+pub fn Job.is_part_of(self, stroke: Size) -> Bool {
+  @is_ordered and @tool == :scrape and @stroke == stroke
 }
 
 pub fn Job.overlaps(self, other: Job) -> Bool {
@@ -137,7 +143,7 @@ pub fn Job.apply(self, edit bridge: Bridge, spot: Size, stage: Stage) {
   }
 
   match @tool {
-    :scrape => bridge.scrape(spot)
+    :scrape => bridge.scrape(spot, stroke: @stroke)
     :wash => bridge.wash(spot)
     :paint => bridge.paint(spot, @coat)
     :zinc => bridge.bolt_zinc(spot)

@@ -10,7 +10,8 @@ import ./world { World }
 const spacing = 4.0
 
 // `last_job` is where the latest job was placed. `placed` counts the jobs, and `needless` those
-// that had no worn steel to plate. `repaired` has the patches of its Repairs that were taken.
+// that had no worn steel to plate. `repaired` has the patches of its Repairs that were taken. A
+// stroke with Scrape gets its `number` when its first order is taken.
 pub type Stroke {
   tool: Tool,
   coat: Coat,
@@ -19,6 +20,7 @@ pub type Stroke {
   placed: Size = 0,
   needless: Size = 0,
   repaired: Set<Size> = Set(),
+  number: Size? = none,
 }
 
 pub fn Stroke.new(tool: Tool, coat: Coat, at: Vec2) -> Stroke { Stroke { tool, coat, at } }
@@ -48,11 +50,22 @@ pub fn Stroke.move_to(edit self, layout: Layout, end: Vec2) -> List<Job> {
 pub fn Stroke.order(edit self, edit world: World, job: Job) {
   proved require is_well_formed(job)
 
+  if job.tool == :scrape { return @order_scrape(edit world, job) }
   if job.tool != :repair { return world.order(job) }
   patches = job.patches.filter(spot => not @repaired.has(spot))
   if patches.is_empty() { return }
   world.order(Job { ..job, patches })
   @repaired.extend(patches)
+}
+
+// Undoing a stroke ends it, though the pointer may still be down.
+fn Stroke.order_scrape(edit self, edit world: World, job: Job) {
+  proved require job.tool == :scrape
+
+  if @number == world.offer.undone { return }
+  number = @number else (world.offer.stroke + 1)
+  world.order(Job { ..job, stroke: number })
+  @number = number
 }
 
 pub fn Stroke.note_needless(edit self) { @needless += 1 }

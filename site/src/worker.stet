@@ -59,6 +59,11 @@ pub fn Worker.drop_jobs(edit self, are_ordered: Bool) -> Size {
   freed
 }
 
+pub fn Worker.drop_stroke(edit self, stroke: Size) {
+  if @job() is some(job) and job.is_part_of(stroke) { (@spent, @stage, @done) = (0, :rig, 0) }
+  @plan.retain(job => not job.is_part_of(stroke))
+}
+
 // Takes these patches out of all the foreman's jobs alike, so that what's left of a repair is still
 // washed before it's painted. Returns how many blocks of zinc that frees.
 pub fn Worker.give_up(edit self, patches: [Size]) -> Size {

@@ -5,6 +5,7 @@ import ./history
 import ./job { Job, is_well_formed, repairs_in }
 import ./railway { Railway }
 import ./rules/bridge { Bridge }
+import ./undo { Offer }
 import ./weather { Weather }
 
 const tick_seconds = 0.1
@@ -20,6 +21,7 @@ pub unique type World {
   pub readonly time: F64 = 0.0,
   pub readonly ticks: Int = 0,
   pub readonly drift: F64 = 0.0,
+  pub readonly offer: Offer = Offer(),
   has_taken_order: Bool = false,
 }
   // An order isn't forgotten when it's finished or canceled, and the foreman's jobs don't count.
@@ -34,10 +36,9 @@ pub unique type World {
     @bridge.patches.sum(p => p.buried_salt) >= (old @bridge.patches).sum(p => p.buried_salt)
       or Bridge.scrape called
   }
-  // What the player asks for changes only the crew's plans. The rest takes time.
-  claim every method except [step, tick] {
-    identical(@bridge, old @bridge) and @crew.blocks() == (old @crew).blocks()
-  }
+  // What the player asks for changes only the crew's plans, unless it's Undo. The rest takes time.
+  claim every method except [step, tick, undo] { identical(@bridge, old @bridge) }
+  claim every method except [step, tick] { @crew.blocks() == (old @crew).blocks() }
 
 pub fn World.new() -> World { World { bridge: history.old_bridge() } }
 
@@ -81,9 +82,25 @@ pub fn World.order(edit self, job: Job) {
 
   @crew.order(job)
   @has_taken_order = true
+  if job.stroke is some(stroke) { @offer.note_order(stroke, @time) }
 }
 
 pub fn World.cancel_orders(edit self) { @crew.cancel_orders() }
+
+pub fn World.can_undo(self) -> Bool { @offer.is_open(@time) }
+
+// Takes back the stroke that's on offer, if any is. Returns how many of its patches couldn't be put
+// back.
+pub fn World.undo(edit self) -> Size {
+  stroke = @offer.take_up(@time) else return 0
+  @crew.drop_stroke(stroke)
+  var left = 0
+  for at in @bridge.stripped_by(stroke) {
+    if not @bridge.put_back(at) { left += 1 }
+  }
+
+  left
+}
 
 pub fn World.set_foreman(edit self, has_foreman: Bool) { @crew.set_foreman(has_foreman) }
 

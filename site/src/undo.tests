@@ -1,0 +1,189 @@
+// Undo, in the whole world.
+import shading { Vec2, vec2 }
+import ./job { Job, Tool, spot_near }
+import ./rules/coat { Coat, Tin }
+import ./rules/patch { Patch }
+import ./stroke { Stroke }
+import ./world { World }
+
+fn run_until(edit world: World, time: F64) {
+  while world.time < time - 0.01 { world.step(0.1) }
+}
+
+// A new game with no foreman, ten seconds in.
+fn new_game() -> World {
+  var world = World()
+  world.set_foreman(false)
+  run_until(edit world, 10.0)
+  world
+}
+
+// Returns the patches that it reaches. As on the page, it goes on past any orders that are refused.
+fn drag_on(edit stroke: Stroke, edit world: World, to: Vec2) -> List<Size> {
+  var patches = Set<Size>()
+  for job in stroke.move_to(world.bridge.layout, to) {
+    patches.extend(job.patches)
+    stroke.order(edit world, job) catch _ { continue }
+  }
+
+  patches.keys()
+}
+
+fn drag(edit world: World, tool: Tool, from: Vec2, to: Vec2) -> List<Size> {
+  var stroke = Stroke(tool, Coat { tin: :red }, from)
+  drag_on(edit stroke, edit world, to)
+}
+
+fn click(edit world: World, tool: Tool, at: Vec2) -> List<Size> { drag(edit world, tool, at, at) }
+
+const west_leg = vec2(95, 28)
+const east_leg = vec2(247, 28)
+const rusty_foot = vec2(97, 97)
+
+fn scrape_down_the_leg(edit world: World) -> List<Size> {
+  drag(edit world, :scrape, vec2(247, 24), vec2(247, 40))
+}
+
+fn bare(world: World, patches: [Size]) -> Int {
+  patches.count(at => world.bridge.patches[at].paint == 0)
+}
+
+// How the inspector would name each patch's paint.
+fn coats(world: World, patches: [Size]) -> List<(Tin, Int)> {
+  patches.map(at => (world.bridge.patches[at].coat.tin, world.bridge.patches[at].paint / 100))
+}
+
+// Paint weathers a little between the order and the worker's arrival.
+fn has_old_coats(world: World, patches: [Size], was: [Patch]) -> Bool {
+  patches.all(at => {
+    now = world.bridge.patches[at]
+    now.coat == was[at].coat and now.paint > 0 and 0 <= was[at].paint - now.paint < 100
+  })
+}
+
+test "a click with Scrape is undone once, and not before it's made" {
+  set_time_limit(120s)
+  var world = new_game()
+  was = copy world.bridge.patches
+  expect not world.can_undo() and world.undo() == 0 and world.bridge.patches == was
+
+  patches = click(edit world, :scrape, west_leg)
+  expect coats(world, patches) == List.filled(68, (Tin.green, 82))
+  run_until(edit world, 15.0)
+  expect bare(world, patches) == 68
+  expect world.undo() == 0 and not world.can_undo()
+  expect coats(world, patches) == List.filled(68, (Tin.green, 82))
+}
+
+test "a drag that's half done is put back at once and goes no further, and other orders stay" {
+  set_time_limit(120s)
+  var world = new_game()
+  was = copy world.bridge.patches
+  block = click(edit world, :zinc, vec2(225, 15))[0]
+  patches = scrape_down_the_leg(edit world)
+  expect (world.crew.orders.size, patches.size) == (6, 178)
+  expect Set.of(patches.map(at => was[at].coat.tin)) == Set.of([Tin.green, :sage])
+  while bare(world, patches) == 0 { world.step(0.1) }
+  expect bare(world, patches) < 178
+
+  expect world.undo() == 0 and has_old_coats(world, patches, was)
+  expect world.crew.outstanding().map(job => job.tool) == [Tool.zinc]
+  run_until(edit world, 20.0)
+  expect has_old_coats(world, patches, was) and world.bridge.patches[block].zinc > 0
+}
+
+test "a patch that a drag scraped twice gets its old coat too" {
+  set_time_limit(120s)
+  var world = new_game()
+  was = copy world.bridge.patches
+  patches = scrape_down_the_leg(edit world)
+  expect world.crew.orders.sum(job => job.patches.size) > patches.size
+  run_until(edit world, 20.0)
+  expect world.crew.outstanding().is_empty() and bare(world, patches) == 178
+  expect world.undo() == 0 and has_old_coats(world, patches, was)
+}
+
+test "only the latest stroke is undone, however often that's asked for" {
+  set_time_limit(120s)
+  var world = new_game()
+  was = copy world.bridge.patches
+  first = click(edit world, :scrape, west_leg)
+  second = click(edit world, :scrape, east_leg)
+  run_until(edit world, 15.0)
+  for _ in 0..2 { expect world.undo() == 0 }
+  expect second.size == 68 and has_old_coats(world, second, was)
+  expect bare(world, first) == 68
+}
+
+test "the offer lasts for 20 seconds from a stroke's last order" {
+  set_time_limit(120s)
+  var world = new_game(), stroke = Stroke(:scrape, Coat {}, west_leg)
+  was = copy world.bridge.patches
+  patches = drag_on(edit stroke, edit world, west_leg)
+  run_until(edit world, 29.9)
+  expect world.can_undo()
+  run_until(edit world, 30.1)
+  expect not world.can_undo() and world.undo() == 0 and bare(world, patches) == 68
+
+  // The pointer has been down all this while.
+  _ = drag_on(edit stroke, edit world, vec2(95, 40))
+  run_until(edit world, 50.0)
+  expect world.undo() == 0 and has_old_coats(world, patches, was)
+}
+
+test "steel that's been painted since is left as it is" {
+  set_time_limit(120s)
+  var world = new_game()
+  patches = click(edit world, :scrape, west_leg)
+  _ = click(edit world, :paint, west_leg)
+  run_until(edit world, 16.0)
+  expect world.crew.outstanding().is_empty() and world.undo() == 68
+  expect coats(world, patches) == List.filled(68, (Tin.red, 99))
+}
+
+test "a drag is undone after Cancel" {
+  set_time_limit(120s)
+  var world = new_game()
+  was = copy world.bridge.patches
+  patches = scrape_down_the_leg(edit world)
+  while bare(world, patches) == 0 { world.step(0.1) }
+  world.cancel_orders()
+  run_until(edit world, 15.0)
+  expect 0 < bare(world, patches) < 178
+  expect world.undo() == 0 and has_old_coats(world, patches, was)
+}
+
+test "no other tool, and no scrape that orders nothing, makes an offer or spoils one" {
+  set_time_limit(120s)
+  var world = new_game()
+  has_offer = each(false, true)
+  if has_offer { _ = click(edit world, :scrape, west_leg) }
+  for tool in [Tool.wash, :paint, :zinc, :plate, :repair] {
+    _ = click(edit world, tool, rusty_foot)
+  }
+
+  expect click(edit world, :scrape, vec2(160, 30)).is_empty()
+  while world.crew.orders.size < 150 { _ = click(edit world, :wash, east_leg) }
+  _ = click(edit world, :scrape, east_leg)
+
+  expect world.can_undo() == has_offer and world.undo() == 0
+  expect world.crew.orders.size == (if has_offer { 149 } else { 150 })
+  expect world.crew.orders.all(job => job.tool != :scrape)
+}
+
+test "Undo ends its own drag, and no other" {
+  set_time_limit(120s)
+  var world = new_game(), stroke = Stroke(:scrape, Coat {}, west_leg)
+  _ = drag_on(edit stroke, edit world, west_leg)
+  _ = world.undo()
+  _ = drag_on(edit stroke, edit world, vec2(95, 40))
+  expect world.crew.orders.is_empty() and not world.can_undo()
+
+  // This one begins in the sky, and has ordered nothing when the click before it is undone.
+  _ = click(edit world, :scrape, west_leg)
+  stroke = Stroke(:scrape, Coat {}, vec2(160, 30))
+  _ = drag_on(edit stroke, edit world, vec2(160, 40))
+  _ = world.undo()
+  _ = drag_on(edit stroke, edit world, vec2(160, 72))
+  expect world.crew.orders.size > 0 and world.can_undo()
+}
