@@ -187,3 +187,128 @@ test "Undo ends its own drag, and no other" {
   _ = drag_on(edit stroke, edit world, vec2(160, 72))
   expect world.crew.orders.size > 0 and world.can_undo()
 }
+
+// ## Rust, salt and other people's work
+
+fn books_add_up(world: World) -> Bool {
+  bridge = world.bridge
+  bridge.patches.sum(p => p.steel + p.rust + p.stain) + bridge.scrapings == 9123 * 6_000_000
+    and bridge.patches.sum(p => p.salt + p.buried_salt) + bridge.salt_rinsed == bridge.salt_landed
+}
+
+test "a sore that has lain bare in a gale gets its rust and salt back, but not its lost steel" {
+  set_time_limit(120s)
+  var world = new_game()
+  run_until(edit world, 62.0)
+  patches = click(edit world, :scrape, rusty_foot)
+
+  // Each is noted at the last moment before its scrape, which a tick may follow in the same step.
+  var was = copy world.bridge.patches
+  while not world.crew.outstanding().is_empty() {
+    for at in patches {
+      if world.bridge.strippings[at] is none { was[at] = world.bridge.patches[at] }
+    }
+
+    world.step(0.1)
+  }
+
+  run_until(edit world, 80.0)
+  stripped = copy world.bridge.patches
+  expect world.bridge.scrapings > 20_000_000 and patches.sum(at => was[at].buried_salt) > 200_000
+  expect patches.any(at => stripped[at].steel < was[at].steel)
+
+  expect world.undo() == 0 and books_add_up(world)
+  for at in patches {
+    (now, salt) = (world.bridge.patches[at], stripped[at].all_salt())
+    expect now == Patch {
+      ..was[at],
+      steel: stripped[at].steel,
+      salt: now.salt,
+      buried_salt: now.buried_salt,
+    }
+
+    expect now.all_salt() == salt and now.buried_salt >= min(was[at].buried_salt, salt)
+  }
+}
+
+test "rust that has been cast into plates somewhere else isn't put back" {
+  set_time_limit(120s)
+  var world = new_game()
+  was = copy world.bridge.patches
+  patches = click(edit world, :scrape, vec2(225, 15))
+  run_until(edit world, 14.0)
+  (plates, expected) = each(([rusty_foot][..], 34), ([rusty_foot, vec2(71, 97)][..], 69))
+  for at in plates { _ = click(edit world, :plate, at) }
+  run_until(edit world, 22.0)
+  stripped = copy world.bridge.patches
+  expect world.undo() == expected and books_add_up(world)
+  left = patches.filter(at => world.bridge.patches[at] == stripped[at])
+  expect left.size == expected
+  expect left.all(at => was[at].all_rust() > stripped[at].all_rust() + world.bridge.scrapings)
+}
+
+test "a Repair that has scraped the same patches isn't taken back, and goes on" {
+  set_time_limit(120s)
+  var world = new_game()
+  patches = click(edit world, :scrape, west_leg)
+  _ = click(edit world, :repair, west_leg)
+  while not world.crew.workers.any(worker => worker.stage == :plate) { world.step(0.1) }
+  expect world.undo() == 68 and bare(world, patches) == 68
+  run_until(edit world, 25.0)
+  expect coats(world, patches) == List.filled(68, (Tin.red, 99))
+}
+
+test "the foreman keeps the plans that he has, and doesn't get back those that the stroke took" {
+  set_time_limit(120s)
+  var world = World()
+  run_until(edit world, 1.0)
+  planned = copy world.crew.workers[0].plan
+  _ = click(edit world, :scrape, planned[0].at)
+  plans = world.crew.workers.map(worker => worker.plan)
+  expect plans[0] != planned
+
+  _ = world.undo()
+  expect world.crew.orders.is_empty() and world.crew.workers.map(worker => worker.plan) == plans
+}
+
+// These are all on and around one rusty foot, so that the four workers get in each other's way.
+type Move = scrape(u8, u8) | order(Tool, u8) | wait(u8) | cancel | undo
+
+fn near_foot(offset: u8) -> Vec2 { rusty_foot - vec2(0, F32(offset % 16)) }
+
+test "whatever else is going on, Undo keeps to its own stroke, and takes it back just once" (
+  moves: [Move; 12],
+  has_foreman: Bool,
+) {
+  set_time_limit(720s)
+  var world = World()
+  world.set_foreman(has_foreman)
+
+  // The latest stroke's patches, until it's undone. No game here is long enough for that to lapse.
+  var reached: List<Size>? = none
+  for move in moves[..] + [:undo] {
+    match move {
+      :scrape(from, to) => reached = drag(edit world, :scrape, near_foot(from), near_foot(to))
+      :order(tool, at) => {
+        patches = click(edit world, tool, near_foot(at))
+        if tool == :scrape { reached = patches }
+      }
+      :wait(steps) => for _ in 0..steps % 16 { world.step(0.1) }
+      :cancel => world.cancel_orders()
+      :undo => {
+        (was, jobs) = (copy world.bridge.patches, world.crew.outstanding())
+        latest = jobs.filter(job => reached is not none and job.stroke == world.offer.stroke)
+        expect world.can_undo() == (reached is not none)
+        _ = world.undo()
+        expect not world.can_undo() and books_add_up(world)
+        expect world.crew.outstanding() == jobs.filter(job => not latest.has(job))
+        patches = reached.take() else []
+        for at, now in world.bridge.patches {
+          expect now == was[at] or (patches.has(at) and was[at].paint == 0)
+          expect (now.steel, now.zinc, now.all_salt())
+            == (was[at].steel, was[at].zinc, was[at].all_salt())
+        }
+      }
+    }
+  }
+}
