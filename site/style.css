@@ -32,7 +32,10 @@ main > footer {
 .tools > .tins { display: grid; grid-template-columns: repeat(3, auto); gap: 6px; }
 .tin { width: 24px; height: 24px; min-height: 0; padding: 0; border: 0; border-radius: 50%; }
 .tin[aria-pressed="true"] { box-shadow: 0 0 0 2px #0c1824, 0 0 0 4px #f3efe4; }
-.tools > .crew { flex-direction: column; width: 140px; }
+.tools > .crew { display: grid; grid-template-columns: 1fr auto; align-items: center; gap: 2px; width: 140px; font-size: 12px; }
+.crew label { column-gap: 6px; font-size: inherit; }
+.crew .undo { padding-inline: 6px; font-size: inherit; }
+.crew .cancel { grid-column: span 2; }
 
 /* The view */
 canvas.looking { cursor: grab; }
@@ -126,5 +129,5 @@ header dd { margin: 0; text-align: right; font-variant-numeric: tabular-nums; wh
   .tools { column-gap: 10px; }
   .tool { width: 39px; font-size: 11px; }
   .stock { right: 0; }
-  .tools > .crew { width: 128px; }
+  .tools > .crew { width: 128px; font-size: 11px; }
 }

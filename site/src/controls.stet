@@ -6,7 +6,7 @@ import ./draw/lens { Lens }
 import ./job { Tool }
 import ./rules/coat { Tin }
 
-pub type Command = begin(Tool, Tin, Vec2) | drag(Vec2) | finish | cancel_orders
+pub type Command = begin(Tool, Tin, Vec2) | drag(Vec2) | finish | cancel_orders | undo
 
 // `steps` is how many times the world is stepped for each frame.
 pub table Speed | label: Str     | steps: Size {
@@ -54,6 +54,8 @@ pub fn choose_tin(chosen: Tin) {
 pub fn count_frame(seconds: F64) { @seconds_advised += seconds }
 
 pub fn cancel_orders() { @commands.push(:cancel_orders) }
+
+pub fn undo() { @commands.push(:undo) }
 
 pub fn set_foreman(has_foreman: Bool) { @has_foreman = has_foreman }
 

@@ -26,8 +26,8 @@ test "a rusty joint can be inspected and scraped with only the keyboard" {
 // What the page says of the orders, the zinc and the steel, and then cancels the orders.
 fn outcome(tab: BrowserTab) -> List<Text> {
   wait(100ms)
-  said = tab.texts(css(".crew button, .stock, .inspector"))
-  if not tab.is_disabled(css(".crew button")) { tab.click(css(".crew button")) }
+  said = tab.texts(css(".crew .cancel, .stock, .inspector"))
+  if not tab.is_disabled(css(".crew .cancel")) { tab.click(css(".crew .cancel")) }
   point(tab, 160.0, 68.0)
   wait(100ms)
   said

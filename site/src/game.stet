@@ -27,7 +27,7 @@ var was_gpu_lost = false
 
 pub var report = Report {}
 
-type Notice = refused(Refusal) | empty_barge
+type Notice = refused(Refusal) | empty_barge | not_put_back
 
 // The notices that are showing.
 var explained = Set<Notice>()
@@ -114,6 +114,7 @@ fn obey(command: controls.Command, edit world: World, edit stroke: Stroke?) {
       explain(:refused(:nothing_worn))
     }
     :cancel_orders => world.cancel_orders()
+    :undo => if world.undo() > 0 { explain(:not_put_back) }
   }
 }
 
@@ -130,6 +131,7 @@ action explain(notice: Notice) {
       "The crew had too many orders to scrape and wash there. Do both again, then paint."
     :refused(:nothing_worn) => "No steel there is worn enough to plate."
     :empty_barge => "The barge is empty, so some steel was left thin. Scraping fills it."
+    :not_put_back => "Some steel couldn't be put back."
   })
 
   await sleep(5s)

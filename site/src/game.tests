@@ -64,7 +64,7 @@ fn provoke(tab: BrowserTab, refusal: Refusal) {
   }
 
   wait(100ms)
-  if tab.count(css(".crew button"), showing: "Cancel") > 0 { tab.click(css(".crew button")) }
+  if tab.count(css(".crew .cancel"), showing: "Cancel") > 0 { tab.click(css(".crew .cancel")) }
   wait(100ms)
 }
 
@@ -295,7 +295,7 @@ fn orders_unseen(tab: BrowserTab, act: fn()) -> Bool {
   expect tab.count(css(".no-gpu")) == 1
   act()
   wait(2500ms)
-  not tab.is_disabled(css(".crew button"))
+  not tab.is_disabled(css(".crew .cancel"))
 }
 
 test "a click while the GPU is missing doesn't scrape the unseen bridge" {
@@ -413,4 +413,102 @@ test "the page says that a repair is waiting, until it's canceled or the gale ha
   point(tab, 97.0, 97.0)
   wait(100ms)
   expect tab.is_visible("No orders") and not tab.has_text(css(".inspector"), "sheet")
+}
+
+// ## Undo
+
+const not_put_back = "Some steel couldn't be put back."
+
+// The world is ten seconds old, counting the three frames that it takes to open.
+fn open_at_ten_seconds() -> BrowserTab {
+  tab = open_world()
+  tab.set_gpu_drawing(false)
+  wait(9700ms)
+  tab
+}
+
+fn paint_at(tab: BrowserTab, x: F64, y: F64) -> Text {
+  point(tab, x, y)
+  wait(100ms)
+  tab.texts(css(".inspector dd"))[0]
+}
+
+test "U takes back the latest click with Scrape, with no notice, and nothing before or after it" {
+  set_time_limit(720s)
+  tab = open_at_ten_seconds()
+  expect tab.is_disabled("Undo")
+  tab.press("u")
+  for x in [247.0, 95.0] { touch(tab, x, 28.0) }
+  wait(5s)
+  expect paint_at(tab, 95.0, 28.0) == "None" and not tab.is_disabled("Undo")
+
+  for _ in 0..2 {
+    tab.press("u")
+    expect paint_at(tab, 95.0, 28.0) == "Harbor green, 82% sound"
+    expect paint_at(tab, 247.0, 28.0) == "None"
+    expect tab.is_disabled("Undo") and tab.count(css(".toast")) == 0
+  }
+}
+
+test "Undo is offered for 20 seconds of the world's time, which a pause doesn't use up" {
+  set_time_limit(720s)
+  tab = open_at_ten_seconds()
+  point(tab, 95.0, 28.0)
+  tab.press("o")
+  wait(5s)
+  tab.click("Pause")
+  tab.set_frame_rate(1)
+  wait(59s)
+  tab.set_frame_rate(10)
+  wait(1s)
+  tab.click("Play")
+  wait(14s)
+  expect not tab.is_disabled("Undo")
+  wait(2s)
+  expect tab.is_disabled("Undo")
+  tab.press("u")
+  expect paint_at(tab, 95.0, 28.0) == "None" and tab.count(css(".toast")) == 0
+}
+
+test "one notice says that steel which has been painted since couldn't be put back" {
+  set_time_limit(720s)
+  tab = open_at_ten_seconds()
+  touch(tab, 95.0, 28.0)
+  tab.click("Signal red")
+  touch(tab, 95.0, 28.0)
+  wait(5s)
+  expect tab.is_visible("No orders")
+  tab.press("u")
+  expect paint_at(tab, 95.0, 28.0) == "Signal red, 99% sound"
+  expect tab.is_visible(not_put_back) and tab.count(css(".toast")) == 1
+}
+
+test "Undo isn't offered for Paint, Repair or a scrape at the sky" {
+  set_time_limit(720s)
+  tab = open_paused()
+  for (tool, x) in [("Paint", 95.0), ("Repair", 247.0), ("Scrape", 160.0)] {
+    tab.click(tool)
+    touch(tab, x, 28.0)
+    wait(100ms)
+    expect tab.is_disabled("Undo")
+  }
+
+  expect tab.is_visible("Cancel 2 orders")
+}
+
+test "U ends the drag that it undoes, and holding it down doesn't undo the next" {
+  set_time_limit(720s)
+  tab = open_paused()
+  start_down_the_leg(tab)
+  tab.key_down("u")
+  point(tab, 248.0, 78.0)
+  tab.pointer_up()
+  wait(100ms)
+  expect tab.is_visible("No orders") and tab.is_disabled("Undo")
+
+  touch(tab, 95.0, 28.0)
+  tab.key_repeat("u")
+  tab.key_up("u")
+  wait(100ms)
+  expect tab.is_visible("Cancel 1 order") and not tab.is_disabled("Undo")
 }

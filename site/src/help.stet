@@ -7,6 +7,7 @@ import ./controls
 import ./draw/lens { Lens }
 import ./job { Tool }
 import ./rules/patch { worn_percent }
+import ./undo { offer_seconds }
 
 type Action =
   | choose_tool(Tool?)
@@ -15,6 +16,7 @@ type Action =
   | pan(F64, F64)
   | point(F32, F32)
   | order
+  | undo
   | pause
   | hurry
   | explain
@@ -44,6 +46,7 @@ live commands: List<Command<Action>> = [
   Command { id: :point(0, -1), label: "Point up", keys: "shift+up" },
   Command { id: :point(0, 1), label: "Point down", keys: "shift+down" },
   Command { id: :order, label: "Order work there", keys: "o" },
+  Command { id: :undo, label: "Undo a scrape", keys: "u" },
   Command { id: :pause, label: "Pause", keys: "p" },
   Command { id: :hurry, label: "Fast forward", keys: "f" },
   Command { id: :explain, label: "Help", keys: "?" },
@@ -58,6 +61,8 @@ pub fn press_key(event: KeyEvent) {
     :point(right, down) => controls.point_by(vec2(right, down))
     // A key that's held down would otherwise spend all the zinc, or fill the crew's list.
     :order => if not event.repeat { controls.order_here() }
+    // Nor does it undo each new stroke as that begins.
+    :undo => if not event.repeat { controls.undo() }
     :pause => toggle(:paused)
     :hurry => toggle(:fast)
     :explain => @is_open = true
@@ -96,6 +101,12 @@ pub view Help() {
         "plates, washes, dries and paints in your color. It's slower than the hand tools, and nobody "
         "sets out on one in a gale. Cover the whole sore, since rust creeps back from any that's "
         "left beside it."
+      </p>
+      <p>
+        <strong>"Undo"</strong>
+        ", or the key U, takes back your latest click or drag with Scrape, for {offer_seconds.to_fixed(0)} "
+        "seconds. Its orders go, and the steel gets its old coat back, unless other work has changed "
+        "it since, or its rust has been cast into plates."
       </p>
       <p>
         <strong>"Zinc"</strong>

@@ -72,6 +72,17 @@ test "the advice for Repair, and the help, explain it and warn of the rust besid
   }
 }
 
+test "the advice for Scrape, and the help, mention Undo" {
+  set_time_limit(720s)
+  tab = open_world()
+  tab.set_gpu_drawing(false)
+  expect tab.has_text(css(".advice"), "Undo takes back a slip")
+  tab.click("Help")
+  for words in ["the key U", "with Scrape, for 20 seconds", "Undo a scrape"] {
+    expect tab.has_text(css(".help"), words)
+  }
+}
+
 test "a repair lasts if it's painted when the steel reads as the help says that it should" {
   set_time_limit(720s)
   tab = open_world()
@@ -235,6 +246,10 @@ fn faults_at(tab: BrowserTab, width: Int, height: Int, also: [Text] = []) -> Lis
   if not (tab.is_visible("The line") and tab.is_visible("Open")) { faults.push("no line's state") }
   if not tab.is_visible(css(".advice")) { return ["{width} by {height}: no advice"] + faults }
   if tab.overflows_horizontally(css(".tool", text: "Scrape")) { faults.push("a label is cut off") }
+  if not tab.is_visible("Undo") or tab.overflows_horizontally(css(".crew")) {
+    faults.push("no room for Undo")
+  }
+
   names = [".almanac", ".books", ".inspector", ".advice", ".tools"][..] + also + [".zoom button"]
   for k, name in names {
     if tab.overflows_horizontally(css(name)) { faults.push("{name} is cut off") }

@@ -16,6 +16,7 @@ pub data Report {
   next_spell: Spell = :fair,
   zinc: Size = 0,
   orders: Size = 0,
+  can_undo: Bool = false,
   is_repair_held_up: Bool = false,
   inspection: Inspection? = none,
   is_worth_keeping: Bool = false,
@@ -34,6 +35,7 @@ pub fn Report.new(world: World, spot: Size?) -> Report {
     next_spell: weather.spell_after(world.time),
     zinc: world.crew.zinc,
     orders: world.crew.outstanding().size,
+    can_undo: world.can_undo(),
     is_repair_held_up: world.is_repair_held_up(),
     inspection: spot.map(at => Inspection(world.bridge, at, sheeted: world.crew.sheeted())),
     is_worth_keeping: world.is_worth_keeping(),

@@ -8,7 +8,7 @@ import ./rules/patch { worn_percent }
 
 table advice(tool: Tool?) -> Text {
   none          => "Drag to look around, and scroll or pinch to zoom. Point at the steel to inspect it."
-  some(:scrape) => "Drag along a girder to strip its paint and rust. That uncovers the salt, but leaves it there."
+  some(:scrape) => "Drag along a girder to strip its paint and rust. That uncovers the salt, but leaves it there. Undo takes back a slip."
   some(:wash)   => "Hose the salt off. A hose can't reach under paint or rust, so scrape first. Then let the steel dry before painting."
   some(:paint)  => "Paint seals out the weather, and seals in salt. Scrape, wash, and let the steel dry before painting, or it will blister."
   some(:zinc)   => "Zinc corrodes first, but only for steel that's wet all the way to it. Try a joint."
@@ -66,8 +66,11 @@ pub view Toolbar() {
           />
           "Foreman"
         </label>
+        <button class="small undo" disabled={not game.report.can_undo} on.click={controls.undo()}>
+          "Undo"
+        </button>
         <button
-          class="small"
+          class="small cancel"
           disabled={game.report.orders == 0}
           on.click={controls.cancel_orders()}
         >

@@ -118,3 +118,60 @@ test "the player is told why paint is refused, where there was no room for the w
     "The crew had too many orders to scrape and wash there. Do both again, then paint."
   )
 }
+
+test "Undo shows the old paint while the game is paused, and leaves an order for zinc" {
+  set_time_limit(720s)
+  tab = open_world()
+  pass(tab, 9700ms)
+  tab.click("Zinc")
+  touch(tab, 225.0, 15.0)
+  tab.click("Scrape")
+  point(tab, 247.0, 24.0)
+  tab.pointer_down()
+  point(tab, 247.0, 40.0)
+  tab.pointer_up()
+  point(tab, 160.0, 30.0)
+  expect look(tab, 246.0, 21.0).is_green()
+  pass(tab, 1200ms)
+  tab.click("Pause")
+  wait(100ms)
+  expect look(tab, 246.0, 21.0).is_gray() and look(tab, 249.0, 26.0).is_green()
+
+  tab.click("Undo")
+  wait(100ms)
+  expect look(tab, 246.0, 21.0).is_green()
+  expect tab.is_visible("Cancel 1 order") and tab.is_disabled("Undo")
+}
+
+test "a rusty joint looks and reads as it did, after Cancel and then Undo" {
+  set_time_limit(720s)
+  tab = open_world()
+  tab.set_gpu_drawing(false)
+  touch(tab, 225.0, 15.0)
+
+  // It goes on rusting until the worker gets there.
+  var before = List<Text>()
+  loop {
+    wait(100ms)
+    if tab.has_text(css(".inspector"), "0.0 g buried") { break }
+    before = tab.texts(css(".inspector dd"))
+  }
+
+  pass(tab, 2s)
+  expect look(tab, 226.0, 16.0).is_gray()
+
+  tab.set_gpu_drawing(false)
+  for label in ["Pause", "Wash"] { tab.click(label) }
+  touch(tab, 225.0, 15.0)
+  wait(100ms)
+  for label in ["Cancel 1 order", "Undo"] { tab.click(label) }
+  point(tab, 225.0, 15.0)
+  wait(100ms)
+
+  // Only the steel that corroded while it lay bare doesn't come back.
+  expect before == ["None", "88% left, 712 kg of rust", "0.1 g outside, 6.0 g buried"]
+  expect tab.texts(css(".inspector dd")) == before.map(text => text.replace("88%", "87%"))
+  point(tab, 160.0, 30.0)
+  pass(tab, 200ms)
+  expect look(tab, 226.0, 16.0).is_rust()
+}

@@ -21,13 +21,15 @@ import ./stone { Stone }
 import ./surface { Surface }
 import ./train
 
-// `ticks` says which of the world's ticks the surface shows, and `time` is the world's time at the
-// last frame.
+// The steel changes at each of the world's ticks, and at an Undo even while the game is paused.
+// `ticks` and `undone` say which the surface shows, and `time` is the world's time at the last
+// frame.
 pub type Scene {
   girders: gpu.Buffer<Girder>,
   stones: gpu.Buffer<Stone>,
   surface: Surface,
   ticks: Int,
+  undone: Size,
   specks: Specks = Specks(),
   time: F64,
 }
@@ -38,14 +40,15 @@ pub fn Scene.new(world: World) -> Scene {
     stones: gpu.Buffer.of(stone.all()),
     surface: Surface(world.bridge),
     ticks: world.ticks,
+    undone: world.offer.undone,
     time: world.time,
   }
 }
 
 // Call this before each frame, with the time since the last one.
 pub fn Scene.follow(edit self, world: World, seconds: F32) {
-  if @ticks != world.ticks { @surface.read(world.bridge) }
-  @ticks = world.ticks
+  if (@ticks, @undone) != (world.ticks, world.offer.undone) { @surface.read(world.bridge) }
+  (@ticks, @undone) = (world.ticks, world.offer.undone)
   @surface.refresh(seconds)
   @specks.step(world, F32(min(world.time - @time, 0.1)))
   @time = world.time
