@@ -126,8 +126,23 @@ pub fn Crew.cancel_orders(edit self) {
   @drop_jobs(are_ordered: true)
 }
 
+// Whether the player's orders to scrape in this stroke have gone, and every other job is as it was.
+pub spec fn has_lost_just(stroke: Size, was: Crew, now: Crew) -> Bool {
+  identical(now.orders, without(stroke, was.orders))
+    and now.workers.size == was.workers.size
+    and every k in 0..was.workers.size {
+      identical(now.workers[k].plan, without(stroke, was.workers[k].plan))
+    }
+}
+
+spec fn without(stroke: Size, jobs: [Job]) -> [Job] {
+  jobs.filter(job => not (job.is_ordered and job.tool == :scrape and job.stroke == stroke))
+}
+
 // Cancels just the orders of one stroke with Scrape.
 pub fn Crew.drop_stroke(edit self, stroke: Size) {
+  claim has_lost_just(stroke, old self, self)
+
   @orders.retain(job => not job.is_part_of(stroke))
   for edit worker in @workers { worker.drop_stroke(stroke) }
 }

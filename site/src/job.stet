@@ -134,6 +134,11 @@ pub fn Job.apply(self, edit bridge: Bridge, spot: Size, stage: Stage) {
     salt_in(bridge.patches[at]) == salt_in(was[at]) or Bridge.wash(at: at) called
   }
 
+  // Only an order to scrape marks a patch as a stroke's, and it marks it as its own.
+  claim before Bridge.scrape(_, _, stroke) {
+    stroke == (if @tool == :scrape { @stroke } else { none })
+  }
+
   claim (Bridge.plate called) == (@tool_at(stage) == :plate)
 
   // A Repair paints only a patch that's prepared, and passes over none for being spoiled.

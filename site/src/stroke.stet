@@ -62,6 +62,13 @@ pub fn Stroke.order(edit self, edit world: World, job: Job) {
 fn Stroke.order_scrape(edit self, edit world: World, job: Job) {
   proved require job.tool == :scrape
 
+  // Its number is one that no earlier stroke has had, and it keeps it.
+  claim if old @number is not none or fails {
+    @number == old @number
+  } else {
+    @number == old world.offer.stroke + 1 and @number == world.offer.stroke
+  }
+
   if @number == world.offer.undone { return }
   number = @number else (world.offer.stroke + 1)
   world.order(Job { ..job, stroke: number })

@@ -9,6 +9,8 @@ pub type Offer {
   last_order: F64 = 0.0,
   pub readonly undone: Size = 0,
 }
+  claim @undone <= @stroke
+  claim every method { @stroke >= old @stroke and @undone >= old @undone }
 
 pub fn Offer.new() -> Offer { Offer {} }
 

@@ -5,6 +5,7 @@ import ./history
 import ./job { Job, is_well_formed, repairs_in }
 import ./railway { Railway }
 import ./rules/bridge { Bridge }
+import ./rules/stripping { is_put_back }
 import ./undo { Offer }
 import ./weather { Weather }
 
@@ -26,6 +27,9 @@ pub unique type World {
 }
   // An order isn't forgotten when it's finished or canceled, and the foreman's jobs don't count.
   claim every method except [order] { @has_taken_order == old @has_taken_order }
+  // A stroke that's been undone stays undone, and only an order makes an offer or prolongs one.
+  claim every method except [undo] { @offer.undone == old @offer.undone }
+  claim every method except [order, undo] { identical(@offer, old @offer) }
   // It keeps the bridge that it began with, and all the salt that's buried there until it's
   // scraped.
   claim every method {
@@ -92,10 +96,53 @@ pub fn World.can_undo(self) -> Bool { @offer.is_open(@time) }
 // Takes back the stroke that's on offer, if any is. Returns how many of its patches couldn't be put
 // back.
 pub fn World.undo(edit self) -> Size {
+  spec latest = old @offer.stroke
+  spec is_offered = (old self).can_undo()
+  spec was = old @bridge.patches
+  spec stripped = old @bridge.strippings
+  claim is_offered or (result == 0 and identical(self, old self))
+
+  // No stroke is undone twice.
+  claim if is_offered { old @offer.undone < latest and @offer.undone == latest }
+  claim not @can_undo()
+
+  // It drops no order but that stroke's, and changes no patch that the stroke didn't strip.
+  claim if is_offered { crew.has_lost_just(latest, old @crew, @crew) }
+  claim every at in 0..was.size {
+    @bridge.patches[at] == was[at]
+      or (stripped[at]?.stroke == latest
+        and stripped[at]?.before is some(before)
+        and is_put_back(before, was[at], @bridge.patches[at]))
+  }
+
+  // If it reports none left, it has put them all back.
+  claim if is_offered and result == 0 {
+    every at in 0..was.size {
+      if stripped[at]?.stroke == latest {
+        stripped[at]?.before is some(before) and is_put_back(before, was[at], @bridge.patches[at])
+      }
+    }
+  }
+
   stroke = @offer.take_up(@time) else return 0
   @crew.drop_stroke(stroke)
   var left = 0
-  for at in @bridge.stripped_by(stroke) {
+  spots = @bridge.stripped_by(stroke)
+  for k, at in spots {
+    // Each patch is either untouched, or has been put back and can't be again.
+    invariant every spot in 0..was.size {
+      if @bridge.strippings[spot] == stripped[spot] {
+        @bridge.patches[spot] == was[spot]
+      } else {
+        stripped[spot]?.stroke == latest
+          and @bridge.strippings[spot]?.before is none
+          and stripped[spot]?.before is some(before)
+          and is_put_back(before, was[spot], @bridge.patches[spot])
+      }
+    }
+
+    invariant left > 0 or every j in 0..k { @bridge.strippings[spots[j]] != stripped[spots[j]] }
+
     if not @bridge.put_back(at) { left += 1 }
   }
 

@@ -78,6 +78,18 @@ pub type Bridge {
   }
   // Only corrosion says what's protected, so the page shows the covers that it really went by.
   claim every method except [corrode] { @covers == old @covers and @anodes == old @anodes }
+  // Only scraping marks a patch as a stroke's, or says what it was like before.
+  claim every method except [scrape] {
+    every at in 0..@patches.size {
+      stripping.is_kept_or_forgotten((old @strippings)[at], @strippings[at])
+    }
+  }
+  // A patch that any other tool has changed can no longer be put back.
+  claim every method except [scrape, expose, creep, corrode, age] {
+    every at in 0..@patches.size {
+      @patches[at] == (old @patches)[at] or @strippings[at]?.before is none
+    }
+  }
 
 pub fn Bridge.new(layout: Layout) -> Bridge {
   count = layout.sites.size
@@ -194,6 +206,20 @@ pub fn Bridge.scrape(edit self, at: Size, stroke: Size? = none) {
   claim @patches[at].steel == was.steel and @patches[at].paint == 0
   claim @patches[at].salt == was.salt + was.buried_salt
 
+  // A stroke remembers the patch as it first found it. Any other scrape gives that up.
+  spec known = (old @strippings)[at]
+  claim every other in 0..@patches.size {
+    other == at or @strippings[other] == (old @strippings)[other]
+  }
+
+  claim if stroke is some(number) and (known is none or (known?.stroke else 0) < number) {
+    @strippings[at] == Stripping { stroke: number, before: was }
+  } else if known?.stroke == stroke {
+    @strippings[at] == known
+  } else {
+    @strippings[at]?.stroke == known?.stroke and @strippings[at]?.before is none
+  }
+
   stripping.note_scrape(edit @strippings[at], stroke, @patches[at])
   @scrapings += @patches[at].scrape()
 }
@@ -272,6 +298,9 @@ pub fn Bridge.is_short_for(self, at: Size) -> Bool {
 // The patches that this stroke has scraped. Those that need the least from the barge come first, so
 // that as many can be put back as it has scrapings for.
 pub fn Bridge.stripped_by(self, stroke: Size) -> List<Size> {
+  claim every at in result { at < @patches.size and @strippings[at]?.stroke == stroke }
+  claim every at in 0..@patches.size { @strippings[at]?.stroke != stroke or result.has(at) }
+
   var found = List<Size>()
   for at, known in @strippings {
     if known?.stroke == stroke { found.push(at) }
@@ -285,6 +314,17 @@ pub fn Bridge.stripped_by(self, stroke: Size) -> List<Size> {
 
 // Returns false if other work has been there since, or the barge no longer has the patch's rust.
 pub fn Bridge.put_back(edit self, at: Size) -> Bool {
+  spec was = (old @patches)[at]
+  claim only_changed(at, old @patches, @patches)
+  claim result
+    == ((old @strippings)[at]?.before is some(first)
+      and first.rust + first.stain <= was.rust + was.stain + old @scrapings)
+  claim result or identical(self, old self)
+  claim @strippings[at]?.before is none or not result
+  claim if result and (old @strippings)[at]?.before is some(first) {
+    stripping.is_put_back(first, was, @patches[at])
+  }
+
   before = copy (@strippings[at]?.before else return false)
   owed = @patches[at].rust_short_of(before)
   if owed > @scrapings { return false }
