@@ -112,8 +112,13 @@ including any that's added later:
   the salt that has landed is either on the bridge or counted as rinsed off. Neither count ever
   falls, and only the weather or a hose rinses any off.
 - **Once the game has begun, only painting buries salt on bright steel,** which has no paint and less
-  than 20 kg of rust. Any other salt that comes to it lies where a hose can reach.
+  than 20 kg of rust. The one exception is Undo, which buries no more than was there, beneath the coat
+  or crust that it puts back. Any other salt that comes to bright steel lies where a hose can reach,
+  and nothing buries any on steel that it leaves bright.
 - **Drying takes a patch's water, and changes nothing else.**
+- **A patch is put back just when the bridge still remembers it and the barge has its rust.** A stroke
+  remembers a patch as it first found it. A later stroke starts afresh, and any other scrape, or any
+  other tool that changes the patch, makes the bridge forget.
 
 These are **proved** of the crew, in site/src/crew.stet, worker.stet, job.stet and world.stet:
 
@@ -145,11 +150,18 @@ These are **proved** of the crew, in site/src/crew.stet, worker.stet, job.stet a
   only if the store is empty or 150 orders are waiting, and a refused order costs nothing.
 - **An order to scrape, wash, paint, plate or repair takes its patches out of all that the foreman
   has planned so far.** An order that's refused, or is for zinc, leaves his plans as they were.
+- **Undo changes no patch that its stroke didn't strip, and drops no order but that stroke's.** It
+  drops all of those, and leaves the foreman's plans as they are. A patch that it changes gets the
+  coat, rust, streaks and damp that it had, and neither gains nor loses any steel, zinc or salt. If it
+  counts no patch as left, it has put them all back. Turning that count into a notice is only tested.
+- **No stroke is undone twice,** and Undo changes nothing when it isn't offered. These claims know a
+  stroke by its number. That each click or drag is one stroke is only tested.
 
 The compiler also refuses any code that breaks the limits in package.stet. Only history.stet can make
 a bridge or age one, only the world can make a crew or run the chemistry, and after the bridge's
-history is made, only a worker's job can use a tool. Only game.stet can make a world, and it can't
-copy that, or change its crew but by ordering, canceling, calling the foreman and letting time pass.
+history is made, only a worker's job can use a tool, and only the world can put a patch back. Only
+game.stet can make a world, and it can't copy that, or change its crew but by ordering, canceling,
+undoing, calling the foreman and letting time pass.
 
 ### Where the proofs stop
 
@@ -178,15 +190,17 @@ copy that, or change its crew but by ordering, canceling, calling the foreman an
   gale, and that most of a repaired stretch of deck is free of rust three minutes later.
 - How a drag shares its patches among its Repairs, that each counts as a scrape and a wash, and that
   a gale holds up nothing but Repairs and the work that has to follow them.
-- That a game with no Repair plays as it did before there was one, over one game of four and a half
-  minutes with every other tool.
+- Which stroke Undo is offered for and for how long, that it ends its drag, and that the picture shows
+  it while the game is paused.
+- That a game with no Repair or Undo plays as it did before there was either, over one game of four
+  and a half minutes with every other tool.
 - The rest of the crew, including that four workers at once do overlapping orders in the order that
   they were given. Also the weather, the trains and the camera.
 - That the keys give the same orders as a click, that each kind of refusal is explained, and that a
   drag with Plate gets its notice only if none of it was worn.
-- That the panels fit in 24 sizes of window, each with the line's state, with and without the word
-  that a repair is waiting. How long a short one shows the advice, and that four short ones show a
-  tower's head and foot clear of the weather and the tools.
+- That the panels fit in 24 sizes of window, each with the line's state and Undo, with and without
+  the word that a repair is waiting. How long a short one shows the advice, and that four short ones
+  show a tower's head and foot clear of the weather and the tools.
 - When the browser asks before a reload, and what the page says and refuses while its GPU is missing.
 - What the page shows. Tests open it with a GPU, read its panels, and look in the picture for the
   coats, rust, streaks, blisters, crusts of salt, plates, holes, crew, zinc, chalk marks, flakes,

@@ -211,8 +211,8 @@ fn fingerprint(world: World) -> Int {
   sum
 }
 
-// The figure is from the game as it was before it had Repair. A change to any rate will move it.
-test "a game with no Repair plays as it always has, through a gale, rain and fog" {
+// The figure is from the game as it was before it had Repair or Undo. Changing a rate will move it.
+test "a game with no Repair or Undo plays as it always has, through a gale, rain and fog" {
   set_time_limit(240s)
   var world = World()
   for y in [72, 98, 37, 15] {
