@@ -88,22 +88,21 @@ panel and the tools, so that neither hides a tower's head or foot.
 ## The rules that it keeps
 
 The bridge is 9,123 patches of whole numbers, kept by `Bridge` in site/src/rules/bridge.stet. Other
-modules can change it only through its methods, and these rules are **proved** of every one of them,
-including any that's added later:
+modules can change it only through its methods, and these rules are **proved** of those. A tick is a
+tenth of a second of the world's time.
 
 - **Sound steel, rust and scrapings always add up to the original metal.** Streaks count as rust.
-  The three figures that are worked out for the page add up too, and each is within a tonne of the
-  truth.
+  The page's three figures, in whole tonnes, add up too, and each is within a tonne of the truth.
 - **Once the game has begun, only corrosion takes steel, and only a plate gives it back,** gram for
   gram out of the scrapings.
 - **A plate never changes a patch that has 90% of its steel or more,** and spends no scrapings there.
   It makes any other whole, or uses all the scrapings that there are.
 - **Zinc protects only steel that's connected to it by both metal and moisture.** A protected patch
   has a chain of wet steel patches, side by side in one span and at most 16 steps long, that leads
-  to some zinc. Corrosion runs once in each tick. Steel that's dry or protected at that moment loses
-  nothing in the tick, and any other steel that's damp beneath its paint either rusts or has a
-  neighbor that does.
+  to some zinc.
 - **Zinc does protect all the steel that has such a chain,** and it's the nearest block that does so.
+- **Dry or protected steel doesn't corrode.** That's judged once in each tick. Any other steel that's
+  damp beneath its paint either rusts or has a neighbor that does.
 - **Zinc grows only by bolting, and only protecting uses it up.** Bolting adds a whole block. A block
   wears just when it protects damp steel, and by as much as the steel would have. One that runs out
   still sees its patches through that tick.
@@ -111,14 +110,13 @@ including any that's added later:
   that was on it. Only scraping ever lessens the bridge's buried salt, and that just uncovers it. All
   the salt that has landed is either on the bridge or counted as rinsed off. Neither count ever
   falls, and only the weather or a hose rinses any off.
-- **Once the game has begun, only painting buries salt on bright steel,** which has no paint and less
-  than 20 kg of rust. The one exception is Undo, which buries no more than was there, beneath the coat
-  or crust that it puts back. Any other salt that comes to bright steel lies where a hose can reach,
-  and nothing buries any on steel that it leaves bright.
+- **Salt that comes to bright steel lies where a hose can reach it.** Bright steel has no paint and
+  less than 20 kg of rust. Once the game has begun, only painting or Undo buries salt there. Undo
+  buries no more than was buried before, and only beneath a coat or crust that it puts back.
 - **Drying takes a patch's water, and changes nothing else.**
-- **A patch is put back just when the bridge still remembers it and the barge has its rust.** A stroke
-  remembers a patch as it first found it. A later stroke starts afresh, and any other scrape, or any
-  other tool that changes the patch, makes the bridge forget.
+- **Undo never takes back other work.** A patch can go back only to how its stroke, which is one
+  click or drag with Scrape, first found it. It can't go back once other work has scraped or
+  changed it, or if the barge no longer has its rust.
 
 These are **proved** of the crew, in site/src/crew.stet, worker.stet, job.stet and world.stet:
 
@@ -130,9 +128,9 @@ These are **proved** of the crew, in site/src/crew.stet, worker.stet, job.stet a
   bolt or plate. He puts paint on only if it's to paint, and strips it only if it's to scrape or
   plate. A job to plate, whether yours or the foreman's, changes only worn patches. A Repair leaves
   zinc as it is, and adds steel only to worn patches.
-- **Repair paints a patch only when it's dry, bright and has no salt at all.** Each patch that he
-  comes to with the brush gets the order's coat, even if it had been spoiled. That he comes to them
-  all is only tested.
+- **Repair paints a patch only when it's dry, bright and has no salt at all.** Each patch that the
+  worker comes to with the brush gets the order's coat, even if it had been spoiled. That he comes to
+  them all is only tested.
 - **The weather brings no water or salt to a patch under a sheet,** whether from the air or from the
   steel above. Damp and salt may still creep in from the steel beside it.
 - **No sheet outlasts its order.** Every sheeted patch belongs to a Repair that you ordered and that a
@@ -142,8 +140,8 @@ These are **proved** of the crew, in site/src/crew.stet, worker.stet, job.stet a
   worker while the weather reads "Gale".
 - **A Plate order is taken just when it covers a worn patch and fewer than 150 orders are waiting,**
   whatever the barge holds.
-- **A worker counts a plate as short just when it's on your order and leaves a worn patch short of
-  whole,** and the barge is then empty. Turning that count into a notice is only tested.
+- **A worker reports an empty barge just when your order's plate leaves a worn patch short of whole,**
+  and the barge really is empty then.
 - **Every block of zinc is accounted for.** Blocks come only by delivery and go only by being bolted
   on. Orders, canceling and the foreman just move them between the store and the jobs. Canceling
   returns all the orders' blocks, even if that makes more than six. An order for zinc is refused
@@ -151,11 +149,11 @@ These are **proved** of the crew, in site/src/crew.stet, worker.stet, job.stet a
 - **An order to scrape, wash, paint, plate or repair takes its patches out of all that the foreman
   has planned so far.** An order that's refused, or is for zinc, leaves his plans as they were.
 - **Undo changes no patch that its stroke didn't strip, and drops no order but that stroke's.** It
-  drops all of those, and leaves the foreman's plans as they are. A patch that it changes gets the
-  coat, rust, streaks and damp that it had, and neither gains nor loses any steel, zinc or salt. If it
-  counts no patch as left, it has put them all back. Turning that count into a notice is only tested.
-- **No stroke is undone twice,** and Undo changes nothing when it isn't offered. These claims know a
-  stroke by its number. That each click or drag is one stroke is only tested.
+  drops all of those, and leaves the foreman's plans as they are.
+- **Undo puts back every patch that its stroke stripped, or reports that it left some.** A patch that
+  it puts back gets the coat, rust, streaks and damp that it had, and neither gains nor loses any
+  steel, zinc or salt. That it puts back all that it can, or any at all, is only tested.
+- **No stroke is undone twice,** and Undo changes nothing when it isn't offered.
 
 The compiler also refuses any code that breaks the limits in package.stet. Only history.stet can make
 a bridge or age one, only the world can make a crew or run the chemistry, and after the bridge's
@@ -170,6 +168,8 @@ undoing, calling the foreman and letting time pass.
 - They take as given what "side by side", "wet" and "bright" mean, and how much charge a patch
   draws. Those four formulas are tested on examples.
 - They say what the weather and the crew can't do, and not that either gets anything done.
+- They stop short of the page. It's only tested that a button or key does what it says, that each
+  click or drag is one stroke, and that a refusal or a report becomes a notice.
 - The frame loop is proved to make just one world. That the page starts the loop just once is only
   tested, by taking the GPU away. No claim says what's drawn.
 
