@@ -2,7 +2,7 @@
 import random { Rng }
 import shading { vec2 }
 import ./foreman
-import ./job { Job, blocks_for, is_well_formed, repairs_in }
+import ./job { Job, blocks_for, is_ordered_at, is_well_formed, keeps_ordered_coat, repairs_in }
 import ./preparation { Preparation }
 import ./rules/bridge { Bridge, is_only_worked_on }
 import ./rules/patch { salt_in }
@@ -173,6 +173,13 @@ pub fn Crew.step(edit self, edit bridge: Bridge, seconds: F32, is_gale: Bool = f
 
   claim every spot in 0..was.size {
     salt_in(bridge.patches[spot]) == salt_in(was[spot]) or Bridge.wash(at: spot) called
+  }
+
+  // Whatever the foreman plans, the player's sound coats change only where they have an order.
+  claim every at in 0..was.size {
+    keeps_ordered_coat(was[at], bridge.patches[at])
+      or is_ordered_at(old @orders, at)
+      or any worker in old @workers { is_ordered_at(worker.plan, at) }
   }
 
   // Nobody sets out on a Repair in a gale.

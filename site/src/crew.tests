@@ -24,7 +24,7 @@ fn do_at_once(job: Job, edit bridge: Bridge) {
   } {
     for spot in job.patches {
       if job.tool == :repair and tool == :paint { bridge.dry(spot) }
-      Job { ..job, tool }.apply(edit bridge, spot, :rig)
+      Job { ..job, tool, is_ordered: true }.apply(edit bridge, spot, :rig)
     }
   }
 }

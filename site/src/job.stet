@@ -45,6 +45,11 @@ pub data Job {
 // A job of zinc is for just one block.
 pub spec fn is_well_formed(job: Job) -> Bool { job.tool != :zinc or job.patches.size == 1 }
 
+// Whether any of these jobs is the player's, and covers this patch.
+pub spec fn is_ordered_at(jobs: [Job], at: Int) -> Bool {
+  any job in jobs { job.is_ordered and job.patches.has(at) }
+}
+
 // The blocks of zinc that are set aside for these jobs.
 pub spec fn blocks_for(jobs: [Job]) -> Int { jobs.count(job => job.tool == :zinc) }
 
@@ -114,6 +119,11 @@ pub spec fn could_do(tool: Tool, was: Patch, now: Patch) -> Bool {
     and (tool != :plate or was.steel < 5_400_000)
 }
 
+// Whether a coat that the player ordered is just as it was, if it was at least 80% sound.
+pub spec fn keeps_ordered_coat(was: Patch, now: Patch) -> Bool {
+  if was.coat.is_ordered and was.paint >= 8000 { (now.coat, now.paint) == (was.coat, was.paint) }
+}
+
 // Dry and bright, with no salt at all.
 pub spec fn is_prepared(patch: Patch) -> Bool {
   patch.water < 1500
@@ -141,19 +151,24 @@ pub fn Job.apply(self, edit bridge: Bridge, spot: Size, stage: Stage) {
 
   claim (Bridge.plate called) == (@tool_at(stage) == :plate)
 
+  // A coat is marked as the player's just when it goes on at their order.
+  spec marked = Coat { ..@coat, is_ordered: @is_ordered }
+  claim before Bridge.paint(_, _, laid) { laid == marked }
+
   // A Repair paints only a patch that's prepared, and passes over none for being spoiled.
   claim before Bridge.paint(painted, at, _) { @tool != :repair or is_prepared(painted.patches[at]) }
   claim if @tool == :repair and stage == :paint {
-    bridge.patches[spot].paint == 10_000 and bridge.patches[spot].coat == @coat
+    bridge.patches[spot].paint == 10_000 and bridge.patches[spot].coat == marked
   }
 
+  coat = Coat { ..@coat, is_ordered: @is_ordered }
   match @tool {
     :scrape => bridge.scrape(spot, stroke: @stroke)
     :wash => bridge.wash(spot)
-    :paint => bridge.paint(spot, @coat)
+    :paint => bridge.paint(spot, coat)
     :zinc => bridge.bolt_zinc(spot)
     :plate => bridge.plate(spot)
-    :repair => repair(edit bridge, spot, stage, @coat)
+    :repair => repair(edit bridge, spot, stage, coat)
   }
 }
 

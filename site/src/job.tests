@@ -22,6 +22,8 @@ fn click_foot(edit world: World, tool: Tool, tin: Tin = :red) -> List<Size> {
   job.patches
 }
 
+const ordered_red = Coat { tin: :red, is_ordered: true }
+
 fn is_red(patch: Patch) -> Bool { patch.coat.tin == :red and patch.paint > 0 }
 
 // Paint seals in whatever it finds, so a new coat shows what the steel was like.
@@ -152,7 +154,7 @@ test "a Repair leaves zinc on, and touches no other patch" {
   before = copy bridge.patches
   var crew = repair_crew(bridge, 7)
   for _ in 0..200 { crew.step(edit bridge, 0.1) }
-  expect bridge.patches[7] == Patch { coat: Coat { tin: :red }, zinc: 45_000_000, is_plated: true }
+  expect bridge.patches[7] == Patch { coat: ordered_red, zinc: 45_000_000, is_plated: true }
   expect bridge.patches[..3] == before[..3] and bridge.patches[12..] == before[12..]
 }
 
@@ -164,7 +166,7 @@ test "an empty barge is counted, and doesn't stop the rest" {
   var crew = repair_crew(bridge, 0)
   for _ in 0..200 { crew.step(edit bridge, 0.1) }
   expect crew.short_plates() == 1
-  expect bridge.patches[0] == Patch { steel: 5_000_000, coat: Coat { tin: :red } }
+  expect bridge.patches[0] == Patch { steel: 5_000_000, coat: ordered_red }
 }
 
 type Spoiler = salt | rust | water | paint
@@ -184,7 +186,7 @@ test "a patch that's spoiled just before it's painted is prepared again" {
   }
 
   for _ in 0..30 { crew.step(edit bridge, 0.1) }
-  expect bridge.patches[0] == Patch { steel: bridge.patches[0].steel, coat: Coat { tin: :red } }
+  expect bridge.patches[0] == Patch { steel: bridge.patches[0].steel, coat: ordered_red }
 }
 
 test "a Repair waits for a gale to pass, and so does the paint after it, but no other work" {

@@ -1,6 +1,6 @@
 // One of the crew, who hangs on a rope and is winched from job to job.
 import shading { Vec2, saturate }
-import ./job { Job, Stage, Tool, blocks_for, could_do, is_well_formed }
+import ./job { Job, Stage, Tool, blocks_for, could_do, is_well_formed, keeps_ordered_coat }
 import ./rules/bridge { Bridge, is_only_worked_on }
 import ./rules/patch { salt_in }
 
@@ -90,6 +90,11 @@ pub fn Worker.step(edit self, edit bridge: Bridge, seconds: F32) {
       or (old @plan.first() is some(job)
         and job.patches.has(at)
         and could_do(job.tool, was[at], bridge.patches[at]))
+  }
+
+  // It takes one of the player's orders to take off or cover a sound coat of theirs.
+  claim every at in 0..was.size {
+    (old self).has_order() or keeps_ordered_coat(was[at], bridge.patches[at])
   }
 
   // He uncovers salt only by scraping, and takes it off only by washing.

@@ -1,6 +1,7 @@
 import shading { Vec2, vec2 }
 import ./job { Job, Tool, spot_near }
 import ./rules/coat { Coat }
+import ./rules/layout { Layout, Site }
 import ./stroke { Stroke }
 import ./worker { Worker }
 
@@ -224,4 +225,51 @@ test "a game with no Repair or Undo plays as it always has, through a gale, rain
 
   run_for(edit world, 30)
   expect fingerprint(world) == 533_738_480
+}
+
+// ## The foreman and the player's coats
+
+// A short beam that's worn and rusty all over, so that he always wants every tool beside any order.
+fn shabby_beam() -> World {
+  var bridge = Bridge(Layout(List.filled_by(24, k => Site { x: 100 + k, y: 60 })))
+  for at in 0..24 { bridge.age(at, 9000, 70, 2_000_000) }
+  World { bridge }
+}
+
+// He never uses red. A `slip` is a scrape that's undone after a wait.
+type Move = order(Tool, u8) | paint(u8) | slip(u8, u8) | cancel | wait(u8)
+
+// Lets time pass, and returns the patches that lose a sound red coat with no order on them.
+fn coats_lost(edit world: World, steps: Int) -> List<Size> {
+  var lost = List<Size>()
+  for _ in 0..steps {
+    (was, orders) = (copy world.bridge.patches, world.crew.outstanding())
+    world.step(0.1)
+    for at, now in world.bridge.patches {
+      is_kept = now.coat == was[at].coat and 0 < now.paint <= was[at].paint
+      is_sound = was[at].coat.tin == :red and was[at].paint >= 8000
+      if is_sound and not is_kept and not orders.any(job => job.patches.has(at)) { lost.push(at) }
+    }
+  }
+
+  lost
+}
+
+test "whatever is ordered, canceled and undone, the foreman spares the player's sound coats" (
+  moves: [Move; 12],
+) {
+  var world = shabby_beam()
+  for move in moves[..] + [:wait(255)] {
+    match move {
+      :order(tool, at) => click(edit world, tool, Int(at) % 24) catch _ { continue }
+      :paint(at) => click(edit world, :paint, Int(at) % 24)
+      :slip(at, steps) => {
+        drag(edit world, :scrape, [vec2(100 + F32(at % 24), 60)])
+        expect coats_lost(edit world, Int(steps) % 200).is_empty()
+        _ = world.undo()
+      }
+      :cancel => world.cancel_orders()
+      :wait(steps) => expect coats_lost(edit world, Int(steps)).is_empty()
+    }
+  }
 }

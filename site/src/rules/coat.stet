@@ -9,5 +9,5 @@ pub table Tin | label: Str      | color: u32 | swatch: Literal {
   yellow      | "Buoy yellow"   | 0xedc531   | "#edc531"
 }
 
-// No two batches of a color quite match.
-pub data Coat { tin: Tin = :green, batch: u8 = 0 }
+// No two batches of a color quite match. `is_ordered` says that it went on at the player's order.
+pub data Coat { tin: Tin = :green, batch: u8 = 0, is_ordered: Bool = false }
