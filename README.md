@@ -26,6 +26,10 @@ on behalf of another. The rust swells, lifts the paint next door, and runs down 
 - **Your orders come first.** Any but zinc takes its patches out of what the foreman has planned,
   even work that's under way, and canceling it doesn't give them back. He finishes the rest, and
   returns any zinc that was meant for them. He may plan new work there later, if it looks shabby.
+- **So does your paint.** The foreman doesn't scrape, plate or paint over a coat that you ordered, by
+  Paint or Repair, while it's at least 80% sound, whatever rust is beneath it. That goes for one that
+  Undo has put back too. He still works on the steel beside it, and may hose it down as he does. Once
+  it's less sound he treats it like any other, and scrapes it before he plates or paints there.
 
 Only 150 orders can wait, so the page may refuse part of a very long drag, and says so. If you asked
 for a patch to be both scraped and washed, and either was refused, then so is Paint there, until

@@ -106,6 +106,48 @@ test "the foreman's plate spares the steel beside a thin spot, unless that's wor
   expect not bridge.patches[99].is_plated and bridge.scrapings == 600_000
 }
 
+const ordered_red = Coat { tin: :red, is_ordered: true }
+
+// Patch 100 is shabby, and 101 is worn, with this much left of a coat that the player ordered.
+fn coat_beside_a_sore(paint: Int) -> Bridge {
+  var bridge = Bridge(rusty_beam().layout)
+  bridge.age(100, 9000, 70, 2_000_000)
+  bridge.paint(101, ordered_red)
+  bridge.age(101, 10_000 - paint, 0, 700_000)
+  bridge
+}
+
+test "the foreman mends the steel beside the player's coat, and that too once it's under 80% sound" {
+  var bridge = coat_beside_a_sore(8000), crew = Crew()
+  work(edit crew, edit bridge, 120)
+  expect bridge.patches[100].is_plated and bridge.patches[100].paint == 10_000
+  expect (bridge.patches[101].coat, bridge.patches[101].paint) == (ordered_red, 8000)
+
+  // He doesn't keep coming back for the rust that's beneath it.
+  for _ in 0..30 {
+    work(edit crew, edit bridge, 1)
+    expect crew.jobs().is_empty()
+  }
+
+  bridge.age(101, 1, 0, 0)
+  work(edit crew, edit bridge, 120)
+  expect bridge.patches[101].rust == 0 and bridge.patches[101].paint == 10_000
+  expect not bridge.patches[101].coat.is_ordered
+}
+
+test "the foreman neither plates nor paints a coat that fails after his scraper has spared it" {
+  var bridge = coat_beside_a_sore(8000), crew = Crew()
+  while not crew.workers.any(worker => worker.job()?.tool == Tool.plate) {
+    crew.step(edit bridge, 0.05)
+  }
+
+  crew.has_foreman = false
+  bridge.age(101, 1, 0, 0)
+  work(edit crew, edit bridge, 60)
+  expect crew.jobs().is_empty() and bridge.patches[100].paint == 10_000
+  expect (bridge.patches[101].coat, bridge.patches[101].paint) == (ordered_red, 7999)
+}
+
 // Patch 100 is painted and has `steel`, and the barge has `scrapings`. No other patch is worn.
 fn one_thin_patch(steel: Size, scrapings: Size) -> Bridge {
   var bridge = Bridge(rusty_beam().layout)

@@ -57,5 +57,8 @@ fn distance(bridge: Bridge, spot: Size, from: Vec2) -> Int {
   (place_of(bridge.layout, spot) - from).length().to_int_clamped(0, 999)
 }
 
-// This is 0 for new paint, and 200 for heavy rust.
-fn shabbiness(patch: Patch) -> Int { (full - patch.paint) / 100 + min(patch.rust / 5000, 100) }
+// This is 0 for new paint, and 200 for heavy rust. He doesn't come for rust that he mayn't get at.
+fn shabbiness(patch: Patch) -> Int {
+  if patch.has_sound_ordered_coat() { return 0 }
+  (full - patch.paint) / 100 + min(patch.rust / 5000, 100)
+}

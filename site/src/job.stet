@@ -103,6 +103,17 @@ pub fn Job.tool_at(self, stage: Stage) -> Tool {
   if @tool == :repair { stage.tool else :repair } else { @tool }
 }
 
+// The foreman's scraper spares the player's sound coats. His plates and paint keep off all that it
+// has spared, even if that's less sound by then, or he would seal in rust. This is asked at the
+// patch, since Undo may put a coat back after he has made his plans.
+pub fn Job.passes_over(self, patch: Patch) -> Bool {
+  not @is_ordered and match @tool {
+    :scrape => patch.has_sound_ordered_coat()
+    :plate | :paint => patch.has_ordered_coat()
+    :wash | :zinc | :repair => false
+  }
+}
+
 // Whether this tool could have made that change to a patch.
 pub spec fn could_do(tool: Tool, was: Patch, now: Patch) -> Bool {
   if tool == :repair {
@@ -149,7 +160,7 @@ pub fn Job.apply(self, edit bridge: Bridge, spot: Size, stage: Stage) {
     stroke == (if @tool == :scrape { @stroke } else { none })
   }
 
-  claim (Bridge.plate called) == (@tool_at(stage) == :plate)
+  claim (Bridge.plate called) == (@tool_at(stage) == :plate and not @passes_over(was[spot]))
 
   // A coat is marked as the player's just when it goes on at their order.
   spec marked = Coat { ..@coat, is_ordered: @is_ordered }
@@ -161,6 +172,7 @@ pub fn Job.apply(self, edit bridge: Bridge, spot: Size, stage: Stage) {
     bridge.patches[spot].paint == 10_000 and bridge.patches[spot].coat == marked
   }
 
+  if @passes_over(bridge.patches[spot]) { return }
   coat = Coat { ..@coat, is_ordered: @is_ordered }
   match @tool {
     :scrape => bridge.scrape(spot, stroke: @stroke)

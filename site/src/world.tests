@@ -212,19 +212,28 @@ fn fingerprint(world: World) -> Int {
   sum
 }
 
-// The figure is from the game as it was before it had Repair or Undo. Changing a rate will move it.
-test "a game with no Repair or Undo plays as it always has, through a gale, rain and fog" {
-  set_time_limit(240s)
+// Four and a half minutes, through a gale, rain and fog, with four drags of each of these tools.
+fn fingerprint_after(tools: [Tool], has_foreman: Bool) -> Int {
   var world = World()
+  world.set_foreman(has_foreman)
   for y in [72, 98, 37, 15] {
     run_for(edit world, 61)
-    for tool in [Tool.scrape, :plate, :wash, :paint, :zinc] {
+    for tool in tools {
       drag(edit world, tool, [vec2(71, F32(y)), vec2(130, F32(y))])
     }
   }
 
   run_for(edit world, 30)
-  expect fingerprint(world) == 533_738_480
+  fingerprint(world)
+}
+
+// The figures are from the game as it was before the foreman spared the player's coats. Changing a
+// rate will move them.
+test "a game with no Repair or Undo, and no Paint for the foreman to spare, plays as it always has" {
+  set_time_limit(240s)
+  expect fingerprint_after([], true) == 345_813_838
+  expect fingerprint_after([:scrape, :plate, :wash, :zinc], true) == 865_941_802
+  expect fingerprint_after([:scrape, :plate, :wash, :paint, :zinc], false) == 33_979_486
 }
 
 // ## The foreman and the player's coats
@@ -272,4 +281,20 @@ test "whatever is ordered, canceled and undone, the foreman spares the player's 
       :wait(steps) => expect coats_lost(edit world, Int(steps)).is_empty()
     }
   }
+}
+
+test "he spares a coat that Undo puts back after he has planned to work there" {
+  var world = shabby_beam()
+  world.set_foreman(false)
+  for spot in [4, 12, 20] { click(edit world, :paint, spot) }
+  run_for(edit world, 3)
+  drag(edit world, :scrape, [vec2(112, 60)])
+  run_for(edit world, 3)
+  world.set_foreman(true)
+  world.step(0.1)
+  expect world.crew.workers.any(
+    worker => worker.job() is some(job) and job.patches.any(at => 8 <= at <= 16)
+  )
+
+  expect world.undo() == 0 and coats_lost(edit world, 200).is_empty()
 }

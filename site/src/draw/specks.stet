@@ -58,6 +58,7 @@ fn Specks.add_work(edit self, worker: Worker, bridge: Bridge, seconds: F32) {
   // What flies off comes from the patch that's next to be worked.
   spot = job.patches[min(worker.done, job.patches.size - 1)]
   patch = bridge.patches[spot]
+  if job.passes_over(patch) { return }
   tool = job.tool_at(worker.stage)
   (kind, color, rate) = match tool {
     // Nothing flies from a sheet that's being rigged, or from steel that's being dried.

@@ -1,4 +1,5 @@
 import /site/src/job { Job }
+import /site/src/rules/coat { Coat }
 import /site/src/rules/sketch { sketch }
 
 fn watch(edit world: World, edit specks: Specks, seconds: Int) {
@@ -25,6 +26,16 @@ test "flakes fall from where a worker scrapes" {
   watch(edit world, edit specks, 2)
   flakes = specks.all.filter(speck => speck.kind == :flake)
   expect flakes.size > 10 and flakes.all(flake => (flake.at - vec2(225, 20)).length() < 18)
+}
+
+test "no flakes fall from a coat that the foreman's scraper spares" {
+  is_ordered = each(false, true)
+  var bridge = Bridge(sketch(["0"])), worker = Worker(vec2(0, 0)), specks = Specks()
+  bridge.paint(0, Coat { is_ordered })
+  worker.take_on([Job(:scrape, bridge.layout, 0)])
+  worker.step(edit bridge, 0.1)
+  specks.add_work(worker, bridge, 0.1)
+  expect specks.all.is_empty() == is_ordered
 }
 
 test "rain drips from the steel above a sheet, where it would otherwise run on down" {

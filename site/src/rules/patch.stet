@@ -9,6 +9,9 @@ pub type Steel = Int where 0 <= it <= full_steel
 // A patch that has less of its steel than this is worn, and only then is it plated.
 pub const worn_percent = 90
 
+// The foreman leaves a coat that the player ordered while it's at least this sound.
+pub const spared_percent = 80
+
 // A Level is a fraction, in ten thousandths.
 pub const full = 10_000
 pub type Level = Int where 0 <= it <= full
@@ -73,6 +76,12 @@ pub fn Patch.all_salt(self) -> Int { @salt + @buried_salt }
 pub fn Patch.is_wet(self) -> Bool { @water >= wet_level or @damp >= wet_level }
 
 pub fn Patch.is_worn(self) -> Bool { @steel * 100 < full_steel * worn_percent }
+
+pub fn Patch.has_ordered_coat(self) -> Bool { @coat.is_ordered and @paint > 0 }
+
+pub fn Patch.has_sound_ordered_coat(self) -> Bool {
+  @coat.is_ordered and @paint * 100 >= full * spared_percent
+}
 
 // Bright steel has neither paint nor a crust of rust for salt to get beneath.
 pub fn Patch.is_bright(self) -> Bool { @paint == 0 and @rust < 20_000 }
