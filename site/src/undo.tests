@@ -196,13 +196,14 @@ fn books_add_up(world: World) -> Bool {
     and bridge.patches.sum(p => p.salt + p.buried_salt) + bridge.salt_rinsed == bridge.salt_landed
 }
 
-test "a sore that has lain bare in a gale gets its rust and salt back, but not its lost steel" {
-  set_time_limit(120s)
-  var world = new_game()
-  run_until(edit world, 62.0)
-  patches = click(edit world, :scrape, rusty_foot)
+// In milligrams.
+fn buried(world: World, patches: [Size]) -> Int {
+  patches.sum(at => world.bridge.patches[at].buried_salt)
+}
 
-  // Each is noted at the last moment before its scrape, which a tick may follow in the same step.
+// Sees the orders through, and returns the bridge's patches with these as the stroke found them.
+// Each is noted at the last moment before its scrape, which a tick may follow in the same step.
+fn watch_scrape(edit world: World, patches: [Size]) -> List<Patch> {
   var was = copy world.bridge.patches
   while not world.crew.outstanding().is_empty() {
     for at in patches {
@@ -212,6 +213,15 @@ test "a sore that has lain bare in a gale gets its rust and salt back, but not i
     world.step(0.1)
   }
 
+  was
+}
+
+test "a sore that has lain bare in a gale gets its rust and salt back, but not its lost steel" {
+  set_time_limit(120s)
+  var world = new_game()
+  run_until(edit world, 62.0)
+  patches = click(edit world, :scrape, rusty_foot)
+  was = watch_scrape(edit world, patches)
   run_until(edit world, 80.0)
   stripped = copy world.bridge.patches
   expect world.bridge.scrapings > 20_000_000 and patches.sum(at => was[at].buried_salt) > 200_000
@@ -229,6 +239,32 @@ test "a sore that has lain bare in a gale gets its rust and salt back, but not i
 
     expect now.all_salt() == salt and now.buried_salt >= min(was[at].buried_salt, salt)
   }
+}
+
+test "steel that has lain bare in the rain gets its coat back with no salt beneath it" {
+  set_time_limit(120s)
+  var world = new_game()
+  run_until(edit world, 155.0)
+  patches = scrape_down_the_leg(edit world)
+  expect buried(world, patches) == 0
+  run_until(edit world, 170.0)
+  stripped = copy world.bridge.patches
+  expect patches.size == 178 and buried(world, patches) > 0
+
+  expect world.undo() == 0 and bare(world, patches) == 0 and books_add_up(world)
+  expect buried(world, patches) == 0
+  expect patches.all(at => world.bridge.patches[at].all_salt() == stripped[at].all_salt())
+}
+
+test "a rusty joint has its old salt buried again, and no more" {
+  set_time_limit(120s)
+  var world = new_game()
+  patches = click(edit world, :scrape, vec2(225, 15))
+  was = watch_scrape(edit world, patches)
+  run_until(edit world, 15.0)
+  expect patches.size == 69 and world.undo() == 0
+  expect patches.all(at => 0 < world.bridge.patches[at].buried_salt <= was[at].buried_salt)
+  expect 280_000 < buried(world, patches) < 300_000
 }
 
 test "rust that has been cast into plates somewhere else isn't put back" {
