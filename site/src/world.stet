@@ -5,6 +5,7 @@ import ./history
 import ./job { Job, is_well_formed, repairs_in }
 import ./railway { Railway }
 import ./rules/bridge { Bridge }
+import ./rules/patch { salt_in }
 import ./rules/stripping { is_put_back }
 import ./undo { Offer }
 import ./weather { Weather }
@@ -113,6 +114,14 @@ pub fn World.undo(edit self) -> Size {
       or (stripped[at]?.stroke == latest
         and stripped[at]?.before is some(before)
         and is_put_back(before, was[at], @bridge.patches[at]))
+  }
+
+  // It neither makes nor loses salt, and seals in no more than the stroke found buried.
+  claim every at in 0..was.size { salt_in(@bridge.patches[at]) == salt_in(was[at]) }
+  claim every at in 0..was.size {
+    @bridge.patches[at] == was[at]
+      or (stripped[at]?.before is some(found)
+        and @bridge.patches[at].buried_salt <= found.buried_salt)
   }
 
   // If it reports none left, it has put them all back.

@@ -11,7 +11,8 @@ pub spec fn is_kept_or_forgotten(was: Stripping?, now: Stripping?) -> Bool {
 }
 
 // Whether a patch has gone from `stripped` to what it was `before`, with no steel, zinc or salt
-// made or lost. Its salt is buried again, up to what was, unless it's bright.
+// made or lost. Its salt is buried again, up to what was, unless it's bright, and the rest is
+// outside.
 pub spec fn is_put_back(before: Patch, stripped: Patch, now: Patch) -> Bool {
   salt = stripped.salt + stripped.buried_salt
   buried = if before.is_bright() { 0 } else { min(before.buried_salt, salt) }
@@ -20,7 +21,7 @@ pub spec fn is_put_back(before: Patch, stripped: Patch, now: Patch) -> Bool {
     and (now.water, now.damp) == (before.water, before.damp)
     and (now.steel, now.zinc) == (stripped.steel, stripped.zinc)
     and now.salt + now.buried_salt == salt
-    and now.buried_salt == max(stripped.buried_salt, buried)
+    and now.buried_salt == buried
 }
 
 // Undo mustn't take back other work, so it gives up a patch that has had any.
