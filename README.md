@@ -71,8 +71,9 @@ a time.
   with its coat, rust, streaks and damp. The rust comes back off the barge, and any that has formed
   since goes onto it. Steel and zinc that have corroded since stay lost.
 - **Salt is neither made nor lost.** What was buried goes back beneath the coat or the crust, as far
-  as the patch still has that much, and the rest stays outside. Steel that was bright even before the
-  stroke has nothing to bury it under, so there it all stays where a hose can reach.
+  as the patch still has that much. The rest is left outside, even if a new crust had buried it. Steel
+  that was bright even before the stroke has nothing to bury it under, so there it's all left where a
+  hose can reach.
 - **A patch is left as it is** if it has since been washed, dried, painted, plated or given zinc, or
   scraped by a Repair, the foreman or another stroke. So is one whose rust the barge no longer has,
   since plates were cast from it. Those that need the least go back first. One notice then says that

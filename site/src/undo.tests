@@ -237,7 +237,7 @@ test "a sore that has lain bare in a gale gets its rust and salt back, but not i
       buried_salt: now.buried_salt,
     }
 
-    expect now.all_salt() == salt and now.buried_salt >= min(was[at].buried_salt, salt)
+    expect now.all_salt() == salt and now.buried_salt == min(was[at].buried_salt, salt)
   }
 }
 

@@ -32,12 +32,12 @@ pub unique type World {
   claim every method except [undo] { @offer.undone == old @offer.undone }
   claim every method except [order, undo] { identical(@offer, old @offer) }
   // It keeps the bridge that it began with, and all the salt that's buried there until it's
-  // scraped.
+  // scraped. What Undo may uncover is in that method's claims.
   claim every method {
     @bridge.salt_landed >= old @bridge.salt_landed
       and @bridge.salt_rinsed >= old @bridge.salt_rinsed
   }
-  claim every method {
+  claim every method except [undo] {
     @bridge.patches.sum(p => p.buried_salt) >= (old @bridge.patches).sum(p => p.buried_salt)
       or Bridge.scrape called
   }

@@ -44,12 +44,13 @@ pub type Bridge {
   }
   claim every method except [expose, age] { @salt_landed == old @salt_landed }
   claim every method except [expose, wash] { @salt_rinsed == old @salt_rinsed }
-  // Neither time nor rain nor a hose gets salt out from under the paint. Only scraping does.
-  claim every method except [scrape] {
+  // Neither time nor rain nor a hose gets salt out from under the paint. Only scraping does, or
+  // taking back a scrape, which takes off any crust that has formed since.
+  claim every method except [scrape, put_back] {
     @patches.sum(p => p.buried_salt) >= (old @patches).sum(p => p.buried_salt)
   }
   // Buried salt stays beneath its own patch, unless it creeps to another.
-  claim every method except [scrape, creep] {
+  claim every method except [scrape, put_back, creep] {
     every at in 0..@patches.size { @patches[at].buried_salt >= (old @patches)[at].buried_salt }
   }
   // Salt can't get beneath anything on bright steel, until that's painted or has its old coat or

@@ -110,12 +110,12 @@ pub fn Patch.scrape(edit self) -> Size {
 
 // Takes back a scrape. What has corroded since stays lost, and the patch keeps just the salt that
 // it has now. That goes back beneath the old coat or crust, if there was one, up to what was there.
+// The rest is left outside, even if a new crust had buried it.
 pub fn Patch.put_back(edit self, before: Patch) {
-  missing = if before.is_bright() { 0 } else { max(before.buried_salt - @buried_salt, 0) }
-  reburied = min(missing, @salt)
+  buried = if before.is_bright() { 0 } else { min(before.buried_salt, @all_salt()) }
   (@paint, @coat, @rust, @stain) = (before.paint, before.coat, before.rust, before.stain)
   (@water, @damp) = (before.water, before.damp)
-  (@salt, @buried_salt) = (@salt - reburied, @buried_salt + reburied)
+  (@salt, @buried_salt) = (@all_salt() - buried, buried)
 }
 
 pub data Washings { salt: Size, rust: Size }

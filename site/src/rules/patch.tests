@@ -79,7 +79,7 @@ test salt_restored {
   50, 0  => (30, 20)
   12, 0  => (0, 12)
   27, 5  => (12, 20)
-  27, 30 => (27, 30)
+  27, 30 => (37, 20)
 }
 
 test "salt goes back beneath a crust, but isn't buried on steel that was bright" {
