@@ -235,6 +235,10 @@ test "a phone on its side shows the line slow, and then close" {
   }
 }
 
+fn is_inside(box: BoundingBox, width: Int, height: Int) -> Bool {
+  0.0 <= box.x <= F64(width) - box.width and 0.0 <= box.y <= F64(height) - box.height
+}
+
 // What's wrong with the page's layout in a window of this size.
 fn faults_at(tab: BrowserTab, width: Int, height: Int, also: [Text] = []) -> List<Text> {
   tab.resize(width, height)
@@ -254,10 +258,7 @@ fn faults_at(tab: BrowserTab, width: Int, height: Int, also: [Text] = []) -> Lis
   for k, name in names {
     if tab.overflows_horizontally(css(name)) { faults.push("{name} is cut off") }
     for box in tab.bounding_boxes(css(name)) {
-      if not (0.0 <= box.x <= F64(width) - box.width and 0.0 <= box.y <= F64(height) - box.height) {
-        faults.push("{name} is outside the window")
-      }
-
+      if not is_inside(box, width, height) { faults.push("{name} is outside the window") }
       for other in names[..k] {
         if box.overlaps(tab.bounding_box(css(other))) { faults.push("{name} covers {other}") }
       }
@@ -293,4 +294,22 @@ test "in any window, the word that a repair is waiting is whole and covers nothi
     ((a, b)) => faults_at(tab, a, b, also: [".held-up"]) + faults_at(tab, b, a, also: [".held-up"])
   )
   expect faults.join("\n") == ""
+}
+
+fn any_overlap(tab: BrowserTab, first: Str, second: Str) -> Bool {
+  others = tab.bounding_boxes(css(second))
+  tab.bounding_boxes(css(first)).any(box => others.any(other => box.overlaps(other)))
+}
+
+test "a small upright phone shows the books, and its zoom buttons cover no tool" {
+  set_time_limit(720s)
+  tab = open_world(has_touch_screen: true)
+  tab.set_gpu_drawing(false)
+  for (width, height) in [(375, 553), (360, 512), (320, 454)] {
+    tab.resize(width, height)
+    figures = tab.bounding_boxes(css(".books dd"))
+    expect figures.size == 5 and tab.is_visible("Open")
+    expect figures.all(figure => is_inside(figure, width, height))
+    expect not any_overlap(tab, ".zoom button", ".tools button, .tools label")
+  }
 }

@@ -2,9 +2,10 @@
 import test_tabs { BrowserTab, css, open_blank_tab, wait }
 
 // This window shows the whole bridge at two pixels to a patch.
-pub fn open_page() -> BrowserTab {
+pub fn open_page(has_touch_screen: Bool = false) -> BrowserTab {
   tab = open_blank_tab()
   tab.add_gpu()
+  if has_touch_screen { tab.add_touch_screen() }
   tab.resize(672, 420)
   tab.set_frame_rate(10)
   tab.visit("/")
@@ -12,8 +13,8 @@ pub fn open_page() -> BrowserTab {
 }
 
 // The foreman is sent off, so that the crew stays where it is.
-pub fn open_world() -> BrowserTab {
-  tab = open_page()
+pub fn open_world(has_touch_screen: Bool = false) -> BrowserTab {
+  tab = open_page(has_touch_screen: has_touch_screen)
   tab.click("Foreman")
   wait(300ms)
   tab
