@@ -313,3 +313,50 @@ test "a small upright phone shows the books, and its zoom buttons cover no tool"
     expect not any_overlap(tab, ".zoom button", ".tools button, .tools label")
   }
 }
+
+// From the smallest windows that the page is made for, in steps, and on each side of every break in
+// the style sheet.
+fn all_windows() -> List<(Int, Int)> {
+  breaks: List<Int> = [360, 400, 500, 568, 640, 670, 901, 960]
+  widths = List.filled_by(22, k => 320 + 33 * k) + breaks + breaks.map(at => at - 1)
+  widths
+    .flat_map(width => [320, 454, 560, 561, 900][..].map(height => (width, height)))
+    .filter(((width, height)) => width >= 568 or height >= 454)
+}
+
+// The page has the longest legend and advice, and says that a repair is waiting.
+fn open_crowded(has_touch_screen: Bool) -> BrowserTab {
+  tab = open_world(has_touch_screen: has_touch_screen)
+  fast_forward(tab, 62s)
+  tab.set_gpu_drawing(false)
+  for label in ["Pause", "Charge", "Repair"] { tab.click(label) }
+  touch(tab, 97.0, 97.0)
+  tab.press("4")
+  wait(100ms)
+  tab
+}
+
+test "in every window, by mouse or by touch, the books are in view and the zoom buttons are clear" {
+  set_time_limit(720s)
+  has_touch_screen = each(false, true)
+  tab = open_crowded(has_touch_screen)
+  expect [".inspector", ".held-up", ".advice"].all(name => tab.is_visible(css(name)))
+  var faults = List<Text>()
+  for (width, height) in all_windows() {
+    tab.resize(width, height)
+    shown = tab.bounding_boxes(css(".books, .books dd, .zoom button"))
+    if not shown.all(box => is_inside(box, width, height)) {
+      faults.push("{width} by {height}: something is outside the window")
+    }
+
+    if any_overlap(tab, ".books", ".panel:not(.books), .held-up, .advice, .zoom button") {
+      faults.push("{width} by {height}: the books are covered")
+    }
+
+    if any_overlap(tab, ".zoom button", ".panel button, .panel label") {
+      faults.push("{width} by {height}: a zoom button covers a control")
+    }
+  }
+
+  expect faults.join("\n") == ""
+}
