@@ -85,10 +85,11 @@ A game isn't saved. So the browser asks before a reload or leaving, once an orde
 the world has run for a minute of its own time. If the browser takes its GPU away, the game waits
 for it, takes no orders, and says that a reload would start again. Some phones' browsers never ask.
 
-Every window shows whether the line is open. One that's 560 pixels high or less has no room to keep
-the tool's advice, so it shows that for eight seconds, at the start and whenever a tool is chosen.
-A press goes through the advice to the steel. Such a window also fits the bridge between the weather's
-panel and the tools, so that neither hides a tower's head or foot.
+Every window that's at least 320 by 454, or 568 by 320, shows the books whole, with whether the line
+is open, and has the zoom buttons clear of the other controls. One that's 560 pixels high or less has
+no room to keep the tool's advice, so it shows that for eight seconds, at the start and whenever a
+tool is chosen. A press goes through the advice to the steel. If such a window is wide, it also fits
+the bridge between the weather's panel and the tools, so that neither hides a tower's head or foot.
 
 ## The rules that it keeps
 

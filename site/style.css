@@ -44,6 +44,7 @@ canvas.looking { cursor: grab; }
   box-shadow: 0 0 0 2px #fff, 0 0 0 4px #0c1824; pointer-events: none;
 }
 .zoom { position: fixed; right: 4px; bottom: 4px; }
+.zoom button { pointer-events: auto; }
 
 /* The panels */
 main > header {
@@ -100,10 +101,14 @@ header dd { margin: 0; text-align: right; font-variant-numeric: tabular-nums; wh
   .zoom { bottom: 170px; }
 }
 @media (max-height: 560px) {
-  .switches { flex-wrap: nowrap; }
   .condition > :not(.line), .advice.stale, h1 { display: none; }
   .advice { margin-right: 116px; }  /* The zoom buttons are beside it. */
-  .zoom { bottom: 70px; }
+  /* They stand on the tools, which a narrow window or a touch screen makes taller. */
+  main > footer { grid-template-areas: "held-up" "advice" "tools"; gap: 0; }
+  .held-up { grid-area: held-up; margin-bottom: 6px; }
+  .advice { grid-area: advice; margin-bottom: 6px; }
+  .tools { grid-area: tools; }
+  .zoom { grid-area: tools; position: absolute; inset: -2px -4px auto auto; }
 }
 @media (max-height: 560px) and (min-width: 670px) {
   main > header { grid-template: "almanac inspector books" / auto 1fr auto; }
@@ -113,7 +118,7 @@ header dd { margin: 0; text-align: right; font-variant-numeric: tabular-nums; wh
 @media (max-width: 499px) {
   .held-up { margin-right: 116px; }  /* The zoom buttons are beside it. */
 }
-@media (max-height: 560px) and (max-width: 669px) {
+@media (max-height: 560px) and (min-width: 500px) and (max-width: 669px) {
   .held-up { justify-self: end; margin-right: 116px; max-width: calc(100% - 350px); }  /* So is the inspector. */
 }
 @media (max-width: 399px) {

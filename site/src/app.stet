@@ -1,6 +1,5 @@
 // The page: the picture, with the controls over it.
 import browser
-import extra/zoomable/buttons
 import widgets/toasts
 import ./controls
 import ./game
@@ -38,13 +37,6 @@ view Page() {
       }
       <Panels/>
       <Toolbar/>
-      <div class="zoom">
-        <buttons.Buttons
-          can_zoom_in={controls.camera.can_zoom_in()}
-          can_zoom_out={controls.camera.zoom > 1}
-          on.zoom={controls.zoom_by(value)}
-        />
-      </div>
     }
     <Help/>
     <toasts.ToastList/>

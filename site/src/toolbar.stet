@@ -1,5 +1,6 @@
 // The tools, along the bottom of the window.
 import icons { Icon }
+import extra/zoomable/buttons
 import ./controls
 import ./game
 import ./job { Tool }
@@ -81,6 +82,13 @@ pub view Toolbar() {
           }
         </button>
       </div>
+    </div>
+    <div class="zoom">
+      <buttons.Buttons
+        can_zoom_in={controls.camera.can_zoom_in()}
+        can_zoom_out={controls.camera.zoom > 1}
+        on.zoom={controls.zoom_by(value)}
+      />
     </div>
   </footer>
 }
