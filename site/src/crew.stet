@@ -35,6 +35,11 @@ pub spec fn Crew.blocks(self) -> Int {
   @zinc + blocks_for(@orders) + @workers.sum(worker => blocks_for(worker.plan))
 }
 
+// Whether one of the player's orders covers this patch, be it waiting or with a worker.
+spec fn Crew.has_order_at(self, at: Size) -> Bool {
+  is_ordered_at(@orders, at) or any worker in @workers { is_ordered_at(worker.plan, at) }
+}
+
 pub fn Crew.new() -> Crew {
   Crew { workers: [vec2(60, 62), vec2(112, 52), vec2(204, 60), vec2(262, 50)].map(Worker.new) }
 }
@@ -177,9 +182,7 @@ pub fn Crew.step(edit self, edit bridge: Bridge, seconds: F32, is_gale: Bool = f
 
   // Whatever the foreman plans, the player's sound coats change only where they have an order.
   claim every at in 0..was.size {
-    keeps_ordered_coat(was[at], bridge.patches[at])
-      or is_ordered_at(old @orders, at)
-      or any worker in old @workers { is_ordered_at(worker.plan, at) }
+    keeps_ordered_coat(was[at], bridge.patches[at]) or (old self).has_order_at(at)
   }
 
   // Nobody sets out on a Repair in a gale.
@@ -203,11 +206,27 @@ pub fn Crew.step(edit self, edit bridge: Bridge, seconds: F32, is_gale: Bool = f
   held = if is_gale { @held_by_gale() } else { [] }
   @hand_out_order(held)
   if @has_foreman and @orders.size == held.size { @find_work(bridge) }
-  for edit worker in @workers { worker.step(edit bridge, seconds) }
+  spec briefed = @workers
+  prove every worker in briefed {
+    every at in 0..was.size {
+      if is_ordered_at(worker.plan, at) { (old self).has_order_at(at) }
+    }
+  }
+
+  for k, edit worker in @workers {
+    invariant every j in k..briefed.size { identical(@workers[j], briefed[j]) }
+    invariant every at in 0..was.size {
+      keeps_ordered_coat(was[at], bridge.patches[at]) or (old self).has_order_at(at)
+    }
+
+    worker.step(edit bridge, seconds)
+  }
 }
 
 // The foreman leaves the zinc to the player, unless the store is full.
 fn Crew.find_work(edit self, bridge: Bridge) {
+  claim every at: Size { not @has_order_at(at) or (old self).has_order_at(at) }
+
   idle = @workers.find_where(worker => worker.plan.is_empty()) else return
   plan = foreman.plan_repair(bridge, @workers[idle].at, @jobs(), @zinc >= most_zinc, edit @rng)
   @zinc -= plan.count(job => job.tool == :zinc)
@@ -229,6 +248,7 @@ fn Crew.held_by_gale(self) -> List<Size> {
 
 // Gives the oldest order that can be started to the nearest worker who is free for it.
 fn Crew.hand_out_order(edit self, held: [Size]) {
+  claim every at: Size { not @has_order_at(at) or (old self).has_order_at(at) }
   claim repairs_in(@orders) == repairs_in(old @orders)
     or any k in 0..(old @orders).size { (old @orders)[k].tool == :repair and not held.has(k) }
 

@@ -24,6 +24,8 @@ pub fn plan_repair(
   has_spare_zinc: Bool,
   edit rng: Rng,
 ) -> List<Job> {
+  claim every job in result { not job.is_ordered }
+
   seen = List.filled_by(glances, _ => rng.below(bridge.patches.size))
   shabby = seen.filter(spot => shabbiness(bridge.patches[spot]) > tolerance)
   spot = shabby

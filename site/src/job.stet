@@ -46,7 +46,7 @@ pub data Job {
 pub spec fn is_well_formed(job: Job) -> Bool { job.tool != :zinc or job.patches.size == 1 }
 
 // Whether any of these jobs is the player's, and covers this patch.
-pub spec fn is_ordered_at(jobs: [Job], at: Int) -> Bool {
+pub spec fn is_ordered_at(jobs: [Job], at: Size) -> Bool {
   any job in jobs { job.is_ordered and job.patches.has(at) }
 }
 
@@ -161,6 +161,11 @@ pub fn Job.apply(self, edit bridge: Bridge, spot: Size, stage: Stage) {
   }
 
   claim (Bridge.plate called) == (@tool_at(stage) == :plate and not @passes_over(was[spot]))
+
+  // The foreman has no Repairs, and none of his other jobs harms the player's sound coats.
+  claim every at in 0..was.size {
+    @is_ordered or @tool == :repair or keeps_ordered_coat(was[at], bridge.patches[at])
+  }
 
   // A coat is marked as the player's just when it goes on at their order.
   spec marked = Coat { ..@coat, is_ordered: @is_ordered }

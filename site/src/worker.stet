@@ -135,6 +135,10 @@ pub fn Worker.step(edit self, edit bridge: Bridge, seconds: F32) {
   for spot in job.patches[@done..due] {
     invariant short >= 0
     invariant every at in 0..was.size {
+      job.is_ordered or keeps_ordered_coat(was[at], bridge.patches[at])
+    }
+
+    invariant every at in 0..was.size {
       bridge.patches[at].steel == was[at].steel or Bridge.plate(at: at) called
     }
 

@@ -77,6 +77,10 @@ pub type Bridge {
     @blocks_bolted == old @blocks_bolted
       and every at in 0..@patches.size { @patches[at].zinc <= (old @patches)[at].zinc }
   }
+  // A patch keeps its coat, and so whose that is, until it's painted or has an older one put back.
+  claim every method except [paint, put_back] {
+    every at in 0..@patches.size { @patches[at].coat == (old @patches)[at].coat }
+  }
   // Only corrosion says what's protected, so the page shows the covers that it really went by.
   claim every method except [corrode] { @covers == old @covers and @anodes == old @anodes }
   // Only scraping marks a patch as a stroke's, or says what it was like before.
