@@ -360,3 +360,36 @@ test "in every window, by mouse or by touch, the books are in view and the zoom 
 
   expect faults.join("\n") == ""
 }
+
+// ## The inspector
+
+fn other_panels(tab: BrowserTab) -> List<BoundingBox> {
+  tab.bounding_boxes(css(".panel:not(.inspector), .zoom button"))
+}
+
+test "in half a screen, steel just below the weather's panel is inspected and takes a click" {
+  set_time_limit(720s)
+  tab = open_world()
+  tab.set_gpu_drawing(false)
+  for label in ["Pause", "Salt"] { tab.click(label) }
+  tab.resize(960, 600)
+  wait(100ms)
+  tab.point_at(css("canvas"), 231.0, 149.0)
+  for _ in 0..5 {
+    wait(100ms)
+    expect tab.count(css(".inspector")) == 1
+  }
+
+  tab.pointer_down()
+  tab.pointer_up()
+  wait(100ms)
+  expect tab.is_visible("Cancel 1 order")
+
+  for width in [901, 960, 977] {
+    tab.resize(width, 600)
+    wait(100ms)
+    expect not is_open_steel(tab, pixel_in(width, 600, 160, 30))
+    without = other_panels(tab)
+    expect is_open_steel(tab, pixel_in(width, 600, 160, 72)) and other_panels(tab) == without
+  }
+}
