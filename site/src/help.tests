@@ -324,47 +324,69 @@ fn all_windows() -> List<(Int, Int)> {
     .filter(((width, height)) => width >= 568 or height >= 454)
 }
 
-// The page has the longest legend and advice, and says that a repair is waiting.
+// The page has the longest legend, and says that a repair is waiting.
 fn open_crowded(has_touch_screen: Bool) -> BrowserTab {
   tab = open_world(has_touch_screen: has_touch_screen)
   fast_forward(tab, 62s)
   tab.set_gpu_drawing(false)
   for label in ["Pause", "Charge", "Repair"] { tab.click(label) }
   touch(tab, 97.0, 97.0)
-  tab.press("4")
   wait(100ms)
+  expect tab.is_visible(css(".held-up"))
   tab
 }
 
-test "in every window, by mouse or by touch, the books are in view and the zoom buttons are clear" {
-  set_time_limit(720s)
-  has_touch_screen = each(false, true)
-  tab = open_crowded(has_touch_screen)
-  expect [".inspector", ".held-up", ".advice"].all(name => tab.is_visible(css(name)))
-  var faults = List<Text>()
-  for (width, height) in all_windows() {
-    tab.resize(width, height)
-    shown = tab.bounding_boxes(css(".books, .books dd, .zoom button"))
-    if not shown.all(box => is_inside(box, width, height)) {
-      faults.push("{width} by {height}: something is outside the window")
-    }
-
-    if any_overlap(tab, ".books", ".panel:not(.books), .held-up, .advice, .zoom button") {
-      faults.push("{width} by {height}: the books are covered")
-    }
-
-    if any_overlap(tab, ".zoom button", ".panel button, .panel label") {
-      faults.push("{width} by {height}: a zoom button covers a control")
-    }
-  }
-
-  expect faults.join("\n") == ""
-}
-
-// ## The inspector
-
 fn other_panels(tab: BrowserTab) -> List<BoundingBox> {
   tab.bounding_boxes(css(".panel:not(.inspector), .zoom button"))
+}
+
+fn inspect_the_deck(tab: BrowserTab, width: Int, height: Int) {
+  tab.point_at(css("canvas"), F64(width) / 2.0, pixel_in(width, height, 160, 70).1)
+  wait(100ms)
+  expect tab.count(css(".inspector")) == 1
+}
+
+// What's wrong with the books, the zoom buttons or the inspector in a window of this size.
+fn crowding_at(tab: BrowserTab, width: Int, height: Int) -> List<Text> {
+  tab.resize(width, height)
+  tab.press("4")  // Paint has the longest advice.
+  tab.point_at(css("canvas"), 2.0, 2.0)
+  wait(100ms)
+  expect tab.count(css(".inspector")) == 0
+  without = other_panels(tab)
+  inspect_the_deck(tab, width, height)
+
+  var faults = List<Text>()
+  if other_panels(tab) != without { faults.push("the inspector moves a panel") }
+  shown = tab.bounding_boxes(css(".books, .books dd, .zoom button"))
+  if not shown.all(box => is_inside(box, width, height)) {
+    faults.push("something is outside the window")
+  }
+
+  if any_overlap(tab, ".books", ".panel:not(.books), .held-up, .advice, .zoom button") {
+    faults.push("the books are covered")
+  }
+
+  if any_overlap(tab, ".zoom button", ".panel button, .panel label") {
+    faults.push("a zoom button covers a control")
+  }
+
+  faults.map(fault => "{width} by {height}: {fault}")
+}
+
+fn crowding(has_touch_screen: Bool) -> Text {
+  tab = open_crowded(has_touch_screen)
+  all_windows().flat_map(((width, height)) => crowding_at(tab, width, height)).join("\n")
+}
+
+test "in every window, the books and zoom buttons are clear, and the inspector moves nothing" {
+  set_time_limit(720s)
+  expect crowding(false) == ""
+}
+
+test "on a touch screen too, the books and zoom buttons are clear, and the inspector moves nothing" {
+  set_time_limit(720s)
+  expect crowding(true) == ""
 }
 
 test "in half a screen, steel just below the weather's panel is inspected and takes a click" {
@@ -391,5 +413,32 @@ test "in half a screen, steel just below the weather's panel is inspected and ta
     expect not is_open_steel(tab, pixel_in(width, 600, 160, 30))
     without = other_panels(tab)
     expect is_open_steel(tab, pixel_in(width, 600, 160, 72)) and other_panels(tab) == without
+  }
+}
+
+// Each step fails if the pointer finds anything but the picture there.
+test "the pointer reaches the picture just outside whatever covers it, and through the inspector" {
+  set_time_limit(720s)
+  tab = open_crowded(false)
+  for (tool, times) in [("Plate", 1), ("Zinc", 7)] {
+    tab.click(tool)
+    for _ in 0..times { touch(tab, 248.0, 35.0) }
+  }
+
+  wait(500ms)
+  expect tab.count(css(".toast")) == 2
+  for (width, height) in [(960, 600), (672, 420), (375, 553), (390, 760)] {
+    tab.resize(width, height)
+    inspect_the_deck(tab, width, height)
+    solid = other_panels(tab) + tab.bounding_boxes(css(".toast"))
+    for box in solid + tab.bounding_boxes(css(".inspector, .advice, .held-up")) {
+      (x, y) = (box.x + box.width / 2.0, box.y + box.height / 2.0)
+      for (across, down) in [(x, y), (x, box.y + box.height + 2.0), (box.x - 2.0, y)] {
+        pixel = BoundingBox { x: across - 1.0, y: down - 1.0, width: 2.0, height: 2.0 }
+        if not solid.any(cover => cover.overlaps(pixel)) {
+          tab.point_at(css("canvas"), across, down)
+        }
+      }
+    }
   }
 }
