@@ -91,6 +91,9 @@ no room to keep the tool's advice, so it shows that for eight seconds, at the st
 tool is chosen. A press goes through the advice to the steel. If such a window is wide, it also fits
 the bridge between the weather's panel and the tools, so that neither hides a tower's head or foot.
 
+The inspector's coming and going moves no other panel. Pointing and presses go through it, and between
+the notices and the zoom buttons, to the steel.
+
 ## The rules that it keeps
 
 The bridge is 9,123 patches of whole numbers, kept by `Bridge` in site/src/rules/bridge.stet. Other

@@ -8,7 +8,8 @@ canvas { position: fixed; inset: 0; width: 100%; height: 100%; touch-action: non
 
 .panel { padding: 10px 14px; border-radius: 12px; background: var(--glass); pointer-events: auto; }
 .no-gpu { position: fixed; inset: 40% 0 auto; text-align: center; }
-.toasts { --toasts-inset: auto 12px 130px auto; }
+.toasts { --toasts-inset: auto 12px 130px auto; pointer-events: none; }
+.toast { pointer-events: auto; }
 
 /* The tools */
 main > footer {
@@ -49,12 +50,14 @@ canvas.looking { cursor: grab; }
 /* The panels */
 main > header {
   position: fixed; inset: 10px 10px auto;
-  display: grid; grid-template: "almanac inspector books" / 1fr auto 1fr; align-items: start; gap: 8px;
+  display: grid; grid-template: "almanac inspector books" / minmax(max-content, 1fr) 290px 1fr;
+  align-items: start; gap: 8px;
   pointer-events: none;
 }
 .almanac { grid-area: almanac; justify-self: start; display: grid; gap: 6px; }
 .books { grid-area: books; justify-self: end; width: 190px; }
-.inspector { grid-area: inspector; width: 290px; pointer-events: none; }
+/* It's out of the flow, so its coming and going can't move or resize another panel. */
+.inspector { grid-area: inspector; position: absolute; width: 100%; pointer-events: none; }
 h1 { margin: 0; font-size: 21px; font-style: italic; font-weight: 400; }
 header p { margin: 0; }
 .forecast { display: flex; align-items: center; gap: 6px; }

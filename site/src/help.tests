@@ -341,7 +341,7 @@ fn other_panels(tab: BrowserTab) -> List<BoundingBox> {
 }
 
 fn inspect_the_deck(tab: BrowserTab, width: Int, height: Int) {
-  tab.point_at(css("canvas"), F64(width) / 2.0, pixel_in(width, height, 160, 70).1)
+  tab.point_at(css("canvas"), F64(width) * 0.4, pixel_in(width, height, 160, 70).1)
   wait(100ms)
   expect tab.count(css(".inspector")) == 1
 }
