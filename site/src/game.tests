@@ -1,5 +1,5 @@
 import test_tabs { BrowserTab, css, open_tab, wait }
-import ./looking { open_page, open_world, point, touch }
+import ./looking { open_page, open_world, pixel_of, point, touch }
 
 with test_tabs
 
@@ -511,4 +511,39 @@ test "U ends the drag that it undoes, and holding it down doesn't undo the next"
   tab.key_up("u")
   wait(100ms)
   expect tab.is_visible("Cancel 1 order") and not tab.is_disabled("Undo")
+}
+
+// A click or a tap, this many pixels from a place in the world.
+fn click_beside(tab: BrowserTab, x: F64, y: F64, offset: (F64, F64), is_tap: Bool) {
+  (across, down) = pixel_of(x, y)
+  if is_tap {
+    tab.finger_down(css("canvas"), across + offset.0, down + offset.1)
+    tab.finger_up()
+  } else {
+    tab.point_at(css("canvas"), across + offset.0, down + offset.1)
+    tab.pointer_down()
+    tab.pointer_up()
+  }
+}
+
+test "U takes back all of a double click or a double tap with Scrape" {
+  set_time_limit(720s)
+  tab = open_at_ten_seconds()
+  if each(false, true) {
+    click_beside(tab, 95.0, 28.0, (0.0, 0.0), true)
+    wait(300ms)
+    click_beside(tab, 95.0, 28.0, (0.0, 6.0), true)
+  } else {
+    point(tab, 95.0, 28.0)
+    tab.double_click(css("canvas"))
+  }
+
+  wait(5s)
+  expect paint_at(tab, 95.0, 28.0) == "None"
+  tab.press("u")
+  for (x, y) in [(95.0, 24.0), (95.0, 28.0), (95.0, 32.0), (98.0, 28.0)] {
+    expect paint_at(tab, x, y) == "Harbor green, 82% sound"
+  }
+
+  expect tab.count(css(".toast")) == 0
 }
