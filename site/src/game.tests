@@ -547,3 +547,89 @@ test "U takes back all of a double click or a double tap with Scrape" {
 
   expect tab.count(css(".toast")) == 0
 }
+
+// While the world is paused, this counts every order that's been taken.
+fn orders(tab: BrowserTab) -> Int {
+  tab.texts(css(".crew .cancel"))[0].words().list()[1].to_int() else 0
+}
+
+// Presses U, and then cancels whatever that leaves, and waits for any double click to be over.
+fn orders_left_by_undo(tab: BrowserTab) -> Int {
+  tab.press("u")
+  wait(100ms)
+  left = orders(tab)
+  if left > 0 { tab.click(css(".crew .cancel")) }
+  wait(600ms)
+  left
+}
+
+test "two clicks or taps are one stroke just within half a second and 10 pixels, at any speed" {
+  set_time_limit(720s)
+  tab = open_paused()
+  for is_tap in [false, true] {
+    for gap in [0ms, 490ms, 510ms] {
+      for (across, down) in [(0.0, 0.0), (0.0, -10.0), (6.0, 8.0), (7.0, 8.0), (0.0, 11.0)] {
+        click_beside(tab, 95.0, 28.0, (0.0, 0.0), is_tap)
+        wait(gap)
+        click_beside(tab, 95.0, 28.0, (across, down), is_tap)
+        is_one = gap <= 500ms and across * across + down * down <= 100.0
+        expect (is_tap, gap, across, down, orders_left_by_undo(tab))
+          == (is_tap, gap, across, down, if is_one { 0 } else { 1 })
+      }
+    }
+  }
+
+  // A second and a half of the world's time goes by between these.
+  tab.click("Fast forward")
+  for _ in 0..2 {
+    touch(tab, 247.0, 28.0)
+    wait(300ms)
+  }
+
+  wait(1s)
+  expect paint_at(tab, 247.0, 28.0) == "None"
+  tab.press("u")
+  expect paint_at(tab, 247.0, 28.0).starts_with("Harbor green")
+}
+
+// These all begin and end at one pixel.
+type Gesture = click | drag | key | undo
+
+fn make_gesture(tab: BrowserTab, gesture: Gesture) {
+  point(tab, 95.0, 28.0)
+  match gesture {
+    :click => touch(tab, 95.0, 28.0)
+    :drag => {
+      tab.pointer_down()
+      for y in [38.0, 28.0] { point(tab, 95.0, y) }
+      tab.pointer_up()
+    }
+    :key => tab.press("o")
+    :undo => tab.press("u")
+  }
+
+  wait(100ms)
+}
+
+test "of any three quick gestures on one spot, only a click straight after a click joins its stroke" {
+  set_time_limit(720s)
+  tab = open_paused()
+  for number in 0..64 {
+    gestures = [number / 16, number / 4 % 4, number % 4].map(k => Gesture.all[k])
+
+    // The orders that aren't the latest stroke's.
+    var earlier = 0
+    for k, gesture in gestures {
+      before = orders(tab)
+      make_gesture(tab, gesture)
+      if gesture == :undo {
+        expect (gestures, orders(tab)) == (gestures, earlier)
+      } else {
+        expect orders(tab) > before
+        if gesture != :click or k == 0 or gestures[k - 1] != :click { earlier = before }
+      }
+    }
+
+    expect (gestures, orders_left_by_undo(tab)) == (gestures, earlier)
+  }
+}
