@@ -65,6 +65,9 @@ a time.
 - **The offer** is for the latest click, drag or press of `O` with Scrape that had an order taken. It
   lasts for 20 seconds of the world's time from when that stroke's last order was taken, through a
   pause, Cancel or other tools, and can be used once. Using it during that drag ends the drag.
+- **A double click is one stroke.** A click or tap with Scrape belongs to the stroke of the one just
+  before, if it lifts within half a second of real time and 10 pixels of where that did, and that
+  hasn't been undone. So does a third. A drag or a press of `O` is always a stroke of its own.
 - **The stroke's unfinished orders go,** as if they were canceled. All other orders stay, and the
   foreman doesn't get his old plans back.
 - **Each patch that it stripped is put back at once** as it was before the stroke first scraped it,

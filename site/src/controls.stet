@@ -5,8 +5,9 @@ import ./camera { Camera }
 import ./draw/lens { Lens }
 import ./job { Tool }
 import ./rules/coat { Tin }
+import ./stroke { Click }
 
-pub type Command = begin(Tool, Tin, Vec2) | drag(Vec2) | finish | cancel_orders | undo
+pub type Command = begin(Tool, Tin, Vec2, Click?) | drag(Vec2) | finish | cancel_orders | undo
 
 // `steps` is how many times the world is stepped for each frame.
 pub table Speed | label: Str     | steps: Size {
@@ -85,7 +86,7 @@ pub fn point_by(direction: Vec2) {
 pub fn order_here() {
   chosen = @tool else return
   at = @camera.place_of(@hover else return)
-  @commands.extend([:begin(chosen, @tin, at), :drag(at), :finish])
+  @commands.extend([:begin(chosen, @tin, at, none), :drag(at), :finish])
 }
 
 pub fn turn_wheel(event: PointerEvent) {
@@ -120,7 +121,10 @@ pub fn move(event: PointerEvent) {
 }
 
 pub fn lift(event: PointerEvent) {
-  if @pointers.lift(event) and not @is_panning { use_tool(event) }
+  if @pointers.lift(event) and not @is_panning {
+    use_tool(event, click: Click { x: event.x, y: event.y, ms: event.time_stamp })
+  }
+
   @commands.push(:finish)
 }
 
@@ -140,8 +144,11 @@ pub fn leave(event: PointerEvent) {
   if not event.touch { @hover = none }
 }
 
-fn use_tool(event: PointerEvent) {
+fn use_tool(event: PointerEvent, click: Click? = none) {
   chosen = @tool else return
-  if @unused_press.take() is some(uv) { @commands.push(:begin(chosen, @tin, @camera.place_of(uv))) }
+  if @unused_press.take() is some(uv) {
+    @commands.push(:begin(chosen, @tin, @camera.place_of(uv), click))
+  }
+
   @commands.push(:drag(@camera.place_of(uv_of(event))))
 }

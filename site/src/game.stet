@@ -95,9 +95,12 @@ task play {
 
 fn obey(command: controls.Command, edit world: World, edit stroke: Stroke?) {
   match command {
-    // Every stroke of paint comes from whichever batch is open that minute.
-    :begin(tool, tin, at) =>
-      stroke = Stroke(tool, Coat { tin, batch: u8.wrap(world.ticks / 600) }, at)
+    :begin(tool, tin, at, click) => {
+      // Every stroke of paint comes from whichever batch is open that minute.
+      var next = Stroke(tool, Coat { tin, batch: u8.wrap(world.ticks / 600) }, at, click: click)
+      if stroke is some(previous) { next.follow(previous, world) }
+      stroke = next
+    }
     :drag(at) => if edit stroke is some(current) {
       for job in current.move_to(world.bridge.layout, at) {
         current.order(edit world, job) catch refusal {

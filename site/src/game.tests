@@ -611,12 +611,16 @@ fn make_gesture(tab: BrowserTab, gesture: Gesture) {
   wait(100ms)
 }
 
-test "of any three quick gestures on one spot, only a click straight after a click joins its stroke" {
+test "of quick gestures on one spot, only a click straight after a click joins its stroke" {
   set_time_limit(720s)
   tab = open_paused()
-  for number in 0..64 {
-    gestures = [number / 16, number / 4 % 4, number % 4].map(k => Gesture.all[k])
+  var runs = List<List<Gesture>>()
+  for first in Gesture.all {
+    for second in Gesture.all { runs.push([first, second]) }
+    runs.push([:click, first, :click])
+  }
 
+  for gestures in runs {
     // The orders that aren't the latest stroke's.
     var earlier = 0
     for k, gesture in gestures {

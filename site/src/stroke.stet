@@ -9,13 +9,28 @@ import ./world { World }
 // as far as another covers all that the other does.
 const spacing = 4.0
 
+// How near in time and place two clicks have to be to make one stroke.
+const double_click_ms = 500.0
+const double_click_pixels = 10.0
+
+// A click or a tap, in the window's pixels and in milliseconds of real time.
+pub data Click { x: F64, y: F64, ms: F64 }
+
+fn Click.repeats(self, earlier: Click) -> Bool {
+  (across, down) = (@x - earlier.x, @y - earlier.y)
+  @ms - earlier.ms <= double_click_ms
+    and (across * across + down * down).sqrt() <= double_click_pixels
+}
+
 // `last_job` is where the latest job was placed. `placed` counts the jobs, and `needless` those
 // that had no worn steel to plate. `repaired` has the patches of its Repairs that were taken. A
-// stroke with Scrape gets its `number` when its first order is taken.
+// stroke with Scrape gets its `number` when its first order is taken, or from a click that it
+// repeats. `click` is none for a drag or a key.
 pub type Stroke {
   tool: Tool,
   coat: Coat,
   at: Vec2,
+  click: Click?,
   last_job: Vec2? = none,
   placed: Size = 0,
   needless: Size = 0,
@@ -23,7 +38,17 @@ pub type Stroke {
   number: Size? = none,
 }
 
-pub fn Stroke.new(tool: Tool, coat: Coat, at: Vec2) -> Stroke { Stroke { tool, coat, at } }
+pub fn Stroke.new(tool: Tool, coat: Coat, at: Vec2, click: Click? = none) -> Stroke {
+  Stroke { tool, coat, at, click }
+}
+
+// The second click of a double click finds the steel bare, so Undo has to take the two as one.
+pub fn Stroke.follow(edit self, previous: Stroke, world: World) {
+  if @tool != :scrape or previous.number == world.offer.undone { return }
+  if @click is some(click) and previous.click is some(earlier) and click.repeats(earlier) {
+    @number = previous.number
+  }
+}
 
 // A quick drag jumps a long way between events, so this looks at every patch along the way.
 pub fn Stroke.move_to(edit self, layout: Layout, end: Vec2) -> List<Job> {

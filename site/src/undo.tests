@@ -3,7 +3,7 @@ import shading { Vec2, vec2 }
 import ./job { Job, Tool, spot_near }
 import ./rules/coat { Coat, Tin }
 import ./rules/patch { Patch }
-import ./stroke { Stroke }
+import ./stroke { Click, Stroke }
 import ./world { World }
 
 fn run_until(edit world: World, time: F64) {
@@ -113,6 +113,34 @@ test "only the latest stroke is undone, however often that's asked for" {
   for _ in 0..2 { expect world.undo() == 0 }
   expect second.size == 68 and has_old_coats(world, second, was)
   expect bare(world, first) == 68
+}
+
+// Clicks with each of these tools on the west leg, 0.4 real seconds apart.
+fn click_quickly(edit world: World, tools: [Tool]) -> List<Size> {
+  var previous: Stroke? = none, patches = List<Size>()
+  for k, tool in tools {
+    var stroke = Stroke(tool, Coat {}, west_leg, click: Click { x: 0.0, y: 0.0, ms: F64(k * 400) })
+    if previous is some(before) { stroke.follow(before, world) }
+    patches = drag_on(edit stroke, edit world, west_leg)
+    previous = stroke
+  }
+
+  patches
+}
+
+test "a double or a triple click is undone as one" {
+  set_time_limit(120s)
+  var world = new_game()
+  patches = click_quickly(edit world, List.filled(each(2, 3), Tool.scrape))
+  run_until(edit world, 15.0)
+  expect bare(world, patches) == 68 and world.undo() == 0
+  expect coats(world, patches) == List.filled(68, (Tin.green, 82))
+}
+
+test "a click with another tool comes between two strokes, however quick it is" {
+  var world = World()
+  _ = click_quickly(edit world, [:scrape, :wash, :scrape])
+  expect world.undo() == 0 and world.crew.orders.map(job => job.tool) == [:scrape, :wash]
 }
 
 test "the offer lasts for 20 seconds from a stroke's last order" {
