@@ -93,6 +93,23 @@ test "each kind of refusal is explained once, whatever was refused just before" 
   }
 }
 
+test "the zinc's notice comes back once it's closed, and isn't doubled while it's pointed at" {
+  set_time_limit(720s)
+  tab = open_paused()
+  run_out_of_zinc(tab)
+  wait(100ms)
+  expect tab.count(css(".toast")) == 1
+  tab.click("Dismiss")
+  expect tab.count(css(".toast")) == 0
+  for rest in [0s, 6s] {
+    if rest > 0s { tab.hover(css(".toast")) }
+    wait(rest)
+    touch(tab, 248.0, 25.0)
+    wait(100ms)
+    expect tab.texts(css(".toast")) == ["The zinc has run out. Another block is on its way. ×"]
+  }
+}
+
 const empty_barge = "The barge is empty, so some steel was left thin. Scraping fills it."
 const nothing_worn = "No steel there is worn enough to plate."
 
