@@ -110,6 +110,50 @@ test "the zinc's notice comes back once it's closed, and isn't doubled while it'
   }
 }
 
+// What has become of a notice by the time that it's called for again.
+type Fate = closed | pointed_at | left_alone
+
+test "each kind of refusal has just one notice, whatever became of the last" {
+  set_time_limit(720s)
+  tab = open_paused()
+  provoke(tab, :too_many_orders)
+  tab.click("Dismiss")
+  for refusal in Refusal.all {
+    provoke(tab, refusal)
+    for fate in Fate.all {
+      match fate {
+        :closed => tab.click("Dismiss")
+        :pointed_at => {
+          tab.hover(css(".toast"))
+          wait_for_notices_to_go(tab)
+        }
+        :left_alone => wait_for_notices_to_go(tab)
+      }
+
+      expect tab.count(css(".toast")) == (if fate == :pointed_at { 1 } else { 0 })
+      provoke(tab, refusal)
+      expect (refusal, fate, tab.count(css(".toast"))) == (refusal, fate, 1)
+      expect tab.has_text(css(".toast"), notice_for(refusal))
+    }
+
+    tab.click("Dismiss")
+  }
+}
+
+// Only three notices show at once. They cover the east tower, so this ends on the west.
+test "a notice that later ones have pushed out comes back when it's called for" {
+  set_time_limit(720s)
+  tab = open_paused()
+  for refusal in [Refusal.no_zinc, :too_many_orders, :unprepared] { provoke(tab, refusal) }
+  for (tool, clicks, expected) in [("Plate", 1, 0), ("Zinc", 5, 1)] {
+    tab.click(tool)
+    for _ in 0..clicks { touch(tab, 95.0, 28.0) }
+    wait(100ms)
+    expect tab.count(css(".toast")) == 3
+    expect tab.count(css(".toast"), showing: notice_for(:no_zinc)) == expected
+  }
+}
+
 const empty_barge = "The barge is empty, so some steel was left thin. Scraping fills it."
 const nothing_worn = "No steel there is worn enough to plate."
 
