@@ -38,8 +38,10 @@ you've ordered that step again. A scrape that's ordered again needs another wash
 Any part of a Plate drag that covers no worn patch orders nothing. If that's so of a whole click,
 drag or press of `O` on the steel, a notice says so. An empty barge refuses no order, since a scrape
 may yet fill it. But if a worker on your order has to leave a worn patch short of whole, a notice
-says that the barge is empty. The foreman's plates give none, and one notice of each kind shows at
-a time.
+says that the barge is empty. The foreman's plates give none.
+
+Whatever calls for a notice gives one just when none of its kind is showing. So one that you've closed
+comes back with the next such refusal, even in the same drag.
 
 ### Repair
 

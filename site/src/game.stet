@@ -29,9 +29,6 @@ pub var report = Report {}
 
 type Notice = refused(Refusal) | empty_barge | not_put_back
 
-// The notices that are showing.
-var explained = Set<Notice>()
-
 pub fn attach(canvas: HTMLCanvasElement) { @screen = canvas }
 
 // A browser may take its GPU away, as after a long sleep, and then have none for a while.
@@ -74,11 +71,15 @@ task play {
     graphics.resize_to_display(canvas, most_pixels: 3_000_000)
     controls.resize(F32(canvas.width) / F32(max(canvas.height, 1)), F32(canvas.client_height))
     controls.count_frame(seconds)
-    for command in controls.take_commands() { obey(command, edit world, edit stroke) }
+
+    // One frame may go wrong many times, and the page doesn't change until it's over.
+    var notices = Set<Notice>()
+    for command in controls.take_commands() { obey(command, edit world, edit stroke, edit notices) }
     world.set_foreman(controls.has_foreman)
     short_plates = world.crew.short_plates()
     for _ in 0..controls.speed.steps { world.step(seconds) }
-    if world.crew.short_plates() > short_plates { explain(:empty_barge) }
+    if world.crew.short_plates() > short_plates { notices.add(:empty_barge) }
+    for notice in notices { explain(notice) }
     @report = Report(world, spot_under_pointer(world))
 
     if scene is none { scene = Scene(world) }
@@ -93,7 +94,12 @@ task play {
   }
 }
 
-fn obey(command: controls.Command, edit world: World, edit stroke: Stroke?) {
+fn obey(
+  command: controls.Command,
+  edit world: World,
+  edit stroke: Stroke?,
+  edit notices: Set<Notice>,
+) {
   match command {
     :begin(tool, tin, at, click) => {
       // Every stroke of paint comes from whichever batch is open that minute.
@@ -108,26 +114,23 @@ fn obey(command: controls.Command, edit world: World, edit stroke: Stroke?) {
           if refusal == :nothing_worn {
             current.note_needless()
           } else {
-            explain(:refused(refusal))
+            notices.add(:refused(refusal))
           }
         }
       }
     }
     :finish => if edit stroke is some(current) and current.finish() {
-      explain(:refused(:nothing_worn))
+      notices.add(:refused(:nothing_worn))
     }
     :cancel_orders => world.cancel_orders()
-    :undo => if world.undo() > 0 { explain(:not_put_back) }
+    :undo => if world.undo() > 0 { notices.add(:not_put_back) }
   }
 }
 
-// One drag may go wrong many times, and one notice of each kind is enough.
-action explain(notice: Notice) {
-  overlap if running
-
-  if @explained.has(notice) { return }
-  @explained.add(notice)
-  toasts.show(match notice {
+// One notice of each kind is enough. Only the page knows whether it's showing, since it may have
+// been closed, pushed out by others, or kept up by the pointer.
+fn explain(notice: Notice) {
+  text = match notice {
     :refused(:no_zinc) => "The zinc has run out. Another block is on its way."
     :refused(:too_many_orders) => "The crew has all the orders that it can remember."
     :refused(:unprepared) =>
@@ -135,10 +138,10 @@ action explain(notice: Notice) {
     :refused(:nothing_worn) => "No steel there is worn enough to plate."
     :empty_barge => "The barge is empty, so some steel was left thin. Scraping fills it."
     :not_put_back => "Some steel couldn't be put back."
-  })
+  }
 
-  await sleep(5s)
-  _ = @explained.swap_remove(notice)
+  showing = document.query_selector_all(".toast").filter_map(toast => toast.text_content)
+  if not showing.any(words => words.contains(text)) { toasts.show(text) }
 }
 
 fn spot_under_pointer(world: World) -> Size? {

@@ -1,4 +1,4 @@
-import test_tabs { BrowserTab, css, open_tab, wait }
+import test_tabs { BrowserTab, becomes_true, css, open_tab, wait }
 import ./looking { open_page, open_world, pixel_of, point, touch }
 
 with test_tabs
@@ -168,6 +168,20 @@ test "a plate is ordered though the barge is empty, and the worker says so when 
   tab.click("Play")
   wait(4s)
   expect tab.is_visible("No orders") and tab.is_visible(empty_barge)
+  expect tab.count(css(".toast")) == 1
+}
+
+test "a notice that comes while the help is open isn't doubled, then or once that's closed" {
+  set_time_limit(720s)
+  tab = open_paused()
+  tab.click("Plate")
+  touch(tab, 97.0, 97.0)
+  for label in ["Play", "Help"] { tab.click(label) }
+  expect becomes_true(4s, () => tab.is_visible(empty_barge))
+  wait(200ms)
+  expect tab.count(css(".toast")) == 1
+  tab.click("Back to work")
+  wait(1s)
   expect tab.count(css(".toast")) == 1
 }
 
