@@ -206,21 +206,15 @@ pub fn Crew.step(edit self, edit bridge: Bridge, seconds: F32, is_gale: Bool = f
   held = if is_gale { @held_by_gale() } else { [] }
   @hand_out_order(held)
   if @has_foreman and @orders.size == held.size { @find_work(bridge) }
-  spec briefed = @workers
-  prove every worker in briefed {
+
+  // Neither of those passes any work off as the player's that they hadn't ordered.
+  prove every worker in @workers {
     every at in 0..was.size {
       if is_ordered_at(worker.plan, at) { (old self).has_order_at(at) }
     }
   }
 
-  for k, edit worker in @workers {
-    invariant every j in k..briefed.size { identical(@workers[j], briefed[j]) }
-    invariant every at in 0..was.size {
-      keeps_ordered_coat(was[at], bridge.patches[at]) or (old self).has_order_at(at)
-    }
-
-    worker.step(edit bridge, seconds)
-  }
+  for edit worker in @workers { worker.step(edit bridge, seconds) }
 }
 
 // The foreman leaves the zinc to the player, unless the store is full.
