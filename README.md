@@ -121,9 +121,9 @@ tenth of a second of the world's time.
   wears just when it protects damp steel, and by as much as the steel would have. One that runs out
   still sees its patches through that tick.
 - **Painting over salt never makes the salt disappear.** Painting a patch buries exactly the salt
-  that was on it. Only scraping ever lessens the bridge's buried salt, and that just uncovers it. All
-  the salt that has landed is either on the bridge or counted as rinsed off. Neither count ever
-  falls, and only the weather or a hose rinses any off.
+  that was on it. Only scraping or Undo ever lessens the bridge's buried salt, and they just uncover
+  it. All the salt that has landed is either on the bridge or counted as rinsed off. Neither count
+  ever falls, and only the weather or a hose rinses any off.
 - **Salt that comes to bright steel lies where a hose can reach it.** Bright steel has no paint and
   less than 20 kg of rust. Once the game has begun, only painting or Undo buries salt there. Undo
   buries no more than was buried before, and only beneath a coat or crust that it puts back.
@@ -142,6 +142,10 @@ These are **proved** of the crew, in site/src/crew.stet, worker.stet, job.stet a
   bolt or plate. He puts paint on only if it's to paint, and strips it only if it's to scrape or
   plate. A job to plate, whether yours or the foreman's, changes only worn patches. A Repair leaves
   zinc as it is, and adds steel only to worn patches.
+- **The foreman never takes off or covers a coat that you ordered while it's at least 80% sound.**
+  A coat is marked as yours just when it goes on at your order, and only painting or Undo changes the
+  mark. A worker who isn't on an order leaves any such coat exactly as it is, and no work passes for
+  an order but yours. That he still mends the steel beside it, and that patch later, is only tested.
 - **Repair paints a patch only when it's dry, bright and has no salt at all.** Each patch that the
   worker comes to with the brush gets the order's coat, even if it had been spoiled. That he comes to
   them all is only tested.
@@ -167,6 +171,8 @@ These are **proved** of the crew, in site/src/crew.stet, worker.stet, job.stet a
 - **Undo puts back every patch that its stroke stripped, or reports that it left some.** A patch that
   it puts back gets the coat, rust, streaks and damp that it had, and neither gains nor loses any
   steel, zinc or salt. That it puts back all that it can, or any at all, is only tested.
+- **Undo neither makes nor loses salt,** and leaves no more buried in a patch that it puts back than
+  the stroke found there.
 - **No stroke is undone twice,** and Undo changes nothing when it isn't offered.
 
 The compiler also refuses any code that breaks the limits in package.stet. Only history.stet can make
@@ -182,8 +188,8 @@ undoing, calling the foreman and letting time pass.
 - They take as given what "side by side", "wet" and "bright" mean, and how much charge a patch
   draws. Those four formulas are tested on examples.
 - They say what the weather and the crew can't do, and not that either gets anything done.
-- They stop short of the page. It's only tested that a button or key does what it says, that each
-  click or drag is one stroke, and that a refusal or a report becomes a notice.
+- They stop short of the page. It's only tested that a button or key does what it says, which
+  clicks and drags make one stroke, and that a refusal or a report becomes a notice.
 - The frame loop is proved to make just one world. That the page starts the loop just once is only
   tested, by taking the GPU away. No claim says what's drawn.
 
@@ -206,12 +212,17 @@ undoing, calling the foreman and letting time pass.
   a gale holds up nothing but Repairs and the work that has to follow them.
 - Which stroke Undo is offered for and for how long, that it ends its drag, and that the picture shows
   it while the game is paused.
-- That a game with no Repair or Undo plays as it did before there was either, over one game of four
-  and a half minutes with every other tool.
+- That a game plays as it did before the foreman spared your coats, over three games of four and a
+  half minutes: one with no orders, one with all the hand tools but Paint, and one with them all and
+  no foreman.
 - The rest of the crew, including that four workers at once do overlapping orders in the order that
   they were given. Also the weather, the trains and the camera.
 - That the keys give the same orders as a click, that each kind of refusal is explained, and that a
   drag with Plate gets its notice only if none of it was worn.
+- That no two notices of one kind show at once, and that one comes back after it has been closed,
+  pushed out by others or left to go.
+- That the books are in view, the zoom buttons are clear and the inspector moves no panel, in 175
+  sizes of window, by mouse and by touch. In the smallest, the inspector and the advice may overlap.
 - That the panels fit in 24 sizes of window, each with the line's state and Undo, with and without
   the word that a repair is waiting. How long a short one shows the advice, and that four short ones
   show a tower's head and foot clear of the weather and the tools.
@@ -237,7 +248,8 @@ three parts that might have fitted. `Zoomable` scales markup and takes every dra
 has to be drawn afresh at each zoom and needs drags for its tools. The books are a few labeled
 figures with nothing to sort, so they don't use extra/data_table. Tooltips need a pointer that can
 hover, so the chosen tool's advice is shown in their place. The word that a repair is waiting isn't a
-toast, since it has to go just when the gale does.
+toast, since it has to go just when the gale does. The gestures' `Taps` has no way to set its limits,
+so stroke.stet tells a double click by itself.
 
     stet prove --thorough
     stet test --thorough --scripts    # takes several minutes, since the GPU is drawn in software

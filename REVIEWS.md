@@ -1,5 +1,8 @@
 # Reviews
 
+Since these were written, the first review's three bugs and the second's first have been mended. So
+have the double click with Scrape, and the foreman's stripping a new coat. The other points stand.
+
 ## 2027-01-09, at 2231d8d
 
 I tried Undo twice over, in mid-drag, after a loss of the GPU and among the foreman's work; random
