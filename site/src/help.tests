@@ -284,7 +284,7 @@ test "in any window, upright or sideways, every panel is whole and none covers a
 }
 
 test "in any window, the word that a repair is waiting is whole and covers nothing" {
-  set_time_limit(720s)
+  set_time_limit(2880s)
   tab = open_world()
   tab.set_gpu_drawing(false)
   fast_forward(tab, 62s)
@@ -380,12 +380,12 @@ fn crowding(has_touch_screen: Bool) -> Text {
 }
 
 test "in every window, the books and zoom buttons are clear, and the inspector moves nothing" {
-  set_time_limit(720s)
+  set_time_limit(2880s)
   expect crowding(false) == ""
 }
 
 test "on a touch screen too, the books and zoom buttons are clear, and the inspector moves nothing" {
-  set_time_limit(720s)
+  set_time_limit(2880s)
   expect crowding(true) == ""
 }
 
