@@ -80,3 +80,73 @@ test "a key that's held down gives one order" {
   wait(100ms)
   expect tab.texts(css(".stock")) == ["3"]
 }
+
+test "F and P each choose their speed or go back to Play, and S and E choose their views" {
+  set_time_limit(720s)
+  tab = open_world()
+  tab.set_gpu_drawing(false)
+  tab.click("Pause")
+  for (key, chosen) in [
+    ("f", "Fast forward"), ("f", "Play"), ("p", "Pause"), ("f", "Fast forward"), ("p", "Pause"),
+    ("p", "Play"), ("s", "Salt"), ("e", "Eye"),
+  ] {
+    tab.press(key)
+    expect tab.attribute(chosen, "aria-pressed") == "true"
+  }
+}
+
+test "the wheel zooms, even with a tool in hand, and Show all brings back the first view" {
+  set_time_limit(720s)
+  tab = open_world()
+  tab.set_gpu_drawing(false)
+  tab.click("Pause")
+  expect tab.is_disabled("Zoom out")
+  tab.scroll_by(css("canvas"), 0.0, -300.0)
+  wait(100ms)
+  expect not tab.is_disabled("Zoom out") and tab.is_visible("No orders")
+
+  tab.click("Show all")
+  tab.point_at(css("canvas"), 466.0, 104.0)
+  wait(100ms)
+  expect tab.is_disabled("Zoom out") and tab.has_text(css(".inspector"), "88% left")
+}
+
+test "a touch that's interrupted orders nothing more, and Undo takes back what it had ordered" {
+  set_time_limit(720s)
+  tab = open_world()
+  tab.set_gpu_drawing(false)
+  tab.click("Pause")
+  (still, from, to) = (pixel_of(95.0, 28.0), pixel_of(247.0, 24.0), pixel_of(247.0, 40.0))
+  tab.finger_down(css("canvas"), still.0, still.1)
+  tab.cancel_touch()
+  wait(100ms)
+  expect tab.is_visible("No orders")
+
+  tab.finger_down(css("canvas"), from.0, from.1)
+  tab.finger_move(css("canvas"), to.0, to.1)
+  tab.cancel_touch()
+  wait(100ms)
+  expect tab.is_visible("Cancel 5 orders")
+  tab.click("Undo")
+  wait(100ms)
+  expect tab.is_visible("No orders")
+}
+
+test "the inspector stays after a finger has lifted, and goes when a mouse leaves the picture" {
+  set_time_limit(720s)
+  tab = open_world()
+  tab.set_gpu_drawing(false)
+  for label in ["Pause", "Look"] { tab.click(label) }
+  (across, down) = pixel_of(95.0, 28.0)
+  tab.finger_down(css("canvas"), across, down)
+  tab.finger_up()
+  wait(3s)
+  expect tab.texts(css(".inspector dd"))[0] == "Harbor green, 82% sound"
+
+  point(tab, 95.0, 28.0)
+  wait(100ms)
+  expect tab.count(css(".inspector")) == 1
+  tab.hover("Wash")
+  wait(100ms)
+  expect tab.count(css(".inspector")) == 0
+}

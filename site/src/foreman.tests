@@ -89,3 +89,30 @@ test "he leaves the player's new coat alone, and goes on mending other steel" {
   gains = List.filled_by(was.size, at => world.bridge.patches[at].paint - was[at].paint)
   expect gains.count(gain => gain > 0) > 500
 }
+
+fn is_hosing(world: World, spot: Size) -> Bool {
+  world.crew.workers.any(
+    worker => worker.job() is some(job)
+      and not job.is_ordered
+      and job.tool == :wash
+      and job.patches[..worker.done].has(spot)
+  )
+}
+
+test "he hoses the player's new coat as he washes the steel beside it, and it stays on" {
+  set_time_limit(120s)
+  var world = World(), hosed = Set<Size>()
+  run_until(edit world, 10.0)
+  patches = click(edit world, :repair, 97, 97)
+  for _ in 0..200 {
+    dry = patches.filter(
+      at => is_red(world.bridge.patches[at]) and not world.bridge.patches[at].is_wet()
+    )
+    world.step(0.1)
+    hosed.extend(dry.filter(at => is_hosing(world, at) and world.bridge.patches[at].is_wet()))
+  }
+
+  expect hosed.size > 0
+  run_until(edit world, 60.0)
+  expect patches.count(at => is_red(world.bridge.patches[at])) == 69
+}

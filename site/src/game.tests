@@ -171,6 +171,20 @@ test "a plate is ordered though the barge is empty, and the worker says so when 
   expect tab.count(css(".toast")) == 1
 }
 
+test "the empty barge's notice comes back once it's closed" {
+  set_time_limit(720s)
+  tab = open_world()
+  tab.set_gpu_drawing(false)
+  tab.click("Plate")
+  for time in [4s, 3s] {
+    touch(tab, 97.0, 97.0)
+    expect becomes_true(time, () => tab.is_visible(empty_barge))
+    expect tab.count(css(".toast")) == 1
+    tab.click("Dismiss")
+    expect tab.count(css(".toast")) == 0
+  }
+}
+
 test "a notice that comes while the help is open isn't doubled, then or once that's closed" {
   set_time_limit(720s)
   tab = open_paused()

@@ -442,3 +442,28 @@ test "the pointer reaches the picture just outside whatever covers it, and throu
     }
   }
 }
+
+// To the nearest pixel.
+fn top_left(tab: BrowserTab, target: Str) -> (F64, F64) {
+  box = tab.bounding_box(target)
+  (box.x.round(), box.y.round())
+}
+
+test "the tools and the zoom buttons are in their places in each layout" {
+  set_time_limit(720s)
+  has_touch_screen = each(false, true)
+  tab = open_world(has_touch_screen: has_touch_screen)
+  tab.set_gpu_drawing(false)
+
+  // A touch screen makes the tools taller, and only in a short window do the buttons stand on them.
+  rise = if has_touch_screen { 20.0 } else { 0.0 }
+  for (width, height, tools, zoom_in) in [
+    (960, 600, (123.0, 524.0 - rise), (844.0, 556.0)),
+    (390, 760, (8.0, 632.0 - rise), (274.0, 534.0)),
+    (320, 568, (8.0, 440.0 - rise), (204.0, 342.0)),
+    (568, 320, (22.0, 244.0 - rise), (452.0, 202.0 - rise)),
+  ] {
+    tab.resize(width, height)
+    expect (top_left(tab, css(".tools")), top_left(tab, "Zoom in")) == (tools, zoom_in)
+  }
+}

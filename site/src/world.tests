@@ -1,7 +1,9 @@
 import shading { Vec2, vec2 }
 import ./job { Job, Tool, spot_near }
+import ./report { Report }
 import ./rules/coat { Coat }
 import ./rules/layout { Layout, Site }
+import ./rules/ledger { Ledger }
 import ./stroke { Stroke }
 import ./worker { Worker }
 
@@ -234,6 +236,25 @@ test "a game with no Repair or Undo, and no Paint for the foreman to spare, play
   expect fingerprint_after([], true) == 345_813_838
   expect fingerprint_after([:scrape, :plate, :wash, :zinc], true) == 865_941_802
   expect fingerprint_after([:scrape, :plate, :wash, :paint, :zinc], false) == 33_979_486
+}
+
+test "five minutes with the foreman, a Repair, some Paint and an Undo leave just these books" {
+  set_time_limit(120s)
+  var world = World()
+  run_for(edit world, 10)
+  drag(edit world, :repair, [vec2(97, 97)])
+  run_for(edit world, 20)
+  drag(edit world, :paint, [vec2(100, 72), vec2(130, 72)])
+  run_for(edit world, 40)
+  drag(edit world, :scrape, [vec2(247, 24), vec2(247, 40)])
+  run_for(edit world, 5)
+  expect world.can_undo() and world.undo() == 0
+  run_for(edit world, 225)
+
+  report = Report(world, none)
+  expect report.ledger == Ledger { steel: 53_464, rust: 334, scrapings: 940 }
+  expect (world.bridge.scrapings, report.buried_salt_grams) == (939_732_416, 3336)
+  expect world.bridge.patches.count(patch => patch.coat.tin == :red and patch.paint > 0) == 212
 }
 
 // ## The foreman and the player's coats
