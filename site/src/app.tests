@@ -1,11 +1,12 @@
 import test_tabs { BrowserTab, css, open_tab, wait }
-import ./looking { fast_forward, look, open_world, pass, shows_near, touch }
+import ./helpers/picture { look, shows_near }
+import ./helpers/page { click_at, fast_forward, open_world, pass }
 
 with test_tabs
 
 test "the bridge shows coats that don't match, and rust" {
   set_time_limit(720s)
-  tab = open_world()
+  tab = open_world(is_drawn: true)
   expect look(tab, 95.0, 35.0).is_green()
   expect look(tab, 72.0, 36.0).is_blue()
   expect look(tab, 97.0, 95.0).is_rust()
@@ -13,20 +14,20 @@ test "the bridge shows coats that don't match, and rust" {
 
 test "granite piers stand in a sea that reflects the bridge, under a sky that darkens at night" {
   set_time_limit(720s)
-  tab = open_world()
+  tab = open_world(is_drawn: true)
   (pier, sky) = (look(tab, 97.0, 106.0), look(tab, 250.0, -30.0))
   expect pier.r > pier.b > 100
   expect sky.is_blue() and look(tab, 160.0, 150.0).is_blue()
   expect look(tab, 302.0, 135.0).r > look(tab, 160.0, 135.0).r + 20
 
-  fast_forward(tab, 160s)
+  fast_forward(tab, 160s, is_drawn: true)
   expect look(tab, 250.0, -30.0).brightness() < sky.brightness() / 2
   expect look(tab, 95.0, 25.0).is_green()  // It's floodlit.
 }
 
 test "the bridge is drawn again after the GPU is lost" {
   set_time_limit(720s)
-  tab = open_world()
+  tab = open_world(is_drawn: true)
   tab.lose_gpu(missing_for: 1s)
   pass(tab, 3s)
   expect look(tab, 95.0, 35.0).is_green()
@@ -38,12 +39,12 @@ test "a browser with no GPU is told what it needs" {
 
 test "a train crosses, and is counted" {
   set_time_limit(720s)
-  tab = open_world()
+  tab = open_world(is_drawn: true)
   expect not look(tab, 195.0, 68.0).is_red()
   pass(tab, 6s)
   expect look(tab, 195.0, 68.0).is_red()
 
-  fast_forward(tab, 15s)
+  fast_forward(tab, 15s, is_drawn: true)
   tab.resize(1000, 600)
   expect tab.texts(css(".condition dt"))
     == ["Surface rusty", "Salt buried", "Trains across", "The line"]
@@ -52,11 +53,11 @@ test "a train crosses, and is counted" {
 
 test "scrapings heap up on the barge" {
   set_time_limit(720s)
-  tab = open_world()
+  tab = open_world(is_drawn: true)
   expect look(tab, 151.0, 107.2).is_gray()  // This is the wheelhouse.
   expect not look(tab, 163.0, 109.5).is_rust()
   for x in [71.0, 97.0, 110.0] {
-    touch(tab, x, if x < 100.0 { 97.0 } else { 90.0 })
+    click_at(tab, x, if x < 100.0 { 97.0 } else { 90.0 })
   }
 
   pass(tab, 6s)
@@ -65,9 +66,9 @@ test "scrapings heap up on the barge" {
 
 test "a gale darkens the sky, and throws spray over the piers" {
   set_time_limit(720s)
-  tab = open_world()
+  tab = open_world(is_drawn: true)
   sky = look(tab, 250.0, -30.0)
-  fast_forward(tab, 62s)
+  fast_forward(tab, 62s, is_drawn: true)
   expect look(tab, 250.0, -30.0).brightness() < sky.brightness() - 25
 
   // The water beside a pier is at its whitest when a wave bursts.
@@ -82,7 +83,7 @@ test "a gale darkens the sky, and throws spray over the piers" {
 
 test "streaks run down from rust, gulls fly, and a lighthouse stands out to sea" {
   set_time_limit(720s)
-  tab = open_world()
+  tab = open_world(is_drawn: true)
   expect [94.5, 95.5, 96.5, 97.5, 98.5].any(x => look(tab, x, 44.0).is_rust())
   expect look(tab, 96.0, 58.0).is_green()
   expect shows_near(
@@ -103,10 +104,10 @@ fn rusty_pixels(tab: BrowserTab) -> Int {
 
 test "flakes of rust fall from a scraper" {
   set_time_limit(720s)
-  tab = open_world()
+  tab = open_world(is_drawn: true)
   pass(tab, 8s)
   expect rusty_pixels(tab) == 0
-  touch(tab, 141.0, 77.0)
+  click_at(tab, 141.0, 77.0)
   pass(tab, 2500ms)
   expect rusty_pixels(tab) >= 3
 }
@@ -119,16 +120,16 @@ fn sharpest_rise(tab: BrowserTab) -> Int {
 
 test "rain streaks the sky" {
   set_time_limit(720s)
-  tab = open_world()
-  fast_forward(tab, 140s)
+  tab = open_world(is_drawn: true)
+  fast_forward(tab, 140s, is_drawn: true)
   expect sharpest_rise(tab) < 8
-  fast_forward(tab, 170s)
+  fast_forward(tab, 170s, is_drawn: true)
   expect sharpest_rise(tab) > 15
 }
 
 test "the bridge is drawn again if the GPU goes and comes back while the tab is hidden" {
   set_time_limit(720s)
-  tab = open_world()
+  tab = open_world(is_drawn: true)
   tab.hide()
   tab.lose_gpu(missing_for: 1s)
   wait(5s)

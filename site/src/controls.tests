@@ -1,5 +1,5 @@
 import test_tabs { BrowserTab, css, wait }
-import ./looking { open_world, pixel_of, point, touch }
+import ./helpers/page { click_at, open_paused, open_world, pixel_of, point, tap_at }
 
 with test_tabs
 
@@ -13,7 +13,6 @@ fn point_by_keys(tab: BrowserTab) {
 test "a rusty joint can be inspected and scraped with only the keyboard" {
   set_time_limit(720s)
   tab = open_world()
-  tab.set_gpu_drawing(false)
   point_by_keys(tab)
   expect tab.count(css(".inspector")) == 1
   expect not tab.has_text(css(".inspector"), "0.0 g buried")
@@ -41,7 +40,6 @@ fn cursor_at(tab: BrowserTab) -> (F64, F64) {
 test "the keys' cursor shows where they point, stays in the window, and yields to the mouse" {
   set_time_limit(720s)
   tab = open_world()
-  tab.set_gpu_drawing(false)
   expect tab.count(css(".cursor")) == 0
   point_by_keys(tab)
   expect cursor_at(tab) == pixel_of(224.0, 16.0)
@@ -54,12 +52,10 @@ test "the keys' cursor shows where they point, stays in the window, and yields t
 
 test "with any tool or none, the keys do just what a click does" {
   set_time_limit(720s)
-  tab = open_world()
-  tab.set_gpu_drawing(false)
-  tab.click("Pause")
+  tab = open_paused()
   for label in ["Look"] + Tool.all.map(tool => tool.label) {
     tab.click(label)
-    touch(tab, 224.0, 16.0)
+    click_at(tab, 224.0, 16.0)
     by_mouse = outcome(tab)
     point_by_keys(tab)
     tab.press("o")
@@ -71,7 +67,6 @@ test "with any tool or none, the keys do just what a click does" {
 test "a key that's held down gives one order" {
   set_time_limit(720s)
   tab = open_world()
-  tab.set_gpu_drawing(false)
   tab.click("Zinc")
   point_by_keys(tab)
   tab.key_down("o")
@@ -83,9 +78,7 @@ test "a key that's held down gives one order" {
 
 test "F and P each choose their speed or go back to Play, and S and E choose their views" {
   set_time_limit(720s)
-  tab = open_world()
-  tab.set_gpu_drawing(false)
-  tab.click("Pause")
+  tab = open_paused()
   for (key, chosen) in [
     ("f", "Fast forward"), ("f", "Play"), ("p", "Pause"), ("f", "Fast forward"), ("p", "Pause"),
     ("p", "Play"), ("s", "Salt"), ("e", "Eye"),
@@ -97,9 +90,7 @@ test "F and P each choose their speed or go back to Play, and S and E choose the
 
 test "the wheel zooms, even with a tool in hand, and Show all brings back the first view" {
   set_time_limit(720s)
-  tab = open_world()
-  tab.set_gpu_drawing(false)
-  tab.click("Pause")
+  tab = open_paused()
   expect tab.is_disabled("Zoom out")
   tab.scroll_by(css("canvas"), 0.0, -300.0)
   wait(100ms)
@@ -113,9 +104,7 @@ test "the wheel zooms, even with a tool in hand, and Show all brings back the fi
 
 test "a touch that's interrupted orders nothing more, and Undo takes back what it had ordered" {
   set_time_limit(720s)
-  tab = open_world()
-  tab.set_gpu_drawing(false)
-  tab.click("Pause")
+  tab = open_paused()
   (still, from, to) = (pixel_of(95.0, 28.0), pixel_of(247.0, 24.0), pixel_of(247.0, 40.0))
   tab.finger_down(css("canvas"), still.0, still.1)
   tab.cancel_touch()
@@ -134,12 +123,9 @@ test "a touch that's interrupted orders nothing more, and Undo takes back what i
 
 test "the inspector stays after a finger has lifted, and goes when a mouse leaves the picture" {
   set_time_limit(720s)
-  tab = open_world()
-  tab.set_gpu_drawing(false)
-  for label in ["Pause", "Look"] { tab.click(label) }
-  (across, down) = pixel_of(95.0, 28.0)
-  tab.finger_down(css("canvas"), across, down)
-  tab.finger_up()
+  tab = open_paused()
+  tab.click("Look")
+  tap_at(tab, 95.0, 28.0)
   wait(3s)
   expect tab.texts(css(".inspector dd"))[0] == "Harbor green, 82% sound"
 

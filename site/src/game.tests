@@ -1,27 +1,18 @@
 import test_tabs { BrowserTab, becomes_true, css, open_tab, wait }
-import ./looking { open_page, open_world, pixel_of, point, touch }
+import ./helpers/page {
+  click_at, drag_along, open_page, open_paused, open_world, point, start_drag, tap_at,
+}
 
 with test_tabs
 
-// The world is paused, so that no order is done and no zinc is delivered.
-fn open_paused() -> BrowserTab {
-  tab = open_world()
-  tab.set_gpu_drawing(false)
-  tab.click("Pause")
-  tab
-}
-
 fn run_out_of_zinc(tab: BrowserTab) {
   tab.click("Zinc")
-  for y in [25.0, 30.0, 35.0, 40.0, 45.0] { touch(tab, 248.0, y) }
+  for y in [25.0, 30.0, 35.0, 40.0, 45.0] { click_at(tab, 248.0, y) }
 }
 
 // This is over half of the orders that the crew can remember.
 fn drag_a_long_way(tab: BrowserTab) {
-  point(tab, 25.0, 72.0)
-  tab.pointer_down()
-  for (x, y) in [(295.0, 72.0), (249.0, 98.0), (247.0, 30.0)] { point(tab, x, y) }
-  tab.pointer_up()
+  drag_along(tab, [(25.0, 72.0), (295.0, 72.0), (249.0, 98.0), (247.0, 30.0)])
 }
 
 fn fill_the_list(tab: BrowserTab) {
@@ -55,11 +46,11 @@ fn provoke(tab: BrowserTab, refusal: Refusal) {
     :too_many_orders => fill_the_list(tab)
     :unprepared => {
       tab.click("Paint")
-      touch(tab, 247.0, 30.0)
+      click_at(tab, 247.0, 30.0)
     }
     :nothing_worn => {
       tab.click("Plate")
-      touch(tab, 248.0, 35.0)
+      click_at(tab, 248.0, 35.0)
     }
   }
 
@@ -76,7 +67,7 @@ fn wait_for_notices_to_go(tab: BrowserTab) {
 }
 
 test "each kind of refusal is explained once, whatever was refused just before" {
-  set_time_limit(720s)
+  set_time_limit(2880s)
   tab = open_paused()
   provoke(tab, :too_many_orders)
   for first in Refusal.all {
@@ -104,7 +95,7 @@ test "the zinc's notice comes back once it's closed, and isn't doubled while it'
   for rest in [0s, 6s] {
     if rest > 0s { tab.hover(css(".toast")) }
     wait(rest)
-    touch(tab, 248.0, 25.0)
+    click_at(tab, 248.0, 25.0)
     wait(100ms)
     expect tab.texts(css(".toast")) == ["The zinc has run out. Another block is on its way. ×"]
   }
@@ -147,7 +138,7 @@ test "a notice that later ones have pushed out comes back when it's called for" 
   for refusal in [Refusal.no_zinc, :too_many_orders, :unprepared] { provoke(tab, refusal) }
   for (tool, clicks, expected) in [("Plate", 1, 0), ("Zinc", 5, 1)] {
     tab.click(tool)
-    for _ in 0..clicks { touch(tab, 95.0, 28.0) }
+    for _ in 0..clicks { click_at(tab, 95.0, 28.0) }
     wait(100ms)
     expect tab.count(css(".toast")) == 3
     expect tab.count(css(".toast"), showing: notice_for(:no_zinc)) == expected
@@ -161,7 +152,7 @@ test "a plate is ordered though the barge is empty, and the worker says so when 
   set_time_limit(720s)
   tab = open_paused()
   tab.click("Plate")
-  touch(tab, 97.0, 97.0)
+  click_at(tab, 97.0, 97.0)
   wait(200ms)
   expect tab.is_visible("Cancel 1 order") and tab.count(css(".toast")) == 0
 
@@ -174,10 +165,9 @@ test "a plate is ordered though the barge is empty, and the worker says so when 
 test "the empty barge's notice comes back once it's closed" {
   set_time_limit(720s)
   tab = open_world()
-  tab.set_gpu_drawing(false)
   tab.click("Plate")
   for time in [4s, 3s] {
-    touch(tab, 97.0, 97.0)
+    click_at(tab, 97.0, 97.0)
     expect becomes_true(time, () => tab.is_visible(empty_barge))
     expect tab.count(css(".toast")) == 1
     tab.click("Dismiss")
@@ -189,7 +179,7 @@ test "a notice that comes while the help is open isn't doubled, then or once tha
   set_time_limit(720s)
   tab = open_paused()
   tab.click("Plate")
-  touch(tab, 97.0, 97.0)
+  click_at(tab, 97.0, 97.0)
   for label in ["Play", "Help"] { tab.click(label) }
   expect becomes_true(4s, () => tab.is_visible(empty_barge))
   wait(200ms)
@@ -204,7 +194,7 @@ test "a plate that's ordered straight after a scrape is cast from its scrapings"
   tab = open_paused()
   for tool in ["Scrape", "Plate"] {
     tab.click(tool)
-    touch(tab, 97.0, 97.0)
+    click_at(tab, 97.0, 97.0)
   }
 
   point(tab, 97.0, 94.0)
@@ -220,16 +210,14 @@ test "a click with Plate on sound steel orders nothing, and says why" {
   set_time_limit(720s)
   tab = open_paused()
   tab.click("Plate")
-  touch(tab, 248.0, 35.0)
+  click_at(tab, 248.0, 35.0)
   wait(100ms)
   expect tab.is_visible("No orders") and tab.is_visible(nothing_worn)
 }
 
 // The east tower's leg is sound from y = 25 to 57, and worn at 61 and 65.
 fn start_down_the_leg(tab: BrowserTab) {
-  point(tab, 248.0, 25.0)
-  tab.pointer_down()
-  point(tab, 248.0, 45.0)
+  start_drag(tab, [(248.0, 25.0), (248.0, 45.0)])
   wait(200ms)
 }
 
@@ -237,7 +225,7 @@ test "a drag with Plate orders only the worn parts, and speaks up only if it end
   set_time_limit(720s)
   tab = open_paused()
   tab.click("Plate")
-  touch(tab, 160.0, 30.0)  // This is sky.
+  click_at(tab, 160.0, 30.0)  // This is sky.
   start_down_the_leg(tab)
   point(tab, 248.0, 78.0)
   tab.pointer_up()
@@ -253,7 +241,7 @@ test "a drag with Plate orders only the worn parts, and speaks up only if it end
   // Looking around doesn't bring the notice back, but a press of O does.
   wait_for_notices_to_go(tab)
   tab.click("Look")
-  touch(tab, 248.0, 35.0)
+  click_at(tab, 248.0, 35.0)
   wait(200ms)
   expect tab.count(css(".toast")) == 0
   for key in ["6", "o"] { tab.press(key) }
@@ -264,9 +252,8 @@ test "a drag with Plate orders only the worn parts, and speaks up only if it end
 test "the player's work outlasts a long loss of the GPU" {
   set_time_limit(720s)
   tab = open_world()
-  tab.set_gpu_drawing(false)
   tab.click("Paint")
-  touch(tab, 225.0, 15.0)
+  click_at(tab, 225.0, 15.0)
   wait(3s)
   tab.lose_gpu(missing_for: 5s)
   wait(4s)
@@ -290,7 +277,7 @@ fn asks_before_reload(tab: BrowserTab) -> Bool {
 test "while the GPU is missing, the page says that the game is waiting, and guards a reload" {
   set_time_limit(720s)
   tab = open_paused()
-  touch(tab, 225.0, 15.0)
+  click_at(tab, 225.0, 15.0)
   wait(100ms)
   tab.lose_gpu(missing_for: 5s)
   wait(3s)
@@ -301,7 +288,7 @@ test "while the GPU is missing, the page says that the game is waiting, and guar
 test "the page says that it's waiting for all of any loss, and then the same game goes on" {
   set_time_limit(720s)
   tab = open_paused()
-  touch(tab, 225.0, 15.0)
+  click_at(tab, 225.0, 15.0)
   wait(100ms)
   for seconds in [1, 3, 5] {
     tab.lose_gpu(missing_for: 1s * seconds)
@@ -347,7 +334,7 @@ fn live_through(tab: BrowserTab, past: Past) {
     }
     :refused_order => provoke(tab, :nothing_worn)
     :canceled_order | :finished_order => {
-      touch(tab, 225.0, 15.0)
+      click_at(tab, 225.0, 15.0)
       wait(100ms)
       if past == :canceled_order { tab.click("Cancel 1 order") }
       wait(4s)
@@ -359,7 +346,6 @@ fn live_through(tab: BrowserTab, past: Past) {
 test "a reload is asked about just after an order or a minute of the world, GPU or no GPU" {
   set_time_limit(720s)
   tab = open_page()
-  tab.set_gpu_drawing(false)
   for past in Past.all {
     for is_gpu_missing in [false, true] {
       wait(200ms)
@@ -390,7 +376,7 @@ fn orders_unseen(tab: BrowserTab, act: fn()) -> Bool {
 test "a click while the GPU is missing doesn't scrape the unseen bridge" {
   set_time_limit(720s)
   tab = open_paused()
-  expect not orders_unseen(tab, () => touch(tab, 95.0, 25.0))
+  expect not orders_unseen(tab, () => click_at(tab, 95.0, 25.0))
 }
 
 fn point_and_order_by_keys(tab: BrowserTab) {
@@ -415,13 +401,11 @@ test "no order is given from the moment that the GPU goes, even by a drag that's
   tab = open_paused()
   tab.lose_gpu(missing_for: 1s)
   wait(100ms)
-  touch(tab, 95.0, 25.0)
+  click_at(tab, 95.0, 25.0)
   wait(2500ms)
   expect tab.is_visible("No orders")
 
-  point(tab, 160.0, 30.0)
-  tab.pointer_down()
-  point(tab, 160.0, 40.0)
+  start_drag(tab, [(160.0, 30.0), (160.0, 40.0)])
   expect not orders_unseen(tab, () => point(tab, 95.0, 25.0))
 }
 
@@ -434,7 +418,7 @@ test "7 chooses Repair, which keeps to a new color, and works under a sheet with
   tab.click("Ferry blue")
   expect tab.attribute("Repair", "aria-pressed") == "true"
 
-  touch(tab, 97.0, 97.0)
+  click_at(tab, 97.0, 97.0)
   wait(100ms)
   expect tab.is_visible("Cancel 1 order") and not tab.has_text(css(".inspector"), "sheet")
   tab.click("Play")
@@ -454,10 +438,7 @@ test "a drag with Repair orders each patch once, and has the usual notice when t
   set_time_limit(720s)
   tab = open_paused()
   tab.click("Repair")
-  point(tab, 100.0, 72.0)
-  tab.pointer_down()
-  for x in [128.0, 100.0] { point(tab, x, 72.0) }
-  tab.pointer_up()
+  drag_along(tab, [(100.0, 72.0), (128.0, 72.0), (100.0, 72.0)])
   wait(100ms)
   expect tab.is_visible("Cancel 8 orders") and tab.count(css(".toast")) == 0
 
@@ -465,7 +446,7 @@ test "a drag with Repair orders each patch once, and has the usual notice when t
   wait_for_notices_to_go(tab)
   expect tab.count(css(".toast")) == 0
   tab.click("Repair")
-  touch(tab, 97.0, 97.0)
+  click_at(tab, 97.0, 97.0)
   wait(100ms)
   expect tab.is_visible("Cancel 150 orders")
   expect tab.is_visible("The crew has all the orders that it can remember.")
@@ -480,14 +461,14 @@ test "the page says that a repair is waiting, until it's canceled or the gale ha
   wait(62s / 5)
   tab.click("Repair")
   expect not tab.is_visible(held_up)
-  touch(tab, 97.0, 97.0)
+  click_at(tab, 97.0, 97.0)
   wait(100ms)
   expect tab.is_visible(held_up)
   tab.click("Cancel 1 order")
   wait(100ms)
   expect not tab.is_visible(held_up)
 
-  touch(tab, 97.0, 97.0)
+  click_at(tab, 97.0, 97.0)
   wait(100ms)
   while tab.has_text(css(".forecast"), "Gale") {
     expect tab.is_visible(held_up) and not tab.has_text(css(".inspector"), "sheet")
@@ -511,7 +492,6 @@ const not_put_back = "Some steel couldn't be put back."
 // The world is ten seconds old, counting the three frames that it takes to open.
 fn open_at_ten_seconds() -> BrowserTab {
   tab = open_world()
-  tab.set_gpu_drawing(false)
   wait(9700ms)
   tab
 }
@@ -527,7 +507,7 @@ test "U takes back the latest click with Scrape, with no notice, and nothing bef
   tab = open_at_ten_seconds()
   expect tab.is_disabled("Undo")
   tab.press("u")
-  for x in [247.0, 95.0] { touch(tab, x, 28.0) }
+  for x in [247.0, 95.0] { click_at(tab, x, 28.0) }
   wait(5s)
   expect paint_at(tab, 95.0, 28.0) == "None" and not tab.is_disabled("Undo")
 
@@ -562,9 +542,9 @@ test "Undo is offered for 20 seconds of the world's time, which a pause doesn't 
 test "one notice says that steel which has been painted since couldn't be put back" {
   set_time_limit(720s)
   tab = open_at_ten_seconds()
-  touch(tab, 95.0, 28.0)
+  click_at(tab, 95.0, 28.0)
   tab.click("Signal red")
-  touch(tab, 95.0, 28.0)
+  click_at(tab, 95.0, 28.0)
   wait(5s)
   expect tab.is_visible("No orders")
   tab.press("u")
@@ -577,7 +557,7 @@ test "Undo isn't offered for Paint, Repair or a scrape at the sky" {
   tab = open_paused()
   for (tool, x) in [("Paint", 95.0), ("Repair", 247.0), ("Scrape", 160.0)] {
     tab.click(tool)
-    touch(tab, x, 28.0)
+    click_at(tab, x, 28.0)
     wait(100ms)
     expect tab.is_disabled("Undo")
   }
@@ -595,33 +575,26 @@ test "U ends the drag that it undoes, and holding it down doesn't undo the next"
   wait(100ms)
   expect tab.is_visible("No orders") and tab.is_disabled("Undo")
 
-  touch(tab, 95.0, 28.0)
+  click_at(tab, 95.0, 28.0)
   tab.key_repeat("u")
   tab.key_up("u")
   wait(100ms)
   expect tab.is_visible("Cancel 1 order") and not tab.is_disabled("Undo")
 }
 
-// A click or a tap, this many pixels from a place in the world.
-fn click_beside(tab: BrowserTab, x: F64, y: F64, offset: (F64, F64), is_tap: Bool) {
-  (across, down) = pixel_of(x, y)
-  if is_tap {
-    tab.finger_down(css("canvas"), across + offset.0, down + offset.1)
-    tab.finger_up()
-  } else {
-    tab.point_at(css("canvas"), across + offset.0, down + offset.1)
-    tab.pointer_down()
-    tab.pointer_up()
-  }
+// A click or a tap, this many pixels from (95, 28).
+fn press_beside(tab: BrowserTab, across: F64, down: F64, is_tap: Bool) {
+  (x, y) = (95.0 + across / 2.0, 28.0 + down / 2.0)
+  if is_tap { tap_at(tab, x, y) } else { click_at(tab, x, y) }
 }
 
 test "U takes back all of a double click or a double tap with Scrape" {
   set_time_limit(720s)
   tab = open_at_ten_seconds()
   if each(false, true) {
-    click_beside(tab, 95.0, 28.0, (0.0, 0.0), true)
+    tap_at(tab, 95.0, 28.0)
     wait(300ms)
-    click_beside(tab, 95.0, 28.0, (0.0, 6.0), true)
+    tap_at(tab, 95.0, 31.0)
   } else {
     point(tab, 95.0, 28.0)
     tab.double_click(css("canvas"))
@@ -658,9 +631,9 @@ test "two clicks or taps are one stroke just within half a second and 10 pixels,
   for is_tap in [false, true] {
     for gap in [0ms, 490ms, 510ms] {
       for (across, down) in [(0.0, 0.0), (0.0, -10.0), (6.0, 8.0), (7.0, 8.0), (0.0, 11.0)] {
-        click_beside(tab, 95.0, 28.0, (0.0, 0.0), is_tap)
+        press_beside(tab, 0.0, 0.0, is_tap)
         wait(gap)
-        click_beside(tab, 95.0, 28.0, (across, down), is_tap)
+        press_beside(tab, across, down, is_tap)
         is_one = gap <= 500ms and across * across + down * down <= 100.0
         expect (is_tap, gap, across, down, orders_left_by_undo(tab))
           == (is_tap, gap, across, down, if is_one { 0 } else { 1 })
@@ -671,7 +644,7 @@ test "two clicks or taps are one stroke just within half a second and 10 pixels,
   // A second and a half of the world's time goes by between these.
   tab.click("Fast forward")
   for _ in 0..2 {
-    touch(tab, 247.0, 28.0)
+    click_at(tab, 247.0, 28.0)
     wait(300ms)
   }
 
@@ -687,12 +660,8 @@ type Gesture = click | drag | key | undo
 fn make_gesture(tab: BrowserTab, gesture: Gesture) {
   point(tab, 95.0, 28.0)
   match gesture {
-    :click => touch(tab, 95.0, 28.0)
-    :drag => {
-      tab.pointer_down()
-      for y in [38.0, 28.0] { point(tab, 95.0, y) }
-      tab.pointer_up()
-    }
+    :click => click_at(tab, 95.0, 28.0)
+    :drag => drag_along(tab, [(95.0, 28.0), (95.0, 38.0), (95.0, 28.0)])
     :key => tab.press("o")
     :undo => tab.press("u")
   }

@@ -1,13 +1,12 @@
 import test_tabs { BoundingBox, BrowserTab, becomes_true, css, wait }
+import ./helpers/page { click_at, fast_forward, open_paused, open_world, point }
 import ./camera { Camera }
-import ./looking { fast_forward, open_world, point, touch }
 
 with test_tabs
 
 test "keys choose tools, views and speeds, and open the help" {
   set_time_limit(720s)
   tab = open_world()
-  tab.set_gpu_drawing(false)
   for key in ["3", "c", "p"] { tab.press(key) }
   tab.key_down("+")  // `press` would read a plus as the join in a chord.
   tab.key_up("+")
@@ -26,7 +25,6 @@ test "keys choose tools, views and speeds, and open the help" {
 test "the controls fit on a phone" {
   set_time_limit(720s)
   tab = open_world()
-  tab.set_gpu_drawing(false)
   tab.resize(360, 740)
   for panel in [".almanac", ".books", ".tools"] {
     edges = tab.bounding_box(css(panel))
@@ -37,7 +35,6 @@ test "the controls fit on a phone" {
 test "the advice for Wash and Paint, and the help, say to let the steel dry" {
   set_time_limit(720s)
   tab = open_world()
-  tab.set_gpu_drawing(false)
   tab.resize(390, 760)
   for tool in ["Wash", "Paint"] {
     tab.click(tool)
@@ -51,7 +48,6 @@ test "the advice for Wash and Paint, and the help, say to let the steel dry" {
 test "the advice for Plate, and the help, say how worn a patch has to be" {
   set_time_limit(720s)
   tab = open_world()
-  tab.set_gpu_drawing(false)
   tab.resize(390, 760)
   tab.click("Plate")
   expect tab.has_text(css(".advice"), "less than 90% of its steel")
@@ -62,7 +58,6 @@ test "the advice for Plate, and the help, say how worn a patch has to be" {
 test "the advice for Repair, and the help, explain it and warn of the rust beside it" {
   set_time_limit(720s)
   tab = open_world()
-  tab.set_gpu_drawing(false)
   tab.click("Repair")
   tab.click("Help")
   for place in [".advice", ".help"] {
@@ -75,7 +70,6 @@ test "the advice for Repair, and the help, explain it and warn of the rust besid
 test "the advice for Scrape, and the help, mention Undo" {
   set_time_limit(720s)
   tab = open_world()
-  tab.set_gpu_drawing(false)
   expect tab.has_text(css(".advice"), "Undo takes back a slip")
   tab.click("Help")
   for words in ["the key U", "with Scrape, for 20 seconds", "Undo a scrape"] {
@@ -86,7 +80,6 @@ test "the advice for Scrape, and the help, mention Undo" {
 test "a repair lasts if it's painted when the steel reads as the help says that it should" {
   set_time_limit(720s)
   tab = open_world()
-  tab.set_gpu_drawing(false)
   tab.click("Help")
   expect tab.count(css(".help q")) == 1
   dry = tab.texts(css(".help q"))[0]
@@ -94,14 +87,14 @@ test "a repair lasts if it's painted when the steel reads as the help says that 
 
   for tool in ["Scrape", "Wash"] {
     tab.click(tool)
-    touch(tab, 225.0, 15.0)
+    click_at(tab, 225.0, 15.0)
     wait(1500ms)
   }
 
   expect not tab.has_text(css(".inspector p"), dry)
   expect becomes_true(30s, () => tab.has_text(css(".inspector p"), dry))
   tab.click("Paint")
-  touch(tab, 225.0, 15.0)
+  click_at(tab, 225.0, 15.0)
   tab.click("Fast forward")
   point(tab, 225.0, 15.0)
   wait(3m / 5)
@@ -111,7 +104,6 @@ test "a repair lasts if it's painted when the steel reads as the help says that 
 test "on a phone, each tool's advice is whole and covers no button" {
   set_time_limit(720s)
   tab = open_world()
-  tab.set_gpu_drawing(false)
   tab.resize(390, 760)
   for tool in ["Look", "Scrape", "Wash", "Paint", "Zinc", "Plate", "Repair"] {
     tab.click(tool)
@@ -127,7 +119,6 @@ test "on a phone, each tool's advice is whole and covers no button" {
 test "on a small phone that's turned sideways, the zoom buttons cover no paint" {
   set_time_limit(720s)
   tab = open_world()
-  tab.set_gpu_drawing(false)
   tab.resize(568, 320)
   expect not tab.bounding_box("Zoom in").overlaps(tab.bounding_box("Buoy yellow"))
 }
@@ -151,9 +142,8 @@ fn is_open_steel(tab: BrowserTab, at: (F64, F64)) -> Bool {
 
 test "a phone on its side shows the towers' heads below the weather, and their feet above the tools" {
   set_time_limit(720s)
-  tab = open_world()
-  tab.set_gpu_drawing(false)
-  for label in ["Pause", "Charge"] { tab.click(label) }  // A legend makes the panel taller.
+  tab = open_paused()
+  tab.click("Charge")  // A legend makes the panel taller.
   for (width, height) in [(760, 360), (568, 320), (667, 375), (915, 412)] {
     tab.resize(width, height)
     wait(100ms)
@@ -165,9 +155,7 @@ test "a phone on its side shows the towers' heads below the weather, and their f
 
 test "a phone on its side shows the line's state, and advice that a tap goes through" {
   set_time_limit(720s)
-  tab = open_world()
-  tab.set_gpu_drawing(false)
-  tab.click("Pause")
+  tab = open_paused()
   for (width, height) in [(760, 360), (568, 320)] {
     tab.resize(width, height)
     tab.click("Wash")
@@ -198,7 +186,6 @@ fn advises_for_a_while(tab: BrowserTab) -> Bool {
 test "a short window shows the advice at the start, and however a tool is chosen" {
   set_time_limit(720s)
   tab = open_world()
-  tab.set_gpu_drawing(false)
   tab.click("Fast forward")
   expect advises_for_a_while(tab)
 
@@ -224,7 +211,6 @@ test "a short window shows the advice at the start, and however a tool is chosen
 test "a phone on its side shows the line slow, and then close" {
   set_time_limit(720s)
   tab = open_world()
-  tab.set_gpu_drawing(false)
   tab.click("Fast forward")
   for state in ["Slow", "Closed"] {
     expect becomes_true(15m / 5, () => tab.is_visible(state))
@@ -277,7 +263,6 @@ const windows = [
 test "in any window, upright or sideways, every panel is whole and none covers another" {
   set_time_limit(720s)
   tab = open_world()
-  tab.set_gpu_drawing(false)
   tab.click("Charge")  // This has the longest legend.
   faults = windows.flat_map(((a, b)) => faults_at(tab, a, b) + faults_at(tab, b, a))
   expect faults.join("\n") == ""
@@ -286,10 +271,9 @@ test "in any window, upright or sideways, every panel is whole and none covers a
 test "in any window, the word that a repair is waiting is whole and covers nothing" {
   set_time_limit(2880s)
   tab = open_world()
-  tab.set_gpu_drawing(false)
   fast_forward(tab, 62s)
   for label in ["Pause", "Charge", "Repair"] { tab.click(label) }
-  touch(tab, 97.0, 97.0)
+  click_at(tab, 97.0, 97.0)
   faults = windows.flat_map(
     ((a, b)) => faults_at(tab, a, b, also: [".held-up"]) + faults_at(tab, b, a, also: [".held-up"])
   )
@@ -304,7 +288,6 @@ fn any_overlap(tab: BrowserTab, first: Str, second: Str) -> Bool {
 test "a small upright phone shows the books, and its zoom buttons cover no tool" {
   set_time_limit(720s)
   tab = open_world(has_touch_screen: true)
-  tab.set_gpu_drawing(false)
   for (width, height) in [(375, 553), (360, 512), (320, 454)] {
     tab.resize(width, height)
     figures = tab.bounding_boxes(css(".books dd"))
@@ -328,9 +311,8 @@ fn all_windows() -> List<(Int, Int)> {
 fn open_crowded(has_touch_screen: Bool) -> BrowserTab {
   tab = open_world(has_touch_screen: has_touch_screen)
   fast_forward(tab, 62s)
-  tab.set_gpu_drawing(false)
   for label in ["Pause", "Charge", "Repair"] { tab.click(label) }
-  touch(tab, 97.0, 97.0)
+  click_at(tab, 97.0, 97.0)
   wait(100ms)
   expect tab.is_visible(css(".held-up"))
   tab
@@ -391,9 +373,8 @@ test "on a touch screen too, the books and zoom buttons are clear, and the inspe
 
 test "in half a screen, steel just below the weather's panel is inspected and takes a click" {
   set_time_limit(720s)
-  tab = open_world()
-  tab.set_gpu_drawing(false)
-  for label in ["Pause", "Salt"] { tab.click(label) }
+  tab = open_paused()
+  tab.click("Salt")
   tab.resize(960, 600)
   wait(100ms)
   tab.point_at(css("canvas"), 231.0, 149.0)
@@ -422,7 +403,7 @@ test "the pointer reaches the picture just outside whatever covers it, and throu
   tab = open_crowded(false)
   for (tool, times) in [("Plate", 1), ("Zinc", 7)] {
     tab.click(tool)
-    for _ in 0..times { touch(tab, 248.0, 35.0) }
+    for _ in 0..times { click_at(tab, 248.0, 35.0) }
   }
 
   wait(500ms)
@@ -453,7 +434,6 @@ test "the tools and the zoom buttons are in their places in each layout" {
   set_time_limit(720s)
   has_touch_screen = each(false, true)
   tab = open_world(has_touch_screen: has_touch_screen)
-  tab.set_gpu_drawing(false)
 
   // A touch screen makes the tools taller, and only in a short window do the buttons stand on them.
   rise = if has_touch_screen { 20.0 } else { 0.0 }

@@ -1,5 +1,5 @@
 import test_tabs { BrowserTab, css, wait }
-import ./looking { fast_forward, open_world, pass, point, touch }
+import ./helpers/page { click_at, fast_forward, open_world, point }
 
 with test_tabs
 
@@ -16,7 +16,7 @@ test "the books add up as steel rusts and rust is scraped" {
   before = tonnes(tab)
   expect before[0] > 50 * before[1] > 0 and before[2] == 0
 
-  touch(tab, 225.0, 15.0)
+  click_at(tab, 225.0, 15.0)
   fast_forward(tab, 10s)
   after = tonnes(tab)
   expect after[0] < before[0] and after[2] > 5
@@ -36,21 +36,20 @@ fn condition(tab: BrowserTab) -> (Text, Int) {
 test "the salt that's shown as buried stays when it's painted over, and falls when it's scraped" {
   set_time_limit(720s)
   tab = open_world()
-  tab.set_gpu_drawing(false)
 
   // The bridge begins with 1,012 rusty patches and 4,818 g, and a little more has soaked in since.
   (rusty, at_first) = condition(tab)
   expect rusty == "11%" and 4818 <= at_first <= 4840
 
   tab.click("Paint")
-  touch(tab, 225.0, 15.0)
+  click_at(tab, 225.0, 15.0)
   wait(3s)
   painted = condition(tab).1
   expect painted > at_first
 
   // Some 300 g of it are in this joint.
   tab.click("Scrape")
-  touch(tab, 225.0, 15.0)
+  click_at(tab, 225.0, 15.0)
   wait(3s)
   expect 250 <= painted - condition(tab).1 <= 310
 }
@@ -64,7 +63,7 @@ test "the forecast moves on, and nothing does while the world is paused" {
 
   tab.click("Pause")
   before = tonnes(tab)
-  pass(tab, 3s)
+  wait(3s)
   expect tonnes(tab) == before
 }
 
@@ -76,10 +75,10 @@ test "pointing at the steel inspects it, and shows that paint only hides salt" {
   wait(100ms)
   expect tab.count(css(".inspector")) == 0
 
-  touch(tab, 225.0, 15.0)
+  click_at(tab, 225.0, 15.0)
   wait(100ms)
   expect tab.texts(css(".inspector dd"))[2] == "0.1 g outside, 6.0 g buried"
-  pass(tab, 3s)
+  wait(3s)
   expect tab.texts(css(".inspector dd"))[0].starts_with("Buoy yellow")
   expect tab.texts(css(".inspector dd"))[2] == "0.0 g outside, 6.1 g buried"
 }
@@ -87,14 +86,14 @@ test "pointing at the steel inspects it, and shows that paint only hides salt" {
 test "a plate makes thin steel whole, out of the scrapings" {
   set_time_limit(720s)
   tab = open_world()
-  touch(tab, 225.0, 15.0)
-  pass(tab, 3s)
+  click_at(tab, 225.0, 15.0)
+  wait(3s)
   expect tab.texts(css(".inspector dd"))[1].starts_with("88% left")
   scrapings = tonnes(tab)[2]
 
   tab.click("Plate")
-  touch(tab, 225.0, 15.0)
-  pass(tab, 2s)
+  click_at(tab, 225.0, 15.0)
+  wait(2s)
   expect tab.texts(css(".inspector dd"))[1].starts_with("99% left")
 
   // What's left came off the patches that have 90% of their steel or more.

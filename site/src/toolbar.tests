@@ -1,33 +1,31 @@
 import test_tabs { css, wait }
-import ./looking { look, open_page, open_world, pass, point, shows_near, touch }
+import ./helpers/picture { look, shows_near }
+import ./helpers/page { click_at, drag_along, open_page, open_world, pass, point }
 
 with test_tabs
 
 test "a worker comes to scrape a rusty joint bare, and then paints it" {
   set_time_limit(720s)
-  tab = open_world()
+  tab = open_world(is_drawn: true)
   expect look(tab, 226.0, 16.0).is_rust()
   expect not shows_near(tab, 220.5, 16.0, color => color.is_yellow())
 
-  touch(tab, 225.0, 15.0)
+  click_at(tab, 225.0, 15.0)
   pass(tab, 3s)
   expect look(tab, 226.0, 16.0).is_gray()
   expect shows_near(tab, 220.5, 16.0, color => color.is_yellow())
 
   tab.click("Signal red")
-  touch(tab, 225.0, 15.0)
+  click_at(tab, 225.0, 15.0)
   pass(tab, 2s)
   expect look(tab, 226.0, 16.0).is_red()
 }
 
 test "a drag chalks up a row of orders, which can be canceled" {
   set_time_limit(720s)
-  tab = open_world()
+  tab = open_world(is_drawn: true)
   before = look(tab, 246.3, 72.0)
-  point(tab, 237.0, 72.0)
-  tab.pointer_down()
-  point(tab, 255.0, 72.0)
-  tab.pointer_up()
+  drag_along(tab, [(237.0, 72.0), (255.0, 72.0)])
   wait(100ms)
   expect shows_near(tab, 246.3, 72.0, color => color.brightness() > before.brightness() + 80)
 
@@ -39,10 +37,10 @@ test "a drag chalks up a row of orders, which can be canceled" {
 
 test "zinc is bolted on until the store is empty" {
   set_time_limit(720s)
-  tab = open_world()
+  tab = open_world(is_drawn: true)
   expect tab.texts(css(".stock")) == ["4"]
   tab.click("Zinc")
-  for y in [25.0, 30.0, 35.0, 40.0, 45.0] { touch(tab, 248.0, y) }
+  for y in [25.0, 30.0, 35.0, 40.0, 45.0] { click_at(tab, 248.0, y) }
   pass(tab, 4s)
   expect tab.texts(css(".stock")) == ["0"]
   expect tab.is_visible("The zinc has run out. Another block is on its way.")
@@ -51,16 +49,13 @@ test "zinc is bolted on until the store is empty" {
 
 test "zooming and looking around move the view, and order nothing" {
   set_time_limit(720s)
-  tab = open_world()
+  tab = open_world(is_drawn: true)
   expect look(tab, 160.0, 30.0).is_blue()
   tab.click("Look")
   tab.click("Zoom in")
 
   // This brings the cream paint of the east tower's leg to where there was sky.
-  point(tab, 286.0, 60.0)
-  tab.pointer_down()
-  point(tab, 160.0, 30.0)
-  tab.pointer_up()
+  drag_along(tab, [(286.0, 60.0), (160.0, 30.0)])
   wait(100ms)
   expect look(tab, 160.0, 30.0).r > look(tab, 160.0, 30.0).b
   expect tab.is_disabled("No orders")
@@ -83,11 +78,10 @@ test "a pinch zooms, even with a tool in hand" {
 test "the foreman leaves a repair alone, though he had picked the same spot" {
   set_time_limit(720s)
   tab = open_page()
-  tab.set_gpu_drawing(false)
   for tool in ["Scrape", "Wash", "Paint"] {
     wait(1s)
     tab.click(tool)
-    touch(tab, 106.0, 92.0)
+    click_at(tab, 106.0, 92.0)
   }
 
   for _ in 0..=20 {
@@ -99,20 +93,16 @@ test "the foreman leaves a repair alone, though he had picked the same spot" {
 test "the player is told why paint is refused, where there was no room for the wash" {
   set_time_limit(720s)
   tab = open_world()
-  tab.set_gpu_drawing(false)
   for tool in ["Scrape", "Wash"] {
     tab.click(tool)
-    point(tab, 25.0, 72.0)
-    tab.pointer_down()
-    for (x, y) in [(295.0, 72.0), (249.0, 98.0), (247.0, 30.0)] { point(tab, x, y) }
-    tab.pointer_up()
+    drag_along(tab, [(25.0, 72.0), (295.0, 72.0), (249.0, 98.0), (247.0, 30.0)])
   }
 
   wait(100ms)
   expect tab.is_visible("The crew has all the orders that it can remember.")
   wait(6s)
   tab.click("Paint")
-  touch(tab, 247.0, 30.0)
+  click_at(tab, 247.0, 30.0)
   wait(100ms)
   expect tab.is_visible(
     "The crew had too many orders to scrape and wash there. Do both again, then paint."
@@ -121,15 +111,12 @@ test "the player is told why paint is refused, where there was no room for the w
 
 test "Undo shows the old paint while the game is paused, and leaves an order for zinc" {
   set_time_limit(720s)
-  tab = open_world()
+  tab = open_world(is_drawn: true)
   pass(tab, 9700ms)
   tab.click("Zinc")
-  touch(tab, 225.0, 15.0)
+  click_at(tab, 225.0, 15.0)
   tab.click("Scrape")
-  point(tab, 247.0, 24.0)
-  tab.pointer_down()
-  point(tab, 247.0, 40.0)
-  tab.pointer_up()
+  drag_along(tab, [(247.0, 24.0), (247.0, 40.0)])
   point(tab, 160.0, 30.0)
   expect look(tab, 246.0, 21.0).is_green()
   pass(tab, 1200ms)
@@ -146,8 +133,7 @@ test "Undo shows the old paint while the game is paused, and leaves an order for
 test "a rusty joint looks and reads as it did, after Cancel and then Undo" {
   set_time_limit(720s)
   tab = open_world()
-  tab.set_gpu_drawing(false)
-  touch(tab, 225.0, 15.0)
+  click_at(tab, 225.0, 15.0)
 
   // It goes on rusting until the worker gets there.
   var before = List<Text>()
@@ -162,7 +148,7 @@ test "a rusty joint looks and reads as it did, after Cancel and then Undo" {
 
   tab.set_gpu_drawing(false)
   for label in ["Pause", "Wash"] { tab.click(label) }
-  touch(tab, 225.0, 15.0)
+  click_at(tab, 225.0, 15.0)
   wait(100ms)
   for label in ["Cancel 1 order", "Undo"] { tab.click(label) }
   point(tab, 225.0, 15.0)

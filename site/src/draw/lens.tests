@@ -1,5 +1,6 @@
 import test_tabs { css, wait }
-import /site/src/looking { Color, look, open_world, pass, shows_near, touch }
+import /site/src/helpers/picture { Color, look, shows_near }
+import /site/src/helpers/page { click_at, open_world, pass }
 
 with test_tabs
 
@@ -7,13 +8,13 @@ fn is_pink(color: Color) -> Bool { color.r > color.b > color.g + 40 }
 
 test "salt that's painted over still shows, and salt that's scraped and washed doesn't" {
   set_time_limit(720s)
-  tab = open_world()
+  tab = open_world(is_drawn: true)
   for tool in ["Scrape", "Wash", "Paint"] {
     tab.click(tool)
-    touch(tab, 97.0, 97.0)
+    click_at(tab, 97.0, 97.0)
   }
 
-  touch(tab, 225.0, 15.0)
+  click_at(tab, 225.0, 15.0)
   tab.click("Look")
   tab.click("Salt")
   pass(tab, 5s)
@@ -27,7 +28,7 @@ test "salt that's painted over still shows, and salt that's scraped and washed d
 
 test "charge shows wet steel, corrosion, and zinc whose reach shrinks as the steel dries" {
   set_time_limit(720s)
-  tab = open_world()
+  tab = open_world(is_drawn: true)
   tab.click("Charge")
   wait(100ms)
   expect look(tab, 95.0, 25.0).is_blue()

@@ -1,5 +1,6 @@
 import test_tabs { BrowserTab }
-import /site/src/looking { Color, fast_forward, look, open_world, pass }
+import /site/src/helpers/picture { Color, look }
+import /site/src/helpers/page { fast_forward, open_world, pass }
 import /site/src/railway { Train }
 import /site/src/worker { Worker }
 import ./figures
@@ -39,12 +40,12 @@ fn redder(tab: BrowserTab, at: (F64, F64), than: (F64, F64)) -> Int {
 
 test "the lamps come on after dark, and light the air round them" with test_tabs {
   set_time_limit(720s)
-  tab = open_world()
+  tab = open_world(is_drawn: true)
   expect lamps_seen(tab) == [false, false, false]
   expect redder(tab, (50.0, 26.0), (58.0, 20.0)) < 20
   expect redder(tab, (74.5, 3.0), (84.0, -2.0)) < 20
 
-  fast_forward(tab, 145s)
+  fast_forward(tab, 145s, is_drawn: true)
   expect lamps_seen(tab) == [true, true, true]
   expect redder(tab, (50.0, 26.0), (58.0, 20.0)) > 60
   expect redder(tab, (74.5, 3.0), (84.0, -2.0)) > 25  // This one warns aircraft.
@@ -62,10 +63,10 @@ fn horizon_contrast(tab: BrowserTab) -> Int {
 
 test "a sea fog hides the horizon and veils the barge, but not the towers' heads" with test_tabs {
   set_time_limit(720s)
-  tab = open_world()
+  tab = open_world(is_drawn: true)
   expect horizon_contrast(tab) > 40 and look(tab, 170.0, 112.0).brightness() < 55
 
-  fast_forward(tab, 222s)
+  fast_forward(tab, 222s, is_drawn: true)
   expect horizon_contrast(tab) < 10 and look(tab, 170.0, 112.0).brightness() > 90
   expect look(tab, 247.0, 25.0).g > look(tab, 247.0, 25.0).r
 }

@@ -1,5 +1,6 @@
 import test_tabs { wait }
-import /site/src/looking { look, open_world, pass, shows_near, touch }
+import /site/src/helpers/picture { look, shows_near }
+import /site/src/helpers/page { click_at, open_world, pass }
 import /site/src/weather { Weather }
 
 // ## The shader's formulas, run on the CPU
@@ -40,10 +41,10 @@ test "the work shows through it everywhere but at the hem" {
 test "a Repair is chalked up, and its sheet pales the steel by eye and in no other view"
     with test_tabs {
   set_time_limit(720s)
-  tab = open_world()
+  tab = open_world(is_drawn: true)
   unmarked = look(tab, 98.3, 97.0)
   tab.click("Repair")
-  touch(tab, 97.0, 97.0)
+  click_at(tab, 97.0, 97.0)
   tab.click("Look")
   wait(100ms)
   expect shows_near(tab, 98.3, 97.0, color => color.b > unmarked.b + 100)

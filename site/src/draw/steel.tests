@@ -1,7 +1,6 @@
 import test_tabs { BrowserTab, css }
-import /site/src/looking {
-  Color, fast_forward, look, look_closely, open_world, pass, point, touch, zoom_in_on,
-}
+import /site/src/helpers/picture { Color, look, look_closely, zoom_in_on }
+import /site/src/helpers/page { click_at, fast_forward, open_world, pass, point }
 
 // ## The shader's formulas, run on the CPU
 
@@ -46,7 +45,7 @@ test "more salt makes more of a crust, and none while it's wet" {
 fn work_on(tab: BrowserTab, x: F64, y: F64, tools: [Str]) {
   for tool in tools {
     tab.click(tool)
-    touch(tab, x, y)
+    click_at(tab, x, y)
   }
 
   tab.click("Look")
@@ -56,7 +55,7 @@ fn is_orange(color: Color) -> Bool { color.r > color.g + 40 and color.g > color.
 
 test "paint over rust comes up in blisters, and a proper repair is smooth" with test_tabs {
   set_time_limit(720s)
-  tab = open_world()
+  tab = open_world(is_drawn: true)
   zoom_in_on(tab, 97.0, 97.0)
   work_on(tab, 97.0, 97.0, ["Paint"])
   pass(tab, 4s)
@@ -78,7 +77,7 @@ fn shadowed_pixels(tab: BrowserTab) -> Int {
 
 test "a plate is studded, where bare steel is smooth" with test_tabs {
   set_time_limit(720s)
-  tab = open_world()
+  tab = open_world(is_drawn: true)
   zoom_in_on(tab, 97.0, 97.0)
   work_on(tab, 97.0, 97.0, ["Scrape", "Wash"])
   pass(tab, 3s)
@@ -96,12 +95,12 @@ fn white_specks(tab: BrowserTab) -> Int {
 
 test "a gale leaves a crust of salt when it dries, and a hose takes that off" with test_tabs {
   set_time_limit(720s)
-  tab = open_world()
+  tab = open_world(is_drawn: true)
   tab.click("Look")
   zoom_in_on(tab, 236.0, 98.0)
   pass(tab, 10s)
   expect white_specks(tab) == 0
-  fast_forward(tab, 100s)
+  fast_forward(tab, 100s, is_drawn: true)
   expect white_specks(tab) >= 10
 
   // A crust doesn't show on wet steel either, so this waits until it's dry again.
@@ -121,9 +120,9 @@ fn sky_pixels(tab: BrowserTab, x: F64, y: F64) -> Int {
 
 test "left alone, the foot of a tower rusts into holes before its head does" with test_tabs {
   set_time_limit(720s)
-  tab = open_world()
+  tab = open_world(is_drawn: true)
   expect sky_pixels(tab, 94.0, 88.0) < 10
-  fast_forward(tab, 13m)
+  fast_forward(tab, 13m, is_drawn: true)
   expect 60 < sky_pixels(tab, 94.0, 88.0) < 200
   expect sky_pixels(tab, 92.5, 20.0) < 10
 }

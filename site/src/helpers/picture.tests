@@ -1,41 +1,6 @@
 // Helpers for tests that look at the picture.
-import test_tabs { BrowserTab, css, open_blank_tab, wait }
-
-// This window shows the whole bridge at two pixels to a patch.
-pub fn open_page(has_touch_screen: Bool = false) -> BrowserTab {
-  tab = open_blank_tab()
-  tab.add_gpu()
-  if has_touch_screen { tab.add_touch_screen() }
-  tab.resize(672, 420)
-  tab.set_frame_rate(10)
-  tab.visit("/")
-  tab
-}
-
-// The foreman is sent off, so that the crew stays where it is.
-pub fn open_world(has_touch_screen: Bool = false) -> BrowserTab {
-  tab = open_page(has_touch_screen: has_touch_screen)
-  tab.click("Foreman")
-  wait(300ms)
-  tab
-}
-
-// Drawing is slow in a test, so only the last frame is drawn.
-pub fn pass(tab: BrowserTab, time: Duration) {
-  tab.set_gpu_drawing(false)
-  wait(time - 100ms)
-  tab.set_gpu_drawing(true)
-  wait(100ms)
-}
-
-pub fn fast_forward(tab: BrowserTab, time: Duration) {
-  tab.click("Fast forward")
-  pass(tab, time / 5)
-  tab.click("Play")
-}
-
-// The pixel at which the first view shows a place in the world.
-pub fn pixel_of(x: F64, y: F64) -> (F64, F64) { ((x + 8.0) * 2.0, (y + 37.0) * 2.0) }
+import test_tabs { BrowserTab, css }
+import ./page { pixel_of }
 
 pub data Color { r: Int, g: Int, b: Int }
 
@@ -58,17 +23,6 @@ pub fn shows_near(tab: BrowserTab, x: F64, y: F64, is_wanted: fn(Color) -> Bool)
   [0.0, -1.0, 1.0].any(
     down => [0.0, -1.0, 1.0].any(across => is_wanted(look(tab, x + across, y + down)))
   )
-}
-
-pub fn point(tab: BrowserTab, x: F64, y: F64) {
-  (across, down) = pixel_of(x, y)
-  tab.point_at(css("canvas"), across, down)
-}
-
-pub fn touch(tab: BrowserTab, x: F64, y: F64) {
-  point(tab, x, y)
-  tab.pointer_down()
-  tab.pointer_up()
 }
 
 // Pinches in as far as it goes, to 14 pixels to a patch. The place stays where it was on the
