@@ -101,26 +101,13 @@ fn obey(
   edit notices: Set<Notice>,
 ) {
   match command {
-    :begin(tool, tin, at, click) => {
-      // Every stroke of paint comes from whichever batch is open that minute.
-      var next = Stroke(tool, Coat { tin, batch: u8.wrap(world.ticks / 600) }, at, click: click)
-      if stroke is some(previous) { next.follow(previous, world) }
-      stroke = next
-    }
+    :begin(tool, tin, at, click) =>
+      stroke = Stroke(world, tool, tin, at, click: click, previous: stroke)
     :drag(at) => if edit stroke is some(current) {
-      for job in current.move_to(world.bridge.layout, at) {
-        current.order(edit world, job) catch refusal {
-          // A drag with Plate is expected to cross sound steel on its way.
-          if refusal == :nothing_worn {
-            current.note_needless()
-          } else {
-            notices.add(:refused(refusal))
-          }
-        }
-      }
+      for refusal in current.drag_to(edit world, at) { notices.add(:refused(refusal)) }
     }
-    :finish => if edit stroke is some(current) and current.finish() {
-      notices.add(:refused(:nothing_worn))
+    :finish => if edit stroke is some(current) and current.finish() is some(refusal) {
+      notices.add(:refused(refusal))
     }
     :cancel_orders => world.cancel_orders()
     :undo => if world.undo() > 0 { notices.add(:not_put_back) }

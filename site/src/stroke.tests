@@ -2,9 +2,12 @@ import shading { vec2 }
 import ./design
 import ./rules/sketch { sketch }
 
+// It places jobs as a stroke with this tool does, and needs no world since it orders none.
+fn trial(tool: Tool, at: Vec2) -> Stroke { Stroke { tool, coat: Coat {}, at, memory: :nothing } }
+
 fn places(tool: Tool, from: Vec2, to: Vec2) -> List<F32> {
-  var stroke = Stroke(tool, Coat {}, from)
-  stroke.move_to(sketch(["0".repeat(30)]), to).map(job => job.at.x)
+  var stroke = trial(tool, from)
+  stroke.jobs_to(sketch(["0".repeat(30)]), to).map(job => job.at.x)
 }
 
 expect places(:scrape, vec2(2, 0), vec2(15, 0)) == [2, 6, 10, 14]
@@ -16,10 +19,10 @@ expect places(:wash, vec2(2, 9), vec2(15, 9)).is_empty()
 expect places(:zinc, vec2(2, 0), vec2(25, 0)) == [2]
 
 // The patches that a drag through these points covers.
-fn covered(layout: Layout, tool: Tool, path: [Vec2]) -> Set<Size> {
-  var stroke = Stroke(tool, Coat {}, path[0]), patches = Set<Size>()
+pub fn covered(layout: Layout, tool: Tool, path: [Vec2]) -> Set<Size> {
+  var stroke = trial(tool, path[0]), patches = Set<Size>()
   for point in path {
-    for job in stroke.move_to(layout, point) { patches.extend(job.patches) }
+    for job in stroke.jobs_to(layout, point) { patches.extend(job.patches) }
   }
 
   patches
@@ -48,27 +51,18 @@ test "a drag of any shape washes all that it works, and scrapes all that it pain
   expect covered(layout, :scrape, path).has_all(covered(layout, :paint, path))
 }
 
-// Drags Repair through these points, and goes on past any orders that are refused.
-fn drag_repair(edit stroke: Stroke, edit world: World, path: [Vec2]) {
-  for point in path {
-    for job in stroke.move_to(world.bridge.layout, point) {
-      stroke.order(edit world, job) catch _ { continue }
-    }
-  }
-}
-
 test "a drag with Repair gives each patch that Paint would cover to the first order to reach it" (
   start: (u8, u8),
   turns: [(u8, u8); 4],
 ) {
   set_time_limit(120s)
   path = ([start] + turns[..]).map(((x, y)) => vec2(70, 45) + vec2(F32(x), F32(y)) / 4)
-  var world = World(), stroke = Stroke(:repair, Coat {}, path[0])
-  drag_repair(edit stroke, edit world, path)
+  var world = World(), stroke = Stroke(world, :repair, :green, path[0])
+  for point in path { expect stroke.drag_to(edit world, point).is_empty() }
 
-  var painting = Stroke(:paint, Coat {}, path[0]), reached = List<Size>(), expected = List<Job>()
+  var painting = trial(:paint, path[0]), reached = List<Size>(), expected = List<Job>()
   for point in path {
-    for job in painting.move_to(world.bridge.layout, point) {
+    for job in painting.jobs_to(world.bridge.layout, point) {
       patches = job.patches.filter(spot => not reached.has(spot))
       reached.extend(patches)
       if patches.size > 0 {
@@ -81,13 +75,13 @@ test "a drag with Repair gives each patch that Paint would cover to the first or
 }
 
 test "a Repair that's refused leaves its patches to a later one in the same drag" {
-  var world = World(), stroke = Stroke(:repair, Coat {}, vec2(100, 72))
+  var world = World(), stroke = Stroke(world, :repair, :green, vec2(100, 72))
   for _ in 0..149 { world.order(Job(:wash, world.bridge.layout, 0)) }
-  drag_repair(edit stroke, edit world, [vec2(130, 72)])
+  expect stroke.drag_to(edit world, vec2(130, 72)).has(:too_many_orders)
   expect world.crew.orders.size == 150
 
   for _ in 0..50 { world.step(0.1) }
-  drag_repair(edit stroke, edit world, [vec2(100, 72)])
+  _ = stroke.drag_to(edit world, vec2(100, 72))
   patches = world.crew.outstanding().filter(job => job.tool == :repair).flat_map(job => job.patches)
   expect patches.size == Set.of(patches).size
   expect Set.of(patches)
@@ -96,10 +90,10 @@ test "a Repair that's refused leaves its patches to a later one in the same drag
 
 test "the crew shares a drag along the deck in the rain, and its repair lasts" {
   set_time_limit(240s)
-  var world = World(), stroke = Stroke(:repair, Coat { tin: :red }, vec2(100, 72))
+  var world = World(), stroke = Stroke(world, :repair, :red, vec2(100, 72))
   world.set_foreman(false)
   for _ in 0..1550 { world.step(0.1) }
-  drag_repair(edit stroke, edit world, [vec2(130, 72)])
+  _ = stroke.drag_to(edit world, vec2(130, 72))
   patches = world.crew.orders.flat_map(job => job.patches)
   expect (world.crew.orders.size, patches.size) == (8, 234)
 
@@ -114,4 +108,12 @@ test "the crew shares a drag along the deck in the rain, and its repair lasts" {
   expect (most_sheets, red.size) == (4, 234)
   for _ in 0..1800 { world.step(0.1) }
   expect patches.count(at => world.bridge.patches[at].all_rust() > 60_000) < 60
+}
+
+test "a stroke with Plate is refused when it ends, just once, and only if it found nothing worn" {
+  var world = World(), stroke = Stroke(world, :plate, :red, vec2(248, 25))
+  (end, refusal) =
+    each<(Vec2, Refusal?)>((vec2(248, 45), Refusal.nothing_worn), (vec2(248, 78), none))
+  expect stroke.drag_to(edit world, end).is_empty()
+  expect stroke.finish() == refusal and stroke.finish() is none
 }

@@ -18,19 +18,16 @@ fn new_game() -> World {
   world
 }
 
-// Returns the patches that it reaches. As on the page, it goes on past any orders that are refused.
+// Returns the patches of the orders that are taken. As on the page, it goes on past any orders that
+// are refused.
 fn drag_on(edit stroke: Stroke, edit world: World, to: Vec2) -> List<Size> {
-  var patches = Set<Size>()
-  for job in stroke.move_to(world.bridge.layout, to) {
-    patches.extend(job.patches)
-    stroke.order(edit world, job) catch _ { continue }
-  }
-
-  patches.keys()
+  waiting = world.crew.orders.size
+  _ = stroke.drag_to(edit world, to)
+  Set.of(world.crew.orders[waiting..].flat_map(job => job.patches)).keys()
 }
 
 fn drag(edit world: World, tool: Tool, from: Vec2, to: Vec2) -> List<Size> {
-  var stroke = Stroke(tool, Coat { tin: :red }, from)
+  var stroke = Stroke(world, tool, :red, from)
   drag_on(edit stroke, edit world, to)
 }
 
@@ -119,8 +116,8 @@ test "only the latest stroke is undone, however often that's asked for" {
 fn click_quickly(edit world: World, tools: [Tool]) -> List<Size> {
   var previous: Stroke? = none, patches = List<Size>()
   for k, tool in tools {
-    var stroke = Stroke(tool, Coat {}, west_leg, click: Click { x: 0.0, y: 0.0, ms: F64(k * 400) })
-    if previous is some(before) { stroke.follow(before, world) }
+    when = Click { x: 0.0, y: 0.0, ms: F64(k * 400) }
+    var stroke = Stroke(world, tool, :green, west_leg, click: when, previous: previous)
     patches = drag_on(edit stroke, edit world, west_leg)
     previous = stroke
   }
@@ -145,7 +142,7 @@ test "a click with another tool comes between two strokes, however quick it is" 
 
 test "the offer lasts for 20 seconds from a stroke's last order" {
   set_time_limit(120s)
-  var world = new_game(), stroke = Stroke(:scrape, Coat {}, west_leg)
+  var world = new_game(), stroke = Stroke(world, :scrape, :green, west_leg)
   was = copy world.bridge.patches
   patches = drag_on(edit stroke, edit world, west_leg)
   run_until(edit world, 29.9)
@@ -201,7 +198,7 @@ test "no other tool, and no scrape that orders nothing, makes an offer or spoils
 
 test "Undo ends its own drag, and no other" {
   set_time_limit(120s)
-  var world = new_game(), stroke = Stroke(:scrape, Coat {}, west_leg)
+  var world = new_game(), stroke = Stroke(world, :scrape, :green, west_leg)
   _ = drag_on(edit stroke, edit world, west_leg)
   _ = world.undo()
   _ = drag_on(edit stroke, edit world, vec2(95, 40))
@@ -209,7 +206,7 @@ test "Undo ends its own drag, and no other" {
 
   // This one begins in the sky, and has ordered nothing when the click before it is undone.
   _ = click(edit world, :scrape, west_leg)
-  stroke = Stroke(:scrape, Coat {}, vec2(160, 30))
+  stroke = Stroke(world, :scrape, :green, vec2(160, 30))
   _ = drag_on(edit stroke, edit world, vec2(160, 40))
   _ = world.undo()
   _ = drag_on(edit stroke, edit world, vec2(160, 72))

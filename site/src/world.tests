@@ -100,12 +100,8 @@ test "paint lasts where a worker was about to paint, and the other three carry o
 
 // As on the page, a drag goes on past any orders that are refused.
 fn drag(edit world: World, tool: Tool, path: [Vec2]) {
-  var stroke = Stroke(tool, Coat { tin: :red }, path[0])
-  for point in path {
-    for job in stroke.move_to(world.bridge.layout, point) {
-      stroke.order(edit world, job) catch _ { continue }
-    }
-  }
+  var stroke = Stroke(world, tool, :red, path[0])
+  for point in path { _ = stroke.drag_to(edit world, point) }
 }
 
 test "the end of a drag is washed before it's painted" {
@@ -168,8 +164,7 @@ test "plating along the deck mends the worn patches, and strips no others" {
   var world = World()
   run_for(edit world, 300)
   world.set_foreman(false)
-  var stroke = Stroke(:plate, Coat {}, vec2(100, 72))
-  covered = stroke.move_to(world.bridge.layout, vec2(130, 72)).flat_map(job => job.patches)
+  covered = stroke.covered(world.bridge.layout, :plate, [vec2(100, 72), vec2(130, 72)]).keys()
   worn = covered.filter(at => world.bridge.patches[at].steel < 5_400_000)
   expect 0 < worn.size < covered.size / 2
 
