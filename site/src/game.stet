@@ -3,11 +3,10 @@ import browser
 import gpu
 import graphics
 import router
-import widgets/toasts
 import ./controls
-import ./crew { Refusal }
 import ./draw/scene { Scene, Viewpoint }
 import ./job { Job, spot_near }
+import ./notices { Notice }
 import ./report { Report }
 import ./rules/coat { Coat }
 import ./stroke { Stroke }
@@ -26,8 +25,6 @@ pub var picture = Picture.coming
 var was_gpu_lost = false
 
 pub var report = Report {}
-
-type Notice = refused(Refusal) | empty_barge | not_put_back
 
 pub fn attach(canvas: HTMLCanvasElement) { @screen = canvas }
 
@@ -79,7 +76,7 @@ task play {
     short_plates = world.crew.short_plates()
     for _ in 0..controls.speed.steps { world.step(seconds) }
     if world.crew.short_plates() > short_plates { notices.add(:empty_barge) }
-    for notice in notices { explain(notice) }
+    for notice in notices { notice.show() }
     @report = Report(world, spot_under_pointer(world))
 
     if scene is none { scene = Scene(world) }
@@ -112,23 +109,6 @@ fn obey(
     :cancel_orders => world.cancel_orders()
     :undo => if world.undo() > 0 { notices.add(:not_put_back) }
   }
-}
-
-// One notice of each kind is enough. Only the page knows whether it's showing, since it may have
-// been closed, pushed out by others, or kept up by the pointer.
-fn explain(notice: Notice) {
-  text = match notice {
-    :refused(:no_zinc) => "The zinc has run out. Another block is on its way."
-    :refused(:too_many_orders) => "The crew has all the orders that it can remember."
-    :refused(:unprepared) =>
-      "The crew had too many orders to scrape and wash there. Do both again, then paint."
-    :refused(:nothing_worn) => "No steel there is worn enough to plate."
-    :empty_barge => "The barge is empty, so some steel was left thin. Scraping fills it."
-    :not_put_back => "Some steel couldn't be put back."
-  }
-
-  showing = document.query_selector_all(".toast").filter_map(toast => toast.text_content)
-  if not showing.any(words => words.contains(text)) { toasts.show(text) }
 }
 
 fn spot_under_pointer(world: World) -> Size? {

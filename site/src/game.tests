@@ -2,6 +2,7 @@ import test_tabs { BrowserTab, becomes_true, css, open_tab, wait }
 import ./helpers/page {
   click_at, drag_along, open_page, open_paused, open_world, point, start_drag, tap_at,
 }
+import ./crew { Refusal }
 
 with test_tabs
 
