@@ -69,10 +69,12 @@ pub fn take_commands() -> List<Command> { replace(edit @commands, []) }
 pub fn resize(aspect: F32, height: F32) { @camera.resize(aspect, height) }
 
 // Keys and buttons work in fractions of the window, so they take its size to be 1 by 1.
-pub fn zoom_by(scale: F64) { follow(gestures.Motion { x: 0.5, y: 0.5, scale }, 1.0, 1.0) }
+pub fn zoom_by(scale: F64) {
+  move_camera(gestures.Motion { x: 0.5, y: 0.5, scale }, 1.0, 1.0)
+}
 
 pub fn pan_by(right: F64, down: F64) {
-  follow(gestures.Motion { x: 0.5, y: 0.5, dx: -right, dy: -down }, 1.0, 1.0)
+  move_camera(gestures.Motion { x: 0.5, y: 0.5, dx: -right, dy: -down }, 1.0, 1.0)
 }
 
 // It starts from the middle of the window, unless something is pointed at already.
@@ -90,10 +92,10 @@ pub fn order_here() {
 }
 
 pub fn turn_wheel(event: PointerEvent) {
-  follow(gestures.wheel(event, always_zooms: true), event.width, event.height)
+  move_camera(gestures.wheel(event, always_zooms: true), event.width, event.height)
 }
 
-fn follow(motion: gestures.Motion, width: F64, height: F64) {
+fn move_camera(motion: gestures.Motion, width: F64, height: F64) {
   from = to_uv(motion.x - motion.dx, motion.y - motion.dy, width, height)
   @camera.drag(from, to_uv(motion.x, motion.y, width, height), scale: F32(motion.scale))
 }
@@ -117,7 +119,7 @@ pub fn press(event: PointerEvent) {
 pub fn move(event: PointerEvent) {
   point_at(event)
   motion = @pointers.move(event) else return
-  if @is_panning { follow(motion, event.width, event.height) } else { use_tool(event) }
+  if @is_panning { move_camera(motion, event.width, event.height) } else { use_tool(event) }
 }
 
 pub fn lift(event: PointerEvent) {

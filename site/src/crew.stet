@@ -132,24 +132,26 @@ pub fn Crew.cancel_orders(edit self) {
 }
 
 // Whether the player's orders to scrape in this stroke have gone, and every other job is as it was.
-pub spec fn has_lost_just(stroke: Size, was: Crew, now: Crew) -> Bool {
-  identical(now.orders, without(stroke, was.orders))
+pub spec fn has_lost_just(stroke_number: Size, was: Crew, now: Crew) -> Bool {
+  identical(now.orders, without(stroke_number, was.orders))
     and now.workers.size == was.workers.size
     and every k in 0..was.workers.size {
-      identical(now.workers[k].plan, without(stroke, was.workers[k].plan))
+      identical(now.workers[k].plan, without(stroke_number, was.workers[k].plan))
     }
 }
 
-spec fn without(stroke: Size, jobs: [Job]) -> [Job] {
-  jobs.filter(job => not (job.is_ordered and job.tool == :scrape and job.stroke == stroke))
+spec fn without(stroke_number: Size, jobs: [Job]) -> [Job] {
+  jobs.filter(
+    job => not (job.is_ordered and job.tool == :scrape and job.stroke_number == stroke_number)
+  )
 }
 
 // Cancels just the orders of one stroke with Scrape.
-pub fn Crew.drop_stroke(edit self, stroke: Size) {
-  claim has_lost_just(stroke, old self, self)
+pub fn Crew.drop_stroke(edit self, stroke_number: Size) {
+  claim has_lost_just(stroke_number, old self, self)
 
-  @orders.retain(job => not job.is_part_of(stroke))
-  for edit worker in @workers { worker.drop_stroke(stroke) }
+  @orders.retain(job => not job.is_part_of(stroke_number))
+  for edit worker in @workers { worker.drop_stroke(stroke_number) }
 }
 
 pub fn Crew.set_foreman(edit self, has_foreman: Bool) {
@@ -222,7 +224,7 @@ fn Crew.find_work(edit self, bridge: Bridge) {
   claim every at: Size { not @has_order_at(at) or (old self).has_order_at(at) }
 
   idle = @workers.find_where(worker => worker.plan.is_empty()) else return
-  plan = foreman.plan_repair(bridge, @workers[idle].at, @jobs(), @zinc >= most_zinc, edit @rng)
+  plan = foreman.plan_upkeep(bridge, @workers[idle].at, @jobs(), @zinc >= most_zinc, edit @rng)
   @zinc -= plan.count(job => job.tool == :zinc)
   @workers[idle].take_on(plan)
 }

@@ -15,9 +15,9 @@ const drying_seconds = 2.0
 // He lets things be that look less shabby than this.
 const tolerance = 40
 
-// A proper repair for a shabby spot that's near the worker and away from other work, if he sees
-// one.
-pub fn plan_repair(
+// The jobs with hand tools that will mend a shabby spot that's near the worker and away from other
+// work, if he sees one.
+pub fn plan_upkeep(
   bridge: Bridge,
   worker_at: Vec2,
   taken: [Job],

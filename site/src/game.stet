@@ -81,7 +81,7 @@ task play {
 
     if scene is none { scene = Scene(world) }
     if edit scene is some(shown) {
-      shown.follow(world, F32(seconds))
+      shown.catch_up(world, F32(seconds))
       shown.draw(canvas, world, Viewpoint {
         view: controls.camera.view(),
         lens: controls.lens,

@@ -1,4 +1,4 @@
-// The bridge as the player finds it, after years of other people's repairs.
+// The bridge as the player finds it, after years of other people's upkeep.
 import shading { Vec2, floor, noise, random, smoothstep, vec2 }
 import ./design { to_level }
 import ./rules/bridge { Bridge }

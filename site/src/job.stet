@@ -16,21 +16,23 @@ pub table Tool | label: Str | radius: Size | seconds: F32 {
   repair       | "Repair"   | 4            | 1.3
 }
 
-// A Repair goes over all its patches in each of these, in turn. `tool` is the hand tool that a
-// stage stands for, if there is one.
-pub table Stage | tool: Tool? {
-  rig           | none
-  scrape        | Tool.scrape
-  plate         | Tool.plate
-  wash          | Tool.wash
-  dry           | none
-  paint         | Tool.paint
-  take_down     | none
+// What a worker's hands are doing. To rig is to put a sheet up or take it down.
+pub type Activity = scraping | washing | painting | bolting | plating | drying | rigging
+
+// A Repair goes over all its patches in each of these, in turn.
+pub table Stage | activity: Activity {
+  rig           | :rigging
+  scrape        | :scraping
+  plate         | :plating
+  wash          | :washing
+  dry           | :drying
+  paint         | :painting
+  take_down     | :rigging
 }
 
 // `patches` has all that the job covers, in ascending order, which is how they're worked. The
 // worker waits for `delay` seconds before starting, and then goes at `pace`, where 1.0 is flat out.
-// `stroke` is the number of the player's stroke with Scrape that it's part of.
+// `stroke_number` says which of the player's strokes with Scrape it's part of.
 pub data Job {
   tool: Tool,
   at: Vec2,
@@ -39,7 +41,7 @@ pub data Job {
   delay: F32 = 0,
   pace: F32 = 1,
   is_ordered: Bool = false,
-  stroke: Size? = none,
+  stroke_number: Size? = none,
 }
 
 // A job of zinc is for just one block.
@@ -77,8 +79,8 @@ pub fn spot_near(layout: Layout, at: Vec2) -> Size? {
     .min_by(spot => ((place_of(layout, spot) - at).length() * 100).to_int_clamped())
 }
 
-pub fn Job.is_part_of(self, stroke: Size) -> Bool {
-  @is_ordered and @tool == :scrape and @stroke == stroke
+pub fn Job.is_part_of(self, stroke_number: Size) -> Bool {
+  @is_ordered and @tool == :scrape and @stroke_number == stroke_number
 }
 
 pub fn Job.overlaps(self, other: Job) -> Bool {
@@ -98,9 +100,16 @@ pub fn Job.shares_patch_with(self, other: Job) -> Bool {
   false
 }
 
-// Only a Repair has stages, so any other job uses its own tool throughout.
-pub fn Job.tool_at(self, stage: Stage) -> Tool {
-  if @tool == :repair { stage.tool else :repair } else { @tool }
+// Only a Repair has stages, so any other job is one activity throughout.
+pub fn Job.activity_at(self, stage: Stage) -> Activity {
+  match @tool {
+    :scrape => :scraping
+    :wash => :washing
+    :paint => :painting
+    :zinc => :bolting
+    :plate => :plating
+    :repair => stage.activity
+  }
 }
 
 // The foreman's scraper spares the player's sound coats. His plates and paint keep off all that it
@@ -156,11 +165,11 @@ pub fn Job.apply(self, edit bridge: Bridge, spot: Size, stage: Stage) {
   }
 
   // Only an order to scrape marks a patch as a stroke's, and it marks it as its own.
-  claim before Bridge.scrape(_, _, stroke) {
-    stroke == (if @tool == :scrape { @stroke } else { none })
+  claim before Bridge.scrape(_, _, stroke_number) {
+    stroke_number == (if @tool == :scrape { @stroke_number } else { none })
   }
 
-  claim (Bridge.plate called) == (@tool_at(stage) == :plate and not @passes_over(was[spot]))
+  claim (Bridge.plate called) == (@activity_at(stage) == :plating and not @passes_over(was[spot]))
 
   // The foreman has no Repairs, and none of his other jobs harms the player's sound coats.
   claim every at in 0..was.size {
@@ -180,7 +189,7 @@ pub fn Job.apply(self, edit bridge: Bridge, spot: Size, stage: Stage) {
   if @passes_over(bridge.patches[spot]) { return }
   coat = Coat { ..@coat, is_ordered: @is_ordered }
   match @tool {
-    :scrape => bridge.scrape(spot, stroke: @stroke)
+    :scrape => bridge.scrape(spot, stroke_number: @stroke_number)
     :wash => bridge.wash(spot)
     :paint => bridge.paint(spot, coat)
     :zinc => bridge.bolt_zinc(spot)

@@ -17,7 +17,7 @@ const ticks_per_batch = 600
 pub type Stroke { tool: Tool, coat: Coat, at: Vec2, last_job: Vec2? = none, memory: Memory }
 
 // What a stroke has to remember for its own tool.
-type Memory = scraping(Scraping) | plating(Plating) | repairing(Repairing) | nothing
+type Memory = for_scrape(ScrapeMemory) | for_plate(PlateMemory) | for_repair(RepairMemory) | nothing
 
 // `click` is none for a drag or a key, and `previous` is the stroke just before this one.
 pub fn Stroke.new(
@@ -29,9 +29,9 @@ pub fn Stroke.new(
   previous: Stroke? = none,
 ) -> Stroke {
   memory: Memory = match tool {
-    :scrape => :scraping(Scraping { click, number: number_to_share(click, previous, world) })
-    :plate => :plating(Plating {})
-    :repair => :repairing(Repairing {})
+    :scrape => :for_scrape(ScrapeMemory { click, number: number_to_share(click, previous, world) })
+    :plate => :for_plate(PlateMemory {})
+    :repair => :for_repair(RepairMemory {})
     :wash | :paint | :zinc => :nothing
   }
 
@@ -50,7 +50,7 @@ pub fn Stroke.drag_to(edit self, edit world: World, end: Vec2) -> List<Refusal> 
 
 // Returns any refusal that had to wait until the pointer lifted.
 pub fn Stroke.finish(edit self) -> Refusal? {
-  if edit @memory is :plating(plating) { plating.finish() } else { none }
+  if edit @memory is :for_plate(memory) { memory.finish() } else { none }
 }
 
 // A quick drag jumps a long way between events, so this looks at every patch along the way.
@@ -76,9 +76,9 @@ fn Stroke.order(edit self, edit world: World, job: Job) {
   proved require is_well_formed(job)
 
   match edit @memory {
-    :scraping(scraping) => scraping.order(edit world, job)
-    :plating(plating) => plating.order(edit world, job)
-    :repairing(repairing) => repairing.order(edit world, job)
+    :for_scrape(memory) => memory.order(edit world, job)
+    :for_plate(memory) => memory.order(edit world, job)
+    :for_repair(memory) => memory.order(edit world, job)
     :nothing => world.order(job)
   }
 }
@@ -100,39 +100,39 @@ fn Click.repeats(self, earlier: Click) -> Bool {
 
 // Undo knows a stroke by its `number`. It gets that when its first order is taken, or from a click
 // that it repeats.
-type Scraping { click: Click?, number: Size? }
+type ScrapeMemory { click: Click?, number: Size? }
 
 // The second click of a double click finds the steel bare, so Undo has to take the two as one.
 fn number_to_share(click: Click?, previous: Stroke?, world: World) -> Size? {
-  :scraping(earlier) = (try previous).memory else return none
-  if earlier.number == world.offer.undone { return none }
+  :for_scrape(earlier) = (try previous).memory else return none
+  if earlier.number == world.offer.undone_number { return none }
   if (try click).repeats(try earlier.click) { earlier.number } else { none }
 }
 
 // Undoing a stroke ends it, though the pointer may still be down.
-fn Scraping.order(edit self, edit world: World, job: Job) {
+fn ScrapeMemory.order(edit self, edit world: World, job: Job) {
   proved require is_well_formed(job)
 
   // Its number is one that no earlier stroke has had, and it keeps it.
   claim if old @number is not none or fails {
     @number == old @number
   } else {
-    @number == old world.offer.stroke + 1 and @number == world.offer.stroke
+    @number == old world.offer.stroke_number + 1 and @number == world.offer.stroke_number
   }
 
-  if @number == world.offer.undone { return }
-  number = @number else (world.offer.stroke + 1)
-  world.order(Job { ..job, stroke: number })
+  if @number == world.offer.undone_number { return }
+  number = @number else (world.offer.stroke_number + 1)
+  world.order(Job { ..job, stroke_number: number })
   @number = number
 }
 
 // ## Plate
 
 // `placed` counts the jobs, and `needless` those that had no worn steel to plate.
-type Plating { placed: Size = 0, needless: Size = 0 }
+type PlateMemory { placed: Size = 0, needless: Size = 0 }
 
 // A drag is expected to cross sound steel on its way, so that's no refusal yet.
-fn Plating.order(edit self, edit world: World, job: Job) {
+fn PlateMemory.order(edit self, edit world: World, job: Job) {
   proved require is_well_formed(job)
 
   @placed += 1
@@ -140,7 +140,7 @@ fn Plating.order(edit self, edit world: World, job: Job) {
 }
 
 // It's refused if it touched steel and none was worn. It counts afresh, so as to say that once.
-fn Plating.finish(edit self) -> Refusal? {
+fn PlateMemory.finish(edit self) -> Refusal? {
   was_needless = 0 < @needless and @needless == @placed
   (@placed, @needless) = (0, 0)
   if was_needless { Refusal.nothing_worn } else { none }
@@ -149,11 +149,11 @@ fn Plating.finish(edit self) -> Refusal? {
 // ## Repair
 
 // `taken` has the patches of the stroke's orders that were taken.
-type Repairing { taken: Set<Size> = Set() }
+type RepairMemory { taken: Set<Size> = Set() }
 
 // A Repair would scrape off the coat of the one before, so it leaves out the patches that any such
 // has, and orders nothing if that's all of them.
-fn Repairing.order(edit self, edit world: World, job: Job) {
+fn RepairMemory.order(edit self, edit world: World, job: Job) {
   proved require is_well_formed(job)
 
   patches = job.patches.filter(spot => not @taken.has(spot))

@@ -358,7 +358,8 @@ test "whatever else is going on, Undo keeps to its own stroke, and takes it back
       :cancel => world.cancel_orders()
       :undo => {
         (was, jobs) = (copy world.bridge.patches, world.crew.outstanding())
-        latest = jobs.filter(job => reached is not none and job.stroke == world.offer.stroke)
+        latest =
+          jobs.filter(job => reached is not none and job.stroke_number == world.offer.stroke_number)
         expect world.can_undo() == (reached is not none)
         _ = world.undo()
         expect not world.can_undo() and books_add_up(world)

@@ -59,12 +59,15 @@ pub fn Worker.drop_jobs(edit self, are_ordered: Bool) -> Size {
   freed
 }
 
-pub fn Worker.drop_stroke(edit self, stroke: Size) {
-  if @job() is some(job) and job.is_part_of(stroke) { (@spent, @stage, @done) = (0, :rig, 0) }
-  @plan.retain(job => not job.is_part_of(stroke))
+pub fn Worker.drop_stroke(edit self, stroke_number: Size) {
+  if @job() is some(job) and job.is_part_of(stroke_number) {
+    (@spent, @stage, @done) = (0, :rig, 0)
+  }
+
+  @plan.retain(job => not job.is_part_of(stroke_number))
 }
 
-// Takes these patches out of all the foreman's jobs alike, so that what's left of a repair is still
+// Takes these patches out of all the foreman's jobs alike, so that what's left of his plan is still
 // washed before it's painted. Returns how many blocks of zinc that frees.
 pub fn Worker.give_up(edit self, patches: [Size]) -> Size {
   if not @has_order() and @job() is some(job) and job.patches.any(spot => patches.has(spot)) {
@@ -129,7 +132,7 @@ pub fn Worker.step(edit self, edit bridge: Bridge, seconds: F32) {
 
   @spent += seconds
   progress = saturate((@spent - job.delay) * job.pace / job.tool.seconds - F32(Int(@stage)))
-  tool = job.tool_at(@stage)
+  activity = job.activity_at(@stage)
   due = (progress * F32(job.patches.size)).to_int_clamped(0, job.patches.size)
   var short = 0
   for spot in job.patches[@done..due] {
@@ -150,8 +153,10 @@ pub fn Worker.step(edit self, edit bridge: Bridge, seconds: F32) {
       salt_in(bridge.patches[at]) == salt_in(was[at]) or Bridge.wash(at: at) called
     }
 
-    invariant tool == :plate or Bridge.plate never called
-    invariant if short > 0 { job.is_ordered and tool == :plate and bridge.scrapings == 0 }
+    invariant activity == :plating or Bridge.plate never called
+    invariant if short > 0 {
+      job.is_ordered and activity == :plating and bridge.scrapings == 0
+    }
 
     invariant (short > 0)
       == (job.is_ordered and any at in 0..was.size {
@@ -160,7 +165,7 @@ pub fn Worker.step(edit self, edit bridge: Bridge, seconds: F32) {
           and Bridge.plate(at: at) called
       })
 
-    if job.is_ordered and tool == :plate and bridge.is_short_for(spot) { short += 1 }
+    if job.is_ordered and activity == :plating and bridge.is_short_for(spot) { short += 1 }
     job.apply(edit bridge, spot, @stage)
   }
 

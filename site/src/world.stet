@@ -29,7 +29,7 @@ pub unique type World {
   // An order isn't forgotten when it's finished or canceled, and the foreman's jobs don't count.
   claim every method except [order] { @has_taken_order == old @has_taken_order }
   // A stroke that's been undone stays undone, and only an order makes an offer or prolongs one.
-  claim every method except [undo] { @offer.undone == old @offer.undone }
+  claim every method except [undo] { @offer.undone_number == old @offer.undone_number }
   claim every method except [order, undo] { identical(@offer, old @offer) }
   // It keeps the bridge that it began with, and all the salt that's buried there until it's
   // scraped. What Undo may uncover is in that method's claims.
@@ -87,7 +87,7 @@ pub fn World.order(edit self, job: Job) {
 
   @crew.order(job)
   @has_taken_order = true
-  if job.stroke is some(stroke) { @offer.note_order(stroke, @time) }
+  if job.stroke_number is some(stroke_number) { @offer.note_order(stroke_number, @time) }
 }
 
 pub fn World.cancel_orders(edit self) { @crew.cancel_orders() }
@@ -97,21 +97,24 @@ pub fn World.can_undo(self) -> Bool { @offer.is_open(@time) }
 // Takes back the stroke that's on offer, if any is. Returns how many of its patches couldn't be put
 // back.
 pub fn World.undo(edit self) -> Size {
-  spec latest = old @offer.stroke
+  spec latest = old @offer.stroke_number
   spec is_offered = (old self).can_undo()
   spec was = old @bridge.patches
   spec stripped = old @bridge.strippings
   claim is_offered or (result == 0 and identical(self, old self))
 
   // No stroke is undone twice.
-  claim if is_offered { old @offer.undone < latest and @offer.undone == latest }
+  claim if is_offered {
+    old @offer.undone_number < latest and @offer.undone_number == latest
+  }
+
   claim not @can_undo()
 
   // It drops no order but that stroke's, and changes no patch that the stroke didn't strip.
   claim if is_offered { crew.has_lost_just(latest, old @crew, @crew) }
   claim every at in 0..was.size {
     @bridge.patches[at] == was[at]
-      or (stripped[at]?.stroke == latest
+      or (stripped[at]?.stroke_number == latest
         and stripped[at]?.before is some(before)
         and is_put_back(before, was[at], @bridge.patches[at]))
   }
@@ -127,23 +130,23 @@ pub fn World.undo(edit self) -> Size {
   // If it reports none left, it has put them all back.
   claim if is_offered and result == 0 {
     every at in 0..was.size {
-      if stripped[at]?.stroke == latest {
+      if stripped[at]?.stroke_number == latest {
         stripped[at]?.before is some(before) and is_put_back(before, was[at], @bridge.patches[at])
       }
     }
   }
 
-  stroke = @offer.take_up(@time) else return 0
-  @crew.drop_stroke(stroke)
+  stroke_number = @offer.take_up(@time) else return 0
+  @crew.drop_stroke(stroke_number)
   var left = 0
-  spots = @bridge.stripped_by(stroke)
+  spots = @bridge.stripped_by(stroke_number)
   for k, at in spots {
     // Each patch is either untouched, or has been put back and can't be again.
     invariant every spot in 0..was.size {
       if @bridge.strippings[spot] == stripped[spot] {
         @bridge.patches[spot] == was[spot]
       } else {
-        stripped[spot]?.stroke == latest
+        stripped[spot]?.stroke_number == latest
           and @bridge.strippings[spot]?.before is none
           and stripped[spot]?.before is some(before)
           and is_put_back(before, was[spot], @bridge.patches[spot])

@@ -54,8 +54,8 @@ pub fn add_worker(edit shapes: List<Shape>, worker: Worker, number: Size, light:
   ])
   add_body(edit shapes, seat, number, light)
 
-  stroke = vec2(cos(light.time * 13 + F32(number)) * 1.6, sin(light.time * 5) * 1.4)
-  tip = if worker.is_working() { worker.at + stroke } else { seat + vec2(3.6, -1.8) }
+  sweep = vec2(cos(light.time * 13 + F32(number)) * 1.6, sin(light.time * 5) * 1.4)
+  tip = if worker.is_working() { worker.at + sweep } else { seat + vec2(3.6, -1.8) }
   shoulder = seat + vec2(0.1, -2.3)
   hand = shoulder.mix(tip, 0.55)
   if worker.job() is some(job) { add_tool(edit shapes, job, worker.stage, seat, hand, tip) }
@@ -88,26 +88,26 @@ fn add_body(edit shapes: List<Shape>, seat: Vec2, number: Size, light: Light) {
 
 fn add_tool(edit shapes: List<Shape>, job: Job, stage: Stage, seat: Vec2, hand: Vec2, tip: Vec2) {
   shapes.push(line(hand, tip, 0.35, wood))
-  match job.tool_at(stage) {
-    :scrape => shapes.push(box(tip, vec2(0.7, 1.5), gray(0.8)))
-    :wash => {
+  match job.activity_at(stage) {
+    :scraping => shapes.push(box(tip, vec2(0.7, 1.5), gray(0.8)))
+    :washing => {
       shapes.push(line(hand, tip, 0.5, rgb(0.8, 0.55, 0.1)))
       shapes.push(box(seat + vec2(-1.6, -1.3), vec2(1.2, 2.6), rgb(0.05, 0.35, 0.8), corner: 0.5))
     }
-    :paint => {
+    :painting => {
       color = srgb(job.coat.tin.color)
       shapes.push(box(tip, vec2(0.9, 2), color * 1.3, corner: 0.4))
       shapes.push(box(seat + vec2(-1.4, 2.1), vec2(1.5, 1.7), gray(0.6), corner: 0.25))
       shapes.push(box(seat + vec2(-1.4, 2.2), vec2(1.5, 0.9), color))
     }
-    :zinc => shapes.push(box(tip, vec2(2.2, 1.2), gray(0.85), corner: 0.3))
-    :plate => shapes.push(box(tip, vec2(1.5, 0.9), iron))
-    // Between the hand tools he has a blower of hot air, or else the sheet's rope.
-    :repair if stage == :dry => {
+    :bolting => shapes.push(box(tip, vec2(2.2, 1.2), gray(0.85), corner: 0.3))
+    :plating => shapes.push(box(tip, vec2(1.5, 0.9), iron))
+    :drying => {
+      // It's a blower of hot air.
       shapes.push(line(hand, tip, 1, iron))
       shapes.push(halo(tip, 3.5, rgb(0.9, 0.35, 0.05)))
     }
-    :repair => shapes.push(line(hand, tip, 0.5, rope))
+    :rigging => shapes.push(line(hand, tip, 0.5, rope))
   }
 }
 

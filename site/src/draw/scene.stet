@@ -22,14 +22,14 @@ import ./surface { Surface }
 import ./train
 
 // The steel changes at each of the world's ticks, and at an Undo even while the game is paused.
-// `ticks` and `undone` say which the surface shows, and `time` is the world's time at the last
-// frame.
+// `ticks` and `undone_number` say which the surface shows, and `time` is the world's time at the
+// last frame.
 pub type Scene {
   girders: gpu.Buffer<Girder>,
   stones: gpu.Buffer<Stone>,
   surface: Surface,
   ticks: Int,
-  undone: Size,
+  undone_number: Size,
   specks: Specks = Specks(),
   time: F64,
 }
@@ -40,15 +40,18 @@ pub fn Scene.new(world: World) -> Scene {
     stones: gpu.Buffer.of(stone.all()),
     surface: Surface(world.bridge),
     ticks: world.ticks,
-    undone: world.offer.undone,
+    undone_number: world.offer.undone_number,
     time: world.time,
   }
 }
 
 // Call this before each frame, with the time since the last one.
-pub fn Scene.follow(edit self, world: World, seconds: F32) {
-  if (@ticks, @undone) != (world.ticks, world.offer.undone) { @surface.read(world.bridge) }
-  (@ticks, @undone) = (world.ticks, world.offer.undone)
+pub fn Scene.catch_up(edit self, world: World, seconds: F32) {
+  if (@ticks, @undone_number) != (world.ticks, world.offer.undone_number) {
+    @surface.read(world.bridge)
+  }
+
+  (@ticks, @undone_number) = (world.ticks, world.offer.undone_number)
   @surface.refresh(seconds)
   @specks.step(world, F32(min(world.time - @time, 0.1)))
   @time = world.time

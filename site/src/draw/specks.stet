@@ -59,20 +59,19 @@ fn Specks.add_work(edit self, worker: Worker, bridge: Bridge, seconds: F32) {
   spot = job.patches[min(worker.done, job.patches.size - 1)]
   patch = bridge.patches[spot]
   if job.passes_over(patch) { return }
-  tool = job.tool_at(worker.stage)
-  (kind, color, rate) = match tool {
-    // Nothing flies from a sheet that's being rigged, or from steel that's being dried.
-    :repair => return
-    :scrape if patch.rust > 20_000 => (Kind.flake, rgb(0.75, 0.2, 0.03), F32(70))
-    :scrape if patch.paint > 0 => (Kind.flake, srgb(patch.coat.tin.color), F32(50))
-    :wash => (Kind.drop, water, F32(220))
-    :paint => (Kind.drop, srgb(job.coat.tin.color) * 1.3, F32(20))
+  activity = job.activity_at(worker.stage)
+  (kind, color, rate) = match activity {
+    :rigging | :drying => return
+    :scraping if patch.rust > 20_000 => (Kind.flake, rgb(0.75, 0.2, 0.03), F32(70))
+    :scraping if patch.paint > 0 => (Kind.flake, srgb(patch.coat.tin.color), F32(50))
+    :washing => (Kind.drop, water, F32(220))
+    :painting => (Kind.drop, srgb(job.coat.tin.color) * 1.3, F32(20))
     else => (Kind.spark, rgb(1, 0.75, 0.25), F32(90))
   }
 
   for _ in 0..@how_many(rate * seconds * (0.4 + job.pace * 0.6)) {
     at = place_of(bridge.layout, spot).mix(job.at, 0.5) + @scatter()
-    velocity = @scatter() * (if tool == :paint { 2 } else { 12 }) - vec2(0, 4)
+    velocity = @scatter() * (if activity == :painting { 2 } else { 12 }) - vec2(0, 4)
     @all.push(Speck { kind, at, velocity, color })
   }
 }

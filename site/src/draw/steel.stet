@@ -117,7 +117,7 @@ fn gusset_form(offset: Vec2, radius: F32) -> Form {
   tilted(slope, 1 - pin * (1 - pin) * 2)
 }
 
-// A repair plate stands proud of the girder, and is studded all over.
+// A plate stands proud of the girder, and is studded all over.
 fn with_plate(form: Form, plate: F32, at: Vec2) -> Form {
   studs = rivet(((at / 1.4).map(fract) - 0.5) * 1.2) * smoothstep(0.7, 0.9, plate)
   Form {

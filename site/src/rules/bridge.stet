@@ -203,8 +203,8 @@ spec fn only_changed(at: Int, was: [Patch], now: [Patch]) -> Bool {
   now.size == was.size and every other in 0..was.size { other == at or now[other] == was[other] }
 }
 
-// `stroke` is the player's stroke with Scrape that ordered this, if any did.
-pub fn Bridge.scrape(edit self, at: Size, stroke: Size? = none) {
+// `stroke_number` says which of the player's strokes with Scrape ordered this, if any did.
+pub fn Bridge.scrape(edit self, at: Size, stroke_number: Size? = none) {
   spec was = (old @patches)[at]
   claim only_changed(at, old @patches, @patches)
   claim @scrapings == old @scrapings + was.rust + was.stain
@@ -217,19 +217,20 @@ pub fn Bridge.scrape(edit self, at: Size, stroke: Size? = none) {
     other == at or @strippings[other] == (old @strippings)[other]
   }
 
-  claim if stroke is some(number) and (known is none or (known?.stroke else 0) < number) {
-    @strippings[at] == Stripping { stroke: number, before: was }
-  } else if known?.stroke == stroke {
+  claim if stroke_number is some(number)
+      and (known is none or (known?.stroke_number else 0) < number) {
+    @strippings[at] == Stripping { stroke_number: number, before: was }
+  } else if known?.stroke_number == stroke_number {
     @strippings[at] == known
   } else {
-    @strippings[at]?.stroke == known?.stroke and @strippings[at]?.before is none
+    @strippings[at]?.stroke_number == known?.stroke_number and @strippings[at]?.before is none
   }
 
-  stripping.note_scrape(edit @strippings[at], stroke, @patches[at])
+  stripping.note_scrape(edit @strippings[at], stroke_number, @patches[at])
   @scrapings += @patches[at].scrape()
 }
 
-// The crew's sheets catch the stains, which join the scrapings.
+// The salt goes into the sea, but the stains are metal, so they're caught and join the scrapings.
 pub fn Bridge.wash(edit self, at: Size) {
   claim only_changed(at, old @patches, @patches)
   claim @patches[at].salt == 0 and @patches[at].buried_salt == (old @patches)[at].buried_salt
@@ -302,13 +303,18 @@ pub fn Bridge.is_short_for(self, at: Size) -> Bool {
 
 // The patches that this stroke has scraped. Those that need the least from the barge come first, so
 // that as many can be put back as it has scrapings for.
-pub fn Bridge.stripped_by(self, stroke: Size) -> List<Size> {
-  claim every at in result { at < @patches.size and @strippings[at]?.stroke == stroke }
-  claim every at in 0..@patches.size { @strippings[at]?.stroke != stroke or result.has(at) }
+pub fn Bridge.stripped_by(self, stroke_number: Size) -> List<Size> {
+  claim every at in result {
+    at < @patches.size and @strippings[at]?.stroke_number == stroke_number
+  }
+
+  claim every at in 0..@patches.size {
+    @strippings[at]?.stroke_number != stroke_number or result.has(at)
+  }
 
   var found = List<Size>()
   for at, known in @strippings {
-    if known?.stroke == stroke { found.push(at) }
+    if known?.stroke_number == stroke_number { found.push(at) }
   }
 
   found.sorted_by(at => match @strippings[at]?.before {

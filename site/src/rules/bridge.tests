@@ -65,7 +65,7 @@ test "drying takes the water, and leaves the salt" {
 
 test "a patch is put back once, as it was before its stroke first scraped it" {
   var bridge = rusty_bridge()
-  for _ in 0..2 { bridge.scrape(0, stroke: 1) }
+  for _ in 0..2 { bridge.scrape(0, stroke_number: 1) }
   expect bridge.stripped_by(1) == [0] and bridge.stripped_by(2).is_empty()
   expect bridge.put_back(0) and not bridge.put_back(0) and not bridge.put_back(1)
   expect bridge.patches == rusty_bridge().patches and bridge.scrapings == 0
@@ -73,7 +73,7 @@ test "a patch is put back once, as it was before its stroke first scraped it" {
 
 test "a later stroke gives back only what it found" {
   var bridge = rusty_bridge()
-  for stroke in [1, 2] { bridge.scrape(0, stroke: stroke) }
+  for number in [1, 2] { bridge.scrape(0, stroke_number: number) }
   expect bridge.stripped_by(2) == [0] and bridge.put_back(0)
   expect (bridge.patches[0].paint, bridge.scrapings) == (0, 4000)
 }
@@ -82,7 +82,7 @@ type Work = wash | dry | paint | zinc | plate | other_scrape | earlier_stroke
 
 test "a patch that has had other work isn't put back, even if its stroke scrapes it again" {
   var bridge = with_steel(5_000_000)
-  bridge.scrape(0, stroke: 2)
+  bridge.scrape(0, stroke_number: 2)
   match each(Work.all) {
     :wash => bridge.wash(0)
     :dry => bridge.dry(0)
@@ -90,10 +90,10 @@ test "a patch that has had other work isn't put back, even if its stroke scrapes
     :zinc => bridge.bolt_zinc(0)
     :plate => bridge.plate(0)
     :other_scrape => bridge.scrape(0)
-    :earlier_stroke => bridge.scrape(0, stroke: 1)
+    :earlier_stroke => bridge.scrape(0, stroke_number: 1)
   }
 
-  if each(true, false) { bridge.scrape(0, stroke: 2) }
+  if each(true, false) { bridge.scrape(0, stroke_number: 2) }
   before = copy bridge
   expect bridge.stripped_by(2) == [0] and not bridge.put_back(0)
   expect bridge.patches == before.patches and bridge.scrapings == before.scrapings
@@ -101,7 +101,7 @@ test "a patch that has had other work isn't put back, even if its stroke scrapes
 
 test "a plate that passes over a patch doesn't keep it from being put back" {
   var bridge = with_steel(5_400_000)
-  bridge.scrape(0, stroke: 1)
+  bridge.scrape(0, stroke_number: 1)
   bridge.plate(0)
   expect bridge.put_back(0) and bridge.patches == with_steel(5_400_000).patches
 }
@@ -109,7 +109,7 @@ test "a plate that passes over a patch doesn't keep it from being put back" {
 test "rust that's been cast into a plate can't go back, and what's left goes as far as it can" {
   var bridge = Bridge(sketch(["0000"]))
   for at, rust in [500_000, 300_000, 100_000, 600_001] { bridge.age(at, 0, 0, rust) }
-  for at in 0..3 { bridge.scrape(at, stroke: 1) }
+  for at in 0..3 { bridge.scrape(at, stroke_number: 1) }
   bridge.plate(3)
 
   // The barge is a gram short for patch 1, until the new rust comes off patch 2.

@@ -4,10 +4,10 @@ import ./patch { Patch }
 
 // Strokes are numbered in the order that they were made. `before` is the patch as this one first
 // found it, for as long as that can be put back.
-pub data Stripping { stroke: Size, before: Patch? }
+pub data Stripping { stroke_number: Size, before: Patch? }
 
 pub spec fn is_kept_or_forgotten(was: Stripping?, now: Stripping?) -> Bool {
-  now == was or (now?.stroke == was?.stroke and now?.before is none)
+  now == was or (now?.stroke_number == was?.stroke_number and now?.before is none)
 }
 
 // Whether a patch has gone from `stripped` to what it was `before`, with no steel, zinc or salt
@@ -31,11 +31,11 @@ pub fn forget(edit stripping: Stripping?) {
 
 // A scrape that's no stroke's, or an earlier one's, is other work even if it finds the patch bare,
 // since it would have taken the coat off too.
-pub fn note_scrape(edit stripping: Stripping?, stroke: Size?, found: Patch) {
-  number = stroke else return forget(edit stripping)
-  match stripping?.stroke {
+pub fn note_scrape(edit stripping: Stripping?, stroke_number: Size?, found: Patch) {
+  number = stroke_number else return forget(edit stripping)
+  match stripping?.stroke_number {
     some(known) if known == number => {}
     some(known) if known > number => forget(edit stripping)
-    else => stripping = Stripping { stroke: number, before: found }
+    else => stripping = Stripping { stroke_number: number, before: found }
   }
 }
