@@ -4,6 +4,7 @@ import widgets/toasts
 import ./controls
 import ./game
 import ./help { Help }
+import ./keys
 import ./panels { Panels }
 import ./toolbar { Toolbar }
 
@@ -11,7 +12,7 @@ import ./toolbar { Toolbar }
 live is_playable = game.picture is (:coming | :shown)
 
 view Page() {
-  <main class="dark" on.keydown={if @is_playable { help.press_key(event) }}>
+  <main class="dark" on.keydown={if @is_playable { keys.press(event) }}>
     <canvas
       role="img"
       aria-label="A steel cantilever bridge over the sea, in patchy paint and streaks of rust."

@@ -1,3 +1,4 @@
+import shading { vec2 }
 import test_tabs { BoundingBox, BrowserTab, becomes_true, css, wait }
 import ./helpers/page { click_at, fast_forward, open_paused, open_world, point }
 import ./camera { Camera }
