@@ -95,7 +95,7 @@ fn is_hosing(world: World, spot: Size) -> Bool {
     worker => worker.job() is some(job)
       and not job.is_ordered
       and job.tool == :wash
-      and job.patches[..worker.done].has(spot)
+      and job.patches[..worker.progress.done].has(spot)
   )
 }
 

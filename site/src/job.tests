@@ -89,7 +89,7 @@ test "a Repair that has begun is finished in a gale, whose salt lands only once 
   var world = game_at(58)
   patches = click_foot(edit world, :repair)
   while world.crew.sheeted().is_empty() { world.step(0.1) }
-  while world.crew.workers.all(worker => worker.stage != :dry) { world.step(0.1) }
+  while world.crew.workers.all(worker => worker.progress.stage != :dry) { world.step(0.1) }
   while not world.crew.sheeted().is_empty() {
     expect salt_on(world, patches).max() == 0
     world.step(0.1)
@@ -104,7 +104,7 @@ test "canceling takes the sheet down at once, and leaves bare steel in the rain"
   set_time_limit(120s)
   var world = game_at(155)
   patches = click_foot(edit world, :repair)
-  while world.crew.workers.all(worker => worker.stage != :paint) { world.step(0.1) }
+  while world.crew.workers.all(worker => worker.progress.stage != :paint) { world.step(0.1) }
   expect patches.count(at => world.bridge.patches[at].water == 0) == 69
 
   world.cancel_orders()
@@ -138,10 +138,16 @@ test "drying the middle of a row cuts the steel beyond it off from its zinc" {
   var bridge = Bridge(sketch(["0".repeat(15)]))
   bridge.bolt_zinc(0)
   var crew = repair_crew(bridge, 7)
-  while crew.workers.all(worker => worker.stage != :dry) { work_in_rain(edit crew, edit bridge) }
+  while crew.workers.all(worker => worker.progress.stage != :dry) {
+    work_in_rain(edit crew, edit bridge)
+  }
+
   expect bridge.covers.all(cover => cover is not none)
 
-  while crew.workers.all(worker => worker.stage != :paint) { work_in_rain(edit crew, edit bridge) }
+  while crew.workers.all(worker => worker.progress.stage != :paint) {
+    work_in_rain(edit crew, edit bridge)
+  }
+
   expect bridge.covers[..3].all(cover => cover is not none)
   expect bridge.patches[12..].all(patch => patch.is_wet())
     and bridge.covers[3..].all(cover => cover is none)
@@ -174,7 +180,7 @@ type Spoiler = salt | rust | water | paint
 test "a patch that's spoiled just before it's painted is prepared again" {
   var bridge = Bridge(sketch(["0"]))
   var crew = repair_crew(bridge, 0)
-  while crew.workers.all(worker => worker.stage != :paint) { crew.step(edit bridge, 0.1) }
+  while crew.workers.all(worker => worker.progress.stage != :paint) { crew.step(edit bridge, 0.1) }
   match each(Spoiler.salt, :rust, :water, :paint) {
     :salt => bridge.age(0, 0, 1, 0)
     :rust => bridge.age(0, 0, 0, 20_000)

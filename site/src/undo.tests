@@ -313,7 +313,7 @@ test "a Repair that has scraped the same patches isn't taken back, and goes on" 
   var world = new_game()
   patches = click(edit world, :scrape, west_leg)
   _ = click(edit world, :repair, west_leg)
-  while not world.crew.workers.any(worker => worker.stage == :plate) { world.step(0.1) }
+  while not world.crew.workers.any(worker => worker.progress.stage == :plate) { world.step(0.1) }
   expect world.undo() == 68 and bare(world, patches) == 68
   run_until(edit world, 25.0)
   expect coats(world, patches) == List.filled(68, (Tin.red, 99))

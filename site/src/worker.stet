@@ -6,37 +6,41 @@ import ./rules/patch { salt_in }
 
 const top_speed = 42.0
 
-// The first job in `plan` is the one in hand. `spent` is the time since arriving at it, and `done`
-// is how many of its patches are finished, or for a Repair, how many have been through this
-// `stage`. `short_plates` counts the worn patches that he has left short of whole on the player's
-// orders, for want of scrapings.
+// How far a worker has got with the job in hand. `spent` is the time since arriving at it, and
+// `done` is how many of its patches are finished, or for a Repair, how many have been through this
+// `stage`.
+pub data Progress { spent: F32, stage: Stage, done: Size }
+
+// He goes back to this whenever the job in hand changes.
+const not_begun = Progress { spent: 0, stage: :rig, done: 0 }
+
+// The first job in `plan` is the one in hand. `short_plates` counts the worn patches that he has
+// left short of whole on the player's orders, for want of scrapings.
 pub type Worker {
   pub readonly at: Vec2,
   pub readonly velocity: Vec2 = Vec2.zero(),
   pub readonly plan: List<Job> = [],
-  pub readonly spent: F32 = 0,
-  pub readonly stage: Stage = :rig,
-  pub readonly done: Size = 0,
+  pub readonly progress: Progress = not_begun,
   pub readonly short_plates: Size = 0,
 }
   claim every job in @plan { is_well_formed(job) }
   // The foreman never uses Repair.
   claim every job in @plan { job.is_ordered or job.tool != :repair }
-  claim @done == 0 or (@plan.size > 0 and @done <= @plan[0].patches.size)
+  claim @progress.done == 0 or (@plan.size > 0 and @progress.done <= @plan[0].patches.size)
   // A job of zinc is over as soon as its block is on, so that block can't be returned to the store.
-  claim @done == 0 or @plan[0].tool != :zinc
+  claim @progress.done == 0 or @plan[0].tool != :zinc
 
 pub fn Worker.new(at: Vec2) -> Worker { Worker { at } }
 
 pub fn Worker.job(self) -> read Job? { @plan.first() }
 
-pub fn Worker.is_working(self) -> Bool { @job() is some(job) and @spent > job.delay }
+pub fn Worker.is_working(self) -> Bool { @job() is some(job) and @progress.spent > job.delay }
 
 pub fn Worker.has_order(self) -> Bool { @job()?.is_ordered == true }
 
 // His sheet covers the patches of the Repair in hand, from when he arrives. It's kept nowhere else,
 // so it can't be left behind.
-pub fn Worker.has_sheet(self) -> Bool { @job()?.tool == Tool.repair and @spent > 0 }
+pub fn Worker.has_sheet(self) -> Bool { @job()?.tool == Tool.repair and @progress.spent > 0 }
 
 // These go ahead of anything that's planned. A job that's interrupted is later begun again.
 pub fn Worker.take_on(edit self, jobs: List<Job>) {
@@ -45,7 +49,7 @@ pub fn Worker.take_on(edit self, jobs: List<Job>) {
   }
 
   @plan = jobs + @plan
-  (@spent, @stage, @done) = (0, :rig, 0)
+  @progress = not_begun
 }
 
 // Drops the player's jobs or the foreman's. Returns how many blocks of zinc that frees.
@@ -53,16 +57,14 @@ pub fn Worker.drop_jobs(edit self, are_ordered: Bool) -> Size {
   claim identical(@plan, (old @plan).filter(job => job.is_ordered != are_ordered))
   claim blocks_for(@plan) + result == blocks_for(old @plan)
 
-  if @job()?.is_ordered == are_ordered { (@spent, @stage, @done) = (0, :rig, 0) }
+  if @job()?.is_ordered == are_ordered { @progress = not_begun }
   freed = @plan.count(job => job.tool == :zinc and job.is_ordered == are_ordered)
   @plan.retain(job => job.is_ordered != are_ordered)
   freed
 }
 
 pub fn Worker.drop_stroke(edit self, stroke_number: Size) {
-  if @job() is some(job) and job.is_part_of(stroke_number) {
-    (@spent, @stage, @done) = (0, :rig, 0)
-  }
+  if @job() is some(job) and job.is_part_of(stroke_number) { @progress = not_begun }
 
   @plan.retain(job => not job.is_part_of(stroke_number))
 }
@@ -71,7 +73,7 @@ pub fn Worker.drop_stroke(edit self, stroke_number: Size) {
 // washed before it's painted. Returns how many blocks of zinc that frees.
 pub fn Worker.give_up(edit self, patches: [Size]) -> Size {
   if not @has_order() and @job() is some(job) and job.patches.any(spot => patches.has(spot)) {
-    (@spent, @stage, @done) = (0, :rig, 0)
+    @progress = not_begun
   }
 
   for edit job in @plan {
@@ -128,14 +130,16 @@ pub fn Worker.step(edit self, edit bridge: Bridge, seconds: F32) {
   })
 
   @move_toward(job.at, top_speed * (0.2 + job.pace * 0.8), seconds)
-  if @spent == 0 and (job.at - @at).length() > 1.5 { return }
+  if @progress.spent == 0 and (job.at - @at).length() > 1.5 { return }
 
-  @spent += seconds
-  progress = saturate((@spent - job.delay) * job.pace / job.tool.seconds - F32(Int(@stage)))
-  activity = job.activity_at(@stage)
-  due = (progress * F32(job.patches.size)).to_int_clamped(0, job.patches.size)
+  @progress.spent += seconds
+  stage = @progress.stage
+  share_done =
+    saturate((@progress.spent - job.delay) * job.pace / job.tool.seconds - F32(Int(stage)))
+  activity = job.activity_at(stage)
+  due = (share_done * F32(job.patches.size)).to_int_clamped(0, job.patches.size)
   var short = 0
-  for spot in job.patches[@done..due] {
+  for spot in job.patches[@progress.done..due] {
     invariant short >= 0
     invariant every at in 0..was.size {
       job.is_ordered or keeps_ordered_coat(was[at], bridge.patches[at])
@@ -166,17 +170,17 @@ pub fn Worker.step(edit self, edit bridge: Bridge, seconds: F32) {
       })
 
     if job.is_ordered and activity == :plating and bridge.is_short_for(spot) { short += 1 }
-    job.apply(edit bridge, spot, @stage)
+    job.apply(edit bridge, spot, stage)
   }
 
   @short_plates += short
-  @done = due
-  if progress != 1 { return }
-  if job.tool == :repair and @stage != :take_down {
-    (@stage, @done) = (Stage.all[Int(@stage) + 1], 0)
+  @progress.done = due
+  if share_done != 1 { return }
+  if job.tool == :repair and stage != :take_down {
+    (@progress.stage, @progress.done) = (Stage.all[Int(stage) + 1], 0)
   } else {
     _ = @plan.remove(0)
-    (@spent, @stage, @done) = (0, :rig, 0)
+    @progress = not_begun
   }
 }
 

@@ -58,7 +58,10 @@ pub fn add_worker(edit shapes: List<Shape>, worker: Worker, number: Size, light:
   tip = if worker.is_working() { worker.at + sweep } else { seat + vec2(3.6, -1.8) }
   shoulder = seat + vec2(0.1, -2.3)
   hand = shoulder.mix(tip, 0.55)
-  if worker.job() is some(job) { add_tool(edit shapes, job, worker.stage, seat, hand, tip) }
+  if worker.job() is some(job) {
+    add_tool(edit shapes, job, worker.progress.stage, seat, hand, tip)
+  }
+
   shapes.push(line(shoulder, hand, 0.85, oilskin * 0.8))
   shapes.push(dot(hand, 0.45, skins[number % skins.size]))
   shapes.push(halo(seat + vec2(2.6, -3), 10, rgb(0.3, 0.24, 0.14) * light.night))

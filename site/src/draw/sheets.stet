@@ -25,7 +25,7 @@ fn sheet_of(worker: Worker, layout: Layout) -> Sheet {
   var low = places[0], high = places[0]
   for place in places { (low, high) = (low.min(place), high.max(place)) }
 
-  stages = worker.spent / Tool.repair.seconds
+  stages = worker.progress.spent / Tool.repair.seconds
   Sheet {
     middle: low.mix(high, 0.5),
     half: (high - low) / 2 + margin,

@@ -56,10 +56,10 @@ fn Specks.add_work(edit self, worker: Worker, bridge: Bridge, seconds: F32) {
   if not worker.is_working() { return }
 
   // What flies off comes from the patch that's next to be worked.
-  spot = job.patches[min(worker.done, job.patches.size - 1)]
+  spot = job.patches[min(worker.progress.done, job.patches.size - 1)]
   patch = bridge.patches[spot]
   if job.passes_over(patch) { return }
-  activity = job.activity_at(worker.stage)
+  activity = job.activity_at(worker.progress.stage)
   (kind, color, rate) = match activity {
     :rigging | :drying => return
     :scraping if patch.rust > 20_000 => (Kind.flake, rgb(0.75, 0.2, 0.03), F32(70))
