@@ -6,6 +6,7 @@ import ./job { Job, blocks_for, is_ordered_at, is_well_formed, keeps_ordered_coa
 import ./preparation { Preparation }
 import ./rules/bridge { Bridge, is_only_worked_on }
 import ./rules/patch { salt_in }
+import ./rules/promised
 import ./worker { Worker }
 
 pub const most_orders = 150
@@ -92,7 +93,10 @@ pub fn Crew.order(edit self, job: Job) {
   claim if fails or job.tool == :zinc { identical(@workers, old @workers) }
 
   // Zinc is refused only if the store is empty or the list is full, and then costs nothing.
-  claim if job.tool == :zinc { succeeds == (old @zinc > 0 and (old @orders).size < 150) }
+  claim if job.tool == :zinc {
+    succeeds == (old @zinc > 0 and (old @orders).size < promised.most_orders)
+  }
+
   claim if fails { @zinc == old @zinc and identical(@orders, old @orders) }
   claim if succeeds {
     identical(@orders, old @orders + [Job { ..job, is_ordered: true }])
@@ -192,12 +196,12 @@ pub fn Crew.step(edit self, edit bridge: Bridge, seconds: F32, is_gale: Bool = f
 
   // A block comes only in a delivery, and goes only by being bolted to the bridge.
   spec waited = old @since_delivery + seconds
-  spec is_due = waited >= 25.0
+  spec is_due = waited >= promised.seconds_per_delivery
   claim identical(@since_delivery, if is_due { 0 } else { waited })
   claim @blocks() + bridge.blocks_bolted
     == (old self).blocks()
       + old bridge.blocks_bolted
-      + (if is_due and old @zinc < 6 { 1 } else { 0 })
+      + (if is_due and old @zinc < promised.most_zinc { 1 } else { 0 })
 
   @since_delivery += seconds
   if @since_delivery >= seconds_per_delivery {

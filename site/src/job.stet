@@ -4,6 +4,7 @@ import ./rules/bridge { Bridge }
 import ./rules/coat { Coat }
 import ./rules/layout { Layout }
 import ./rules/patch { Patch, salt_in }
+import ./rules/promised
 
 // `radius` is how far round the spot a job reaches, and `seconds` is how long it takes at full
 // pace. A Repair takes that long over each of its stages.
@@ -126,7 +127,7 @@ pub fn Job.passes_over(self, patch: Patch) -> Bool {
 // Whether this tool could have made that change to a patch.
 pub spec fn could_do(tool: Tool, was: Patch, now: Patch) -> Bool {
   if tool == :repair {
-    return now.zinc == was.zinc and (now.steel == was.steel or was.steel < 5_400_000)
+    return now.zinc == was.zinc and (now.steel == was.steel or was.steel < promised.worn_steel)
   }
 
   (tool == :scrape or now.buried_salt >= was.buried_salt)
@@ -136,20 +137,22 @@ pub spec fn could_do(tool: Tool, was: Patch, now: Patch) -> Bool {
     and (tool == :scrape or now.rust >= was.rust)
     and (tool == :zinc or now.zinc == was.zinc)
     and (tool == :plate or now.steel == was.steel)
-    and (tool != :plate or was.steel < 5_400_000)
+    and (tool != :plate or was.steel < promised.worn_steel)
 }
 
 // Whether a coat that the player ordered is just as it was, if it was at least 80% sound.
 pub spec fn keeps_ordered_coat(was: Patch, now: Patch) -> Bool {
-  if was.coat.is_ordered and was.paint >= 8000 { (now.coat, now.paint) == (was.coat, was.paint) }
+  if was.coat.is_ordered and was.paint >= promised.sound_paint {
+    (now.coat, now.paint) == (was.coat, was.paint)
+  }
 }
 
 // Dry and bright, with no salt at all.
 pub spec fn is_prepared(patch: Patch) -> Bool {
-  patch.water < 1500
-    and patch.damp < 1500
+  patch.water < promised.wet_level
+    and patch.damp < promised.wet_level
     and patch.paint == 0
-    and patch.rust < 20_000
+    and patch.rust < promised.crust
     and patch.salt == 0
     and patch.buried_salt == 0
 }
@@ -183,7 +186,7 @@ pub fn Job.apply(self, edit bridge: Bridge, spot: Size, stage: Stage) {
   // A Repair paints only a patch that's prepared, and passes over none for being spoiled.
   claim before Bridge.paint(painted, at, _) { @tool != :repair or is_prepared(painted.patches[at]) }
   claim if @tool == :repair and stage == :paint {
-    bridge.patches[spot].paint == 10_000 and bridge.patches[spot].coat == marked
+    bridge.patches[spot].paint == promised.new_paint and bridge.patches[spot].coat == marked
   }
 
   if @passes_over(bridge.patches[spot]) { return }

@@ -3,6 +3,7 @@ import shading { Vec2, saturate }
 import ./job { Job, Stage, Tool, blocks_for, could_do, is_well_formed, keeps_ordered_coat }
 import ./rules/bridge { Bridge, is_only_worked_on }
 import ./rules/patch { salt_in }
+import ./rules/promised
 
 const top_speed = 42.0
 
@@ -119,8 +120,8 @@ pub fn Worker.step(edit self, edit bridge: Bridge, seconds: F32) {
   claim if @short_plates > old @short_plates { bridge.scrapings == 0 }
   claim (@short_plates > old @short_plates)
     == ((old self).has_order() and any at in 0..was.size {
-      was[at].steel < 5_400_000
-        and bridge.patches[at].steel < 6_000_000
+      was[at].steel < promised.worn_steel
+        and bridge.patches[at].steel < promised.whole_steel
         and Bridge.plate(at: at) called
     })
 
@@ -164,8 +165,8 @@ pub fn Worker.step(edit self, edit bridge: Bridge, seconds: F32) {
 
     invariant (short > 0)
       == (job.is_ordered and any at in 0..was.size {
-        was[at].steel < 5_400_000
-          and bridge.patches[at].steel < 6_000_000
+        was[at].steel < promised.worn_steel
+          and bridge.patches[at].steel < promised.whole_steel
           and Bridge.plate(at: at) called
       })
 

@@ -6,6 +6,7 @@ import ./job { Job, is_well_formed, repairs_in }
 import ./railway { Railway }
 import ./rules/bridge { Bridge }
 import ./rules/patch { salt_in }
+import ./rules/promised
 import ./rules/stripping { is_put_back }
 import ./undo { Offer }
 import ./weather { Weather }
@@ -70,12 +71,12 @@ pub fn World.order(edit self, job: Job) {
   spec was = old @bridge.patches
   claim if job.tool == :plate {
     succeeds
-      == ((old @crew.orders).size < 150
-        and job.patches.any(spot => spot < was.size and was[spot].steel < 5_400_000))
+      == ((old @crew.orders).size < promised.most_orders
+        and job.patches.any(spot => spot < was.size and was[spot].steel < promised.worn_steel))
   }
 
   // A Repair is refused only for want of room.
-  claim if job.tool == :repair { succeeds == ((old @crew.orders).size < 150) }
+  claim if job.tool == :repair { succeeds == ((old @crew.orders).size < promised.most_orders) }
 
   // An order that isn't taken leaves the foreman's plans alone.
   claim if fails { identical(@crew.workers, old @crew.workers) }

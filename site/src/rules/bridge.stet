@@ -6,6 +6,7 @@ import ./corrosion
 import ./creep
 import ./layout { Layout, are_joined }
 import ./patch { Patch, full_steel, metal_in, salt_in, same_steel, same_zinc, zinc_block }
+import ./promised
 import ./stripping { Stripping }
 import ./wetting { Air }
 
@@ -280,7 +281,7 @@ pub fn Bridge.plate(edit self, at: Size) {
   claim @patches[at].steel + @scrapings == was.steel + old @scrapings
 
   // It mends a patch that has less than 90% of its steel, and never changes any other.
-  claim if was.steel < 5_400_000 {
+  claim if was.steel < promised.worn_steel {
     @patches[at].steel == min(full_steel, was.steel + old @scrapings)
   } else {
     @patches[at] == was

@@ -1,6 +1,7 @@
 // Which steel the zinc protects. Charge needs both metal and moisture to travel.
 import ./layout { Layout, are_joined }
 import ./patch { Patch }
+import ./promised
 
 part proofs/circuit
 
@@ -12,7 +13,7 @@ pub data Cover { block: Size, steps: Size }
 
 // A patch that has rusted right through has no metal to carry a current.
 pub fn conducts(patch: Patch) -> Bool {
-  claim result == (patch.steel > 0 and max(patch.water, patch.damp) >= 1500)
+  claim result == (patch.steel > 0 and max(patch.water, patch.damp) >= promised.wet_level)
 
   patch.steel > 0 and patch.is_wet()
 }
@@ -33,7 +34,7 @@ pub spec fn is_wired(layout: Layout, patches: [Patch], from: Int, to: Int, steps
 pub spec fn is_sound(cover: Cover, layout: Layout, patches: [Patch], at: Int) -> Bool {
   cover.block < patches.size
     and patches[cover.block].zinc > 0
-    and cover.steps <= 16
+    and cover.steps <= promised.zinc_reach
     and is_wired(layout, patches, cover.block, at, cover.steps)
 }
 
@@ -49,10 +50,10 @@ spec fn is_within(cover: Cover?, steps: Int) -> Bool {
   cover is some(found) and found.steps <= steps
 }
 
-// Whether this patch has a cover that's as near as any zinc that it's wired to, within 16 steps.
+// Whether this patch has a cover that's as near as any zinc that it's wired to, within reach.
 pub spec fn is_nearest(cover: Cover?, layout: Layout, patches: [Patch], at: Int) -> Bool {
   every block in 0..patches.size {
-    every steps in 0..=16 {
+    every steps in 0..=promised.zinc_reach {
       if patches[block].zinc > 0 and is_wired(layout, patches, block, at, steps) {
         is_within(cover, steps)
       }
