@@ -1,20 +1,15 @@
 // The foreman, in the whole world. The bounds leave room for his luck, which any change will stir
 // up.
-import ./job { Job, Tool }
-import ./rules/coat { Coat }
-import ./rules/patch { Patch }
+import shading { vec2 }
+import ./helpers/games { click, game_at, is_red, run_for, run_until, rusty_foot }
 import ./world { World }
-
-fn run_minute(edit world: World) {
-  for _ in 0..600 { world.step(0.1) }
-}
 
 test "over an hour he neither finishes the bridge nor loses it" {
   set_time_limit(600s)
   var world = World(), rusty: List<Int> = [world.rusty_percent()]
   for minute in 1..=60 {
     crossings = world.railway.crossings
-    run_minute(edit world)
+    run_for(edit world, 60.0)
     rusty.push(world.rusty_percent())
     expect world.railway.line != :closed
     expect minute > 28 or (world.railway.line == :open and world.railway.crossings > crossings)
@@ -35,29 +30,12 @@ test "over an hour he neither finishes the bridge nor loses it" {
 
 test "without him the line is closed in a quarter of an hour, and the steel has holes" {
   set_time_limit(600s)
-  var world = World()
-  world.set_foreman(false)
-  for _ in 0..15 { run_minute(edit world) }
+  world = game_at(900.0)
   expect world.rusty_percent() > 90 and world.railway.line == :closed
   expect world.bridge.patches.count(patch => patch.steel == 0) > 100
 }
 
 // ## The player's coats
-
-fn run_until(edit world: World, time: F64) {
-  while world.time < time - 0.01 { world.step(0.1) }
-}
-
-// He never uses red, so any that's on the bridge was ordered.
-fn is_red(patch: Patch) -> Bool { patch.coat.tin == :red and patch.paint > 0 }
-
-// Returns the patches that the order covers.
-fn click(edit world: World, tool: Tool, x: Int, y: Int) -> List<Size> {
-  spot = world.bridge.layout.find(x, y) else panic("that's steel")
-  job = Job(tool, world.bridge.layout, spot, Coat { tin: :red })
-  world.order(job)
-  job.patches
-}
 
 // How many of these patches lose a red coat that's at least 80% sound, from now until then.
 fn sound_coats_lost(edit world: World, patches: [Size], until: F64) -> Int {
@@ -77,10 +55,10 @@ fn sound_coats_lost(edit world: World, patches: [Size], until: F64) -> Int {
 
 test "he leaves the player's new coat alone, and goes on mending other steel" {
   set_time_limit(240s)
-  (tools, x, y) = each(([Tool.repair][..], 97, 97), ([Tool.scrape, :wash, :paint][..], 71, 98))
-  var world = World(), patches = List<Size>()
-  run_until(edit world, 10.0)
-  for tool in tools { patches = click(edit world, tool, x, y) }
+  (tools, foot) =
+    each(([Tool.repair][..], rusty_foot), ([Tool.scrape, :wash, :paint][..], vec2(71, 98)))
+  var world = game_at(10.0, has_foreman: true), patches = List<Size>()
+  for tool in tools { patches = click(edit world, tool, foot) }
   run_until(edit world, 30.0)
   expect patches.count(at => is_red(world.bridge.patches[at])) == 69
 
@@ -101,9 +79,8 @@ fn is_hosing(world: World, spot: Size) -> Bool {
 
 test "he hoses the player's new coat as he washes the steel beside it, and it stays on" {
   set_time_limit(120s)
-  var world = World(), hosed = Set<Size>()
-  run_until(edit world, 10.0)
-  patches = click(edit world, :repair, 97, 97)
+  var world = game_at(10.0, has_foreman: true), hosed = Set<Size>()
+  patches = click(edit world, :repair, rusty_foot)
   for _ in 0..200 {
     dry = patches.filter(
       at => is_red(world.bridge.patches[at]) and not world.bridge.patches[at].is_wet()

@@ -1,39 +1,16 @@
 // A Repair from start to finish, in the whole world.
 import ./crew { Crew }
 import ./design
-import ./rules/coat { Tin }
+import ./helpers/games { books_add_up, click, game_at, is_red, run_for, rusty_foot }
 import ./rules/sketch { sketch }
 import ./rules/wetting { Air }
 import ./world { World }
 
-// A new game with no foreman, this many seconds in.
-fn game_at(seconds: Int) -> World {
-  var world = World()
-  world.set_foreman(false)
-  for _ in 0..seconds * 10 { world.step(0.1) }
-  world
-}
-
-// Clicks at (97, 97), and returns the patches that the order covers.
-fn click_foot(edit world: World, tool: Tool, tin: Tin = :red) -> List<Size> {
-  spot = world.bridge.layout.find(97, 97) else panic("that's a tower's foot")
-  job = Job(tool, world.bridge.layout, spot, Coat { tin })
-  world.order(job)
-  job.patches
-}
-
 const ordered_red = Coat { tin: :red, is_ordered: true }
-
-fn is_red(patch: Patch) -> Bool { patch.coat.tin == :red and patch.paint > 0 }
 
 // Paint seals in whatever it finds, so a new coat shows what the steel was like.
 fn was_fit(patch: Patch) -> Bool {
   patch.all_salt() == 0 and not patch.is_wet() and patch.rust < 20_000
-}
-
-fn metal_adds_up(bridge: Bridge) -> Bool {
-  bridge.patches.sum(patch => patch.steel + patch.rust + patch.stain) + bridge.scrapings
-    == 9123 * 6_000_000
 }
 
 // Sees one Repair through, and returns how many seconds its sheet was up for.
@@ -54,14 +31,14 @@ fn watch_repair(edit world: World, patches: [Size], step: F64) -> F64 {
     }
   }
 
-  expect world.crew.sheeted().is_empty() and metal_adds_up(world.bridge)
+  expect world.crew.sheeted().is_empty() and books_add_up(world)
   expect patches.all(at => is_red(world.bridge.patches[at]))
   seconds
 }
 
 test "a Repair of a tower's foot plates its 30 worn patches, and paints all 69 under a sheet" {
-  var world = game_at(0)
-  patches = click_foot(edit world, :repair)
+  var world = game_at(0.0)
+  patches = click(edit world, :repair, rusty_foot)
   worn = patches.filter(at => world.bridge.patches[at].steel < 5_400_000)
   expect (patches.size, worn.size, world.crew.outstanding().size) == (69, 30, 1)
   expect world.crew.sheeted().is_empty()
@@ -75,8 +52,8 @@ test "a Repair of a tower's foot plates its 30 worn patches, and paints all 69 u
 
 test "in rain or fog it takes 5 to 20 seconds too, at any frame rate" {
   set_time_limit(240s)
-  var world = game_at(each(155, 215))
-  patches = click_foot(edit world, :repair)
+  var world = game_at(each(155.0, 215.0))
+  patches = click(edit world, :repair, rusty_foot)
   expect 5.0 <= watch_repair(edit world, patches, each(0.004, 0.1)) <= 20.0
 }
 
@@ -86,8 +63,8 @@ fn salt_on(world: World, patches: [Size]) -> List<Int> {
 
 test "a Repair that has begun is finished in a gale, whose salt lands only once the sheet is down" {
   set_time_limit(120s)
-  var world = game_at(58)
-  patches = click_foot(edit world, :repair)
+  var world = game_at(58.0)
+  patches = click(edit world, :repair, rusty_foot)
   while world.crew.sheeted().is_empty() { world.step(0.1) }
   while world.crew.workers.all(worker => worker.progress.stage != :dry) { world.step(0.1) }
   while not world.crew.sheeted().is_empty() {
@@ -102,21 +79,21 @@ test "a Repair that has begun is finished in a gale, whose salt lands only once 
 
 test "canceling takes the sheet down at once, and leaves bare steel in the rain" {
   set_time_limit(120s)
-  var world = game_at(155)
-  patches = click_foot(edit world, :repair)
+  var world = game_at(155.0)
+  patches = click(edit world, :repair, rusty_foot)
   while world.crew.workers.all(worker => worker.progress.stage != :paint) { world.step(0.1) }
   expect patches.count(at => world.bridge.patches[at].water == 0) == 69
 
   world.cancel_orders()
   expect world.crew.outstanding().is_empty() and world.crew.sheeted().is_empty()
-  for _ in 0..30 { world.step(0.1) }
+  run_for(edit world, 3.0)
   expect patches.all(
     at => world.bridge.patches[at].paint == 0 and world.bridge.patches[at].water >= 1500
   )
-  expect metal_adds_up(world.bridge)
+  expect books_add_up(world)
 
   // The next one starts from the beginning.
-  _ = click_foot(edit world, :repair)
+  _ = click(edit world, :repair, rusty_foot)
   expect 5.0 <= watch_repair(edit world, patches, 0.05) <= 20.0
 }
 
@@ -197,10 +174,10 @@ test "a patch that's spoiled just before it's painted is prepared again" {
 
 test "a Repair waits for a gale to pass, and so does the paint after it, but no other work" {
   set_time_limit(120s)
-  var world = game_at(62)
+  var world = game_at(62.0)
   world.set_foreman(true)
-  patches = click_foot(edit world, :repair)
-  _ = click_foot(edit world, :paint, tin: :yellow)
+  patches = click(edit world, :repair, rusty_foot)
+  _ = click(edit world, :paint, rusty_foot, tin: :yellow)
   head = try world.bridge.layout.find(225, 15)
   world.order(Job(:zinc, world.bridge.layout, head))
   while world.time < 89.9 {
@@ -225,10 +202,9 @@ test "a Repair waits for a gale to pass, and so does the paint after it, but no 
 
 test "a worker who is on his way when a gale begins goes on" {
   set_time_limit(120s)
-  var world = game_at(59)
-  for _ in 0..8 { world.step(0.1) }
-  patches = click_foot(edit world, :repair)
-  for _ in 0..3 { world.step(0.1) }
+  var world = game_at(59.8)
+  patches = click(edit world, :repair, rusty_foot)
+  run_for(edit world, 0.3)
   expect world.time > 60.0 and world.crew.sheeted().is_empty() and not world.is_repair_held_up()
   expect 5.0 <= watch_repair(edit world, patches, 0.05) <= 20.0
 }

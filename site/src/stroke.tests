@@ -1,9 +1,12 @@
 import shading { vec2 }
 import ./design
+import ./helpers/games { drag, game_at, run_for }
 import ./rules/sketch { sketch }
 
 // It places jobs as a stroke with this tool does, and needs no world since it orders none.
-fn trial(tool: Tool, at: Vec2) -> Stroke { Stroke { tool, coat: Coat {}, at, memory: :nothing } }
+fn trial(tool: Tool, at: Vec2) -> Stroke {
+  Stroke { tool, coat: Coat { tin: :red }, at, memory: :nothing }
+}
 
 fn places(tool: Tool, from: Vec2, to: Vec2) -> List<F32> {
   var stroke = trial(tool, from)
@@ -57,8 +60,8 @@ test "a drag with Repair gives each patch that Paint would cover to the first or
 ) {
   set_time_limit(120s)
   path = ([start] + turns[..]).map(((x, y)) => vec2(70, 45) + vec2(F32(x), F32(y)) / 4)
-  var world = World(), stroke = Stroke(world, :repair, :green, path[0])
-  for point in path { expect stroke.drag_to(edit world, point).is_empty() }
+  var world = World()
+  _ = drag(edit world, :repair, path)
 
   var painting = trial(:paint, path[0]), reached = List<Size>(), expected = List<Job>()
   for point in path {
@@ -80,7 +83,7 @@ test "a Repair that's refused leaves its patches to a later one in the same drag
   expect stroke.drag_to(edit world, vec2(130, 72)).has(:too_many_orders)
   expect world.crew.orders.size == 150
 
-  for _ in 0..50 { world.step(0.1) }
+  run_for(edit world, 5.0)
   _ = stroke.drag_to(edit world, vec2(100, 72))
   patches = world.crew.outstanding().filter(job => job.tool == :repair).flat_map(job => job.patches)
   expect patches.size == Set.of(patches).size
@@ -90,10 +93,8 @@ test "a Repair that's refused leaves its patches to a later one in the same drag
 
 test "the crew shares a drag along the deck in the rain, and its repair lasts" {
   set_time_limit(240s)
-  var world = World(), stroke = Stroke(world, :repair, :red, vec2(100, 72))
-  world.set_foreman(false)
-  for _ in 0..1550 { world.step(0.1) }
-  _ = stroke.drag_to(edit world, vec2(130, 72))
+  var world = game_at(155.0)
+  _ = drag(edit world, :repair, [vec2(100, 72), vec2(130, 72)])
   patches = world.crew.orders.flat_map(job => job.patches)
   expect (world.crew.orders.size, patches.size) == (8, 234)
 
@@ -106,7 +107,7 @@ test "the crew shares a drag along the deck in the rain, and its repair lasts" {
   }
 
   expect (most_sheets, red.size) == (4, 234)
-  for _ in 0..1800 { world.step(0.1) }
+  run_for(edit world, 180.0)
   expect patches.count(at => world.bridge.patches[at].all_rust() > 60_000) < 60
 }
 

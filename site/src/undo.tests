@@ -1,44 +1,17 @@
 // Undo, in the whole world.
 import shading { Vec2, vec2 }
-import ./job { Job, Tool, spot_near }
-import ./rules/coat { Coat, Tin }
+import ./crew { Refusal }
+import ./helpers/games {
+  books_add_up, click, drag, east_leg, game_at, ordered_patches, run_until, rusty_foot, west_leg,
+}
+import ./job { Tool }
+import ./rules/coat { Tin }
 import ./rules/patch { Patch }
 import ./stroke { Click, Stroke }
 import ./world { World }
 
-fn run_until(edit world: World, time: F64) {
-  while world.time < time - 0.01 { world.step(0.1) }
-}
-
-// A new game with no foreman, ten seconds in.
-fn new_game() -> World {
-  var world = World()
-  world.set_foreman(false)
-  run_until(edit world, 10.0)
-  world
-}
-
-// Returns the patches of the orders that are taken. As on the page, it goes on past any orders that
-// are refused.
-fn drag_on(edit stroke: Stroke, edit world: World, to: Vec2) -> List<Size> {
-  waiting = world.crew.orders.size
-  _ = stroke.drag_to(edit world, to)
-  Set.of(world.crew.orders[waiting..].flat_map(job => job.patches)).keys()
-}
-
-fn drag(edit world: World, tool: Tool, from: Vec2, to: Vec2) -> List<Size> {
-  var stroke = Stroke(world, tool, :red, from)
-  drag_on(edit stroke, edit world, to)
-}
-
-fn click(edit world: World, tool: Tool, at: Vec2) -> List<Size> { drag(edit world, tool, at, at) }
-
-const west_leg = vec2(95, 28)
-const east_leg = vec2(247, 28)
-const rusty_foot = vec2(97, 97)
-
 fn scrape_down_the_leg(edit world: World) -> List<Size> {
-  drag(edit world, :scrape, vec2(247, 24), vec2(247, 40))
+  drag(edit world, :scrape, [vec2(247, 24), vec2(247, 40)])
 }
 
 fn bare(world: World, patches: [Size]) -> Int {
@@ -60,7 +33,7 @@ fn has_old_coats(world: World, patches: [Size], was: [Patch]) -> Bool {
 
 test "a click with Scrape is undone once, and not before it's made" {
   set_time_limit(120s)
-  var world = new_game()
+  var world = game_at(10.0)
   was = copy world.bridge.patches
   expect not world.can_undo() and world.undo() == 0 and world.bridge.patches == was
 
@@ -74,7 +47,7 @@ test "a click with Scrape is undone once, and not before it's made" {
 
 test "a drag that's half done is put back at once and goes no further, and other orders stay" {
   set_time_limit(120s)
-  var world = new_game()
+  var world = game_at(10.0)
   was = copy world.bridge.patches
   block = click(edit world, :zinc, vec2(225, 15))[0]
   patches = scrape_down_the_leg(edit world)
@@ -91,7 +64,7 @@ test "a drag that's half done is put back at once and goes no further, and other
 
 test "a patch that a drag scraped twice gets its old coat too" {
   set_time_limit(120s)
-  var world = new_game()
+  var world = game_at(10.0)
   was = copy world.bridge.patches
   patches = scrape_down_the_leg(edit world)
   expect world.crew.orders.sum(job => job.patches.size) > patches.size
@@ -102,7 +75,7 @@ test "a patch that a drag scraped twice gets its old coat too" {
 
 test "only the latest stroke is undone, however often that's asked for" {
   set_time_limit(120s)
-  var world = new_game()
+  var world = game_at(10.0)
   was = copy world.bridge.patches
   first = click(edit world, :scrape, west_leg)
   second = click(edit world, :scrape, east_leg)
@@ -114,20 +87,20 @@ test "only the latest stroke is undone, however often that's asked for" {
 
 // Clicks with each of these tools on the west leg, 0.4 real seconds apart.
 fn click_quickly(edit world: World, tools: [Tool]) -> List<Size> {
-  var previous: Stroke? = none, patches = List<Size>()
+  var previous: Stroke? = none
   for k, tool in tools {
     when = Click { x: 0.0, y: 0.0, ms: F64(k * 400) }
     var stroke = Stroke(world, tool, :green, west_leg, click: when, previous: previous)
-    patches = drag_on(edit stroke, edit world, west_leg)
+    _ = stroke.drag_to(edit world, west_leg)
     previous = stroke
   }
 
-  patches
+  ordered_patches(world)
 }
 
 test "a double or a triple click is undone as one" {
   set_time_limit(120s)
-  var world = new_game()
+  var world = game_at(10.0)
   patches = click_quickly(edit world, List.filled(each(2, 3), Tool.scrape))
   run_until(edit world, 15.0)
   expect bare(world, patches) == 68 and world.undo() == 0
@@ -142,23 +115,24 @@ test "a click with another tool comes between two strokes, however quick it is" 
 
 test "the offer lasts for 20 seconds from a stroke's last order" {
   set_time_limit(120s)
-  var world = new_game(), stroke = Stroke(world, :scrape, :green, west_leg)
+  var world = game_at(10.0), stroke = Stroke(world, :scrape, :green, west_leg)
   was = copy world.bridge.patches
-  patches = drag_on(edit stroke, edit world, west_leg)
+  _ = stroke.drag_to(edit world, west_leg)
+  patches = ordered_patches(world)
   run_until(edit world, 29.9)
   expect world.can_undo()
   run_until(edit world, 30.1)
   expect not world.can_undo() and world.undo() == 0 and bare(world, patches) == 68
 
   // The pointer has been down all this while.
-  _ = drag_on(edit stroke, edit world, vec2(95, 40))
+  _ = stroke.drag_to(edit world, vec2(95, 40))
   run_until(edit world, 50.0)
   expect world.undo() == 0 and has_old_coats(world, patches, was)
 }
 
 test "steel that's been painted since is left as it is" {
   set_time_limit(120s)
-  var world = new_game()
+  var world = game_at(10.0)
   patches = click(edit world, :scrape, west_leg)
   _ = click(edit world, :paint, west_leg)
   run_until(edit world, 16.0)
@@ -168,7 +142,7 @@ test "steel that's been painted since is left as it is" {
 
 test "a drag is undone after Cancel" {
   set_time_limit(120s)
-  var world = new_game()
+  var world = game_at(10.0)
   was = copy world.bridge.patches
   patches = scrape_down_the_leg(edit world)
   while bare(world, patches) == 0 { world.step(0.1) }
@@ -180,7 +154,7 @@ test "a drag is undone after Cancel" {
 
 test "no other tool, and no scrape that orders nothing, makes an offer or spoils one" {
   set_time_limit(120s)
-  var world = new_game()
+  var world = game_at(10.0)
   has_offer = each(false, true)
   if has_offer { _ = click(edit world, :scrape, west_leg) }
   for tool in [Tool.wash, :paint, :zinc, :plate, :repair] {
@@ -189,7 +163,7 @@ test "no other tool, and no scrape that orders nothing, makes an offer or spoils
 
   expect click(edit world, :scrape, vec2(160, 30)).is_empty()
   while world.crew.orders.size < 150 { _ = click(edit world, :wash, east_leg) }
-  _ = click(edit world, :scrape, east_leg)
+  expect click(edit world, :scrape, east_leg) fails Refusal.too_many_orders
 
   expect world.can_undo() == has_offer and world.undo() == 0
   expect world.crew.orders.size == (if has_offer { 149 } else { 150 })
@@ -198,28 +172,22 @@ test "no other tool, and no scrape that orders nothing, makes an offer or spoils
 
 test "Undo ends its own drag, and no other" {
   set_time_limit(120s)
-  var world = new_game(), stroke = Stroke(world, :scrape, :green, west_leg)
-  _ = drag_on(edit stroke, edit world, west_leg)
+  var world = game_at(10.0), stroke = Stroke(world, :scrape, :green, west_leg)
+  _ = stroke.drag_to(edit world, west_leg)
   _ = world.undo()
-  _ = drag_on(edit stroke, edit world, vec2(95, 40))
+  _ = stroke.drag_to(edit world, vec2(95, 40))
   expect world.crew.orders.is_empty() and not world.can_undo()
 
   // This one begins in the sky, and has ordered nothing when the click before it is undone.
   _ = click(edit world, :scrape, west_leg)
   stroke = Stroke(world, :scrape, :green, vec2(160, 30))
-  _ = drag_on(edit stroke, edit world, vec2(160, 40))
+  _ = stroke.drag_to(edit world, vec2(160, 40))
   _ = world.undo()
-  _ = drag_on(edit stroke, edit world, vec2(160, 72))
+  _ = stroke.drag_to(edit world, vec2(160, 72))
   expect world.crew.orders.size > 0 and world.can_undo()
 }
 
 // ## Rust, salt and other people's work
-
-fn books_add_up(world: World) -> Bool {
-  bridge = world.bridge
-  bridge.patches.sum(p => p.steel + p.rust + p.stain) + bridge.scrapings == 9123 * 6_000_000
-    and bridge.patches.sum(p => p.salt + p.buried_salt) + bridge.salt_rinsed == bridge.salt_landed
-}
 
 // In milligrams.
 fn buried(world: World, patches: [Size]) -> Int {
@@ -243,8 +211,7 @@ fn watch_scrape(edit world: World, patches: [Size]) -> List<Patch> {
 
 test "a sore that has lain bare in a gale gets its rust and salt back, but not its lost steel" {
   set_time_limit(120s)
-  var world = new_game()
-  run_until(edit world, 62.0)
+  var world = game_at(62.0)
   patches = click(edit world, :scrape, rusty_foot)
   was = watch_scrape(edit world, patches)
   run_until(edit world, 80.0)
@@ -268,8 +235,7 @@ test "a sore that has lain bare in a gale gets its rust and salt back, but not i
 
 test "steel that has lain bare in the rain gets its coat back with no salt beneath it" {
   set_time_limit(120s)
-  var world = new_game()
-  run_until(edit world, 155.0)
+  var world = game_at(155.0)
   patches = scrape_down_the_leg(edit world)
   expect buried(world, patches) == 0
   run_until(edit world, 170.0)
@@ -283,7 +249,7 @@ test "steel that has lain bare in the rain gets its coat back with no salt benea
 
 test "a rusty joint has its old salt buried again, and no more" {
   set_time_limit(120s)
-  var world = new_game()
+  var world = game_at(10.0)
   patches = click(edit world, :scrape, vec2(225, 15))
   was = watch_scrape(edit world, patches)
   run_until(edit world, 15.0)
@@ -294,7 +260,7 @@ test "a rusty joint has its old salt buried again, and no more" {
 
 test "rust that has been cast into plates somewhere else isn't put back" {
   set_time_limit(120s)
-  var world = new_game()
+  var world = game_at(10.0)
   was = copy world.bridge.patches
   patches = click(edit world, :scrape, vec2(225, 15))
   run_until(edit world, 14.0)
@@ -310,7 +276,7 @@ test "rust that has been cast into plates somewhere else isn't put back" {
 
 test "a Repair that has scraped the same patches isn't taken back, and goes on" {
   set_time_limit(120s)
-  var world = new_game()
+  var world = game_at(10.0)
   patches = click(edit world, :scrape, west_leg)
   _ = click(edit world, :repair, west_leg)
   while not world.crew.workers.any(worker => worker.progress.stage == :plate) { world.step(0.1) }
@@ -321,8 +287,7 @@ test "a Repair that has scraped the same patches isn't taken back, and goes on" 
 
 test "the foreman keeps the plans that he has, and doesn't get back those that the stroke took" {
   set_time_limit(120s)
-  var world = World()
-  run_until(edit world, 1.0)
+  var world = game_at(1.0, has_foreman: true)
   planned = copy world.crew.workers[0].plan
   _ = click(edit world, :scrape, planned[0].at)
   plans = world.crew.workers.map(worker => worker.plan)
@@ -342,16 +307,15 @@ test "whatever else is going on, Undo keeps to its own stroke, and takes it back
   has_foreman: Bool,
 ) {
   set_time_limit(720s)
-  var world = World()
-  world.set_foreman(has_foreman)
+  var world = game_at(0.0, has_foreman: has_foreman)
 
   // The latest stroke's patches, until it's undone. No game here is long enough for that to lapse.
   var reached: List<Size>? = none
   for move in moves[..] + [:undo] {
     match move {
-      :scrape(from, to) => reached = drag(edit world, :scrape, near_foot(from), near_foot(to))
+      :scrape(from, to) => reached = drag(edit world, :scrape, [near_foot(from), near_foot(to)])
       :order(tool, at) => {
-        patches = click(edit world, tool, near_foot(at))
+        patches = click(edit world, tool, near_foot(at)) catch _ { continue }
         if tool == :scrape { reached = patches }
       }
       :wait(steps) => for _ in 0..steps % 16 { world.step(0.1) }

@@ -1,25 +1,20 @@
 import shading { Vec2, vec2 }
-import ./job { Job, Tool, spot_near }
+import ./helpers/games { click, drag, game_at, is_red, run_for, rusty_foot }
+import ./job { Tool, spot_near }
 import ./report { Report }
-import ./rules/coat { Coat }
 import ./rules/layout { Layout, Site }
 import ./rules/ledger { Ledger }
-import ./stroke { Stroke }
 import ./worker { Worker }
-
-fn run_for(edit world: World, seconds: Int) {
-  for _ in 0..seconds * 10 { world.step(0.1) }
-}
+import ./stroke
 
 test "the bridge begins as a patchwork with some rust, which spreads if it's left" {
   set_time_limit(120s)
-  var world = World()
-  world.set_foreman(false)
+  var world = game_at(0.0)
   expect Set.of(world.bridge.patches.map(patch => patch.coat.tin)).size == 4
   at_first = world.rusty_percent()
   expect 5 <= at_first <= 15
 
-  run_for(edit world, 120)
+  run_for(edit world, 120.0)
   expect at_first + 2 <= world.rusty_percent() <= 30
 }
 
@@ -27,26 +22,20 @@ test "the foreman holds the rust back for a while" {
   set_time_limit(120s)
   var world = World()
   at_first = world.rusty_percent()
-  run_for(edit world, 120)
+  run_for(edit world, 120.0)
   expect 0 < world.rusty_percent() < at_first
 }
 
 test "a block of zinc saves a very rusty joint for a minute, and is visibly eaten" {
   set_time_limit(120s)
-  var guarded = World(), unguarded = World()
+  var guarded = game_at(0.0), unguarded = game_at(0.0)
   spot = try guarded.bridge.layout.find(97, 97)
   guarded.bridge.bolt_zinc(spot)
-  guarded.set_foreman(false)
-  unguarded.set_foreman(false)
   steel = guarded.bridge.patches[spot].steel
-  run_for(edit guarded, 60)
-  run_for(edit unguarded, 60)
+  run_for(edit guarded, 60.0)
+  run_for(edit unguarded, 60.0)
   expect guarded.bridge.patches[spot].steel == steel > unguarded.bridge.patches[spot].steel
   expect 0 < guarded.bridge.patches[spot].zinc < 30_000_000
-}
-
-fn click(edit world: World, tool: Tool, spot: Size) {
-  world.order(Job(tool, world.bridge.layout, spot, Coat { tin: :red }))
 }
 
 // Whether the patch reads Signal red, and at least 90% sound.
@@ -60,8 +49,8 @@ test "a repair lasts, on a spot that the foreman had also picked" {
   var world = World()
   spot = try world.bridge.layout.find(x, y)
   for tool in [Tool.scrape, :wash, :paint] {
-    run_for(edit world, 1)
-    click(edit world, tool, spot)
+    run_for(edit world, 1.0)
+    _ = click(edit world, tool, vec2(F32(x), F32(y)))
   }
 
   while not is_sound_red(world, spot) and world.time < 10.0 { world.step(0.1) }
@@ -84,10 +73,11 @@ test "paint lasts where a worker was about to paint, and the other three carry o
   }
 
   painter = try world.crew.workers.find_where(is_waiting_to_paint)
-  spot = try spot_near(world.bridge.layout, world.crew.workers[painter].plan[0].at)
-  click(edit world, :paint, spot)
-  run_for(edit world, 1)
-  run_for(edit left_alone, 1)
+  at = world.crew.workers[painter].plan[0].at
+  spot = try spot_near(world.bridge.layout, at)
+  _ = click(edit world, :paint, at)
+  run_for(edit world, 1.0)
+  run_for(edit left_alone, 1.0)
   for number, worker in world.crew.workers {
     expect number == painter or worker == left_alone.crew.workers[number]
   }
@@ -98,77 +88,64 @@ test "paint lasts where a worker was about to paint, and the other three carry o
   }
 }
 
-// As on the page, a drag goes on past any orders that are refused.
-fn drag(edit world: World, tool: Tool, path: [Vec2]) {
-  var stroke = Stroke(world, tool, :red, path[0])
-  for point in path { _ = stroke.drag_to(edit world, point) }
-}
-
 test "the end of a drag is washed before it's painted" {
   set_time_limit(120s)
   (from, to) = each((vec2(97, 89), vec2(97, 93)), (vec2(97, 70), vec2(97, 94)))
-  var world = World()
-  world.set_foreman(false)
+  var world = game_at(0.0)
   for tool in [Tool.scrape, :wash, :paint] {
-    drag(edit world, tool, [from, to])
-    for _ in 0..15 { world.step(0.1) }
+    _ = drag(edit world, tool, [from, to])
+    run_for(edit world, 1.5)
   }
 
   while not world.crew.outstanding().is_empty() { world.step(0.1) }
   patch = world.bridge.patches[try world.bridge.layout.find(97, 96)]
-  expect patch.coat.tin == :red and patch.paint > 0
+  expect is_red(patch)
   expect patch.buried_salt < 1000
 }
 
 test "a drag that's too long for the crew to remember is painted only as far as it was washed" {
   set_time_limit(120s)
-  var world = World()
-  world.set_foreman(false)
+  var world = game_at(0.0)
   path = [vec2(25, 72), vec2(295, 72), vec2(249, 98), vec2(247, 15)]
-  drag(edit world, :scrape, path)
-  drag(edit world, :wash, path)
-  run_for(edit world, 60)
-  drag(edit world, :paint, path)
-  run_for(edit world, 40)
+  _ = drag(edit world, :scrape, path)
+  _ = drag(edit world, :wash, path)
+  run_for(edit world, 60.0)
+  _ = drag(edit world, :paint, path)
+  run_for(edit world, 40.0)
   expect is_sound_red(world, try world.bridge.layout.find(100, 72))
   expect world.bridge.patches[try world.bridge.layout.find(247, 15)].paint == 0
 }
 
 test "a double click with Zinc loses neither block" {
-  var world = World()
-  world.set_foreman(false)
+  var world = game_at(0.0)
   spot = try world.bridge.layout.find(248, 25)
-  for _ in 0..2 { click(edit world, :zinc, spot) }
-  run_for(edit world, 5)
+  for _ in 0..2 { _ = click(edit world, :zinc, vec2(248, 25)) }
+  run_for(edit world, 5.0)
   expect (world.crew.zinc, world.bridge.patches[spot].zinc) == (2, 90_000_000)
 }
 
 test "a hose gets all the salt off steel that was scraped a while ago and is still bright" {
   set_time_limit(120s)
-  var world = World()
-  world.set_foreman(false)
-  spot = try world.bridge.layout.find(97, 90)
-  click(edit world, :scrape, spot)
-  run_for(edit world, 12)
-  scraped = Job(:scrape, world.bridge.layout, spot).patches
+  var world = game_at(0.0)
+  scraped = click(edit world, :scrape, vec2(97, 90))
+  run_for(edit world, 12.0)
   bright = scraped.filter(at => world.bridge.patches[at].is_bright())
   expect bright.size > 30
 
-  click(edit world, :wash, spot)
-  run_for(edit world, 1)
+  _ = click(edit world, :wash, vec2(97, 90))
+  run_for(edit world, 1.0)
   expect bright.map(at => world.bridge.patches[at].all_salt()).max() == 0
 }
 
 test "plating along the deck mends the worn patches, and strips no others" {
   set_time_limit(120s)
-  var world = World()
-  run_for(edit world, 300)
+  var world = game_at(300.0, has_foreman: true)
   world.set_foreman(false)
   covered = stroke.covered(world.bridge.layout, :plate, [vec2(100, 72), vec2(130, 72)]).keys()
   worn = covered.filter(at => world.bridge.patches[at].steel < 5_400_000)
   expect 0 < worn.size < covered.size / 2
 
-  drag(edit world, :plate, [vec2(100, 72), vec2(130, 72)])
+  _ = drag(edit world, :plate, [vec2(100, 72), vec2(130, 72)])
   while not world.crew.outstanding().is_empty() {
     before = copy world.bridge.patches
     world.step(0.1)
@@ -183,8 +160,7 @@ test "plating along the deck mends the worn patches, and strips no others" {
 }
 
 test "a plate on sound steel leaves the foreman's plans there as they were" {
-  var world = World()
-  run_for(edit world, 1)
+  var world = game_at(1.0, has_foreman: true)
   before = copy world.crew.workers
   planned = Set.of(before.flat_map(worker => worker.plan).flat_map(job => job.patches))
   needless = List
@@ -211,16 +187,15 @@ fn fingerprint(world: World) -> Int {
 
 // Four and a half minutes, through a gale, rain and fog, with four drags of each of these tools.
 fn fingerprint_after(tools: [Tool], has_foreman: Bool) -> Int {
-  var world = World()
-  world.set_foreman(has_foreman)
+  var world = game_at(0.0, has_foreman: has_foreman)
   for y in [72, 98, 37, 15] {
-    run_for(edit world, 61)
+    run_for(edit world, 61.0)
     for tool in tools {
-      drag(edit world, tool, [vec2(71, F32(y)), vec2(130, F32(y))])
+      _ = drag(edit world, tool, [vec2(71, F32(y)), vec2(130, F32(y))])
     }
   }
 
-  run_for(edit world, 30)
+  run_for(edit world, 30.0)
   fingerprint(world)
 }
 
@@ -235,21 +210,20 @@ test "a game with no Repair or Undo, and no Paint for the foreman to spare, play
 
 test "five minutes with the foreman, a Repair, some Paint and an Undo leave just these books" {
   set_time_limit(120s)
-  var world = World()
-  run_for(edit world, 10)
-  drag(edit world, :repair, [vec2(97, 97)])
-  run_for(edit world, 20)
-  drag(edit world, :paint, [vec2(100, 72), vec2(130, 72)])
-  run_for(edit world, 40)
-  drag(edit world, :scrape, [vec2(247, 24), vec2(247, 40)])
-  run_for(edit world, 5)
+  var world = game_at(10.0, has_foreman: true)
+  _ = click(edit world, :repair, rusty_foot)
+  run_for(edit world, 20.0)
+  _ = drag(edit world, :paint, [vec2(100, 72), vec2(130, 72)])
+  run_for(edit world, 40.0)
+  _ = drag(edit world, :scrape, [vec2(247, 24), vec2(247, 40)])
+  run_for(edit world, 5.0)
   expect world.can_undo() and world.undo() == 0
-  run_for(edit world, 225)
+  run_for(edit world, 225.0)
 
   report = Report(world, none)
   expect report.ledger == Ledger { steel: 53_464, rust: 334, scrapings: 940 }
   expect (world.bridge.scrapings, report.buried_salt_grams) == (939_732_416, 3336)
-  expect world.bridge.patches.count(patch => patch.coat.tin == :red and patch.paint > 0) == 212
+  expect world.bridge.patches.count(is_red) == 212
 }
 
 // ## The foreman and the player's coats
@@ -261,7 +235,9 @@ fn shabby_beam() -> World {
   World { bridge }
 }
 
-// He never uses red. A `slip` is a scrape that's undone after a wait.
+fn on_the_beam(at: u8) -> Vec2 { vec2(100 + F32(at % 24), 60) }
+
+// A `slip` is a scrape that's undone after a wait.
 type Move = order(Tool, u8) | paint(u8) | slip(u8, u8) | cancel | wait(u8)
 
 // Lets time pass, and returns the patches that lose a sound red coat with no order on them.
@@ -286,10 +262,10 @@ test "whatever is ordered, canceled and undone, the foreman spares the player's 
   var world = shabby_beam()
   for move in moves[..] + [:wait(255)] {
     match move {
-      :order(tool, at) => click(edit world, tool, Int(at) % 24) catch _ { continue }
-      :paint(at) => click(edit world, :paint, Int(at) % 24)
+      :order(tool, at) => _ = click(edit world, tool, on_the_beam(at)) catch _ { continue }
+      :paint(at) => _ = click(edit world, :paint, on_the_beam(at))
       :slip(at, steps) => {
-        drag(edit world, :scrape, [vec2(100 + F32(at % 24), 60)])
+        _ = click(edit world, :scrape, on_the_beam(at))
         expect coats_lost(edit world, Int(steps) % 200).is_empty()
         _ = world.undo()
       }
@@ -302,10 +278,10 @@ test "whatever is ordered, canceled and undone, the foreman spares the player's 
 test "he spares a coat that Undo puts back after he has planned to work there" {
   var world = shabby_beam()
   world.set_foreman(false)
-  for spot in [4, 12, 20] { click(edit world, :paint, spot) }
-  run_for(edit world, 3)
-  drag(edit world, :scrape, [vec2(112, 60)])
-  run_for(edit world, 3)
+  for at in [u8(4), 12, 20] { _ = click(edit world, :paint, on_the_beam(at)) }
+  run_for(edit world, 3.0)
+  _ = click(edit world, :scrape, on_the_beam(12))
+  run_for(edit world, 3.0)
   world.set_foreman(true)
   world.step(0.1)
   expect world.crew.workers.any(

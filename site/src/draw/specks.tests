@@ -1,3 +1,4 @@
+import /site/src/helpers/games { click, game_at }
 import /site/src/job { Job }
 import /site/src/rules/coat { Coat }
 import /site/src/rules/sketch { sketch }
@@ -20,9 +21,8 @@ test "spray reaches the steel in a gale, and not in fair weather, and never pile
 }
 
 test "flakes fall from where a worker scrapes" {
-  var world = World(), specks = Specks()
-  world.set_foreman(false)
-  world.order(Job(:scrape, world.bridge.layout, try world.bridge.layout.find(225, 15)))
+  var world = game_at(0.0), specks = Specks()
+  _ = click(edit world, :scrape, vec2(225, 15))
   watch(edit world, edit specks, 2)
   flakes = specks.all.filter(speck => speck.kind == :flake)
   expect flakes.size > 10 and flakes.all(flake => (flake.at - vec2(225, 20)).length() < 18)
