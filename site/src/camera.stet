@@ -11,8 +11,10 @@ const closest_zoom = 7.0
 const highest_steel = 10.5
 const lowest_steel = 104.0
 
-// The pixels that the style sheet gives there to the weather's panel with a legend, and to the
-// tools.
+// The pixels that are kept clear there, with one or two to spare. In the style sheet's short
+// layout, the weather's panel ends 93 from the top when it has a legend, and one row of tools
+// begins 76 from the bottom. Those are with a mouse. A touch screen makes both taller, the tools by
+// 20, and the camera doesn't allow for that.
 const panel_height = 94.0
 const toolbar_height = 78.0
 
