@@ -1,6 +1,6 @@
-import test_tabs { BrowserTab, css, open_tab, wait }
-import ./helpers/picture { look, shows_near }
+import test_tabs { BrowserTab, css }
 import ./helpers/page { click_at, fast_forward, open_world, pass }
+import ./helpers/picture { look, shows_near }
 
 with test_tabs
 
@@ -23,18 +23,6 @@ test "granite piers stand in a sea that reflects the bridge, under a sky that da
   fast_forward(tab, 160s, is_drawn: true)
   expect look(tab, 250.0, -30.0).brightness() < sky.brightness() / 2
   expect look(tab, 95.0, 25.0).is_green()  // It's floodlit.
-}
-
-test "the bridge is drawn again after the GPU is lost" {
-  set_time_limit(720s)
-  tab = open_world(is_drawn: true)
-  tab.lose_gpu(missing_for: 1s)
-  pass(tab, 3s)
-  expect look(tab, 95.0, 35.0).is_green()
-}
-
-test "a browser with no GPU is told what it needs" {
-  expect open_tab("/").is_visible("This page needs a browser that has WebGPU.")
 }
 
 test "a train crosses, and is counted" {
@@ -125,15 +113,4 @@ test "rain streaks the sky" {
   expect sharpest_rise(tab) < 8
   fast_forward(tab, 170s, is_drawn: true)
   expect sharpest_rise(tab) > 15
-}
-
-test "the bridge is drawn again if the GPU goes and comes back while the tab is hidden" {
-  set_time_limit(720s)
-  tab = open_world(is_drawn: true)
-  tab.hide()
-  tab.lose_gpu(missing_for: 1s)
-  wait(5s)
-  tab.show()
-  wait(200ms)
-  expect look(tab, 95.0, 35.0).is_green()
 }

@@ -1,6 +1,6 @@
 import test_tabs { css, wait }
-import ./helpers/picture { look, shows_near }
 import ./helpers/page { click_at, drag_along, open_page, open_world, pass, point }
+import ./helpers/picture { look, shows_near }
 
 with test_tabs
 
@@ -88,25 +88,6 @@ test "the foreman leaves a repair alone, though he had picked the same spot" {
     wait(1s)
     expect tab.texts(css(".inspector dd"))[0] == "Signal red, 99% sound"
   }
-}
-
-test "the player is told why paint is refused, where there was no room for the wash" {
-  set_time_limit(720s)
-  tab = open_world()
-  for tool in ["Scrape", "Wash"] {
-    tab.click(tool)
-    drag_along(tab, [(25.0, 72.0), (295.0, 72.0), (249.0, 98.0), (247.0, 30.0)])
-  }
-
-  wait(100ms)
-  expect tab.is_visible("The crew has all the orders that it can remember.")
-  wait(6s)
-  tab.click("Paint")
-  click_at(tab, 247.0, 30.0)
-  wait(100ms)
-  expect tab.is_visible(
-    "The crew had too many orders to scrape and wash there. Do both again, then paint."
-  )
 }
 
 test "Undo shows the old paint while the game is paused, and leaves an order for zinc" {

@@ -31,6 +31,13 @@ pub fn open_paused() -> BrowserTab {
   tab
 }
 
+// The world is ten seconds old, counting the three frames that it takes to open.
+pub fn open_at_ten_seconds() -> BrowserTab {
+  tab = open_world()
+  wait(9700ms)
+  tab
+}
+
 // Waits, and draws only the last frame.
 pub fn pass(tab: BrowserTab, time: Duration) {
   tab.set_gpu_drawing(false)
@@ -74,4 +81,25 @@ pub fn tap_at(tab: BrowserTab, x: F64, y: F64) {
   (across, down) = pixel_of(x, y)
   tab.finger_down(css("canvas"), across, down)
   tab.finger_up()
+}
+
+// The east tower's leg is sound from y = 25 to 57, and worn at 61 and 65.
+pub fn start_down_the_leg(tab: BrowserTab) {
+  start_drag(tab, [(248.0, 25.0), (248.0, 45.0)])
+  wait(200ms)
+}
+
+// ## Reading it
+
+pub fn paint_at(tab: BrowserTab, x: F64, y: F64) -> Text {
+  point(tab, x, y)
+  wait(100ms)
+  tab.texts(css(".inspector dd"))[0]
+}
+
+// This reloads the page.
+pub fn asks_before_reload(tab: BrowserTab) -> Bool {
+  asked = tab.browser_messages().count(message => message == "Leave site?")
+  tab.reload()
+  tab.browser_messages().count(message => message == "Leave site?") > asked
 }
