@@ -1,5 +1,5 @@
 import test_tabs { css, wait }
-import ./helpers/page { click_at, drag_along, open_page, open_world, pass, point }
+import ./helpers/page { click_at, drag_along, open_page, open_world, pass }
 import ./helpers/picture { look, shows_near }
 
 with test_tabs
@@ -88,57 +88,4 @@ test "the foreman leaves a repair alone, though he had picked the same spot" {
     wait(1s)
     expect tab.texts(css(".inspector dd"))[0] == "Signal red, 99% sound"
   }
-}
-
-test "Undo shows the old paint while the game is paused, and leaves an order for zinc" {
-  set_time_limit(720s)
-  tab = open_world(is_drawn: true)
-  pass(tab, 9700ms)
-  tab.click("Zinc")
-  click_at(tab, 225.0, 15.0)
-  tab.click("Scrape")
-  drag_along(tab, [(247.0, 24.0), (247.0, 40.0)])
-  point(tab, 160.0, 30.0)
-  expect look(tab, 246.0, 21.0).is_green()
-  pass(tab, 1200ms)
-  tab.click("Pause")
-  wait(100ms)
-  expect look(tab, 246.0, 21.0).is_gray() and look(tab, 249.0, 26.0).is_green()
-
-  tab.click("Undo")
-  wait(100ms)
-  expect look(tab, 246.0, 21.0).is_green()
-  expect tab.is_visible("Cancel 1 order") and tab.is_disabled("Undo")
-}
-
-test "a rusty joint looks and reads as it did, after Cancel and then Undo" {
-  set_time_limit(720s)
-  tab = open_world()
-  click_at(tab, 225.0, 15.0)
-
-  // It goes on rusting until the worker gets there.
-  var before = List<Text>()
-  loop {
-    wait(100ms)
-    if tab.has_text(css(".inspector"), "0.0 g buried") { break }
-    before = tab.texts(css(".inspector dd"))
-  }
-
-  pass(tab, 2s)
-  expect look(tab, 226.0, 16.0).is_gray()
-
-  tab.set_gpu_drawing(false)
-  for label in ["Pause", "Wash"] { tab.click(label) }
-  click_at(tab, 225.0, 15.0)
-  wait(100ms)
-  for label in ["Cancel 1 order", "Undo"] { tab.click(label) }
-  point(tab, 225.0, 15.0)
-  wait(100ms)
-
-  // Only the steel that corroded while it lay bare doesn't come back.
-  expect before == ["None", "88% left, 712 kg of rust", "0.1 g outside, 6.0 g buried"]
-  expect tab.texts(css(".inspector dd")) == before.map(text => text.replace("88%", "87%"))
-  point(tab, 160.0, 30.0)
-  pass(tab, 200ms)
-  expect look(tab, 226.0, 16.0).is_rust()
 }

@@ -1,26 +1,24 @@
-// Undo, in the whole world.
+// Undo, in the whole world and on the page. double_click.tests has which clicks make one stroke.
 import shading { Vec2, vec2 }
+import test_tabs { css, wait }
 import ./crew { Refusal }
 import ./helpers/games {
-  books_add_up, click, drag, east_leg, game_at, ordered_patches, run_until, rusty_foot, west_leg,
+  bare, books_add_up, click, coats, drag, east_leg, game_at, ordered_patches, run_until, rusty_foot,
+  west_leg,
 }
+import ./helpers/page {
+  click_at, drag_along, open_at_ten_seconds, open_paused, open_world, paint_at, pass, point,
+  start_down_the_leg,
+}
+import ./helpers/picture { look }
 import ./job { Tool }
 import ./rules/coat { Tin }
 import ./rules/patch { Patch }
-import ./stroke { Click, Stroke }
+import ./stroke { Stroke }
 import ./world { World }
 
 fn scrape_down_the_leg(edit world: World) -> List<Size> {
   drag(edit world, :scrape, [vec2(247, 24), vec2(247, 40)])
-}
-
-fn bare(world: World, patches: [Size]) -> Int {
-  patches.count(at => world.bridge.patches[at].paint == 0)
-}
-
-// How the inspector would name each patch's paint.
-fn coats(world: World, patches: [Size]) -> List<(Tin, Int)> {
-  patches.map(at => (world.bridge.patches[at].coat.tin, world.bridge.patches[at].paint / 100))
 }
 
 // Paint weathers a little between the order and the worker's arrival.
@@ -83,34 +81,6 @@ test "only the latest stroke is undone, however often that's asked for" {
   for _ in 0..2 { expect world.undo() == 0 }
   expect second.size == 68 and has_old_coats(world, second, was)
   expect bare(world, first) == 68
-}
-
-// Clicks with each of these tools on the west leg, 0.4 real seconds apart.
-fn click_quickly(edit world: World, tools: [Tool]) -> List<Size> {
-  var previous: Stroke? = none
-  for k, tool in tools {
-    when = Click { x: 0.0, y: 0.0, ms: F64(k * 400) }
-    var stroke = Stroke(world, tool, :green, west_leg, click: when, previous: previous)
-    _ = stroke.drag_to(edit world, west_leg)
-    previous = stroke
-  }
-
-  ordered_patches(world)
-}
-
-test "a double or a triple click is undone as one" {
-  set_time_limit(120s)
-  var world = game_at(10.0)
-  patches = click_quickly(edit world, List.filled(each(2, 3), Tool.scrape))
-  run_until(edit world, 15.0)
-  expect bare(world, patches) == 68 and world.undo() == 0
-  expect coats(world, patches) == List.filled(68, (Tin.green, 82))
-}
-
-test "a click with another tool comes between two strokes, however quick it is" {
-  var world = World()
-  _ = click_quickly(edit world, [:scrape, :wash, :scrape])
-  expect world.undo() == 0 and world.crew.orders.map(job => job.tool) == [:scrape, :wash]
 }
 
 test "the offer lasts for 20 seconds from a stroke's last order" {
@@ -337,4 +307,144 @@ test "whatever else is going on, Undo keeps to its own stroke, and takes it back
       }
     }
   }
+}
+
+// ## On the page
+
+const not_put_back = "Some steel couldn't be put back."
+
+test "U takes back the latest click with Scrape, with no notice, and nothing before or after it"
+    with test_tabs {
+  set_time_limit(720s)
+  tab = open_at_ten_seconds()
+  expect tab.is_disabled("Undo")
+  tab.press("u")
+  for x in [247.0, 95.0] { click_at(tab, x, 28.0) }
+  wait(5s)
+  expect paint_at(tab, 95.0, 28.0) == "None" and not tab.is_disabled("Undo")
+
+  for _ in 0..2 {
+    tab.press("u")
+    expect paint_at(tab, 95.0, 28.0) == "Harbor green, 82% sound"
+    expect paint_at(tab, 247.0, 28.0) == "None"
+    expect tab.is_disabled("Undo") and tab.count(css(".toast")) == 0
+  }
+}
+
+test "Undo is offered for 20 seconds of the world's time, which a pause doesn't use up"
+    with test_tabs {
+  set_time_limit(720s)
+  tab = open_at_ten_seconds()
+  point(tab, 95.0, 28.0)
+  tab.press("o")
+  wait(5s)
+  tab.click("Pause")
+  tab.set_frame_rate(1)
+  wait(59s)
+  tab.set_frame_rate(10)
+  wait(1s)
+  tab.click("Play")
+  wait(14s)
+  expect not tab.is_disabled("Undo")
+  wait(2s)
+  expect tab.is_disabled("Undo")
+  tab.press("u")
+  expect paint_at(tab, 95.0, 28.0) == "None" and tab.count(css(".toast")) == 0
+}
+
+test "one notice says that steel which has been painted since couldn't be put back" with test_tabs {
+  set_time_limit(720s)
+  tab = open_at_ten_seconds()
+  click_at(tab, 95.0, 28.0)
+  tab.click("Signal red")
+  click_at(tab, 95.0, 28.0)
+  wait(5s)
+  expect tab.is_visible("No orders")
+  tab.press("u")
+  expect paint_at(tab, 95.0, 28.0) == "Signal red, 99% sound"
+  expect tab.is_visible(not_put_back) and tab.count(css(".toast")) == 1
+}
+
+test "Undo isn't offered for Paint, Repair or a scrape at the sky" with test_tabs {
+  set_time_limit(720s)
+  tab = open_paused()
+  for (tool, x) in [("Paint", 95.0), ("Repair", 247.0), ("Scrape", 160.0)] {
+    tab.click(tool)
+    click_at(tab, x, 28.0)
+    wait(100ms)
+    expect tab.is_disabled("Undo")
+  }
+
+  expect tab.is_visible("Cancel 2 orders")
+}
+
+test "U ends the drag that it undoes, and holding it down doesn't undo the next" with test_tabs {
+  set_time_limit(720s)
+  tab = open_paused()
+  start_down_the_leg(tab)
+  tab.key_down("u")
+  point(tab, 248.0, 78.0)
+  tab.pointer_up()
+  wait(100ms)
+  expect tab.is_visible("No orders") and tab.is_disabled("Undo")
+
+  click_at(tab, 95.0, 28.0)
+  tab.key_repeat("u")
+  tab.key_up("u")
+  wait(100ms)
+  expect tab.is_visible("Cancel 1 order") and not tab.is_disabled("Undo")
+}
+
+test "Undo shows the old paint while the game is paused, and leaves an order for zinc"
+    with test_tabs {
+  set_time_limit(720s)
+  tab = open_world(is_drawn: true)
+  pass(tab, 9700ms)
+  tab.click("Zinc")
+  click_at(tab, 225.0, 15.0)
+  tab.click("Scrape")
+  drag_along(tab, [(247.0, 24.0), (247.0, 40.0)])
+  point(tab, 160.0, 30.0)
+  expect look(tab, 246.0, 21.0).is_green()
+  pass(tab, 1200ms)
+  tab.click("Pause")
+  wait(100ms)
+  expect look(tab, 246.0, 21.0).is_gray() and look(tab, 249.0, 26.0).is_green()
+
+  tab.click("Undo")
+  wait(100ms)
+  expect look(tab, 246.0, 21.0).is_green()
+  expect tab.is_visible("Cancel 1 order") and tab.is_disabled("Undo")
+}
+
+test "a rusty joint looks and reads as it did, after Cancel and then Undo" with test_tabs {
+  set_time_limit(720s)
+  tab = open_world()
+  click_at(tab, 225.0, 15.0)
+
+  // It goes on rusting until the worker gets there.
+  var before = List<Text>()
+  loop {
+    wait(100ms)
+    if tab.has_text(css(".inspector"), "0.0 g buried") { break }
+    before = tab.texts(css(".inspector dd"))
+  }
+
+  pass(tab, 2s)
+  expect look(tab, 226.0, 16.0).is_gray()
+
+  tab.set_gpu_drawing(false)
+  for label in ["Pause", "Wash"] { tab.click(label) }
+  click_at(tab, 225.0, 15.0)
+  wait(100ms)
+  for label in ["Cancel 1 order", "Undo"] { tab.click(label) }
+  point(tab, 225.0, 15.0)
+  wait(100ms)
+
+  // Only the steel that corroded while it lay bare doesn't come back.
+  expect before == ["None", "88% left, 712 kg of rust", "0.1 g outside, 6.0 g buried"]
+  expect tab.texts(css(".inspector dd")) == before.map(text => text.replace("88%", "87%"))
+  point(tab, 160.0, 30.0)
+  pass(tab, 200ms)
+  expect look(tab, 226.0, 16.0).is_rust()
 }

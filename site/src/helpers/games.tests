@@ -58,6 +58,15 @@ pub fn ordered_patches(world: World, after: Size = 0) -> List<Size> {
 // The foreman never uses red, so any that's on the bridge was ordered.
 pub fn is_red(patch: Patch) -> Bool { patch.coat.tin == :red and patch.paint > 0 }
 
+pub fn bare(world: World, patches: [Size]) -> Int {
+  patches.count(at => world.bridge.patches[at].paint == 0)
+}
+
+// How the inspector would name each patch's paint.
+pub fn coats(world: World, patches: [Size]) -> List<(Tin, Int)> {
+  patches.map(at => (world.bridge.patches[at].coat.tin, world.bridge.patches[at].paint / 100))
+}
+
 // All the metal and all the salt are accounted for.
 pub fn books_add_up(world: World) -> Bool {
   bridge = world.bridge
