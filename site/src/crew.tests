@@ -1,19 +1,12 @@
+import ./helpers/beams {
+  crew_alone, crowd, order_row, ordered_red, rusty_beam, shabby_joints, work,
+}
 import ./job { Tool }
 import ./rules/coat { Coat }
-import ./rules/layout { Layout, Site }
 
-// One long beam, with salt and rust all along it.
-fn rusty_beam() -> Bridge {
-  var bridge = Bridge(Layout(List.filled_by(200, x => Site { x, y: 60 })))
-  for at in 0..200 { bridge.age(at, 5000, 70, 1000) }
-  bridge
-}
-
-fn crew_alone() -> Crew { Crew { ..Crew(), has_foreman: false } }
-
-fn work(edit crew: Crew, edit bridge: Bridge, seconds: Int, is_gale: Bool = false) {
-  for _ in 0..seconds * 20 { crew.step(edit bridge, 0.05, is_gale: is_gale) }
-}
+// For other files' tests, which can't see inside a Crew.
+pub fn all_jobs(crew: Crew) -> List<Job> { crew.jobs() }
+pub fn plan_for(edit crew: Crew, worker: Size, job: Job) { crew.workers[worker].take_on([job]) }
 
 // What an order comes to, if nothing else happens meanwhile.
 fn do_at_once(job: Job, edit bridge: Bridge) {
@@ -91,23 +84,6 @@ test "the foreman has a shabby spot done properly, and then leaves it alone" {
   expect crew.jobs().is_empty()
 }
 
-test "the foreman's plate spares the steel beside a thin spot, unless that's worn too" {
-  var bridge = Bridge(rusty_beam().layout), crew = Crew()
-  for (at, lost) in [(99, 600_000), (101, 600_001)] {
-    // These look sound, so that he picks the spot between them.
-    bridge.age(at, 0, 0, lost)
-    bridge.scrape(at)
-    bridge.paint(at, Coat {})
-  }
-
-  bridge.age(100, 9000, 0, 2_000_000)
-  work(edit crew, edit bridge, 120)
-  expect bridge.patches[99..102].map(patch => patch.steel) == [5_400_000, 6_000_000, 6_000_000]
-  expect not bridge.patches[99].is_plated and bridge.scrapings == 600_000
-}
-
-const ordered_red = Coat { tin: :red, is_ordered: true }
-
 // Patch 100 is shabby, and 101 is worn, with this much left of a coat that the player ordered.
 fn coat_beside_a_sore(paint: Int) -> Bridge {
   var bridge = Bridge(rusty_beam().layout)
@@ -148,50 +124,6 @@ test "the foreman neither plates nor paints a coat that fails after his scraper 
   expect (bridge.patches[101].coat, bridge.patches[101].paint) == (ordered_red, 7999)
 }
 
-// Patch 100 is painted and has `steel`, and the barge has `scrapings`. No other patch is worn.
-fn one_thin_patch(steel: Size, scrapings: Size) -> Bridge {
-  var bridge = Bridge(rusty_beam().layout)
-  bridge.age(100, 0, 0, 6_000_000 - steel)
-  for at in 0..10 {
-    bridge.age(at, 0, 0, scrapings / 10)
-    bridge.scrape(at)
-  }
-
-  bridge
-}
-
-// The patch's steel, the barge's scrapings and the short plates, after the player has it plated.
-fn after_plating(steel: Size, scrapings: Size) -> (Int, Int, Int) {
-  var bridge = one_thin_patch(steel, scrapings), crew = crew_alone()
-  crew.order(Job(:plate, bridge.layout, 100))
-  work(edit crew, edit bridge, 5)
-  (bridge.patches[100].steel, bridge.scrapings, crew.short_plates())
-}
-
-test after_plating {
-  5_000_000, 100_000   => (5_100_000, 0, 1)
-  5_000_000, 0         => (5_000_000, 0, 1)
-  5_000_000, 999_990   => (5_999_990, 0, 1)
-  5_000_000, 1_000_000 => (6_000_000, 0, 0)
-  5_400_000, 0         => (5_400_000, 0, 0)
-}
-
-test "a patch that's worn only by the time that the worker gets there is mended" {
-  var bridge = one_thin_patch(5_400_000, 1_000_000), crew = crew_alone()
-  crew.order(Job(:plate, bridge.layout, 100))
-  crew.step(edit bridge, 0.05)
-  bridge.age(100, 0, 0, 1)
-  work(edit crew, edit bridge, 5)
-  expect bridge.patches[100].steel == 6_000_000
-}
-
-test "the foreman's plates aren't counted when they fall short" {
-  var bridge = one_thin_patch(5_000_000, 100_000), crew = crew_alone()
-  crew.workers[1].take_on([Job(:plate, bridge.layout, 100)])
-  work(edit crew, edit bridge, 5)
-  expect (bridge.patches[100].steel, crew.short_plates()) == (5_100_000, 0)
-}
-
 test "an order comes before the foreman's work, and sending him off stops the rest" {
   var bridge = rusty_beam(), crew = Crew()
   work(edit crew, edit bridge, 1)
@@ -203,20 +135,6 @@ test "an order comes before the foreman's work, and sending him off stops the re
   crew.set_foreman(false)
   work(edit crew, edit bridge, 1)
   expect crew.jobs().is_empty()
-}
-
-// A short beam of thin joints, for which the foreman wants every tool. Its rust has been scraped
-// off already, so there are scrapings enough for any plates.
-fn shabby_joints() -> Bridge {
-  var bridge = Bridge(Layout(List.filled_by(64, k => Site { x: 100 + k, y: 60, is_joint: true })))
-  for at in 0..64 {
-    bridge.age(at, 0, 0, 2_000_000)
-    bridge.scrape(at)
-    bridge.paint(at, Coat {})
-    bridge.age(at, 9000, 70, 0)
-  }
-
-  bridge
 }
 
 // In the store, set aside, or bolted on.
@@ -281,19 +199,6 @@ test "whatever is ordered and canceled, every block ends up in the store or on t
   crew.set_foreman(false)
   crew.cancel_orders()
   expect crew.zinc + bridge.blocks_bolted == blocks
-}
-
-// Orders a row of jobs along the east of the beam, and lets the crew work a little after each.
-fn order_row(edit crew: Crew, edit bridge: Bridge, tool: Tool, steps_between: Int = 0) {
-  for spot in 100..200 by 4 {
-    for _ in 0..steps_between { crew.step(edit bridge, 0.05) }
-    crew.order(Job(tool, bridge.layout, spot, Coat { tin: :red })) catch _ { continue }
-  }
-}
-
-// Fills the crew's list with work at the west end, until it has room for just so many more orders.
-fn crowd(edit crew: Crew, bridge: Bridge, room: Int) {
-  while crew.orders.size < most_orders - room { crew.order(Job(:wash, bridge.layout, 0)) }
 }
 
 test "however busy the crew is, a row that's scraped, washed and painted buries nothing" (
@@ -400,64 +305,4 @@ test "the foreman plans nothing on an order's patches until that's finished" (
       expect crew.jobs().all(job => job.is_ordered or not is_on_an_order(crew, job))
     }
   }
-}
-
-test "a Repair is refused only if the list is full, and then leaves the foreman's plans alone" {
-  var bridge = shabby_joints(), crew = Crew()
-  crew.step(edit bridge, 0.05)
-  job = Job { ..crew.jobs()[0], tool: :repair, pace: 1 }
-  far_off = Job {
-    ..job,
-    tool: :wash,
-    at: vec2(0, 0),
-    patches: [if job.patches.has(0) { 63 } else { 0 }],
-  }
-
-  for _ in 0..150 { crew.order(far_off) }
-  before = copy crew.workers
-  expect crew.order(job) fails Refusal.too_many_orders
-  expect crew.workers == before
-
-  crew.cancel_orders()
-  expect crew.order(job) succeeds
-  expect crew.workers != before
-}
-
-test "a Repair counts as both a scrape and a wash, whether it's refused or taken" {
-  var bridge = rusty_beam(), crew = crew_alone()
-  crowd(edit crew, bridge, 0)
-  expect crew.order(Job(:repair, bridge.layout, 100)) fails Refusal.too_many_orders
-  work(edit crew, edit bridge, 60)
-  expect crew.order(Job(:paint, bridge.layout, 100)) fails Refusal.unprepared
-
-  crew.order(Job(:repair, bridge.layout, 100))
-  expect crew.order(Job(:paint, bridge.layout, 100)) succeeds
-
-  // A scrape and a wash that find no room lose nothing, since the Repair is still to come.
-  crowd(edit crew, bridge, 0)
-  for tool in [Tool.scrape, :wash] { expect crew.order(Job(tool, bridge.layout, 100)) fails _ }
-  work(edit crew, edit bridge, 60)
-  expect crew.order(Job(:paint, bridge.layout, 100)) succeeds
-}
-
-test "a second Repair of the same patches waits for the first, and one beside them doesn't" {
-  var bridge = rusty_beam(), crew = crew_alone()
-  for spot in [100, 108, 91] { crew.order(Job(:repair, bridge.layout, spot)) }
-  work(edit crew, edit bridge, 5)
-  expect crew.sheeted().sorted() == List.filled_by(18, k => 87 + k)
-  work(edit crew, edit bridge, 10)
-  expect crew.sheeted() == List.filled_by(9, k => 104 + k)
-}
-
-test "a gale holds up just the part of a row of paint that has to follow a Repair" {
-  var bridge = rusty_beam(), crew = crew_alone()
-  crew.order(Job(:repair, bridge.layout, 100))
-  order_row(edit crew, edit bridge, :paint)
-
-  // The last paint that's held up reaches 112. The first wash does too, and the second is just
-  // clear.
-  for spot in [117, 118] { crew.order(Job(:wash, bridge.layout, spot)) }
-  crew.order(Job(:wash, bridge.layout, 94))
-  work(edit crew, edit bridge, 25, is_gale: true)
-  expect crew.outstanding().map(job => job.at.x) == [100, 100, 104, 108, 117, 94]
 }

@@ -1,6 +1,6 @@
 import shading { vec2 }
 import ./design
-import ./helpers/games { drag, game_at, run_for }
+import ./helpers/games { drag, run_for }
 import ./rules/sketch { sketch }
 
 // It places jobs as a stroke with this tool does, and needs no world since it orders none.
@@ -89,26 +89,6 @@ test "a Repair that's refused leaves its patches to a later one in the same drag
   expect patches.size == Set.of(patches).size
   expect Set.of(patches)
     .has_all(covered(world.bridge.layout, :paint, [vec2(100, 72), vec2(120, 72)]))
-}
-
-test "the crew shares a drag along the deck in the rain, and its repair lasts" {
-  set_time_limit(240s)
-  var world = game_at(155.0)
-  _ = drag(edit world, :repair, [vec2(100, 72), vec2(130, 72)])
-  patches = world.crew.orders.flat_map(job => job.patches)
-  expect (world.crew.orders.size, patches.size) == (8, 234)
-
-  var most_sheets = 0, red = List<Size>()
-  while not world.crew.outstanding().is_empty() {
-    world.step(0.1)
-    most_sheets = max(most_sheets, world.crew.workers.count(worker => worker.has_sheet()))
-    expect red.all(at => world.bridge.patches[at].paint > 9000)
-    red = patches.filter(at => world.bridge.patches[at].coat.tin == :red)
-  }
-
-  expect (most_sheets, red.size) == (4, 234)
-  run_for(edit world, 180.0)
-  expect patches.count(at => world.bridge.patches[at].all_rust() > 60_000) < 60
 }
 
 test "a stroke with Plate is refused when it ends, just once, and only if it found nothing worn" {

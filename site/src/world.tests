@@ -5,7 +5,6 @@ import ./report { Report }
 import ./rules/layout { Layout, Site }
 import ./rules/ledger { Ledger }
 import ./worker { Worker }
-import ./stroke
 
 test "the bridge begins as a patchwork with some rust, which spreads if it's left" {
   set_time_limit(120s)
@@ -135,41 +134,6 @@ test "a hose gets all the salt off steel that was scraped a while ago and is sti
   _ = click(edit world, :wash, vec2(97, 90))
   run_for(edit world, 1.0)
   expect bright.map(at => world.bridge.patches[at].all_salt()).max() == 0
-}
-
-test "plating along the deck mends the worn patches, and strips no others" {
-  set_time_limit(120s)
-  var world = game_at(300.0, has_foreman: true)
-  world.set_foreman(false)
-  covered = stroke.covered(world.bridge.layout, :plate, [vec2(100, 72), vec2(130, 72)]).keys()
-  worn = covered.filter(at => world.bridge.patches[at].steel < 5_400_000)
-  expect 0 < worn.size < covered.size / 2
-
-  _ = drag(edit world, :plate, [vec2(100, 72), vec2(130, 72)])
-  while not world.crew.outstanding().is_empty() {
-    before = copy world.bridge.patches
-    world.step(0.1)
-    for at in covered.filter(at => before[at].steel >= 5_400_000) {
-      // The weather goes on, but it lifts less than a hundredth of a coat in one tick.
-      expect world.bridge.patches[at].paint > before[at].paint - 100
-      expect world.bridge.patches[at].steel <= before[at].steel
-    }
-  }
-
-  expect worn.all(at => world.bridge.patches[at].steel > 5_900_000)
-}
-
-test "a plate on sound steel leaves the foreman's plans there as they were" {
-  var world = game_at(1.0, has_foreman: true)
-  before = copy world.crew.workers
-  planned = Set.of(before.flat_map(worker => worker.plan).flat_map(job => job.patches))
-  needless = List
-    .filled_by(world.bridge.patches.size, at => Job(:plate, world.bridge.layout, at))
-    .filter(job => job.patches.any(at => planned.has(at)))
-    .filter(job => job.patches.all(at => world.bridge.patches[at].steel >= 5_400_000))
-  expect needless.size > 0
-  for job in needless { expect world.order(job) fails Refusal.nothing_worn }
-  expect world.crew.workers == before and world.crew.outstanding().is_empty()
 }
 
 // Any change to the steel, however small, is all but sure to change this.
