@@ -1,15 +1,20 @@
-import ./helpers/beams {
-  crew_alone, crowd, order_row, ordered_red, rusty_beam, shabby_joints, work,
-}
+import ./helpers/beams { crew_alone, crowd, order_row, rusty_beam, shabby_joints, work }
 import ./job { Tool }
 import ./rules/coat { Coat }
 
-// For other files' tests, which can't see inside a Crew.
+// ## Helpers that see inside a Crew, for other files' tests too
+
 pub fn all_jobs(crew: Crew) -> List<Job> { crew.jobs() }
+
 pub fn plan_for(edit crew: Crew, worker: Size, job: Job) { crew.workers[worker].take_on([job]) }
 
+pub fn well_stocked_crew() -> Crew { Crew { ..Crew(), zinc: most_zinc } }
+
+// Unlike sending the foreman off, this leaves the plans that he has made.
+pub fn stop_planning(edit crew: Crew) { crew.has_foreman = false }
+
 // What an order comes to, if nothing else happens meanwhile.
-fn do_at_once(job: Job, edit bridge: Bridge) {
+pub fn do_at_once(job: Job, edit bridge: Bridge) {
   for tool in if job.tool == :repair {
     [Tool.scrape, :plate, :wash, :paint][..]
   } else {
@@ -21,6 +26,8 @@ fn do_at_once(job: Job, edit bridge: Bridge) {
     }
   }
 }
+
+// ## Orders and zinc
 
 test "the nearest worker goes to an order, and does it only on arriving" {
   var bridge = rusty_beam(), crew = crew_alone()
@@ -75,111 +82,12 @@ test "only so many orders can wait" {
   expect crew.order(job) fails Refusal.too_many_orders
 }
 
-test "the foreman has a shabby spot done properly, and then leaves it alone" {
-  var bridge = Bridge(rusty_beam().layout), crew = Crew()
-  for at in 98..=102 { bridge.age(at, 9000, 70, 2_000_000) }
-  work(edit crew, edit bridge, 120)
-  expect bridge.patches.all(patch => patch.paint == 10_000 and patch.all_salt() == 0)
-  expect bridge.patches.all(patch => patch.steel == 6_000_000)
-  expect crew.jobs().is_empty()
-}
-
-// Patch 100 is shabby, and 101 is worn, with this much left of a coat that the player ordered.
-fn coat_beside_a_sore(paint: Int) -> Bridge {
-  var bridge = Bridge(rusty_beam().layout)
-  bridge.age(100, 9000, 70, 2_000_000)
-  bridge.paint(101, ordered_red)
-  bridge.age(101, 10_000 - paint, 0, 700_000)
-  bridge
-}
-
-test "the foreman mends the steel beside the player's coat, and that too once it's under 80% sound" {
-  var bridge = coat_beside_a_sore(8000), crew = Crew()
-  work(edit crew, edit bridge, 120)
-  expect bridge.patches[100].is_plated and bridge.patches[100].paint == 10_000
-  expect (bridge.patches[101].coat, bridge.patches[101].paint) == (ordered_red, 8000)
-
-  // He doesn't keep coming back for the rust that's beneath it.
-  for _ in 0..30 {
-    work(edit crew, edit bridge, 1)
-    expect crew.jobs().is_empty()
-  }
-
-  bridge.age(101, 1, 0, 0)
-  work(edit crew, edit bridge, 120)
-  expect bridge.patches[101].rust == 0 and bridge.patches[101].paint == 10_000
-  expect not bridge.patches[101].coat.is_ordered
-}
-
-test "the foreman neither plates nor paints a coat that fails after his scraper has spared it" {
-  var bridge = coat_beside_a_sore(8000), crew = Crew()
-  while not crew.workers.any(worker => worker.job()?.tool == Tool.plate) {
-    crew.step(edit bridge, 0.05)
-  }
-
-  crew.has_foreman = false
-  bridge.age(101, 1, 0, 0)
-  work(edit crew, edit bridge, 60)
-  expect crew.jobs().is_empty() and bridge.patches[100].paint == 10_000
-  expect (bridge.patches[101].coat, bridge.patches[101].paint) == (ordered_red, 7999)
-}
-
-test "an order comes before the foreman's work, and sending him off stops the rest" {
-  var bridge = rusty_beam(), crew = Crew()
-  work(edit crew, edit bridge, 1)
-  expect crew.workers.all(worker => worker.job() is not none)
-  crew.order(Job(:zinc, bridge.layout, 199))
-  work(edit crew, edit bridge, 3)
-  expect bridge.patches[199].zinc > 0
-
-  crew.set_foreman(false)
-  work(edit crew, edit bridge, 1)
-  expect crew.jobs().is_empty()
-}
-
-// In the store, set aside, or bolted on.
-fn all_zinc(crew: Crew, bridge: Bridge) -> Int {
-  crew.zinc
-    + crew.jobs().count(job => job.tool == :zinc)
-    + bridge.patches.count(patch => patch.zinc > 0)
-}
-
-test "orders take their patches out of the foreman's plans at any stage, and nothing else" (
-  orders: [(Tool, u8); 3],
-  steps_first: u8,
-) {
-  // He makes a plan for each worker, and then no more.
-  var bridge = shabby_joints(), crew = Crew { ..Crew(), zinc: most_zinc }
-  for _ in 0..4 { crew.step(edit bridge, 0.05) }
-  crew.has_foreman = false
-  for _ in 0..steps_first { crew.step(edit bridge, 0.05) }
-
-  var by_foreman = copy bridge, by_player = copy bridge, undisturbed = copy crew
-  work(edit undisturbed, edit by_foreman, 30)
-
-  var ordered = Set<Size>()
-  zinc = all_zinc(crew, bridge)
-  for (tool, place) in orders {
-    job = Job(tool, bridge.layout, Int(place) % 64, Coat { tin: :red })
-    crew.order(job)
-    do_at_once(job, edit by_player)
-    if tool == :zinc { by_foreman.bolt_zinc(job.patches[0]) } else { ordered.extend(job.patches) }
-  }
-
-  expect all_zinc(crew, bridge) == zinc
-  work(edit crew, edit bridge, 60)
-  expect crew.jobs().is_empty()
-  for spot, patch in bridge.patches {
-    expect patch == (if ordered.has(spot) { by_player } else { by_foreman }).patches[spot]
-  }
-}
-
 type Move = order(Tool, u8) | bolt(u8) | cancel | foreman(Bool) | wait(u8)
 
 test "whatever is ordered and canceled, every block ends up in the store or on the bridge" (
   moves: [Move; 24],
 ) {
-  var bridge = shabby_joints(), crew = Crew { ..Crew(), zinc: most_zinc }
+  var bridge = shabby_joints(), crew = well_stocked_crew()
   var blocks = most_zinc, steps = 0
   for move in moves {
     match move {
@@ -287,22 +195,4 @@ test "whichever steps are repeated after a scrape and a wash, paint buries nothi
   work(edit crew, edit bridge, 16)
   order_row(edit crew, edit bridge, :paint)
   expect not buries_any(edit crew, edit bridge)
-}
-
-fn is_on_an_order(crew: Crew, job: Job) -> Bool {
-  crew.outstanding().any(order => order.patches.any(spot => job.patches.has(spot)))
-}
-
-test "the foreman plans nothing on an order's patches until that's finished" (
-  orders: [(Tool, u8, u8); 6],
-) {
-  var bridge = shabby_joints(), crew = Crew()
-  for (tool, place, steps) in orders {
-    if tool == :zinc { continue }
-    crew.order(Job(tool, bridge.layout, Int(place) % 64))
-    for _ in 0..steps % 32 {
-      crew.step(edit bridge, 0.05)
-      expect crew.jobs().all(job => job.is_ordered or not is_on_an_order(crew, job))
-    }
-  }
 }

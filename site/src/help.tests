@@ -66,7 +66,7 @@ test "the advice for Scrape, and the help, mention Undo" {
   }
 }
 
-test "a repair lasts if it's painted when the steel reads as the help says that it should" {
+test "a sore stays mended if it's painted when the steel reads as the help says that it should" {
   set_time_limit(720s)
   tab = open_world()
   tab.click("Help")

@@ -1,5 +1,5 @@
 import test_tabs { css, wait }
-import ./helpers/page { click_at, drag_along, open_page, open_world, pass }
+import ./helpers/page { click_at, drag_along, open_world, pass }
 import ./helpers/picture { look, shows_near }
 
 with test_tabs
@@ -73,19 +73,4 @@ test "a pinch zooms, even with a tool in hand" {
   tab.finger_up()
   wait(100ms)
   expect tab.is_disabled("No orders") and not tab.is_disabled("Zoom out")
-}
-
-test "the foreman leaves a repair alone, though he had picked the same spot" {
-  set_time_limit(720s)
-  tab = open_page()
-  for tool in ["Scrape", "Wash", "Paint"] {
-    wait(1s)
-    tab.click(tool)
-    click_at(tab, 106.0, 92.0)
-  }
-
-  for _ in 0..=20 {
-    wait(1s)
-    expect tab.texts(css(".inspector dd"))[0] == "Signal red, 99% sound"
-  }
 }

@@ -1,10 +1,11 @@
-import shading { Vec2, vec2 }
-import ./helpers/games { click, drag, game_at, is_red, run_for, rusty_foot }
-import ./job { Tool, spot_near }
+import shading { vec2 }
+import ./helpers/games { click, drag, game_at, is_red, is_sound_red, run_for, rusty_foot }
+import ./job { Tool }
 import ./report { Report }
-import ./rules/layout { Layout, Site }
 import ./rules/ledger { Ledger }
-import ./worker { Worker }
+
+// For other files' tests, which can't see inside a World.
+pub fn world_with(bridge: Bridge) -> World { World { bridge } }
 
 test "the bridge begins as a patchwork with some rust, which spreads if it's left" {
   set_time_limit(120s)
@@ -17,14 +18,6 @@ test "the bridge begins as a patchwork with some rust, which spreads if it's lef
   expect at_first + 2 <= world.rusty_percent() <= 30
 }
 
-test "the foreman holds the rust back for a while" {
-  set_time_limit(120s)
-  var world = World()
-  at_first = world.rusty_percent()
-  run_for(edit world, 120.0)
-  expect 0 < world.rusty_percent() < at_first
-}
-
 test "a block of zinc saves a very rusty joint for a minute, and is visibly eaten" {
   set_time_limit(120s)
   var guarded = game_at(0.0), unguarded = game_at(0.0)
@@ -35,56 +28,6 @@ test "a block of zinc saves a very rusty joint for a minute, and is visibly eate
   run_for(edit unguarded, 60.0)
   expect guarded.bridge.patches[spot].steel == steel > unguarded.bridge.patches[spot].steel
   expect 0 < guarded.bridge.patches[spot].zinc < 30_000_000
-}
-
-// Whether the patch reads Signal red, and at least 90% sound.
-fn is_sound_red(world: World, spot: Size) -> Bool {
-  world.bridge.patches[spot].coat.tin == :red and world.bridge.patches[spot].paint >= 9000
-}
-
-test "a repair lasts, on a spot that the foreman had also picked" {
-  set_time_limit(120s)
-  (x, y) = each((106, 92), (48, 84))
-  var world = World()
-  spot = try world.bridge.layout.find(x, y)
-  for tool in [Tool.scrape, :wash, :paint] {
-    run_for(edit world, 1.0)
-    _ = click(edit world, tool, vec2(F32(x), F32(y)))
-  }
-
-  while not is_sound_red(world, spot) and world.time < 10.0 { world.step(0.1) }
-  for _ in 0..=200 {
-    expect is_sound_red(world, spot)
-    world.step(0.1)
-  }
-}
-
-fn is_waiting_to_paint(worker: Worker) -> Bool {
-  worker.job()?.tool == Tool.paint and not worker.is_working()
-}
-
-test "paint lasts where a worker was about to paint, and the other three carry on" {
-  set_time_limit(120s)
-  var world = World(), left_alone = World()
-  while not world.crew.workers.any(is_waiting_to_paint) {
-    world.step(0.1)
-    left_alone.step(0.1)
-  }
-
-  painter = try world.crew.workers.find_where(is_waiting_to_paint)
-  at = world.crew.workers[painter].plan[0].at
-  spot = try spot_near(world.bridge.layout, at)
-  _ = click(edit world, :paint, at)
-  run_for(edit world, 1.0)
-  run_for(edit left_alone, 1.0)
-  for number, worker in world.crew.workers {
-    expect number == painter or worker == left_alone.crew.workers[number]
-  }
-
-  for _ in 0..=100 {
-    expect is_sound_red(world, spot)
-    world.step(0.1)
-  }
 }
 
 test "the end of a drag is washed before it's painted" {
@@ -188,69 +131,4 @@ test "five minutes with the foreman, a Repair, some Paint and an Undo leave just
   expect report.ledger == Ledger { steel: 53_464, rust: 334, scrapings: 940 }
   expect (world.bridge.scrapings, report.buried_salt_grams) == (939_732_416, 3336)
   expect world.bridge.patches.count(is_red) == 212
-}
-
-// ## The foreman and the player's coats
-
-// A short beam that's worn and rusty all over, so that he always wants every tool beside any order.
-fn shabby_beam() -> World {
-  var bridge = Bridge(Layout(List.filled_by(24, k => Site { x: 100 + k, y: 60 })))
-  for at in 0..24 { bridge.age(at, 9000, 70, 2_000_000) }
-  World { bridge }
-}
-
-fn on_the_beam(at: u8) -> Vec2 { vec2(100 + F32(at % 24), 60) }
-
-// A `slip` is a scrape that's undone after a wait.
-type Move = order(Tool, u8) | paint(u8) | slip(u8, u8) | cancel | wait(u8)
-
-// Lets time pass, and returns the patches that lose a sound red coat with no order on them.
-fn coats_lost(edit world: World, steps: Int) -> List<Size> {
-  var lost = List<Size>()
-  for _ in 0..steps {
-    (was, orders) = (copy world.bridge.patches, world.crew.outstanding())
-    world.step(0.1)
-    for at, now in world.bridge.patches {
-      is_kept = now.coat == was[at].coat and 0 < now.paint <= was[at].paint
-      is_sound = was[at].coat.tin == :red and was[at].paint >= 8000
-      if is_sound and not is_kept and not orders.any(job => job.patches.has(at)) { lost.push(at) }
-    }
-  }
-
-  lost
-}
-
-test "whatever is ordered, canceled and undone, the foreman spares the player's sound coats" (
-  moves: [Move; 12],
-) {
-  var world = shabby_beam()
-  for move in moves[..] + [:wait(255)] {
-    match move {
-      :order(tool, at) => _ = click(edit world, tool, on_the_beam(at)) catch _ { continue }
-      :paint(at) => _ = click(edit world, :paint, on_the_beam(at))
-      :slip(at, steps) => {
-        _ = click(edit world, :scrape, on_the_beam(at))
-        expect coats_lost(edit world, Int(steps) % 200).is_empty()
-        _ = world.undo()
-      }
-      :cancel => world.cancel_orders()
-      :wait(steps) => expect coats_lost(edit world, Int(steps)).is_empty()
-    }
-  }
-}
-
-test "he spares a coat that Undo puts back after he has planned to work there" {
-  var world = shabby_beam()
-  world.set_foreman(false)
-  for at in [u8(4), 12, 20] { _ = click(edit world, :paint, on_the_beam(at)) }
-  run_for(edit world, 3.0)
-  _ = click(edit world, :scrape, on_the_beam(12))
-  run_for(edit world, 3.0)
-  world.set_foreman(true)
-  world.step(0.1)
-  expect world.crew.workers.any(
-    worker => worker.job() is some(job) and job.patches.any(at => 8 <= at <= 16)
-  )
-
-  expect world.undo() == 0 and coats_lost(edit world, 200).is_empty()
 }

@@ -53,7 +53,8 @@ fn work_on(tab: BrowserTab, x: F64, y: F64, tools: [Str]) {
 
 fn is_orange(color: Color) -> Bool { color.r > color.g + 40 and color.g > color.b + 20 }
 
-test "paint over rust comes up in blisters, and a proper repair is smooth" with test_tabs {
+test "paint over rust comes up in blisters, and a sore that's properly mended is smooth"
+    with test_tabs {
   set_time_limit(720s)
   tab = open_world(is_drawn: true)
   zoom_in_on(tab, 97.0, 97.0)
@@ -64,8 +65,8 @@ test "paint over rust comes up in blisters, and a proper repair is smooth" with 
 
   work_on(tab, 97.0, 97.0, ["Scrape", "Wash", "Paint"])
   pass(tab, 4s)
-  repaired = look_closely(tab, 97.0, 97.0, (28, 34), (-28, 28))
-  expect repaired.count(is_orange) == 0 and repaired.count(color => color.is_red()) > 200
+  mended = look_closely(tab, 97.0, 97.0, (28, 34), (-28, 28))
+  expect mended.count(is_orange) == 0 and mended.count(color => color.is_red()) > 200
 }
 
 // A stud is lit from above, so it has a shadow at its foot. On a plate, this line crosses three.

@@ -58,6 +58,11 @@ pub fn ordered_patches(world: World, after: Size = 0) -> List<Size> {
 // The foreman never uses red, so any that's on the bridge was ordered.
 pub fn is_red(patch: Patch) -> Bool { patch.coat.tin == :red and patch.paint > 0 }
 
+// Whether the patch reads Signal red, and at least 90% sound.
+pub fn is_sound_red(world: World, spot: Size) -> Bool {
+  world.bridge.patches[spot].coat.tin == :red and world.bridge.patches[spot].paint >= 9000
+}
+
 pub fn bare(world: World, patches: [Size]) -> Int {
   patches.count(at => world.bridge.patches[at].paint == 0)
 }
