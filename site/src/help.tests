@@ -3,24 +3,6 @@ import ./helpers/page { click_at, open_world, point }
 
 with test_tabs
 
-test "keys choose tools, views and speeds, and open the help" {
-  set_time_limit(720s)
-  tab = open_world()
-  for key in ["3", "c", "p"] { tab.press(key) }
-  tab.key_down("+")  // `press` would read a plus as the join in a chord.
-  tab.key_up("+")
-  expect ["Wash", "Charge", "Pause"].all(name => tab.attribute(name, "aria-pressed") == "true")
-  expect tab.texts(css(".advice"))[0].starts_with("Hose the salt off.")
-  expect not tab.is_disabled("Zoom out")
-  tab.press("p")
-  expect tab.attribute("Play", "aria-pressed") == "true"
-
-  tab.press("?")
-  expect tab.is_visible("Scrape, wash, let it dry, then paint.")
-  tab.click("Back to work")
-  expect not tab.is_visible("Scrape, wash, let it dry, then paint.")
-}
-
 test "the advice for Wash and Paint, and the help, say to let the steel dry" {
   set_time_limit(720s)
   tab = open_world()

@@ -1,5 +1,5 @@
-// When each notice shows, and that it shows just once. plate.tests and undo.tests have what calls
-// for theirs.
+// When each notice shows, and that it shows just once. plate.tests and undo.tests have more of
+// what calls for theirs.
 import test_tabs { becomes_true, css, wait }
 import ./helpers/page { click_at, open_paused, open_world }
 import ./helpers/refusals { fill_the_list, provoke, run_out_of_zinc, wait_for_notices_to_go }

@@ -1,6 +1,6 @@
 import shading { vec2 }
 import ./design
-import ./helpers/games { drag, run_for }
+import ./helpers/games { drag, game_at, is_red, run_for }
 import ./rules/sketch { sketch }
 
 // It places jobs as a stroke with this tool does, and needs no world since it orders none.
@@ -97,4 +97,19 @@ test "a stroke with Plate is refused when it ends, just once, and only if it fou
     each<(Vec2, Refusal?)>((vec2(248, 45), Refusal.nothing_worn), (vec2(248, 78), none))
   expect stroke.drag_to(edit world, end).is_empty()
   expect stroke.finish() == refusal and stroke.finish() is none
+}
+
+test "the end of a drag is washed before it's painted" {
+  set_time_limit(120s)
+  (from, to) = each((vec2(97, 89), vec2(97, 93)), (vec2(97, 70), vec2(97, 94)))
+  var world = game_at(0.0)
+  for tool in [Tool.scrape, :wash, :paint] {
+    _ = drag(edit world, tool, [from, to])
+    run_for(edit world, 1.5)
+  }
+
+  while not world.crew.outstanding().is_empty() { world.step(0.1) }
+  patch = world.bridge.patches[try world.bridge.layout.find(97, 96)]
+  expect is_red(patch)
+  expect patch.buried_salt < 1000
 }

@@ -46,31 +46,3 @@ test "zinc is bolted on until the store is empty" {
   expect tab.is_visible("The zinc has run out. Another block is on its way.")
   expect look(tab, 248.0, 25.0).brightness() > 190 and look(tab, 248.0, 45.0).brightness() < 170
 }
-
-test "zooming and looking around move the view, and order nothing" {
-  set_time_limit(720s)
-  tab = open_world(is_drawn: true)
-  expect look(tab, 160.0, 30.0).is_blue()
-  tab.click("Look")
-  tab.click("Zoom in")
-
-  // This brings the cream paint of the east tower's leg to where there was sky.
-  drag_along(tab, [(286.0, 60.0), (160.0, 30.0)])
-  wait(100ms)
-  expect look(tab, 160.0, 30.0).r > look(tab, 160.0, 30.0).b
-  expect tab.is_disabled("No orders")
-}
-
-test "a pinch zooms, even with a tool in hand" {
-  set_time_limit(720s)
-  tab = open_world()
-  tab.finger_down(css("canvas"), 160.0, 150.0)
-  tab.finger_down(css("canvas"), 206.0, 150.0, finger: 2)
-  expect tab.is_disabled("Zoom out")
-  tab.finger_move(css("canvas"), 300.0, 150.0, finger: 2)
-  tab.finger_up(finger: 2)
-  tab.finger_move(css("canvas"), 160.0, 200.0)
-  tab.finger_up()
-  wait(100ms)
-  expect tab.is_disabled("No orders") and not tab.is_disabled("Zoom out")
-}

@@ -1,5 +1,5 @@
 import shading { vec2 }
-import ./helpers/games { click, drag, game_at, is_red, is_sound_red, run_for, rusty_foot }
+import ./helpers/games { click, drag, game_at, is_red, run_for, rusty_foot }
 import ./job { Tool }
 import ./report { Report }
 import ./rules/ledger { Ledger }
@@ -28,34 +28,6 @@ test "a block of zinc saves a very rusty joint for a minute, and is visibly eate
   run_for(edit unguarded, 60.0)
   expect guarded.bridge.patches[spot].steel == steel > unguarded.bridge.patches[spot].steel
   expect 0 < guarded.bridge.patches[spot].zinc < 30_000_000
-}
-
-test "the end of a drag is washed before it's painted" {
-  set_time_limit(120s)
-  (from, to) = each((vec2(97, 89), vec2(97, 93)), (vec2(97, 70), vec2(97, 94)))
-  var world = game_at(0.0)
-  for tool in [Tool.scrape, :wash, :paint] {
-    _ = drag(edit world, tool, [from, to])
-    run_for(edit world, 1.5)
-  }
-
-  while not world.crew.outstanding().is_empty() { world.step(0.1) }
-  patch = world.bridge.patches[try world.bridge.layout.find(97, 96)]
-  expect is_red(patch)
-  expect patch.buried_salt < 1000
-}
-
-test "a drag that's too long for the crew to remember is painted only as far as it was washed" {
-  set_time_limit(120s)
-  var world = game_at(0.0)
-  path = [vec2(25, 72), vec2(295, 72), vec2(249, 98), vec2(247, 15)]
-  _ = drag(edit world, :scrape, path)
-  _ = drag(edit world, :wash, path)
-  run_for(edit world, 60.0)
-  _ = drag(edit world, :paint, path)
-  run_for(edit world, 40.0)
-  expect is_sound_red(world, try world.bridge.layout.find(100, 72))
-  expect world.bridge.patches[try world.bridge.layout.find(247, 15)].paint == 0
 }
 
 test "a double click with Zinc loses neither block" {

@@ -1,6 +1,6 @@
 import test_tabs { css, wait }
-import /site/src/helpers/picture { Color, look, shows_near }
 import /site/src/helpers/page { click_at, open_world, pass }
+import /site/src/helpers/picture { Color, look, shows_near }
 
 with test_tabs
 

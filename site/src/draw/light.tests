@@ -1,6 +1,6 @@
 import test_tabs { BrowserTab }
-import /site/src/helpers/picture { Color, look }
 import /site/src/helpers/page { fast_forward, open_world, pass }
+import /site/src/helpers/picture { Color, look }
 import /site/src/railway { Train }
 import /site/src/worker { Worker }
 import ./figures

@@ -1,6 +1,6 @@
 import test_tabs { wait }
-import /site/src/helpers/picture { look, shows_near }
 import /site/src/helpers/page { click_at, open_world, pass }
+import /site/src/helpers/picture { look, shows_near }
 import /site/src/weather { Weather }
 
 // ## The shader's formulas, run on the CPU

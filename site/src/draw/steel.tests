@@ -1,6 +1,6 @@
 import test_tabs { BrowserTab, css }
-import /site/src/helpers/picture { Color, look, look_closely, zoom_in_on }
 import /site/src/helpers/page { click_at, fast_forward, open_world, pass, point }
+import /site/src/helpers/picture { Color, look, look_closely, zoom_in_on }
 
 // ## The shader's formulas, run on the CPU
 

@@ -1,6 +1,6 @@
 import test_tabs { BrowserTab, css }
-import ./helpers/page { click_at, fast_forward, open_world, pass }
-import ./helpers/picture { look, shows_near }
+import /site/src/helpers/page { click_at, fast_forward, open_world, pass }
+import /site/src/helpers/picture { look, shows_near }
 
 with test_tabs
 
