@@ -78,8 +78,8 @@ fn fingerprint_after(tools: [Tool], has_foreman: Bool) -> Int {
   fingerprint(world)
 }
 
-// The figures are from the game as it was before the foreman spared the player's coats. Changing a
-// rate will move them.
+// These figures and the next test's were taken from the game itself, so changing a rate will move
+// them.
 test "a game with no Repair or Undo, and no Paint for the foreman to spare, plays as it always has" {
   set_time_limit(240s)
   expect fingerprint_after([], true) == 345_813_838
