@@ -176,7 +176,7 @@ A rule that's marked **Proved** holds for every game. All the others are only te
 ## What's proved, and what's only tested
 
     stet prove --thorough
-    stet test --thorough --scripts    # This takes about 20 minutes, as the GPU is drawn in software.
+    stet test --thorough --scripts    # This can take half an hour, as the GPU is drawn in software.
 
 The proofs are claims in rules/, and in the code of the world and its crew. They have these limits:
 

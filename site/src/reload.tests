@@ -39,7 +39,7 @@ fn live_through(tab: BrowserTab, past: Past) {
 }
 
 test "a reload is asked about just after an order or a minute of the world, GPU or no GPU" {
-  set_time_limit(720s)
+  set_time_limit(2880s)
   tab = open_page()
   for past in Past.all {
     for is_gpu_missing in [false, true] {

@@ -120,7 +120,7 @@ fn sky_pixels(tab: BrowserTab, x: F64, y: F64) -> Int {
 }
 
 test "left alone, the foot of a tower rusts into holes before its head does" with test_tabs {
-  set_time_limit(720s)
+  set_time_limit(2880s)
   tab = open_world(is_drawn: true)
   expect sky_pixels(tab, 94.0, 88.0) < 10
   fast_forward(tab, 13m, is_drawn: true)
